@@ -1,0 +1,103 @@
+// Solves the ball's arc to every cell, and tests it against the net. There's no drag and no spin.
+import ./court { Coordinate, Grid, Meters, MetersPerSecond, ball_radius_mm, side_mm }
+
+const gravity = 9810.0  // In millimeters per second squared.
+
+// These ranges are far wider than any real attack's. They keep a flight's numbers in 32-bit lanes.
+pub type ContactX = Meters where -3 <= it <= 11, "must be from -3 to 11 m"
+pub type OffNet = Meters where 0 <= it <= 11, "must be from 0 to 11 m"
+pub type Height = Meters where 0 <= it <= 5, "must be from 0 to 5 m"
+pub type ShotSpeed = MetersPerSecond where 0 < it <= 100
+
+// Where the ball's center is as it's hit, on the attacker's side of the net.
+pub data Contact { x: ContactX, off_net: OffNet, height: Height }
+
+// A flat arc lasts at most as long as a fall over the same distance. From the farthest contact to
+// the far corner that's 2.15 s, and such an arc peaks under 11 m.
+const max_flight_ms = 2200
+const max_height_mm = 11_000
+
+pub type FlightTime = i32 where 0 <= it <= max_flight_ms
+pub type FlightHeight = i32 where 0 <= it <= max_height_mm
+
+// A ball that clears the net between the antennas, and would land on (x, y) if nobody touched it.
+pub data Flight {
+  x: Coordinate,
+  y: Coordinate,
+  time: FlightTime,          // Rounded down, so that a player never gets time that they don't have.
+  net_x: Coordinate,         // Where the ball's center crosses the net.
+  net_height: FlightHeight,  // How high its underside is there.
+}
+
+// An arc as it was solved. One that doesn't exist has NaNs, which fail every test of the net.
+data Arc { time: F64, net_x: F64, net_height: F64 }
+
+// Returns one entry for each cell, which is none if a shot at this speed can't land there.
+pub fn solve(contact: Contact, speed: ShotSpeed, net: Height, grid: Grid) -> List<Flight?> {
+  claim result.size == grid.cell_count()
+
+  centers = grid.centers()
+  var flights = List<Flight?>()
+  for y in centers { flights.append(solve_row(contact, speed, net, centers, y)) }
+  flights
+}
+
+simd fn solve_row(
+  contact: Contact,
+  speed: ShotSpeed,
+  net: Height,
+  xs: [Coordinate],
+  y: Coordinate,
+) -> List<Flight?> {
+  claim result.size == xs.size
+
+  var times = List.filled(xs.size, 0.0), net_xs = copy times, net_heights = copy times
+  var is_over = List.filled(xs.size, false)
+  for i, x in xs {
+    arc = flat_arc(contact, F64(speed.units), F64(x), F64(y))
+    (times[i], net_xs[i], net_heights[i]) = (arc.time, arc.net_x, arc.net_height)
+    is_over[i] = clears_net(arc, net)
+  }
+
+  List.filled_by(xs.size, i => {
+    if not is_over[i] { return none }
+    Flight {
+      x: xs[i],
+      y,
+      time: FlightTime(whole(times[i])),
+      net_x: Coordinate(whole(net_xs[i])),
+      net_height: FlightHeight(whole(net_heights[i])),
+    }
+  })
+}
+
+// A ball hit at speed v from height h lands r away after t seconds if r² + (gt²/2 - h)² = (vt)².
+// That's a quadratic in t², and its smaller root is the flatter arc.
+inline fn flat_arc(contact: Contact, speed: F64, x: F64, y: F64) -> Arc {
+  height = F64(contact.height.units)
+  across = x - F64(contact.x.units)
+  along = y + F64(contact.off_net.units)
+  distance_squared = across * across + along * along + height * height
+  energy = speed * speed + gravity * height
+  root = (energy * energy - gravity * gravity * distance_squared).sqrt()  // NaN if it's too far.
+  time_squared = 2.0 * distance_squared / (energy + root)  // This form has no cancellation.
+
+  before_net = F64(contact.off_net.units) / along  // As a share of the flight.
+  center_height = (1.0 - before_net) * (height + gravity / 2.0 * time_squared * before_net)
+  Arc {
+    time: (time_squared.sqrt() * 1000.0).floor(),
+    net_x: (F64(contact.x.units) + across * before_net + 0.5).floor(),
+    net_height: (center_height + 0.5).floor() - F64(ball_radius_mm),
+  }
+}
+
+// The whole ball has to pass over the tape and between the antennas.
+inline fn clears_net(arc: Arc, net: Height) -> Bool {
+  (arc.net_height >= F64(net.units))
+    & (arc.net_x >= F64(ball_radius_mm))
+    & (arc.net_x <= F64(side_mm - ball_radius_mm))
+}
+
+fn whole(number: F64) -> Int {
+  number.to_int() else panic("an arc that clears the net is finite")
+}

@@ -1,0 +1,41 @@
+// The defenders' half of the court, and the grid of landing spots on it.
+//
+// x runs along the net from the defenders' left sideline, and y from the net to their end line.
+// Vector loops work in whole millimeters and milliseconds, which are the `units` of these Decimals.
+
+pub type Meters = Decimal(3)
+pub type MetersPerSecond = Decimal(3)
+pub type Seconds = Decimal(3)
+
+pub const side_mm = 8000
+pub const ball_radius_mm = 105
+
+// An x or a y on the court, in millimeters.
+pub type Coordinate = i32 where 0 <= it <= side_mm
+
+// Whole centimeters put the center of every cell on a whole millimeter.
+pub type CellSize = Meters
+  where 0.01 <= it <= 8 and it.units % 10 == 0 and side_mm % it.units == 0,
+    "must be whole centimeters that divide 8 m, such as 0.05, 0.1 or 0.25"
+
+// Square cells, numbered row by row from the net. A ball lands on a cell's center.
+pub data Grid { cell_size: CellSize }
+
+pub fn Grid.cells_per_side(self) -> Size {
+  claim 1 <= result <= 800 and result * @cell_size.units == side_mm
+
+  side_mm / @cell_size.units
+}
+
+pub fn Grid.cell_count(self) -> Size { @cells_per_side() * @cells_per_side() }
+
+// The x of each column's centers, which is also the y of each row's.
+pub fn Grid.centers(self) -> List<Coordinate> {
+  claim result.size == @cells_per_side()
+
+  size = @cell_size.units
+  List.filled_by(@cells_per_side(), index => Coordinate(index * size + size / 2))
+}
+
+expect Grid { cell_size: 2 }.centers() == [1000, 3000, 5000, 7000]
+expect Grid { cell_size: 0.01 }.cell_count() == 640_000
