@@ -38,7 +38,12 @@ pub fn solve(contact: Contact, speed: ShotSpeed, net: Height, grid: Grid) -> Lis
 
   centers = grid.centers()
   var flights = List<Flight?>()
-  for y in centers { flights.append(solve_row(contact, speed, net, centers, y)) }
+  for row, y in centers {
+    invariant flights.size == row * centers.size
+
+    flights.append(solve_row(contact, speed, net, centers, y))
+  }
+
   flights
 }
 

@@ -1,0 +1,143 @@
+// What two players can do about one ball.
+import ./arcs { Flight, FlightTime, Height }
+import ./court { Coordinate, Meters, MetersPerSecond, Seconds, ball_radius_mm }
+
+// These ranges are far wider than any real player's. They keep a squared range in a 32-bit lane.
+pub type Reach = Meters where 0 <= it <= 3, "must be from 0 to 3 m"
+pub type RunSpeed = MetersPerSecond where 0 <= it <= 15, "must be from 0 to 15 m/s"
+pub type Delay = Seconds where 0 <= it <= 5, "must be from 0 to 5 s"
+pub type BlockWidth = Meters where 0 <= it <= 8, "must be from 0 to 8 m"
+
+pub const max_range_mm = 36_000  // The longest reach, and the fastest run for the longest flight.
+
+// How far from their place a player can play a ball, in millimeters. -1 means that they can't.
+pub type Range = i32 where -1 <= it <= max_range_mm
+
+// Both players have the same reach, reaction and running speed.
+pub data Team {
+  reach: Reach,
+  reaction: Delay,
+  speed: RunSpeed,
+  block_width: BlockWidth,
+  block_height: Height,
+  landing: Delay,  // How long after the hit the blocker is back on the sand.
+}
+
+// The blocker stands at the net, where y is 0.
+pub data Position { blocker_x: Coordinate, defender_x: Coordinate, defender_y: Coordinate }
+
+// What becomes of a ball, from best to worst for the defense.
+pub type Sand = unreachable | blocked | covered | open
+
+pub fn Team.outcome(self, position: Position, ball: Flight?) -> Sand {
+  claim (result is :unreachable) == (ball is none)
+
+  // Rounding never flatters the defense: a ball that isn't open is one that somebody gets to.
+  claim if ball is some(flight) and result is :blocked {
+    flight.net_height < @block_height.units
+      and 2 * ((Int(flight.net_x) - position.blocker_x).abs() - ball_radius_mm)
+        <= @block_width.units
+  }
+
+  claim if ball is some(flight) and result is :covered {
+    gets_there(self, position.defender_x, position.defender_y, flight, flight.time)
+      or gets_there(self, position.blocker_x, 0, flight, flight.time - @landing.units)
+  }
+
+  flight = ball else return :unreachable
+  if (flight.net_x - position.blocker_x).abs() <= @block_range(flight.net_height) {
+    return :blocked
+  }
+
+  is_dug = @digs(position.defender_x, position.defender_y, flight)
+  if is_dug or @chases(position.blocker_x, flight) { :covered } else { :open }
+}
+
+fn Team.digs(self, x: Coordinate, y: Coordinate, flight: Flight) -> Bool {
+  claim if result { gets_there(self, x, y, flight, flight.time) }
+
+  range = @defender_range(flight.time)
+  proof squares_keep_order(1000 * range, exact_range(self, flight.time))
+  is_within(range, x, y, flight)
+}
+
+fn Team.chases(self, x: Coordinate, flight: Flight) -> Bool {
+  claim if result { gets_there(self, x, 0, flight, flight.time - @landing.units) }
+
+  range = @blocker_range(flight.time)
+  proof squares_keep_order(1000 * range, exact_range(self, flight.time - @landing.units))
+  is_within(range, x, 0, flight)
+}
+
+// How far along the net from the blocker a ball at this height can cross and still touch the hands.
+pub inline fn Team.block_range(self, net_height: i32) -> Range {
+  half_width = i32(@block_width.units / 2)
+  if net_height < i32(@block_height.units) { half_width + ball_radius_mm } else { -1 }
+}
+
+// A player reacts, runs straight at full speed, and reaches for the rest of the way.
+pub inline fn Team.defender_range(self, time: FlightTime) -> Range {
+  running_time = max(time - i32(@reaction.units), 0)
+  i32(@reach.units) + i32(@speed.units) * running_time / 1000
+}
+
+// The blocker plays no ball while in the air, and then does as the defender does.
+pub inline fn Team.blocker_range(self, time: FlightTime) -> Range {
+  time_left = time - i32(@landing.units)
+  range = @defender_range(max(time_left, 0))
+  if time_left >= 0 { range } else { -1 }
+}
+
+fn is_within(range: Range, x: Coordinate, y: Coordinate, flight: Flight) -> Bool {
+  (across, along) = (flight.x - x, flight.y - y)
+  range >= 0 and across * across + along * along <= range * range
+}
+
+// Whether a player at (x, y) can play the ball within `time` milliseconds, with no rounding.
+spec fn gets_there(team: Team, x: Int, y: Int, flight: Flight, time: Int) -> Bool {
+  microns = exact_range(team, time)
+  (across, along) = (flight.x - x, flight.y - y)
+  time >= 0 and 1_000_000 * (across * across + along * along) <= microns * microns
+}
+
+spec fn exact_range(team: Team, time: Int) -> Int {
+  1000 * team.reach.units + team.speed.units * max(time - team.reaction.units, 0)
+}
+
+// The same block, with players who run, react and reach at least as well.
+pub spec fn is_no_slower(faster: Team, slower: Team) -> Bool {
+  faster.speed >= slower.speed
+    and faster.reaction <= slower.reaction
+    and faster.reach >= slower.reach
+    and faster.landing <= slower.landing
+    and faster.block_width == slower.block_width
+    and faster.block_height == slower.block_height
+}
+
+pub proof fn faster_lets_no_ball_drop(
+  faster: Team,
+  slower: Team,
+  position: Position,
+  ball: Flight?,
+) {
+  require is_no_slower(faster, slower)
+
+  claim if faster.outcome(position, ball) is :open { slower.outcome(position, ball) is :open }
+
+  if ball is some(flight) {
+    faster_reaches_farther(faster, slower, flight.time)
+    squares_keep_order(slower.defender_range(flight.time), faster.defender_range(flight.time))
+    squares_keep_order(slower.blocker_range(flight.time), faster.blocker_range(flight.time))
+  }
+}
+
+proof fn faster_reaches_farther(faster: Team, slower: Team, time: FlightTime) {
+  require is_no_slower(faster, slower)
+
+  claim slower.defender_range(time) <= faster.defender_range(time)
+  claim slower.blocker_range(time) <= faster.blocker_range(time)
+}
+
+proof fn squares_keep_order(a: Int, b: Int) {
+  claim if 0 <= a <= b { a * a <= b * b }
+}
