@@ -1,0 +1,43 @@
+// Attacks and teams for tests. Generated values of the types mostly hit the net or cover
+// everything, so these stay near real volleyball, where all four kinds of sand turn up.
+import sim
+import ./arcs { Contact }
+import ./attack { Attack, Shot }
+import ./court { Coordinate, Grid, Meters, MetersPerSecond, Seconds }
+import ./defense { Position, Team }
+
+pub fn likely_attack(grid: Grid) -> Attack {
+  contact = Contact {
+    x: Meters.units(Sim.below(9000) - 500),
+    off_net: Meters.units(Sim.below(2000)),
+    height: Meters.units(2600 + Sim.below(900)),
+  }
+
+  shots = List.filled_by(1 + Sim.below(4), _ => Shot {
+    speed: MetersPerSecond.units(3000 + Sim.below(sim.one_of([6000, 22_000]))),
+    weight: 1 + Sim.below(9),
+  })
+
+  Attack(contact, shots, 2.43, grid)
+}
+
+pub fn likely_team() -> Team {
+  Team {
+    reach: Meters.units(Sim.below(1500)),
+    reaction: Seconds.units(Sim.below(500)),
+    speed: MetersPerSecond.units(Sim.below(6000)),
+    block_width: Meters.units(Sim.below(1000)),
+    block_height: Meters.units(2400 + Sim.below(900)),
+    landing: Seconds.units(Sim.below(800)),
+  }
+}
+
+pub fn any_position() -> Position {
+  Position {
+    blocker_x: any_coordinate(),
+    defender_x: any_coordinate(),
+    defender_y: any_coordinate(),
+  }
+}
+
+fn any_coordinate() -> Coordinate { Coordinate(Sim.below(8001)) }

@@ -1,0 +1,73 @@
+// Maps the court for one position, a cell at a time.
+import ./attack { Attack }
+import ./defense { Position, Sand, Team, is_no_slower }
+
+pub type Survey {
+  pub readonly cells: List<Sand>,
+  // The sum, over the open cells, of the weights of the shots that score there.
+  pub readonly open_weight: Int,
+}
+
+pub fn Survey.new(attack: Attack, team: Team, position: Position) -> Survey {
+  claim result.cells.size == attack.grid.cell_count()
+  claim every cell, sand in result.cells { (sand is :open) == scores(attack, team, position, cell) }
+
+  cells = List.filled_by(attack.grid.cell_count(), cell => sand_at(attack, team, position, cell))
+  open_weight = attack.shots.sum(shot => {
+    shot.weight * shot.flights.count(ball => team.outcome(position, ball) is :open)
+  })
+
+  Survey { cells, open_weight }
+}
+
+pub fn Survey.count(self, sand: Sand) -> Size { @cells.count(cell => cell == sand) }
+
+// The attacker picks the shot, so a cell is as bad as the worst ball that's aimed at it.
+fn sand_at(attack: Attack, team: Team, position: Position, cell: Size) -> Sand {
+  require cell < attack.grid.cell_count()
+
+  claim (result is :open) == scores(attack, team, position, cell)
+
+  for sand in [Sand.open, :covered, :blocked] {
+    if attack.shots.any(shot => team.outcome(position, shot.flights[cell]) == sand) { return sand }
+  }
+
+  :unreachable
+}
+
+spec fn scores(attack: Attack, team: Team, position: Position, cell: Int) -> Bool {
+  any shot in attack.shots {
+    shot.flights.get(cell) is some(ball) and team.outcome(position, ball) is :open
+  }
+}
+
+pub proof fn counts_total_the_grid(attack: Attack, team: Team, position: Position) {
+  spec survey = Survey.new(attack, team, position)
+  claim survey.count(:unreachable)
+      + survey.count(:blocked)
+      + survey.count(:covered)
+      + survey.count(:open)
+    == attack.grid.cell_count()
+}
+
+pub proof fn faster_opens_no_cell(
+  attack: Attack,
+  faster: Team,
+  slower: Team,
+  position: Position,
+  cell: Size,
+) {
+  require is_no_slower(faster, slower), cell < attack.grid.cell_count()
+
+  claim if Survey.new(attack, faster, position).cells[cell] is :open {
+    Survey.new(attack, slower, position).cells[cell] is :open
+  }
+
+  prove every shot in attack.shots {
+    if faster.outcome(position, shot.flights[cell]) is :open {
+      slower.outcome(position, shot.flights[cell]) is :open
+    }
+  } by {
+    defense.faster_lets_no_ball_drop(faster, slower, position, shot.flights[cell])
+  }
+}
