@@ -1,12 +1,29 @@
 // Every ball that an attacker can put on the court.
 import parallel
 import ./arcs { Contact, Flight, Height, ShotSpeed }
-import ./court { Grid }
+import ./court { Grid, MetersPerSecond }
 
 // How often a shot is hit, compared with the others.
 pub type Weight = Int where 1 <= it <= 1_000_000
 
 pub data Shot { speed: ShotSpeed, weight: Weight }
+
+pub Shot is Shown {
+  fn text(self) -> Text { "{@speed.text().without_trailing_zeros()}:{@weight}" }
+}
+
+// Reads SPEED:WEIGHT, or SPEED alone for a weight of 1.
+pub Shot is FromText {
+  misfit = "must be SPEED or SPEED:WEIGHT, with a speed above 0 and up to 100 m/s, and a whole weight from 1 to 1000000"
+
+  fn read(text: Str) -> Shot? {
+    (speed, weight) = text.cut(':')
+    Shot {
+      speed: try ShotSpeed.of(try MetersPerSecond.read(speed)),
+      weight: try Weight.of(try (weight else "1").to_int()),
+    }
+  }
+}
 
 // A shot's flight to each cell.
 pub data SolvedShot { weight: Weight, flights: List<Flight?> }
@@ -25,3 +42,7 @@ pub fn Attack.new(contact: Contact, shots: [Shot], net: Height, grid: Grid) -> A
 
   Attack { contact, grid, shots: solved }
 }
+
+expect Shot.read("7.5:3") == Shot { speed: 7.5, weight: 3 }
+expect Shot.read("20") == Shot { speed: 20, weight: 1 }
+expect Shot.read(each("", "0", "-5", "100.001", "nan", "20:", "20:0", "20:1.5", "20:1:1")) is none

@@ -1,0 +1,35 @@
+// Puts a position and its map into words.
+import ./attack { Attack }
+import ./court { Meters }
+import ./defense { Position, Sand }
+import ./survey { Survey }
+
+pub fn positions(position: Position) -> Text {
+  """
+    Blocker   {meters(position.blocker_x)} m from the left sideline, at the net
+    Defender  {meters(position.defender_x)} m from the left sideline, {meters(position.defender_y)} m from the net
+
+    """
+}
+
+pub fn totals(attack: Attack, survey: Survey) -> Text {
+  cell_area = F64(attack.grid.cell_size).powi(2)
+  var text = ""
+  for sand in Sand.all {
+    text.add("{total_line(sand.name, survey.count(sand), cell_area)}\n")
+  }
+
+  text.add("{total_line("total", survey.cells.size, cell_area)}\n\n")
+
+  all_weight = attack.shots.sum(shot => shot.weight)
+  weighted_area = F64(survey.open_weight) / F64(all_weight) * cell_area
+  text.add("Weighted open area: {weighted_area.to_fixed(2)} m²\n")
+  text
+}
+
+fn total_line(name: Str, cells: Int, cell_area: F64) -> Text {
+  area = (F64(cells) * cell_area).to_fixed(2)
+  "{name.pad_end(11)} {cells.with_commas().pad_start(7)} cells {area.pad_start(6)} m²"
+}
+
+fn meters(millimeters: Int) -> Text { Meters.units(millimeters).text().without_trailing_zeros() }
