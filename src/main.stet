@@ -1,9 +1,11 @@
 import cli
 import io
+import terminal
 import ./arcs { Contact, ContactX, Height, OffNet }
 import ./attack { Attack, Shot }
 import ./court { CellSize, Coordinate, Grid, OnCourt }
 import ./defense { BlockWidth, Delay, Position, Reach, RunSpeed, Team }
+import ./picture
 import ./report
 import ./survey { Survey }
 
@@ -72,16 +74,22 @@ fn Options.team(self) -> Team {
 
 fn main() -> u8 {
   options = cli.read<Options>("open-sand") catch e { return cli.report(e) }
-  attack = options.attack()
+  (attack, team) = (options.attack(), options.team())
   position = Position {
     blocker_x: Coordinate(options.blocker.units),
     defender_x: Coordinate(options.defender.0.units),
     defender_y: Coordinate(options.defender.1.units),
   }
 
-  survey = Survey(attack, options.team(), position)
-  text = "{report.positions(position)}\n{report.totals(attack, survey)}"
-  io.with_stdout(add => add(text)) catch e {
+  survey = Survey(attack, team, position)
+  palette = terminal.palette(:output)
+  sections = [
+    picture.draw(attack, team, position, survey, palette),
+    report.positions(position),
+    report.totals(attack, survey, palette),
+  ]
+
+  io.with_stdout(add => add(sections.join("\n"))) catch e {
     return io.report(1, "open-sand: output was lost: {e}")
   }
 

@@ -7,23 +7,22 @@ fn with_tool(scene: fn()) { scenarios.run(main, autostart: false, scene) }
 const small_case = "--contact-x 3 --off-net 1 --height 3.2 --shot 25:3 --shot 8.5 --reaction 0 "
   + "--run-speed 0 --block-width 0.2 --landing 5 --cell 2"
 
-test "a position is reported with its counts" with scenarios {
+const small_case_output: Str = embed "../test/small.out"
+
+test "a position is drawn with its counts" with scenarios {
   with_tool(() => {
-    expect run_command("{small_case} --blocker 3 --defender 7 6.5") == CommandResult {
-      stdout: """
-        Blocker   3 m from the left sideline, at the net
-        Defender  7 m from the left sideline, 6.5 m from the net
+    expect run_command("{small_case} --blocker 3 --defender 7 6.5")
+      == CommandResult { stdout: small_case_output }
+  })
+}
 
-        unreachable       4 cells  16.00 m²
-        blocked           2 cells   8.00 m²
-        covered           1 cells   4.00 m²
-        open              9 cells  36.00 m²
-        total            16 cells  64.00 m²
-
-        Weighted open area: 24.00 m²
-
-        """,
-    }
+test "a terminal gets colors" with scenarios {
+  with_tool(() => {
+    shown = run_command(
+      "TERM=xterm-256color {small_case} --blocker 3 --defender 7 6.5",
+      has_terminal: true,
+    )
+    expect shown.exit_code == 0 and shown.stdout.contains("48;5;221")
   })
 }
 

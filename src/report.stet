@@ -1,25 +1,30 @@
 // Puts a position and its map into words.
+import colors { ColorSupport }
+import extra/tui
 import ./attack { Attack }
 import ./court { Meters }
 import ./defense { Position, Sand }
+import ./picture
 import ./survey { Survey }
 
 pub fn positions(position: Position) -> Text {
   """
-    Blocker   {meters(position.blocker_x)} m from the left sideline, at the net
-    Defender  {meters(position.defender_x)} m from the left sideline, {meters(position.defender_y)} m from the net
+    B  blocker   {meters(position.blocker_x)} m from the left sideline, at the net
+    D  defender  {meters(position.defender_x)} m from the left sideline, {meters(position.defender_y)} m from the net
 
     """
 }
 
-pub fn totals(attack: Attack, survey: Survey) -> Text {
+// The counts, which are also the picture's key.
+pub fn totals(attack: Attack, survey: Survey, palette: ColorSupport) -> Text {
   cell_area = F64(attack.grid.cell_size).powi(2)
   var text = ""
   for sand in Sand.all {
-    text.add("{total_line(sand.name, survey.count(sand), cell_area)}\n")
+    key = tui.format_runs([picture.mark(sand)], palette)
+    text.add("{key}  {total_line(sand.name, survey.count(sand), cell_area)}\n")
   }
 
-  text.add("{total_line("total", survey.cells.size, cell_area)}\n\n")
+  text.add("   {total_line("total", survey.cells.size, cell_area)}\n\n")
 
   all_weight = attack.shots.sum(shot => shot.weight)
   weighted_area = F64(survey.open_weight) / F64(all_weight) * cell_area
@@ -29,7 +34,8 @@ pub fn totals(attack: Attack, survey: Survey) -> Text {
 
 fn total_line(name: Str, cells: Int, cell_area: F64) -> Text {
   area = (F64(cells) * cell_area).to_fixed(2)
-  "{name.pad_end(11)} {cells.with_commas().pad_start(7)} cells {area.pad_start(6)} m²"
+  noun = if cells == 1 { "cell " } else { "cells" }
+  "{name.pad_end(11)} {cells.with_commas().pad_start(7)} {noun} {area.pad_start(6)} m²"
 }
 
 fn meters(millimeters: Int) -> Text { Meters.units(millimeters).text().without_trailing_zeros() }

@@ -1,0 +1,94 @@
+// Draws the court from above, with the net at the top.
+import colors { ColorSupport }
+import extra/tui { Run, Style }
+import ./attack { Attack }
+import ./court { Grid, side_mm }
+import ./defense { Position, Sand, Team }
+import ./survey { Survey }
+
+// A character is about twice as tall as it's wide, so this looks square.
+const columns = 64
+const rows = 32
+const column_mm = side_mm / columns
+const row_mm = side_mm / rows
+
+const margin = "    "  // Room for a row's label.
+const player_style = Style { color: :numbered(16), background: :numbered(231), bold: true }
+
+// Each kind has its own character, so the picture reads without color too.
+pub table mark(sand: Sand) -> Run {
+  :unreachable => colored(" ", 250, 238)
+  :blocked     => colored("#", 110, 24)
+  :covered     => colored(".", 151, 29)
+  :open        => colored("o", 130, 221)
+}
+
+fn colored(text: Str, color: u8, background: u8) -> Run {
+  Run { text, style: Style { color: :numbered(color), background: :numbered(background) } }
+}
+
+pub fn draw(
+  attack: Attack,
+  team: Team,
+  position: Position,
+  survey: Survey,
+  palette: ColorSupport,
+) -> Text {
+  var lines: List<Text> = [
+    attacker_line(attack),
+    tui.format_runs(net_line(team, position), palette),
+  ]
+  for row in 0..rows {
+    var marks =
+      List.filled_by(columns, column => mark(worst_under(attack.grid, survey, column, row)))
+    if row == row_at(position.defender_y) { marks[column_at(position.defender_x)] = player("D") }
+    lines.push("{row_label(row)}|{tui.format_runs(marks, palette)}|")
+  }
+
+  lines.push("{margin}+{"-".repeat(columns)}+")
+  lines.push("{margin}{List.filled_by(8, meter => "{meter}".pad_end(columns / 8)).join("")} 8 m")
+  "{lines.join("\n")}\n"
+}
+
+// A character shows the worst of the cells that it touches, so no sliver of open sand is hidden.
+fn worst_under(grid: Grid, survey: Survey, column: Int, row: Int) -> Sand {
+  size = grid.cell_size.units
+  var worst = Sand.unreachable
+  for y in row * row_mm / size..((row + 1) * row_mm).ceil_div(size) {
+    for x in column * column_mm / size..((column + 1) * column_mm).ceil_div(size) {
+      sand = survey.cells[y * grid.cells_per_side() + x]
+      if Int(sand) > Int(worst) { worst = sand }
+    }
+  }
+
+  worst
+}
+
+// An attacker who's outside the court is drawn above the nearer antenna.
+fn attacker_line(attack: Attack) -> Text {
+  x = attack.contact.x.units
+  indent = if x < 0 { 0 } else if x > side_mm { columns + 1 } else { column_at(x) + 1 }
+  "{margin}{" ".repeat(indent)}A"
+}
+
+fn net_line(team: Team, position: Position) -> List<Run> {
+  half_width = team.block_width.units / 2
+  first = column_at(max(position.blocker_x - half_width, 0))
+  last = column_at(min(position.blocker_x + half_width, side_mm))
+  [
+    Run { text: "net +{"=".repeat(first)}" },
+    player("B".repeat(last - first + 1)),
+    Run { text: "{"=".repeat(columns - 1 - last)}+" },
+  ]
+}
+
+fn player(text: Str) -> Run { Run { text, style: player_style } }
+
+fn row_label(row: Int) -> Text {
+  far_edge = (row + 1) * row_mm
+  if far_edge % 1000 == 0 { "{far_edge / 1000} m " } else { margin }
+}
+
+// The far lines belong to the last column and row.
+fn column_at(x: Int) -> Int { min(x / column_mm, columns - 1) }
+fn row_at(y: Int) -> Int { min(y / row_mm, rows - 1) }

@@ -1,0 +1,31 @@
+import sim
+import ./arcs { Contact }
+import ./court { CellSize, Coordinate }
+import ./samples { any_position, likely_attack, likely_team }
+
+test "every open cell is drawn open, unless the defender stands on it" (_run: u8) {
+  grid = Grid { cell_size: sim.one_of<CellSize>([0.2, 0.32, 0.5, 1.6, 8]) }
+  (attack, team, position) = (likely_attack(grid), likely_team(), any_position())
+  survey = Survey(attack, team, position)
+  picture = draw(attack, team, position, survey, :plain)
+  lines = picture.lines()
+  centers = grid.centers()
+  for cell, sand in survey.cells {
+    (x, y) = (centers[cell % centers.size], centers[cell / centers.size])
+    if sand is :open { expect lines[2 + y / 250][5 + x / 125] is 'o' | 'D' }
+  }
+
+  if survey.count(:open) == 0 { expect not picture.contains("o") }
+}
+
+test "players on the lines, and an attacker beyond them, stay in the frame" {
+  (x, edge, a_at, b_at) = each((arcs.ContactX(-3), Coordinate(0), 4, 5), (11, 8000, 69, 68))
+  attack = Attack(Contact { x, off_net: 1, height: 3 }, [], 2.43, Grid { cell_size: 8 })
+  team = Team { reach: 1, reaction: 0, speed: 0, block_width: 8, block_height: 3, landing: 0 }
+  position = Position { blocker_x: edge, defender_x: edge, defender_y: edge }
+  picture = draw(attack, team, position, Survey(attack, team, position), :plain)
+  lines = picture.lines()
+  expect lines[0][a_at] == 'A' and lines[1][b_at] == 'B'
+  expect lines[if edge == 0 { 2 } else { 33 }][b_at] == 'D'
+  expect lines[1..35].all(line => line.size == 70)
+}
