@@ -1,0 +1,72 @@
+import sim
+import ./attack { Shot }
+import ./court { Grid }
+import ./defense { RunSpeed }
+import ./samples { likely_attack, likely_team }
+import ./stations { Step }
+
+fn spaced(step: Step) -> Candidates {
+  stations = Stations.spaced(step)
+  Candidates { blocker_xs: stations, defender_xs: stations, defender_ys: stations }
+}
+
+// Maps the court for every position, and takes the first of the best.
+fn plain_best(attack: Attack, team: Team, step: Step) -> Position {
+  var positions = List<Position>()
+  for defender_y in i32(0)..=8000 by step {
+    for blocker_x in i32(0)..=8000 by step {
+      for defender_x in i32(0)..=8000 by step {
+        positions.push(Position { blocker_x, defender_x, defender_y })
+      }
+    }
+  }
+
+  expect positions.size == spaced(step).count()
+  positions.min_by(
+    position => (
+      Survey(attack, team, position).open_weight,
+      (attack.contact.x.units - position.blocker_x).abs(),
+      (position.defender_x - 4000).pow(2) + (position.defender_y - 4000).pow(2),
+    )
+  ) else panic("there's a position")
+}
+
+test "the recommendation is the plain search's" (_run: u8) {
+  (attack, team) = (likely_attack(Grid { cell_size: 1 }), likely_team())
+  step = sim.one_of<Step>([1600, 2000, 2500, 8000])
+  recommended = recommend(attack, team, spaced(step))
+  expect recommended.position == plain_best(attack, team, step)
+  expect recommended.survey == Survey(attack, team, recommended.position)
+}
+
+test "a faster team never leaves more weight open, wherever it's sent" (_run: u8) {
+  (attack, slower) = (likely_attack(Grid { cell_size: 0.5 }), likely_team())
+  faster = Team { ..slower, speed: slower.speed + RunSpeed.units(Sim.below(1000)) }
+  expect recommend(attack, faster, spaced(500)).survey.open_weight
+    <= recommend(attack, slower, spaced(500)).survey.open_weight
+}
+
+const usual_team = Team {
+  reach: 1,
+  reaction: 0.25,
+  speed: 4,
+  block_width: 0.6,
+  block_height: 3,
+  landing: 0.5,
+}
+
+test "if no ball clears the net, the players stand in the usual places" {
+  shots = [Shot { speed: 1, weight: 1 }]
+  attack = Attack(Contact { x: 1.4, off_net: 1, height: 2 }, shots, 2.43, Grid { cell_size: 1 })
+  recommended = recommend(attack, usual_team, spaced(500))
+  expect recommended.position == Position { blocker_x: 1500, defender_x: 4000, defender_y: 4000 }
+  expect recommended.survey.count(:unreachable) == 64
+}
+
+test "the defender follows the shot that's hit most" {
+  (poke_weight, is_short) = each((1, false), (1000, true))
+  shots = [Shot { speed: 20, weight: 10 }, Shot { speed: 4.5, weight: poke_weight }]
+  attack =
+    Attack(Contact { x: 4, off_net: 1.2, height: 3.3 }, shots, 2.43, Grid { cell_size: 0.25 })
+  expect (recommend(attack, usual_team, spaced(500)).position.defender_y < 3000) == is_short
+}
