@@ -3,11 +3,12 @@ import io
 import terminal
 import ./arcs { Contact, ContactX, Height, OffNet }
 import ./attack { Attack, Shot }
-import ./court { CellSize, Coordinate, Grid, OnCourt }
-import ./defense { BlockWidth, Delay, Position, Reach, RunSpeed, Team }
+import ./court { CellSize, Coordinate, Grid, Meters, OnCourt }
+import ./defense { BlockWidth, Delay, Reach, RunSpeed, Team }
 import ./picture
 import ./report
-import ./survey { Survey }
+import ./search { Candidates, Recommendation }
+import ./stations { Stations, Step }
 
 // A hard hit, a roll shot, a deep looping shot, a cut and a poke.
 const usual_shots: List<Shot> = [
@@ -18,13 +19,16 @@ const usual_shots: List<Shot> = [
   Shot { speed: 4.5, weight: 1 },
 ]
 
-// Maps where a beach volleyball attacker can land the ball. Units are meters and seconds.
-// X is measured from the defenders' left sideline, and Y from the net.
+type Spacing = Meters where 0.01 <= it <= 8, "must be from 0.01 to 8 m"
+
+// Maps where a beach volleyball attacker can land the ball, and suggests where the blocker and the
+// defender should stand. Units are meters and seconds. X is measured from the defenders' left
+// sideline, and Y from the net.
 data Options {
   contact_x: ContactX = 1.5,  // where along the net the ball is hit
   off_net: OffNet = 0.8,      // how far from the net it's hit
   height: Height = 3.1,       // how high it's hit
-  // a shot's speed and how often it's hit; repeat for each (default 20:5 11:2 8 6 4.5)
+  // a shot's speed, and how often it's hit (20:5, 11:2, 8, 6 and 4.5 by default)
   shots: List<Shot>,
   net: Height = 2.43,             // the net's height
   reach: Reach = 1,               // how far a player reaches without running
@@ -34,8 +38,9 @@ data Options {
   block_height: Height = 3,       // how high they reach
   landing: Delay = 0.5,           // how long after the hit the blocker lands
   cell: CellSize = 0.05,          // the side of a cell
-  blocker: OnCourt,               // where the blocker stands
-  defender: (OnCourt, OnCourt),   // where the defender stands
+  step: Spacing = 0.1,            // the distance between the positions that are tried
+  blocker: OnCourt?,              // keep the blocker here
+  defender: (OnCourt, OnCourt)?,  // keep the defender here
 }
 
 Options is cli.Cli {
@@ -51,6 +56,7 @@ Options is cli.Cli {
   block_height as "--block-height METERS",
   landing as "--landing SECONDS",
   cell as "--cell METERS",
+  step as "--step METERS",
   blocker as "--blocker X",
   defender as "--defender X Y"
 }
@@ -72,20 +78,28 @@ fn Options.team(self) -> Team {
   }
 }
 
+fn Options.candidates(self) -> Candidates {
+  Candidates {
+    blocker_xs: @stations(@blocker),
+    defender_xs: @stations(@defender.map(place => place.0)),
+    defender_ys: @stations(@defender.map(place => place.1)),
+  }
+}
+
+fn Options.stations(self, kept_at: OnCourt?) -> Stations {
+  place = kept_at else return Stations.spaced(Step(@step.units))
+  Stations.only(Coordinate(place.units))
+}
+
 fn main() -> u8 {
   options = cli.read<Options>("open-sand") catch e { return cli.report(e) }
-  (attack, team) = (options.attack(), options.team())
-  position = Position {
-    blocker_x: Coordinate(options.blocker.units),
-    defender_x: Coordinate(options.defender.0.units),
-    defender_y: Coordinate(options.defender.1.units),
-  }
+  (attack, team, candidates) = (options.attack(), options.team(), options.candidates())
+  Recommendation { position, survey } = search.recommend(attack, team, candidates)
 
-  survey = Survey(attack, team, position)
   palette = terminal.palette(:output)
   sections = [
     picture.draw(attack, team, position, survey, palette),
-    report.positions(position),
+    report.positions(position, candidates.count()),
     report.totals(attack, survey, palette),
   ]
 

@@ -16,6 +16,39 @@ test "a position is drawn with its counts" with scenarios {
   })
 }
 
+// Everything but the line that says how many positions were tried.
+fn without_heading(output: Str) -> Text {
+  output.lines().filter(line => not line.ends_with(":")).join("\n")
+}
+
+test "the recommendation is drawn just as that position is when it's asked for" with scenarios {
+  with_tool(() => {
+    searched = run_command("--cell 0.5 --step 1").stdout
+    expect searched.contains("The best of 729 positions:")
+    (blocker, defender) = (words_of(searched, "B  "), words_of(searched, "D  "))
+    asked = run_command("--cell 0.5 --blocker {blocker[2]} --defender {defender[2]} {defender[8]}")
+    expect without_heading(asked.stdout) == without_heading(searched)
+  })
+}
+
+fn words_of(output: Str, start: Str) -> List<Text> {
+  for line in output.lines() {
+    if line.starts_with(start) { return line.words().map(word => Text(word)) }
+  }
+
+  panic("no line starts with that")
+}
+
+test "one player can be kept in place while the other is moved" with scenarios {
+  with_tool(() => {
+    blocker_kept = run_command("--cell 1 --step 2 --blocker 1.234").stdout
+    expect blocker_kept.contains("The best of 25 positions:\nB  blocker   1.234 m from")
+    defender_kept = run_command("--cell 1 --step 2 --defender 0.5 7.25").stdout
+    expect defender_kept.contains("The best of 5 positions:")
+    expect defender_kept.contains("0.5 m from the left sideline, 7.25 m from the net")
+  })
+}
+
 test "a terminal gets colors" with scenarios {
   with_tool(() => {
     shown = run_command(
@@ -36,13 +69,16 @@ test "a number that's out of range is refused by name" with scenarios {
     ("--reaction", "250", "from 0 to 5 s"),
     ("--run-speed", "16", "from 0 to 15 m/s"),
     ("--block-width", "60", "from 0 to 8 m"),
+    ("--step", "0", "from 0.01 to 8 m"),
+    ("--blocker", "8.001", "from 0 to 8 m"),
+    ("--defender", "4 -1", "from 0 to 8 m"),
     ("--cell", "0", "divide 8 m"),
     ("--cell", "0.3", "divide 8 m"),
     ("--cell", "0.125", "whole centimeters"),
   )
 
   with_tool(() => {
-    outcome = run_command("{option} {value} --blocker 1 --defender 1 1")
+    outcome = run_command("{option} {value}")
     expect outcome.exit_code == 2 and outcome.stdout == ""
     expect outcome.stderr.contains(option) and outcome.stderr.contains(reason)
   })

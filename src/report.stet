@@ -7,8 +7,15 @@ import ./defense { Position, Sand }
 import ./picture
 import ./survey { Survey }
 
-pub fn positions(position: Position) -> Text {
+pub fn positions(position: Position, tried: Int) -> Text {
+  heading = if tried == 1 {
+    "The only position tried"
+  } else {
+    "The best of {tried.with_commas()} positions"
+  }
+
   """
+    {heading}:
     B  blocker   {meters(position.blocker_x)} m from the left sideline, at the net
     D  defender  {meters(position.defender_x)} m from the left sideline, {meters(position.defender_y)} m from the net
 

@@ -2,13 +2,14 @@
 # Tests the output and exit codes of the built program, $PROGRAM. It runs in an empty folder.
 set -eu
 
-"$PROGRAM" --blocker 2 --defender 5 5 > out
+"$PROGRAM" > out
+grep -q 'The best of 531,441 positions' out
 grep -q 'total  *25,600 cells  64.00 m²' out
 
 "$PROGRAM" --help > out
 grep -q usage out
 
 code=0
-"$PROGRAM" --blocker 9 --defender 5 5 2> err || code=$?
+"$PROGRAM" --blocker 9 2> err || code=$?
 test "$code" = 2
 grep -q 'from 0 to 8 m' err

@@ -35,6 +35,7 @@ net +=======================BB=======================================+
     +----------------------------------------------------------------+
     0       1       2       3       4       5       6       7        8 m
 
+The only position tried:
 B  blocker   3 m from the left sideline, at the net
 D  defender  7 m from the left sideline, 6.5 m from the net
 
