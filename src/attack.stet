@@ -43,6 +43,8 @@ pub fn Attack.new(contact: Contact, shots: [Shot], net: Height, grid: Grid) -> A
   Attack { contact, grid, shots: solved }
 }
 
+pub fn Attack.total_weight(self) -> Int { @shots.sum(shot => shot.weight) }
+
 expect Shot.read("7.5:3") == Shot { speed: 7.5, weight: 3 }
 expect Shot.read("20") == Shot { speed: 20, weight: 1 }
 expect Shot.read(each("", "0", "-5", "100.001", "nan", "20:", "20:0", "20:1.5", "20:1:1")) is none

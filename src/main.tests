@@ -55,7 +55,7 @@ test "a terminal gets colors" with scenarios {
       "TERM=xterm-256color {small_case} --blocker 3 --defender 7 6.5",
       has_terminal: true,
     )
-    expect shown.exit_code == 0 and shown.stdout.contains("48;5;221")
+    expect shown.exit_code == 0 and shown.stdout.contains("48;5;208")
   })
 }
 

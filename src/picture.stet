@@ -2,7 +2,7 @@
 import colors { ColorSupport }
 import extra/tui { Run, Style }
 import ./attack { Attack }
-import ./court { Grid, side_mm }
+import ./court { side_mm }
 import ./defense { Position, Sand, Team }
 import ./survey { Survey }
 
@@ -15,16 +15,27 @@ const row_mm = side_mm / rows
 const margin = "    "  // Room for a row's label.
 const player_style = Style { color: :numbered(16), background: :numbered(231), bold: true }
 
-// Each kind has its own character, so the picture reads without color too.
-pub table mark(sand: Sand) -> Run {
-  :unreachable => colored(" ", 250, 238)
-  :blocked     => colored("#", 110, 24)
-  :covered     => colored(".", 151, 29)
-  :open        => colored("o", 130, 221)
+// From best to worst for the defense. Each has its own character, so it reads without color too.
+pub table Shade | symbol: Str | color: u8 | background: u8 {
+  unreachable   | " "         | 250       | 238
+  blocked       | "#"         | 67        | 24
+  covered       | "."         | 151       | 29
+  open          | "o"         | 179       | 223
+  wide_open     | "@"         | 166       | 208
 }
 
-fn colored(text: Str, color: u8, background: u8) -> Run {
-  Run { text, style: Style { color: :numbered(color), background: :numbered(background) } }
+pub table shade_of(sand: Sand) -> Shade {
+  :unreachable => :unreachable
+  :blocked     => :blocked
+  :covered     => :covered
+  :open        => :open
+}
+
+pub fn Shade.mark(self) -> Run {
+  Run {
+    text: @symbol,
+    style: Style { color: :numbered(@color), background: :numbered(@background) },
+  }
 }
 
 pub fn draw(
@@ -39,8 +50,7 @@ pub fn draw(
     tui.format_runs(net_line(team, position), palette),
   ]
   for row in 0..rows {
-    var marks =
-      List.filled_by(columns, column => mark(worst_under(attack.grid, survey, column, row)))
+    var marks = List.filled_by(columns, column => worst_under(attack, survey, column, row).mark())
     if row == row_at(position.defender_y) { marks[column_at(position.defender_x)] = player("D") }
     lines.push("{row_label(row)}|{tui.format_runs(marks, palette)}|")
   }
@@ -51,17 +61,23 @@ pub fn draw(
 }
 
 // A character shows the worst of the cells that it touches, so no sliver of open sand is hidden.
-fn worst_under(grid: Grid, survey: Survey, column: Int, row: Int) -> Sand {
-  size = grid.cell_size.units
-  var worst = Sand.unreachable
+fn worst_under(attack: Attack, survey: Survey, column: Int, row: Int) -> Shade {
+  size = attack.grid.cell_size.units
+  var worst = Shade.unreachable
   for y in row * row_mm / size..((row + 1) * row_mm).ceil_div(size) {
     for x in column * column_mm / size..((column + 1) * column_mm).ceil_div(size) {
-      sand = survey.cells[y * grid.cells_per_side() + x]
-      if Int(sand) > Int(worst) { worst = sand }
+      shade = shade_at(attack, survey, y * attack.grid.cells_per_side() + x)
+      if Int(shade) > Int(worst) { worst = shade }
     }
   }
 
   worst
+}
+
+fn shade_at(attack: Attack, survey: Survey, cell: Int) -> Shade {
+  sand = survey.cells[cell]
+  is_wide_open = sand is :open and 2 * survey.weights[cell] >= attack.total_weight()
+  if is_wide_open { :wide_open } else { shade_of(sand) }
 }
 
 // An attacker who's outside the court is drawn above the nearer antenna.

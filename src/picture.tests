@@ -1,6 +1,7 @@
 import sim
 import ./arcs { Contact }
-import ./court { CellSize, Coordinate }
+import ./attack { Shot }
+import ./court { CellSize, Coordinate, Grid }
 import ./samples { any_position, likely_attack, likely_team }
 
 test "every open cell is drawn open, unless the defender stands on it" (_run: u8) {
@@ -12,10 +13,12 @@ test "every open cell is drawn open, unless the defender stands on it" (_run: u8
   centers = grid.centers()
   for cell, sand in survey.cells {
     (x, y) = (centers[cell % centers.size], centers[cell / centers.size])
-    if sand is :open { expect lines[2 + y / 250][5 + x / 125] is 'o' | 'D' }
+    if sand is :open { expect lines[2 + y / 250][5 + x / 125] is 'o' | '@' | 'D' }
   }
 
-  if survey.count(:open) == 0 { expect not picture.contains("o") }
+  if survey.count(:open) == 0 {
+    expect not picture.contains("o") and not picture.contains("@")
+  }
 }
 
 test "players on the lines, and an attacker beyond them, stay in the frame" {
@@ -28,4 +31,14 @@ test "players on the lines, and an attacker beyond them, stay in the frame" {
   expect lines[0][a_at] == 'A' and lines[1][b_at] == 'B'
   expect lines[if edge == 0 { 2 } else { 33 }][b_at] == 'D'
   expect lines[1..35].all(line => line.size == 70)
+}
+
+test "sand is wide open once half of the weight scores there" {
+  // The one cell is open to the first shot, and out of the second's reach.
+  (other_weight, symbol) = each((3, "@"), (4, "o"))
+  shots = [Shot { speed: 8, weight: 3 }, Shot { speed: 1, weight: other_weight }]
+  attack = Attack(Contact { x: 4, off_net: 1, height: 3.2 }, shots, 2.43, Grid { cell_size: 8 })
+  team = Team { reach: 0, reaction: 0, speed: 0, block_width: 0, block_height: 0, landing: 0 }
+  survey = Survey(attack, team, Position { blocker_x: 0, defender_x: 0, defender_y: 0 })
+  expect shade_at(attack, survey, 0).symbol == symbol
 }

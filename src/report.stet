@@ -27,14 +27,15 @@ pub fn totals(attack: Attack, survey: Survey, palette: ColorSupport) -> Text {
   cell_area = F64(attack.grid.cell_size).powi(2)
   var text = ""
   for sand in Sand.all {
-    key = tui.format_runs([picture.mark(sand)], palette)
+    key = tui.format_runs([picture.shade_of(sand).mark()], palette)
     text.add("{key}  {total_line(sand.name, survey.count(sand), cell_area)}\n")
   }
 
-  text.add("   {total_line("total", survey.cells.size, cell_area)}\n\n")
+  text.add("   {total_line("total", survey.cells.size, cell_area)}\n")
+  wide_open_key = tui.format_runs([picture.Shade.wide_open.mark()], palette)
+  text.add("{wide_open_key}  is open sand where at least half of the attacker's shots score\n\n")
 
-  all_weight = attack.shots.sum(shot => shot.weight)
-  weighted_area = F64(survey.open_weight) / F64(all_weight) * cell_area
+  weighted_area = F64(survey.open_weight) / F64(attack.total_weight()) * cell_area
   text.add("Weighted open area: {weighted_area.to_fixed(2)} m²\n")
   text
 }

@@ -4,8 +4,8 @@ import ./defense { Position, Sand, Team, is_no_slower }
 
 pub type Survey {
   pub readonly cells: List<Sand>,
-  // The sum, over the open cells, of the weights of the shots that score there.
-  pub readonly open_weight: Int,
+  pub readonly weights: List<Int>,  // For each cell, the weight of the shots that score there.
+  pub readonly open_weight: Int,    // Their sum, which is what the search minimizes.
 }
 
 pub fn Survey.new(attack: Attack, team: Team, position: Position) -> Survey {
@@ -13,11 +13,8 @@ pub fn Survey.new(attack: Attack, team: Team, position: Position) -> Survey {
   claim every cell, sand in result.cells { (sand is :open) == scores(attack, team, position, cell) }
 
   cells = List.filled_by(attack.grid.cell_count(), cell => sand_at(attack, team, position, cell))
-  open_weight = attack.shots.sum(shot => {
-    shot.weight * shot.flights.count(ball => team.outcome(position, ball) is :open)
-  })
-
-  Survey { cells, open_weight }
+  weights = List.filled_by(cells.size, cell => weight_at(attack, team, position, cell))
+  Survey { cells, open_weight: weights.sum(), weights }
 }
 
 pub fn Survey.count(self, sand: Sand) -> Size { @cells.count(cell => cell == sand) }
@@ -33,6 +30,14 @@ fn sand_at(attack: Attack, team: Team, position: Position, cell: Size) -> Sand {
   }
 
   :unreachable
+}
+
+fn weight_at(attack: Attack, team: Team, position: Position, cell: Size) -> Int {
+  attack.shots.sum(shot => if team.outcome(position, shot.flights[cell]) is :open {
+    shot.weight
+  } else {
+    0
+  })
 }
 
 spec fn scores(attack: Attack, team: Team, position: Position, cell: Int) -> Bool {

@@ -41,14 +41,15 @@ test "a cell is as bad as its worst ball, and weighs as much as the shots that s
   survey = Survey(attack, team, position)
   var open_weight = 0
   for cell, sand in survey.cells {
-    var worst = 0
+    var worst = 0, weight = 0
     for shot in attack.shots {
       outcome = team.outcome(position, shot.flights[cell])
       worst = max(worst, Int(outcome))
-      if outcome is :open { open_weight += shot.weight }
+      if outcome is :open { weight += shot.weight }
     }
 
-    expect Int(sand) == worst
+    expect Int(sand) == worst and survey.weights[cell] == weight
+    open_weight += weight
   }
 
   expect survey.open_weight == open_weight

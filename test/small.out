@@ -16,22 +16,22 @@ net +=======================BB=======================================+
     |oooooooooooooooo################oooooooooooooooooooooooooooooooo|
     |oooooooooooooooo################oooooooooooooooooooooooooooooooo|
 4 m |oooooooooooooooo################oooooooooooooooooooooooooooooooo|
-    |oooooooooooooooo################oooooooooooooooooooooooooooooooo|
-    |oooooooooooooooo################oooooooooooooooooooooooooooooooo|
-    |oooooooooooooooo################oooooooooooooooooooooooooooooooo|
-5 m |oooooooooooooooo################oooooooooooooooooooooooooooooooo|
-    |oooooooooooooooo################oooooooooooooooooooooooooooooooo|
-    |oooooooooooooooo################oooooooooooooooooooooooooooooooo|
-    |oooooooooooooooo################oooooooooooooooooooooooooooooooo|
-6 m |oooooooooooooooo################oooooooooooooooooooooooooooooooo|
-    |oooooooooooooooooooooooooooooooooooooooooooooooo................|
-    |oooooooooooooooooooooooooooooooooooooooooooooooo................|
-    |oooooooooooooooooooooooooooooooooooooooooooooooo........D.......|
-7 m |oooooooooooooooooooooooooooooooooooooooooooooooo................|
-    |oooooooooooooooooooooooooooooooooooooooooooooooo................|
-    |oooooooooooooooooooooooooooooooooooooooooooooooo................|
-    |oooooooooooooooooooooooooooooooooooooooooooooooo................|
-8 m |oooooooooooooooooooooooooooooooooooooooooooooooo................|
+    |@@@@@@@@@@@@@@@@################@@@@@@@@@@@@@@@@@@@@@@@@@@@@@@@@|
+    |@@@@@@@@@@@@@@@@################@@@@@@@@@@@@@@@@@@@@@@@@@@@@@@@@|
+    |@@@@@@@@@@@@@@@@################@@@@@@@@@@@@@@@@@@@@@@@@@@@@@@@@|
+5 m |@@@@@@@@@@@@@@@@################@@@@@@@@@@@@@@@@@@@@@@@@@@@@@@@@|
+    |@@@@@@@@@@@@@@@@################@@@@@@@@@@@@@@@@@@@@@@@@@@@@@@@@|
+    |@@@@@@@@@@@@@@@@################@@@@@@@@@@@@@@@@@@@@@@@@@@@@@@@@|
+    |@@@@@@@@@@@@@@@@################@@@@@@@@@@@@@@@@@@@@@@@@@@@@@@@@|
+6 m |@@@@@@@@@@@@@@@@################@@@@@@@@@@@@@@@@@@@@@@@@@@@@@@@@|
+    |@@@@@@@@@@@@@@@@oooooooooooooooo@@@@@@@@@@@@@@@@................|
+    |@@@@@@@@@@@@@@@@oooooooooooooooo@@@@@@@@@@@@@@@@................|
+    |@@@@@@@@@@@@@@@@oooooooooooooooo@@@@@@@@@@@@@@@@........D.......|
+7 m |@@@@@@@@@@@@@@@@oooooooooooooooo@@@@@@@@@@@@@@@@................|
+    |@@@@@@@@@@@@@@@@oooooooooooooooo@@@@@@@@@@@@@@@@................|
+    |@@@@@@@@@@@@@@@@oooooooooooooooo@@@@@@@@@@@@@@@@................|
+    |@@@@@@@@@@@@@@@@oooooooooooooooo@@@@@@@@@@@@@@@@................|
+8 m |@@@@@@@@@@@@@@@@oooooooooooooooo@@@@@@@@@@@@@@@@................|
     +----------------------------------------------------------------+
     0       1       2       3       4       5       6       7        8 m
 
@@ -44,5 +44,6 @@ D  defender  7 m from the left sideline, 6.5 m from the net
 .  covered           1 cell    4.00 m²
 o  open              9 cells  36.00 m²
    total            16 cells  64.00 m²
+@  is open sand where at least half of the attacker's shots score
 
 Weighted open area: 24.00 m²
