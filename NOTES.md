@@ -19,3 +19,17 @@
 4. I'm never told that sand is safe when one of the attacker's shots scores there.
 5. No shot counts that falls short, hits the net or passes outside an antenna.
 6. The picture and the numbers are those of the position that's printed with them.
+
+## Other rules
+- The ball has a radius of 10.5 cm. All of it has to pass over the net and between the antennas, and
+  any of it touching the block stops it. Nothing goes off the hands.
+- Where a ball crosses the net is rounded to the nearest millimeter, and its flight time down to a
+  millisecond. A player who arrives just as the ball does plays it.
+- The blocker is tried at each multiple of `--step` along the net, and the defender at each multiple
+  across and along the court, lines included. The two don't get in each other's way.
+- Among equally good positions, the blocker is nearest the attacker, and then the defender nearest
+  the middle of the court. After that, the defender nearer the net wins, and then the leftmost.
+- The picture is always 64 by 32 characters. Each shows the worst of the cells that it touches, so
+  it can show a little more open sand than the counts do. The D hides what's under it.
+- Numbers have at most three decimal places, and ranges far wider than real play, so that they fit
+  the vector lanes. One outside its range is refused with exit code 2, and lost output exits with 1.

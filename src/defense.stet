@@ -32,7 +32,7 @@ pub type Sand = unreachable | blocked | covered | open
 pub fn Team.outcome(self, position: Position, ball: Flight?) -> Sand {
   claim (result is :unreachable) == (ball is none)
 
-  // Rounding never flatters the defense: a ball that isn't open is one that somebody gets to.
+  // A ball that isn't open is one that somebody gets to, in exact arithmetic on its flight.
   claim if ball is some(flight) and result is :blocked {
     flight.net_height < @block_height.units
       and 2 * ((Int(flight.net_x) - position.blocker_x).abs() - ball_radius_mm)
