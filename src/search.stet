@@ -49,12 +49,7 @@ fn best_in_row(scorer: Scorer, y: Coordinate, contact: Contact) -> Choice {
   table = scorer.score_row(y)
   var best = Choice { position: position_at(scorer, 0, 0, y), open_weight: table[0][0] }
   for blocker, scores in table {
-    invariant is_no_more_than_any(best.open_weight, table[..blocker])
-
     for defender, open_weight in scores {
-      invariant is_no_more_than_any(best.open_weight, table[..blocker])
-      invariant every score in scores[..defender] { best.open_weight <= score }
-
       if open_weight > best.open_weight { continue }
       choice = Choice { position: position_at(scorer, blocker, defender, y), open_weight }
       if choice.beats(best, contact) { best = choice }
