@@ -1,7 +1,7 @@
 // Solves the ball's arc to every cell, and tests it against the net. There's no drag and no spin.
 import ./court { Coordinate, Grid, Meters, MetersPerSecond, ball_radius_mm, side_mm }
 
-const gravity = 9810.0  // In millimeters per second squared.
+pub const gravity = 9810.0  // In millimeters per second squared.
 
 // These ranges are far wider than any real attack's. They keep a flight's numbers in 32-bit lanes.
 pub type ContactX = Meters where -3 <= it <= 11, "must be from -3 to 11 m"
@@ -11,6 +11,21 @@ pub type ShotSpeed = MetersPerSecond where 0 < it <= 100
 
 // Where the ball's center is as it's hit, on the attacker's side of the net.
 pub data Contact { x: ContactX, off_net: OffNet, height: Height }
+
+// The square of the speed at which a ball that's hit this fast would land.
+pub inline fn Contact.energy(self, speed: ShotSpeed) -> F64 {
+  F64(speed.units) * F64(speed.units) + gravity * F64(@height.units)
+}
+
+// How much of a flight to this y is on the attacker's side.
+pub inline fn Contact.share_before_net(self, y: Coordinate) -> F64 {
+  F64(@off_net.units) / (F64(y) + F64(@off_net.units))
+}
+
+// Where a ball of any speed that lands at this x crosses the net, to the nearest millimeter.
+pub inline fn Contact.net_x(self, x: Coordinate, before_net: F64) -> F64 {
+  (F64(@x.units) + (F64(x) - F64(@x.units)) * before_net + 0.5).floor()
+}
 
 // A flat arc lasts at most as long as a fall over the same distance. From the farthest contact to
 // the far corner that's 2.15 s, and such an arc peaks under 11 m.
@@ -59,7 +74,7 @@ simd fn solve_row(
   var times = List.filled(xs.size, 0.0), net_xs = copy times, net_heights = copy times
   var is_over = List.filled(xs.size, false)
   for i, x in xs {
-    arc = flat_arc(contact, F64(speed.units), F64(x), F64(y))
+    arc = flat_arc(contact, speed, x, y)
     (times[i], net_xs[i], net_heights[i]) = (arc.time, arc.net_x, arc.net_height)
     is_over[i] = clears_net(arc, net)
   }
@@ -78,20 +93,20 @@ simd fn solve_row(
 
 // A ball hit at speed v from height h lands r away after t seconds if r² + (gt²/2 - h)² = (vt)².
 // That's a quadratic in t², and its smaller root is the flatter arc.
-inline fn flat_arc(contact: Contact, speed: F64, x: F64, y: F64) -> Arc {
+inline fn flat_arc(contact: Contact, speed: ShotSpeed, x: Coordinate, y: Coordinate) -> Arc {
   height = F64(contact.height.units)
-  across = x - F64(contact.x.units)
-  along = y + F64(contact.off_net.units)
+  across = F64(x) - F64(contact.x.units)
+  along = F64(y) + F64(contact.off_net.units)
   distance_squared = across * across + along * along + height * height
-  energy = speed * speed + gravity * height
+  energy = contact.energy(speed)
   root = (energy * energy - gravity * gravity * distance_squared).sqrt()  // NaN if it's too far.
   time_squared = 2.0 * distance_squared / (energy + root)  // This form has no cancellation.
 
-  before_net = F64(contact.off_net.units) / along  // As a share of the flight.
+  before_net = contact.share_before_net(y)
   center_height = (1.0 - before_net) * (height + gravity / 2.0 * time_squared * before_net)
   Arc {
     time: (time_squared.sqrt() * 1000.0).floor(),
-    net_x: (F64(contact.x.units) + across * before_net + 0.5).floor(),
+    net_x: contact.net_x(x, before_net),
     net_height: (center_height + 0.5).floor() - F64(ball_radius_mm),
   }
 }

@@ -16,6 +16,9 @@ pub type Coordinate = i32 where 0 <= it <= side_mm
 // The same, as a person gives it.
 pub type OnCourt = Meters where 0 <= it <= 8, "must be from 0 to 8 m"
 
+// The difference between two Coordinates.
+pub type Offset = i32 where -side_mm <= it <= side_mm
+
 // Whole centimeters put the center of every cell on a whole millimeter.
 pub type CellSize = Meters
   where 0.01 <= it <= 8 and it.units % 10 == 0 and side_mm % it.units == 0,

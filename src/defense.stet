@@ -1,6 +1,6 @@
 // What two players can do about one ball.
 import ./arcs { Flight, FlightTime, Height }
-import ./court { Coordinate, Meters, MetersPerSecond, Seconds, ball_radius_mm }
+import ./court { Coordinate, Meters, MetersPerSecond, Offset, Seconds, ball_radius_mm }
 
 // These ranges are far wider than any real player's. They keep a squared range in a 32-bit lane.
 pub type Reach = Meters where 0 <= it <= 3, "must be from 0 to 3 m"
@@ -86,6 +86,21 @@ pub inline fn Team.blocker_range(self, time: FlightTime) -> Range {
   time_left = time - i32(@landing.units)
   range = @defender_range(max(time_left, 0))
   if time_left >= 0 { range } else { -1 }
+}
+
+// The first whole millisecond at which `defender_range` takes in a spot this far off, or infinity
+// if it never does. F32s give it exactly, since these numbers are too small for a quotient to round
+// to a whole number that it isn't.
+pub inline fn Team.time_to_reach(self, across: Offset, along: Offset) -> F32 {
+  run = root_rounded_up(across * across + along * along) - i32(@reach.units)
+  time = F32(@reaction.units) + (F32(run) * 1000 / F32(@speed.units)).ceil()
+  if run > 0 { time } else { 0 }
+}
+
+// An F32 can't hold every square, but the whole number nearest its root is right or one too low.
+inline fn root_rounded_up(square: i32) -> i32 {
+  nearest = i32((F32(square).sqrt() + 0.5).to_int_clamped(0, max_range_mm))
+  nearest + i32(nearest * nearest < square)
 }
 
 fn is_within(range: Range, x: Coordinate, y: Coordinate, flight: Flight) -> Bool {

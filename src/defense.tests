@@ -50,3 +50,21 @@ test "the blocker chases only after landing and reacting" {
   expect over_the_block(200, 2400, 1200) == :covered
   expect over_the_block(200, 2400, 1199) == :open
 }
+
+test "the time to reach a spot is the first at which it's in range" (
+  any_team: Team,
+  across: Offset,
+  along: Offset,
+) {
+  needed = any_team.time_to_reach(across, along)
+  for time in i32(0)..=2200 {
+    range = any_team.defender_range(time)
+    expect (F32(time) >= needed) == (across * across + along * along <= range * range)
+  }
+}
+
+test "a root is rounded up exactly on both sides of every square" {
+  for root in i32(0)..12_000 {
+    expect root_rounded_up(root * root) == root and root_rounded_up(root * root + 1) == root + 1
+  }
+}

@@ -6,19 +6,21 @@ import ./attack { Attack, Shot }
 import ./court { Coordinate, Grid, Meters, MetersPerSecond, Seconds }
 import ./defense { Position, Team }
 
-pub fn likely_attack(grid: Grid) -> Attack {
-  contact = Contact {
+pub fn likely_attack(grid: Grid) -> Attack { Attack(likely_contact(), likely_shots(), 2.43, grid) }
+
+pub fn likely_contact() -> Contact {
+  Contact {
     x: Meters.units(Sim.below(9000) - 500),
     off_net: Meters.units(Sim.below(2000)),
     height: Meters.units(2600 + Sim.below(900)),
   }
+}
 
-  shots = List.filled_by(1 + Sim.below(4), _ => Shot {
+pub fn likely_shots() -> List<Shot> {
+  List.filled_by(1 + Sim.below(4), _ => Shot {
     speed: MetersPerSecond.units(3000 + Sim.below(sim.one_of([6000, 22_000]))),
     weight: 1 + Sim.below(9),
   })
-
-  Attack(contact, shots, 2.43, grid)
 }
 
 pub fn likely_team() -> Team {
