@@ -1,5 +1,6 @@
-// Solves the ball's arc to every cell, and tests it against the net. There's no drag and no spin.
-import ./court { Coordinate, Grid, Meters, MetersPerSecond, ball_radius_mm, side_mm }
+// Solves the ball's arc to a landing spot, and tests it against the net. There's no drag and no
+// spin.
+import ./court { Coordinate, Meters, MetersPerSecond, ball_radius_mm, side_mm }
 
 pub const gravity = 9810.0  // In millimeters per second squared.
 
@@ -47,48 +48,23 @@ pub data Flight {
 // An arc as it was solved. One that doesn't exist has NaNs, which fail every test of the net.
 data Arc { time: F64, net_x: F64, net_height: F64 }
 
-// Returns one entry for each cell, which is none if a shot at this speed can't land there.
-pub fn solve(contact: Contact, speed: ShotSpeed, net: Height, grid: Grid) -> List<Flight?> {
-  claim result.size == grid.cell_count()
-
-  centers = grid.centers()
-  var flights = List<Flight?>()
-  for row, y in centers {
-    invariant flights.size == row * centers.size
-
-    flights.append(solve_row(contact, speed, net, centers, y))
-  }
-
-  flights
-}
-
-simd fn solve_row(
+// Returns none if a shot at this speed can't land there.
+pub fn solve(
   contact: Contact,
   speed: ShotSpeed,
   net: Height,
-  xs: [Coordinate],
+  x: Coordinate,
   y: Coordinate,
-) -> List<Flight?> {
-  claim result.size == xs.size
-
-  var times = List.filled(xs.size, 0.0), net_xs = copy times, net_heights = copy times
-  var is_over = List.filled(xs.size, false)
-  for i, x in xs {
-    arc = flat_arc(contact, speed, x, y)
-    (times[i], net_xs[i], net_heights[i]) = (arc.time, arc.net_x, arc.net_height)
-    is_over[i] = clears_net(arc, net)
+) -> Flight? {
+  arc = flat_arc(contact, speed, x, y)
+  if not clears_net(arc, net) { return none }
+  Flight {
+    x,
+    y,
+    time: FlightTime(whole(arc.time)),
+    net_x: Coordinate(whole(arc.net_x)),
+    net_height: FlightHeight(whole(arc.net_height)),
   }
-
-  List.filled_by(xs.size, i => {
-    if not is_over[i] { return none }
-    Flight {
-      x: xs[i],
-      y,
-      time: FlightTime(whole(times[i])),
-      net_x: Coordinate(whole(net_xs[i])),
-      net_height: FlightHeight(whole(net_heights[i])),
-    }
-  })
 }
 
 // A ball hit at speed v from height h lands r away after t seconds if r² + (gt²/2 - h)² = (vt)².

@@ -1,7 +1,12 @@
 import sim
-import ./court { CellSize }
+import ./court { CellSize, Grid }
 
 const meter_grid = Grid { cell_size: 1 }
+
+fn solve_grid(contact: Contact, speed: ShotSpeed, net: Height, grid: Grid) -> List<Flight?> {
+  centers = grid.centers()
+  centers.flat_map(y => centers.map(x => solve(contact, speed, net, x, y)))
+}
 
 // In meters and seconds.
 data PlainArc { time: F64, net_x: F64, net_height: F64 }
@@ -31,7 +36,7 @@ fn plain_arc(contact: Contact, speed: F64, x: F64, y: F64) -> PlainArc? {
 fn expect_plain_arcs(contact: Contact, speed: ShotSpeed, net: Height, cell_size: CellSize) {
   half_mm = 0.000_501
   per_side = 8000 / cell_size.units
-  flights = solve(contact, speed, net, Grid { cell_size })
+  flights = solve_grid(contact, speed, net, Grid { cell_size })
   expect flights.size == per_side * per_side
   for cell, solved in flights {
     x = (F64(cell % per_side) + 0.5) * F64(cell_size)
@@ -75,18 +80,19 @@ test "the longest and highest arcs fit their lanes" {
 
 test "a level hit lands when a dropped ball would" {
   // A fall of 4.905 m takes 1 s. The ball is a hair slow, so it's aimed just above level.
-  flights = solve(Contact { x: 0.5, off_net: 1, height: 4.905 }, 7.499, 2.43, meter_grid)
+  flights = solve_grid(Contact { x: 0.5, off_net: 1, height: 4.905 }, 7.499, 2.43, meter_grid)
   expect flights[6 * 8] == Flight { x: 500, y: 6500, time: 1000, net_x: 500, net_height: 4713 }
 }
 
 test "a hard hit can't land short, and a soft one can't land deep" {
   contact = Contact { x: 4, off_net: 1, height: 3 }
-  (hard, soft) = (solve(contact, 25, 2.43, meter_grid), solve(contact, 6, 2.43, meter_grid))
+  (hard, soft) =
+    (solve_grid(contact, 25, 2.43, meter_grid), solve_grid(contact, 6, 2.43, meter_grid))
   expect hard[3 * 8 + 4] is none and hard[7 * 8 + 4] is not none
   expect soft[3 * 8 + 4] is not none and soft[7 * 8 + 4] is none
 }
 
 test "from outside the antenna, the line is out of reach" {
-  flights = solve(Contact { x: -0.5, off_net: 1, height: 3.2 }, 12, 2.43, meter_grid)
+  flights = solve_grid(Contact { x: -0.5, off_net: 1, height: 3.2 }, 12, 2.43, meter_grid)
   expect flights[6 * 8] is none and flights[6 * 8 + 7] is not none
 }

@@ -1,5 +1,4 @@
 // Every ball that an attacker can put on the court.
-import parallel
 import ./arcs { Contact, Flight, Height, ShotSpeed }
 import ./court { Grid, MetersPerSecond }
 
@@ -25,22 +24,23 @@ pub Shot is FromText {
   }
 }
 
-// A shot's flight to each cell.
-pub data SolvedShot { weight: Weight, flights: List<Flight?> }
-
-pub type Attack {
-  pub readonly contact: Contact,
-  pub readonly grid: Grid,
-  pub readonly shots: List<SolvedShot>,
-}
-  claim every shot in @shots { shot.flights.size == @grid.cell_count() }
+pub data Attack { contact: Contact, shots: List<Shot>, net: Height, grid: Grid }
 
 pub fn Attack.new(contact: Contact, shots: [Shot], net: Height, grid: Grid) -> Attack {
-  solved = parallel.map(shots, shot => {
-    SolvedShot { weight: shot.weight, flights: arcs.solve(contact, shot.speed, net, grid) }
-  })
+  Attack { contact, shots, net, grid }
+}
 
-  Attack { contact, grid, shots: solved }
+pub fn Attack.flight(self, shot: Shot, cell: Size) -> Flight? {
+  require cell < @grid.cell_count()
+
+  per_side = @grid.cells_per_side()
+  arcs.solve(
+    @contact,
+    shot.speed,
+    @net,
+    @grid.center(i32(cell % per_side)),
+    @grid.center(i32(cell / per_side)),
+  )
 }
 
 pub fn Attack.total_weight(self) -> Int { @shots.sum(shot => shot.weight) }

@@ -35,12 +35,16 @@ pub fn Grid.cells_per_side(self) -> Size {
 
 pub fn Grid.cell_count(self) -> Size { @cells_per_side() * @cells_per_side() }
 
-// The x of each column's centers, which is also the y of each row's.
+// The x of a column's centers, which is also the y of a row's.
+pub inline fn Grid.center(self, index: i32) -> Coordinate {
+  size = i32(@cell_size.units)
+  Coordinate(index * size + size / 2)
+}
+
 pub fn Grid.centers(self) -> List<Coordinate> {
   claim result.size == @cells_per_side()
 
-  size = @cell_size.units
-  List.filled_by(@cells_per_side(), index => Coordinate(index * size + size / 2))
+  List.filled_by(@cells_per_side(), index => @center(i32(index)))
 }
 
 expect Grid { cell_size: 2 }.centers() == [1000, 3000, 5000, 7000]

@@ -71,9 +71,10 @@ fn Team.chases(self, x: Coordinate, flight: Flight) -> Bool {
 
 // How far along the net from the blocker a ball at this height can cross and still touch the hands.
 pub inline fn Team.block_range(self, net_height: i32) -> Range {
-  half_width = i32(@block_width.units / 2)
-  if net_height < i32(@block_height.units) { half_width + ball_radius_mm } else { -1 }
+  if net_height < i32(@block_height.units) { @block_reach() } else { -1 }
 }
+
+pub inline fn Team.block_reach(self) -> Range { i32(@block_width.units / 2) + ball_radius_mm }
 
 // A player reacts, runs straight at full speed, and reaches for the rest of the way.
 pub inline fn Team.defender_range(self, time: FlightTime) -> Range {

@@ -94,13 +94,13 @@ fn Options.stations(self, kept_at: OnCourt?) -> Stations {
 fn main() -> u8 {
   options = cli.read<Options>("open-sand") catch e { return cli.report(e) }
   (attack, team, candidates) = (options.attack(), options.team(), options.candidates())
-  Recommendation { position, survey } = search.recommend(attack, team, candidates)
+  Recommendation { position, chart } = search.recommend(attack, team, candidates)
 
   palette = terminal.palette(:output)
   sections = [
-    picture.draw(attack, team, position, survey, palette),
+    picture.draw(attack, team, position, chart.shades, palette),
     report.positions(position, candidates.count()),
-    report.totals(attack, survey, palette),
+    report.totals(attack, chart, palette),
   ]
 
   io.with_stdout(add => add(sections.join("\n"))) catch e {

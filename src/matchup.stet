@@ -4,8 +4,8 @@
 // whether its flight lasts long enough, and the shots whose flights do are those below some speed.
 // Speeds are compared as energies, v² + gh, and the energy that divides the shots is a *cutoff*.
 import ./arcs { Contact, Height, gravity }
-import ./attack { Shot }
-import ./court { Coordinate, Grid, ball_radius_mm }
+import ./attack { Attack, Shot }
+import ./court { Coordinate, ball_radius_mm }
 import ./defense { Team }
 import ./lanes { lesser }
 
@@ -22,9 +22,7 @@ pub data Row {
 }
 
 pub type Matchup {
-  pub readonly contact: Contact,
-  pub readonly net: Height,
-  pub readonly grid: Grid,
+  pub readonly attack: Attack,
   pub readonly team: Team,
   pub readonly shots: List<Shot>,  // From slowest to fastest. A shot's rank is its place here.
   pub readonly energies: List<F32>,
@@ -32,13 +30,8 @@ pub type Matchup {
   weights_below: List<Int>,  // For each rank and one more, the weight of the shots before it.
 }
 
-pub fn Matchup.new(
-  contact: Contact,
-  shots: [Shot],
-  net: Height,
-  grid: Grid,
-  team: Team,
-) -> Matchup {
+pub fn Matchup.new(attack: Attack, team: Team) -> Matchup {
+  Attack { contact, shots, net, grid } = attack
   sorted = shots.sorted_by(shot => shot.speed)
   var weights_below: List<Int> = [0]
   for rank, shot in sorted { weights_below.push(weights_below[rank] + shot.weight) }
@@ -53,7 +46,7 @@ pub fn Matchup.new(
   })
 
   energies = sorted.map(shot => F32(contact.energy(shot.speed)))
-  Matchup { contact, net, grid, team, shots: sorted, energies, rows, weights_below }
+  Matchup { attack, team, shots: sorted, energies, rows, weights_below }
 }
 
 // It's infinite if the ball is hit right above the net, and too low.
@@ -72,6 +65,8 @@ pub inline fn Matchup.rank(self, cutoff: F32) -> Size {
 pub fn Matchup.weight_between(self, start: Size, end: Size) -> Int {
   @weights_below[end] - @weights_below[start]
 }
+
+pub fn Matchup.total_weight(self) -> Int { @weights_below[@shots.size] }
 
 // The straight line from the contact to a landing spot, in millimeters.
 pub data Distance { length: F32, squared: F32 }

@@ -2,13 +2,12 @@
 import colors { ColorSupport }
 import extra/tui { Run, Style }
 import ./attack { Attack }
-import ./court { side_mm }
+import ./court { Grid, side_mm }
 import ./defense { Position, Sand, Team }
-import ./survey { Survey }
 
 // A character is about twice as tall as it's wide, so this looks square.
-const columns = 64
-const rows = 32
+pub const columns = 64
+pub const rows = 32
 const column_mm = side_mm / columns
 const row_mm = side_mm / rows
 
@@ -42,7 +41,7 @@ pub fn draw(
   attack: Attack,
   team: Team,
   position: Position,
-  survey: Survey,
+  shades: [List<Shade>],
   palette: ColorSupport,
 ) -> Text {
   var lines: List<Text> = [
@@ -50,7 +49,7 @@ pub fn draw(
     tui.format_runs(net_line(team, position), palette),
   ]
   for row in 0..rows {
-    var marks = List.filled_by(columns, column => worst_under(attack, survey, column, row).mark())
+    var marks = shades[row].map(shade => shade.mark())
     if row == row_at(position.defender_y) { marks[column_at(position.defender_x)] = player("D") }
     lines.push("{row_label(row)}|{tui.format_runs(marks, palette)}|")
   }
@@ -61,23 +60,16 @@ pub fn draw(
 }
 
 // A character shows the worst of the cells that it touches, so no sliver of open sand is hidden.
-fn worst_under(attack: Attack, survey: Survey, column: Int, row: Int) -> Shade {
-  size = attack.grid.cell_size.units
-  var worst = Shade.unreachable
-  for y in row * row_mm / size..((row + 1) * row_mm).ceil_div(size) {
-    for x in column * column_mm / size..((column + 1) * column_mm).ceil_div(size) {
-      shade = shade_at(attack, survey, y * attack.grid.cells_per_side() + x)
-      if Int(shade) > Int(worst) { worst = shade }
-    }
-  }
+// These return the first row or column of those cells, and the one after their last.
+pub fn cells_under_row(grid: Grid, row: Size) -> (Size, Size) { cells_under(grid, row, row_mm) }
 
-  worst
+pub fn cells_under_column(grid: Grid, column: Size) -> (Size, Size) {
+  cells_under(grid, column, column_mm)
 }
 
-fn shade_at(attack: Attack, survey: Survey, cell: Int) -> Shade {
-  sand = survey.cells[cell]
-  is_wide_open = sand is :open and 2 * survey.weights[cell] >= attack.total_weight()
-  if is_wide_open { :wide_open } else { shade_of(sand) }
+fn cells_under(grid: Grid, character: Size, character_mm: Size) -> (Size, Size) {
+  size = grid.cell_size.units
+  (character * character_mm / size, ((character + 1) * character_mm).ceil_div(size))
 }
 
 // An attacker who's outside the court is drawn above the nearer antenna.

@@ -31,9 +31,10 @@ pub type Scorer {
 
 pub fn Scorer.new(attack: Attack, team: Team, blockers: Stations, defenders: Stations) -> Scorer {
   var strips = List<Strip>(), undefended = Tally(blockers, defenders)
+  centers = attack.grid.centers()
   for shot in attack.shots {
-    for row in shot.flights.chunks(attack.grid.cells_per_side()) {
-      flights = row.filter_map(ball => ball)
+    for y in centers {
+      flights = centers.filter_map(x => arcs.solve(attack.contact, shot.speed, attack.net, x, y))
       if flights.is_empty() { continue }
       strip = Strip(flights, shot.weight, team, blockers)
       for stoppers in strip.stoppers { undefended.add(stoppers, defenders.all(), shot.weight) }

@@ -2,11 +2,11 @@
 import parallel
 import ./arcs { Contact }
 import ./attack { Attack }
+import ./chart { Chart }
 import ./court { Coordinate, side_mm }
 import ./defense { Position, Team }
 import ./scoring { Scorer }
 import ./stations { Stations }
-import ./survey { Survey }
 
 // Every combination of these is tried.
 pub data Candidates { blocker_xs: Stations, defender_xs: Stations, defender_ys: Stations }
@@ -15,16 +15,16 @@ pub fn Candidates.count(self) -> Int {
   Int(@blocker_xs.count) * @defender_xs.count * @defender_ys.count
 }
 
-pub data Recommendation { position: Position, survey: Survey }
+pub data Recommendation { position: Position, chart: Chart }
 
 data Choice { position: Position, open_weight: Int }
 
 pub fn recommend(attack: Attack, team: Team, candidates: Candidates) -> Recommendation {
   scorer = Scorer(attack, team, candidates.blocker_xs, candidates.defender_xs)
   choice = best_choice(scorer, candidates.defender_ys, attack.contact)
-  survey = Survey(attack, team, choice.position)
-  if survey.open_weight != choice.open_weight { panic("the search's score isn't the map's") }
-  Recommendation { position: choice.position, survey }
+  chart = Chart(attack, team, choice.position)
+  if chart.open_weight != choice.open_weight { panic("the search's score isn't the map's") }
+  Recommendation { position: choice.position, chart }
 }
 
 fn best_choice(scorer: Scorer, ys: Stations, contact: Contact) -> Choice {

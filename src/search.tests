@@ -1,9 +1,10 @@
 import sim
 import ./attack { Shot }
 import ./court { Grid }
-import ./defense { RunSpeed }
+import ./defense { RunSpeed, Sand }
 import ./samples { likely_attack, likely_team }
 import ./stations { Step }
+import ./survey { Survey }
 
 fn spaced(step: Step) -> Candidates {
   stations = Stations.spaced(step)
@@ -36,14 +37,14 @@ test "the recommendation is the plain search's" (_run: u8) {
   step = sim.one_of<Step>([1600, 2000, 2500, 8000])
   recommended = recommend(attack, team, spaced(step))
   expect recommended.position == plain_best(attack, team, step)
-  expect recommended.survey == Survey(attack, team, recommended.position)
+  expect recommended.chart == Chart(attack, team, recommended.position)
 }
 
 test "a faster team never leaves more weight open, wherever it's sent" (_run: u8) {
   (attack, slower) = (likely_attack(Grid { cell_size: 0.5 }), likely_team())
   faster = Team { ..slower, speed: slower.speed + RunSpeed.units(Sim.below(1000)) }
-  expect recommend(attack, faster, spaced(500)).survey.open_weight
-    <= recommend(attack, slower, spaced(500)).survey.open_weight
+  expect recommend(attack, faster, spaced(500)).chart.open_weight
+    <= recommend(attack, slower, spaced(500)).chart.open_weight
 }
 
 const usual_team = Team {
@@ -60,7 +61,7 @@ test "if no ball clears the net, the players stand in the usual places" {
   attack = Attack(Contact { x: 1.4, off_net: 1, height: 2 }, shots, 2.43, Grid { cell_size: 1 })
   recommended = recommend(attack, usual_team, spaced(500))
   expect recommended.position == Position { blocker_x: 1500, defender_x: 4000, defender_y: 4000 }
-  expect recommended.survey.count(:unreachable) == 64
+  expect recommended.chart.counts[Int(Sand.unreachable)] == 64
 }
 
 test "the defender follows the shot that's hit most" {

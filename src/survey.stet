@@ -1,4 +1,5 @@
-// Maps the court for one position, a cell at a time.
+// Maps the court for one position, a ball at a time. This is what the map means, and what its rules
+// are proved of. The vector code is tested against it, and asks it about any cell that's in doubt.
 import ./attack { Attack }
 import ./defense { Position, Sand, Team, is_no_slower }
 
@@ -20,20 +21,22 @@ pub fn Survey.new(attack: Attack, team: Team, position: Position) -> Survey {
 pub fn Survey.count(self, sand: Sand) -> Size { @cells.count(cell => cell == sand) }
 
 // The attacker picks the shot, so a cell is as bad as the worst ball that's aimed at it.
-fn sand_at(attack: Attack, team: Team, position: Position, cell: Size) -> Sand {
+pub fn sand_at(attack: Attack, team: Team, position: Position, cell: Size) -> Sand {
   require cell < attack.grid.cell_count()
 
   claim (result is :open) == scores(attack, team, position, cell)
 
   for sand in [Sand.open, :covered, :blocked] {
-    if attack.shots.any(shot => team.outcome(position, shot.flights[cell]) == sand) { return sand }
+    if attack.shots.any(shot => team.outcome(position, attack.flight(shot, cell)) == sand) {
+      return sand
+    }
   }
 
   :unreachable
 }
 
-fn weight_at(attack: Attack, team: Team, position: Position, cell: Size) -> Int {
-  attack.shots.sum(shot => if team.outcome(position, shot.flights[cell]) is :open {
+pub fn weight_at(attack: Attack, team: Team, position: Position, cell: Size) -> Int {
+  attack.shots.sum(shot => if team.outcome(position, attack.flight(shot, cell)) is :open {
     shot.weight
   } else {
     0
@@ -42,7 +45,8 @@ fn weight_at(attack: Attack, team: Team, position: Position, cell: Size) -> Int 
 
 spec fn scores(attack: Attack, team: Team, position: Position, cell: Int) -> Bool {
   any shot in attack.shots {
-    shot.flights.get(cell) is some(ball) and team.outcome(position, ball) is :open
+    0 <= cell < attack.grid.cell_count()
+      and team.outcome(position, attack.flight(shot, cell)) is :open
   }
 }
 
@@ -69,10 +73,10 @@ pub proof fn faster_opens_no_cell(
   }
 
   prove every shot in attack.shots {
-    if faster.outcome(position, shot.flights[cell]) is :open {
-      slower.outcome(position, shot.flights[cell]) is :open
+    if faster.outcome(position, attack.flight(shot, cell)) is :open {
+      slower.outcome(position, attack.flight(shot, cell)) is :open
     }
   } by {
-    defense.faster_lets_no_ball_drop(faster, slower, position, shot.flights[cell])
+    defense.faster_lets_no_ball_drop(faster, slower, position, attack.flight(shot, cell))
   }
 }

@@ -43,7 +43,7 @@ test "a cell is as bad as its worst ball, and weighs as much as the shots that s
   for cell, sand in survey.cells {
     var worst = 0, weight = 0
     for shot in attack.shots {
-      outcome = team.outcome(position, shot.flights[cell])
+      outcome = team.outcome(position, attack.flight(shot, cell))
       worst = max(worst, Int(outcome))
       if outcome is :open { weight += shot.weight }
     }
