@@ -6,6 +6,8 @@ pub const lane_count = 16
 pub type Floats = [F32; lane_count]
 pub type Integers = [i32; lane_count]
 
+pub const zeros: Floats = [0; lane_count]
+
 // `arrays.filled_by` works out the first lane by itself, which is slower.
 pub inline fn floats(value: fn(Lane16) -> F32) -> Floats {
   var vector = [F32(0); lane_count]

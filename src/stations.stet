@@ -29,7 +29,7 @@ pub fn Stations.at(self, index: Int) -> Coordinate {
   @first + i32(index) * @step
 }
 
-// The stations from `start` up to, but not including, `end`.
+// The stations, or the rows or columns of cells, from `start` up to, but not including, `end`.
 pub data Span { start: Count, end: Count }
 
 pub fn Span.is_empty(self) -> Bool { @end <= @start }
