@@ -30,7 +30,7 @@ pub inline fn Contact.net_x(self, x: Coordinate, before_net: F64) -> F64 {
 
 // A flat arc lasts at most as long as a fall over the same distance. From the farthest contact to
 // the far corner that's 2.15 s, and such an arc peaks under 11 m.
-const max_flight_ms = 2200
+pub const max_flight_ms = 2200
 const max_height_mm = 11_000
 
 pub type FlightTime = i32 where 0 <= it <= max_flight_ms
@@ -92,6 +92,11 @@ inline fn clears_net(arc: Arc, net: Height) -> Bool {
   (arc.net_height >= F64(net.units))
     & (arc.net_x >= F64(ball_radius_mm))
     & (arc.net_x <= F64(side_mm - ball_radius_mm))
+}
+
+// The same test of a `net_x`, for vector loops. An F32 holds any of them exactly.
+pub inline fn is_between_antennas(net_x: F32) -> Bool {
+  (net_x - side_mm / 2).abs() <= side_mm / 2 - ball_radius_mm
 }
 
 fn whole(number: F64) -> Int {

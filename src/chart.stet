@@ -6,11 +6,12 @@ import arrays
 import hint
 import masks
 import parallel
+import ./arcs
 import ./attack { Attack }
-import ./court { Coordinate, ball_radius_mm, side_mm }
+import ./court { Coordinate }
 import ./defense { Position, Sand, Team }
 import ./lanes { Floats, Integers, floats, greater, integers, lane_count, lesser }
-import ./matchup { Distance, Matchup, Row, squared_seconds, tolerance }
+import ./matchup { Distance, Matchup, Row, is_near, squared_seconds, tolerance }
 import ./picture { Shade }
 import ./survey
 
@@ -149,7 +150,7 @@ inline fn solve_cells(matchup: Matchup, position: Position, xs: Columns, row: Ro
     distance = Distance(contact, xs[k], row.y)
     dig = team.time_to_reach(xs[k] - position.defender_x, row.y - position.defender_y)
     chase = F32(team.landing.units) + team.time_to_reach(xs[k] - position.blocker_x, row.y)
-    is_inside = (net_xs[k] - side_mm / 2).abs() <= side_mm / 2 - ball_radius_mm
+    is_inside = arcs.is_between_antennas(net_xs[k])
     is_at_block = (net_xs[k] - F32(position.blocker_x)).abs() <= F32(team.block_reach())
     clearing = if is_inside { distance.cutoff(row.over_net) } else { 0 }
     cutoffs.short[k] = distance.least_energy()
@@ -210,10 +211,6 @@ inline fn judge(matchup: Matchup, ranks: StripRanks, cutoffs: Cutoffs) -> Cells 
     k => i32(highest[k] < clearing[k]) + i32(highest[k] < passing[k]) + i32(weights[k] > 0)
   )
   Cells { sand, weights, in_doubt }
-}
-
-inline fn is_near(energy: F32, cutoff: F32) -> Bool {
-  (energy - cutoff).abs() <= energy * tolerance
 }
 
 fn judge_plainly(

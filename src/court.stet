@@ -19,6 +19,20 @@ pub type OnCourt = Meters where 0 <= it <= 8, "must be from 0 to 8 m"
 // The difference between two Coordinates.
 pub type Offset = i32 where -side_mm <= it <= side_mm
 
+// The places from `low` to `high`, with both included.
+pub data Extent { low: Coordinate, high: Coordinate }
+
+pub inline fn Extent.middle(self) -> F32 { F32(@low + @high) / 2 }
+pub inline fn Extent.half_size(self) -> F32 { F32(@high - @low) / 2 }
+
+pub inline fn Extent.least_gap(self, other: Extent) -> Coordinate {
+  max(max(@low - other.high, other.low - @high), 0)
+}
+
+pub inline fn Extent.greatest_gap(self, other: Extent) -> Offset {
+  max(@high - other.low, other.high - @low)
+}
+
 // Whole centimeters put the center of every cell on a whole millimeter.
 pub type CellSize = Meters
   where 0.01 <= it <= 8 and it.units % 10 == 0 and side_mm % it.units == 0,

@@ -21,6 +21,11 @@ pub inline fn integers(value: fn(Lane16) -> i32) -> Integers {
   vector
 }
 
+pub inline fn load(numbers: [F32], first: Size) -> Floats {
+  part = numbers[first..first + lane_count]
+  floats(k => part[k])
+}
+
 // These take one instruction each. `min` and `max` take three, to handle NaNs and signed zeros.
 pub inline fn lesser(a: F32, b: F32) -> F32 {
   if a < b { a } else { b }

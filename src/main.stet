@@ -3,11 +3,12 @@ import io
 import terminal
 import ./arcs { Contact, ContactX, Height, OffNet }
 import ./attack { Attack, Shot }
+import ./candidates { Candidates }
 import ./court { CellSize, Coordinate, Grid, Meters, OnCourt }
 import ./defense { BlockWidth, Delay, Reach, RunSpeed, Team }
 import ./picture
 import ./report
-import ./search { Candidates, Recommendation }
+import ./search { Recommendation }
 import ./stations { Stations, Step }
 
 // A hard hit, a roll shot, a deep looping shot, a cut and a poke.

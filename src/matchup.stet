@@ -13,6 +13,10 @@ import ./lanes { lesser }
 // than this has to have its own arc solved.
 pub const tolerance: F32 = 1e-6
 
+pub inline fn is_near(energy: F32, cutoff: F32) -> Bool {
+  (energy - cutoff).abs() <= energy * tolerance
+}
+
 // What's the same for every cell in a row.
 pub data Row {
   y: Coordinate,

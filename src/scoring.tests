@@ -1,9 +1,11 @@
 import sim
 import ./arcs { Contact, Height }
-import ./attack { Shot }
-import ./court { Grid }
-import ./defense { Position }
+import ./attack { Attack, Shot }
+import ./candidates { Candidates }
+import ./court { Coordinate, Grid }
+import ./defense { Position, Team }
 import ./samples { any_position, likely_attack, likely_team }
+import ./stations { Stations }
 import ./survey { Survey }
 
 // The plain way to score a position is to map the whole court for it.
@@ -24,7 +26,8 @@ fn expect_plain_scores(
     Survey(attack, team, position).open_weight
   }))
 
-  expect Scorer(attack, team, blockers, defenders).score_row(y) == plain
+  row = Candidates { blocker_xs: blockers, defender_xs: defenders, defender_ys: Stations.only(y) }
+  expect scores(Matchup(attack, team), row.lineup([row.all()]), 2) == plain
 }
 
 test "likely scores match the map's" (_run: u8) {

@@ -2,69 +2,61 @@
 import parallel
 import ./arcs { Contact }
 import ./attack { Attack }
+import ./candidates { Candidates, Lineup, Region }
 import ./chart { Chart }
-import ./court { Coordinate, side_mm }
+import ./court { side_mm }
 import ./defense { Position, Team }
-import ./scoring { Scorer }
-import ./stations { Stations }
-
-// Every combination of these is tried.
-pub data Candidates { blocker_xs: Stations, defender_xs: Stations, defender_ys: Stations }
-
-pub fn Candidates.count(self) -> Int {
-  Int(@blocker_xs.count) * @defender_xs.count * @defender_ys.count
-}
+import ./matchup { Matchup }
+import ./scoring
 
 pub data Recommendation { position: Position, chart: Chart }
 
 data Choice { position: Position, open_weight: Int }
 
 pub fn recommend(attack: Attack, team: Team, candidates: Candidates) -> Recommendation {
-  scorer = Scorer(attack, team, candidates.blocker_xs, candidates.defender_xs)
-  choice = best_choice(scorer, candidates.defender_ys, attack.contact)
+  var lots = List<List<Region>>()
+  candidates.all().each_square(16, square => lots.push([square]))
+  choice = best_choice(Matchup(attack, team), candidates, lots)
   chart = Chart(attack, team, choice.position)
   if chart.open_weight != choice.open_weight { panic("the search's score isn't the map's") }
   Recommendation { position: choice.position, chart }
 }
 
-fn best_choice(scorer: Scorer, ys: Stations, contact: Contact) -> Choice {
-  claim every row in 0..Int(ys.count) {
-    is_no_more_than_any(result.open_weight, scorer.score_row(ys.at(row)))
+fn best_choice(matchup: Matchup, candidates: Candidates, lots: [List<Region>]) -> Choice {
+  tested claim every lot in lots {
+    is_no_more_than_any(
+      result.open_weight,
+      scoring.scores(matchup, candidates.lineup(lot), parts_for(lots)),
+    )
   }
 
-  choices = parallel.filled_by(ys.count, row => best_in_row(scorer, ys.at(row), contact))
+  choices =
+    parallel.map(lots, lot => best_in_lineup(matchup, candidates.lineup(lot), parts_for(lots)))
   var best = choices[0]
-  for row, choice in choices {
-    invariant every earlier in 0..row { best.open_weight <= choices[earlier].open_weight }
-
-    if choice.beats(best, contact) { best = choice }
+  for choice in choices {
+    if choice.beats(best, matchup.attack.contact) { best = choice }
   }
 
   best
 }
 
-fn best_in_row(scorer: Scorer, y: Coordinate, contact: Contact) -> Choice {
-  claim is_no_more_than_any(result.open_weight, scorer.score_row(y))
+// A few lots are each cut into parts, so that there's work for every core.
+fn parts_for(lots: [List<Region>]) -> Size { 8.ceil_div(lots.size) }
 
-  table = scorer.score_row(y)
-  var best = Choice { position: position_at(scorer, 0, 0, y), open_weight: table[0][0] }
+fn best_in_lineup(matchup: Matchup, lineup: Lineup, parts: Size) -> Choice {
+  tested claim is_no_more_than_any(result.open_weight, scoring.scores(matchup, lineup, parts))
+
+  table = scoring.scores(matchup, lineup, parts)
+  var best = Choice { position: lineup.position(0, 0), open_weight: table[0][0] }
   for blocker, scores in table {
     for defender, open_weight in scores {
       if open_weight > best.open_weight { continue }
-      choice = Choice { position: position_at(scorer, blocker, defender, y), open_weight }
-      if choice.beats(best, contact) { best = choice }
+      choice = Choice { position: lineup.position(blocker, defender), open_weight }
+      if choice.beats(best, matchup.attack.contact) { best = choice }
     }
   }
 
   best
-}
-
-fn position_at(scorer: Scorer, blocker: Int, defender: Int, y: Coordinate) -> Position {
-  Position {
-    blocker_x: scorer.blockers.at(blocker),
-    defender_x: scorer.defenders.at(defender),
-    defender_y: y,
-  }
 }
 
 fn Choice.beats(self, other: Choice, contact: Contact) -> Bool {
@@ -74,10 +66,16 @@ fn Choice.beats(self, other: Choice, contact: Contact) -> Bool {
 
 // Breaks ties, so that a player who makes no difference isn't sent to a corner: the blocker stays
 // in front of the attacker, and the defender in the middle of the court.
-fn oddness(position: Position, contact: Contact) -> (Int, Int) {
+fn oddness(position: Position, contact: Contact) -> (Int, Int, Int, Int, Int) {
   across = Int(position.defender_x) - side_mm / 2
   along = Int(position.defender_y) - side_mm / 2
-  ((position.blocker_x - contact.x.units).abs(), across * across + along * along)
+  (
+    (position.blocker_x - contact.x.units).abs(),
+    across * across + along * along,
+    position.defender_y,
+    position.blocker_x,
+    position.defender_x,
+  )
 }
 
 spec fn is_no_more_than_any(open_weight: Int, table: [List<Int>]) -> Bool {

@@ -3,7 +3,7 @@ import ./attack { Shot }
 import ./court { Grid }
 import ./defense { RunSpeed, Sand }
 import ./samples { likely_attack, likely_team }
-import ./stations { Step }
+import ./stations { Stations, Step }
 import ./survey { Survey }
 
 fn spaced(step: Step) -> Candidates {

@@ -2,24 +2,11 @@
 //
 // If the players stay within a zone, most shots have the same fate all over a tile. Vector loops
 // find them from the cutoffs of the tile's nearest and farthest cells.
-import ./court { Coordinate, Offset }
+import parallel
+import ./court { Coordinate, Extent }
 import ./lanes { Floats, Integers, floats, greater, lane_count, lesser, zeros }
 import ./matchup { Distance, Matchup, Row, squared_seconds, tolerance }
 import ./stations { Count, Span }
-
-// The places from `low` to `high`, with both included.
-pub data Extent { low: Coordinate, high: Coordinate }
-
-pub inline fn Extent.middle(self) -> F32 { F32(@low + @high) / 2 }
-pub inline fn Extent.half_size(self) -> F32 { F32(@high - @low) / 2 }
-
-inline fn Extent.least_gap(self, other: Extent) -> Coordinate {
-  max(max(@low - other.high, other.low - @high), 0)
-}
-
-inline fn Extent.greatest_gap(self, other: Extent) -> Offset {
-  max(@high - other.low, other.high - @low)
-}
 
 // Where the players may stand.
 pub data Zone { blocker_x: Extent, defender_x: Extent, defender_y: Extent }
@@ -48,6 +35,18 @@ pub inline fn Edge.has(self, rank: Size) -> Bool { (@start <= rank) & (rank < @e
 
 pub inline fn Tile.first_unplayed(self) -> Size { max(@first_unchased, @first_undug) }
 
+// The way from a player to the middle of a tile. (across, along) is no longer than 1, and `per_mm`
+// is one over the distance. A point that's u from the middle is then at least `distance` + u ·
+// (across, along) - 0.01 from the player, and at most 0.01 + u² `per_mm` / 2 more than that.
+pub data Sight { distance: F32, per_mm: F32, across: F32, along: F32 }
+
+pub inline fn Tile.seen_from(self, x: F32, y: F32) -> Sight {
+  (across, along) = (@x.middle() - x, @y.middle() - y)
+  distance = across.mul_add(across, along.mul_add(along, 1e-4)).sqrt()
+  per_mm = 1 / distance
+  Sight { distance, per_mm, across: across * per_mm, along: along * per_mm }
+}
+
 // Passes on the rank and weight of each shot that may score here. A run of shots that all score in
 // the same cells, wherever the players are, is passed as its first with the weight of them all.
 pub inline fn Tile.each_shot(self, matchup: Matchup, visit: fn(Size, Int)) {
@@ -63,6 +62,22 @@ pub inline fn Tile.each_shot(self, matchup: Matchup, visit: fn(Size, Int)) {
 // The number of rows of tiles, if a tile has this many cells on a side.
 pub fn band_count(matchup: Matchup, side: Size) -> Size {
   matchup.attack.grid.cells_per_side().ceil_div(side)
+}
+
+// Deals the rows of tiles out in turn to a number of parts, which run on different cores.
+pub inline fn share_bands<T: Owned>(
+  matchup: Matchup,
+  side: Size,
+  parts: Size,
+  start: pure fn() -> T,
+  add_band: pure fn(edit T, Size),
+) -> List<T> {
+  bands = band_count(matchup, side)
+  parallel.filled_by(min(parts, bands), part => {
+    var total = start()
+    for band in part..bands by parts { add_band(edit total, band) }
+    total
+  })
 }
 
 // Returns one row of tiles, without those where nothing can score.

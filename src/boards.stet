@@ -1,0 +1,227 @@
+// Solves one shot's arcs to a tile of 8 by 8 cells, in vector loops, with exactly the answers of
+// `arcs.solve`. A set of a tile's cells is a u64, with a bit for each, row by row.
+import hint
+import masks { Lane16 }
+import ./arcs { FlightTime, max_flight_ms }
+import ./court { Coordinate }
+import ./defense { Range }
+import ./lanes { Floats, Integers, floats, lane_count, zeros }
+import ./matchup { Distance, Matchup, is_near, tolerance }
+import ./tiles { Tile }
+
+pub const side = 8
+
+// A vector holds two rows.
+pub const vector_count = side * side / lane_count
+pub type Vector = Int where 0 <= it < vector_count
+
+pub type Coordinates = [Coordinate; lane_count]
+
+pub inline fn cells_where(is_in: fn(Vector, Lane16) -> Bool) -> u64 {
+  var cells: u64 = 0
+  for v in 0..vector_count {
+    cells |= u64(masks.bitmask_x16(k => is_in(v, k))) << (v * lane_count)
+  }
+
+  cells
+}
+
+// The numbers of a band's Rows, with a lane for each cell of a tile.
+pub data Rows {
+  ys: [Coordinates; vector_count] = [[0; lane_count]; vector_count],
+  before_net: [[F64; lane_count]; vector_count] = [[0; lane_count]; vector_count],
+  over_net: [Floats; vector_count] = [zeros; vector_count],
+  over_block: [Floats; vector_count] = [zeros; vector_count],
+}
+
+pub fn Rows.new(matchup: Matchup, band: Size) -> Rows {
+  var rows = Rows {}
+  for cell in 0..side * side {
+    (v, k) = (cell / lane_count, cell % lane_count)
+    row = matchup.rows[min(band * side + cell / side, matchup.rows.size - 1)]
+    (rows.ys[v][k], rows.before_net[v][k]) = (row.y, row.before_net)
+    (rows.over_net[v][k], rows.over_block[v][k]) = (row.over_net, row.over_block)
+  }
+
+  rows
+}
+
+// What's the same for every shot to a tile. Lanes beyond the court repeat its last row or column.
+pub data Board {
+  xs: Coordinates = [0; lane_count],
+  lengths: [Floats; vector_count] = [zeros; vector_count],
+  squared_lengths: [Floats; vector_count] = [zeros; vector_count],
+  net_xs: [Floats; vector_count] = [zeros; vector_count],
+  inside: u64 = 0,  // The cells on the court whose balls pass between the antennas.
+}
+
+pub inline fn Board.new(matchup: Matchup, rows: Rows, tile: Tile) -> Board {
+  (contact, size) = (matchup.attack.contact, i32(matchup.attack.grid.cell_size.units))
+  var board = Board {}
+  for k in 0..lane_count {
+    board.xs[k] = min(tile.x.low + i32(k % side) * size, tile.x.high)
+  }
+
+  for v in 0..vector_count {
+    for k in 0..lane_count {
+      distance = Distance(contact, board.xs[k], rows.ys[v][k])
+      (board.lengths[v][k], board.squared_lengths[v][k]) = (distance.length, distance.squared)
+      board.net_xs[v][k] = F32(contact.net_x(board.xs[k], rows.before_net[v][k]))
+    }
+  }
+
+  one_row = (u64(1) << tile.columns.size()) - 1
+  on_court = (one_row * 0x0101_0101_0101_0101) >> (side * (side - tile.rows.size()))
+  board.inside = on_court & cells_where((v, k) => arcs.is_between_antennas(board.net_xs[v][k]))
+  board
+}
+
+inline fn Board.distance(self, v: Vector, k: Lane16) -> Distance {
+  Distance { length: @lengths[v][k], squared: @squared_lengths[v][k] }
+}
+
+// The cells whose balls cross the net within this range of the blocker.
+pub inline fn Board.behind(self, blocker_x: Coordinate, range: Range) -> u64 {
+  cells_where((v, k) => (@net_xs[v][k] - F32(blocker_x)).abs() <= F32(range))
+}
+
+// One shot's balls.
+pub data Volley {
+  over_net: u64,
+  over_block: u64,  // Those of them that no blocker can touch.
+  times: [[FlightTime; lane_count]; vector_count] = [[0; lane_count]; vector_count],
+}
+
+// As in the tile's edges, a ball counts as over the block if it's never at it, and as not over the
+// net if it's always blocked.
+pub inline fn Board.solve(self, matchup: Matchup, rows: Rows, tile: Tile, rank: Size) -> Volley {
+  energy = matchup.energies[rank]
+  var arriving = @inside, in_doubt: u64 = 0
+  if rank < min(tile.first_unchased, tile.first_undug) {
+    arriving &= cells_where((v, k) => energy > @distance(v, k).least_energy())
+    in_doubt |= cells_where((v, k) => is_near(energy, @distance(v, k).least_energy()))
+  }
+
+  var volley = Volley { over_net: arriving, over_block: 0 }
+  if rank >= tile.over_net.start {
+    needed = if tile.shadow is :always_at_block { rows.over_block } else { rows.over_net }
+    volley.over_net &= @lasting(energy, needed, edit in_doubt)
+  }
+
+  if rank < tile.over_block.end { volley.over_block = volley.over_net }
+  if tile.shadow is :maybe_at_block and tile.over_block.has(rank) {
+    volley.over_block &= @lasting(energy, rows.over_block, edit in_doubt)
+  }
+
+  if rank < tile.first_unplayed() {
+    in_doubt |= @find_times(energy, edit volley) & volley.over_net
+  }
+
+  in_doubt &= @inside
+  if in_doubt != 0 {
+    volley = solve_plainly(matchup, tile, rank, in_doubt, volley)
+  }
+
+  volley
+}
+
+inline fn Board.lasting(
+  self,
+  energy: F32,
+  squared_times: [Floats; vector_count],
+  edit in_doubt: u64,
+) -> u64 {
+  var cutoffs = [zeros; vector_count]
+  for v in 0..vector_count {
+    cutoffs[v] = floats(k => @distance(v, k).cutoff(squared_times[v][k]))
+  }
+
+  in_doubt |= cells_where((v, k) => is_near(energy, cutoffs[v][k]))
+  cells_where((v, k) => energy < cutoffs[v][k])
+}
+
+// Returns the cells where an F32 is too near a whole millisecond to round. With energy e and
+// distance d, the time is 2d / (√(e + gd) + √(e - gd)), and its error grows as the second root
+// shrinks.
+inline fn Board.find_times(self, energy: F32, edit volley: Volley) -> u64 {
+  var in_doubt: u64 = 0
+  for v in 0..vector_count {
+    large = floats(k => (energy + @distance(v, k).least_energy()).sqrt())
+    small = floats(k => (energy - @distance(v, k).least_energy()).sqrt())
+    times = floats(k => 2000 * @lengths[v][k] / (large[k] + small[k]))
+    for k in 0..lane_count {
+      volley.times[v][k] = i32(times[k].to_int_clamped(0, max_flight_ms))
+    }
+
+    near_whole = masks.bitmask_x16(k => {
+      (times[k] - times[k].round_half_even()).abs() * small[k] <= times[k] * tolerance * large[k]
+    })
+
+    in_doubt |= u64(near_whole) << (v * lane_count)
+  }
+
+  in_doubt
+}
+
+fn solve_plainly(
+  matchup: Matchup,
+  tile: Tile,
+  rank: Size,
+  cells: u64,
+  take guess: Volley,
+) -> Volley {
+  hint.no_inline()
+  attack = matchup.attack
+  (net, block) = (attack.net, max(attack.net, matchup.team.block_height))
+  (lower, higher) = match tile.shadow {
+    :never_at_block => (net, net)
+    :maybe_at_block => (net, block)
+    :always_at_block => (block, block)
+  }
+
+  var volley = guess, left = cells
+  volley.over_net &= ~cells
+  volley.over_block &= ~cells
+  while left != 0 {
+    cell = masks.first_set_bit(left)
+    left = masks.clear_first_set_bit(left)
+    x = attack.grid.center(tile.columns.start + i32(cell % side))
+    y = attack.grid.center(tile.rows.start + i32(cell / side))
+    flight = arcs.solve(attack.contact, matchup.shots[rank].speed, lower, x, y) else continue
+    volley.over_net |= u64(1) << cell
+    volley.over_block |= u64(flight.net_height >= higher.units) << cell
+    volley.times[cell / lane_count][cell % lane_count] = flight.time
+  }
+
+  volley
+}
+
+// For each ball, the square of a player's range, or a negative number if they can't play it.
+pub inline fn Volley.squared_ranges(
+  self,
+  range_at: fn(FlightTime) -> Range,
+) -> [Integers; vector_count] {
+  var squares = [[i32(0); lane_count]; vector_count]
+  for v in 0..vector_count {
+    for k in 0..lane_count {
+      range = range_at(@times[v][k])
+      squares[v][k] = if range < 0 { -1 } else { range * range }
+    }
+  }
+
+  squares
+}
+
+// The cells that are out of range of a player at (x, y).
+pub inline fn Board.beyond(
+  self,
+  rows: Rows,
+  squared_ranges: [Integers; vector_count],
+  x: Coordinate,
+  y: Coordinate,
+) -> u64 {
+  cells_where((v, k) => {
+    (across, along) = (@xs[k] - x, rows.ys[v][k] - y)
+    across * across + along * along > squared_ranges[v][k]
+  })
+}
