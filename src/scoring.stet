@@ -5,10 +5,7 @@ import ./boards { Board, Rows, Volley, vector_count }
 import ./candidates { Lineup }
 import ./lanes { Floats, floats, greater, lane_count, lesser, zeros }
 import ./matchup { Matchup }
-import ./tiles { Tile }
-
-// Far more than the rounding of the F32s that decide which defenders are tested.
-const slack_mm: F32 = 0.1
+import ./tiles { Tile, slack_mm }
 
 // Returns the open weight for each blocker, and within that for each defender. The work is cut into
 // this many parts, for different cores.

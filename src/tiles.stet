@@ -8,6 +8,9 @@ import ./lanes { Floats, Integers, floats, greater, lane_count, lesser, zeros }
 import ./matchup { Distance, Matchup, Row, squared_seconds, tolerance }
 import ./stations { Count, Span }
 
+// Far more than a length on the court can be off by, after a few steps in F32s.
+pub const slack_mm: F32 = 0.1
+
 // Where the players may stand.
 pub data Zone { blocker_x: Extent, defender_x: Extent, defender_y: Extent }
 
