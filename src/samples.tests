@@ -3,7 +3,7 @@
 import sim
 import ./arcs { Contact }
 import ./attack { Attack, Shot }
-import ./court { Coordinate, Grid, Meters, MetersPerSecond, Seconds }
+import ./court { Coordinate, Extent, Grid, Meters, MetersPerSecond, Seconds }
 import ./defense { Position, Team }
 
 pub fn likely_attack(grid: Grid) -> Attack { Attack(likely_contact(), likely_shots(), 2.43, grid) }
@@ -39,6 +39,13 @@ pub fn any_position() -> Position {
     blocker_x: any_coordinate(),
     defender_x: any_coordinate(),
     defender_y: any_coordinate(),
+  }
+}
+
+pub fn extent_around(place: Coordinate) -> Extent {
+  Extent {
+    low: max(place - sim.one_of<Coordinate>([0, 50, 2000]), 0),
+    high: min(place + sim.one_of<Coordinate>([0, 50, 2000]), 8000),
   }
 }
 

@@ -3,15 +3,8 @@ import ./arcs { Contact, Height }
 import ./attack { Attack, Shot }
 import ./court { Grid }
 import ./defense { Position, Team }
-import ./samples { any_position, likely_attack, likely_team }
+import ./samples { any_position, extent_around, likely_attack, likely_team }
 import ./survey { Survey }
-
-fn extent_around(place: Coordinate) -> Extent {
-  Extent {
-    low: max(place - sim.one_of<Coordinate>([0, 50, 2000]), 0),
-    high: min(place + sim.one_of<Coordinate>([0, 50, 2000]), 8000),
-  }
-}
 
 // Following only the shots that the tiles pass on has to give every cell its whole weight.
 fn expect_no_shot_missed(attack: Attack, team: Team, position: Position) {

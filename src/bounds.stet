@@ -1,0 +1,156 @@
+// Bounds from below the weight that whole regions of positions leave open, on large tiles.
+//
+// In each tile, the balls that clear the net and the block are counted row by row, almost exactly.
+// The most that either player could get to is then taken off.
+import masks
+import ./court { Extent }
+import ./crossings { Crossings }
+import ./lanes { Floats, floats, greater, lane_count, zeros }
+import ./matchup { Matchup }
+import ./ramps { Approaches, Depth, Footprint, Plane, Stands }
+import ./tiles { Tile, Zone }
+
+// A larger tile has more rounding than `ramps` allows for.
+pub type TileSide = Size where 1 <= it <= 128
+
+// Each of up to a vector of stretches of the net is paired with each rectangle of sand.
+pub data Pairings { zone: Zone, blockers: List<Extent>, defenders: List<(Extent, Extent)> }
+  where blockers.size <= lane_count
+
+// For each of the defender's rectangles, returns a bound for each of the blocker's stretches. The
+// work is cut into this many parts, for different cores.
+pub fn least_open(
+  matchup: Matchup,
+  pairings: Pairings,
+  side: TileSide,
+  parts: Size,
+) -> List<Floats> {
+  players = Players {
+    zone: pairings.zone,
+    blockers: Stands(pairings.blockers.map(x => (x, Extent { low: 0, high: 0 }))),
+    blocker_count: pairings.blockers.size,
+    defenders: pairings.defenders.chunks(lane_count).map(chunk => Stands(chunk)),
+  }
+
+  sums = tiles.share_bands(
+    matchup,
+    side,
+    parts,
+    () => Sums(players),
+    (edit part, band) => part.add_band(matchup, players, side, band),
+  )
+
+  // Each addition can round a sum up by half an epsilon of itself.
+  additions = sums.map(part => part.additions).max() else panic("the court has a band")
+  discount = 1 - F32(additions + 4 * parts) * F32.epsilon()
+  totals(sums, pairings.defenders.size, players.blocker_count, discount)
+}
+
+simd fn totals(sums: [Sums], defenders: Size, blockers: Size, discount: F32) -> List<Floats> {
+  var bounds = List.filled(defenders, zeros)
+  for first in 0..defenders by lane_count {
+    vector = first / lane_count
+    for blocker in 0..blockers {
+      var total = zeros
+      for part in sums {
+        (shared, own) = (part.by_defender[vector], part.by_both[vector * blockers + blocker])
+        total = floats(k => total[k] + shared[k] + own[k] + part.by_blocker[blocker])
+      }
+
+      for k in 0..min(defenders - first, lane_count) {
+        bounds[first + k][blocker] = total[k] * discount
+      }
+    }
+  }
+
+  bounds
+}
+
+data Players { zone: Zone, blockers: Stands, blocker_count: Size, defenders: List<Stands> }
+
+// A pair's bound is the sum of its entries in the first three.
+type Sums {
+  by_blocker: Floats = zeros,
+  by_defender: List<Floats>,
+  by_both: List<Floats>,         // For each vector of defenders, an entry for each blocker.
+  additions: Int = 0,            // The most that any entry has had.
+  approaches: List<Approaches>,  // Scratch space.
+}
+
+fn Sums.new(players: Players) -> Sums {
+  vectors = players.defenders.size
+  Sums {
+    by_defender: List.filled(vectors, zeros),
+    by_both: List.filled(vectors * players.blocker_count, zeros),
+    approaches: List.filled(vectors, Approaches {}),
+  }
+}
+
+simd fn Sums.add_band(edit self, matchup: Matchup, players: Players, side: Size, band: Size) {
+  band_tiles = tiles.in_band(matchup, players.zone, side, band)
+  if band_tiles.is_empty() { return }
+  (contact, team) = (matchup.attack.contact, matchup.team)
+  landing = F32(team.landing.units) * 0.001
+  net = Crossings(matchup, players.blockers, matchup.rows[band * side..].first_items(side))
+  for tile in band_tiles {
+    (depth, footprint) =
+      (Depth(contact, tile), Footprint(tile, F32(matchup.attack.grid.cell_size.units)))
+    shadowed = if tile.shadow is :maybe_at_block { net.most_behind_block(tile) } else { zeros }
+    if tile.first_scoring < tile.first_undug {
+      for vector, stands in players.defenders { @approaches[vector] = stands.approach(tile) }
+    }
+
+    tile.each_shot(matchup, (rank, weight) => {
+      energy = matchup.energies[rank]
+      times = depth.times(energy) else return
+      var passing = net.least_passing(tile, shadowed, rank, energy)
+      if rank < tile.first_unchased {
+        chased = footprint.most_in_range(
+          players.blockers.approach(tile),
+          depth.range(team, times, landing),
+        )
+        passing = floats(k => greater(passing[k] - chased[k], 0))
+      }
+
+      @additions += 1
+      if rank < tile.first_undug {
+        @add_undug(
+          players.blocker_count,
+          passing,
+          footprint,
+          depth.range(team, times, 0),
+          F32(weight),
+        )
+      } else {
+        @by_blocker = floats(k => passing[k].mul_add(F32(weight), @by_blocker[k]))
+      }
+    })
+  }
+}
+
+// Adds the balls that pass each blocker, less the most that each defender digs.
+inline fn Sums.add_undug(
+  edit self,
+  blockers: Size,
+  passing: Floats,
+  footprint: Footprint,
+  range: Plane,
+  weight: F32,
+) {
+  if masks.bitmask_x16(k => passing[k] != passing[0]) != 0 {
+    for vector, ways in @approaches {
+      dug = footprint.most_in_range(ways, range)
+      for blocker, edit sum in @by_both[vector * blockers..(vector + 1) * blockers] {
+        add_open(edit sum, passing[blocker], dug, weight)
+      }
+    }
+  } else if passing[0] > 0 {
+    for vector, ways in @approaches {
+      add_open(edit @by_defender[vector], passing[0], footprint.most_in_range(ways, range), weight)
+    }
+  }
+}
+
+inline fn add_open(edit sum: Floats, passing: F32, dug: Floats, weight: F32) {
+  sum = floats(k => greater(passing - dug[k], 0).mul_add(weight, sum[k]))
+}
