@@ -17,8 +17,8 @@ pub type TileSide = Size where 1 <= it <= 128
 pub data Pairings { zone: Zone, blockers: List<Extent>, defenders: List<(Extent, Extent)> }
   where blockers.size <= lane_count
 
-// For each of the defender's rectangles, returns a bound for each of the blocker's stretches. The
-// work is cut into this many parts, for different cores.
+// For each of the defender's rectangles, returns a bound for each of the blocker's stretches, and
+// infinity in the spare lanes. The work is cut into this many parts, for different cores.
 pub fn least_open(
   matchup: Matchup,
   pairings: Pairings,
@@ -47,7 +47,7 @@ pub fn least_open(
 }
 
 simd fn totals(sums: [Sums], defenders: Size, blockers: Size, discount: F32) -> List<Floats> {
-  var bounds = List.filled(defenders, zeros)
+  var bounds = List.filled(defenders, [F32.infinity(); lane_count])
   for first in 0..defenders by lane_count {
     vector = first / lane_count
     for blocker in 0..blockers {

@@ -14,6 +14,8 @@ pub fn Candidates.count(self) -> Int {
 // Every combination of some of those stations. None of the spans is empty.
 pub data Region { blockers: Span, xs: Span, ys: Span }
 
+pub fn Region.defender_count(self) -> Size { @xs.size() * @ys.size() }
+
 pub fn Candidates.all(self) -> Region {
   Region { blockers: @blocker_xs.all(), xs: @defender_xs.all(), ys: @defender_ys.all() }
 }

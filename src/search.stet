@@ -7,16 +7,21 @@ import ./chart { Chart }
 import ./court { side_mm }
 import ./defense { Position, Team }
 import ./matchup { Matchup }
+import ./pruning
 import ./scoring
+import ./tiles { parts_for }
+
+const max_lineup_size = 384
 
 pub data Recommendation { position: Position, chart: Chart }
 
 data Choice { position: Position, open_weight: Int }
 
 pub fn recommend(attack: Attack, team: Team, candidates: Candidates) -> Recommendation {
-  var lots = List<List<Region>>()
-  candidates.all().each_square(16, square => lots.push([square]))
-  choice = best_choice(Matchup(attack, team), candidates, lots)
+  matchup = Matchup(attack, team)
+  guess = best_choice(matchup, candidates, [[pruning.guess(matchup, candidates)]])
+  contenders = pruning.contenders(matchup, candidates, guess.open_weight)
+  choice = best_choice(matchup, candidates, pruning.into_lots(contenders, max_lineup_size))
   chart = Chart(attack, team, choice.position)
   if chart.open_weight != choice.open_weight { panic("the search's score isn't the map's") }
   Recommendation { position: choice.position, chart }
@@ -26,12 +31,12 @@ fn best_choice(matchup: Matchup, candidates: Candidates, lots: [List<Region>]) -
   tested claim every lot in lots {
     is_no_more_than_any(
       result.open_weight,
-      scoring.scores(matchup, candidates.lineup(lot), parts_for(lots)),
+      scoring.scores(matchup, candidates.lineup(lot), parts_for(lots.size)),
     )
   }
 
   choices =
-    parallel.map(lots, lot => best_in_lineup(matchup, candidates.lineup(lot), parts_for(lots)))
+    parallel.map(lots, lot => best_in_lineup(matchup, candidates.lineup(lot), parts_for(lots.size)))
   var best = choices[0]
   for choice in choices {
     if choice.beats(best, matchup.attack.contact) { best = choice }
@@ -39,9 +44,6 @@ fn best_choice(matchup: Matchup, candidates: Candidates, lots: [List<Region>]) -
 
   best
 }
-
-// A few lots are each cut into parts, so that there's work for every core.
-fn parts_for(lots: [List<Region>]) -> Size { 8.ceil_div(lots.size) }
 
 fn best_in_lineup(matchup: Matchup, lineup: Lineup, parts: Size) -> Choice {
   tested claim is_no_more_than_any(result.open_weight, scoring.scores(matchup, lineup, parts))

@@ -9,7 +9,7 @@ pub type Step = i32 where min_step_mm <= it <= side_mm
 // A number of stations, or a place in their order.
 pub type Count = i32 where 0 <= it <= max_stations
 
-pub type Stations { first: Coordinate, step: Step, pub readonly count: Count }
+pub type Stations { first: Coordinate, pub readonly step: Step, pub readonly count: Count }
   where count >= 1 and first + (count - 1) * step <= side_mm
 
 // From 0, as far as the court goes.
@@ -42,6 +42,21 @@ pub inline fn Span.each_part(self, size: Size, visit: fn(Span)) {
   for start in Int(@start)..@end by size {
     visit(Span { start: Count(start), end: Count(min(start + size, @end)) })
   }
+}
+
+// Up to this many spans of one, spread evenly over it.
+pub fn Span.samples(self, max_count: Size) -> List<Span> {
+  count = min(max_count, @size())
+  List.filled_by(count, index => {
+    start = @start + Count((2 * index + 1) * @size() / (2 * count))
+    Span { start, end: start + 1 }
+  })
+}
+
+// This many stations, with the given one as near their middle as it can be.
+pub fn Stations.around(self, middle: Count, size: Size) -> Span {
+  start = (middle - size / 2).clamp(0, @count - size)
+  Span { start: Count(start), end: Count(start + size) }
 }
 
 pub fn Stations.all(self) -> Span { Span { start: 0, end: @count } }
