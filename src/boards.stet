@@ -6,7 +6,7 @@ import ./arcs { FlightTime, max_flight_ms }
 import ./court { Coordinate }
 import ./defense { Range }
 import ./lanes { Floats, Integers, floats, lane_count, zeros }
-import ./matchup { Distance, Matchup, is_near, tolerance }
+import ./matchup { Distance, Matchup, Obstacle, Row, is_near, tolerance }
 import ./tiles { Tile }
 
 pub const side = 8
@@ -26,36 +26,23 @@ pub inline fn cells_where(is_in: fn(Vector, Lane16) -> Bool) -> u64 {
   cells
 }
 
-// The numbers of a band's Rows, with a lane for each cell of a tile.
-pub data Rows {
-  ys: [Coordinates; vector_count] = [[0; lane_count]; vector_count],
-  before_net: [[F64; lane_count]; vector_count] = [[0; lane_count]; vector_count],
-  over_net: [Floats; vector_count] = [zeros; vector_count],
-  over_block: [Floats; vector_count] = [zeros; vector_count],
-}
-
-pub fn Rows.new(matchup: Matchup, band: Size) -> Rows {
-  var rows = Rows {}
-  for cell in 0..side * side {
-    (v, k) = (cell / lane_count, cell % lane_count)
-    row = matchup.rows[min(band * side + cell / side, matchup.rows.size - 1)]
-    (rows.ys[v][k], rows.before_net[v][k]) = (row.y, row.before_net)
-    (rows.over_net[v][k], rows.over_block[v][k]) = (row.over_net, row.over_block)
-  }
-
-  rows
+// The two rows of a vector. Any beyond the court repeat its last.
+inline fn rows_of(matchup: Matchup, tile: Tile, v: Vector) -> (Row, Row) {
+  (first, last) = (tile.rows.start + 2 * v, tile.rows.end - 1)
+  (matchup.rows[min(first, last)], matchup.rows[min(first + 1, last)])
 }
 
 // What's the same for every shot to a tile. Lanes beyond the court repeat its last row or column.
 pub data Board {
   xs: Coordinates = [0; lane_count],
+  ys: [Coordinates; vector_count] = [[0; lane_count]; vector_count],
   lengths: [Floats; vector_count] = [zeros; vector_count],
   squared_lengths: [Floats; vector_count] = [zeros; vector_count],
   net_xs: [Floats; vector_count] = [zeros; vector_count],
   inside: u64 = 0,  // The cells on the court whose balls pass between the antennas.
 }
 
-pub inline fn Board.new(matchup: Matchup, rows: Rows, tile: Tile) -> Board {
+pub inline fn Board.new(matchup: Matchup, tile: Tile) -> Board {
   (contact, size) = (matchup.attack.contact, i32(matchup.attack.grid.cell_size.units))
   var board = Board {}
   for k in 0..lane_count {
@@ -63,10 +50,18 @@ pub inline fn Board.new(matchup: Matchup, rows: Rows, tile: Tile) -> Board {
   }
 
   for v in 0..vector_count {
+    (front, back) = rows_of(matchup, tile, v)
     for k in 0..lane_count {
-      distance = Distance(contact, board.xs[k], rows.ys[v][k])
+      (y, before_net) = if k < side {
+        (front.y, front.before_net)
+      } else {
+        (back.y, back.before_net)
+      }
+
+      distance = Distance(contact, board.xs[k], y)
+      board.ys[v][k] = y
       (board.lengths[v][k], board.squared_lengths[v][k]) = (distance.length, distance.squared)
-      board.net_xs[v][k] = F32(contact.net_x(board.xs[k], rows.before_net[v][k]))
+      board.net_xs[v][k] = F32(contact.net_x(board.xs[k], before_net))
     }
   }
 
@@ -94,7 +89,7 @@ pub data Volley {
 
 // As in the tile's edges, a ball counts as over the block if it's never at it, and as not over the
 // net if it's always blocked.
-pub inline fn Board.solve(self, matchup: Matchup, rows: Rows, tile: Tile, rank: Size) -> Volley {
+pub inline fn Board.solve(self, matchup: Matchup, tile: Tile, rank: Size) -> Volley {
   energy = matchup.energies[rank]
   var arriving = @inside, in_doubt: u64 = 0
   if rank < min(tile.first_unchased, tile.first_undug) {
@@ -104,13 +99,12 @@ pub inline fn Board.solve(self, matchup: Matchup, rows: Rows, tile: Tile, rank: 
 
   var volley = Volley { over_net: arriving, over_block: 0 }
   if rank >= tile.over_net.start {
-    needed = if tile.shadow is :always_at_block { rows.over_block } else { rows.over_net }
-    volley.over_net &= @lasting(energy, needed, edit in_doubt)
+    volley.over_net &= @clearing(matchup, tile, tile.lower_obstacle(), energy, edit in_doubt)
   }
 
   if rank < tile.over_block.end { volley.over_block = volley.over_net }
   if tile.shadow is :maybe_at_block and tile.over_block.has(rank) {
-    volley.over_block &= @lasting(energy, rows.over_block, edit in_doubt)
+    volley.over_block &= @clearing(matchup, tile, :block, energy, edit in_doubt)
   }
 
   if rank < tile.first_unplayed() {
@@ -125,15 +119,19 @@ pub inline fn Board.solve(self, matchup: Matchup, rows: Rows, tile: Tile, rank: 
   volley
 }
 
-inline fn Board.lasting(
+inline fn Board.clearing(
   self,
+  matchup: Matchup,
+  tile: Tile,
+  obstacle: Obstacle,
   energy: F32,
-  squared_times: [Floats; vector_count],
   edit in_doubt: u64,
 ) -> u64 {
   var cutoffs = [zeros; vector_count]
   for v in 0..vector_count {
-    cutoffs[v] = floats(k => @distance(v, k).cutoff(squared_times[v][k]))
+    (front, back) = rows_of(matchup, tile, v)
+    (in_front, in_back) = (front.over(obstacle), back.over(obstacle))
+    cutoffs[v] = floats(k => @distance(v, k).cutoff(if k < side { in_front } else { in_back }))
   }
 
   in_doubt |= cells_where((v, k) => is_near(energy, cutoffs[v][k]))
@@ -215,13 +213,28 @@ pub inline fn Volley.squared_ranges(
 // The cells that are out of range of a player at (x, y).
 pub inline fn Board.beyond(
   self,
-  rows: Rows,
   squared_ranges: [Integers; vector_count],
   x: Coordinate,
   y: Coordinate,
 ) -> u64 {
   cells_where((v, k) => {
-    (across, along) = (@xs[k] - x, rows.ys[v][k] - y)
+    (across, along) = (@xs[k] - x, @ys[v][k] - y)
     across * across + along * along > squared_ranges[v][k]
   })
+}
+
+// How far each cell lies beyond (x, y), in the direction (across, along).
+pub inline fn Board.depths(
+  self,
+  x: F32,
+  y: F32,
+  across: F32,
+  along: F32,
+) -> [Floats; vector_count] {
+  var depths = [zeros; vector_count]
+  for v in 0..vector_count {
+    depths[v] = floats(k => (F32(@ys[v][k]) - y).mul_add(along, (F32(@xs[k]) - x) * across))
+  }
+
+  depths
 }

@@ -6,7 +6,7 @@
 import ./arcs { Contact, gravity }
 import ./court { ball_radius_mm, side_mm }
 import ./lanes { Floats, floats, greater, lane_count, lesser, zeros }
-import ./matchup { Matchup, Row, tolerance }
+import ./matchup { Matchup, Obstacle, Row, tolerance }
 import ./ramps { Stands }
 import ./tiles { Edge, Tile, slack_mm }
 
@@ -116,14 +116,11 @@ pub inline fn Crossings.least_passing(
   rank: Size,
   energy: F32,
 ) -> Floats {
-  lower: Obstacle = if tile.shadow is :always_at_block { :block } else { :net }
-  over_net = @least_over(tile, tile.over_net, lower, rank, energy)
+  over_net = @least_over(tile, tile.over_net, tile.lower_obstacle(), rank, energy)
   if tile.shadow is not :maybe_at_block { return [over_net; lane_count] }
   over_block = @least_over(tile, tile.over_block, :block, rank, energy)
   floats(k => greater(over_net - behind_block[k], over_block))
 }
-
-type Obstacle = net | block
 
 // The fewest cells where a shot passes between the antennas and over the obstacle, whose edge this
 // is.

@@ -25,6 +25,12 @@ pub data Row {
   over_block: F32,  // The same, to clear both the net and the block.
 }
 
+pub type Obstacle = net | block
+
+pub inline fn Row.over(self, obstacle: Obstacle) -> F32 {
+  if obstacle is :net { @over_net } else { @over_block }
+}
+
 pub type Matchup {
   pub readonly attack: Attack,
   pub readonly team: Team,

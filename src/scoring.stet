@@ -1,11 +1,13 @@
 // Works out exactly how much weight each position in a lineup leaves open, a tile and a shot at a
 // time. Only the defenders who dig part of a tile are tested against its cells.
 import masks
-import ./boards { Board, Rows, Volley, vector_count }
+import ./boards { Board, Volley, vector_count }
 import ./candidates { Lineup }
+import ./defense { Team }
 import ./lanes { Floats, floats, greater, lane_count, lesser, zeros }
 import ./matchup { Matchup }
-import ./tiles { Tile, slack_mm }
+import ./tally { Change, Tally, totals }
+import ./tiles { Sight, Tile, slack_mm }
 
 // Returns the open weight for each blocker, and within that for each defender. The work is cut into
 // this many parts, for different cores.
@@ -14,184 +16,108 @@ pub fn scores(matchup: Matchup, lineup: Lineup, parts: Size) -> List<List<Int>> 
     matchup,
     boards.side,
     parts,
-    () => Tally(lineup),
-    (edit tally, band) => tally.add_band(matchup, lineup, band),
+    () => Tally(lineup.blockers.size, lineup.defenders.size.round_up(lane_count)),
+    (edit part, band) => add_band(edit part, matchup, lineup, band),
   )
 
-  var running = List.filled(lineup.defenders.size, 0)
-  List.filled_by(lineup.blockers.size, blocker => {
-    for tally in tallies {
-      (shared, own) = (tally.for_all[blocker], tally.by_defender[blocker])
-      for defender, edit score in running { score += shared + own[defender] }
+  totals(tallies, lineup)
+}
+
+// A vector of defenders. For the current tile, the distance from each of them to a cell, less that
+// cell's depth, is between `nearest` and `farthest`.
+data Squad {
+  xs: Floats = zeros,
+  ys: Floats = zeros,
+  nearest: Floats = zeros,
+  farthest: Floats = zeros,
+}
+
+simd fn add_band(edit sums: Tally, matchup: Matchup, lineup: Lineup, band: Size) {
+  band_tiles = tiles.in_band(matchup, lineup.zone, boards.side, band)
+  if band_tiles.is_empty() { return }
+  var squads = List.filled(lineup.defenders.size.ceil_div(lane_count), Squad {})
+  for index, place in lineup.defenders {
+    edit squad = squads[index / lane_count]
+    (squad.xs[index % lane_count], squad.ys[index % lane_count]) = (F32(place.x), F32(place.y))
+  }
+
+  var scratch = List<Change>()
+  for tile in band_tiles {
+    board = Board(matchup, tile)
+    common = tile.seen_from(lineup.zone.defender_x.middle(), lineup.zone.defender_y.middle())
+    depths = board.depths(tile.x.middle(), tile.y.middle(), common.across, common.along)
+    if tile.first_scoring < tile.first_undug {
+      for edit squad in squads { squad.face(tile, common) }
     }
 
-    copy running
-  })
-}
-
-// Neighboring blockers mostly stop the same balls, so each one's entries have only what's added to
-// the scores of the one before.
-type Tally {
-  for_all: List<Int>,
-  by_defender: List<List<Int>>,
-
-  // The rest is scratch space. The defenders are padded to a whole number of vectors.
-  xs: List<F32>,
-  ys: List<F32>,
-  nearest: List<F32>,
-  farthest: List<F32>,
-  changes: List<Change> = [],
-}
-
-// The balls that this blocker lets through, and those that the one before did.
-data Change { blocker: Size, now: u64, before: u64 }
-
-fn Tally.new(lineup: Lineup) -> Tally {
-  (defenders, size) = (lineup.defenders, lineup.defenders.size.round_up(64))
-  Tally {
-    for_all: List.filled(lineup.blockers.size, 0),
-    by_defender: List.filled(lineup.blockers.size, List.filled(size, 0)),
-    xs: List.filled_by(size, index => F32(defenders[min(index, defenders.size - 1)].x)),
-    ys: List.filled_by(size, index => F32(defenders[min(index, defenders.size - 1)].y)),
-    nearest: List.filled(size, F32.infinity()),
-    farthest: List.filled(size, F32.infinity()),
+    sums.add_tile(
+      matchup,
+      lineup,
+      tile,
+      board,
+      edit scratch,
+      (edit part, volley, changes, weight) => {
+        add_undug(edit part, matchup.team, lineup, squads, board, depths, volley, changes, weight)
+      },
+    )
   }
 }
 
-simd fn Tally.add_band(edit self, matchup: Matchup, lineup: Lineup, band: Size) {
-  rows = Rows(matchup, band)
-  for tile in tiles.in_band(matchup, lineup.zone, boards.side, band) {
-    board = Board(matchup, rows, tile)
-    var depths = [zeros; vector_count]
-    if tile.first_scoring < tile.first_undug { depths = @face(lineup, rows, tile, board) }
-    tile.each_shot(matchup, (rank, weight) => {
-      volley = board.solve(matchup, rows, tile, rank)
-      @find_changes(matchup, lineup, rows, board, volley, rank < tile.first_unchased)
-      if rank >= tile.first_undug {
-        for change in @changes { @for_all[change.blocker] += weight * change.among(~0) }
-      } else if not @changes.is_empty() {
-        @add_undug(matchup, lineup, rows, board, volley, depths, weight)
-      }
-    })
-  }
-}
-
-// How many more of these cells' balls get past the blocker than did before.
-inline fn Change.among(self, cells: u64) -> Int {
-  (@now & cells).count_ones() - (@before & cells).count_ones()
-}
-
-inline fn Tally.find_changes(
-  edit self,
-  matchup: Matchup,
-  lineup: Lineup,
-  rows: Rows,
-  board: Board,
-  volley: Volley,
-  may_be_chased: Bool,
-) {
-  @changes.clear()
-  if volley.over_net == 0 { return }
-  if volley.over_block == volley.over_net and not may_be_chased {
-    @changes.push(Change { blocker: 0, now: volley.over_net, before: 0 })
-    return
-  }
-
-  team = matchup.team
-  var ranges = [[i32(0); lane_count]; vector_count], before: u64 = 0
-  if may_be_chased {
-    ranges = volley.squared_ranges(time => team.blocker_range(time))
-  }
-
-  for blocker, x in lineup.blockers {
-    var now = volley.over_block | (volley.over_net & ~board.behind(x, team.block_reach()))
-    if may_be_chased { now &= board.beyond(rows, ranges, x, 0) }
-    if now != before { @changes.push(Change { blocker, now, before }) }
-    before = now
-  }
-}
-
-// Returns how much deeper than the tile's middle each cell lies, as seen from the defenders' zone.
-// For each defender, a cell's distance less its depth is then between `nearest` and `farthest`.
-inline fn Tally.face(
-  edit self,
-  lineup: Lineup,
-  rows: Rows,
-  tile: Tile,
-  board: Board,
-) -> [Floats; vector_count] {
-  (x, y) = (tile.x.middle(), tile.y.middle())
+// Depths are measured from the tile's middle, along the common line of sight.
+inline fn Squad.face(edit self, tile: Tile, common: Sight) {
   (half_width, half_height) = (tile.x.half_size(), tile.y.half_size())
   half_squared_radius = (half_width * half_width + half_height * half_height) / 2
-  common = tile.seen_from(lineup.zone.defender_x.middle(), lineup.zone.defender_y.middle())
-  for first in 0..lineup.defenders.size by lane_count {
-    (xs, ys) = (lanes.load(@xs, first), lanes.load(@ys, first))
-    var nearest = zeros, farthest = zeros
-    for k in 0..lane_count {
-      own = tile.seen_from(xs[k], ys[k])
-      turn = (own.across - common.across).abs() * half_width
-        + (own.along - common.along).abs() * half_height
-        + slack_mm
-      nearest[k] = own.distance - turn
-      farthest[k] = own.distance + turn + half_squared_radius * own.per_mm
-    }
-
-    @nearest[first..first + lane_count].copy_from(nearest)
-    @farthest[first..first + lane_count].copy_from(farthest)
+  for k in 0..lane_count {
+    own = tile.seen_from(@xs[k], @ys[k])
+    turn = (own.across - common.across).abs() * half_width
+      + (own.along - common.along).abs() * half_height
+      + slack_mm
+    @nearest[k] = own.distance - turn
+    @farthest[k] = own.distance + turn + half_squared_radius * own.per_mm
   }
-
-  var depths = [zeros; vector_count]
-  for v in 0..vector_count {
-    depths[v] =
-      floats(k => (F32(board.xs[k]) - x) * common.across + (F32(rows.ys[v][k]) - y) * common.along)
-  }
-
-  depths
 }
 
 // Adds the balls that each defender doesn't dig.
-inline fn Tally.add_undug(
-  edit self,
-  matchup: Matchup,
+inline fn add_undug(
+  edit sums: Tally,
+  team: Team,
   lineup: Lineup,
-  rows: Rows,
+  squads: [Squad],
   board: Board,
-  volley: Volley,
   depths: [Floats; vector_count],
+  volley: Volley,
+  changes: [Change],
   weight: Int,
 ) {
-  team = matchup.team
   var low = [F32.infinity(); lane_count], high = [-F32.infinity(); lane_count]
   var ranges = [[i32(0); lane_count]; vector_count]
   for v in 0..vector_count {
     for k in 0..lane_count {
       range = team.defender_range(volley.times[v][k])
-      ranges[v][k] = range * range
-      (low[k], high[k]) =
-        (lesser(low[k], F32(range) - depths[v][k]), greater(high[k], F32(range) - depths[v][k]))
+      spare = F32(range) - depths[v][k]
+      (ranges[v][k], low[k], high[k]) =
+        (range * range, lesser(low[k], spare), greater(high[k], spare))
     }
   }
 
   (digs_all, digs_none) = (lanes.least(low), lanes.greatest(high))
-  for first in 0..lineup.defenders.size by 64 {
-    defenders = lineup.defenders[first..].first_items(64)
-    (nearest, farthest) = (@nearest[first..first + 64], @farthest[first..first + 64])
-    partly = boards.cells_where(
-      (v, k) => (nearest[v * lane_count + k] <= digs_none)
-        & (farthest[v * lane_count + k] >= digs_all)
-    ) & (~u64(0) >> (64 - defenders.size))
-    for change in @changes {
-      edit own = @by_defender[change.blocker][first..first + 64]
-      whole = weight * change.among(~0)
-      for k in 0..64 {
-        own[k] += if nearest[k] > digs_none { whole } else { 0 }
+  for change in changes {
+    edit row = sums.by_defender[change.blocker]
+    whole = weight * change.among(~0)
+    for index, squad in squads {
+      defenders = lineup.defenders.chunk_up_to(index, lane_count)
+      edit own = row.chunk(index, lane_count)
+      for k in 0..lane_count {
+        own[k] += if squad.nearest[k] > digs_none { whole } else { 0 }
       }
 
-      var left = partly
-      while left != 0 {
-        k = masks.first_set_bit(left)
-        left = masks.clear_first_set_bit(left)
-        own[k] += weight * change.among(board.beyond(rows, ranges, defenders[k].x, defenders[k].y))
+      var partly = u64(
+        masks.bitmask_x16(k => (squad.nearest[k] <= digs_none) & (squad.farthest[k] >= digs_all))
+      ) & ((u64(1) << defenders.size) - 1)
+      while partly != 0 {
+        k = masks.first_set_bit(partly)
+        partly = masks.clear_first_set_bit(partly)
+        own[k] += weight * change.among(board.beyond(ranges, defenders[k].x, defenders[k].y))
       }
     }
   }

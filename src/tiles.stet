@@ -5,7 +5,7 @@
 import parallel
 import ./court { Coordinate, Extent }
 import ./lanes { Floats, Integers, floats, greater, lane_count, lesser, zeros }
-import ./matchup { Distance, Matchup, Row, squared_seconds, tolerance }
+import ./matchup { Distance, Matchup, Obstacle, Row, squared_seconds, tolerance }
 import ./stations { Count, Span }
 
 // Far more than a length on the court can be off by, after a few steps in F32s.
@@ -35,6 +35,11 @@ pub data Tile {
 pub data Edge { start: Size, end: Size }
 
 pub inline fn Edge.has(self, rank: Size) -> Bool { (@start <= rank) & (rank < @end) }
+
+// What `over_net` is the edge of.
+pub inline fn Tile.lower_obstacle(self) -> Obstacle {
+  if @shadow is :always_at_block { :block } else { :net }
+}
 
 pub inline fn Tile.first_unplayed(self) -> Size { max(@first_unchased, @first_undug) }
 
