@@ -7,30 +7,70 @@ import ./bounds { Pairings, TileSide }
 import ./candidates { Candidates, Region, hull }
 import ./lanes { lane_count }
 import ./matchup { Matchup }
-import ./stations { Span }
+import ./sieve
+import ./stations { Count, Span }
 import ./tiles
 
 const first_squares_per_side = 8
+const least_square_cells = 4
 const max_lot_size = 1024
 const max_blocker_vectors = 4
 
+// The sieve has a histogram for each blocker, and saves nothing for a few defenders.
+const max_sifted_blockers = 32
+const min_sifted_defenders = 64
+const max_sifted_defenders = 4096
+
 // Returns regions that hold every position whose open weight is at most `limit`.
 pub fn contenders(matchup: Matchup, candidates: Candidates, limit: Int) -> List<Region> {
-  all = candidates.all()
+  (all, step) = (candidates.all(), Int(candidates.defender_xs.step))
   var regions: List<Region> = [all], square = 1
   while square * first_squares_per_side < max(all.xs.size(), all.ys.size()) { square *= 2 }
-  while square >= 1 {
-    var squares = List<Region>()
-    for region in regions { region.each_square(square, part => squares.push(part)) }
-    lots = into_lots(squares, max_lot_size)
-    side = tile_side(matchup, (square - 1) * candidates.defender_xs.step)
+  loop {
+    decreases square
+
+    lots = into_lots(regions, square, max_lot_size * square * square)
+    side = tile_side(matchup, (square - 1) * step)
     regions = parallel
       .map(
         lots,
         lot => survivors(matchup, candidates, lot, square, side, tiles.parts_for(lots.size), limit),
       )
       .flatten()
+    if square == 1 or square / 2 * step < least_square_cells * matchup.attack.grid.cell_size.units {
+      break
+    }
+
     square /= 2
+  }
+
+  lots = into_lots(regions, min(square, 4), max_sifted_defenders)
+  parallel
+    .map(lots, lot => sift(matchup, candidates, lot, tiles.parts_for(lots.size), limit))
+    .flatten()
+}
+
+// Keeps each defender who has a bound within the limit, with just the blockers that do.
+fn sift(
+  matchup: Matchup,
+  candidates: Candidates,
+  lot: [Region],
+  parts: Size,
+  limit: Int,
+) -> List<Region> {
+  blockers = hull(lot).blockers
+  if blockers.size() > max_sifted_blockers or defender_count(lot) < min_sifted_defenders {
+    return lot
+  }
+
+  singles = squares_of(lot, 1)
+  least = sieve.least_scores(matchup, candidates.lineup(singles), parts)
+  var regions = List<Region>()
+  for defender, region in singles {
+    first = least.find_where(scores => scores[defender] <= limit) else continue
+    last = least.find_last_where(scores => scores[defender] <= limit) else first
+    span = Span { start: Count(blockers.start + first), end: Count(blockers.start + last + 1) }
+    regions.push(Region { ..region, blockers: span })
   }
 
   regions
@@ -62,7 +102,10 @@ fn survivors(
   for chunk in stretches.chunks(lane_count) {
     for index, least in bounds.least_open(matchup, pairings(candidates, chunk, lot), side, parts) {
       for blocker, stretch in chunk {
-        if F64(least[blocker]) > F64(limit) { continue }
+        if F64(least[blocker]) > F64(limit) or not stretch.overlaps(lot[index].blockers) {
+          continue
+        }
+
         kept[index] = stretch.hull(kept[index] else stretch)
       }
     }
@@ -88,11 +131,28 @@ fn pairings(candidates: Candidates, stretches: [Span], lot: [Region]) -> Pairing
   }
 }
 
-// Groups regions whose defenders are neighbors, since those have the same few shots to look at.
-pub fn into_lots(take regions: List<Region>, max_size: Size) -> List<List<Region>> {
-  whole = hull(regions)
-  is_compact = whole.defender_count() <= 2 * regions.sum(region => region.defender_count())
-  if regions.size <= lane_count or (regions.size <= max_size and is_compact) { return [regions] }
+fn squares_of(regions: [Region], side: Size) -> List<Region> {
+  var squares = List<Region>()
+  for region in regions { region.each_square(side, square => squares.push(square)) }
+  squares
+}
+
+fn defender_count(regions: [Region]) -> Size { regions.sum(region => region.defender_count()) }
+
+// Cuts regions into squares, and groups those whose defenders are neighbors, since they have the
+// same few shots to look at. A lot has room for a vector of squares.
+pub fn into_lots(regions: [Region], side: Size, max_defenders: Size) -> List<List<Region>> {
+  require max_defenders >= lane_count * side * side
+
+  group(squares_of(regions, side), max_defenders)
+}
+
+fn group(take regions: List<Region>, max_defenders: Size) -> List<List<Region>> {
+  (whole, defenders) = (hull(regions), defender_count(regions))
+  is_compact = defenders <= max_defenders
+    and whole.defender_count() <= 2 * defenders
+    and regions.any(region => whole.blockers.size() <= 2 * region.blockers.size() + 2)
+  if is_compact or regions.size <= lane_count { return [regions] }
 
   is_wide = whole.xs.size() > whole.ys.size()
   var first = List<Region>(), second = List<Region>()
@@ -105,7 +165,7 @@ pub fn into_lots(take regions: List<Region>, max_size: Size) -> List<List<Region
     }
   }
 
-  into_lots(first, max_size) + into_lots(second, max_size)
+  group(first, max_defenders) + group(second, max_defenders)
 }
 
 const samples_per_side = 8

@@ -61,7 +61,7 @@ test "lots hold each region once, and are no larger than asked" (_run: u8) {
     if regions.is_empty() or Sim.below(3) > 0 { regions.push(square) }
   })
 
-  lots = into_lots(regions, 20)
-  expect lots.all(lot => 1 <= lot.size <= 20)
+  lots = into_lots(regions, 2, 64)
+  expect lots.all(lot => 1 <= defender_count(lot) <= 64)
   expect lots.flatten().sorted_by(region => (region.ys.start, region.xs.start)) == regions
 }

@@ -21,7 +21,7 @@ pub fn recommend(attack: Attack, team: Team, candidates: Candidates) -> Recommen
   matchup = Matchup(attack, team)
   guess = best_choice(matchup, candidates, [[pruning.guess(matchup, candidates)]])
   contenders = pruning.contenders(matchup, candidates, guess.open_weight)
-  choice = best_choice(matchup, candidates, pruning.into_lots(contenders, max_lineup_size))
+  choice = best_choice(matchup, candidates, pruning.into_lots(contenders, 4, max_lineup_size))
   chart = Chart(attack, team, choice.position)
   if chart.open_weight != choice.open_weight { panic("the search's score isn't the map's") }
   Recommendation { position: choice.position, chart }

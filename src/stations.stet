@@ -32,6 +32,8 @@ pub data Span { start: Count, end: Count }
 
 pub fn Span.size(self) -> Size { @end - @start }
 
+pub fn Span.overlaps(self, other: Span) -> Bool { @start < other.end and other.start < @end }
+
 // The shortest span that holds both.
 pub fn Span.hull(self, other: Span) -> Span {
   Span { start: min(@start, other.start), end: max(@end, other.end) }
