@@ -5,7 +5,7 @@ import masks { Lane16 }
 import ./arcs { FlightTime, max_flight_ms }
 import ./court { Coordinate }
 import ./defense { Range }
-import ./lanes { Floats, Integers, floats, lane_count, zeros }
+import ./lanes { Coordinates, Floats, Integers, floats, lane_count, zeros }
 import ./matchup { Distance, Matchup, Obstacle, Row, is_near, tolerance }
 import ./tiles { Tile }
 
@@ -14,8 +14,6 @@ pub const side = 8
 // A vector holds two rows.
 pub const vector_count = side * side / lane_count
 pub type Vector = Int where 0 <= it < vector_count
-
-pub type Coordinates = [Coordinate; lane_count]
 
 pub inline fn cells_where(is_in: fn(Vector, Lane16) -> Bool) -> u64 {
   var cells: u64 = 0

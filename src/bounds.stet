@@ -8,10 +8,7 @@ import ./crossings { Crossings }
 import ./lanes { Floats, floats, greater, lane_count, zeros }
 import ./matchup { Matchup }
 import ./ramps { Approaches, Depth, Footprint, Plane, Stands }
-import ./tiles { Tile, Zone }
-
-// A larger tile has more rounding than `ramps` allows for.
-pub type TileSide = Size where 1 <= it <= 128
+import ./tiles { Tile, TileSide, Zone }
 
 // Each of up to a vector of stretches of the net is paired with each rectangle of sand.
 pub data Pairings { zone: Zone, blockers: List<Extent>, defenders: List<(Extent, Extent)> }
@@ -86,7 +83,7 @@ fn Sums.new(players: Players) -> Sums {
   }
 }
 
-simd fn Sums.add_band(edit self, matchup: Matchup, players: Players, side: Size, band: Size) {
+simd fn Sums.add_band(edit self, matchup: Matchup, players: Players, side: TileSide, band: Size) {
   band_tiles = tiles.in_band(matchup, players.zone, side, band)
   if band_tiles.is_empty() { return }
   (contact, team) = (matchup.attack.contact, matchup.team)

@@ -2,15 +2,15 @@
 //
 // For every cell, the arc is solved for the speeds that fall short, that a player gets to, and that
 // clear the net and the block. The shots that score are those between these cutoffs.
-import arrays
 import hint
 import masks
 import parallel
 import ./arcs
 import ./attack { Attack }
-import ./court { Coordinate }
 import ./defense { Position, Sand, Team }
-import ./lanes { Floats, Integers, floats, greater, integers, lane_count, lesser }
+import ./lanes {
+  Coordinates, Floats, Integers, floats, greater, integers, lane_count, lesser, zeros,
+}
 import ./matchup { Distance, Matchup, Row, is_near, squared_seconds, tolerance }
 import ./picture { Shade }
 import ./survey
@@ -46,32 +46,19 @@ simd fn chart_band(matchup: Matchup, position: Position, picture_row: Size) -> C
 
   rows = matchup.rows[first..end]
 
-  var cutoffs = List.filled(rows.size, Cutoffs.all(0)), worst = List<i32>()
-  var counts = [[i32(0); lane_count]; 4], weights = [0; lane_count]
+  var chart = Chart { counts: [0; 4], open_weight: 0, shades: [] }
+  var strip = List.filled(rows.size, Cells {}), worst = List<i32>()
   for left in 0..grid.cells_per_side() by lane_count {
     width = i32(min(grid.cells_per_side() - left, lane_count))
-    var xs: Columns = [0; lane_count]
+    var xs: Coordinates = [0; lane_count]
     for k in 0..lane_count { xs[k] = grid.center(i32(left) + min(i32(k), width - 1)) }
-    ranks = solve_strip(matchup, position, xs, rows, edit cutoffs)
-    var worst_here = [i32(0); lane_count]
-    for row in first..end {
-      var cells = judge(matchup, ranks, cutoffs[row - first])
-      if cells.in_doubt != 0 { cells = judge_plainly(matchup, position, row, xs, cells) }
-      shades = cells.shades(matchup.total_weight())
-      worst_here = integers(k => max(worst_here[k], shades[k]))
-      if row < first_counted { continue }
-      for sand in 0..4 {
-        for k in 0..lane_count {
-          counts[sand][k] += i32((cells.sand[k] == i32(sand)) & (i32(k) < width))
-        }
-      }
-
-      for k in 0..lane_count {
-        weights[k] += if k < width { cells.weights[k] } else { 0 }
-      }
+    judge_strip(matchup, position, xs, rows, edit strip)
+    for index, edit cells in strip {
+      if cells.in_doubt != 0 { cells.judge_plainly(matchup, position, first + index, xs) }
     }
 
-    worst.extend(worst_here)
+    worst.extend(worst_shades(strip, matchup.total_weight()))
+    chart.add_cells(strip[first_counted - first..], width)
   }
 
   shades = List.filled_by(picture.columns, column => {
@@ -79,61 +66,89 @@ simd fn chart_band(matchup: Matchup, position: Position, picture_row: Size) -> C
     Shade.all[worst[left..right].max() else panic("a character touches a cell")]
   })
 
-  Chart {
-    counts: arrays.map(counts, count => Int(count.sum())),
-    open_weight: weights.sum(),
-    shades: [shades],
+  Chart { ..chart, shades: [shades] }
+}
+
+// For each column, a place in `Shade.all`.
+inline fn worst_shades(strip: [Cells], total_weight: Int) -> Integers {
+  var worst = [i32(0); lane_count], heaviest = [0; lane_count]
+  for cells in strip {
+    for k in 0..lane_count { worst[k] = max(worst[k], cells.sand[k]) }
+    for k in 0..lane_count { heaviest[k] = max(heaviest[k], cells.weights[k]) }
   }
+
+  half = max(total_weight.ceil_div(2), 1)
+  integers(k => if heaviest[k] >= half { i32(Int(Shade.wide_open)) } else { worst[k] })
 }
 
-// The x of each column in a strip. Lanes beyond the sideline repeat the last.
-type Columns = [Coordinate; lane_count]
+inline fn Chart.add_cells(edit self, strip: [Cells], width: i32) {
+  var counts = [zeros; 4], weights = [0; lane_count]
+  for cells in strip {
+    for sand in 0..4 {
+      counts[sand] =
+        floats(k => if cells.sand[k] == i32(sand) { counts[sand][k] + 1 } else { counts[sand][k] })
+    }
 
-// For each of a vector of cells, a shot with less energy than this ...
+    for k in 0..lane_count { weights[k] += cells.weights[k] }
+  }
+
+  for sand in 0..4 {
+    count = lanes.total(floats(k => if i32(k) < width { counts[sand][k] } else { 0 }))
+    @counts[sand] += count.to_int() else panic("a count is finite")
+  }
+
+  @open_weight += weights[..width].sum()
+}
+
+// One row of a strip. Lanes beyond the sideline repeat the last column.
+data Cells {
+  cutoffs: Cutoffs = Cutoffs {},
+  sand: Integers = [0; lane_count],  // As a place in `Sand.all`.
+  weights: [Int; lane_count] = [0; lane_count],  // Of the shots that score.
+  in_doubt: u16 = 0,  // A bit for each cell where a shot is too near a cutoff to tell.
+}
+
+// For each cell, a shot with less energy than this ...
 data Cutoffs {
-  short: Floats,     // falls short
-  played: Floats,    // falls short, or takes long enough for a player to get there
-  passing: Floats,   // falls short, or gets past the net and the block
-  clearing: Floats,  // falls short, or clears the net between the antennas
+  short: Floats = zeros,     // falls short
+  played: Floats = zeros,    // falls short, or takes long enough for a player to get there
+  passing: Floats = zeros,   // falls short, or gets past the net and the block
+  clearing: Floats = zeros,  // falls short, or clears the net between the antennas
 }
 
-fn Cutoffs.all(energy: F32) -> Cutoffs {
-  same = [energy; lane_count]
-  Cutoffs { short: same, played: same, passing: same, clearing: same }
-}
-
-// The shots that lie among a strip's cutoffs of one kind. Earlier ones are safely below them all,
-// and later ones above.
-data Ranks { start: Size, end: Size }
-
-data StripRanks { short: Ranks, played: Ranks, passing: Ranks }
-
-simd fn solve_strip(
+// Each kind of cutoff changes little over a strip, so it's only compared with the few shots near
+// it.
+simd fn judge_strip(
   matchup: Matchup,
   position: Position,
-  xs: Columns,
+  xs: Coordinates,
   rows: [Row],
-  edit cutoffs: [Cutoffs],
-) -> StripRanks {
-  require cutoffs.size == rows.size
+  edit strip: [Cells],
+) {
+  require strip.size == rows.size
 
-  var low = [[F32.infinity(); lane_count]; 3], high = [[F32(0); lane_count]; 3]
+  var low = [[F32.infinity(); lane_count]; 3], high = [zeros; 3]
   for index, row in rows {
-    solved = solve_cells(matchup, position, xs, row)
-    cutoffs[index] = solved
-    kinds = [solved.short, solved.played, solved.passing]
+    cutoffs = solve_cells(matchup, position, xs, row)
+    strip[index].cutoffs = cutoffs
+    kinds = [cutoffs.short, cutoffs.played, cutoffs.passing]
     for kind in 0..3 {
       low[kind] = floats(k => lesser(low[kind][k], kinds[kind][k]))
       high[kind] = floats(k => greater(high[kind][k], kinds[kind][k]))
     }
   }
 
-  StripRanks {
-    short: ranks_among(matchup, low[0], high[0]),
-    played: ranks_among(matchup, low[1], high[1]),
-    passing: ranks_among(matchup, low[2], high[2]),
-  }
+  short = ranks_among(matchup, low[0], high[0])
+  played = ranks_among(matchup, low[1], high[1])
+  passing = ranks_among(matchup, low[2], high[2])
+  for edit cells in strip { cells.try_net(matchup, short) }
+  if played.start >= passing.end { return }
+  for edit cells in strip { cells.try_players(matchup, played, passing) }
 }
+
+// The shots that lie among a strip's cutoffs of one kind. Earlier ones are safely below them all,
+// and later ones above.
+data Ranks { start: Size, end: Size }
 
 inline fn ranks_among(matchup: Matchup, low: Floats, high: Floats) -> Ranks {
   Ranks {
@@ -142,10 +157,10 @@ inline fn ranks_among(matchup: Matchup, low: Floats, high: Floats) -> Ranks {
   }
 }
 
-inline fn solve_cells(matchup: Matchup, position: Position, xs: Columns, row: Row) -> Cutoffs {
+inline fn solve_cells(matchup: Matchup, position: Position, xs: Coordinates, row: Row) -> Cutoffs {
   (contact, team) = (matchup.attack.contact, matchup.team)
   net_xs = floats(k => F32(contact.net_x(xs[k], row.before_net)))
-  var cutoffs = Cutoffs.all(0)
+  var cutoffs = Cutoffs {}
   for k in 0..lane_count {
     distance = Distance(contact, xs[k], row.y)
     dig = team.time_to_reach(xs[k] - position.defender_x, row.y - position.defender_y)
@@ -167,74 +182,74 @@ inline fn solve_cells(matchup: Matchup, position: Position, xs: Columns, row: Ro
   cutoffs
 }
 
-data Cells {
-  sand: Integers,              // As a place in `Sand.all`.
-  weights: [Int; lane_count],  // Of the shots that score.
-  in_doubt: u16,               // A bit for each cell where a shot is too near a cutoff to tell.
-}
-
-inline fn judge(matchup: Matchup, ranks: StripRanks, cutoffs: Cutoffs) -> Cells {
-  (short, played, passing, clearing) =
-    (cutoffs.short, cutoffs.played, cutoffs.passing, cutoffs.clearing)
-  var in_doubt: u16 = 0
-
-  // The slowest shot that gets to a cell is the highest. Where there's none, a NaN clears nothing.
-  var highest = [F32.nan(); lane_count]
-  for rank in reverse ranks.short.start..min(ranks.short.end + 1, matchup.energies.size) {
-    energy = matchup.energies[rank]
+// Finds what each cell would be if no shot scored. The slowest shot that gets there is the highest,
+// and where there's none, a NaN clears nothing.
+inline fn Cells.try_net(edit self, matchup: Matchup, ranks: Ranks) {
+  Cutoffs { short, passing, clearing, .. } = @cutoffs
+  var highest = [matchup.energies.get(ranks.end) else F32.nan(); lane_count], in_doubt: u16 = 0
+  for energy in reverse matchup.energies[ranks.start..ranks.end] {
     highest = floats(k => if energy > short[k] { energy } else { highest[k] })
     in_doubt |= masks.bitmask_x16(k => is_near(energy, short[k]))
   }
 
-  in_doubt |= masks.bitmask_x16(
-    k => is_near(highest[k], passing[k]) | is_near(highest[k], clearing[k])
-  )
-
-  // The shots between the two sets of ranks score all over the strip.
-  everywhere = matchup.weight_between(ranks.played.end, max(ranks.played.end, ranks.passing.start))
-  var weights = [everywhere; lane_count]
-  for (start, end) in [
-    (ranks.played.start, min(ranks.played.end, ranks.passing.end)),
-    (max(ranks.played.end, ranks.passing.start), ranks.passing.end),
-  ] {
-    for rank in start..end {
-      (energy, weight) = (matchup.energies[rank], matchup.shots[rank].weight)
-      for k in 0..lane_count {
-        weights[k] += if (energy > played[k]) & (energy < passing[k]) { weight } else { 0 }
-      }
-
-      in_doubt |= masks.bitmask_x16(k => is_near(energy, played[k]) | is_near(energy, passing[k]))
-    }
-  }
-
-  sand = integers(
-    k => i32(highest[k] < clearing[k]) + i32(highest[k] < passing[k]) + i32(weights[k] > 0)
-  )
-  Cells { sand, weights, in_doubt }
+  @in_doubt = in_doubt
+    | masks.bitmask_x16(k => is_near(highest[k], passing[k]) | is_near(highest[k], clearing[k]))
+  @sand = integers(k => i32(highest[k] < clearing[k]) + i32(highest[k] < passing[k]))
+  @weights = [0; lane_count]
 }
 
-fn judge_plainly(
+inline fn Cells.try_players(edit self, matchup: Matchup, played: Ranks, passing: Ranks) {
+  var in_doubt = @in_doubt
+  stopped = weight_below(
+    matchup,
+    @cutoffs.played,
+    Ranks { ..played, end: min(played.end, passing.end) },
+    edit in_doubt,
+  )
+  passed = weight_below(
+    matchup,
+    @cutoffs.passing,
+    Ranks { ..passing, start: max(played.start, passing.start) },
+    edit in_doubt,
+  )
+  for k in 0..lane_count { @weights[k] = max(passed[k] - stopped[k], 0) }
+  @sand = integers(k => if passed[k] > stopped[k] { i32(Int(Sand.open)) } else { @sand[k] })
+  @in_doubt = in_doubt
+}
+
+// The weight of the shots below each cutoff, if all those before these ranks are and none after.
+inline fn weight_below(
+  matchup: Matchup,
+  cutoffs: Floats,
+  ranks: Ranks,
+  edit in_doubt: u16,
+) -> [Size; lane_count] {
+  var below = [matchup.weights_below[ranks.start]; lane_count]
+  for rank in ranks.start..ranks.end {
+    (energy, weight) = (matchup.energies[rank], matchup.weights_below[rank + 1])
+    for k in 0..lane_count {
+      below[k] = if energy < cutoffs[k] { weight } else { below[k] }
+    }
+
+    in_doubt |= masks.bitmask_x16(k => is_near(energy, cutoffs[k]))
+  }
+
+  below
+}
+
+fn Cells.judge_plainly(
+  edit self,
   matchup: Matchup,
   position: Position,
   row: Size,
-  xs: Columns,
-  take cells: Cells,
-) -> Cells {
+  xs: Coordinates,
+) {
   hint.no_inline()
   (attack, team) = (matchup.attack, matchup.team)
-  var judged = cells
   for k in 0..lane_count {
-    if (judged.in_doubt >> k) & 1 == 0 { continue }
+    if (@in_doubt >> k) & 1 == 0 { continue }
     cell = row * attack.grid.cells_per_side() + xs[k] / attack.grid.cell_size.units
-    judged.sand[k] = i32(Int(survey.sand_at(attack, team, position, cell)))
-    judged.weights[k] = survey.weight_at(attack, team, position, cell)
+    @sand[k] = i32(Int(survey.sand_at(attack, team, position, cell)))
+    @weights[k] = survey.weight_at(attack, team, position, cell)
   }
-
-  judged
-}
-
-// As places in `Shade.all`.
-inline fn Cells.shades(self, total_weight: Int) -> Integers {
-  wide_open = max(total_weight.ceil_div(2), 1)
-  integers(k => if @weights[k] >= wide_open { i32(Int(Shade.wide_open)) } else { @sand[k] })
 }

@@ -1,3 +1,4 @@
+import arrays
 import sim
 import ./arcs { Contact, Height }
 import ./attack { Shot }

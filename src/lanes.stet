@@ -1,10 +1,12 @@
 // Vectors of sixteen 32-bit numbers. In a `simd fn`, a loop over one becomes vector instructions.
 import masks { Lane16 }
+import ./court { Coordinate }
 
 pub const lane_count = 16
 
 pub type Floats = [F32; lane_count]
 pub type Integers = [i32; lane_count]
+pub type Coordinates = [Coordinate; lane_count]
 
 pub const zeros: Floats = [0; lane_count]
 

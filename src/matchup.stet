@@ -37,13 +37,14 @@ pub type Matchup {
   pub readonly shots: List<Shot>,  // From slowest to fastest. A shot's rank is its place here.
   pub readonly energies: List<F32>,
   pub readonly rows: List<Row>,
-  weights_below: List<Int>,  // For each rank and one more, the weight of the shots before it.
+  // For each rank and one more, the weight of the shots before it.
+  pub readonly weights_below: List<Size>,
 }
 
 pub fn Matchup.new(attack: Attack, team: Team) -> Matchup {
   Attack { contact, shots, net, grid } = attack
   sorted = shots.sorted_by(shot => shot.speed)
-  var weights_below: List<Int> = [0]
+  var weights_below: List<Size> = [0]
   for rank, shot in sorted { weights_below.push(weights_below[rank] + shot.weight) }
   rows = grid.centers().map(y => {
     before_net = contact.share_before_net(y)

@@ -3,13 +3,13 @@
 // Only the test of a bound against a known score can drop a position. The sizes here were found by
 // timing, and can't change the answer.
 import parallel
-import ./bounds { Pairings, TileSide }
+import ./bounds { Pairings }
 import ./candidates { Candidates, Region, hull }
 import ./lanes { lane_count }
 import ./matchup { Matchup }
 import ./sieve
 import ./stations { Count, Span }
-import ./tiles
+import ./tiles { TileSide }
 
 const first_squares_per_side = 8
 const least_square_cells = 4

@@ -25,7 +25,7 @@ type Bin = i32 where 0 <= it < bin_count
 pub fn least_scores(matchup: Matchup, lineup: Lineup, parts: Size) -> List<List<Int>> {
   bands = parallel.filled_by(
     tiles.band_count(matchup, boards.side),
-    band => tiles.in_band(matchup, lineup.zone, boards.side, band),
+    band => copy tiles.in_band(matchup, lineup.zone, boards.side, band)[..],
   )
 
   (x, y) = (lineup.zone.defender_x.middle(), lineup.zone.defender_y.middle())

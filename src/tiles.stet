@@ -11,11 +11,17 @@ import ./stations { Count, Span }
 // Far more than a length on the court can be off by, after a few steps in F32s.
 pub const slack_mm: F32 = 0.1
 
+// In cells. A larger tile would have more rounding than `ramps` allows for.
+pub type TileSide = Size where 1 <= it <= 128
+
 // Where the players may stand.
 pub data Zone { blocker_x: Extent, defender_x: Extent, defender_y: Extent }
 
 // Whether a tile's balls cross the net at the block.
 pub type Shadow = never_at_block | maybe_at_block | always_at_block
+
+// A place among the shots, from the slowest. It's narrow so that it fits a lane.
+pub type Rank = i32 where it >= 0
 
 pub data Tile {
   columns: Span,
@@ -23,16 +29,16 @@ pub data Tile {
   x: Extent,  // Of its cells' centers.
   y: Extent,
   shadow: Shadow,
-  first_scoring: Size,   // The shots before this rank score nowhere in the tile.
-  first_unchased: Size,  // From here on, they get to every cell, and the blocker to none in time.
-  first_undug: Size,     // The same for the defender.
+  first_scoring: Rank,   // The shots before this rank score nowhere in the tile.
+  first_unchased: Rank,  // From here on, they get to every cell, and the blocker to none in time.
+  first_undug: Rank,     // The same for the defender.
   over_block: Edge,
   over_net: Edge,  // Where the shots stop scoring.
 }
 
 // The shots before rank `start` are high enough wherever they get to, and those from `end` on
 // nowhere. Unless the tile's shadow is in doubt, both of its edges are the one that matters there.
-pub data Edge { start: Size, end: Size }
+pub data Edge { start: Rank, end: Rank }
 
 pub inline fn Edge.has(self, rank: Size) -> Bool { (@start <= rank) & (rank < @end) }
 
@@ -58,7 +64,7 @@ pub inline fn Tile.seen_from(self, x: F32, y: F32) -> Sight {
 // Passes on the rank and weight of each shot that may score here. A run of shots that all score in
 // the same cells, wherever the players are, is passed as its first with the weight of them all.
 pub inline fn Tile.each_shot(self, matchup: Matchup, visit: fn(Size, Int)) {
-  var rank = @first_scoring
+  var rank: Size = @first_scoring
   while rank < @over_net.end {
     edge = if rank < @over_block.end { @over_block.start } else { @over_net.start }
     end = if rank < @first_unplayed() { rank + 1 } else { max(rank + 1, edge) }
@@ -68,7 +74,7 @@ pub inline fn Tile.each_shot(self, matchup: Matchup, visit: fn(Size, Int)) {
 }
 
 // The number of rows of tiles, if a tile has this many cells on a side.
-pub fn band_count(matchup: Matchup, side: Size) -> Size {
+pub fn band_count(matchup: Matchup, side: TileSide) -> Size {
   matchup.attack.grid.cells_per_side().ceil_div(side)
 }
 
@@ -78,7 +84,7 @@ pub fn parts_for(jobs: Size) -> Size { 8.ceil_div(jobs) }
 // Deals the rows of tiles out in turn to a number of parts, which run on different cores.
 pub inline fn share_bands<T: Owned>(
   matchup: Matchup,
-  side: Size,
+  side: TileSide,
   parts: Size,
   start: pure fn() -> T,
   add_band: pure fn(edit T, Size),
@@ -92,35 +98,39 @@ pub inline fn share_bands<T: Owned>(
 }
 
 // Returns one row of tiles, without those where nothing can score.
-pub simd fn in_band(matchup: Matchup, zone: Zone, side: Size, index: Size) -> List<Tile> {
+pub simd fn in_band(matchup: Matchup, zone: Zone, side: TileSide, index: Size) -> List<Tile> {
   grid = matchup.attack.grid
   (per_side, count) = (grid.cells_per_side(), band_count(matchup, side))
   rows = cells_of(index, side, per_side)
   band = Band(matchup.rows[rows.start..rows.end])
+  (cell_mm, last_x) = (i32(grid.cell_size.units), grid.center(i32(per_side - 1)))
+  tile_mm = i32(side) * cell_mm
   var tiles = List<Tile>()
   tiles.reserve(count)
   for first in 0..count by lane_count {
+    first_x = grid.center(i32(first * side))
     var xs = Extents { lows: [0; lane_count], highs: [0; lane_count] }
-    width = min(count - first, lane_count)
-    for k in 0..width {
-      columns = cells_of(first + k, side, per_side)
-      (xs.lows[k], xs.highs[k]) = (grid.center(columns.start), grid.center(columns.end - 1))
+    for k in 0..lane_count {
+      low = min(first_x + i32(k) * tile_mm, last_x)
+      (xs.lows[k], xs.highs[k]) = (low, min(low + i32(side - 1) * cell_mm, last_x))
     }
 
     cutoffs = solve_tiles(matchup, zone, xs, band)
-    (played, chased, dug) = (
-      surely_below(matchup, cutoffs.always_played),
-      maybe_below(matchup, cutoffs.ever_chased),
-      maybe_below(matchup, cutoffs.ever_dug),
+    [played, chased, dug, all_over_block, any_over_block, all_over_net, any_over_net] = count_below(
+      matchup.energies,
+      [
+        lowered(cutoffs.always_played),
+        raised(cutoffs.ever_chased),
+        raised(cutoffs.ever_dug),
+        lowered(cutoffs.always_over_block),
+        raised(cutoffs.ever_over_block),
+        lowered(cutoffs.always_over_net),
+        raised(cutoffs.ever_over_net),
+      ],
     )
-    over_block = (
-      surely_below(matchup, cutoffs.always_over_block),
-      maybe_below(matchup, cutoffs.ever_over_block),
-    )
-    over_net =
-      (surely_below(matchup, cutoffs.always_over_net), maybe_below(matchup, cutoffs.ever_over_net))
-    for k in 0..width {
-      if played[k] >= over_net.1[k] { continue }
+
+    for k in 0..min(count - first, lane_count) {
+      if played[k] >= any_over_net[k] { continue }
       tiles.push(Tile {
         columns: cells_of(first + k, side, per_side),
         rows,
@@ -130,8 +140,8 @@ pub simd fn in_band(matchup: Matchup, zone: Zone, side: Size, index: Size) -> Li
         first_scoring: played[k],
         first_unchased: chased[k],
         first_undug: dug[k],
-        over_block: Edge { start: over_block.0[k], end: over_block.1[k] },
-        over_net: Edge { start: over_net.0[k], end: over_net.1[k] },
+        over_block: Edge { start: all_over_block[k], end: any_over_block[k] },
+        over_net: Edge { start: all_over_net[k], end: any_over_net[k] },
       })
     }
   }
@@ -139,7 +149,7 @@ pub simd fn in_band(matchup: Matchup, zone: Zone, side: Size, index: Size) -> Li
   tiles
 }
 
-inline fn cells_of(tile: Size, side: Size, per_side: Size) -> Span {
+inline fn cells_of(tile: Size, side: TileSide, per_side: Size) -> Span {
   Span { start: Count(tile * side), end: Count(min((tile + 1) * side, per_side)) }
 }
 
@@ -233,20 +243,17 @@ inline fn meets_block(matchup: Matchup, blocker_x: Extent, x: Extent, band: Band
   )
 }
 
-inline fn surely_below(matchup: Matchup, cutoffs: Floats) -> Integers {
-  count_below(matchup.energies, floats(k => cutoffs[k] * (1 - tolerance)))
-}
+inline fn lowered(cutoffs: Floats) -> Floats { floats(k => cutoffs[k] * (1 - tolerance)) }
+inline fn raised(cutoffs: Floats) -> Floats { floats(k => cutoffs[k] * (1 + tolerance)) }
 
-inline fn maybe_below(matchup: Matchup, cutoffs: Floats) -> Integers {
-  count_below(matchup.energies, floats(k => cutoffs[k] * (1 + tolerance)))
-}
-
-inline fn count_below(energies: [F32], cutoffs: Floats) -> Integers {
-  var counts = [i32(0); lane_count]
+inline fn count_below<n>(energies: [F32], cutoffs: [Floats; n]) -> [Integers; n] {
+  var counts = [[i32(0); lane_count]; n]
   for rank, energy in energies {
     count = i32(rank + 1)
-    for k in 0..lane_count {
-      counts[k] = if energy < cutoffs[k] { count } else { counts[k] }
+    for v in 0..n {
+      for k in 0..lane_count {
+        counts[v][k] = if energy < cutoffs[v][k] { count } else { counts[v][k] }
+      }
     }
   }
 
