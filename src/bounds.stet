@@ -3,6 +3,7 @@
 // In each tile, the balls that clear the net and the block are counted row by row, almost exactly.
 // The most that either player could get to is then taken off.
 import masks
+import ./candidates { Pairings }
 import ./court { Extent }
 import ./crossings { Crossings }
 import ./lanes { Floats, floats, greater, lane_count, zeros }
@@ -10,9 +11,14 @@ import ./matchup { Matchup }
 import ./ramps { Approaches, Depth, Footprint, Plane, Stands }
 import ./tiles { Tile, TileSide, Zone }
 
-// Each of up to a vector of stretches of the net is paired with each rectangle of sand.
-pub data Pairings { zone: Zone, blockers: List<Extent>, defenders: List<(Extent, Extent)> }
-  where blockers.size <= lane_count
+// A bound is loosened in proportion to a player's leeway, and to the square of the tile's side.
+// This keeps the two about equal.
+pub fn tile_side(matchup: Matchup, leeway_mm: Int) -> TileSide {
+  cell_mm = matchup.attack.grid.cell_size.units
+  var side: TileSide = 128
+  while side > 4 and (side * cell_mm).pow(2) > 4000 * leeway_mm + 60_000 { side /= 2 }
+  side
+}
 
 // For each of the defender's rectangles, returns a bound for each of the blocker's stretches, and
 // infinity in the spare lanes. The work is cut into this many parts, for different cores.

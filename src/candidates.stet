@@ -1,6 +1,7 @@
 // The positions that are tried, and regions of them.
-import ./court { Coordinate }
+import ./court { Coordinate, Extent }
 import ./defense { Position }
+import ./lanes { lane_count }
 import ./stations { Span, Stations }
 import ./tiles { Zone }
 
@@ -15,6 +16,12 @@ pub fn Candidates.count(self) -> Int {
 pub data Region { blockers: Span, xs: Span, ys: Span }
 
 pub fn Region.defender_count(self) -> Size { @xs.size() * @ys.size() }
+
+pub fn defender_count(regions: [Region]) -> Size { regions.sum(region => region.defender_count()) }
+
+pub fn Region.overlaps(self, other: Region) -> Bool {
+  @blockers.overlaps(other.blockers) and @xs.overlaps(other.xs) and @ys.overlaps(other.ys)
+}
 
 pub fn Candidates.all(self) -> Region {
   Region { blockers: @blocker_xs.all(), xs: @defender_xs.all(), ys: @defender_ys.all() }
@@ -45,6 +52,28 @@ pub fn hull(regions: [Region]) -> Region {
 // Cuts the defender's stations into squares with this many on a side.
 pub inline fn Region.each_square(self, side: Size, visit: fn(Region)) {
   @ys.each_part(side, ys => @xs.each_part(side, xs => visit(Region { ..self, xs, ys })))
+}
+
+pub fn squares_of(regions: [Region], side: Size) -> List<Region> {
+  var squares = List<Region>()
+  for region in regions { region.each_square(side, square => squares.push(square)) }
+  squares
+}
+
+// Each of up to a vector of stretches of the net is paired with each rectangle of sand.
+pub data Pairings { zone: Zone, blockers: List<Extent>, defenders: List<(Extent, Extent)> }
+  where blockers.size <= lane_count
+
+// The stretches are in order along the net.
+pub fn Candidates.pairings(self, stretches: [Span], regions: [Region]) -> Pairings {
+  blockers = stretches[0].hull(stretches[stretches.size - 1])
+  Pairings {
+    zone: @zone(Region { ..hull(regions), blockers }),
+    blockers: stretches.map(stretch => @blocker_xs.extent(stretch)),
+    defenders: regions.map(
+      region => (@defender_xs.extent(region.xs), @defender_ys.extent(region.ys))
+    ),
+  }
 }
 
 pub data Place { x: Coordinate, y: Coordinate }

@@ -21,11 +21,12 @@ fn any_candidates() -> Candidates {
   }
 }
 
-// Scores every position, and looks for each one that's as good as the guess.
+// Scores every position, and looks for each of the best.
 fn expect_no_contender_dropped(matchup: Matchup) {
   candidates = any_candidates()
-  limit = scoring.scores(matchup, candidates.lineup([guess(matchup, candidates)]), 1)[0][0]
-  kept = contenders(matchup, candidates, limit)
+  table = scoring.scores(matchup, candidates.lineup([candidates.all()]), 1)
+  least = table.flatten().min()
+  kept = contenders(matchup, candidates, 2)
   per_row = candidates.defender_xs.count
   var kept_blockers = List.filled(candidates.all().defender_count(), Span { start: 0, end: 0 })
   for region in kept {
@@ -34,19 +35,19 @@ fn expect_no_contender_dropped(matchup: Matchup) {
     })
   }
 
-  for blocker, scores in scoring.scores(matchup, candidates.lineup([candidates.all()]), 1) {
+  for blocker, scores in table {
     for defender, score in scores {
-      if score <= limit { expect kept_blockers[defender].has(blocker) }
+      if score == least { expect kept_blockers[defender].has(blocker) }
     }
   }
 }
 
-test "no likely position within the limit is dropped" (_run: u8) {
+test "none of a likely attack's best positions is dropped" (_run: u8) {
   grid = Grid { cell_size: sim.one_of<CellSize>([0.1, 0.25, 1]) }
   expect_no_contender_dropped(Matchup(likely_attack(grid), likely_team()))
 }
 
-test "no position within the limit is dropped" (
+test "none of any attack's best positions is dropped" (
   contact: Contact,
   shots: [Shot; 3],
   net: Height,
@@ -55,13 +56,22 @@ test "no position within the limit is dropped" (
   expect_no_contender_dropped(Matchup(Attack(contact, shots, net, Grid { cell_size: 0.5 }), team))
 }
 
-test "lots hold each region once, and are no larger than asked" (_run: u8) {
-  var regions = List<Region>()
-  any_candidates().all().each_square(1 + Sim.below(2), square => {
-    if regions.is_empty() or Sim.below(3) > 0 { regions.push(square) }
-  })
-
-  lots = into_lots(regions, 2, 64)
-  expect lots.all(lot => 1 <= defender_count(lot) <= 64)
-  expect lots.flatten().sorted_by(region => (region.ys.start, region.xs.start)) == regions
+test "a round and the sieve keep every position that's as good as a poor guess" (_run: u8) {
+  matchup = Matchup(likely_attack(Grid { cell_size: 0.25 }), likely_team())
+  stations = Stations.spaced(900)
+  candidates = Candidates { blocker_xs: stations, defender_xs: stations, defender_ys: stations }
+  singles = squares_of([candidates.all()], 1)
+  table = scoring.scores(matchup, candidates.lineup(singles), 1)
+  poor = Region { ..sim.one_of(singles), blockers: sim.one_of(stations.all().samples(9)) }
+  guess = scouting.guess(matchup, candidates, poor, 1)
+  kept = judge(matchup, candidates, squares_of([candidates.all()], 2), 2, guess, 2).kept
+  sifted = sift(matchup, candidates, singles, guess.open_weight, 2)
+  for blocker, span in stations.all().samples(9) {
+    for defender, single in singles {
+      if table[blocker][defender] > guess.open_weight { continue }
+      position = Region { ..single, blockers: span }
+      expect kept.any(region => region.overlaps(position))
+      expect sifted.any(region => region.overlaps(position))
+    }
+  }
 }

@@ -1,15 +1,16 @@
 // Tries every position, and picks the one that leaves the least open.
+import cores as machine
 import parallel
 import ./arcs { Contact }
 import ./attack { Attack }
-import ./candidates { Candidates, Lineup, Region }
+import ./candidates { Candidates, Lineup }
 import ./chart { Chart }
 import ./court { side_mm }
 import ./defense { Position, Team }
+import ./lots { Lot }
 import ./matchup { Matchup }
 import ./pruning
 import ./scoring
-import ./tiles { parts_for }
 
 const max_lineup_size = 384
 
@@ -18,25 +19,26 @@ pub data Recommendation { position: Position, chart: Chart }
 data Choice { position: Position, open_weight: Int }
 
 pub fn recommend(attack: Attack, team: Team, candidates: Candidates) -> Recommendation {
-  matchup = Matchup(attack, team)
-  guess = best_choice(matchup, candidates, [[pruning.guess(matchup, candidates)]])
-  contenders = pruning.contenders(matchup, candidates, guess.open_weight)
-  choice = best_choice(matchup, candidates, pruning.into_lots(contenders, 4, max_lineup_size))
+  (matchup, cores) = (Matchup(attack, team), machine.count())
+  contenders = lots.of(pruning.contenders(matchup, candidates, cores), 4, max_lineup_size)
+  choice = best_choice(matchup, candidates, contenders, cores)
   chart = Chart(attack, team, choice.position)
   if chart.open_weight != choice.open_weight { panic("the search's score isn't the map's") }
   Recommendation { position: choice.position, chart }
 }
 
-fn best_choice(matchup: Matchup, candidates: Candidates, lots: [List<Region>]) -> Choice {
-  tested claim every lot in lots {
+fn best_choice(matchup: Matchup, candidates: Candidates, contenders: [Lot], cores: Size) -> Choice {
+  tested claim every lot in contenders {
     is_no_more_than_any(
       result.open_weight,
-      scoring.scores(matchup, candidates.lineup(lot), parts_for(lots.size)),
+      scoring.scores(matchup, candidates.lineup(lot), cores.ceil_div(contenders.size)),
     )
   }
 
-  choices =
-    parallel.map(lots, lot => best_in_lineup(matchup, candidates.lineup(lot), parts_for(lots.size)))
+  choices = parallel.map(
+    contenders,
+    lot => best_in_lineup(matchup, candidates.lineup(lot), cores.ceil_div(contenders.size)),
+  )
   var best = choices[0]
   for choice in choices {
     if choice.beats(best, matchup.attack.contact) { best = choice }

@@ -78,11 +78,18 @@ fn direction_of(sector: Size) -> (F32, F32) {
   (if quarter % 2 == 1 { -across } else { across }, if quarter >= 2 { -along } else { along })
 }
 
-// Spreads the defenders' advances over the bins, and leaves the last for what's beyond them all.
-data Scale { start: F32, bins_per_mm: F32 }
+// Spreads the defenders' advances over the bins, apart from a vector's worth at each end.
+data Scale { bins_per_mm: F32, bin_of_zero: F32 }
+
+inline fn Scale.new(advances: [F32]) -> Scale {
+  least = advances.min() else panic("there's a defender")
+  most = advances.max() else panic("there's a defender")
+  bins_per_mm = (bin_count - 2 * lane_count - 1) / (most - least + 1)
+  Scale { bins_per_mm, bin_of_zero: lane_count - least * bins_per_mm }
+}
 
 inline fn Scale.bin(self, advance: F32) -> Bin {
-  i32(((advance - @start) * @bins_per_mm).to_int_clamped(0, bin_count - 1))
+  i32(advance.mul_add(@bins_per_mm, @bin_of_zero).to_int_clamped(0, bin_count - 1))
 }
 
 simd fn add_sector(
@@ -99,9 +106,7 @@ simd fn add_sector(
     lineup.defenders.size,
     k => offsets.across[k] * across + offsets.along[k] * along,
   )
-  start = advances.min() else panic("there's a defender")
-  end = advances.max() else panic("there's a defender")
-  scale = Scale { start, bins_per_mm: (bin_count - 1) / (end - start + 1) }
+  scale = Scale(advances)
 
   // Like a Tally, these have what each blocker adds to the one before. Most add nothing.
   var histograms = List.filled(lineup.blockers.size, List<Int>()), scratch = List<Change>()
@@ -142,7 +147,10 @@ inline fn bins_to_dig(
   for v in 0..vector_count {
     for k in 0..lane_count {
       range = F32(max(volley.times[v][k] - i32(team.reaction.units), 0)).mul_add(mm_per_ms, reach)
-      bins[v * lane_count + k] = scale.bin(depths[v][k] - range)
+
+      // Each lane has its own bins at the ends, so that additions there don't wait for each other.
+      bins[v * lane_count + k] =
+        min(max(scale.bin(depths[v][k] - range), i32(k)), bin_count - 1 - i32(k))
     }
   }
 

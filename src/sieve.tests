@@ -5,13 +5,15 @@ import ./candidates { Candidates, Region }
 import ./court { Grid }
 import ./samples { likely_attack, likely_team }
 import ./scoring
-import ./stations { Count, Stations, Step }
+import ./stations { Stations, Step }
 
 // Returns the bound and the score of each of a few neighboring positions.
 fn bounds_and_scores(matchup: Matchup, step: Step) -> List<(Int, Int)> {
   stations = Stations.spaced(step)
-  spans =
-    List.filled_by(3, _ => stations.around(Count(Sim.below(stations.count)), 1 + Sim.below(4)))
+  spans = List.filled_by(
+    3,
+    _ => stations.around(sim.one_of(stations.all().samples(100)), 1 + Sim.below(4)),
+  )
   all = Candidates { blocker_xs: stations, defender_xs: stations, defender_ys: stations }
   lineup = all.lineup([Region { blockers: spans[0], xs: spans[1], ys: spans[2] }])
   (least, exact) =

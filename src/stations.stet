@@ -55,9 +55,10 @@ pub fn Span.samples(self, max_count: Size) -> List<Span> {
   })
 }
 
-// This many stations, with the given one as near their middle as it can be.
-pub fn Stations.around(self, middle: Count, size: Size) -> Span {
-  start = (middle - size / 2).clamp(0, @count - size)
+// Up to this many stations, with the given ones as near their middle as they can be.
+pub fn Stations.around(self, middle: Span, max_size: Size) -> Span {
+  size = min(max_size, @count)
+  start = ((middle.start + middle.end - size) / 2).clamp(0, @count - size)
   Span { start: Count(start), end: Count(start + size) }
 }
 
