@@ -17,8 +17,10 @@ const last_square_cells = 4
 const max_squares_in_lot = 1024
 const max_blocker_vectors = 4
 
-// The sieve has a histogram for each blocker, and saves nothing for a few defenders.
+// The sieve has a histogram and a row of scores for each blocker. It saves nothing for a few
+// defenders, or a few cells.
 const max_sifted_blockers = 32
+const min_sifted_cells = 2500
 const min_sifted_defenders = 64
 const max_sifted_defenders = 4096
 
@@ -126,7 +128,9 @@ fn sift(
   cores: Size,
 ) -> List<Region> {
   blockers = hull(lot).blockers
-  if blockers.size() > max_sifted_blockers or defender_count(lot) < min_sifted_defenders {
+  if matchup.attack.grid.cell_count() < min_sifted_cells
+      or blockers.size() > max_sifted_blockers
+      or defender_count(lot) < min_sifted_defenders {
     return lot
   }
 

@@ -12,7 +12,7 @@ import ./matchup { Matchup }
 import ./pruning
 import ./scoring
 
-const max_lineup_size = 384
+const max_lineup_size = 256
 
 pub data Recommendation { position: Position, chart: Chart }
 
@@ -50,18 +50,37 @@ fn best_choice(matchup: Matchup, candidates: Candidates, contenders: [Lot], core
 fn best_in_lineup(matchup: Matchup, lineup: Lineup, parts: Size) -> Choice {
   tested claim is_no_more_than_any(result.open_weight, scoring.scores(matchup, lineup, parts))
 
-  table = scoring.scores(matchup, lineup, parts)
-  var best = Choice { position: lineup.position(0, 0), open_weight: table[0][0] }
+  (table, contact) = (scoring.scores(matchup, lineup, parts), matchup.attack.contact)
+
+  // Starting with the blocker who wins ties lets most of the others be passed over.
+  nearest =
+    lineup.blockers.find_min_by(x => gap_to_attacker(x, contact)) else panic("there's a blocker")
+  var best = best_with(lineup, nearest, table[nearest], contact)
   for blocker, scores in table {
-    for defender, open_weight in scores {
-      if open_weight > best.open_weight { continue }
-      choice = Choice { position: lineup.position(blocker, defender), open_weight }
-      if choice.beats(best, matchup.attack.contact) { best = choice }
-    }
+    loses_ties = gap_to_attacker(lineup.blockers[blocker], contact)
+      > gap_to_attacker(best.position.blocker_x, contact)
+    if not has_any_below(scores, best.open_weight + Int(not loses_ties)) { continue }
+    choice = best_with(lineup, blocker, scores, contact)
+    if choice.beats(best, contact) { best = choice }
   }
 
   best
 }
+
+fn best_with(lineup: Lineup, blocker: Size, scores: [Int], contact: Contact) -> Choice {
+  tested claim every score in scores { result.open_weight <= score }
+
+  var best = Choice { position: lineup.position(blocker, 0), open_weight: scores[0] }
+  for defender, open_weight in scores {
+    if open_weight > best.open_weight { continue }
+    choice = Choice { position: lineup.position(blocker, defender), open_weight }
+    if choice.beats(best, contact) { best = choice }
+  }
+
+  best
+}
+
+simd fn has_any_below(scores: [Int], limit: Int) -> Bool { scores.any(score => score < limit) }
 
 fn Choice.beats(self, other: Choice, contact: Contact) -> Bool {
   if @open_weight != other.open_weight { return @open_weight < other.open_weight }
@@ -74,13 +93,15 @@ fn oddness(position: Position, contact: Contact) -> (Int, Int, Int, Int, Int) {
   across = Int(position.defender_x) - side_mm / 2
   along = Int(position.defender_y) - side_mm / 2
   (
-    (position.blocker_x - contact.x.units).abs(),
+    gap_to_attacker(position.blocker_x, contact),
     across * across + along * along,
     position.defender_y,
     position.blocker_x,
     position.defender_x,
   )
 }
+
+fn gap_to_attacker(blocker_x: Int, contact: Contact) -> Int { (blocker_x - contact.x.units).abs() }
 
 spec fn is_no_more_than_any(open_weight: Int, table: [List<Int>]) -> Bool {
   every scores in table {

@@ -18,16 +18,26 @@ pub fn Tally.new(blockers: Size, defenders: Size) -> Tally {
 }
 
 // Returns the score of each blocker, and within that of each defender.
-pub fn totals(parts: [Tally], lineup: Lineup) -> List<List<Int>> {
+pub simd fn totals(take parts: List<Tally>, lineup: Lineup) -> List<List<Int>> {
+  var whole = parts.pop() else panic("there's a part")
   var running = List.filled(lineup.defenders.size, 0)
-  List.filled_by(lineup.blockers.size, blocker => {
+  for blocker, edit scores in whole.by_defender {
     for part in parts {
-      (shared, own) = (part.for_all[blocker], part.by_defender[blocker])
-      for defender, edit score in running { score += shared + own[defender] }
+      add_entries(edit running, part.for_all[blocker], part.by_defender[blocker])
     }
 
-    copy running
-  })
+    add_entries(edit running, whole.for_all[blocker], scores)
+    scores.truncate(running.size)
+    scores.copy_from(running)
+  }
+
+  whole.by_defender
+}
+
+inline fn add_entries(edit running: [Int], shared: Int, own: [Int]) {
+  require own.size >= running.size
+
+  for defender, edit score in running { score += shared + own[defender] }
 }
 
 // The balls that this blocker lets through, and those that the one before did.
