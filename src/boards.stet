@@ -1,11 +1,11 @@
-// Solves one shot's arcs to a tile of 8 by 8 cells, in vector loops, with exactly the answers of
-// `arcs.solve`. A set of a tile's cells is a u64, with a bit for each, row by row.
+// Solves one shot's arcs to a tile of 8 by 8 cells, in vector loops, and asks `arcs.solve` about
+// any that F32s can't settle. A set of a tile's cells is a u64, with a bit for each, row by row.
 import hint
 import masks { Lane16 }
 import ./arcs { FlightTime, max_flight_ms }
 import ./court { Coordinate }
 import ./defense { Range }
-import ./lanes { Coordinates, Floats, Integers, floats, lane_count, zeros }
+import ./lanes { Coordinates, Floats, Integers, floats, greater, lane_count, zeros }
 import ./matchup { Distance, Matchup, Obstacle, Row, is_near, tolerance }
 import ./tiles { Tile }
 
@@ -85,9 +85,18 @@ pub data Volley {
   times: [[FlightTime; lane_count]; vector_count] = [[0; lane_count]; vector_count],
 }
 
+// A bound can give the players a little extra time, which is quicker to work out.
+pub type Timing = exact | never_early
+
 // As in the tile's edges, a ball counts as over the block if it's never at it, and as not over the
 // net if it's always blocked.
-pub inline fn Board.solve(self, matchup: Matchup, tile: Tile, rank: Size) -> Volley {
+pub inline fn Board.solve(
+  self,
+  matchup: Matchup,
+  tile: Tile,
+  rank: Size,
+  timing: Timing,
+) -> Volley {
   energy = matchup.energies[rank]
   var arriving = @inside, in_doubt: u64 = 0
   if rank < min(tile.first_unchased, tile.first_undug) {
@@ -106,7 +115,12 @@ pub inline fn Board.solve(self, matchup: Matchup, tile: Tile, rank: Size) -> Vol
   }
 
   if rank < tile.first_unplayed() {
-    in_doubt |= @find_times(energy, edit volley) & volley.over_net
+    match timing {
+      :exact => in_doubt |= @find_times(energy, edit volley) & volley.over_net
+
+      // Slowing the shot adds more to each time than rounding can take off.
+      :never_early => _ = @find_times(energy * (1 - 2 * tolerance), edit volley)
+    }
   }
 
   in_doubt &= @inside
@@ -143,7 +157,7 @@ inline fn Board.find_times(self, energy: F32, edit volley: Volley) -> u64 {
   var in_doubt: u64 = 0
   for v in 0..vector_count {
     large = floats(k => (energy + @distance(v, k).least_energy()).sqrt())
-    small = floats(k => (energy - @distance(v, k).least_energy()).sqrt())
+    small = floats(k => greater(energy - @distance(v, k).least_energy(), 0).sqrt())
     times = floats(k => 2000 * @lengths[v][k] / (large[k] + small[k]))
     for k in 0..lane_count {
       volley.times[v][k] = i32(times[k].to_int_clamped(0, max_flight_ms))

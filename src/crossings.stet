@@ -48,7 +48,11 @@ data Rows {
 pub type Crossings {
   scale: Scale,
   rows: List<Rows>,
-  behind_block: List<Runs>,  // For each row, with a lane for each blocker.
+  spreads: List<F32>,  // For each row, how much wider than at the net a fan of balls is.
+
+  // For each blocker, how far to the right of the contact the block's two ends may be.
+  block_lefts: Floats,
+  block_rights: Floats,
 }
 
 // For the tiles that have these rows.
@@ -56,23 +60,16 @@ pub simd fn Crossings.new(matchup: Matchup, blockers: Stands, rows: [Row]) -> Cr
   contact = matchup.attack.contact
   (contact_x, cell_mm) = (F32(contact.x.units), F32(matchup.attack.grid.cell_size.units))
   scale = Scale { contact_column: contact_x / cell_mm - 0.5, columns_per_mm: 1 / cell_mm }
-  var crossings = Crossings { scale, rows: [], behind_block: [] }
 
   // Where a ball crosses is rounded, which adds half a millimeter to a stretch of the net.
   reach = F32(matchup.team.block_reach()) + 0.5 + slack_mm
-  crossings.behind_block.reserve(rows.size)
-  for row in rows {
-    spread = 1 / F32(row.before_net)
-    crossings.behind_block.push(
-      scale.runs(
-        floats(k => (blockers.x[k] - blockers.half_width[k] - reach - contact_x) * spread),
-        floats(k => (blockers.x[k] + blockers.half_width[k] + reach - contact_x) * spread),
-      )
-    )
+  Crossings {
+    scale,
+    rows: rows.chunks(lane_count).map(chunk => Rows(contact, scale, chunk)),
+    spreads: rows.map(row => 1 / F32(row.before_net)),
+    block_lefts: floats(k => blockers.x[k] - blockers.half_width[k] - reach - contact_x),
+    block_rights: floats(k => blockers.x[k] + blockers.half_width[k] + reach - contact_x),
   }
-
-  for chunk in rows.chunks(lane_count) { crossings.rows.push(Rows(contact, scale, chunk)) }
-  crossings
 }
 
 inline fn Rows.new(contact: Contact, scale: Scale, rows: [Row]) -> Rows {
@@ -99,7 +96,9 @@ inline fn Rows.new(contact: Contact, scale: Scale, rows: [Row]) -> Rows {
 // For each blocker, the most cells whose balls can cross the net at the block.
 pub inline fn Crossings.most_behind_block(self, tile: Tile) -> Floats {
   var cells = zeros
-  for runs in @behind_block {
+  for spread in @spreads {
+    runs =
+      @scale.runs(floats(k => @block_lefts[k] * spread), floats(k => @block_rights[k] * spread))
     sizes = runs.within(columns_of(tile)).sizes()
     cells = floats(k => cells[k] + sizes[k])
   }

@@ -55,6 +55,7 @@ simd fn add_band(edit sums: Tally, matchup: Matchup, lineup: Lineup, band: Size)
       lineup,
       tile,
       board,
+      :exact,
       edit scratch,
       (edit part, volley, changes, weight) => {
         add_undug(edit part, matchup.team, lineup, squads, board, depths, volley, changes, weight)

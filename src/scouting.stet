@@ -6,7 +6,7 @@ import ./matchup { Matchup }
 import ./scoring
 
 const samples_per_side = 8
-const zoom = 3
+const zoom = 4
 
 // A region of one position, and its exact score.
 pub data Guess { region: Region, open_weight: Int }

@@ -115,15 +115,23 @@ simd fn add_sector(
     board = Board(matchup, tile)
     depths =
       board.depths(lineup.zone.defender_x.middle(), lineup.zone.defender_y.middle(), across, along)
-    sums.add_tile(matchup, lineup, tile, board, edit scratch, (edit _, volley, changes, weight) => {
-      bins = bins_to_dig(matchup.team, scale, depths, volley)
-      for change in changes {
-        edit histogram = histograms[change.blocker]
-        if histogram.is_empty() { histogram = List.filled(bin_count, 0) }
-        add_balls(edit histogram, bins, change.now & ~change.before, weight)
-        add_balls(edit histogram, bins, change.before & ~change.now, -weight)
-      }
-    })
+    sums.add_tile(
+      matchup,
+      lineup,
+      tile,
+      board,
+      :never_early,
+      edit scratch,
+      (edit _, volley, changes, weight) => {
+        bins = bins_to_dig(matchup.team, scale, depths, volley)
+        for change in changes {
+          edit histogram = histograms[change.blocker]
+          if histogram.is_empty() { histogram = List.filled(bin_count, 0) }
+          add_balls(edit histogram, bins, change.now & ~change.before, weight)
+          add_balls(edit histogram, bins, change.before & ~change.now, -weight)
+        }
+      },
+    )
   }
 
   reached = advances.map(advance => scale.bin(advance))

@@ -1,6 +1,6 @@
 // Adds up the weight that each position in a lineup leaves open, and does the blockers' part of
 // that.
-import ./boards { Board, Volley, vector_count }
+import ./boards { Board, Timing, Volley, vector_count }
 import ./candidates { Lineup }
 import ./lanes { lane_count }
 import ./matchup { Matchup }
@@ -56,11 +56,12 @@ pub inline fn Tally.add_tile(
   lineup: Lineup,
   tile: Tile,
   board: Board,
+  timing: Timing,
   edit changes: List<Change>,
   add_diggable: fn(edit Tally, Volley, [Change], Int),
 ) {
   tile.each_shot(matchup, (rank, weight) => {
-    volley = board.solve(matchup, tile, rank)
+    volley = board.solve(matchup, tile, rank, timing)
     find_changes(matchup, lineup, board, volley, rank < tile.first_unchased, edit changes)
     if rank >= tile.first_undug {
       for change in changes { @for_all[change.blocker] += weight * change.among(~0) }
