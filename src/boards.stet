@@ -1,6 +1,5 @@
 // Solves one shot's arcs to a tile of 8 by 8 cells, in vector loops, and asks `arcs.solve` about
 // any that F32s can't settle. A set of a tile's cells is a u64, with a bit for each, row by row.
-import hint
 import masks { Lane16 }
 import ./arcs { FlightTime, max_flight_ms }
 import ./court { Coordinate }
@@ -180,7 +179,6 @@ fn solve_plainly(
   cells: u64,
   take guess: Volley,
 ) -> Volley {
-  hint.no_inline()
   attack = matchup.attack
   (net, block) = (attack.net, max(attack.net, matchup.team.block_height))
   (lower, higher) = match tile.shadow {

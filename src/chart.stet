@@ -2,7 +2,6 @@
 //
 // For every cell, the arc is solved for the speeds that fall short, that a player gets to, and that
 // clear the net and the block. The shots that score are those between these cutoffs.
-import hint
 import masks
 import parallel
 import ./arcs
@@ -22,6 +21,8 @@ pub data Chart {
 }
 
 pub fn Chart.new(attack: Attack, team: Team, position: Position) -> Chart {
+  tested claim result.counts.sum() == attack.grid.cell_count()
+
   matchup = Matchup(attack, team)
   var chart = Chart { counts: [0; 4], open_weight: 0, shades: [] }
   for band in parallel.filled_by(picture.rows, row => chart_band(matchup, position, row)) {
@@ -244,7 +245,6 @@ fn Cells.judge_plainly(
   row: Size,
   xs: Coordinates,
 ) {
-  hint.no_inline()
   (attack, team) = (matchup.attack, matchup.team)
   for k in 0..lane_count {
     if (@in_doubt >> k) & 1 == 0 { continue }

@@ -1,4 +1,3 @@
-import arrays
 import sim
 import ./arcs { Contact, Height }
 import ./attack { Shot }
@@ -23,7 +22,7 @@ fn plain_chart(attack: Attack, team: Team, position: Position) -> Chart {
   }
 
   Chart {
-    counts: arrays.filled_by(sand => map.count(Sand.all[sand])),
+    counts: [map.count(:unreachable), map.count(:blocked), map.count(:covered), map.count(:open)],
     open_weight: map.open_weight,
     shades,
   }

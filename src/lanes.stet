@@ -10,7 +10,6 @@ pub type Coordinates = [Coordinate; lane_count]
 
 pub const zeros: Floats = [0; lane_count]
 
-// `arrays.filled_by` works out the first lane by itself, which is slower.
 pub inline fn floats(value: fn(Lane16) -> F32) -> Floats {
   var vector = [F32(0); lane_count]
   for k in 0..lane_count { vector[k] = value(k) }
@@ -21,11 +20,6 @@ pub inline fn integers(value: fn(Lane16) -> i32) -> Integers {
   var vector = [i32(0); lane_count]
   for k in 0..lane_count { vector[k] = value(k) }
   vector
-}
-
-pub inline fn load(numbers: [F32], first: Size) -> Floats {
-  part = numbers[first..first + lane_count]
-  floats(k => part[k])
 }
 
 // These take one instruction each. `min` and `max` take three, to handle NaNs and signed zeros.

@@ -1,11 +1,11 @@
 import sim
 import ./arcs { Contact, Height }
 import ./attack { Attack, Shot }
-import ./candidates { Candidates }
+import ./candidates { Candidates, Region }
 import ./court { Coordinate, Grid }
 import ./defense { Position, Team }
 import ./samples { any_position, likely_attack, likely_team }
-import ./stations { Stations }
+import ./stations { Stations, Step }
 import ./survey { Survey }
 
 // The plain way to score a position is to map the whole court for it.
@@ -69,4 +69,15 @@ test "a ball that's both blocked and chased is stopped once" {
   }
 
   expect_plain_scores(attack, team, Stations.spaced(250), Stations.spaced(4000), 2000)
+}
+
+test "neighbors' scores match the map's, on many tiles" (_run: u8) {
+  (attack, team) = (likely_attack(Grid { cell_size: 0.16 }), likely_team())
+  stations = Stations.spaced(sim.one_of<Step>([10, 70, 400]))
+  spans = List.filled_by(3, _ => stations.around(sim.one_of(stations.all().samples(100)), 6))
+  all = Candidates { blocker_xs: stations, defender_xs: stations, defender_ys: stations }
+  lineup = all.lineup([Region { blockers: spans[0], xs: spans[1], ys: spans[2] }])
+  (blocker, defender) = (Sim.below(6), Sim.below(36))
+  expect scores(Matchup(attack, team), lineup, 3)[blocker][defender]
+    == Survey(attack, team, lineup.position(blocker, defender)).open_weight
 }

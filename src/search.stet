@@ -1,4 +1,5 @@
-// Tries every position, and picks the one that leaves the least open.
+// Picks the position that leaves the least open. Each one is either ruled out by a bound, or
+// scored.
 import cores as machine
 import parallel
 import ./arcs { Contact }
@@ -28,7 +29,7 @@ pub fn recommend(attack: Attack, team: Team, candidates: Candidates) -> Recommen
 }
 
 fn best_choice(matchup: Matchup, candidates: Candidates, contenders: [Lot], cores: Size) -> Choice {
-  tested claim every lot in contenders {
+  claim every lot in contenders {
     is_no_more_than_any(
       result.open_weight,
       scoring.scores(matchup, candidates.lineup(lot), cores.ceil_div(contenders.size)),
@@ -40,7 +41,9 @@ fn best_choice(matchup: Matchup, candidates: Candidates, contenders: [Lot], core
     lot => best_in_lineup(matchup, candidates.lineup(lot), cores.ceil_div(contenders.size)),
   )
   var best = choices[0]
-  for choice in choices {
+  for index, choice in choices {
+    invariant every earlier in 0..index { best.open_weight <= choices[earlier].open_weight }
+
     if choice.beats(best, matchup.attack.contact) { best = choice }
   }
 
@@ -48,7 +51,7 @@ fn best_choice(matchup: Matchup, candidates: Candidates, contenders: [Lot], core
 }
 
 fn best_in_lineup(matchup: Matchup, lineup: Lineup, parts: Size) -> Choice {
-  tested claim is_no_more_than_any(result.open_weight, scoring.scores(matchup, lineup, parts))
+  claim is_no_more_than_any(result.open_weight, scoring.scores(matchup, lineup, parts))
 
   (table, contact) = (scoring.scores(matchup, lineup, parts), matchup.attack.contact)
 
@@ -68,7 +71,7 @@ fn best_in_lineup(matchup: Matchup, lineup: Lineup, parts: Size) -> Choice {
 }
 
 fn best_with(lineup: Lineup, blocker: Size, scores: [Int], contact: Contact) -> Choice {
-  tested claim every score in scores { result.open_weight <= score }
+  claim every score in scores { result.open_weight <= score }
 
   var best = Choice { position: lineup.position(blocker, 0), open_weight: scores[0] }
   for defender, open_weight in scores {

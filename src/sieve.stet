@@ -9,7 +9,7 @@ import parallel
 import ./boards { Board, Volley, vector_count }
 import ./candidates { Lineup }
 import ./defense { Team }
-import ./lanes { Floats, greater, lane_count, lesser }
+import ./lanes { Floats, lane_count }
 import ./matchup { Matchup }
 import ./tally { Change, Tally, totals }
 import ./tiles { Tile, slack_mm }
@@ -23,6 +23,7 @@ type Bin = i32 where 0 <= it < bin_count
 // Returns a bound for each blocker, and within that for each defender. The work is cut into this
 // many parts, for different cores.
 pub fn least_scores(matchup: Matchup, lineup: Lineup, parts: Size) -> List<List<Int>> {
+  // The copy gives back the room that a band's tiles didn't need.
   bands = parallel.filled_by(
     tiles.band_count(matchup, boards.side),
     band => copy tiles.in_band(matchup, lineup.zone, boards.side, band)[..],

@@ -51,12 +51,13 @@ spec fn scores(attack: Attack, team: Team, position: Position, cell: Int) -> Boo
 }
 
 pub proof fn counts_total_the_grid(attack: Attack, team: Team, position: Position) {
-  spec survey = Survey.new(attack, team, position)
-  claim survey.count(:unreachable)
-      + survey.count(:blocked)
-      + survey.count(:covered)
-      + survey.count(:open)
-    == attack.grid.cell_count()
+  claim if Survey.new(attack, team, position) returns survey {
+    survey.count(:unreachable)
+        + survey.count(:blocked)
+        + survey.count(:covered)
+        + survey.count(:open)
+      == attack.grid.cell_count()
+  }
 }
 
 pub proof fn faster_opens_no_cell(
@@ -68,8 +69,9 @@ pub proof fn faster_opens_no_cell(
 ) {
   require is_no_slower(faster, slower), cell < attack.grid.cell_count()
 
-  claim if Survey.new(attack, faster, position).cells[cell] is :open {
-    Survey.new(attack, slower, position).cells[cell] is :open
+  claim if Survey.new(attack, faster, position) returns after
+      and Survey.new(attack, slower, position) returns before {
+    if after.cells[cell] is :open { before.cells[cell] is :open }
   }
 
   prove every shot in attack.shots {

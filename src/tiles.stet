@@ -78,9 +78,6 @@ pub fn band_count(matchup: Matchup, side: TileSide) -> Size {
   matchup.attack.grid.cells_per_side().ceil_div(side)
 }
 
-// How many parts to cut each of this many jobs into, so that there's work for several cores.
-pub fn parts_for(jobs: Size) -> Size { 8.ceil_div(jobs) }
-
 // Deals the rows of tiles out in turn to a number of parts, which run on different cores.
 pub inline fn share_bands<T: Owned>(
   matchup: Matchup,
