@@ -2,9 +2,9 @@
 // any that F32s can't settle. A set of a tile's cells is a u64, with a bit for each, row by row.
 import masks { Lane16 }
 import ./arcs { FlightTime, max_flight_ms }
-import ./court { Coordinate }
+import ./court { Coordinate, Extent }
 import ./defense { Range }
-import ./lanes { Coordinates, Floats, Integers, floats, greater, lane_count, zeros }
+import ./lanes { Coordinates, Floats, Integers, floats, greater, lane_count, lesser, zeros }
 import ./matchup { Distance, Matchup, Obstacle, Row, is_near, tolerance }
 import ./tiles { Tile }
 
@@ -75,6 +75,20 @@ inline fn Board.distance(self, v: Vector, k: Lane16) -> Distance {
 // The cells whose balls cross the net within this range of the blocker.
 pub inline fn Board.behind(self, blocker_x: Coordinate, range: Range) -> u64 {
   cells_where((v, k) => (@net_xs[v][k] - F32(blocker_x)).abs() <= F32(range))
+}
+
+// The first x after this one where `behind` may be different.
+pub inline fn Board.next_change(self, blocker_x: Coordinate, range: Range) -> F32 {
+  var first = [F32.infinity(); lane_count]
+  for v in 0..vector_count {
+    for k in 0..lane_count {
+      (enters, leaves) = (@net_xs[v][k] - F32(range), @net_xs[v][k] + F32(range + 1))
+      change = if enters > F32(blocker_x) { enters } else { leaves }
+      first[k] = if change > F32(blocker_x) { lesser(first[k], change) } else { first[k] }
+    }
+  }
+
+  lanes.least(first)
 }
 
 // One shot's balls.
@@ -231,6 +245,26 @@ pub inline fn Board.beyond(
     (across, along) = (@xs[k] - x, @ys[v][k] - y)
     across * across + along * along > squared_ranges[v][k]
   })
+}
+
+// The cells that are out of range from everywhere in a rectangle, and those that are from
+// somewhere.
+pub inline fn Board.beyond_rectangle(
+  self,
+  squared_ranges: [Integers; vector_count],
+  x: Extent,
+  y: Extent,
+) -> (u64, u64) {
+  (
+    cells_where((v, k) => {
+      (across, along) = (x.least_gap(Extent.at(@xs[k])), y.least_gap(Extent.at(@ys[v][k])))
+      across * across + along * along > squared_ranges[v][k]
+    }),
+    cells_where((v, k) => {
+      (across, along) = (x.greatest_gap(Extent.at(@xs[k])), y.greatest_gap(Extent.at(@ys[v][k])))
+      across * across + along * along > squared_ranges[v][k]
+    }),
+  )
 }
 
 // How far each cell lies beyond (x, y), in the direction (across, along).

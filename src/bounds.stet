@@ -30,7 +30,7 @@ pub fn least_open(
 ) -> List<Floats> {
   players = Players {
     zone: pairings.zone,
-    blockers: Stands(pairings.blockers.map(x => (x, Extent { low: 0, high: 0 }))),
+    blockers: Stands(pairings.blockers.map(x => (x, Extent.at(0)))),
     blocker_count: pairings.blockers.size,
     defenders: pairings.defenders.chunks(lane_count).map(chunk => Stands(chunk)),
   }

@@ -22,6 +22,8 @@ pub type Offset = i32 where -side_mm <= it <= side_mm
 // The places from `low` to `high`, with both included.
 pub data Extent { low: Coordinate, high: Coordinate }
 
+pub inline fn Extent.at(place: Coordinate) -> Extent { Extent { low: place, high: place } }
+
 pub inline fn Extent.middle(self) -> F32 { F32(@low + @high) / 2 }
 pub inline fn Extent.half_size(self) -> F32 { F32(@high - @low) / 2 }
 

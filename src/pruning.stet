@@ -14,6 +14,7 @@ import ./stations { Count, Span }
 
 const first_squares_per_side = 4
 const last_square_cells = 4
+const last_square_stations = 8
 const max_squares_in_lot = 1024
 const max_blocker_vectors = 4
 
@@ -52,7 +53,10 @@ fn square_sides(matchup: Matchup, candidates: Candidates) -> List<Size> {
   least_mm = last_square_cells * matchup.attack.grid.cell_size.units
   var sides = List<Size>(), side: Size = 1
   while side * first_squares_per_side < stations {
-    if side * candidates.defender_xs.step >= least_mm { sides.push(side) }
+    if side >= last_square_stations or side * candidates.defender_xs.step >= least_mm {
+      sides.push(side)
+    }
+
     side *= 2
   }
 

@@ -102,9 +102,20 @@ inline fn add_undug(
   }
 
   (digs_all, digs_none) = (lanes.least(low), lanes.greatest(high))
+
+  // If there are many changes, most are to balls that all the defenders dig, or that none does.
+  var never_dug: u64 = 0, ever_open = ~u64(0)
+  if changes.size > 4 {
+    (never_dug, ever_open) =
+      board.beyond_rectangle(ranges, lineup.zone.defender_x, lineup.zone.defender_y)
+  }
+
+  disputed = ever_open & ~never_dug
   for change in changes {
+    sums.for_all[change.blocker] += weight * change.among(never_dug)
+    if (change.now ^ change.before) & disputed == 0 { continue }
     edit row = sums.by_defender[change.blocker]
-    whole = weight * change.among(~0)
+    whole = weight * change.among(disputed)
     for index, squad in squads {
       defenders = lineup.defenders.chunk_up_to(index, lane_count)
       edit own = row.chunk(index, lane_count)
@@ -112,13 +123,14 @@ inline fn add_undug(
         own[k] += if squad.nearest[k] > digs_none { whole } else { 0 }
       }
 
-      var partly = u64(
+      near =
         masks.bitmask_x16(k => (squad.nearest[k] <= digs_none) & (squad.farthest[k] >= digs_all))
-      ) & ((u64(1) << defenders.size) - 1)
+      var partly = u64(near) & ((u64(1) << defenders.size) - 1)
       while partly != 0 {
         k = masks.first_set_bit(partly)
         partly = masks.clear_first_set_bit(partly)
-        own[k] += weight * change.among(board.beyond(ranges, defenders[k].x, defenders[k].y))
+        own[k] += weight
+          * change.among(disputed & board.beyond(ranges, defenders[k].x, defenders[k].y))
       }
     }
   }

@@ -13,7 +13,7 @@ import ./matchup { Matchup }
 import ./pruning
 import ./scoring
 
-const max_lineup_size = 256
+const max_lineup_size = 1024
 
 pub data Recommendation { position: Position, chart: Chart }
 

@@ -16,7 +16,7 @@ import ./tiles { Tile, slack_mm }
 
 const sectors_per_quarter = 24
 const sector_count = 4 * sectors_per_quarter
-const bin_count = 512
+const bin_count = 768
 
 type Bin = i32 where 0 <= it < bin_count
 

@@ -8,7 +8,7 @@ import ./tiles { Tile }
 
 // Neighboring blockers mostly stop the same balls, so each one's entries have only what's added to
 // the scores of the one before.
-pub type Tally { for_all: List<Int>, pub by_defender: List<List<Int>> }
+pub type Tally { pub for_all: List<Int>, pub by_defender: List<List<Int>> }
 
 pub fn Tally.new(blockers: Size, defenders: Size) -> Tally {
   Tally {
@@ -92,10 +92,19 @@ inline fn find_changes(
     ranges = volley.squared_ranges(time => team.blocker_range(time))
   }
 
-  for blocker, x in lineup.blockers {
+  var blocker: Size = 0
+  while blocker < lineup.blockers.size {
+    x = lineup.blockers[blocker]
     var now = volley.over_block | (volley.over_net & ~board.behind(x, team.block_reach()))
     if may_be_chased { now &= board.beyond(ranges, x, 0) }
     if now != before { changes.push(Change { blocker, now, before }) }
     before = now
+    blocker += 1
+
+    // With many blockers left, it's quicker to jump over those who stop the same balls.
+    if lineup.blockers.size - blocker > 8 and not may_be_chased {
+      next_x = board.next_change(x, team.block_reach())
+      blocker += lineup.blockers[blocker..].partition_point(later => F32(later) < next_x)
+    }
   }
 }
