@@ -1,6 +1,6 @@
 #!/bin/sh
 # Runs the finest grid with the finest step, and the ends of the other ranges. The program checks
-# its vector search against the plain map on every run, so this tries the real instructions too.
+# its search against its map on every run, so this tries the real instructions too.
 set -eu
 
 # Runs the program on the finest grid, and checks that the four counts total it.
