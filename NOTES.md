@@ -27,6 +27,7 @@
   millisecond. A player who arrives just as the ball does plays it.
 - The blocker is tried at each multiple of `--step` along the net, and the defender at each multiple
   across and along the court, lines included. The two don't get in each other's way.
+- A position counts as tried whether it's scored, or shown by a bound to be worse than another.
 - Among equally good positions, the blocker is nearest the attacker, and then the defender nearest
   the middle of the court. After that, the defender nearer the net wins, and then the leftmost.
 - The picture is always 64 by 32 characters. Each shows the worst of the cells that it touches, so

@@ -82,24 +82,42 @@ and the recommendation is the position with the least. Only the speeds that you 
 a map with few of them has bands where a speed in between would go over the block.
 
 ## Speed
-Vector loops solve the arcs, and find the run of standing places from which each ball is blocked or
-played. Those runs are added up as rectangles, so no ball is tested against each position. On four
-cores, the defaults (25,600 cells, 531,441 positions) take about 10 ms. The finest search,
-`--cell 0.01 --step 0.01` (640,000 cells, 514 million positions), takes about 2 s and 160 MB.
+On four cores with AVX-512:
+
+| Run | Time | Memory |
+|-|-|-|
+| The defaults: 25,600 cells and 531,441 positions | 1 ms | 2 MB |
+| `--cell 0.01 --step 0.01`: 640,000 cells and 514 million positions | 3 ms | 4 MB |
+| Each attack in test/scouted.sh: 40 shots, 640,000 cells and 64 million positions | 3 to 5 ms | 3 to 4 MB |
+
+A faster shot is both sooner and lower. So for every cell, vector loops solve the arc for the speeds
+that clear the net and the block and that beat the players, and that answers for all the shots at
+once (src/chart.stet). The search bounds the open area of ever smaller regions of positions, and
+drops those that can't match a position that it has already scored (src/pruning.stet). It scores the
+rest exactly, so the answer is the one that scoring every position would give.
+
+Little can be dropped when most positions are about as good as the best, as when the players can't
+run, or when one slow shot has nearly all the weight. With `--step 0.01`, such a search can take a
+few seconds.
 
 ## What's proved
-These are about the flights as they were solved, in whole millimeters and milliseconds.
+The first three are proved of the plain map in src/survey.stet, which works out each ball by itself,
+and are about the flights as they were solved, in whole millimeters and milliseconds. The map that's
+printed comes from vector code, which is only tested to agree with it.
 - Every cell is exactly one of the four kinds, and their counts total the grid.
 - With the players in the same places, running faster, reacting or landing sooner, or reaching
   farther never opens a cell.
 - If a cell isn't open, each ball that can land there touches the block, or a player gets to it in
   time.
-- The score that the search picks is no higher than any score that it worked out.
+- Of the positions that the search hasn't dropped, the score that it picks is no higher than any that
+  it worked out.
 
 **Checked on every run:** that score is the weighted open area of the map that's drawn.
 
 **Only tested:**
 - the arcs and the test of the net, against the textbook's formulas
-- that the search scores every position, and scores it right, against mapping the court for each
+- that the printed counts, weighted area and picture are the plain map's, and that those counts
+  total the grid
+- that the search scores a position right, against the plain map, and never drops one of the best
 - that a ball which can be stopped isn't called open, and which of the other three kinds a cell is
 - the options, the picture and the printed numbers

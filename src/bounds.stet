@@ -105,7 +105,7 @@ simd fn Sums.add_band(edit self, matchup: Matchup, players: Players, side: TileS
 
     tile.each_shot(matchup, (rank, weight) => {
       energy = matchup.energies[rank]
-      times = depth.times(energy) else return
+      times = depth.times(energy) else return  // A shot that may fall short counts for nothing.
       var passing = net.least_passing(tile, shadowed, rank, energy)
       if rank < tile.first_unchased {
         chased = footprint.most_in_range(

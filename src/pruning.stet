@@ -12,9 +12,12 @@ import ./scouting { Guess }
 import ./sieve
 import ./stations { Count, Span }
 
-const first_squares_per_side = 4
+// The rounds end before a square would have both fewer cells and fewer stations on a side than
+// these.
 const last_square_cells = 4
 const last_square_stations = 8
+
+const first_squares_per_side = 4
 const max_squares_in_lot = 1024
 const max_blocker_vectors = 4
 
@@ -83,12 +86,8 @@ fn judge(
   side = bounds.tile_side(matchup, (square - 1) * candidates.defender_xs.step)
   var verdict = Verdict { lead: lot[0] }, blockers = List<Span?>.filled(lot.size, none)
   for stretches in stretches_of(hull(lot).blockers, square).chunks(lane_count) {
-    for index, least in bounds.least_open(
-      matchup,
-      candidates.pairings(stretches, lot),
-      side,
-      cores,
-    ) {
+    table = bounds.least_open(matchup, candidates.pairings(stretches, lot), side, cores)
+    for index, least in table {
       for k, stretch in stretches {
         region = Region { ..lot[index], blockers: stretch }
         if F64(least[k]) > F64(guess.open_weight) or not region.overlaps(lot[index]) { continue }
