@@ -32,13 +32,16 @@ pub type Sand = unreachable | blocked | covered | open
 pub fn Team.outcome(self, position: Position, ball: Flight?) -> Sand {
   claim (result is :unreachable) == (ball is none)
 
-  // A ball that isn't open is one that somebody gets to, in exact arithmetic on its flight.
-  claim if ball is some(flight) and result is :blocked {
-    flight.net_height < @block_height.units
-      and 2 * ((Int(flight.net_x) - position.blocker_x).abs() - ball_radius_mm)
-        <= @block_width.units
+  // A ball is blocked if it touches the hands, and otherwise covered if it lands in a player's
+  // range.
+  claim if ball is some(flight) {
+    is_blocked = touches_block(self, position.blocker_x, flight)
+    is_played = is_in_range(self, position.defender_x, position.defender_y, flight, flight.time)
+      or is_in_range(self, position.blocker_x, 0, flight, flight.time - @landing.units)
+    result == if is_blocked { Sand.blocked } else if is_played { :covered } else { :open }
   }
 
+  // Rounding never covers a ball that nobody gets to.
   claim if ball is some(flight) and result is :covered {
     gets_there(self, position.defender_x, position.defender_y, flight, flight.time)
       or gets_there(self, position.blocker_x, 0, flight, flight.time - @landing.units)
@@ -54,6 +57,7 @@ pub fn Team.outcome(self, position: Position, ball: Flight?) -> Sand {
 }
 
 fn Team.digs(self, x: Coordinate, y: Coordinate, flight: Flight) -> Bool {
+  claim result == is_in_range(self, x, y, flight, flight.time)
   claim if result { gets_there(self, x, y, flight, flight.time) }
 
   range = @defender_range(flight.time)
@@ -62,6 +66,7 @@ fn Team.digs(self, x: Coordinate, y: Coordinate, flight: Flight) -> Bool {
 }
 
 fn Team.chases(self, x: Coordinate, flight: Flight) -> Bool {
+  claim result == is_in_range(self, x, 0, flight, flight.time - @landing.units)
   claim if result { gets_there(self, x, 0, flight, flight.time - @landing.units) }
 
   range = @blocker_range(flight.time)
@@ -109,7 +114,21 @@ fn is_within(range: Range, x: Coordinate, y: Coordinate, flight: Flight) -> Bool
   range >= 0 and across * across + along * along <= range * range
 }
 
-// Whether a player at (x, y) can play the ball within `time` milliseconds, with no rounding.
+// Whether any of the ball passes below the top of the hands, and between their ends.
+spec fn touches_block(team: Team, blocker_x: Int, flight: Flight) -> Bool {
+  flight.net_height < team.block_height.units
+    and 2 * ((Int(flight.net_x) - blocker_x).abs() - ball_radius_mm) <= team.block_width.units
+}
+
+// Whether a player at (x, y) can play the ball within `time` milliseconds, if their range is
+// rounded down to a millimeter.
+spec fn is_in_range(team: Team, x: Int, y: Int, flight: Flight, time: Int) -> Bool {
+  range = exact_range(team, time) / 1000
+  (across, along) = (flight.x - x, flight.y - y)
+  time >= 0 and across * across + along * along <= range * range
+}
+
+// The same, with no rounding.
 spec fn gets_there(team: Team, x: Int, y: Int, flight: Flight, time: Int) -> Bool {
   microns = exact_range(team, time)
   (across, along) = (flight.x - x, flight.y - y)
