@@ -1,7 +1,7 @@
 // Solves one shot's arcs to a tile of 8 by 8 cells, in vector loops, and asks `arcs.solve` about
 // any that F32s can't settle. A set of a tile's cells is a u64, with a bit for each, row by row.
 import masks { Lane16 }
-import ./arcs { FlightTime, max_flight_ms }
+import ./arcs { FlightTime, NetX, max_flight_ms }
 import ./court { Coordinate, Extent }
 import ./defense { Range }
 import ./lanes { Coordinates, Floats, Integers, floats, greater, lane_count, lesser, zeros }
@@ -35,7 +35,7 @@ pub data Board {
   ys: [Coordinates; vector_count] = [[0; lane_count]; vector_count],
   lengths: [Floats; vector_count] = [zeros; vector_count],
   squared_lengths: [Floats; vector_count] = [zeros; vector_count],
-  net_xs: [Floats; vector_count] = [zeros; vector_count],
+  net_xs: [[NetX; lane_count]; vector_count] = [[0; lane_count]; vector_count],
   inside: u64 = 0,  // The cells on the court whose balls pass between the antennas.
 }
 
@@ -58,7 +58,7 @@ pub inline fn Board.new(matchup: Matchup, tile: Tile) -> Board {
       distance = Distance(contact, board.xs[k], y)
       board.ys[v][k] = y
       (board.lengths[v][k], board.squared_lengths[v][k]) = (distance.length, distance.squared)
-      board.net_xs[v][k] = F32(contact.net_x(board.xs[k], before_net))
+      board.net_xs[v][k] = contact.net_x(board.xs[k], before_net)
     }
   }
 
@@ -74,21 +74,21 @@ inline fn Board.distance(self, v: Vector, k: Lane16) -> Distance {
 
 // The cells whose balls cross the net within this range of the blocker.
 pub inline fn Board.behind(self, blocker_x: Coordinate, range: Range) -> u64 {
-  cells_where((v, k) => (@net_xs[v][k] - F32(blocker_x)).abs() <= F32(range))
+  cells_where((v, k) => (@net_xs[v][k] - blocker_x).abs() <= range)
 }
 
 // The first x after this one where `behind` may be different.
-pub inline fn Board.next_change(self, blocker_x: Coordinate, range: Range) -> F32 {
-  var first = [F32.infinity(); lane_count]
+pub inline fn Board.next_change(self, blocker_x: Coordinate, range: Range) -> i32 {
+  var first = i32.max_value()
   for v in 0..vector_count {
     for k in 0..lane_count {
-      (enters, leaves) = (@net_xs[v][k] - F32(range), @net_xs[v][k] + F32(range + 1))
-      change = if enters > F32(blocker_x) { enters } else { leaves }
-      first[k] = if change > F32(blocker_x) { lesser(first[k], change) } else { first[k] }
+      (enters, leaves) = (@net_xs[v][k] - range, @net_xs[v][k] + range + 1)
+      change = if enters > blocker_x { enters } else { leaves }
+      first = min(first, if change > blocker_x { change } else { i32.max_value() })
     }
   }
 
-  lanes.least(first)
+  first
 }
 
 // One shot's balls.

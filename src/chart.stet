@@ -4,7 +4,7 @@
 // clear the net and the block. The shots that score are those between these cutoffs.
 import masks
 import parallel
-import ./arcs
+import ./arcs { NetX }
 import ./attack { Attack }
 import ./defense { Position, Sand, Team }
 import ./lanes {
@@ -160,14 +160,15 @@ inline fn ranks_among(matchup: Matchup, low: Floats, high: Floats) -> Ranks {
 
 inline fn solve_cells(matchup: Matchup, position: Position, xs: Coordinates, row: Row) -> Cutoffs {
   (contact, team) = (matchup.attack.contact, matchup.team)
-  net_xs = floats(k => F32(contact.net_x(xs[k], row.before_net)))
+  var net_xs: [NetX; lane_count] = [0; lane_count]
+  for k in 0..lane_count { net_xs[k] = contact.net_x(xs[k], row.before_net) }
   var cutoffs = Cutoffs {}
   for k in 0..lane_count {
     distance = Distance(contact, xs[k], row.y)
     dig = team.time_to_reach(xs[k] - position.defender_x, row.y - position.defender_y)
     chase = F32(team.landing.units) + team.time_to_reach(xs[k] - position.blocker_x, row.y)
     is_inside = arcs.is_between_antennas(net_xs[k])
-    is_at_block = (net_xs[k] - F32(position.blocker_x)).abs() <= F32(team.block_reach())
+    is_at_block = (net_xs[k] - position.blocker_x).abs() <= team.block_reach()
     clearing = if is_inside { distance.cutoff(row.over_net) } else { 0 }
     cutoffs.short[k] = distance.least_energy()
     cutoffs.played[k] = distance.cutoff(squared_seconds(lesser(dig, chase)))

@@ -13,7 +13,10 @@ pub const ball_radius_mm = 105
 // An x or a y on the court, in millimeters.
 pub type Coordinate = i32 where 0 <= it <= side_mm
 
-// The same, as a person gives it.
+// That of a cell's center, which is never on a line.
+pub type Center = i32 where 0 < it < side_mm
+
+// A Coordinate, as a person gives it.
 pub type OnCourt = Meters where 0 <= it <= 8, "must be from 0 to 8 m"
 
 // The difference between two Coordinates.
@@ -52,12 +55,12 @@ pub fn Grid.cells_per_side(self) -> Size {
 pub fn Grid.cell_count(self) -> Size { @cells_per_side() * @cells_per_side() }
 
 // The x of a column's centers, which is also the y of a row's.
-pub inline fn Grid.center(self, index: i32) -> Coordinate {
+pub inline fn Grid.center(self, index: i32) -> Center {
   size = i32(@cell_size.units)
-  Coordinate(index * size + size / 2)
+  Center(index * size + size / 2)
 }
 
-pub fn Grid.centers(self) -> List<Coordinate> {
+pub fn Grid.centers(self) -> List<Center> {
   claim result.size == @cells_per_side()
 
   List.filled_by(@cells_per_side(), index => @center(i32(index)))

@@ -104,7 +104,7 @@ inline fn find_changes(
     // With many blockers left, it's quicker to jump over those who stop the same balls.
     if lineup.blockers.size - blocker > 8 and not may_be_chased {
       next_x = board.next_change(x, team.block_reach())
-      blocker += lineup.blockers[blocker..].partition_point(later => F32(later) < next_x)
+      blocker += lineup.blockers[blocker..].partition_point(later => later < next_x)
     }
   }
 }
