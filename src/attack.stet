@@ -2,8 +2,14 @@
 import ./arcs { Contact, Flight, Height, ShotSpeed }
 import ./court { Grid, MetersPerSecond }
 
+pub const max_weight = 1_000_000
+
 // How often a shot is hit, compared with the others.
-pub type Weight = Int where 1 <= it <= 1_000_000
+pub type Weight = Int where 1 <= it <= max_weight
+
+// This keeps every sum of weights within an Int. No command line holds so many.
+pub const max_shots = 1_000_000
+pub const max_total_weight = max_shots * max_weight
 
 pub data Shot { speed: ShotSpeed, weight: Weight }
 
@@ -25,6 +31,7 @@ pub Shot is FromText {
 }
 
 pub data Attack { contact: Contact, shots: List<Shot>, net: Height, grid: Grid }
+  where shots.size <= max_shots
 
 pub fn Attack.new(contact: Contact, shots: [Shot], net: Height, grid: Grid) -> Attack {
   Attack { contact, shots, net, grid }
@@ -32,6 +39,9 @@ pub fn Attack.new(contact: Contact, shots: [Shot], net: Height, grid: Grid) -> A
 
 pub fn Attack.flight(self, shot: Shot, cell: Size) -> Flight? {
   require cell < @grid.cell_count()
+
+  claim never panics
+  claim result == arcs.solve(@contact, shot.speed, @net, @grid.x_of(cell), @grid.y_of(cell))
 
   per_side = @grid.cells_per_side()
   arcs.solve(

@@ -56,12 +56,24 @@ pub fn Grid.cell_count(self) -> Size { @cells_per_side() * @cells_per_side() }
 
 // The x of a column's centers, which is also the y of a row's.
 pub inline fn Grid.center(self, index: i32) -> Center {
+  claim result == @place(index)
+
   size = i32(@cell_size.units)
   Center(index * size + size / 2)
 }
 
+// The same for claims, where it needs some value for an index that's off the court.
+pub spec fn Grid.place(self, index: Int) -> Center {
+  middle = index * @cell_size.units + @cell_size.units / 2
+  if 0 < middle < side_mm { Center(middle) } else { 1 }
+}
+
+pub spec fn Grid.x_of(self, cell: Int) -> Center { @place(cell % @cells_per_side()) }
+pub spec fn Grid.y_of(self, cell: Int) -> Center { @place(cell / @cells_per_side()) }
+
 pub fn Grid.centers(self) -> List<Center> {
   claim result.size == @cells_per_side()
+  claim every index, center in result { center == @place(index) }
 
   List.filled_by(@cells_per_side(), index => @center(i32(index)))
 }

@@ -30,6 +30,7 @@ pub data Position { blocker_x: Coordinate, defender_x: Coordinate, defender_y: C
 pub type Sand = unreachable | blocked | covered | open
 
 pub fn Team.outcome(self, position: Position, ball: Flight?) -> Sand {
+  claim never panics
   claim (result is :unreachable) == (ball is none)
 
   // A ball is blocked if it touches the hands, and otherwise covered if it lands in a player's

@@ -2,7 +2,7 @@ import cli
 import io
 import terminal
 import ./arcs { Contact, ContactX, Height, OffNet }
-import ./attack { Attack, Shot }
+import ./attack { Attack, Shot, max_shots }
 import ./candidates { Candidates }
 import ./court { CellSize, Coordinate, Grid, Meters, OnCourt }
 import ./defense { BlockWidth, Delay, Reach, RunSpeed, Team }
@@ -42,7 +42,7 @@ data Options {
   step: Spacing = 0.1,            // the distance between the positions that are tried
   blocker: OnCourt?,              // keep the blocker here
   defender: (OnCourt, OnCourt)?,  // keep the defender here
-}
+} where shots.size <= max_shots, "--shot can be given at most a million times"
 
 Options is cli.Cli {
   contact_x as "--contact-x X",

@@ -1,7 +1,9 @@
-// Maps the court for one position, a ball at a time. This is what the map means, and what its rules
-// are proved of. The vector code is tested against it, and asks it about any cell that's in doubt.
-import ./attack { Attack }
+// Maps the court for one position, a ball at a time. The vector code is tested against this, and
+// asks it about any cell that's in doubt.
+import ./areas
+import ./attack { Attack, max_total_weight, max_weight }
 import ./defense { Position, Sand, Team, is_no_slower }
+import ./play { Play }
 
 pub type Survey {
   pub readonly cells: List<Sand>,
@@ -10,54 +12,108 @@ pub type Survey {
 }
 
 pub fn Survey.new(attack: Attack, team: Team, position: Position) -> Survey {
-  claim result.cells.size == attack.grid.cell_count()
-  claim every cell, sand in result.cells { (sand is :open) == scores(attack, team, position, cell) }
+  spec model = Play { attack, team, position }
+  spec grid = attack.grid
+  claim never panics
+  claim terminates
+  claim result.cells.size == grid.cell_count() and result.weights.size == grid.cell_count()
+  claim every cell, sand in result.cells { sand == model.sand(grid.x_of(cell), grid.y_of(cell)) }
+  claim every cell, weight in result.weights {
+    weight == model.weight(grid.x_of(cell), grid.y_of(cell))
+  }
+
+  claim result.open_weight == model.open_weight()
 
   cells = List.filled_by(attack.grid.cell_count(), cell => sand_at(attack, team, position, cell))
   weights = List.filled_by(cells.size, cell => weight_at(attack, team, position, cell))
-  Survey { cells, open_weight: weights.sum(), weights }
+  proof areas.sums_a_list(
+    weights,
+    grid.cells_per_side(),
+    grid.cells_per_side(),
+    weight => weight,
+    (row, column) => model.amount(:open_weight, row, column),
+  )
+  Survey { cells, open_weight: total(weights), weights }
+}
+
+fn total(weights: [Int]) -> Int {
+  proved require weights.size <= 640_000,
+    every weight in weights { 0 <= weight <= max_total_weight }
+
+  claim never panics
+  claim result == weights.sum(weight => weight)
+
+  var sum = 0
+  for cell, weight in weights {
+    invariant sum == weights[..cell].sum(earlier => earlier) and 0 <= sum <= max_total_weight * cell
+
+    sum += weight
+  }
+
+  sum
 }
 
 pub fn Survey.count(self, sand: Sand) -> Size { @cells.count(cell => cell == sand) }
 
-// The attacker picks the shot, so a cell is as bad as the worst ball that's aimed at it.
 pub fn sand_at(attack: Attack, team: Team, position: Position, cell: Size) -> Sand {
   require cell < attack.grid.cell_count()
 
-  claim (result is :open) == scores(attack, team, position, cell)
+  claim never panics
+  claim result
+    == Play { attack, team, position }.sand(attack.grid.x_of(cell), attack.grid.y_of(cell))
 
-  for sand in [Sand.open, :covered, :blocked] {
-    if attack.shots.any(shot => team.outcome(position, attack.flight(shot, cell)) == sand) {
-      return sand
-    }
+  proof unfold Play { attack, team, position }.sand(attack.grid.x_of(cell), attack.grid.y_of(cell))
+  if has_ball(attack, team, position, cell, :open) { return :open }
+  if has_ball(attack, team, position, cell, :covered) { return :covered }
+  if has_ball(attack, team, position, cell, :blocked) { :blocked } else { :unreachable }
+}
+
+fn has_ball(attack: Attack, team: Team, position: Position, cell: Size, sand: Sand) -> Bool {
+  spec model = Play { attack, team, position }
+  spec x = attack.grid.x_of(cell)
+  spec y = attack.grid.y_of(cell)
+  require cell < attack.grid.cell_count()
+
+  claim never panics
+  claim result == model.has_ball(sand, x, y)
+
+  prove every shot in attack.shots {
+    team.outcome(position, attack.flight(shot, cell)) == model.fate(shot, x, y)
+  } by {
+    unfold model.fate(shot, x, y)
   }
 
-  :unreachable
+  attack.shots.any(shot => team.outcome(position, attack.flight(shot, cell)) == sand)
 }
 
 pub fn weight_at(attack: Attack, team: Team, position: Position, cell: Size) -> Int {
-  attack.shots.sum(shot => if team.outcome(position, attack.flight(shot, cell)) is :open {
-    shot.weight
-  } else {
-    0
-  })
-}
+  spec model = Play { attack, team, position }
+  spec x = attack.grid.x_of(cell)
+  spec y = attack.grid.y_of(cell)
+  require cell < attack.grid.cell_count()
 
-spec fn scores(attack: Attack, team: Team, position: Position, cell: Int) -> Bool {
-  any shot in attack.shots {
-    0 <= cell < attack.grid.cell_count()
-      and team.outcome(position, attack.flight(shot, cell)) is :open
+  claim never panics
+  claim result == model.weight(x, y) and 0 <= result <= max_total_weight
+
+  var weight = 0
+  for index, shot in attack.shots {
+    invariant weight == attack.shots[..index].sum(earlier => model.scored(earlier, x, y))
+    invariant 0 <= weight <= max_weight * index
+
+    if team.outcome(position, attack.flight(shot, cell)) is :open { weight += shot.weight }
   }
+
+  weight
 }
 
 pub proof fn counts_total_the_grid(attack: Attack, team: Team, position: Position) {
-  claim if Survey.new(attack, team, position) returns survey {
-    survey.count(:unreachable)
-        + survey.count(:blocked)
-        + survey.count(:covered)
-        + survey.count(:open)
-      == attack.grid.cell_count()
-  }
+  spec survey = Survey.new(attack, team, position)
+  claim Survey.new(attack, team, position) returns _
+  claim survey.count(:unreachable)
+      + survey.count(:blocked)
+      + survey.count(:covered)
+      + survey.count(:open)
+    == attack.grid.cell_count()
 }
 
 pub proof fn faster_opens_no_cell(
@@ -69,16 +125,16 @@ pub proof fn faster_opens_no_cell(
 ) {
   require is_no_slower(faster, slower), cell < attack.grid.cell_count()
 
-  claim if Survey.new(attack, faster, position) returns after
-      and Survey.new(attack, slower, position) returns before {
-    if after.cells[cell] is :open { before.cells[cell] is :open }
+  claim Survey.new(attack, faster, position) returns _
+    and Survey.new(attack, slower, position) returns _
+  claim if Survey.new(attack, faster, position).cells[cell] is :open {
+    Survey.new(attack, slower, position).cells[cell] is :open
   }
 
-  prove every shot in attack.shots {
-    if faster.outcome(position, attack.flight(shot, cell)) is :open {
-      slower.outcome(position, attack.flight(shot, cell)) is :open
-    }
-  } by {
-    defense.faster_lets_no_ball_drop(faster, slower, position, attack.flight(shot, cell))
-  }
+  play.faster_opens_no_cell(
+    Play { attack, team: slower, position },
+    faster,
+    attack.grid.x_of(cell),
+    attack.grid.y_of(cell),
+  )
 }

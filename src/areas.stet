@@ -1,0 +1,89 @@
+// Sums over rectangles of cells, for claims.
+
+// The rows from `top` up to `bottom`, and the columns from `left` up to `right`.
+pub spec data Area { top: Int, bottom: Int, left: Int, right: Int }
+
+pub spec fn Area.sum(self, amount: fn(Int, Int) -> Int) -> Int {
+  range_list(@left, @right).sum(column => column_sum(@top, @bottom, column, amount))
+}
+
+pub spec fn column_sum(top: Int, bottom: Int, column: Int, amount: fn(Int, Int) -> Int) -> Int {
+  range_list(top, bottom).sum(row => amount(row, column))
+}
+
+pub proof fn splits_at_row(area: Area, row: Int, amount: fn(Int, Int) -> Int) {
+  require area.top <= row <= area.bottom
+  decreases max(area.right - area.left, 0)
+
+  claim area.sum(amount)
+    == Area { ..area, bottom: row }.sum(amount) + Area { ..area, top: row }.sum(amount)
+
+  if area.left < area.right {
+    splits_at_row(Area { ..area, right: area.right - 1 }, row, amount)
+  }
+}
+
+pub proof fn has_no_rows(area: Area, amount: fn(Int, Int) -> Int) {
+  require area.top >= area.bottom
+
+  claim area.sum(amount) == 0
+}
+
+pub proof fn has_one_row(area: Area, amount: fn(Int, Int) -> Int) {
+  require area.bottom == area.top + 1
+  decreases max(area.right - area.left, 0)
+
+  claim area.sum(amount)
+    == range_list(area.left, area.right).sum(column => amount(area.top, column))
+
+  if area.left < area.right { has_one_row(Area { ..area, right: area.right - 1 }, amount) }
+}
+
+// Adds up a list that has its cells row by row.
+pub proof fn sums_a_list<T: Exact>(
+  cells: [T],
+  width: Int,
+  rows: Int,
+  value: fn(T) -> Int,
+  amount: fn(Int, Int) -> Int,
+) {
+  require width > 0, rows >= 0, rows * width <= cells.size
+  require every cell in 0..cells.size { value(cells[cell]) == amount(cell / width, cell % width) }
+  decreases rows
+
+  claim cells[..rows * width].sum(value)
+    == Area { top: 0, bottom: rows, left: 0, right: width }.sum(amount)
+
+  area = Area { top: 0, bottom: rows, left: 0, right: width }
+  if rows == 0 {
+    has_no_rows(area, amount)
+  } else {
+    sums_a_list(cells, width, rows - 1, value, amount)
+    sums_a_row(cells, width, rows - 1, width, value, amount)
+    splits_at_row(area, rows - 1, amount)
+    has_one_row(Area { ..area, top: rows - 1 }, amount)
+  }
+}
+
+proof fn sums_a_row<T: Exact>(
+  cells: [T],
+  width: Int,
+  row: Int,
+  columns: Int,
+  value: fn(T) -> Int,
+  amount: fn(Int, Int) -> Int,
+) {
+  require 0 <= columns <= width, width > 0, row >= 0, row * width + columns <= cells.size
+  require every cell in 0..cells.size { value(cells[cell]) == amount(cell / width, cell % width) }
+  decreases columns
+
+  claim cells[..row * width + columns].sum(value)
+    == cells[..row * width].sum(value) + range_list(0, columns).sum(column => amount(row, column))
+
+  if columns > 0 {
+    sums_a_row(cells, width, row, columns - 1, value, amount)
+    cell = row * width + columns - 1
+    prove cell / width == row and cell % width == columns - 1
+    prove value(cells[cell]) == amount(row, columns - 1)
+  }
+}
