@@ -166,12 +166,12 @@ inline fn solve_cells(matchup: Matchup, position: Position, xs: Coordinates, row
   for k in 0..lane_count {
     distance = Distance(contact, xs[k], row.y)
     dig = team.time_to_reach(xs[k] - position.defender_x, row.y - position.defender_y)
-    chase = F32(team.landing.units) + team.time_to_reach(xs[k] - position.blocker_x, row.y)
+    chase = i32(team.landing.units) + team.time_to_reach(xs[k] - position.blocker_x, row.y)
     is_inside = arcs.is_between_antennas(net_xs[k])
     is_at_block = (net_xs[k] - position.blocker_x).abs() <= team.block_reach()
     clearing = if is_inside { distance.cutoff(row.over_net) } else { 0 }
     cutoffs.short[k] = distance.least_energy()
-    cutoffs.played[k] = distance.cutoff(squared_seconds(lesser(dig, chase)))
+    cutoffs.played[k] = distance.cutoff(squared_seconds(min(dig, chase)))
     cutoffs.passing[k] = if is_inside & is_at_block {
       distance.cutoff(row.over_block)
     } else {

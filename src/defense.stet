@@ -1,5 +1,5 @@
 // What two players can do about one ball.
-import ./arcs { Flight, FlightTime, Height }
+import ./arcs { Flight, FlightTime, Height, max_flight_ms }
 import ./court { Coordinate, Meters, MetersPerSecond, Offset, Seconds, ball_radius_mm }
 
 // These ranges are far wider than any real player's. They keep a squared range in a 32-bit lane.
@@ -95,19 +95,47 @@ pub inline fn Team.blocker_range(self, time: FlightTime) -> Range {
   if time_left >= 0 { range } else { -1 }
 }
 
-// The first whole millisecond at which `defender_range` takes in a spot this far off, or infinity
-// if it never does. F32s give it exactly, since these numbers are too small for a quotient to round
-// to a whole number that it isn't.
-pub inline fn Team.time_to_reach(self, across: Offset, along: Offset) -> F32 {
+const max_gap_mm = 12_000  // More than the court's diagonal.
+
+// Milliseconds after the hit. A wait that's longer than any flight stands for all longer ones.
+pub type Wait = i32 where 0 <= it <= 5000 + max_flight_ms + 1
+
+// The first whole millisecond at which `defender_range` takes in a spot this far off.
+pub inline fn Team.time_to_reach(self, across: Offset, along: Offset) -> Wait {
+  claim every time in 0..=max_flight_ms { (time >= result) == @reaches(across, along, time) } by {
+    reaches_in_time(self, across, along, time)
+  }
+
   run = root_rounded_up(across * across + along * along) - i32(@reach.units)
-  time = F32(@reaction.units) + (F32(run) * 1000 / F32(@speed.units)).ceil()
+  time = i32(@reaction.units) + @time_to_run(run)
   if run > 0 { time } else { 0 }
 }
 
 // An F32 can't hold every square, but the whole number nearest its root is right or one too low.
 inline fn root_rounded_up(square: i32) -> i32 {
-  nearest = i32((F32(square).sqrt() + 0.5).to_int_clamped(0, max_range_mm))
+  require 0 <= square <= max_gap_mm * max_gap_mm
+
+  claim 0 <= result <= max_gap_mm + 1
+  claim result * result >= square
+  claim result == 0 or (result - 1) * (result - 1) < square
+
+  nearest = i32((F32(square).sqrt() + 0.5).to_int_clamped(0, max_gap_mm))
+  proof if square > 0 { nearest_root_is_near(square, nearest) }
   nearest + i32(nearest * nearest < square)
+}
+
+// Vectors can't divide integers, so this rounds a quotient up in the same way.
+inline fn Team.time_to_run(self, run: i32) -> i32 {
+  require -3000 <= run <= max_gap_mm + 1
+
+  claim 0 <= result <= max_flight_ms + 1
+  claim if run > 0 and result <= max_flight_ms { result * @speed.units >= 1000 * run }
+  claim if run > 0 { (result - 1) * @speed.units < 1000 * run }
+
+  speed = i32(@speed.units)
+  pace = 1000 / max(F32(speed), 0.1)  // One who can't run is too slow for any flight.
+  nearest = i32(F32(run).mul_add(pace, 0.5).to_int_clamped(0, max_flight_ms))
+  nearest + i32(nearest * speed < 1000 * run)
 }
 
 fn is_within(range: Range, x: Coordinate, y: Coordinate, flight: Flight) -> Bool {
@@ -121,15 +149,20 @@ spec fn touches_block(team: Team, blocker_x: Int, flight: Flight) -> Bool {
     and 2 * ((Int(flight.net_x) - blocker_x).abs() - ball_radius_mm) <= team.block_width.units
 }
 
-// Whether a player at (x, y) can play the ball within `time` milliseconds, if their range is
+// Whether a player can get to a spot this far off within `time` milliseconds, if their range is
 // rounded down to a millimeter.
-spec fn is_in_range(team: Team, x: Int, y: Int, flight: Flight, time: Int) -> Bool {
-  range = exact_range(team, time) / 1000
-  (across, along) = (flight.x - x, flight.y - y)
+pub spec fn Team.reaches(self, across: Int, along: Int, time: Int) -> Bool {
+  opaque
+
+  range = exact_range(self, time) / 1000
   time >= 0 and across * across + along * along <= range * range
 }
 
-// The same, with no rounding.
+spec fn is_in_range(team: Team, x: Int, y: Int, flight: Flight, time: Int) -> Bool {
+  team.reaches(flight.x - x, flight.y - y, time)
+}
+
+// Whether a player at (x, y) can play the ball within `time` milliseconds, with no rounding.
 spec fn gets_there(team: Team, x: Int, y: Int, flight: Flight, time: Int) -> Bool {
   microns = exact_range(team, time)
   (across, along) = (flight.x - x, flight.y - y)
@@ -174,6 +207,61 @@ proof fn faster_reaches_farther(faster: Team, slower: Team, time: FlightTime) {
   claim slower.blocker_range(time) <= faster.blocker_range(time)
 }
 
-proof fn squares_keep_order(a: Int, b: Int) {
+pub proof fn outcome_goes_by_times(team: Team, position: Position, flight: Flight) {
+  spec dig = team.time_to_reach(flight.x - position.defender_x, flight.y - position.defender_y)
+  spec chase = team.landing.units + team.time_to_reach(flight.x - position.blocker_x, flight.y)
+  spec is_at_block = (flight.net_x - position.blocker_x).abs() <= team.block_reach()
+  claim team.outcome(position, flight)
+    == if is_at_block and flight.net_height < team.block_height.units {
+      Sand.blocked
+    } else if flight.time >= dig or flight.time >= chase {
+      :covered
+    } else {
+      :open
+    }
+
+  prove if flight.time < team.landing.units {
+    not is_in_range(team, position.blocker_x, 0, flight, flight.time - team.landing.units)
+  }
+}
+
+proof fn nearest_root_is_near(square: i32, nearest: Int) {
+  require 1 <= square <= max_gap_mm * max_gap_mm
+  require nearest == (F32(square).sqrt() + 0.5).to_int_clamped(0, max_gap_mm)
+
+  claim nearest >= 1 and (nearest - 1) * (nearest - 1) < square <= (nearest + 1) * (nearest + 1)
+
+  prove (F64(nearest) - F64(F32(square).sqrt())).abs() <= 0.6
+  prove F64(nearest + 1) * F64(nearest + 1) >= F64(square) + 0.1
+  prove F64(nearest - 1) * F64(nearest - 1) <= F64(square) - 0.1
+
+  arcs.square_converts(nearest + 1)
+  arcs.square_converts(nearest - 1)
+}
+
+proof fn reaches_in_time(team: Team, across: Offset, along: Offset, time: Int) {
+  spec root = root_rounded_up(across * across + along * along)
+  spec run = root - i32(team.reach.units)
+
+  require 0 <= time <= max_flight_ms
+
+  claim team.reaches(across, along, time)
+    == (run <= 0 or time >= team.reaction.units + team.time_to_run(run))
+
+  range = exact_range(team, time) / 1000
+  prove team.reaches(across, along, time) == (root <= range) by {
+    unfold team.reaches(across, along, time)
+    squares_keep_order(root, range)
+    squares_keep_order(range, root - 1)
+  }
+
+  (running, needed) = (max(time - team.reaction.units, 0), team.time_to_run(run))
+  prove if running >= needed { running * team.speed.units >= needed * team.speed.units }
+  prove if running < needed {
+    running * team.speed.units <= (needed - 1) * team.speed.units
+  }
+}
+
+pub proof fn squares_keep_order(a: Int, b: Int) {
   claim if 0 <= a <= b { a * a <= b * b }
 }

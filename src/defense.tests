@@ -59,7 +59,7 @@ test "the time to reach a spot is the first at which it's in range" (
   needed = any_team.time_to_reach(across, along)
   for time in i32(0)..=2200 {
     range = any_team.defender_range(time)
-    expect (F32(time) >= needed) == (across * across + along * along <= range * range)
+    expect (time >= needed) == (across * across + along * along <= range * range)
   }
 }
 

@@ -16,8 +16,8 @@ fn expect_cutoffs_match_arcs(matchup: Matchup) {
         (distance.least_energy(), false),
         (distance.cutoff(row.over_net), is_over_net),
         (distance.cutoff(row.over_block), is_over_block),
-        (distance.cutoff(squared_seconds(F32(flight.time))), true),
-        (distance.cutoff(squared_seconds(F32(flight.time + 1))), false),
+        (distance.cutoff(squared_seconds(flight.time)), true),
+        (distance.cutoff(squared_seconds(flight.time + 1)), false),
       ]
 
       for (cutoff, is_below) in answers {

@@ -47,7 +47,7 @@ fn excess(contact: Contact, speed: ShotSpeed, team: Team, grid: Grid, leeway: Co
   range = F64(team.defender_range(target.time))
   (x, y) =
     (on_court(F64(target.x) + range * angle.cos()), on_court(F64(target.y) + range * angle.sin()))
-  dug = flights.count(flight => F32(flight.time) >= team.time_to_reach(flight.x - x, flight.y - y))
+  dug = flights.count(flight => flight.time >= team.time_to_reach(flight.x - x, flight.y - y))
 
   stands = Stands([
     (Extent { low: max(x - leeway, 0), high: x }, Extent { low: y, high: min(y + leeway, 8000) }),

@@ -192,7 +192,7 @@ data Cutoffs {
 // A cutoff rises with the distance from the contact, and falls with the time.
 inline fn solve_tiles(matchup: Matchup, zone: Zone, xs: Extents, band: Band) -> Cutoffs {
   (contact, team, y) = (matchup.attack.contact, matchup.team, band.y)
-  (contact_x, landing) = (i32(contact.x.units), F32(team.landing.units))
+  (contact_x, landing) = (i32(contact.x.units), i32(team.landing.units))
   var cutoffs = Cutoffs {}
   for k in 0..lane_count {
     x = xs.at(k)
@@ -205,7 +205,7 @@ inline fn solve_tiles(matchup: Matchup, zone: Zone, xs: Extents, band: Band) -> 
       team.time_to_reach(x.greatest_gap(zone.defender_x), y.greatest_gap(zone.defender_y))
     quickest_chase = landing + team.time_to_reach(x.least_gap(zone.blocker_x), y.low)
     slowest_chase = landing + team.time_to_reach(x.greatest_gap(zone.blocker_x), y.high)
-    cutoffs.always_played[k] = nearest.cutoff(squared_seconds(lesser(slowest_dig, slowest_chase)))
+    cutoffs.always_played[k] = nearest.cutoff(squared_seconds(min(slowest_dig, slowest_chase)))
     cutoffs.ever_chased[k] = farthest.cutoff(squared_seconds(quickest_chase))
     cutoffs.ever_dug[k] = farthest.cutoff(squared_seconds(quickest_dig))
 

@@ -19,6 +19,16 @@ pub proof fn arc_is_in_range(contact: Contact, speed: ShotSpeed, y: Center) {
   claim 0.0 <= contact.share_before_net(y) <= 0.99991
 }
 
+pub proof fn share_is_never_tiny(contact: Contact, y: Center) {
+  claim is_share(contact.share_before_net(y))
+
+  cases contact.off_net.units == 0
+}
+
+pub spec fn is_share(share: F64) -> Bool {
+  0.0 <= share <= 0.99991 and (share == 0.0 or share >= 1e-5)
+}
+
 proof fn height_is_in_range(contact: Contact, share: F64, t: F64) {
   require 0.0 <= share <= 0.99991, 0.0 <= t <= 4.6
 
@@ -294,4 +304,65 @@ proof fn whole_numbers_are_apart(above: Int, between: F64, below: Int) {
   require F64(below) <= between <= 1e6, F64(above) >= between - 0.9
 
   claim above >= below
+}
+
+pub proof fn height_is_rounded_sharply(
+  contact: Contact,
+  speed: ShotSpeed,
+  x: Coordinate,
+  y: Center,
+  height: Height,
+) {
+  spec e = contact.energy(speed)
+  spec d = F64(contact.squared_distance(x, y))
+  spec needed = F64(height.units + ball_radius_mm) - 0.5
+  claim if squared_time(e, d) is some(t) {
+    center = contact.height_at_net(contact.share_before_net(y), t)
+    flat_arc(contact, speed, x, y) is some(arc)
+      and (if center >= needed * (1.0 + 2e-15) { arc.net_height >= height.units })
+      and (if center <= needed * (1.0 - 2e-15) { arc.net_height < height.units })
+  }
+
+  if squared_time(e, d) is some(t) {
+    arc_is_in_range(contact, speed, y)
+    time_is_the_flat_root(e, d, t)
+    height_is_in_range(contact, contact.share_before_net(y), t)
+    rounds_sharply(
+      contact.height_at_net(contact.share_before_net(y), t),
+      height.units + ball_radius_mm,
+    )
+  }
+}
+
+proof fn rounds_sharply(number: F64, whole: Int) {
+  require 0.0 <= number <= 10_800.0, 100 <= whole <= 6000
+
+  claim if number >= (F64(whole) - 0.5) * (1.0 + 2e-15) { rounded_down(number + 0.5) >= whole }
+  claim if number <= (F64(whole) - 0.5) * (1.0 - 2e-15) { rounded_down(number + 0.5) < whole }
+
+  unfold rounded_down
+}
+
+pub proof fn flight_is_its_arc(
+  contact: Contact,
+  speed: ShotSpeed,
+  net: Height,
+  x: Coordinate,
+  y: Center,
+) {
+  spec net_x = contact.net_x(x, contact.share_before_net(y))
+  claim if flat_arc(contact, speed, x, y) is some(arc)
+      and arc.net_height >= net.units
+      and is_between_antennas(net_x) {
+    solve(contact, speed, net, x, y) is some(flight)
+      and flight.x == x
+      and flight.y == y
+      and flight.net_x == net_x
+      and flight.time == arc.time
+      and flight.net_height == arc.net_height
+  } else {
+    solve(contact, speed, net, x, y) is none
+  }
+
+  unfold solve
 }
