@@ -2,16 +2,24 @@
 //
 // For every cell, the arc is solved for the speeds that fall short, that a player gets to, and that
 // clear the net and the block. The shots that score are those between these cutoffs.
-import masks
+part proofs/chart
+
+import masks { Lane16 }
 import parallel
 import ./arcs { NetX }
 import ./attack { Attack }
+import ./court { Center, Grid }
 import ./defense { Position, Sand, Team }
-import ./lanes {
-  Coordinates, Floats, Integers, floats, greater, integers, lane_count, lesser, zeros,
+import ./lanes { Centers, Floats, Integers, floats, greater, integers, lane_count, lesser, zeros }
+import ./matchup {
+  Distance, Matchup, Row, cutoffs_are_finite, fate_follows_the_arc, height_cutoff_is_right,
+  is_above, is_below, is_cutoff, is_energy, is_near, is_near_or_clear, knows_balls, knows_energy,
+  knows_order, knows_row, margins_are_safe, max_cutoff, rank_divides, run_scores_alike,
+  short_cutoff_is_right, squared_seconds, time_cutoff_is_right, tolerance, weight_goes_by_rank,
+  weights_rise,
 }
-import ./matchup { Distance, Matchup, Row, is_near, squared_seconds, tolerance }
 import ./picture { Shade }
+import ./play { Play, weight_is_in_open_cells }
 import ./survey
 
 pub data Chart {
@@ -45,19 +53,11 @@ simd fn chart_band(matchup: Matchup, position: Position, picture_row: Size) -> C
     picture.cells_under_row(grid, picture_row - 1).1
   }
 
-  rows = matchup.rows[first..end]
-
   var chart = Chart { counts: [0; 4], open_weight: 0, shades: [] }
-  var strip = List.filled(rows.size, Cells {}), worst = List<i32>()
+  var strip = List.filled(end - first, Cells {}), worst = List<i32>()
   for left in 0..grid.cells_per_side() by lane_count {
     width = i32(min(grid.cells_per_side() - left, lane_count))
-    var xs: Coordinates = [0; lane_count]
-    for k in 0..lane_count { xs[k] = grid.center(i32(left) + min(i32(k), width - 1)) }
-    judge_strip(matchup, position, xs, rows, edit strip)
-    for index, edit cells in strip {
-      if cells.in_doubt != 0 { cells.judge_plainly(matchup, position, first + index, xs) }
-    }
-
+    map_strip(matchup, position, first, left, edit strip)
     worst.extend(worst_shades(strip, matchup.total_weight()))
     chart.add_cells(strip[first_counted - first..], width)
   }
@@ -68,6 +68,43 @@ simd fn chart_band(matchup: Matchup, position: Position, picture_row: Size) -> C
   })
 
   Chart { ..chart, shades: [shades] }
+}
+
+// Maps the rows from `top` on, in the columns from `left` on.
+inline fn map_strip(
+  matchup: Matchup,
+  position: Position,
+  top: Size,
+  left: Size,
+  edit strip: [Cells],
+) {
+  spec model = matchup.play(position)
+  require top + strip.size <= matchup.rows.size, left < matchup.rows.size
+
+  claim every index, cells in strip { cells.are_at(model, top + index, left) }
+
+  (grid, rows) = (matchup.attack.grid, matchup.rows[top..top + strip.size])
+  var xs: Centers = [1; lane_count]
+  for k in 0..lane_count {
+    xs[k] = grid.center(min(i32(left) + i32(k), i32(matchup.rows.size - 1)))
+  }
+
+  prove start_at(xs, grid, left)
+  prove every index, row in rows { matchup.has_row(row) and row.y == grid.place(top + index) } by {
+    knows_row(matchup, top + index)
+  }
+
+  judge_strip(matchup, position, xs, rows, edit strip)
+  for index, edit cells in strip {
+    invariant every done in 0..index { strip[done].are_at(model, top + done, left) }
+    invariant every later in index..rows.size { strip[later].are_judged(model, xs, rows[later].y) }
+
+    if cells.in_doubt != 0 {
+      cells.judge_plainly(matchup, position, top + index, left, proof_only(xs))
+    }
+
+    proof sure_cells_are_mapped(cells, model, xs, top + index, left)
+  }
 }
 
 // For each column, a place in `Shade.all`.
@@ -122,48 +159,124 @@ data Cutoffs {
 simd fn judge_strip(
   matchup: Matchup,
   position: Position,
-  xs: Coordinates,
+  xs: Centers,
   rows: [Row],
   edit strip: [Cells],
 ) {
+  spec model = matchup.play(position)
   require strip.size == rows.size
+  proved require every row in rows { matchup.has_row(row) }
 
-  var low = [[F32.infinity(); lane_count]; 3], high = [zeros; 3]
+  claim never panics
+  claim every index, row in rows { strip[index].are_judged(model, xs, row.y) }
+
+  var shorts = Spread {}, playeds = Spread {}, passings = Spread {}
   for index, row in rows {
+    invariant shorts.is_finite() and playeds.is_finite() and passings.is_finite()
+    invariant every done in 0..index {
+      strip[done].cutoffs.are_solved(matchup, position, xs, rows[done].y)
+    }
+
+    invariant every done in 0..index { shorts.holds(strip[done].cutoffs.short) }
+    invariant every done in 0..index { playeds.holds(strip[done].cutoffs.played) }
+    invariant every done in 0..index { passings.holds(strip[done].cutoffs.passing) }
+
     cutoffs = solve_cells(matchup, position, xs, row)
     strip[index].cutoffs = cutoffs
-    kinds = [cutoffs.short, cutoffs.played, cutoffs.passing]
-    for kind in 0..3 {
-      low[kind] = floats(k => lesser(low[kind][k], kinds[kind][k]))
-      high[kind] = floats(k => greater(high[kind][k], kinds[kind][k]))
+    (shorts, playeds, passings) = (
+      shorts.widened(cutoffs.short),
+      playeds.widened(cutoffs.played),
+      passings.widened(cutoffs.passing),
+    )
+  }
+
+  (short, played, passing) =
+    (shorts.ranks(matchup), playeds.ranks(matchup), passings.ranks(matchup))
+  spec solved = strip
+  for index, edit cells in strip {
+    invariant every later in index..rows.size {
+      identical(strip[later].cutoffs, solved[later].cutoffs)
+    }
+
+    invariant every done in 0..index { strip[done].are_judged(model, xs, rows[done].y) }
+
+    spec y = rows[index].y
+    proof {
+      spread_surrounds(matchup, shorts, cells.cutoffs.short)
+      spread_surrounds(matchup, playeds, cells.cutoffs.played)
+      spread_surrounds(matchup, passings, cells.cutoffs.passing)
+    }
+
+    cells.try_net(matchup, short, proof_only(Site { position, xs, y }))
+    if played.start < passing.end {
+      cells.try_players(matchup, played, passing, proof_only(Site { position, xs, y }))
+    } else {
+      proof nothing_scores(cells, matchup, position, xs, y, played, passing)
     }
   }
-
-  short = ranks_among(matchup, low[0], high[0])
-  played = ranks_among(matchup, low[1], high[1])
-  passing = ranks_among(matchup, low[2], high[2])
-  for edit cells in strip { cells.try_net(matchup, short) }
-  if played.start >= passing.end { return }
-  for edit cells in strip { cells.try_players(matchup, played, passing) }
 }
 
-// The shots that lie among a strip's cutoffs of one kind. Earlier ones are safely below them all,
-// and later ones above.
+// Where a row of a strip is, and where the players are.
+spec data Site { position: Position, xs: Centers, y: Center }
+
+// In each lane, the least and the greatest of a strip's cutoffs of one kind.
+data Spread { low: Floats = [max_cutoff; lane_count], high: Floats = zeros }
+
+inline fn Spread.widened(self, cutoffs: Floats) -> Spread {
+  proved require @is_finite(), are_finite(cutoffs)
+
+  claim result.is_finite() and result.holds(cutoffs)
+  claim every earlier: Floats {
+    if @holds(earlier) { result.holds(earlier) }
+  }
+
+  wider = Spread {
+    low: floats(k => lesser(@low[k], cutoffs[k])),
+    high: floats(k => greater(@high[k], cutoffs[k])),
+  }
+
+  prove every k in 0..lane_count {
+    wider.low[k] <= @low[k] and wider.low[k] <= cutoffs[k] and is_cutoff(wider.low[k])
+  }
+
+  prove every k in 0..lane_count {
+    wider.high[k] >= @high[k] and wider.high[k] >= cutoffs[k] and is_cutoff(wider.high[k])
+  }
+
+  wider
+}
+
+// The shots that lie among those cutoffs. Earlier ones are safely below them all, and later ones
+// above.
 data Ranks { start: Size, end: Size }
 
-inline fn ranks_among(matchup: Matchup, low: Floats, high: Floats) -> Ranks {
+inline fn Spread.ranks(self, matchup: Matchup) -> Ranks {
   Ranks {
-    start: matchup.rank(lanes.least(low) * (1 - tolerance)),
-    end: matchup.rank(lanes.greatest(high) * (1 + tolerance)),
+    start: matchup.rank(lanes.least(@low) * (1 - tolerance)),
+    end: matchup.rank(lanes.greatest(@high) * (1 + tolerance)),
   }
 }
 
-inline fn solve_cells(matchup: Matchup, position: Position, xs: Coordinates, row: Row) -> Cutoffs {
+inline fn solve_cells(matchup: Matchup, position: Position, xs: Centers, row: Row) -> Cutoffs {
+  proved require matchup.has_row(row)
+
+  claim result.are_solved(matchup, position, xs, row.y)
+  claim are_finite(result.short) and are_finite(result.played) and are_finite(result.passing)
+
   (contact, team) = (matchup.attack.contact, matchup.team)
   var net_xs: [NetX; lane_count] = [0; lane_count]
   for k in 0..lane_count { net_xs[k] = contact.net_x(xs[k], row.before_net) }
+  prove every k in 0..lane_count { net_xs[k] == matchup.net_x(xs[k], row.y) } by {
+    unfold matchup.net_x(xs[k], row.y)
+  }
+
   var cutoffs = Cutoffs {}
   for k in 0..lane_count {
+    invariant every done in 0..k {
+      identical(cutoffs.lane(done), limits_at(matchup, position, xs[done], row))
+    }
+
+    proof unfold limits_at(matchup, position, xs[k], row)
     distance = Distance(contact, xs[k], row.y)
     dig = team.time_to_reach(xs[k] - position.defender_x, row.y - position.defender_y)
     chase = i32(team.landing.units) + team.time_to_reach(xs[k] - position.blocker_x, row.y)
@@ -181,26 +294,86 @@ inline fn solve_cells(matchup: Matchup, position: Position, xs: Coordinates, row
     cutoffs.clearing[k] = clearing
   }
 
+  prove every k in 0..lane_count {
+    cutoffs.lane(k).are_finite() and cutoffs.lane(k).are_right(matchup, position, xs[k], row.y)
+  } by {
+    limits_are_right(matchup, position, xs[k], row)
+  }
+
   cutoffs
 }
 
-// Finds what each cell would be if no shot scored. The slowest shot that gets there is the highest,
-// and where there's none, a NaN clears nothing.
-inline fn Cells.try_net(edit self, matchup: Matchup, ranks: Ranks) {
+// The energy that stands for no shot at all. It's above every cutoff, so it clears nothing.
+const no_shot: F32 = 1e31
+
+// Finds what each cell would be if no shot scored. The slowest shot that gets there is the highest.
+inline fn Cells.try_net(edit self, matchup: Matchup, ranks: Ranks, site: ProofOnly<Site>) {
+  spec model = matchup.play(site.position)
+  proved require @cutoffs.are_solved(matchup, site.position, site.xs, site.y)
+  proved require ranks.surround_all(matchup, @cutoffs.short)
+
+  claim identical(@cutoffs, old @cutoffs) and @are_at_net(model, site.xs, site.y)
+
+  proof unfold @cutoffs.are_solved(matchup, site.position, site.xs, site.y)
   Cutoffs { short, passing, clearing, .. } = @cutoffs
-  var highest = [matchup.energies.get(ranks.end) else F32.nan(); lane_count], in_doubt: u16 = 0
-  for energy in reverse matchup.energies[ranks.start..ranks.end] {
-    highest = floats(k => if energy > short[k] { energy } else { highest[k] })
-    in_doubt |= masks.bitmask_x16(k => is_near(energy, short[k]))
+  var highest = [matchup.energies.get(ranks.end) else no_shot; lane_count], in_doubt: u16 = 0
+  for rank in reverse ranks.start..ranks.end {
+    invariant every k in 0..lane_count {
+      identical(highest[k], energy_at(matchup, min(max(split(matchup, short[k]), rank), ranks.end)))
+    }
+
+    invariant every k in 0..lane_count {
+      has_bit(in_doubt, k) or are_clear(matchup, rank, ranks.end, short[k])
+    }
+
+    energy = matchup.energies[rank]
+    prove every k in 0..lane_count {
+      (energy < short[k]) == (rank < split(matchup, short[k]))
+        and (has_bit(in_doubt, k)
+          or is_near(energy, short[k])
+          or are_clear(matchup, rank, ranks.end, short[k]))
+    } by {
+      tries_a_shot(matchup, rank, rank, ranks.end, short[k])
+    }
+
+    highest = floats(k => if energy < short[k] { highest[k] } else { energy })
+    in_doubt = with_near(in_doubt, [energy; lane_count], short)
   }
 
-  @in_doubt = in_doubt
-    | masks.bitmask_x16(k => is_near(highest[k], passing[k]) | is_near(highest[k], clearing[k]))
+  @in_doubt = with_near(with_near(in_doubt, highest, passing), highest, clearing)
   @sand = integers(k => i32(highest[k] < clearing[k]) + i32(highest[k] < passing[k]))
   @weights = [0; lane_count]
+  prove every k in 0..lane_count { @doubts(k) or @has_tried_net(k, model, site.xs[k], site.y) } by {
+    highest_decides(matchup, site.position, site.xs[k], site.y, @cutoffs.lane(k), ranks)
+  }
 }
 
-inline fn Cells.try_players(edit self, matchup: Matchup, played: Ranks, passing: Ranks) {
+// Adds the lanes where a shot is too near its cutoff to tell.
+inline fn with_near(in_doubt: u16, energies: Floats, cutoffs: Floats) -> u16 {
+  claim every k in 0..lane_count {
+    has_bit(result, k) == (has_bit(in_doubt, k) or is_near(energies[k], cutoffs[k]))
+  }
+
+  in_doubt | masks.bitmask_x16(k => is_near(energies[k], cutoffs[k]))
+}
+
+inline fn Cells.try_players(
+  edit self,
+  matchup: Matchup,
+  played: Ranks,
+  passing: Ranks,
+  site: ProofOnly<Site>,
+) {
+  spec model = matchup.play(site.position)
+  proved require @cutoffs.are_solved(matchup, site.position, site.xs, site.y),
+    @are_at_net(model, site.xs, site.y)
+  proved require played.surround_all(matchup, @cutoffs.played),
+    passing.surround_all(matchup, @cutoffs.passing)
+
+  claim @are_judged(model, site.xs, site.y)
+
+  proof unfold @cutoffs.are_solved(matchup, site.position, site.xs, site.y)
+  proof unfold @are_at_net(model, site.xs, site.y)
   var in_doubt = @in_doubt
   stopped = weight_below(
     matchup,
@@ -217,6 +390,10 @@ inline fn Cells.try_players(edit self, matchup: Matchup, played: Ranks, passing:
   for k in 0..lane_count { @weights[k] = max(passed[k] - stopped[k], 0) }
   @sand = integers(k => if passed[k] > stopped[k] { i32(Int(Sand.open)) } else { @sand[k] })
   @in_doubt = in_doubt
+  prove every k in 0..lane_count { @doubts(k) or @is_right(k, model, site.xs[k], site.y) } by {
+    weight_is_between(matchup, site.position, site.xs[k], site.y, @cutoffs.lane(k), played, passing)
+    weight_is_in_open_cells(model, site.xs[k], site.y)
+  }
 }
 
 // The weight of the shots below each cutoff, if all those before these ranks are and none after.
@@ -226,14 +403,40 @@ inline fn weight_below(
   ranks: Ranks,
   edit in_doubt: u16,
 ) -> [Size; lane_count] {
+  proved require max(ranks.start, ranks.end) <= matchup.shots.size, are_finite(cutoffs)
+
+  claim every k in 0..lane_count {
+    result[k] == matchup.weights_below[ranks.split(matchup, cutoffs[k])]
+  }
+
+  claim every k in 0..lane_count {
+    has_bit(in_doubt, k)
+      or (not has_bit(old in_doubt, k) and are_clear(matchup, ranks.start, ranks.end, cutoffs[k]))
+  }
+
   var below = [matchup.weights_below[ranks.start]; lane_count]
   for rank in ranks.start..ranks.end {
-    (energy, weight) = (matchup.energies[rank], matchup.weights_below[rank + 1])
-    for k in 0..lane_count {
-      below[k] = if energy < cutoffs[k] { weight } else { below[k] }
+    invariant every k in 0..lane_count {
+      below[k] == matchup.weights_below[max(min(split(matchup, cutoffs[k]), rank), ranks.start)]
     }
 
-    in_doubt |= masks.bitmask_x16(k => is_near(energy, cutoffs[k]))
+    invariant every k in 0..lane_count {
+      has_bit(in_doubt, k)
+        or (not has_bit(old in_doubt, k) and are_clear(matchup, ranks.start, rank, cutoffs[k]))
+    }
+
+    (energy, weight) = (matchup.energies[rank], matchup.weights_below[rank + 1])
+    prove every k in 0..lane_count {
+      (energy < cutoffs[k]) == (rank < split(matchup, cutoffs[k]))
+        and (has_bit(in_doubt, k)
+          or is_near(energy, cutoffs[k])
+          or are_clear(matchup, ranks.start, rank + 1, cutoffs[k]))
+    } by {
+      tries_a_shot(matchup, rank, ranks.start, rank, cutoffs[k])
+    }
+
+    below = lanes.sizes(k => if energy < cutoffs[k] { weight } else { below[k] })
+    in_doubt = with_near(in_doubt, [energy; lane_count], cutoffs)
   }
 
   below
@@ -244,12 +447,28 @@ fn Cells.judge_plainly(
   matchup: Matchup,
   position: Position,
   row: Size,
-  xs: Coordinates,
+  left: Size,
+  xs: ProofOnly<Centers>,
 ) {
-  (attack, team) = (matchup.attack, matchup.team)
+  spec model = matchup.play(position)
+  spec y = matchup.attack.grid.place(row)
+  proved require row < matchup.rows.size,
+    left < matchup.rows.size,
+    start_at(xs, matchup.attack.grid, left)
+  proved require @are_judged(model, xs, y)
+
+  claim never panics
+  claim @are_right(model, xs, y)
+
+  (attack, team, per_side) = (matchup.attack, matchup.team, matchup.rows.size)
+  proof unfold @are_judged(model, xs, y)
   for k in 0..lane_count {
+    invariant every lane in 0..lane_count {
+      (lane >= k and @doubts(lane)) or @is_right(lane, model, xs[lane], y)
+    }
+
     if (@in_doubt >> k) & 1 == 0 { continue }
-    cell = row * attack.grid.cells_per_side() + xs[k] / attack.grid.cell_size.units
+    cell = attack.grid.cell_at(row, min(left + k, per_side - 1))
     @sand[k] = i32(Int(survey.sand_at(attack, team, position, cell)))
     @weights[k] = survey.weight_at(attack, team, position, cell)
   }

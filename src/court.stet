@@ -71,6 +71,15 @@ pub spec fn Grid.place(self, index: Int) -> Center {
 pub spec fn Grid.x_of(self, cell: Int) -> Center { @place(cell % @cells_per_side()) }
 pub spec fn Grid.y_of(self, cell: Int) -> Center { @place(cell / @cells_per_side()) }
 
+pub fn Grid.cell_at(self, row: Size, column: Size) -> Size {
+  require row < @cells_per_side(), column < @cells_per_side()
+
+  claim never panics
+  claim result < @cell_count() and @x_of(result) == @place(column) and @y_of(result) == @place(row)
+
+  row * @cells_per_side() + column
+}
+
 pub fn Grid.centers(self) -> List<Center> {
   claim result.size == @cells_per_side()
   claim every index, center in result { center == @place(index) }

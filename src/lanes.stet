@@ -1,12 +1,13 @@
 // Vectors of sixteen 32-bit numbers. In a `simd fn`, a loop over one becomes vector instructions.
 import masks { Lane16 }
-import ./court { Coordinate }
+import ./court { Center, Coordinate }
 
 pub const lane_count = 16
 
 pub type Floats = [F32; lane_count]
 pub type Integers = [i32; lane_count]
 pub type Coordinates = [Coordinate; lane_count]
+pub type Centers = [Center; lane_count]
 
 pub const zeros: Floats = [0; lane_count]
 
@@ -18,6 +19,12 @@ pub inline fn floats(value: fn(Lane16) -> F32) -> Floats {
 
 pub inline fn integers(value: fn(Lane16) -> i32) -> Integers {
   var vector = [i32(0); lane_count]
+  for k in 0..lane_count { vector[k] = value(k) }
+  vector
+}
+
+pub inline fn sizes(value: fn(Lane16) -> Size) -> [Size; lane_count] {
+  var vector: [Size; lane_count] = [0; lane_count]
   for k in 0..lane_count { vector[k] = value(k) }
   vector
 }
@@ -40,6 +47,14 @@ inline fn fold(vector: Floats, join: fn(F32, F32) -> F32) -> F32 {
   four = floats(k => join(eight[k], eight[k ^ 4]))
   two = floats(k => join(four[k], four[k ^ 2]))
   join(two[0], two[1])
+}
+
+pub proof fn ends_are_bounds(vector: Floats, low: F32, high: F32) {
+  require every k in 0..lane_count { low <= vector[k] <= high }
+
+  claim low <= least(vector) <= high and every k in 0..lane_count { least(vector) <= vector[k] }
+  claim low <= greatest(vector) <= high
+    and every k in 0..lane_count { vector[k] <= greatest(vector) }
 }
 
 test "a fold takes in every lane" {

@@ -196,7 +196,6 @@ pub proof fn run_scores_alike(
   require every rank in start..end { (matchup.fate(position, rank, x, y) is :open) == scores }
   decreases end
 
-  claim matchup.weights_below[start] <= matchup.weights_below[end]
   claim matchup.scored_below(position, end, x, y)
     == matchup.scored_below(position, start, x, y)
       + if scores { matchup.weights_below[end] - matchup.weights_below[start] } else { 0 }
@@ -257,4 +256,16 @@ pub proof fn fate_follows_the_arc(
   unfold matchup.net_x(x, y)
   arcs.flight_is_its_arc(ball.contact, ball.speed, matchup.attack.net, x, y)
   if flight is some(found) { defense.outcome_goes_by_times(team, position, found) }
+}
+
+pub proof fn weights_rise(matchup: Matchup, rank: Int, later: Int) {
+  require 0 <= rank <= later <= matchup.shots.size
+  decreases later
+
+  claim matchup.weights_below[rank] <= matchup.weights_below[later]
+
+  if rank < later {
+    weights_rise(matchup, rank, later - 1)
+    knows_weight(matchup, later - 1)
+  }
 }
