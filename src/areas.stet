@@ -87,3 +87,53 @@ proof fn sums_a_row<T: Exact>(
     prove value(cells[cell]) == amount(row, columns - 1)
   }
 }
+
+pub proof fn splits_at_column(area: Area, column: Int, amount: fn(Int, Int) -> Int) {
+  require area.left <= column <= area.right
+
+  claim area.sum(amount)
+    == Area { ..area, right: column }.sum(amount) + Area { ..area, left: column }.sum(amount)
+}
+
+pub proof fn is_bounded(area: Area, most: Int, amount: fn(Int, Int) -> Int) {
+  require area.top <= area.bottom, area.left <= area.right
+  require every row in area.top..area.bottom {
+    every column in area.left..area.right { 0 <= amount(row, column) <= most }
+  }
+
+  claim 0 <= area.sum(amount) <= most * (area.bottom - area.top) * (area.right - area.left)
+
+  prove every column in area.left..area.right {
+    0 <= column_sum(area.top, area.bottom, column, amount) <= most * (area.bottom - area.top)
+  } by {
+    sum_bounds(range_list(area.top, area.bottom), row => amount(row, column), 0, most)
+  }
+
+  sum_bounds(
+    range_list(area.left, area.right),
+    column => column_sum(area.top, area.bottom, column, amount),
+    0,
+    most * (area.bottom - area.top),
+  )
+}
+
+pub proof fn keeps_order(area: Area, less: fn(Int, Int) -> Int, more: fn(Int, Int) -> Int) {
+  require every row in area.top..area.bottom {
+    every column in area.left..area.right { less(row, column) <= more(row, column) }
+  }
+
+  claim area.sum(less) <= area.sum(more)
+
+  (top, bottom) = (area.top, area.bottom)
+  prove every column in area.left..area.right {
+    column_sum(top, bottom, column, less) <= column_sum(top, bottom, column, more)
+  } by {
+    sum_le(range_list(top, bottom), row => less(row, column), row => more(row, column))
+  }
+
+  sum_le(
+    range_list(area.left, area.right),
+    column => column_sum(top, bottom, column, less),
+    column => column_sum(top, bottom, column, more),
+  )
+}

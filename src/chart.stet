@@ -2,24 +2,25 @@
 //
 // For every cell, the arc is solved for the speeds that fall short, that a player gets to, and that
 // clear the net and the block. The shots that score are those between these cutoffs.
-part proofs/chart
+part proofs/chart, proofs/bands
 
 import masks { Lane16 }
 import parallel
 import ./arcs { NetX }
-import ./attack { Attack }
+import ./areas { Area }
+import ./attack { Attack, max_total_weight }
 import ./court { Center, Grid }
 import ./defense { Position, Sand, Team }
 import ./lanes { Centers, Floats, Integers, floats, greater, integers, lane_count, lesser, zeros }
 import ./matchup {
   Distance, Matchup, Row, cutoffs_are_finite, fate_follows_the_arc, height_cutoff_is_right,
   is_above, is_below, is_cutoff, is_energy, is_near, is_near_or_clear, knows_balls, knows_energy,
-  knows_order, knows_row, margins_are_safe, max_cutoff, rank_divides, run_scores_alike,
-  short_cutoff_is_right, squared_seconds, time_cutoff_is_right, tolerance, weight_goes_by_rank,
-  weights_rise,
+  knows_order, knows_row, knows_weight, margins_are_safe, max_cutoff, rank_divides,
+  run_scores_alike, short_cutoff_is_right, squared_seconds, time_cutoff_is_right, tolerance,
+  weight_goes_by_rank, weights_rise,
 }
 import ./picture { Shade }
-import ./play { Play, weight_is_in_open_cells }
+import ./play { Measure, Play, total_is_bounded, weight_is_in_open_cells }
 import ./survey
 
 pub data Chart {
@@ -29,45 +30,228 @@ pub data Chart {
 }
 
 pub fn Chart.new(attack: Attack, team: Team, position: Position) -> Chart {
-  tested claim result.counts.sum() == attack.grid.cell_count()
+  spec model = Play { attack, team, position }
+  claim never panics
+  claim terminates
+  claim result.shows(model)
 
   matchup = Matchup(attack, team)
-  var chart = Chart { counts: [0; 4], open_weight: 0, shades: [] }
-  for band in parallel.filled_by(picture.rows, row => chart_band(matchup, position, row)) {
-    for sand, count in band.counts { chart.counts[sand] += count }
-    chart.open_weight += band.open_weight
-    chart.shades.extend(band.shades)
+  bands = parallel.filled_by(picture.rows, row => chart_band(matchup, position, row))
+  var totals = Totals {}
+  proof no_rows_total_nothing(model)
+  for row, band in bands {
+    invariant totals.are_of(model, rows_between(model, 0, rows_above(attack.grid, row)))
+
+    proof bands_follow_on(attack.grid, row)
+    totals = totals.above(band.totals, proof_only(model), proof_only(band_area(model, row)))
   }
 
-  chart
+  proof bands_follow_on(attack.grid, picture.rows - 1)
+  proof unfold totals.are_of(model, model.court())
+  Chart {
+    counts: totals.counts,
+    open_weight: totals.open_weight,
+    shades: bands.map(band => band.shades),
+  }
 }
 
-// Charts the cells under one row of the picture, in strips that are a vector wide. A row of cells
-// that's under several rows of the picture is counted with the first of them.
-simd fn chart_band(matchup: Matchup, position: Position, picture_row: Size) -> Chart {
-  grid = matchup.attack.grid
-  (first, end) = picture.cells_under_row(grid, picture_row)
-  first_counted = if picture_row == 0 {
-    0
-  } else {
-    picture.cells_under_row(grid, picture_row - 1).1
+pub spec fn Chart.shows(self, model: Play) -> Bool {
+  (every sand: Sand { @counts[Int(sand)] == model.count(sand) })
+    and @open_weight == model.open_weight()
+    and @shades.size == picture.rows
+    and every row in 0..picture.rows { are_shades_of(@shades[row], model, row) }
+}
+
+// Each character shows the worst of the cells that it touches.
+spec fn are_shades_of(shades: [Shade], model: Play, row: Int) -> Bool {
+  0 <= row < picture.rows
+    and shades.size == picture.columns
+    and every column in 0..picture.columns {
+      model.has_worst(picture.area_under(model.attack.grid, row, column), Int(shades[column]))
+    }
+}
+
+pub proof fn counts_total_the_grid(attack: Attack, team: Team, position: Position) {
+  claim Chart(attack, team, position).counts.sum() == attack.grid.cell_count()
+
+  (model, counts) = (Play { attack, team, position }, Chart(attack, team, position).counts)
+  prove counts
+    == [model.count(:unreachable), model.count(:blocked), model.count(:covered), model.count(:open)]
+  play.counts_total_the_grid(model)
+}
+
+pub proof fn faster_opens_nothing(attack: Attack, faster: Team, slower: Team, position: Position) {
+  spec after = Chart(attack, faster, position)
+  spec before = Chart(attack, slower, position)
+
+  require defense.is_no_slower(faster, slower)
+
+  claim after.counts[Int(Sand.open)] <= before.counts[Int(Sand.open)]
+  claim after.open_weight <= before.open_weight
+  claim every row in 0..picture.rows {
+    every column in 0..picture.columns {
+      if after.shades[row][column] is :open | :wide_open {
+        before.shades[row][column] is :open | :wide_open
+      }
+    }
+  } by {
+    faster_opens_no_character(
+      Play { attack, team: slower, position },
+      faster,
+      picture.area_under(attack.grid, row, column),
+      Int(before.shades[row][column]),
+      Int(after.shades[row][column]),
+    )
   }
 
-  var chart = Chart { counts: [0; 4], open_weight: 0, shades: [] }
-  var strip = List.filled(end - first, Cells {}), worst = List<i32>()
-  for left in 0..grid.cells_per_side() by lane_count {
-    width = i32(min(grid.cells_per_side() - left, lane_count))
-    map_strip(matchup, position, first, left, edit strip)
-    worst.extend(worst_shades(strip, matchup.total_weight()))
-    chart.add_cells(strip[first_counted - first..], width)
+  faster_totals_less(Play { attack, team: slower, position }, faster, :cells_of(:open))
+  faster_totals_less(Play { attack, team: slower, position }, faster, :open_weight)
+}
+
+// Wherever on the court a point is, if a shot scores in its cell then its character is drawn open.
+pub proof fn no_score_is_hidden(attack: Attack, team: Team, position: Position, x: Size, y: Size) {
+  spec grid = attack.grid
+
+  require x < court.side_mm, y < court.side_mm
+
+  claim every shot in attack.shots {
+    flight = arcs.solve(
+      attack.contact,
+      shot.speed,
+      attack.net,
+      grid.place(x / grid.cell_size.units),
+      grid.place(y / grid.cell_size.units),
+    )
+    if team.outcome(position, flight) is :open {
+      Chart(attack, team, position).shades[y / picture.row_mm][x / picture.column_mm] is :open
+        | :wide_open
+    }
+  } by {
+    (model, row, column) =
+      (Play { attack, team, position }, y / grid.cell_size.units, x / grid.cell_size.units)
+    shade = Chart(attack, team, position).shades[y / picture.row_mm][x / picture.column_mm]
+    point_is_under_its_character(grid, x, y)
+    unfold model.fate(shot, grid.place(column), grid.place(row))
+    unfold model.sand(grid.place(column), grid.place(row))
+    worst_is_no_better(
+      model,
+      picture.area_under(grid, y / picture.row_mm, x / picture.column_mm),
+      Int(shade),
+      row,
+      column,
+    )
+  }
+}
+
+data Totals { counts: [Int; 4] = [0; 4], open_weight: Int = 0 }
+
+// Adds the totals of the rows just below these.
+fn Totals.above(self, below: Totals, model: ProofOnly<Play>, area: ProofOnly<Area>) -> Totals {
+  proved require is_on_a_grid(area),
+    below.are_of(model, area),
+    @are_of(model, Area { ..area, top: 0, bottom: area.top })
+
+  claim never panics
+  claim result.are_of(model, Area { ..area, top: 0 })
+
+  proof rows_add_up(self, below, model, area)
+  var sum = Totals { open_weight: @open_weight + below.open_weight }
+  for sand in 0..4 { sum.counts[sand] = @counts[sand] + below.counts[sand] }
+  sum
+}
+
+// One row of the picture. A row of cells that's under several is counted with the first of them.
+data Band { totals: Totals, shades: List<Shade> }
+
+// Charts a band in strips that are a vector wide.
+simd fn chart_band(matchup: Matchup, position: Position, picture_row: Size) -> Band {
+  spec model = matchup.play(position)
+  require picture_row < picture.rows
+
+  claim never panics
+  claim result.totals.are_of(model, band_area(model, picture_row))
+  claim are_shades_of(result.shades, model, picture_row)
+
+  (grid, per_side) = (matchup.attack.grid, matchup.rows.size)
+  (top, bottom) = picture.cells_under_row(grid, picture_row)
+  first_counted = rows_above(grid, picture_row)
+  proof bands_follow_on(grid, picture_row)
+  proof knows_weight(matchup, matchup.shots.size)
+
+  var totals = Totals {}, strip = List.filled(bottom - top, Cells {}), worst = List<i32>()
+  for vector in 0..per_side.ceil_div(lane_count) {
+    spec done = min(vector * lane_count, per_side)
+
+    invariant strip.size == bottom - top and worst.size == vector * lane_count
+    invariant totals.are_of(model, Area { top: first_counted, bottom, left: 0, right: done })
+    invariant every column in 0..done {
+      is_worst_in_column(worst[column], model, top, bottom, column)
+    }
+
+    left = vector * lane_count
+    width = min(per_side - left, lane_count)
+    spec area = Area { top, bottom, left, right: left + width }
+    map_strip(matchup, position, top, left, edit strip)
+    worst.extend(worst_shades(strip, matchup.total_weight(), proof_only(model), proof_only(area)))
+    totals.add_strip(
+      strip[first_counted - top..],
+      width,
+      proof_only(model),
+      proof_only(Area { ..area, top: first_counted }),
+    )
   }
 
-  shades = List.filled_by(picture.columns, column => {
+  var shades = List.filled(picture.columns, Shade.unreachable)
+  for column in 0..picture.columns {
+    invariant shades.size == picture.columns
+    invariant every done in 0..column {
+      model.has_worst(picture.area_under(grid, picture_row, done), Int(shades[done]))
+    }
+
     (left, right) = picture.cells_under_column(grid, column)
-    Shade.all[worst[left..right].max() else panic("a character touches a cell")]
-  })
+    shades[column] = worst_among(
+      worst,
+      left,
+      right,
+      proof_only(model),
+      proof_only(Area { top, bottom, left, right }),
+    )
+  }
 
-  Chart { ..chart, shades: [shades] }
+  Band { totals, shades }
+}
+
+// The number of rows of cells that earlier rows of the picture have counted.
+fn rows_above(grid: Grid, picture_row: Size) -> Size {
+  require picture_row <= picture.rows
+
+  if picture_row == 0 { 0 } else { picture.cells_under_row(grid, picture_row - 1).1 }
+}
+
+inline fn worst_among(
+  levels: [i32],
+  left: Size,
+  right: Size,
+  model: ProofOnly<Play>,
+  area: ProofOnly<Area>,
+) -> Shade {
+  proved require left == area.left, right == area.right, left <= right <= levels.size
+  proved require every column in left..right {
+    is_worst_in_column(levels[column], model, area.top, area.bottom, column)
+  }
+
+  claim model.has_worst(area, Int(result))
+
+  var worst: i32 = 0
+  proof unfold model.has_worst(Area { ..area, right: left }, 0)
+  for column in left..right {
+    invariant 0 <= worst <= 4 and model.has_worst(Area { ..area, right: column }, worst)
+
+    proof worst_takes_a_column(model, Area { ..area, right: column }, worst, levels[column])
+    worst = max(worst, levels[column])
+  }
+
+  Shade.all[worst]
 }
 
 // Maps the rows from `top` on, in the columns from `left` on.
@@ -108,34 +292,126 @@ inline fn map_strip(
 }
 
 // For each column, a place in `Shade.all`.
-inline fn worst_shades(strip: [Cells], total_weight: Int) -> Integers {
-  var worst = [i32(0); lane_count], heaviest = [0; lane_count]
-  for cells in strip {
-    for k in 0..lane_count { worst[k] = max(worst[k], cells.sand[k]) }
-    for k in 0..lane_count { heaviest[k] = max(heaviest[k], cells.weights[k]) }
+inline fn worst_shades(
+  strip: [Cells],
+  total_weight: Int,
+  model: ProofOnly<Play>,
+  area: ProofOnly<Area>,
+) -> Integers {
+  proved require is_strip(strip, model, area), 0 <= total_weight <= max_total_weight
+  proved require total_weight == model.attack.shots.sum(shot => shot.weight)
+
+  claim every k in 0..lane_count {
+    is_worst_in_column(result[k], model, area.top, area.bottom, column_of(model, area.left, k))
   }
 
   half = max(total_weight.ceil_div(2), 1)
-  integers(k => if heaviest[k] >= half { i32(Int(Shade.wide_open)) } else { worst[k] })
-}
-
-inline fn Chart.add_cells(edit self, strip: [Cells], width: i32) {
-  var counts = [zeros; 4], weights = [0; lane_count]
-  for cells in strip {
-    for sand in 0..4 {
-      counts[sand] =
-        floats(k => if cells.sand[k] == i32(sand) { counts[sand][k] + 1 } else { counts[sand][k] })
+  var worst = [i32(0); lane_count]
+  for index, cells in strip {
+    invariant every k in 0..lane_count {
+      is_worst_in_column(
+        worst[k],
+        model,
+        area.top,
+        area.top + index,
+        column_of(model, area.left, k),
+      )
     }
 
-    for k in 0..lane_count { weights[k] += cells.weights[k] }
+    levels = integers(k => if cells.weights[k] >= half {
+      i32(Int(Shade.wide_open))
+    } else {
+      cells.sand[k]
+    })
+
+    prove every k in 0..lane_count {
+      is_worst_in_column(
+        max(worst[k], levels[k]),
+        model,
+        area.top,
+        area.top + index + 1,
+        column_of(model, area.left, k),
+      )
+    } by {
+      lane_has_its_cell(cells, model, area.top + index, area.left, k)
+      prove levels[k] == model.level(area.top + index, column_of(model, area.left, k))
+      worst_takes_a_cell(
+        model,
+        area.top,
+        area.top + index,
+        column_of(model, area.left, k),
+        worst[k],
+      )
+    }
+
+    worst = integers(k => max(worst[k], levels[k]))
   }
 
+  worst
+}
+
+// Adds the first `width` columns of a strip that's just to the right of those so far.
+inline fn Totals.add_strip(
+  edit self,
+  strip: [Cells],
+  width: Size,
+  model: ProofOnly<Play>,
+  area: ProofOnly<Area>,
+) {
+  proved require is_strip(strip, model, area), width == area.right - area.left
+  proved require @are_of(model, Area { ..area, left: 0, right: area.left })
+
+  claim @are_of(model, Area { ..area, left: 0 })
+
+  var sums = ColumnSums {}
+  for index, cells in strip {
+    invariant sums.are_of(model, Area { ..area, bottom: area.top + index })
+
+    sums =
+      sums.plus(cells, proof_only(model), proof_only(Area { ..area, bottom: area.top + index }))
+  }
+
+  for k in 0..width {
+    invariant @are_of(model, Area { ..area, left: 0, right: area.left + k })
+
+    proof column_adds_up(self, sums, model, area, k)
+    self = Totals {
+      counts: [
+        @counts[0] + sums.counts[0][k],
+        @counts[1] + sums.counts[1][k],
+        @counts[2] + sums.counts[2][k],
+        @counts[3] + sums.counts[3][k],
+      ],
+      open_weight: @open_weight + sums.weights[k],
+    }
+  }
+}
+
+data ColumnSums {
+  counts: [Integers; 4] = [[0; lane_count]; 4],
+  weights: [Int; lane_count] = [0; lane_count],
+}
+
+inline fn ColumnSums.plus(
+  self,
+  cells: Cells,
+  model: ProofOnly<Play>,
+  area: ProofOnly<Area>,
+) -> ColumnSums {
+  proved require 0 <= area.top <= area.bottom < 800,
+    @are_of(model, area),
+    cells.are_at(model, area.bottom, area.left)
+
+  claim result.are_of(model, Area { ..area, bottom: area.bottom + 1 })
+
+  proof row_adds_up(self, cells, model, area)
+  var sums = self
   for sand in 0..4 {
-    count = lanes.total(floats(k => if i32(k) < width { counts[sand][k] } else { 0 }))
-    @counts[sand] += count.to_int() else panic("a count is finite")
+    sums.counts[sand] = integers(k => @counts[sand][k] + i32(cells.sand[k] == i32(sand)))
   }
 
-  @open_weight += weights[..width].sum()
+  for k in 0..lane_count { sums.weights[k] = @weights[k] + cells.weights[k] }
+  sums
 }
 
 // One row of a strip. Lanes beyond the sideline repeat the last column.

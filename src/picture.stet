@@ -1,6 +1,7 @@
 // Draws the court from above, with the net at the top.
 import colors { ColorSupport }
 import extra/tui { Run, Style }
+import ./areas { Area }
 import ./attack { Attack }
 import ./court { Grid, side_mm }
 import ./defense { Position, Sand, Team }
@@ -8,8 +9,8 @@ import ./defense { Position, Sand, Team }
 // A character is about twice as tall as it's wide, so this looks square.
 pub const columns = 64
 pub const rows = 32
-const column_mm = side_mm / columns
-const row_mm = side_mm / rows
+pub const column_mm = side_mm / columns
+pub const row_mm = side_mm / rows
 
 const margin = "    "  // Room for a row's label.
 const player_style = Style { color: :numbered(16), background: :numbered(231), bold: true }
@@ -67,9 +68,28 @@ pub fn cells_under_column(grid: Grid, column: Size) -> (Size, Size) {
   cells_under(grid, column, column_mm)
 }
 
+pub spec fn area_under(grid: Grid, row: Int, column: Int) -> Area {
+  require 0 <= row < rows, 0 <= column < columns
+
+  ((top, bottom), (left, right)) = (cells_under_row(grid, row), cells_under_column(grid, column))
+  Area { top, bottom, left, right }
+}
+
 fn cells_under(grid: Grid, character: Size, character_mm: Size) -> (Size, Size) {
+  cells_between(grid, character * character_mm, (character + 1) * character_mm)
+}
+
+fn cells_between(grid: Grid, start_mm: Size, end_mm: Size) -> (Size, Size) {
+  spec cell_mm = grid.cell_size.units
+  require start_mm < end_mm <= side_mm
+
+  claim never panics
+  claim result.0 < result.1 <= grid.cells_per_side()
+  claim result.0 * cell_mm <= start_mm < (result.0 + 1) * cell_mm
+  claim (result.1 - 1) * cell_mm < end_mm <= result.1 * cell_mm
+
   size = grid.cell_size.units
-  (character * character_mm / size, ((character + 1) * character_mm).ceil_div(size))
+  (start_mm / size, end_mm.ceil_div(size))
 }
 
 // An attacker who's outside the court is drawn above the nearer antenna.

@@ -67,6 +67,45 @@ pub spec fn Play.count(self, sand: Sand) -> Int { @total(:cells_of(sand), @court
 // The weighted open area, in cells times the weight of all the shots.
 pub spec fn Play.open_weight(self) -> Int { @total(:open_weight, @court()) }
 
+// How bad a cell looks: its place in `Sand.all`, or one more if half of the weight scores there.
+pub spec fn Play.level(self, row: Int, column: Int) -> Int {
+  (x, y) = (@attack.grid.place(column), @attack.grid.place(row))
+  is_wide_open =
+    @sand(x, y) is :open and 2 * @weight(x, y) >= @attack.shots.sum(shot => shot.weight)
+  Int(@sand(x, y)) + Int(is_wide_open)
+}
+
+// Whether this is the level of the worst of an area's cells.
+pub spec fn Play.has_worst(self, area: Area, level: Int) -> Bool {
+  opaque
+
+  level >= 0
+    and (every row in area.top..area.bottom {
+      every column in area.left..area.right { @level(row, column) <= level }
+    })
+    and (level == 0 or any row in area.top..area.bottom {
+      any column in area.left..area.right { @level(row, column) == level }
+    })
+}
+
+pub const max_total = 640_000 * max_total_weight
+
+pub proof fn total_is_bounded(play: Play, measure: Measure, area: Area) {
+  require 0 <= area.top <= area.bottom <= 800, 0 <= area.left <= area.right <= 800
+
+  claim 0 <= play.total(measure, area) <= max_total
+
+  prove every row in area.top..area.bottom {
+    every column in area.left..area.right {
+      0 <= play.amount(measure, row, column) <= max_total_weight
+    }
+  } by {
+    weight_is_in_open_cells(play, play.attack.grid.place(column), play.attack.grid.place(row))
+  }
+
+  areas.is_bounded(area, max_total_weight, (row, column) => play.amount(measure, row, column))
+}
+
 // A cell has weight just where it's open, and never more than the attacker's.
 pub proof fn weight_is_in_open_cells(play: Play, x: Center, y: Center) {
   claim 0 <= play.weight(x, y) <= play.attack.shots.sum(shot => shot.weight) <= max_total_weight

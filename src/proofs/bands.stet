@@ -1,0 +1,292 @@
+part of chart
+
+// Why strips and bands add up to the whole court, and why a character has its worst cell.
+
+spec fn is_on_a_grid(area: Area) -> Bool {
+  0 <= area.top <= area.bottom <= 800 and 0 <= area.left <= area.right <= 800
+}
+
+spec fn kind(place: Int) -> Measure {
+  :cells_of(match place {
+    0 => :unreachable
+    1 => :blocked
+    2 => :covered
+    else => :open
+  })
+}
+
+spec fn Totals.are_of(self, model: Play, area: Area) -> Bool {
+  opaque
+
+  (every sand in 0..4 { @counts[sand] == model.total(kind(sand), area) })
+    and @open_weight == model.total(:open_weight, area)
+}
+
+spec fn rows_between(model: Play, top: Int, bottom: Int) -> Area {
+  Area { ..model.court(), top, bottom }
+}
+
+spec fn band_area(model: Play, row: Int) -> Area {
+  require 0 <= row < picture.rows
+
+  rows_between(model, rows_above(model.attack.grid, row), rows_above(model.attack.grid, row + 1))
+}
+
+proof fn bands_follow_on(grid: Grid, row: Size) {
+  spec under = picture.cells_under_row(grid, row)
+
+  require row < picture.rows
+
+  claim under.0 <= rows_above(grid, row) <= under.1 and under.1 == rows_above(grid, row + 1)
+  claim under.1 <= grid.cells_per_side()
+  claim if row == picture.rows - 1 { under.1 == grid.cells_per_side() }
+}
+
+proof fn no_rows_total_nothing(model: Play) {
+  spec area = rows_between(model, 0, 0)
+  claim Totals {}.are_of(model, area)
+
+  prove every sand in 0..4 { model.total(kind(sand), area) == 0 } by {
+    areas.has_no_rows(area, (row, column) => model.amount(kind(sand), row, column))
+  }
+
+  areas.has_no_rows(area, (row, column) => model.amount(:open_weight, row, column))
+}
+
+proof fn rows_add_up(above: Totals, below: Totals, model: Play, area: Area) {
+  spec whole = Area { ..area, top: 0 }
+
+  require is_on_a_grid(area),
+    below.are_of(model, area),
+    above.are_of(model, Area { ..whole, bottom: area.top })
+
+  claim every sand in 0..4 {
+    above.counts[sand] + below.counts[sand] == model.total(kind(sand), whole)
+      and 0 <= model.total(kind(sand), whole) <= play.max_total
+  } by {
+    areas.splits_at_row(whole, area.top, (row, column) => model.amount(kind(sand), row, column))
+    total_is_bounded(model, kind(sand), whole)
+  }
+
+  claim above.open_weight + below.open_weight == model.total(:open_weight, whole)
+    and 0 <= model.total(:open_weight, whole) <= play.max_total
+
+  unfold below.are_of(model, area)
+  unfold above.are_of(model, Area { ..whole, bottom: area.top })
+  areas.splits_at_row(whole, area.top, (row, column) => model.amount(:open_weight, row, column))
+  total_is_bounded(model, :open_weight, whole)
+}
+
+spec fn is_strip(strip: [Cells], model: Play, area: Area) -> Bool {
+  is_on_a_grid(area)
+    and area.right <= min(area.left + lane_count, model.attack.grid.cells_per_side())
+    and strip.size == area.bottom - area.top
+    and every index, cells in strip { cells.are_at(model, area.top + index, area.left) }
+}
+
+proof fn lane_has_its_cell(cells: Cells, model: Play, row: Int, left: Int, k: Lane16) {
+  spec x = model.attack.grid.place(column_of(model, left, k))
+  spec y = model.attack.grid.place(row)
+
+  require cells.are_at(model, row, left)
+
+  claim cells.is_right(k, model, x, y) and 0 <= cells.weights[k] <= max_total_weight
+  claim (cells.weights[k] > 0) == (model.sand(x, y) is :open)
+
+  unfold cells.are_at(model, row, left)
+  weight_is_in_open_cells(model, x, y)
+}
+
+spec fn lane_total(model: Play, measure: Measure, area: Area, k: Int) -> Int {
+  opaque
+
+  model.column_total(measure, area.top, area.bottom, column_of(model, area.left, k))
+}
+
+spec fn ColumnSums.are_of(self, model: Play, area: Area) -> Bool {
+  rows = area.bottom - area.top
+  (every sand in 0..4 {
+    every k in 0..lane_count {
+      @counts[sand][k] == lane_total(model, kind(sand), area, k)
+        and 0 <= lane_total(model, kind(sand), area, k) <= rows
+    }
+  })
+    and every k in 0..lane_count {
+      @weights[k] == lane_total(model, :open_weight, area, k)
+        and 0 <= lane_total(model, :open_weight, area, k) <= max_total_weight * rows
+    }
+}
+
+proof fn lane_takes_a_row(model: Play, measure: Measure, area: Area, k: Int) {
+  require area.top <= area.bottom
+
+  claim lane_total(model, measure, Area { ..area, bottom: area.bottom + 1 }, k)
+    == lane_total(model, measure, area, k)
+      + model.amount(measure, area.bottom, column_of(model, area.left, k))
+
+  unfold lane_total(model, measure, Area { ..area, bottom: area.bottom + 1 }, k)
+  unfold lane_total(model, measure, area, k)
+}
+
+proof fn row_adds_up(sums: ColumnSums, cells: Cells, model: Play, area: Area) {
+  spec longer = Area { ..area, bottom: area.bottom + 1 }
+
+  require area.top <= area.bottom,
+    sums.are_of(model, area),
+    cells.are_at(model, area.bottom, area.left)
+
+  claim every sand in 0..4 {
+    every k in 0..lane_count {
+      sums.counts[sand][k] + Int(cells.sand[k] == sand) == lane_total(model, kind(sand), longer, k)
+    }
+  } by {
+    lane_has_its_cell(cells, model, area.bottom, area.left, k)
+    lane_takes_a_row(model, kind(sand), area, k)
+  }
+
+  claim every k in 0..lane_count {
+    0 <= cells.weights[k] <= max_total_weight
+      and sums.weights[k] + cells.weights[k] == lane_total(model, :open_weight, longer, k)
+  } by {
+    lane_has_its_cell(cells, model, area.bottom, area.left, k)
+    lane_takes_a_row(model, :open_weight, area, k)
+  }
+}
+
+proof fn total_takes_a_lane(model: Play, measure: Measure, area: Area, k: Int) {
+  spec wider = Area { ..area, left: 0, right: area.left + k + 1 }
+
+  require is_on_a_grid(area),
+    0 <= k,
+    area.left + k < area.right <= model.attack.grid.cells_per_side()
+
+  claim model.total(measure, wider)
+    == model.total(measure, Area { ..wider, right: area.left + k })
+      + lane_total(model, measure, area, k)
+  claim 0 <= model.total(measure, wider) <= play.max_total
+
+  unfold lane_total(model, measure, area, k)
+  total_is_bounded(model, measure, wider)
+}
+
+proof fn column_adds_up(totals: Totals, sums: ColumnSums, model: Play, area: Area, k: Lane16) {
+  spec wider = Area { ..area, left: 0, right: area.left + k + 1 }
+
+  require is_on_a_grid(area), area.left + k < area.right <= model.attack.grid.cells_per_side()
+  require sums.are_of(model, area), totals.are_of(model, Area { ..wider, right: area.left + k })
+
+  claim every sand in 0..4 {
+    totals.counts[sand] + sums.counts[sand][k] == model.total(kind(sand), wider)
+      and 0 <= model.total(kind(sand), wider) <= play.max_total
+  } by {
+    total_takes_a_lane(model, kind(sand), area, k)
+  }
+
+  claim totals.open_weight + sums.weights[k] == model.total(:open_weight, wider)
+    and 0 <= model.total(:open_weight, wider) <= play.max_total
+
+  unfold totals.are_of(model, Area { ..wider, right: area.left + k })
+  total_takes_a_lane(model, :open_weight, area, k)
+}
+
+spec fn is_worst_in_column(level: Int, model: Play, top: Int, bottom: Int, column: Int) -> Bool {
+  0 <= level <= 4 and model.has_worst(Area { top, bottom, left: column, right: column + 1 }, level)
+}
+
+proof fn worst_takes_a_cell(model: Play, top: Int, bottom: Int, column: Int, level: Int) {
+  spec worse = max(level, model.level(bottom, column))
+
+  require top <= bottom, is_worst_in_column(level, model, top, bottom, column)
+
+  claim is_worst_in_column(worse, model, top, bottom + 1, column)
+
+  unfold model.has_worst(Area { top, bottom, left: column, right: column + 1 }, level)
+  unfold model.has_worst(Area { top, bottom: bottom + 1, left: column, right: column + 1 }, worse)
+}
+
+proof fn worst_takes_a_column(model: Play, area: Area, level: Int, next: Int) {
+  spec wider = Area { ..area, right: area.right + 1 }
+
+  require area.left <= area.right,
+    model.has_worst(area, level),
+    is_worst_in_column(next, model, area.top, area.bottom, area.right)
+
+  claim model.has_worst(wider, max(level, next))
+
+  unfold model.has_worst(area, level)
+  unfold model.has_worst(Area { ..wider, left: area.right }, next)
+  unfold model.has_worst(wider, max(level, next))
+}
+
+proof fn worst_is_no_better(model: Play, area: Area, level: Int, row: Int, column: Int) {
+  require model.has_worst(area, level),
+    area.top <= row < area.bottom,
+    area.left <= column < area.right
+
+  claim model.level(row, column) <= level
+
+  unfold model.has_worst(area, level)
+}
+
+proof fn point_is_under_its_character(grid: Grid, x: Size, y: Size) {
+  spec area = picture.area_under(grid, y / picture.row_mm, x / picture.column_mm)
+
+  require x < court.side_mm, y < court.side_mm
+
+  claim area.top <= y / grid.cell_size.units < area.bottom
+  claim area.left <= x / grid.cell_size.units < area.right
+}
+
+proof fn faster_opens_no_character(model: Play, faster: Team, area: Area, before: Int, after: Int) {
+  spec quicker = Play { ..model, team: faster }
+
+  require defense.is_no_slower(faster, model.team),
+    model.has_worst(area, before),
+    quicker.has_worst(area, after)
+
+  claim if after >= Int(Shade.open) { before >= Int(Shade.open) }
+
+  prove every row in area.top..area.bottom {
+    every column in area.left..area.right {
+      if quicker.level(row, column) >= 3 { before >= 3 }
+    }
+  } by {
+    play.faster_opens_no_cell(
+      model,
+      faster,
+      model.attack.grid.place(column),
+      model.attack.grid.place(row),
+    )
+    worst_is_no_better(model, area, before, row, column)
+  }
+
+  unfold quicker.has_worst(area, after)
+}
+
+proof fn faster_totals_less(model: Play, faster: Team, measure: Measure) {
+  spec quicker = Play { ..model, team: faster }
+  spec area = model.court()
+
+  require defense.is_no_slower(faster, model.team), measure is :open_weight | :cells_of(:open)
+
+  claim quicker.total(measure, area) <= model.total(measure, area)
+
+  prove every row in area.top..area.bottom {
+    every column in area.left..area.right {
+      quicker.amount(measure, row, column) <= model.amount(measure, row, column)
+    }
+  } by {
+    play.faster_opens_no_cell(
+      model,
+      faster,
+      model.attack.grid.place(column),
+      model.attack.grid.place(row),
+    )
+  }
+
+  areas.keeps_order(
+    area,
+    (row, column) => quicker.amount(measure, row, column),
+    (row, column) => model.amount(measure, row, column),
+  )
+}
