@@ -3,6 +3,10 @@
 // The rows from `top` up to `bottom`, and the columns from `left` up to `right`.
 pub spec data Area { top: Int, bottom: Int, left: Int, right: Int }
 
+pub spec fn Area.has(self, row: Int, column: Int) -> Bool {
+  @top <= row < @bottom and @left <= column < @right
+}
+
 pub spec fn Area.sum(self, amount: fn(Int, Int) -> Int) -> Int {
   range_list(@left, @right).sum(column => column_sum(@top, @bottom, column, amount))
 }
@@ -136,4 +140,67 @@ pub proof fn keeps_order(area: Area, less: fn(Int, Int) -> Int, more: fn(Int, In
     column => column_sum(top, bottom, column, less),
     column => column_sum(top, bottom, column, more),
   )
+}
+
+pub proof fn adds(
+  area: Area,
+  factor: Int,
+  part: fn(Int, Int) -> Int,
+  rest: fn(Int, Int) -> Int,
+  whole: fn(Int, Int) -> Int,
+) {
+  require every row in area.top..area.bottom {
+    every column in area.left..area.right {
+      whole(row, column) == rest(row, column) + factor * part(row, column)
+    }
+  }
+
+  decreases max(area.right - area.left, 0)
+
+  claim area.sum(whole) == area.sum(rest) + factor * area.sum(part)
+
+  if area.left < area.right {
+    adds(Area { ..area, right: area.right - 1 }, factor, part, rest, whole)
+    column_adds(area.top, area.bottom, area.right - 1, factor, part, rest, whole)
+  }
+}
+
+proof fn column_adds(
+  top: Int,
+  bottom: Int,
+  column: Int,
+  factor: Int,
+  part: fn(Int, Int) -> Int,
+  rest: fn(Int, Int) -> Int,
+  whole: fn(Int, Int) -> Int,
+) {
+  require every row in top..bottom {
+    whole(row, column) == rest(row, column) + factor * part(row, column)
+  }
+
+  decreases max(bottom - top, 0)
+
+  claim column_sum(top, bottom, column, whole)
+    == column_sum(top, bottom, column, rest) + factor * column_sum(top, bottom, column, part)
+
+  if top < bottom {
+    column_adds(top, bottom - 1, column, factor, part, rest, whole)
+  }
+}
+
+pub proof fn scales(
+  area: Area,
+  factor: Int,
+  part: fn(Int, Int) -> Int,
+  whole: fn(Int, Int) -> Int,
+) {
+  require area.top <= area.bottom, area.left <= area.right
+  require every row in area.top..area.bottom {
+    every column in area.left..area.right { whole(row, column) == factor * part(row, column) }
+  }
+
+  claim area.sum(whole) == factor * area.sum(part)
+
+  adds(area, factor, part, (_, _) => 0, whole)
+  is_bounded(area, 0, (_, _) => 0)
 }

@@ -27,6 +27,8 @@ pub data Extent { low: Coordinate, high: Coordinate }
 
 pub inline fn Extent.at(place: Coordinate) -> Extent { Extent { low: place, high: place } }
 
+pub spec fn Extent.has(self, place: Int) -> Bool { @low <= place <= @high }
+
 pub inline fn Extent.middle(self) -> F32 { F32(@low + @high) / 2 }
 pub inline fn Extent.half_size(self) -> F32 { F32(@high - @low) / 2 }
 
@@ -66,6 +68,16 @@ pub inline fn Grid.center(self, index: i32) -> Center {
 pub spec fn Grid.place(self, index: Int) -> Center {
   middle = index * @cell_size.units + @cell_size.units / 2
   if 0 < middle < side_mm { Center(middle) } else { 1 }
+}
+
+pub proof fn places_rise(grid: Grid, index: Int, later: Int) {
+  require 0 <= index <= later < grid.cells_per_side()
+
+  claim grid.place(later) == grid.place(index) + (later - index) * grid.cell_size.units
+  claim grid.place(index) <= grid.place(later)
+
+  prove (later + 1) * grid.cell_size.units <= side_mm
+  prove 0 <= index * grid.cell_size.units <= later * grid.cell_size.units
 }
 
 pub spec fn Grid.x_of(self, cell: Int) -> Center { @place(cell % @cells_per_side()) }

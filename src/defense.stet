@@ -207,6 +207,25 @@ proof fn faster_reaches_farther(faster: Team, slower: Team, time: FlightTime) {
   claim slower.blocker_range(time) <= faster.blocker_range(time)
 }
 
+pub proof fn nearer_is_sooner(
+  team: Team,
+  across: Offset,
+  along: Offset,
+  far_across: Offset,
+  far_along: Offset,
+) {
+  spec later = team.time_to_reach(far_across, far_along)
+
+  require across.abs() <= far_across.abs(), along.abs() <= far_along.abs()
+
+  claim later > max_flight_ms or team.time_to_reach(across, along) <= later
+
+  squares_keep_order(across.abs(), far_across.abs())
+  squares_keep_order(along.abs(), far_along.abs())
+  unfold team.reaches(across, along, later)
+  unfold team.reaches(far_across, far_along, later)
+}
+
 pub proof fn outcome_goes_by_times(team: Team, position: Position, flight: Flight) {
   spec dig = team.time_to_reach(flight.x - position.defender_x, flight.y - position.defender_y)
   spec chase = team.landing.units + team.time_to_reach(flight.x - position.blocker_x, flight.y)

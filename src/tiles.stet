@@ -2,10 +2,20 @@
 //
 // If the players stay within a zone, most shots have the same fate all over a tile. Vector loops
 // find them from the cutoffs of the tile's nearest and farthest cells.
+part proofs/tiles
+
 import parallel
-import ./court { Coordinate, Extent }
-import ./lanes { Floats, Integers, floats, greater, lane_count, lesser, zeros }
-import ./matchup { Distance, Matchup, Obstacle, Row, squared_seconds, tolerance }
+import ./arcs { Contact, Height }
+import ./areas { Area }
+import ./court { Center, Coordinate, Extent }
+import ./defense { Position, Team, squares_keep_order }
+import ./lanes { Floats, Integers, floats, greater, integers, lane_count, lesser, zeros }
+import ./matchup {
+  Ball, Delay, Distance, Matchup, Obstacle, Row, cutoffs_are_finite, energy_of,
+  fate_follows_the_arc, height_cutoff_is_right, is_above, is_below, is_squared_time, knows_energy,
+  knows_row, margins_are_safe, rank_divides, run_scores_alike, split, squared_seconds,
+  time_cutoff_is_right, tolerance, weight_goes_by_rank,
+}
 import ./stations { Count, Span }
 
 // Far more than a length on the court can be off by, after a few steps in F32s.
@@ -66,11 +76,15 @@ pub inline fn Tile.seen_from(self, x: F32, y: F32) -> Sight {
 pub inline fn Tile.each_shot(self, matchup: Matchup, visit: fn(Size, Int)) {
   var rank: Size = @first_scoring
   while rank < @over_net.end {
-    edge = if rank < @over_block.end { @over_block.start } else { @over_net.start }
-    end = if rank < @first_unplayed() { rank + 1 } else { max(rank + 1, edge) }
+    end = @run_end(rank)
     visit(rank, matchup.weight_between(rank, end))
     rank = end
   }
+}
+
+pub inline fn Tile.run_end(self, rank: Size) -> Size {
+  edge = if rank < @over_block.end { @over_block.start } else { @over_net.start }
+  if rank < @first_unplayed() { rank + 1 } else { max(rank + 1, edge) }
 }
 
 // The number of rows of tiles, if a tile has this many cells on a side.
@@ -96,39 +110,55 @@ pub inline fn share_bands<T: Owned>(
 
 // Returns one row of tiles, without those where nothing can score.
 pub simd fn in_band(matchup: Matchup, zone: Zone, side: TileSide, index: Size) -> List<Tile> {
-  grid = matchup.attack.grid
-  (per_side, count) = (grid.cells_per_side(), band_count(matchup, side))
+  spec area = band_area(matchup, side, index)
+  require index < band_count(matchup, side)
+
+  claim every tile in result { tile.fits(matchup, side) and tile.is_solved(matchup, zone) }
+  claim every tile in result { tile.rows.start == area.top and tile.rows.end == area.bottom }
+  claim have_weight_of(result, matchup, zone, area)
+
+  (per_side, count) = (matchup.rows.size, band_count(matchup, side))
+  prove (count - 1) * side < per_side <= count * side and index * side <= (count - 1) * side
   rows = cells_of(index, side, per_side)
-  band = Band(matchup.rows[rows.start..rows.end])
-  (cell_mm, last_x) = (i32(grid.cell_size.units), grid.center(i32(per_side - 1)))
-  tile_mm = i32(side) * cell_mm
+  band = Band(matchup, rows)
   var tiles = List<Tile>()
   tiles.reserve(count)
-  for first in 0..count by lane_count {
-    first_x = grid.center(i32(first * side))
-    var xs = Extents { lows: [0; lane_count], highs: [0; lane_count] }
-    for k in 0..lane_count {
-      low = min(first_x + i32(k) * tile_mm, last_x)
-      (xs.lows[k], xs.highs[k]) = (low, min(low + i32(side - 1) * cell_mm, last_x))
+  for vector in 0..count.ceil_div(lane_count) {
+    invariant every tile in tiles {
+      tile.fits(matchup, side) and tile.is_solved(matchup, zone) and tile.rows == rows
     }
 
-    cutoffs = solve_tiles(matchup, zone, xs, band)
-    [played, chased, dug, all_over_block, any_over_block, all_over_net, any_over_net] = count_below(
-      matchup.energies,
-      [
-        lowered(cutoffs.always_played),
-        raised(cutoffs.ever_chased),
-        raised(cutoffs.ever_dug),
-        lowered(cutoffs.always_over_block),
-        raised(cutoffs.ever_over_block),
-        lowered(cutoffs.always_over_net),
-        raised(cutoffs.ever_over_net),
-      ],
-    )
+    invariant have_weight_of(tiles, matchup, zone, Area {
+      ..area,
+      right: columns_before(min(vector * lane_count, count), side, per_side),
+    })
 
+    first = vector * lane_count
+    xs = Extents(matchup, side, first)
+    cutoffs = solve_tiles(matchup, zone, xs, band)
+    ranks = count_below(matchup, [
+      lowered(cutoffs.always_played),
+      raised(cutoffs.ever_chased),
+      raised(cutoffs.ever_dug),
+      lowered(cutoffs.always_over_block),
+      raised(cutoffs.ever_over_block),
+      lowered(cutoffs.always_over_net),
+      raised(cutoffs.ever_over_net),
+    ])
+
+    [played, chased, dug, all_over_block, any_over_block, all_over_net, any_over_net] = ranks
     for k in 0..min(count - first, lane_count) {
-      if played[k] >= any_over_net[k] { continue }
-      tiles.push(Tile {
+      invariant every tile in tiles {
+        tile.fits(matchup, side) and tile.is_solved(matchup, zone) and tile.rows == rows
+      }
+
+      invariant have_weight_of(tiles, matchup, zone, Area {
+        ..area,
+        right: columns_before(first + k, side, per_side),
+      })
+
+      prove (first + k) * side <= (count - 1) * side
+      next = Tile {
         columns: cells_of(first + k, side, per_side),
         rows,
         x: xs.at(k),
@@ -139,12 +169,19 @@ pub simd fn in_band(matchup: Matchup, zone: Zone, side: TileSide, index: Size) -
         first_undug: dug[k],
         over_block: Edge { start: all_over_block[k], end: any_over_block[k] },
         over_net: Edge { start: all_over_net[k], end: any_over_net[k] },
-      })
+      }
+
+      prove next.has_ranks_of(matchup, cutoffs.lane(k))
+      prove next.is_solved(matchup, zone) by { unfold next.is_solved(matchup, zone) }
+      proof takes_a_tile(tiles, next, matchup, side, zone)
+      if played[k] < any_over_net[k] { tiles.push(next) }
     }
   }
 
   tiles
 }
+
+spec fn columns_before(tile: Int, side: Int, per_side: Int) -> Int { min(tile * side, per_side) }
 
 inline fn cells_of(tile: Size, side: TileSide, per_side: Size) -> Span {
   Span { start: Count(tile * side), end: Count(min((tile + 1) * side, per_side)) }
@@ -155,29 +192,83 @@ data Spread { least: F32, greatest: F32 }
 
 data Band { y: Extent, before_net: Spread, over_net: Spread, over_block: Spread }
 
-fn Band.new(rows: [Row]) -> Band {
-  Band {
-    y: Extent { low: rows[0].y, high: rows[rows.size - 1].y },
-    before_net: spread_of(rows, row => F32(row.before_net)),
-    over_net: spread_of(rows, row => row.over_net),
-    over_block: spread_of(rows, row => row.over_block),
+fn Band.new(matchup: Matchup, rows: Span) -> Band {
+  spec grid = matchup.attack.grid
+  require rows.start < rows.end <= matchup.rows.size
+
+  claim result.covers(matchup, rows)
+  claim result.y.low == grid.place(rows.start) and result.y.high == grid.place(rows.end - 1)
+
+  (first, last) = (matchup.rows[rows.start], matchup.rows[rows.end - 1])
+  proof row_is_finite(matchup, rows.start)
+  proof row_is_finite(matchup, rows.end - 1)
+  var before_net = Spread.at(F32(first.before_net))
+  var over_net = Spread.at(first.over_net), over_block = Spread.at(first.over_block)
+  y = Extent { low: first.y, high: last.y }
+  for index in rows.start..rows.end {
+    invariant Band { y, before_net, over_net, over_block }.is_finite()
+    invariant every done in rows.start..index {
+      Band { y, before_net, over_net, over_block }.has(matchup.rows[done])
+    }
+
+    row = matchup.rows[index]
+    proof row_is_finite(matchup, index)
+    before_net = before_net.widened(F32(row.before_net))
+    (over_net, over_block) = (over_net.widened(row.over_net), over_block.widened(row.over_block))
   }
+
+  Band { y, before_net, over_net, over_block }
 }
 
-inline fn spread_of(rows: [Row], number: fn(Row) -> F32) -> Spread {
-  var least = F32.infinity(), greatest = F32(0)
-  for row in rows {
-    (least, greatest) = (lesser(least, number(row)), greater(greatest, number(row)))
-  }
+inline fn Spread.at(number: F32) -> Spread { Spread { least: number, greatest: number } }
 
-  Spread { least, greatest }
+inline fn Spread.widened(self, number: F32) -> Spread {
+  Spread { least: lesser(@least, number), greatest: greater(@greatest, number) }
 }
 
 data Extents { lows: [Coordinate; lane_count], highs: [Coordinate; lane_count] }
 
+// For a vector of a band's tiles, from this one on.
+inline fn Extents.new(matchup: Matchup, side: TileSide, first: Size) -> Extents {
+  claim every k in 0..lane_count {
+    if (first + k) * side < matchup.rows.size {
+      result.lows[k] == matchup.attack.grid.place((first + k) * side)
+        and result.highs[k]
+          == matchup.attack.grid.place(min((first + k + 1) * side, matchup.rows.size) - 1)
+    }
+  }
+
+  (grid, start, last) = (matchup.attack.grid, Count(first * side), i32(matchup.rows.size - 1))
+  var xs = Extents { lows: [0; lane_count], highs: [0; lane_count] }
+  for k in 0..lane_count {
+    invariant every done in 0..k {
+      xs.lows[done] == grid.place(min((first + done) * side, last))
+        and xs.highs[done] == grid.place(min((first + done + 1) * side - 1, last))
+    }
+
+    column = start + i32(k) * i32(side)
+    (xs.lows[k], xs.highs[k]) =
+      (grid.center(min(column, last)), grid.center(min(column + i32(side - 1), last)))
+  }
+
+  xs
+}
+
 inline fn Extents.at(self, k: Int) -> Extent { Extent { low: @lows[k], high: @highs[k] } }
 
-// For each of a vector of tiles, the energy below which a shot that doesn't fall short is ...
+// For one tile, the energy below which a shot that doesn't fall short is ...
+data Limits {
+  always_played: F32,
+  ever_chased: F32,
+  ever_dug: F32,
+  always_over_block: F32,
+  ever_over_block: F32,
+  always_over_net: F32,
+  ever_over_net: F32,
+  shadow: i32,  // As a place in `Shadow.all`.
+}
+
+// The same for a vector of tiles.
 data Cutoffs {
   always_played: Floats = zeros,
   ever_chased: Floats = zeros,
@@ -186,71 +277,126 @@ data Cutoffs {
   ever_over_block: Floats = zeros,
   always_over_net: Floats = zeros,
   ever_over_net: Floats = zeros,
-  shadows: Integers = [0; lane_count],  // As places in `Shadow.all`.
+  shadows: Integers = [0; lane_count],
 }
 
-// A cutoff rises with the distance from the contact, and falls with the time.
 inline fn solve_tiles(matchup: Matchup, zone: Zone, xs: Extents, band: Band) -> Cutoffs {
-  (contact, team, y) = (matchup.attack.contact, matchup.team, band.y)
-  (contact_x, landing) = (i32(contact.x.units), i32(team.landing.units))
+  claim every k in 0..lane_count {
+    identical(result.lane(k), solve_tile(matchup, zone, xs.at(k), band))
+  }
+
   var cutoffs = Cutoffs {}
   for k in 0..lane_count {
-    x = xs.at(k)
-    nearest = Distance(contact, min(max(contact_x, x.low), x.high), y.low)
-    farthest =
-      Distance(contact, if 2 * contact_x < x.low + x.high { x.high } else { x.low }, y.high)
+    invariant every done in 0..k {
+      identical(cutoffs.lane(done), solve_tile(matchup, zone, xs.at(done), band))
+    }
 
-    quickest_dig = team.time_to_reach(x.least_gap(zone.defender_x), y.least_gap(zone.defender_y))
-    slowest_dig =
-      team.time_to_reach(x.greatest_gap(zone.defender_x), y.greatest_gap(zone.defender_y))
-    quickest_chase = landing + team.time_to_reach(x.least_gap(zone.blocker_x), y.low)
-    slowest_chase = landing + team.time_to_reach(x.greatest_gap(zone.blocker_x), y.high)
-    cutoffs.always_played[k] = nearest.cutoff(squared_seconds(min(slowest_dig, slowest_chase)))
-    cutoffs.ever_chased[k] = farthest.cutoff(squared_seconds(quickest_chase))
-    cutoffs.ever_dug[k] = farthest.cutoff(squared_seconds(quickest_dig))
-
-    (is_ever_at_block, is_always_at_block) = meets_block(matchup, zone.blocker_x, x, band)
-    (harder, easier) = (band.over_block, band.over_net)
-    cutoffs.always_over_block[k] =
-      nearest.cutoff(if is_ever_at_block { harder.greatest } else { easier.greatest })
-    cutoffs.ever_over_block[k] =
-      farthest.cutoff(if is_ever_at_block { harder.least } else { easier.least })
-    cutoffs.always_over_net[k] =
-      nearest.cutoff(if is_always_at_block { harder.greatest } else { easier.greatest })
-    cutoffs.ever_over_net[k] =
-      farthest.cutoff(if is_always_at_block { harder.least } else { easier.least })
-    cutoffs.shadows[k] = i32(is_ever_at_block) + i32(is_always_at_block)
+    limits = solve_tile(matchup, zone, xs.at(k), band)
+    cutoffs.always_played[k] = limits.always_played
+    (cutoffs.ever_chased[k], cutoffs.ever_dug[k]) = (limits.ever_chased, limits.ever_dug)
+    (cutoffs.always_over_block[k], cutoffs.ever_over_block[k]) =
+      (limits.always_over_block, limits.ever_over_block)
+    (cutoffs.always_over_net[k], cutoffs.ever_over_net[k]) =
+      (limits.always_over_net, limits.ever_over_net)
+    cutoffs.shadows[k] = limits.shadow
   }
 
   cutoffs
 }
 
+// A cutoff rises with the distance from the contact, and falls with the time.
+inline fn solve_tile(matchup: Matchup, zone: Zone, x: Extent, band: Band) -> Limits {
+  (contact, waits) = (matchup.attack.contact, Waits(matchup.team, zone, x, band.y))
+  nearest = Distance(contact, nearest_x(contact, x), band.y.low)
+  farthest = Distance(contact, farthest_x(contact, x), band.y.high)
+  (is_ever_at_block, is_always_at_block) = meets_block(matchup, zone.blocker_x, x, band)
+  higher = if is_ever_at_block { band.over_block } else { band.over_net }
+  lower = if is_always_at_block { band.over_block } else { band.over_net }
+  Limits {
+    always_played: nearest.cutoff(squared_seconds(waits.slowest)),
+    ever_chased: farthest.cutoff(squared_seconds(waits.quickest_chase)),
+    ever_dug: farthest.cutoff(squared_seconds(waits.quickest_dig)),
+    always_over_block: nearest.cutoff(higher.greatest),
+    ever_over_block: farthest.cutoff(higher.least),
+    always_over_net: nearest.cutoff(lower.greatest),
+    ever_over_net: farthest.cutoff(lower.least),
+    shadow: i32(is_ever_at_block) + i32(is_always_at_block),
+  }
+}
+
+inline fn nearest_x(contact: Contact, x: Extent) -> Coordinate {
+  min(max(i32(contact.x.units), x.low), x.high)
+}
+
+inline fn farthest_x(contact: Contact, x: Extent) -> Coordinate {
+  if 2 * i32(contact.x.units) < x.low + x.high { x.high } else { x.low }
+}
+
+// How soon each player may get to some of a tile, and by when one of them has got to all of it.
+data Waits { quickest_dig: Delay, quickest_chase: Delay, slowest: Delay }
+
+inline fn Waits.new(team: Team, zone: Zone, x: Extent, y: Extent) -> Waits {
+  landing = i32(team.landing.units)
+  Waits {
+    quickest_dig: team.time_to_reach(x.least_gap(zone.defender_x), y.least_gap(zone.defender_y)),
+    quickest_chase: landing + team.time_to_reach(x.least_gap(zone.blocker_x), y.low),
+    slowest: min(
+      team.time_to_reach(x.greatest_gap(zone.defender_x), y.greatest_gap(zone.defender_y)),
+      landing + team.time_to_reach(x.greatest_gap(zone.blocker_x), y.high),
+    ),
+  }
+}
+
 // Whether any of a tile's balls may cross the net at the block, and whether all of them have to.
 inline fn meets_block(matchup: Matchup, blocker_x: Extent, x: Extent, band: Band) -> (Bool, Bool) {
-  (contact_x, reach) = (F32(matchup.attack.contact.x.units), F32(matchup.team.block_reach()))
-  (left, right, share) = (F32(x.low) - contact_x, F32(x.high) - contact_x, band.before_net)
-
-  // The extra millimeter allows for rounding.
-  leftmost = contact_x + lesser(left * share.least, left * share.greatest) - 1
-  rightmost = contact_x + greater(right * share.least, right * share.greatest) + 1
-  (low, high) = (F32(blocker_x.low), F32(blocker_x.high))
+  ends = crossings(matchup.attack.contact, x, band.before_net)
+  (low, high, reach) = (F32(blocker_x.low), F32(blocker_x.high), F32(matchup.team.block_reach()))
   (
-    (rightmost >= low - reach) & (leftmost <= high + reach),
-    (leftmost >= high - reach) & (rightmost <= low + reach),
+    (ends.greatest >= low - reach) & (ends.least <= high + reach),
+    (ends.least >= high - reach) & (ends.greatest <= low + reach),
   )
+}
+
+// Where along the net a tile's balls cross it. The extra millimeter allows for rounding.
+inline fn crossings(contact: Contact, x: Extent, share: Spread) -> Spread {
+  contact_x = F32(contact.x.units)
+  (left, right) = (F32(x.low) - contact_x, F32(x.high) - contact_x)
+  Spread {
+    least: contact_x + lesser(left * share.least, left * share.greatest) - 1,
+    greatest: contact_x + greater(right * share.least, right * share.greatest) + 1,
+  }
 }
 
 inline fn lowered(cutoffs: Floats) -> Floats { floats(k => cutoffs[k] * (1 - tolerance)) }
 inline fn raised(cutoffs: Floats) -> Floats { floats(k => cutoffs[k] * (1 + tolerance)) }
 
-inline fn count_below<n>(energies: [F32], cutoffs: [Floats; n]) -> [Integers; n] {
-  var counts = [[i32(0); lane_count]; n]
-  for rank, energy in energies {
+inline fn count_below(matchup: Matchup, cutoffs: [Floats; 7]) -> [Integers; 7] {
+  claim every v in 0..7 {
+    every k in 0..lane_count { result[v][k] == split(matchup, cutoffs[v][k]) }
+  }
+
+  var counts = [[i32(0); lane_count]; 7]
+  for rank, energy in matchup.energies {
+    invariant every v in 0..7 {
+      every k in 0..lane_count { counts[v][k] == min(split(matchup, cutoffs[v][k]), rank) }
+    }
+
     count = i32(rank + 1)
-    for v in 0..n {
-      for k in 0..lane_count {
-        counts[v][k] = if energy < cutoffs[v][k] { count } else { counts[v][k] }
+    for v in 0..7 {
+      invariant every each in 0..7 {
+        every k in 0..lane_count {
+          counts[each][k] == min(split(matchup, cutoffs[each][k]), rank + Int(each < v))
+        }
       }
+
+      prove every k in 0..lane_count {
+        (energy < cutoffs[v][k]) == (rank < split(matchup, cutoffs[v][k]))
+      } by {
+        rank_divides(matchup, cutoffs[v][k], rank)
+        unfold split(matchup, cutoffs[v][k])
+      }
+
+      counts[v] = integers(k => if energy < cutoffs[v][k] { count } else { counts[v][k] })
     }
   }
 

@@ -366,3 +366,11 @@ pub proof fn flight_is_its_arc(
 
   unfold solve
 }
+
+pub proof fn net_x_is_near(contact: Contact, x: Coordinate, share: F64) {
+  spec exact = F64(contact.x.units) + (F64(x) - F64(contact.x.units)) * share
+
+  require 0.0 <= share <= 1.0
+
+  claim (F64(contact.net_x(x, share)) - exact).abs() <= 0.501
+}

@@ -134,15 +134,6 @@ proof fn ranks_surround(matchup: Matchup, ranks: Ranks, low: F32, high: F32, cut
   unfold ranks.surround(matchup, cutoff)
 }
 
-// The number of shots below a cutoff.
-spec fn split(matchup: Matchup, cutoff: F32) -> Int {
-  opaque
-
-  claim 0 <= result <= matchup.shots.size
-
-  matchup.rank(cutoff)
-}
-
 spec fn energy_at(matchup: Matchup, rank: Int) -> F32 { matchup.energies.get(rank) else no_shot }
 
 // What one pass of a loop over the shots learns about a cutoff.

@@ -269,3 +269,12 @@ pub proof fn weights_rise(matchup: Matchup, rank: Int, later: Int) {
     knows_weight(matchup, later - 1)
   }
 }
+
+// The number of shots below a cutoff.
+pub spec fn split(matchup: Matchup, cutoff: F32) -> Int {
+  opaque
+
+  claim 0 <= result <= matchup.shots.size
+
+  matchup.rank(cutoff)
+}
