@@ -1,11 +1,15 @@
 // Solves one shot's arcs to a tile of 8 by 8 cells, in vector loops, and asks `arcs.solve` about
 // any that F32s can't settle. A set of a tile's cells is a u64, with a bit for each, row by row.
+part proofs/times
+
 import masks { Lane16 }
-import ./arcs { FlightTime, NetX, max_flight_ms }
+import ./arcs { FlightTime, NetX, gravity, max_flight_ms }
 import ./court { Coordinate, Extent }
 import ./defense { Range }
 import ./lanes { Coordinates, Floats, Integers, floats, greater, lane_count, lesser, zeros }
-import ./matchup { Distance, Matchup, Obstacle, Row, is_near, tolerance }
+import ./matchup {
+  Ball, Distance, Matchup, Obstacle, Row, ball_is_in_range, is_near, root_is_near, tolerance,
+}
 import ./tiles { Tile }
 
 pub const side = 8
@@ -130,9 +134,7 @@ pub inline fn Board.solve(
   if rank < tile.first_unplayed() {
     match timing {
       :exact => in_doubt |= @find_times(energy, edit volley) & volley.over_net
-
-      // Slowing the shot adds more to each time than rounding can take off.
-      :never_early => _ = @find_times(energy * (1 - 2 * tolerance), edit volley)
+      :never_early => _ = @find_times(slowed(energy), edit volley)
     }
   }
 
@@ -163,23 +165,32 @@ inline fn Board.clearing(
   cells_where((v, k) => energy < cutoffs[v][k])
 }
 
-// Returns the cells where an F32 is too near a whole millisecond to round. With energy e and
-// distance d, the time is 2d / (√(e + gd) + √(e - gd)), and its error grows as the second root
-// shrinks.
+// This adds more to each time than rounding can take off.
+inline fn slowed(energy: F32) -> F32 { energy * (1 - 2 * tolerance) }
+
+// With energy e and distance d, a flight takes 2d / (√(e + gd) + √(e - gd)).
+data Flying { large: F32, small: F32, time: F32 }
+
+inline fn Flying.new(energy: F32, distance: Distance) -> Flying {
+  large = (energy + distance.least_energy()).sqrt()
+  small = greater(energy - distance.least_energy(), 0).sqrt()
+  Flying { large, small, time: 2000 * distance.length / (large + small) }
+}
+
+inline fn Flying.whole(self) -> FlightTime { i32(@time.to_int_clamped(0, max_flight_ms)) }
+
+// Whether it's too near a whole millisecond to round. Its error grows as the second root shrinks.
+inline fn Flying.is_in_doubt(self) -> Bool {
+  fraction = @time - F32(@whole())
+  lesser(fraction, 1 - fraction) * @small <= @time * (1.25 * tolerance) * @large
+}
+
+// Returns the cells whose times are in doubt.
 inline fn Board.find_times(self, energy: F32, edit volley: Volley) -> u64 {
   var in_doubt: u64 = 0
   for v in 0..vector_count {
-    large = floats(k => (energy + @distance(v, k).least_energy()).sqrt())
-    small = floats(k => greater(energy - @distance(v, k).least_energy(), 0).sqrt())
-    times = floats(k => 2000 * @lengths[v][k] / (large[k] + small[k]))
-    for k in 0..lane_count {
-      volley.times[v][k] = i32(times[k].to_int_clamped(0, max_flight_ms))
-    }
-
-    near_whole = masks.bitmask_x16(k => {
-      (times[k] - times[k].round_half_even()).abs() * small[k] <= times[k] * tolerance * large[k]
-    })
-
+    for k in 0..lane_count { volley.times[v][k] = Flying(energy, @distance(v, k)).whole() }
+    near_whole = masks.bitmask_x16(k => Flying(energy, @distance(v, k)).is_in_doubt())
     in_doubt |= u64(near_whole) << (v * lane_count)
   }
 
