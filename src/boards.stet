@@ -1,30 +1,54 @@
 // Solves one shot's arcs to a tile of 8 by 8 cells, in vector loops, and asks `arcs.solve` about
 // any that F32s can't settle. A set of a tile's cells is a u64, with a bit for each, row by row.
-part proofs/times
+part proofs/boards, proofs/times
 
 import masks { Lane16 }
 import ./arcs { FlightTime, NetX, gravity, max_flight_ms }
-import ./court { Coordinate, Extent }
-import ./defense { Range }
+import ./areas { Area }
+import ./candidates { Place }
+import ./court { Center, Coordinate, Extent }
+import ./defense { Position, Range }
 import ./lanes { Coordinates, Floats, Integers, floats, greater, lane_count, lesser, zeros }
 import ./matchup {
-  Ball, Distance, Matchup, Obstacle, Row, ball_is_in_range, is_near, root_is_near, tolerance,
+  Ball, Distance, Matchup, Obstacle, Row, ball_is_in_range, cutoffs_are_finite,
+  height_cutoff_is_right, is_energy, is_near, is_near_or_clear, is_squared_time, knows_energy,
+  knows_row, root_is_near, short_cutoff_is_right, tolerance,
 }
-import ./tiles { Tile }
+import ./tiles { Tile, Zone }
 
 pub const side = 8
+pub const cell_count = side * side
+pub type Cell = Int where 0 <= it < cell_count
 
 // A vector holds two rows.
-pub const vector_count = side * side / lane_count
+pub const vector_count = cell_count / lane_count
 pub type Vector = Int where 0 <= it < vector_count
 
 pub inline fn cells_where(is_in: fn(Vector, Lane16) -> Bool) -> u64 {
+  claim every cell in 0..cell_count {
+    has_bit(result, cell) == is_in(cell / lane_count, cell % lane_count)
+  }
+
   var cells: u64 = 0
   for v in 0..vector_count {
-    cells |= u64(masks.bitmask_x16(k => is_in(v, k))) << (v * lane_count)
+    invariant every cell in 0..cell_count {
+      has_bit(cells, cell)
+        == (cell / lane_count < v and is_in(cell / lane_count, cell % lane_count))
+    }
+
+    cells = with_vector(cells, v, masks.bitmask_x16(k => is_in(v, k)))
   }
 
   cells
+}
+
+inline fn with_vector(cells: u64, v: Vector, more: u16) -> u64 {
+  claim every cell in 0..cell_count {
+    has_bit(result, cell)
+      == (has_bit(cells, cell) or (cell / lane_count == v and has_bit(more, cell % lane_count)))
+  }
+
+  cells | (u64(more) << (v * lane_count))
 }
 
 // The two rows of a vector. Any beyond the court repeat its last.
@@ -44,21 +68,38 @@ pub data Board {
 }
 
 pub inline fn Board.new(matchup: Matchup, tile: Tile) -> Board {
+  proved require tile.fits(matchup, side)
+
+  claim result.is_of(matchup, tile)
+
   (contact, size) = (matchup.attack.contact, i32(matchup.attack.grid.cell_size.units))
   var board = Board {}
   for k in 0..lane_count {
     board.xs[k] = min(tile.x.low + i32(k % side) * size, tile.x.high)
   }
 
+  spec xs = board.xs
+  prove every k in 0..lane_count { xs[k] == min(tile.x.low + k % side * size, tile.x.high) }
   for v in 0..vector_count {
+    invariant every done in 0..v {
+      every k in 0..lane_count { board.has_lane(matchup, tile, done, k) }
+    }
+
     (front, back) = rows_of(matchup, tile, v)
     for k in 0..lane_count {
+      invariant every done in 0..=v {
+        every lane in 0..lane_count {
+          if done < v or lane < k { board.has_lane(matchup, tile, done, lane) }
+        }
+      }
+
       (y, before_net) = if k < side {
         (front.y, front.before_net)
       } else {
         (back.y, back.before_net)
       }
 
+      proof lane_is_made(matchup, tile, v * lane_count + k, board.xs[k], y, before_net)
       distance = Distance(contact, board.xs[k], y)
       board.ys[v][k] = y
       (board.lengths[v][k], board.squared_lengths[v][k]) = (distance.length, distance.squared)
@@ -66,10 +107,22 @@ pub inline fn Board.new(matchup: Matchup, tile: Tile) -> Board {
     }
   }
 
-  one_row = (u64(1) << tile.columns.size()) - 1
-  on_court = (one_row * 0x0101_0101_0101_0101) >> (side * (side - tile.rows.size()))
-  board.inside = on_court & cells_where((v, k) => arcs.is_between_antennas(board.net_xs[v][k]))
+  board.inside = corner(tile.rows.size(), tile.columns.size())
+    & cells_where((v, k) => arcs.is_between_antennas(board.net_xs[v][k]))
+  proof unfold board.is_of(matchup, tile)
   board
+}
+
+// The cells that are in the first rows and columns.
+inline fn corner(rows: Size, columns: Size) -> u64 {
+  require 1 <= rows <= side, columns <= side
+
+  claim every cell in 0..cell_count {
+    has_bit(result, cell) == (cell / side < rows and cell % side < columns)
+  }
+
+  one_row = (u64(1) << columns) - 1
+  (one_row * 0x0101_0101_0101_0101) >> (side * (side - rows))
 }
 
 inline fn Board.distance(self, v: Vector, k: Lane16) -> Distance {
@@ -78,21 +131,42 @@ inline fn Board.distance(self, v: Vector, k: Lane16) -> Distance {
 
 // The cells whose balls cross the net within this range of the blocker.
 pub inline fn Board.behind(self, blocker_x: Coordinate, range: Range) -> u64 {
+  claim every cell in 0..cell_count { has_bit(result, cell) == @is_behind(cell, blocker_x, range) }
+
   cells_where((v, k) => (@net_xs[v][k] - blocker_x).abs() <= range)
+}
+
+pub spec fn Board.is_behind(self, cell: Cell, blocker_x: Int, range: Int) -> Bool {
+  (@net_x(cell) - blocker_x).abs() <= range
 }
 
 // The first x after this one where `behind` may be different.
 pub inline fn Board.next_change(self, blocker_x: Coordinate, range: Range) -> i32 {
+  claim every cell in 0..cell_count { result <= change_after(@net_x(cell), blocker_x, range) }
+
   var first = i32.max_value()
   for v in 0..vector_count {
+    invariant every done in 0..v {
+      every k in 0..lane_count { first <= change_after(@net_xs[done][k], blocker_x, range) }
+    }
+
+    spec before = first
     for k in 0..lane_count {
-      (enters, leaves) = (@net_xs[v][k] - range, @net_xs[v][k] + range + 1)
-      change = if enters > blocker_x { enters } else { leaves }
-      first = min(first, if change > blocker_x { change } else { i32.max_value() })
+      invariant first <= before
+        and every done in 0..k { first <= change_after(@net_xs[v][done], blocker_x, range) }
+
+      first = min(first, change_after(@net_xs[v][k], blocker_x, range))
     }
   }
 
   first
+}
+
+// The same for one ball.
+pub inline fn change_after(net_x: NetX, blocker_x: Coordinate, range: Range) -> i32 {
+  (enters, leaves) = (net_x - range, net_x + range + 1)
+  change = if enters > blocker_x { enters } else { leaves }
+  if change > blocker_x { change } else { i32.max_value() }
 }
 
 // One shot's balls.
@@ -114,55 +188,164 @@ pub inline fn Board.solve(
   rank: Size,
   timing: Timing,
 ) -> Volley {
-  energy = matchup.energies[rank]
-  var arriving = @inside, in_doubt: u64 = 0
-  if rank < min(tile.first_unchased, tile.first_undug) {
-    arriving &= cells_where((v, k) => energy > @distance(v, k).least_energy())
-    in_doubt |= cells_where((v, k) => is_near(energy, @distance(v, k).least_energy()))
-  }
+  proved require tile.fits(matchup, side), @is_of(matchup, tile), rank < matchup.shots.size
+  proved require are_heights_told(matchup, tile, rank)
 
-  var volley = Volley { over_net: arriving, over_block: 0 }
-  if rank >= tile.over_net.start {
-    volley.over_net &= @clearing(matchup, tile, tile.lower_obstacle(), energy, edit in_doubt)
-  }
+  claim result.is_of(self, matchup, tile, rank, timing)
 
-  if rank < tile.over_block.end { volley.over_block = volley.over_net }
-  if tile.shadow is :maybe_at_block and tile.over_block.has(rank) {
-    volley.over_block &= @clearing(matchup, tile, :block, energy, edit in_doubt)
-  }
-
+  (over_net, over_block) = @heights(matchup, tile, rank)
+  var volley = Volley { over_net: over_net.cells & @inside, over_block: over_block.cells & @inside }
+  var untimed: u64 = 0
   if rank < tile.first_unplayed() {
-    match timing {
-      :exact => in_doubt |= @find_times(energy, edit volley) & volley.over_net
-      :never_early => _ = @find_times(slowed(energy), edit volley)
+    untimed = @time_shot(matchup, proof_only(tile), rank, timing, edit volley)
+  }
+
+  in_doubt = (over_net.in_doubt | over_block.in_doubt | (untimed & volley.over_net)) & @inside
+  prove every cell in 0..cell_count {
+    if has_bit(in_doubt, cell) {
+      has_bit(@inside, cell)
+    } else {
+      volley.has(self, matchup, tile, rank, timing, cell)
     }
   }
 
-  in_doubt &= @inside
   if in_doubt != 0 {
-    volley = solve_plainly(matchup, tile, rank, in_doubt, volley)
+    volley = solve_plainly(matchup, tile, rank, in_doubt, volley, proof_only((self, timing)))
   }
 
+  proof unfold volley.is_of(self, matchup, tile, rank, timing)
   volley
+}
+
+// A set of cells that's right, apart from those in doubt.
+data Finding { cells: u64, in_doubt: u64 = 0 }
+
+spec fn Finding.says(self, cell: Int, truth: Bool) -> Bool {
+  has_bit(@in_doubt, cell) or has_bit(@cells, cell) == truth
+}
+
+inline fn Finding.within(self, other: Finding) -> Finding {
+  claim every cell in 0..cell_count {
+    has_bit(result.cells, cell) == (has_bit(@cells, cell) and has_bit(other.cells, cell))
+      and has_bit(result.in_doubt, cell)
+        == (has_bit(@in_doubt, cell) or has_bit(other.in_doubt, cell))
+  }
+
+  Finding { cells: @cells & other.cells, in_doubt: @in_doubt | other.in_doubt }
+}
+
+// Finds the balls that are over the net, and over the block. It skips what the tile's ranks settle.
+inline fn Board.heights(self, matchup: Matchup, tile: Tile, rank: Size) -> (Finding, Finding) {
+  proved require tile.fits(matchup, side), @is_of(matchup, tile), rank < matchup.shots.size
+  proved require are_heights_told(matchup, tile, rank)
+
+  claim every cell in 0..cell_count {
+    result.0.says(cell, facts_of(matchup, tile, rank, cell).over_net)
+  }
+
+  claim every cell in 0..cell_count {
+    result.1.says(cell, facts_of(matchup, tile, rank, cell).over_block)
+  } by {
+    facts_fit(matchup, tile, rank, cell)
+  }
+
+  var over_net = Finding { cells: ~0 }
+  if rank < min(tile.first_unchased, tile.first_undug) {
+    over_net = @arriving(matchup, proof_only(tile), rank)
+  }
+
+  if rank >= tile.over_net.start {
+    over_net = over_net.within(@clearing(matchup, tile, rank, tile.lower_obstacle()))
+  }
+
+  prove every cell in 0..cell_count {
+    over_net.says(cell, facts_of(matchup, tile, rank, cell).over_net)
+  } by {
+    facts_fit(matchup, tile, rank, cell)
+  }
+
+  var over_block = if rank < tile.over_block.end { over_net } else { Finding { cells: 0 } }
+  if tile.shadow is :maybe_at_block and tile.over_block.has(rank) {
+    over_block = over_net.within(@clearing(matchup, tile, rank, :block))
+  }
+
+  (over_net, over_block)
+}
+
+inline fn Board.arriving(self, matchup: Matchup, tile: ProofOnly<Tile>, rank: Size) -> Finding {
+  proved require @is_of(matchup, tile), rank < matchup.shots.size
+
+  claim every cell in 0..cell_count {
+    result.says(cell, facts_of(matchup, tile, rank, cell).arrives)
+  } by {
+    lane_tells_arrival(self, matchup, tile, rank, cell)
+  }
+
+  energy = matchup.energies[rank]
+  Finding {
+    cells: cells_where((v, k) => energy > @distance(v, k).least_energy()),
+    in_doubt: cells_where((v, k) => is_near(energy, @distance(v, k).least_energy())),
+  }
 }
 
 inline fn Board.clearing(
   self,
   matchup: Matchup,
   tile: Tile,
+  rank: Size,
   obstacle: Obstacle,
-  energy: F32,
-  edit in_doubt: u64,
-) -> u64 {
+) -> Finding {
+  proved require tile.fits(matchup, side), @is_of(matchup, tile), rank < matchup.shots.size
+  proved require obstacle == tile.lower_obstacle() or obstacle == tile.higher_obstacle()
+
+  claim every cell in 0..cell_count {
+    result.says(cell, facts_of(matchup, tile, rank, cell).misses(tile, obstacle))
+  } by {
+    lane_tells_height(self, matchup, tile, rank, obstacle, cell)
+  }
+
+  energy = matchup.energies[rank]
   var cutoffs = [zeros; vector_count]
   for v in 0..vector_count {
+    invariant every done in 0..v {
+      every k in 0..lane_count {
+        identical(cutoffs[done][k], cutoff_of(self, matchup, tile, obstacle, done, k))
+      }
+    }
+
     (front, back) = rows_of(matchup, tile, v)
     (in_front, in_back) = (front.over(obstacle), back.over(obstacle))
     cutoffs[v] = floats(k => @distance(v, k).cutoff(if k < side { in_front } else { in_back }))
   }
 
-  in_doubt |= cells_where((v, k) => is_near(energy, cutoffs[v][k]))
-  cells_where((v, k) => energy < cutoffs[v][k])
+  Finding {
+    cells: cells_where((v, k) => energy < cutoffs[v][k]),
+    in_doubt: cells_where((v, k) => is_near(energy, cutoffs[v][k])),
+  }
+}
+
+// Returns the cells whose times are in doubt.
+inline fn Board.time_shot(
+  self,
+  matchup: Matchup,
+  tile: ProofOnly<Tile>,
+  rank: Size,
+  timing: Timing,
+  edit volley: Volley,
+) -> u64 {
+  proved require @is_of(matchup, tile), rank < matchup.shots.size
+
+  claim volley.over_net == old volley.over_net and volley.over_block == old volley.over_block
+  claim every cell in 0..cell_count {
+    facts = facts_of(matchup, tile, rank, cell)
+    has_bit(result, cell) or not facts.arrives or facts.is_timed(volley.time(cell), timing)
+  } by {
+    lane_tells_time(self, matchup, tile, rank, cell)
+  }
+
+  if timing is :exact { return @find_times(matchup.energies[rank], edit volley) }
+  _ = @find_times(slowed(matchup.energies[rank]), edit volley)
+  0
 }
 
 // This adds more to each time than rounding can take off.
@@ -185,13 +368,37 @@ inline fn Flying.is_in_doubt(self) -> Bool {
   lesser(fraction, 1 - fraction) * @small <= @time * (1.25 * tolerance) * @large
 }
 
-// Returns the cells whose times are in doubt.
 inline fn Board.find_times(self, energy: F32, edit volley: Volley) -> u64 {
+  claim volley.over_net == old volley.over_net and volley.over_block == old volley.over_block
+  claim every cell in 0..cell_count {
+    volley.time(cell) == Flying(energy, @distance_of(cell)).whole()
+  }
+
+  claim every cell in 0..cell_count {
+    has_bit(result, cell) == Flying(energy, @distance_of(cell)).is_in_doubt()
+  }
+
   var in_doubt: u64 = 0
   for v in 0..vector_count {
-    for k in 0..lane_count { volley.times[v][k] = Flying(energy, @distance(v, k)).whole() }
-    near_whole = masks.bitmask_x16(k => Flying(energy, @distance(v, k)).is_in_doubt())
-    in_doubt |= u64(near_whole) << (v * lane_count)
+    invariant every done in 0..v {
+      every k in 0..lane_count {
+        volley.times[done][k] == Flying(energy, @distance(done, k)).whole()
+      }
+    }
+
+    invariant every cell in 0..cell_count {
+      has_bit(in_doubt, cell)
+        == (cell / lane_count < v and Flying(energy, @distance_of(cell)).is_in_doubt())
+    }
+
+    var times: [FlightTime; lane_count] = [0; lane_count]
+    for k in 0..lane_count { times[k] = Flying(energy, @distance(v, k)).whole() }
+    in_doubt = with_vector(
+      in_doubt,
+      v,
+      masks.bitmask_x16(k => Flying(energy, @distance(v, k)).is_in_doubt()),
+    )
+    volley.times[v] = times
   }
 
   in_doubt
@@ -203,30 +410,67 @@ fn solve_plainly(
   rank: Size,
   cells: u64,
   take guess: Volley,
+  asked: ProofOnly<(Board, Timing)>,
 ) -> Volley {
-  attack = matchup.attack
-  (net, block) = (attack.net, max(attack.net, matchup.team.block_height))
-  (lower, higher) = match tile.shadow {
-    :never_at_block => (net, net)
-    :maybe_at_block => (net, block)
-    :always_at_block => (block, block)
+  proved require tile.fits(matchup, side), asked.0.is_of(matchup, tile), rank < matchup.shots.size
+  proved require every cell in 0..cell_count {
+    if has_bit(cells, cell) {
+      has_bit(asked.0.inside, cell)
+    } else {
+      guess.has(asked.0, matchup, tile, rank, asked.1, cell)
+    }
   }
 
+  claim every cell in 0..cell_count { result.has(asked.0, matchup, tile, rank, asked.1, cell) }
+
   var volley = guess, left = cells
-  volley.over_net &= ~cells
-  volley.over_block &= ~cells
   while left != 0 {
+    invariant every cell in 0..cell_count {
+      if has_bit(left, cell) {
+        has_bit(asked.0.inside, cell)
+      } else {
+        volley.has(asked.0, matchup, tile, rank, asked.1, cell)
+      }
+    }
+
     cell = masks.first_set_bit(left)
     left = masks.clear_first_set_bit(left)
-    x = attack.grid.center(tile.columns.start + i32(cell % side))
-    y = attack.grid.center(tile.rows.start + i32(cell / side))
-    flight = arcs.solve(attack.contact, matchup.shots[rank].speed, lower, x, y) else continue
-    volley.over_net |= u64(1) << cell
-    volley.over_block |= u64(flight.net_height >= higher.units) << cell
-    volley.times[cell / lane_count][cell % lane_count] = flight.time
+    proof board_has_its_cell(asked.0, matchup, tile, cell)
+    (is_over_net, is_over_block, time) = solve_one(matchup, tile, rank, cell)
+    volley.over_net = with_cell(volley.over_net, cell, is_over_net)
+    volley.over_block = with_cell(volley.over_block, cell, is_over_block)
+    volley.times[cell / lane_count][cell % lane_count] = time
   }
 
   volley
+}
+
+// Returns whether one ball is over the net and over the block, and its time.
+fn solve_one(matchup: Matchup, tile: Tile, rank: Size, cell: Cell) -> (Bool, Bool, FlightTime) {
+  spec facts = facts_of(matchup, tile, rank, cell)
+  proved require is_on(tile, cell)
+
+  claim result.0 == facts.over_net and result.1 == facts.over_block and result.2 == facts.time
+
+  proof unfold facts_of(matchup, tile, rank, cell)
+  proof unfold ball_of(matchup, tile, rank, cell)
+  attack = matchup.attack
+  x = attack.grid.center(tile.columns.start + i32(cell % side))
+  y = attack.grid.center(tile.rows.start + i32(cell / side))
+  arc = arcs.flat_arc(attack.contact, matchup.shots[rank].speed, x, y) else return (false, false, 0)
+  (
+    arc.net_height >= matchup.height_of(tile.lower_obstacle()).units,
+    arc.net_height >= matchup.height_of(tile.higher_obstacle()).units,
+    arc.time,
+  )
+}
+
+fn with_cell(cells: u64, cell: Cell, is_in: Bool) -> u64 {
+  claim every other in 0..cell_count {
+    has_bit(result, other) == if other == cell { is_in } else { has_bit(cells, other) }
+  }
+
+  (cells & ~(u64(1) << cell)) | (u64(is_in) << cell)
 }
 
 // For each ball, the square of a player's range, or a negative number if they can't play it.
@@ -252,6 +496,11 @@ pub inline fn Board.beyond(
   x: Coordinate,
   y: Coordinate,
 ) -> u64 {
+  claim every cell in 0..cell_count {
+    has_bit(result, cell)
+      == @is_beyond(cell, squared_ranges[cell / lane_count][cell % lane_count], x, y)
+  }
+
   cells_where((v, k) => {
     (across, along) = (@xs[k] - x, @ys[v][k] - y)
     across * across + along * along > squared_ranges[v][k]
@@ -266,6 +515,19 @@ pub inline fn Board.beyond_rectangle(
   x: Extent,
   y: Extent,
 ) -> (u64, u64) {
+  claim every place: Place {
+    every cell in 0..cell_count {
+      if x.has(place.x) and y.has(place.y) {
+        is_beyond =
+          @is_beyond(cell, squared_ranges[cell / lane_count][cell % lane_count], place.x, place.y)
+        if is_beyond { has_bit(result.1, cell) } else { not has_bit(result.0, cell) }
+      }
+    }
+  } by {
+    gaps_bound_a_distance(x, place.x, @x(cell))
+    gaps_bound_a_distance(y, place.y, @y(cell))
+  }
+
   (
     cells_where((v, k) => {
       (across, along) = (x.least_gap(Extent.at(@xs[k])), y.least_gap(Extent.at(@ys[v][k])))

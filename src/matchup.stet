@@ -112,6 +112,10 @@ pub fn squared_time_to_clear(contact: Contact, before_net: F64, height: Height) 
   if lift >= rise * 100.0 { too_long } else { F32(lift / rise) }
 }
 
+pub fn Matchup.height_of(self, obstacle: Obstacle) -> Height {
+  if obstacle is :net { @attack.net } else { max(@attack.net, @team.block_height) }
+}
+
 // The number of shots whose energy is below this.
 pub inline fn Matchup.rank(self, cutoff: F32) -> Size {
   @energies.partition_point(energy => energy < cutoff)

@@ -57,6 +57,11 @@ pub inline fn Tile.lower_obstacle(self) -> Obstacle {
   if @shadow is :always_at_block { :block } else { :net }
 }
 
+// What `over_block` is the edge of.
+pub fn Tile.higher_obstacle(self) -> Obstacle {
+  if @shadow is :never_at_block { :net } else { :block }
+}
+
 pub inline fn Tile.first_unplayed(self) -> Size { max(@first_unchased, @first_undug) }
 
 // The way from a player to the middle of a tile. (across, along) is no longer than 1, and `per_mm`

@@ -55,10 +55,6 @@ pub spec fn Matchup.is_at_block(self, blocker_x: Int, x: Center, y: Center) -> B
   (@net_x(x, y) - blocker_x).abs() <= @team.block_reach()
 }
 
-pub spec fn Matchup.height_of(self, obstacle: Obstacle) -> Height {
-  if obstacle is :net { @attack.net } else { max(@attack.net, @team.block_height) }
-}
-
 pub spec fn Matchup.dig_time(self, position: Position, x: Center, y: Center) -> Int {
   @team.time_to_reach(x - position.defender_x, y - position.defender_y)
 }

@@ -12,10 +12,6 @@ pub spec fn Tile.area(self) -> Area {
   Area { top: @rows.start, bottom: @rows.end, left: @columns.start, right: @columns.end }
 }
 
-pub spec fn Tile.higher_obstacle(self) -> Obstacle {
-  if @shadow is :never_at_block { :net } else { :block }
-}
-
 spec fn is_side(cells: Span, centers: Extent, matchup: Matchup, side: Int) -> Bool {
   grid = matchup.attack.grid
   cells.start < cells.end <= min(matchup.rows.size, cells.start + side)

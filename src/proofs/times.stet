@@ -312,7 +312,7 @@ proof fn margin_is_real(time: F64, large: F64, small: F64, margin: F64) {
   if margin < time * 4e-9 { prove margin * small <= time * 4e-9 * small }
 }
 
-pub proof fn time_is_right(ball: Ball, distance: Distance) {
+proof fn time_is_right(ball: Ball, distance: Distance) {
   spec flying = Flying(ball.energy(), distance)
 
   require distance.is_of(ball.squared_distance())
@@ -351,7 +351,7 @@ proof fn rounds_right(
   clear_time_rounds_right(flying, exact, plain)
 }
 
-pub proof fn slowed_is_never_early(ball: Ball, distance: Distance) {
+proof fn slowed_is_never_early(ball: Ball, distance: Distance) {
   require distance.is_of(ball.squared_distance())
 
   claim if ball.arc() is some(arc) { Flying(slowed(ball.energy()), distance).whole() >= arc.time }
