@@ -14,6 +14,7 @@ import ./matchup {
   height_cutoff_is_right, is_energy, is_near, is_near_or_clear, is_squared_time, knows_energy,
   knows_row, root_is_near, short_cutoff_is_right, tolerance,
 }
+import ./sights
 import ./tiles { Tile, Zone }
 
 pub const side = 8

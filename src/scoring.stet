@@ -6,8 +6,9 @@ import ./candidates { Lineup }
 import ./defense { Team }
 import ./lanes { Floats, floats, greater, lane_count, lesser, zeros }
 import ./matchup { Matchup }
+import ./sights { Sight }
 import ./tally { Change, Tally, totals }
-import ./tiles { Sight, Tile, slack_mm }
+import ./tiles { Tile, slack_mm }
 
 // Returns the open weight for each blocker, and within that for each defender. The work is cut into
 // this many parts, for different cores.

@@ -16,6 +16,7 @@ import ./matchup {
   knows_row, margins_are_safe, rank_divides, run_scores_alike, split, squared_seconds,
   time_cutoff_is_right, tolerance, weight_goes_by_rank,
 }
+import ./sights { Sight }
 import ./stations { Count, Span }
 
 // Far more than a length on the court can be off by, after a few steps in F32s.
@@ -64,16 +65,8 @@ pub fn Tile.higher_obstacle(self) -> Obstacle {
 
 pub inline fn Tile.first_unplayed(self) -> Size { max(@first_unchased, @first_undug) }
 
-// The way from a player to the middle of a tile. (across, along) is no longer than 1, and `per_mm`
-// is one over the distance. A point that's u from the middle is then at least `distance` + u ·
-// (across, along) - 0.01 from the player, and at most 0.01 + u² `per_mm` / 2 more than that.
-pub data Sight { distance: F32, per_mm: F32, across: F32, along: F32 }
-
 pub inline fn Tile.seen_from(self, x: F32, y: F32) -> Sight {
-  (across, along) = (@x.middle() - x, @y.middle() - y)
-  distance = across.mul_add(across, along.mul_add(along, 1e-4)).sqrt()
-  per_mm = 1 / distance
-  Sight { distance, per_mm, across: across * per_mm, along: along * per_mm }
+  Sight(@x.middle() - x, @y.middle() - y)
 }
 
 // Passes on the rank and weight of each shot that may score here. A run of shots that all score in

@@ -91,7 +91,7 @@ proof fn roots_are_near(
   prove is_about(distance.least_energy(), gravity * d.sqrt(), 1.6e-7)
   squares_are_near(energy, distance.least_energy(), e, gravity * d.sqrt(), a * a, b * b)
   root_of_a_near_square(sum, a)
-  root_squares_back(gap)
+  sights.root_squares_back(gap)
 }
 
 spec fn are_squares(e: F64, least: F64, large: F64, small: F64) -> Bool {
@@ -148,14 +148,6 @@ proof fn root_of_a_near_square(square: F32, root: F64) {
 
   prove (F64(square).sqrt() - root).abs() <= root * 1.16e-7
   prove (F64(square.sqrt()) - F64(square).sqrt()).abs() <= F64(square).sqrt() * 6.2e-8
-}
-
-proof fn root_squares_back(square: F32) {
-  require 0 <= square <= 2e10
-
-  claim 0 <= square.sqrt() <= 2e5
-  claim (F64(square.sqrt()) * F64(square.sqrt()) - F64(square)).abs()
-    <= F64(square) * 1.28e-7 + 1e-20
 }
 
 proof fn time_is_near(
