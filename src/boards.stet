@@ -479,15 +479,24 @@ pub inline fn Volley.squared_ranges(
   self,
   range_at: fn(FlightTime) -> Range,
 ) -> [Integers; vector_count] {
+  claim every cell in 0..cell_count {
+    result[cell / lane_count][cell % lane_count] == signed_square(range_at(@time(cell)))
+  }
+
   var squares = [[i32(0); lane_count]; vector_count]
   for v in 0..vector_count {
-    for k in 0..lane_count {
-      range = range_at(@times[v][k])
-      squares[v][k] = if range < 0 { -1 } else { range * range }
+    invariant every done in 0..v {
+      every k in 0..lane_count { squares[done][k] == signed_square(range_at(@times[done][k])) }
     }
+
+    squares[v] = lanes.integers(k => signed_square(range_at(@times[v][k])))
   }
 
   squares
+}
+
+pub inline fn signed_square(range: Range) -> i32 {
+  if range < 0 { -1 } else { range * range }
 }
 
 // The cells that are out of range of a player at (x, y).

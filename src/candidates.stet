@@ -35,10 +35,23 @@ pub fn Candidates.zone(self, region: Region) -> Zone {
   }
 }
 
+pub spec fn Region.is_within(self, other: Region) -> Bool {
+  other.blockers.start <= @blockers.start
+    and @blockers.end <= other.blockers.end
+    and other.xs.start <= @xs.start
+    and @xs.end <= other.xs.end
+    and other.ys.start <= @ys.start
+    and @ys.end <= other.ys.end
+}
+
 // The smallest region that holds these.
 pub fn hull(regions: [Region]) -> Region {
+  claim every region in regions { region.is_within(result) }
+
   var whole = regions[0]
-  for region in regions {
+  for index, region in regions {
+    invariant every done in 0..index { regions[done].is_within(whole) }
+
     whole = Region {
       blockers: whole.blockers.hull(region.blockers),
       xs: whole.xs.hull(region.xs),
@@ -79,24 +92,92 @@ pub fn Candidates.pairings(self, stretches: [Span], regions: [Region]) -> Pairin
 pub data Place { x: Coordinate, y: Coordinate }
 
 // Each blocker is paired with each defender.
-pub data Lineup { zone: Zone, blockers: List<Coordinate>, defenders: List<Place> }
+pub type Lineup {
+  pub readonly zone: Zone,
+  pub readonly blockers: List<Coordinate>,
+  pub readonly defenders: List<Place>,
+} where blockers.size > 0 and defenders.size > 0
+  claim are_in_order(@blockers) and are_in_zone(@blockers, @defenders, @zone)
+
+pub spec fn are_in_order(xs: [Coordinate]) -> Bool {
+  opaque
+
+  every later in 0..xs.size {
+    every index in 0..=later { xs[index] <= xs[later] }
+  }
+}
+
+pub proof fn stay_in_order(xs: [Coordinate], index: Int, later: Int) {
+  require are_in_order(xs), 0 <= index <= later < xs.size
+
+  claim xs[index] <= xs[later]
+
+  unfold are_in_order(xs)
+}
+
+spec fn are_in_zone(blockers: [Coordinate], defenders: [Place], zone: Zone) -> Bool {
+  opaque
+
+  (every x in blockers { zone.blocker_x.has(x) }) and every place in defenders { place.is_in(zone) }
+}
+
+spec fn Place.is_in(self, zone: Zone) -> Bool {
+  zone.defender_x.has(@x) and zone.defender_y.has(@y)
+}
 
 // The defenders in these regions, with all the blockers of their hull.
 pub fn Candidates.lineup(self, regions: [Region]) -> Lineup {
   whole = hull(regions)
+  zone = @zone(whole)
   var defenders = List<Place>()
   for region in regions {
-    region.each_square(1, one => {
-      defenders.push(Place { x: @defender_xs.at(one.xs.start), y: @defender_ys.at(one.ys.start) })
-    })
+    invariant every place in defenders { place.is_in(zone) }
+
+    for y in region.ys.start..region.ys.end {
+      invariant every place in defenders { place.is_in(zone) }
+
+      for x in region.xs.start..region.xs.end {
+        invariant every place in defenders { place.is_in(zone) }
+
+        defenders.push(Place { x: @defender_xs.at(x), y: @defender_ys.at(y) })
+      }
+    }
   }
 
   blockers =
     List.filled_by(whole.blockers.size(), index => @blocker_xs.at(whole.blockers.start + index))
-  Lineup { zone: @zone(whole), blockers, defenders }
+  proof unfold are_in_order(blockers)
+  proof unfold are_in_zone(blockers, defenders, zone)
+  Lineup { zone, blockers, defenders }
 }
 
 pub fn Lineup.position(self, blocker: Size, defender: Size) -> Position {
+  claim result == @at(blocker, defender) and @has(blocker, defender)
+
   place = @defenders[defender]
   Position { blocker_x: @blockers[blocker], defender_x: place.x, defender_y: place.y }
+}
+
+pub spec fn Lineup.has(self, blocker: Int, defender: Int) -> Bool {
+  0 <= blocker < @blockers.size and 0 <= defender < @defenders.size
+}
+
+pub spec fn Lineup.place(self, defender: Int) -> Place {
+  @defenders.get(defender) else Place { x: 0, y: 0 }
+}
+
+pub spec fn Lineup.at(self, blocker: Int, defender: Int) -> Position {
+  Position {
+    blocker_x: @blockers.get(blocker) else 0,
+    defender_x: @place(defender).x,
+    defender_y: @place(defender).y,
+  }
+}
+
+pub proof fn Lineup.is_in_its_zone(self, blocker: Int, defender: Int) {
+  require @has(blocker, defender)
+
+  claim @zone.has(@at(blocker, defender))
+
+  unfold are_in_zone(@blockers, @defenders, @zone)
 }

@@ -226,6 +226,18 @@ pub proof fn nearer_is_sooner(
   unfold team.reaches(far_across, far_along, later)
 }
 
+pub proof fn range_goes_by_time(team: Team, across: Offset, along: Offset, time: FlightTime) {
+  spec square = across * across + along * along
+  spec needed = team.time_to_reach(across, along)
+  claim (square <= team.defender_range(time) * team.defender_range(time)) == (time >= needed)
+  claim (team.blocker_range(time) >= 0
+      and square <= team.blocker_range(time) * team.blocker_range(time))
+    == (time >= team.landing.units + needed)
+
+  unfold team.reaches(across, along, time)
+  unfold team.reaches(across, along, time - team.landing.units)
+}
+
 pub proof fn outcome_goes_by_times(team: Team, position: Position, flight: Flight) {
   spec dig = team.time_to_reach(flight.x - position.defender_x, flight.y - position.defender_y)
   spec chase = team.landing.units + team.time_to_reach(flight.x - position.blocker_x, flight.y)

@@ -3,11 +3,12 @@
 import masks
 import ./boards { Board, Volley, vector_count }
 import ./candidates { Lineup }
+import ./changes { Change, follow_shot }
 import ./defense { Team }
 import ./lanes { Floats, floats, greater, lane_count, lesser, zeros }
 import ./matchup { Matchup }
 import ./sights { Sight }
-import ./tally { Change, Tally, totals }
+import ./tally { Tally, totals }
 import ./tiles { Tile, slack_mm }
 
 // Returns the open weight for each blocker, and within that for each defender. The work is cut into
@@ -21,7 +22,7 @@ pub fn scores(matchup: Matchup, lineup: Lineup, parts: Size) -> List<List<Int>> 
     (edit part, band) => add_band(edit part, matchup, lineup, band),
   )
 
-  totals(tallies, lineup)
+  totals(tallies, lineup, proof_only(lineup.defenders.size.round_up(lane_count)))
 }
 
 // A vector of defenders. For the current tile, the distance from each of them to a cell, less that
@@ -51,17 +52,12 @@ simd fn add_band(edit sums: Tally, matchup: Matchup, lineup: Lineup, band: Size)
       for edit squad in squads { squad.face(tile, common) }
     }
 
-    sums.add_tile(
-      matchup,
-      lineup,
-      tile,
-      board,
-      :exact,
-      edit scratch,
-      (edit part, volley, changes, weight) => {
-        add_undug(edit part, matchup.team, lineup, squads, board, depths, volley, changes, weight)
-      },
-    )
+    tile.each_shot(matchup, (rank, weight) => {
+      volley = follow_shot(matchup, lineup, tile, board, rank, :exact, edit scratch)
+      if rank >= tile.first_undug { return sums.add_for_all(scratch, weight) }
+      if scratch.is_empty() { return }
+      add_undug(edit sums, matchup.team, lineup, squads, board, depths, volley, scratch, weight)
+    })
   }
 }
 

@@ -8,10 +8,11 @@ import masks
 import parallel
 import ./boards { Board, Volley, vector_count }
 import ./candidates { Lineup }
+import ./changes { Change, follow_shot }
 import ./defense { Team }
 import ./lanes { Floats, lane_count }
 import ./matchup { Matchup }
-import ./tally { Change, Tally, totals }
+import ./tally { Tally, totals }
 import ./tiles { Tile, slack_mm }
 
 const sectors_per_quarter = 24
@@ -55,7 +56,7 @@ pub fn least_scores(matchup: Matchup, lineup: Lineup, parts: Size) -> List<List<
     sums
   })
 
-  totals(tallies, lineup)
+  totals(tallies, lineup, proof_only(lineup.defenders.size))
 }
 
 data TileId { band: u8, index: u8 }
@@ -116,23 +117,18 @@ simd fn add_sector(
     board = Board(matchup, tile)
     depths =
       board.depths(lineup.zone.defender_x.middle(), lineup.zone.defender_y.middle(), across, along)
-    sums.add_tile(
-      matchup,
-      lineup,
-      tile,
-      board,
-      :never_early,
-      edit scratch,
-      (edit _, volley, changes, weight) => {
-        bins = bins_to_dig(matchup.team, scale, depths, volley)
-        for change in changes {
-          edit histogram = histograms[change.blocker]
-          if histogram.is_empty() { histogram = List.filled(bin_count, 0) }
-          add_balls(edit histogram, bins, change.now & ~change.before, weight)
-          add_balls(edit histogram, bins, change.before & ~change.now, -weight)
-        }
-      },
-    )
+    tile.each_shot(matchup, (rank, weight) => {
+      volley = follow_shot(matchup, lineup, tile, board, rank, :never_early, edit scratch)
+      if rank >= tile.first_undug { return sums.add_for_all(scratch, weight) }
+      if scratch.is_empty() { return }
+      bins = bins_to_dig(matchup.team, scale, depths, volley)
+      for change in scratch {
+        edit histogram = histograms[change.blocker]
+        if histogram.is_empty() { histogram = List.filled(bin_count, 0) }
+        add_balls(edit histogram, bins, change.now & ~change.before, weight)
+        add_balls(edit histogram, bins, change.before & ~change.now, -weight)
+      }
+    })
   }
 
   reached = advances.map(advance => scale.bin(advance))

@@ -24,7 +24,26 @@ pub fn Stations.only(place: Coordinate) -> Stations {
 pub fn Stations.at(self, index: Int) -> Coordinate {
   require 0 <= index < @count
 
+  claim result == @place(index)
+
   @first + i32(index) * @step
+}
+
+// The same for claims, where it needs some value for any index.
+pub spec fn Stations.place(self, index: Int) -> Coordinate {
+  opaque
+
+  Coordinate(min(max(@first + index * @step, 0), side_mm))
+}
+
+pub proof fn places_rise(stations: Stations, index: Int, later: Int) {
+  about stations.place(index), stations.place(later)
+
+  claim if index <= later { stations.place(index) <= stations.place(later) }
+
+  prove if index <= later { index * stations.step <= later * stations.step }
+  unfold stations.place(index)
+  unfold stations.place(later)
 }
 
 // The stations, or the rows or columns of cells, from `start` up to, but not including, `end`.

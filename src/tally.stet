@@ -1,110 +1,206 @@
-// Adds up the weight that each position in a lineup leaves open, and does the blockers' part of
-// that.
-import ./boards { Board, Timing, Volley, vector_count }
+// Adds up the weight that each position in a lineup leaves open.
 import ./candidates { Lineup }
-import ./lanes { lane_count }
-import ./matchup { Matchup }
-import ./tiles { Tile }
+import ./changes { Change, changes_are_of, gained, running }
 
 // Neighboring blockers mostly stop the same balls, so each one's entries have only what's added to
 // the scores of the one before.
 pub type Tally { pub for_all: List<Int>, pub by_defender: List<List<Int>> }
 
-pub fn Tally.new(blockers: Size, defenders: Size) -> Tally {
+pub spec fn Tally.has_size(self, blockers: Int, width: Int) -> Bool {
+  @for_all.size == blockers
+    and @by_defender.size == blockers
+    and every row in @by_defender { row.size == width }
+}
+
+pub spec fn Tally.entry(self, blocker: Int, defender: Int) -> Int {
+  (@for_all.get(blocker) else 0) + (@by_defender.get(blocker)?.get(defender) else 0)
+}
+
+pub spec fn Tally.score(self, blocker: Int, defender: Int) -> Int {
+  opaque
+
+  running(blocker, each => @entry(each, defender))
+}
+
+pub fn Tally.new(blockers: Size, width: Size) -> Tally {
+  claim result.has_size(blockers, width)
+  claim every blocker in 0..blockers {
+    every defender in 0..width { result.score(blocker, defender) == 0 }
+  } by {
+    changes.runs_on_zeros(blocker, each => result.entry(each, defender))
+    unfold result.score(blocker, defender)
+  }
+
   Tally {
     for_all: List.filled(blockers, 0),
-    by_defender: List.filled(blockers, List.filled(defenders, 0)),
+    by_defender: List.filled(blockers, List.filled(width, 0)),
+  }
+}
+
+pub spec fn total_score(parts: [Tally], blocker: Int, defender: Int) -> Int {
+  parts.sum(part => part.score(blocker, defender))
+}
+
+spec fn total_entry(parts: [Tally], count: Int, blocker: Int, defender: Int) -> Int {
+  require 0 <= count <= parts.size
+  decreases count
+
+  if count == 0 {
+    0
+  } else {
+    total_entry(parts, count - 1, blocker, defender) + parts[count - 1].entry(blocker, defender)
+  }
+}
+
+proof fn totals_run_on(parts: [Tally], count: Int, blocker: Int, defender: Int) {
+  require 0 <= count <= parts.size, blocker >= 0
+  decreases count
+
+  claim total_score(parts[..count], blocker, defender)
+    == total_score(parts[..count], blocker - 1, defender)
+      + total_entry(parts, count, blocker, defender)
+  claim total_score(parts[..count], -1, defender) == 0
+
+  if count > 0 {
+    totals_run_on(parts, count - 1, blocker, defender)
+    unfold parts[count - 1].score(blocker, defender)
+    unfold parts[count - 1].score(blocker - 1, defender)
+    unfold parts[count - 1].score(-1, defender)
   }
 }
 
 // Returns the score of each blocker, and within that of each defender.
-pub simd fn totals(take parts: List<Tally>, lineup: Lineup) -> List<List<Int>> {
+pub simd fn totals(
+  take parts: List<Tally>,
+  lineup: Lineup,
+  width: ProofOnly<Int>,
+) -> List<List<Int>> {
+  spec defenders = lineup.defenders.size
+  proved require width >= defenders,
+    every part in parts { part.has_size(lineup.blockers.size, width) }
+
+  claim result.size == lineup.blockers.size and parts.size > 0
+  claim every blocker, scores in result { are_totals(scores, parts, blocker, defenders) }
+
+  spec all = parts
   var whole = parts.pop() else panic("there's a part")
-  var running = List.filled(lineup.defenders.size, 0)
+  spec last = whole
+  var sums = List.filled(lineup.defenders.size, 0)
+  prove every defender in 0..defenders { total_score(all, -1, defender) == 0 } by {
+    totals_run_on(all, all.size, 0, defender)
+  }
+
   for blocker, edit scores in whole.by_defender {
-    for part in parts {
-      add_entries(edit running, part.for_all[blocker], part.by_defender[blocker])
+    invariant are_totals(sums, all, blocker - 1, defenders)
+    invariant every done in 0..blocker { are_totals(whole.by_defender[done], all, done, defenders) }
+    invariant every later in blocker..lineup.blockers.size {
+      whole.by_defender[later] == last.by_defender[later]
     }
 
-    add_entries(edit running, whole.for_all[blocker], scores)
-    scores.truncate(running.size)
-    scores.copy_from(running)
+    spec before = sums
+    for index, part in parts {
+      invariant sums.size == defenders
+      invariant every defender in 0..defenders {
+        sums[defender] == before[defender] + total_entry(all, index, blocker, defender)
+      }
+
+      add_entries(edit sums, part.for_all[blocker], part.by_defender[blocker])
+    }
+
+    add_entries(edit sums, whole.for_all[blocker], scores)
+    prove every defender in 0..defenders {
+      sums[defender] == total_score(all, blocker, defender)
+    } by {
+      totals_run_on(all, all.size, blocker, defender)
+    }
+
+    scores.truncate(sums.size)
+    scores.copy_from(sums)
   }
 
   whole.by_defender
 }
 
-inline fn add_entries(edit running: [Int], shared: Int, own: [Int]) {
-  require own.size >= running.size
-
-  for defender, edit score in running { score += shared + own[defender] }
+pub spec fn are_totals(scores: [Int], parts: [Tally], blocker: Int, defenders: Int) -> Bool {
+  scores.size == defenders
+    and every defender, score in scores { score == total_score(parts, blocker, defender) }
 }
 
-// The balls that this blocker lets through, and those that the one before did.
-pub data Change { blocker: Size, now: u64, before: u64 }
+inline fn add_entries(edit sums: [Int], shared: Int, own: [Int]) {
+  require own.size >= sums.size
 
-// How many more of these cells' balls get past the blocker than did before.
-pub inline fn Change.among(self, cells: u64) -> Int {
-  (@now & cells).count_ones() - (@before & cells).count_ones()
+  claim every defender, sum in sums { sum == (old sums)[defender] + shared + own[defender] }
+
+  for defender, edit sum in sums { sum += shared + own[defender] }
 }
 
-// Adds the shots that no defender can dig in this tile, and passes on the others with their
-// weights. `changes` is scratch space.
-pub inline fn Tally.add_tile(
-  edit self,
-  matchup: Matchup,
-  lineup: Lineup,
-  tile: Tile,
-  board: Board,
-  timing: Timing,
-  edit changes: List<Change>,
-  add_diggable: fn(edit Tally, Volley, [Change], Int),
-) {
-  tile.each_shot(matchup, (rank, weight) => {
-    volley = board.solve(matchup, tile, rank, timing)
-    find_changes(matchup, lineup, board, volley, rank < tile.first_unchased, edit changes)
-    if rank >= tile.first_undug {
-      for change in changes { @for_all[change.blocker] += weight * change.among(~0) }
-    } else if not changes.is_empty() {
-      add_diggable(edit self, volley, changes, weight)
-    }
-  })
-}
+// Adds a shot that no defender can dig.
+pub inline fn Tally.add_for_all(edit self, changes: [Change], weight: Int) {
+  proved require changes_are_of(changes, @for_all.size)
 
-inline fn find_changes(
-  matchup: Matchup,
-  lineup: Lineup,
-  board: Board,
-  volley: Volley,
-  may_be_chased: Bool,
-  edit changes: List<Change>,
-) {
-  changes.clear()
-  if volley.over_net == 0 { return }
-  if volley.over_block == volley.over_net and not may_be_chased {
-    changes.push(Change { blocker: 0, now: volley.over_net, before: 0 })
-    return
-  }
-
-  team = matchup.team
-  var ranges = [[i32(0); lane_count]; vector_count], before: u64 = 0
-  if may_be_chased {
-    ranges = volley.squared_ranges(time => team.blocker_range(time))
-  }
-
-  var blocker: Size = 0
-  while blocker < lineup.blockers.size {
-    x = lineup.blockers[blocker]
-    var now = volley.over_block | (volley.over_net & ~board.behind(x, team.block_reach()))
-    if may_be_chased { now &= board.beyond(ranges, x, 0) }
-    if now != before { changes.push(Change { blocker, now, before }) }
-    before = now
-    blocker += 1
-
-    // With many blockers left, it's quicker to jump over those who stop the same balls.
-    if lineup.blockers.size - blocker > 8 and not may_be_chased {
-      next_x = board.next_change(x, team.block_reach())
-      blocker += lineup.blockers[blocker..].partition_point(later => later < next_x)
+  claim @for_all.size == old @for_all.size and identical(@by_defender, old @by_defender)
+  claim every blocker in 0..@for_all.size {
+    every defender: Size {
+      @score(blocker, defender)
+        == (old self).score(blocker, defender) + gained(changes, blocker, ~0, weight)
     }
   }
+
+  spec start = self
+  for index, change in changes {
+    invariant @for_all.size == start.for_all.size
+    invariant every blocker in 0..start.for_all.size {
+      every defender: Size {
+        @score(blocker, defender)
+          == start.score(blocker, defender) + gained(changes[..index], blocker, ~0, weight)
+      }
+    }
+
+    spec before = self
+    @for_all[change.blocker] += weight * change.among(~0)
+    prove every blocker in 0..start.for_all.size {
+      every defender: Size {
+        @score(blocker, defender)
+          == start.score(blocker, defender) + gained(changes[..index + 1], blocker, ~0, weight)
+      }
+    } by {
+      takes_a_change(before, self, changes, index, blocker, defender, ~0, weight)
+    }
+  }
+}
+
+pub proof fn takes_a_change(
+  before: Tally,
+  after: Tally,
+  list: [Change],
+  index: Int,
+  blocker: Int,
+  defender: Int,
+  cells: u64,
+  weight: Int,
+) {
+  spec at = list[index].blocker
+
+  require changes_are_of(list, before.for_all.size),
+    0 <= index < list.size,
+    0 <= blocker < before.for_all.size
+  require every other in 0..before.for_all.size {
+    other == at or after.entry(other, defender) == before.entry(other, defender)
+  }
+
+  require after.entry(at, defender)
+    == before.entry(at, defender) + weight * list[index].among(cells)
+
+  claim after.score(blocker, defender) - gained(list[..index + 1], blocker, cells, weight)
+    == before.score(blocker, defender) - gained(list[..index], blocker, cells, weight)
+
+  changes.run_differs_at(
+    blocker,
+    at,
+    each => before.entry(each, defender),
+    each => after.entry(each, defender),
+  )
+  changes.gains_a_change(list, before.for_all.size, index, blocker, cells, weight)
+  unfold before.score(blocker, defender)
+  unfold after.score(blocker, defender)
 }
