@@ -551,17 +551,48 @@ pub inline fn Board.beyond_rectangle(
 }
 
 // How far each cell lies beyond (x, y), in the direction (across, along).
-pub inline fn Board.depths(
+pub inline fn Board.depths(self, x: F32, y: F32, across: F32, along: F32) -> Depths {
+  claim @has_depths(result, x, y, across, along)
+
+  var depths = [zeros; vector_count]
+  for v in 0..vector_count {
+    invariant every done in 0..v {
+      every k in 0..lane_count {
+        identical(depths[done][k], depth(@xs[k], @ys[done][k], x, y, across, along))
+      }
+    }
+
+    depths[v] = floats(k => depth(@xs[k], @ys[v][k], x, y, across, along))
+  }
+
+  depths
+}
+
+pub type Depths = [Floats; vector_count]
+
+pub spec fn Board.has_depths(
   self,
+  depths: Depths,
   x: F32,
   y: F32,
   across: F32,
   along: F32,
-) -> [Floats; vector_count] {
-  var depths = [zeros; vector_count]
-  for v in 0..vector_count {
-    depths[v] = floats(k => (F32(@ys[v][k]) - y).mul_add(along, (F32(@xs[k]) - x) * across))
+) -> Bool {
+  every cell in 0..cell_count {
+    identical(
+      depths[cell / lane_count][cell % lane_count],
+      depth(@x(cell), @y(cell), x, y, across, along),
+    )
   }
+}
 
-  depths
+pub inline fn depth(
+  x: Coordinate,
+  y: Coordinate,
+  from_x: F32,
+  from_y: F32,
+  across: F32,
+  along: F32,
+) -> F32 {
+  (F32(y) - from_y).mul_add(along, (F32(x) - from_x) * across)
 }

@@ -1,134 +1,265 @@
 // Works out exactly how much weight each position in a lineup leaves open, a tile and a shot at a
 // time. Only the defenders who dig part of a tile are tested against its cells.
-import masks
-import ./boards { Board, Volley, vector_count }
+import parallel
+import ./boards { Board, Depths }
 import ./candidates { Lineup }
-import ./changes { Change, follow_shot }
-import ./defense { Team }
-import ./lanes { Floats, floats, greater, lane_count, lesser, zeros }
-import ./matchup { Matchup }
-import ./sights { Sight }
-import ./tally { Tally, totals }
-import ./tiles { Tile, slack_mm }
+import ./changes {
+  Change, Flights, ends_count_for_nothing, follow_shot, gain_is_the_shots, is_ready,
+  run_adds_its_weight,
+}
+import ./defense { Position }
+import ./digs { Squad, add_undug, are_facing, are_squads_of, face }
+import ./lanes { lane_count }
+import ./matchup { Matchup, weights_rise }
+import ./shares { dealt }
+import ./tally { Tally, total_score, totals }
+import ./tiles { Tile, band_weight }
 
 // Returns the open weight for each blocker, and within that for each defender. The work is cut into
 // this many parts, for different cores.
 pub fn scores(matchup: Matchup, lineup: Lineup, parts: Size) -> List<List<Int>> {
-  tallies = tiles.share_bands(
-    matchup,
-    boards.side,
-    parts,
-    () => Tally(lineup.blockers.size, lineup.defenders.size.round_up(lane_count)),
-    (edit part, band) => add_band(edit part, matchup, lineup, band),
-  )
-
-  totals(tallies, lineup, proof_only(lineup.defenders.size.round_up(lane_count)))
-}
-
-// A vector of defenders. For the current tile, the distance from each of them to a cell, less that
-// cell's depth, is between `nearest` and `farthest`.
-data Squad {
-  xs: Floats = zeros,
-  ys: Floats = zeros,
-  nearest: Floats = zeros,
-  farthest: Floats = zeros,
-}
-
-simd fn add_band(edit sums: Tally, matchup: Matchup, lineup: Lineup, band: Size) {
-  band_tiles = tiles.in_band(matchup, lineup.zone, boards.side, band)
-  if band_tiles.is_empty() { return }
-  var squads = List.filled(lineup.defenders.size.ceil_div(lane_count), Squad {})
-  for index, place in lineup.defenders {
-    edit squad = squads[index / lane_count]
-    (squad.xs[index % lane_count], squad.ys[index % lane_count]) = (F32(place.x), F32(place.y))
+  claim result.size == lineup.blockers.size
+    and every row in result { row.size == lineup.defenders.size }
+  claim every blocker, row in result {
+    every defender, score in row {
+      score == matchup.play(lineup.at(blocker, defender)).open_weight()
+    }
   }
 
-  var scratch = List<Change>()
-  for tile in band_tiles {
-    board = Board(matchup, tile)
-    common = tile.seen_from(lineup.zone.defender_x.middle(), lineup.zone.defender_y.middle())
-    depths = board.depths(tile.x.middle(), tile.y.middle(), common.across, common.along)
-    if tile.first_scoring < tile.first_undug {
-      for edit squad in squads { squad.face(tile, common) }
+  hands = min(parts, tiles.band_count(matchup, boards.side))
+  tallies = parallel.filled_by(hands, hand => tally_bands(matchup, lineup, hand, hands))
+  spec all = tallies
+  table = totals(tallies, lineup, proof_only(lineup.defenders.size.round_up(lane_count)))
+  prove every blocker in 0..lineup.blockers.size {
+    every defender in 0..lineup.defenders.size {
+      total_score(all, blocker, defender)
+        == matchup.play(lineup.at(blocker, defender)).open_weight()
+    }
+  } by {
+    bands = tiles.band_count(matchup, boards.side)
+    shares.hands_have_all(
+      all,
+      bands,
+      part => part.score(blocker, defender),
+      band => band_weight(matchup, boards.side, lineup.at(blocker, defender), band),
+    )
+    tiles.bands_make_the_court(matchup, boards.side, lineup.at(blocker, defender))
+  }
+
+  table
+}
+
+// Each of its rows has room for whole vectors of defenders.
+spec fn is_for(sums: Tally, lineup: Lineup) -> Bool {
+  sums.has_size(lineup.blockers.size, lineup.defenders.size.round_up(lane_count))
+}
+
+// The rows of tiles are dealt out in turn to a number of hands.
+fn tally_bands(matchup: Matchup, lineup: Lineup, hand: Size, hands: Size) -> Tally {
+  require hand < hands
+
+  claim is_for(result, lineup)
+  claim every blocker in 0..lineup.blockers.size {
+    every defender in 0..lineup.defenders.size {
+      result.score(blocker, defender) == hand_weight(
+        matchup,
+        lineup.at(blocker, defender),
+        hand,
+        hands,
+        tiles.band_count(matchup, boards.side),
+      )
+    }
+  }
+
+  var sums = Tally(lineup.blockers.size, lineup.defenders.size.round_up(lane_count))
+  var squads = digs.squads_of(lineup), scratch = List<Change>()
+  for band in 0..tiles.band_count(matchup, boards.side) {
+    invariant is_for(sums, lineup) and are_squads_of(squads, lineup)
+    invariant every blocker in 0..lineup.blockers.size {
+      every defender in 0..lineup.defenders.size {
+        sums.score(blocker, defender)
+          == hand_weight(matchup, lineup.at(blocker, defender), hand, hands, band)
+      }
     }
 
-    tile.each_shot(matchup, (rank, weight) => {
-      volley = follow_shot(matchup, lineup, tile, board, rank, :exact, edit scratch)
-      if rank >= tile.first_undug { return sums.add_for_all(scratch, weight) }
-      if scratch.is_empty() { return }
-      add_undug(edit sums, matchup.team, lineup, squads, board, depths, volley, scratch, weight)
-    })
+    if band % hands == hand {
+      add_band(edit sums, matchup, lineup, band, edit squads, edit scratch)
+    }
   }
+
+  sums
 }
 
-// Depths are measured from the tile's middle, along the common line of sight.
-inline fn Squad.face(edit self, tile: Tile, common: Sight) {
-  (half_width, half_height) = (tile.x.half_size(), tile.y.half_size())
-  half_squared_radius = (half_width * half_width + half_height * half_height) / 2
-  for k in 0..lane_count {
-    own = tile.seen_from(@xs[k], @ys[k])
-    turn = (own.across - common.across).abs() * half_width
-      + (own.along - common.along).abs() * half_height
-      + slack_mm
-    @nearest[k] = own.distance - turn
-    @farthest[k] = own.distance + turn + half_squared_radius * own.per_mm
-  }
+spec fn hand_weight(
+  matchup: Matchup,
+  position: Position,
+  hand: Int,
+  hands: Int,
+  bands: Int,
+) -> Int {
+  dealt(bands, hand, hands, band => band_weight(matchup, boards.side, position, band))
 }
 
-// Adds the balls that each defender doesn't dig.
-inline fn add_undug(
+simd fn add_band(
   edit sums: Tally,
-  team: Team,
+  matchup: Matchup,
   lineup: Lineup,
-  squads: [Squad],
-  board: Board,
-  depths: [Floats; vector_count],
-  volley: Volley,
-  changes: [Change],
-  weight: Int,
+  band: Size,
+  edit squads: [Squad],
+  edit scratch: List<Change>,
 ) {
-  var low = [F32.infinity(); lane_count], high = [-F32.infinity(); lane_count]
-  var ranges = [[i32(0); lane_count]; vector_count]
-  for v in 0..vector_count {
-    for k in 0..lane_count {
-      range = team.defender_range(volley.times[v][k])
-      spare = F32(range) - depths[v][k]
-      (ranges[v][k], low[k], high[k]) =
-        (range * range, lesser(low[k], spare), greater(high[k], spare))
+  proved require is_for(sums, lineup), are_squads_of(squads, lineup)
+
+  claim is_for(sums, lineup) and are_squads_of(squads, lineup)
+  claim every blocker in 0..lineup.blockers.size {
+    every defender in 0..lineup.defenders.size {
+      sums.score(blocker, defender)
+        == (old sums).score(blocker, defender)
+          + band_weight(matchup, boards.side, lineup.at(blocker, defender), band)
     }
   }
 
-  (digs_all, digs_none) = (lanes.least(low), lanes.greatest(high))
-
-  // If there are many changes, most are to balls that all the defenders dig, or that none does.
-  var never_dug: u64 = 0, ever_open = ~u64(0)
-  if changes.size > 4 {
-    (never_dug, ever_open) =
-      board.beyond_rectangle(ranges, lineup.zone.defender_x, lineup.zone.defender_y)
+  band_tiles = tiles.in_band(matchup, lineup.zone, boards.side, band)
+  prove every blocker in 0..lineup.blockers.size {
+    every defender in 0..lineup.defenders.size {
+      tiles.open_weight_of(band_tiles, matchup, lineup.at(blocker, defender))
+        == band_weight(matchup, boards.side, lineup.at(blocker, defender), band)
+    }
+  } by {
+    lineup.is_in_its_zone(blocker, defender)
+    tiles.tiles_make_their_band(
+      band_tiles,
+      matchup,
+      lineup.zone,
+      boards.side,
+      lineup.at(blocker, defender),
+      band,
+    )
   }
 
-  disputed = ever_open & ~never_dug
-  for change in changes {
-    sums.for_all[change.blocker] += weight * change.among(never_dug)
-    if (change.now ^ change.before) & disputed == 0 { continue }
-    edit row = sums.by_defender[change.blocker]
-    whole = weight * change.among(disputed)
-    for index, squad in squads {
-      defenders = lineup.defenders.chunk_up_to(index, lane_count)
-      edit own = row.chunk(index, lane_count)
-      for k in 0..lane_count {
-        own[k] += if squad.nearest[k] > digs_none { whole } else { 0 }
+  spec start = sums
+  for index, tile in band_tiles {
+    invariant is_for(sums, lineup) and are_squads_of(squads, lineup)
+    invariant every blocker in 0..lineup.blockers.size {
+      every defender in 0..lineup.defenders.size {
+        sums.score(blocker, defender)
+          == start.score(blocker, defender)
+            + tiles.open_weight_of(band_tiles[..index], matchup, lineup.at(blocker, defender))
       }
+    }
 
-      near =
-        masks.bitmask_x16(k => (squad.nearest[k] <= digs_none) & (squad.farthest[k] >= digs_all))
-      var partly = u64(near) & ((u64(1) << defenders.size) - 1)
-      while partly != 0 {
-        k = masks.first_set_bit(partly)
-        partly = masks.clear_first_set_bit(partly)
-        own[k] += weight
-          * change.among(disputed & board.beyond(ranges, defenders[k].x, defenders[k].y))
+    add_tile(edit sums, matchup, lineup, tile, edit squads, edit scratch)
+  }
+}
+
+inline fn add_tile(
+  edit sums: Tally,
+  matchup: Matchup,
+  lineup: Lineup,
+  tile: Tile,
+  edit squads: [Squad],
+  edit scratch: List<Change>,
+) {
+  proved require is_for(sums, lineup), are_squads_of(squads, lineup)
+  proved require tile.fits(matchup, boards.side), tile.is_solved(matchup, lineup.zone)
+
+  claim is_for(sums, lineup) and are_squads_of(squads, lineup)
+  claim every blocker in 0..lineup.blockers.size {
+    every defender in 0..lineup.defenders.size {
+      sums.score(blocker, defender)
+        == (old sums).score(blocker, defender)
+          + tile.open_weight(matchup, lineup.at(blocker, defender))
+    }
+  }
+
+  board = Board(matchup, tile)
+  common = tile.seen_from(lineup.zone.defender_x.middle(), lineup.zone.defender_y.middle())
+  depths = board.depths(tile.x.middle(), tile.y.middle(), common.across, common.along)
+  if tile.first_scoring < tile.first_undug {
+    face(edit squads, tile, common, proof_only(lineup))
+    proof digs.squads_are_facing(squads, matchup, lineup, tile, board, common, depths)
+  }
+
+  prove if tile.first_scoring < tile.first_undug { are_facing(squads, lineup, board, depths) }
+  spec start = sums
+  var rank: Size = tile.first_scoring
+  proof ends_count_for_nothing(lineup, matchup, tile, rank)
+  while rank < tile.over_net.end {
+    invariant is_for(sums, lineup) and tile.first_scoring <= rank <= matchup.shots.size
+    invariant every blocker in 0..lineup.blockers.size {
+      every defender in 0..lineup.defenders.size {
+        sums.score(blocker, defender)
+          == start.score(blocker, defender)
+            + tile.open_below(matchup, lineup.at(blocker, defender), rank)
       }
+    }
+
+    end = tile.run_end(rank)
+    weight = matchup.weight_between(rank, end)
+    proof weights_rise(matchup, rank, end)
+    proof run_adds_its_weight(lineup, matchup, tile, rank, end, weight)
+    add_shot(edit sums, matchup, lineup, tile, board, depths, squads, rank, weight, edit scratch)
+    rank = end
+  }
+
+  proof ends_count_for_nothing(lineup, matchup, tile, rank)
+}
+
+inline fn add_shot(
+  edit sums: Tally,
+  matchup: Matchup,
+  lineup: Lineup,
+  tile: Tile,
+  board: Board,
+  depths: Depths,
+  squads: [Squad],
+  rank: Size,
+  weight: Int,
+  edit changes: List<Change>,
+) {
+  proved require is_for(sums, lineup),
+    is_ready(matchup, lineup, tile, board),
+    rank < matchup.shots.size,
+    weight >= 0
+  proved require if rank < tile.first_undug { are_facing(squads, lineup, board, depths) }
+
+  claim is_for(sums, lineup)
+  claim every blocker in 0..lineup.blockers.size {
+    every defender in 0..lineup.defenders.size {
+      sums.score(blocker, defender)
+        == (old sums).score(blocker, defender)
+          + weight * tile.open_cells(matchup, lineup.at(blocker, defender), rank)
+    }
+  }
+
+  volley = follow_shot(matchup, lineup, tile, board, rank, :exact, edit changes)
+  spec flights = Flights { matchup, lineup, tile, board, rank, timing: :exact, volley }
+  spec start = sums
+  if rank >= tile.first_undug {
+    sums.add_for_all(changes, weight)
+  } else if not changes.is_empty() {
+    add_undug(edit sums, matchup.team, lineup, squads, board, depths, volley, changes, weight)
+  }
+
+  prove every blocker in 0..lineup.blockers.size {
+    every defender in 0..lineup.defenders.size {
+      sums.score(blocker, defender)
+        == start.score(blocker, defender)
+          + weight * tile.open_cells(matchup, lineup.at(blocker, defender), rank)
+    }
+  } by {
+    if rank >= tile.first_undug {
+      gain_is_the_shots(flights, changes, blocker, defender, ~0, weight)
+    } else {
+      digs.undug_is_exact(matchup.team, board, volley, lineup.place(defender))
+      gain_is_the_shots(
+        flights,
+        changes,
+        blocker,
+        defender,
+        digs.undug(matchup.team, board, volley, lineup.place(defender)),
+        weight,
+      )
     }
   }
 }

@@ -16,6 +16,7 @@ import ./matchup {
   knows_row, margins_are_safe, rank_divides, run_scores_alike, split, squared_seconds,
   time_cutoff_is_right, tolerance, weight_goes_by_rank,
 }
+import ./play { Play }
 import ./sights { Sight }
 import ./stations { Count, Span }
 

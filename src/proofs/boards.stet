@@ -488,3 +488,13 @@ proof fn low_parts_add_up(whole: u64, first: u64, second: u64, end: Int) {
       == Int(has_bit(first, end - 1)) + Int(has_bit(second, end - 1))
   }
 }
+
+pub proof fn is_subset(part: u64, whole: u64) {
+  require every cell in 0..64 {
+    if has_bit(part, cell) { has_bit(whole, cell) }
+  }
+
+  claim part & ~whole == 0
+
+  prove not has_bit(part & ~whole, masks.first_set_bit(part & ~whole))
+}

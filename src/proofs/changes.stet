@@ -320,3 +320,65 @@ proof fn counts_the_open_cells(flights: Flights, position: Position, cells: u64)
     )
   }
 }
+
+// Two of the lemmas in `tiles`, for every position in a lineup at once.
+pub proof fn ends_count_for_nothing(lineup: Lineup, matchup: Matchup, tile: Tile, rank: Int) {
+  require tile.fits(matchup, boards.side),
+    tile.is_solved(matchup, lineup.zone),
+    0 <= rank <= matchup.shots.size
+
+  claim every blocker in 0..lineup.blockers.size {
+    every defender in 0..lineup.defenders.size {
+      below = tile.open_below(matchup, lineup.at(blocker, defender), rank)
+      (if rank <= tile.first_scoring { below == 0 })
+        and (if rank >= tile.over_net.end {
+          below == tile.open_weight(matchup, lineup.at(blocker, defender))
+        })
+    }
+  } by {
+    lineup.is_in_its_zone(blocker, defender)
+    tiles.other_shots_never_score(
+      tile,
+      matchup,
+      boards.side,
+      lineup.zone,
+      lineup.at(blocker, defender),
+      rank,
+    )
+  }
+}
+
+pub proof fn run_adds_its_weight(
+  lineup: Lineup,
+  matchup: Matchup,
+  tile: Tile,
+  rank: Size,
+  end: Int,
+  weight: Int,
+) {
+  require tile.fits(matchup, boards.side),
+    tile.is_solved(matchup, lineup.zone),
+    rank < tile.over_net.end
+  require end == tile.run_end(rank),
+    weight == matchup.weights_below[end] - matchup.weights_below[rank]
+
+  claim every blocker in 0..lineup.blockers.size {
+    every defender in 0..lineup.defenders.size {
+      tile.open_below(matchup, lineup.at(blocker, defender), end)
+        == tile.open_below(matchup, lineup.at(blocker, defender), rank)
+          + weight * tile.open_cells(matchup, lineup.at(blocker, defender), rank)
+    }
+  } by {
+    lineup.is_in_its_zone(blocker, defender)
+    tiles.run_adds_its_weight(
+      tile,
+      matchup,
+      boards.side,
+      lineup.zone,
+      lineup.at(blocker, defender),
+      rank,
+      end,
+      weight,
+    )
+  }
+}

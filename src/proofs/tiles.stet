@@ -757,3 +757,68 @@ proof fn takes_a_tile(tiles: [Tile], tile: Tile, matchup: Matchup, side: Int, zo
   unfold have_weight_of(tiles + [tile], matchup, zone, wider)
   unfold have_weight_of(tiles, matchup, zone, wider)
 }
+
+pub spec fn band_weight(matchup: Matchup, side: Int, position: Position, index: Int) -> Int {
+  opaque
+
+  matchup.play(position).total(:open_weight, band_area(matchup, side, index))
+}
+
+pub proof fn tiles_make_their_band(
+  tiles: [Tile],
+  matchup: Matchup,
+  zone: Zone,
+  side: Int,
+  position: Position,
+  index: Int,
+) {
+  require have_weight_of(tiles, matchup, zone, band_area(matchup, side, index)), zone.has(position)
+
+  claim open_weight_of(tiles, matchup, position) == band_weight(matchup, side, position, index)
+
+  unfold have_weight_of(tiles, matchup, zone, band_area(matchup, side, index))
+  unfold band_weight(matchup, side, position, index)
+}
+
+pub proof fn bands_make_the_court(matchup: Matchup, side: TileSide, position: Position) {
+  spec bands = band_count(matchup, side)
+  claim range_list(0, bands).sum(index => band_weight(matchup, side, position, index))
+    == matchup.play(position).open_weight()
+
+  prove bands * side >= matchup.rows.size
+  bands_add_up(matchup, side, position, bands)
+}
+
+proof fn bands_add_up(matchup: Matchup, side: TileSide, position: Position, bands: Int) {
+  spec model = matchup.play(position)
+  spec area = Area { ..model.court(), bottom: min(bands * side, matchup.rows.size) }
+
+  require bands >= 0
+  decreases bands
+
+  claim range_list(0, bands).sum(index => band_weight(matchup, side, position, index))
+    == model.total(:open_weight, area)
+
+  if bands == 0 {
+    areas.has_no_rows(area, (row, column) => model.amount(:open_weight, row, column))
+  } else {
+    bands_add_up(matchup, side, position, bands - 1)
+    total_splits(model, area, min((bands - 1) * side, matchup.rows.size))
+    prove band_weight(matchup, side, position, bands - 1) == model.total(:open_weight, Area {
+      ..area,
+      top: min((bands - 1) * side, matchup.rows.size),
+    }) by {
+      unfold band_weight(matchup, side, position, bands - 1)
+    }
+  }
+}
+
+proof fn total_splits(model: Play, area: Area, split_row: Int) {
+  require area.top <= split_row <= area.bottom
+
+  claim model.total(:open_weight, area)
+    == model.total(:open_weight, Area { ..area, bottom: split_row })
+      + model.total(:open_weight, Area { ..area, top: split_row })
+
+  areas.splits_at_row(area, split_row, (row, column) => model.amount(:open_weight, row, column))
+}

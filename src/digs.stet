@@ -1,0 +1,317 @@
+// The defenders' part of scoring: which of a volley's balls each defender in a lineup doesn't dig.
+part proofs/digs
+
+import masks
+import ./arcs { FlightTime }
+import ./boards { Board, Depths, Volley, cell_count, vector_count }
+import ./candidates { Lineup, Place }
+import ./changes { Change, changes_are_of, gained, is_undug }
+import ./court { Coordinate, Extent }
+import ./defense { Team }
+import ./lanes { Floats, Integers, floats, greater, lane_count, lesser, zeros }
+import ./matchup { Matchup }
+import ./sights { Sight, length, offset }
+import ./tally { Tally }
+import ./tiles { Tile, slack_mm }
+
+// A vector of defenders. For the current tile, the distance from each of them to a cell, less that
+// cell's depth, is between `nearest` and `farthest`.
+pub data Squad { xs: Floats, ys: Floats, nearest: Floats = zeros, farthest: Floats = zeros }
+
+// Spare lanes repeat the last defender.
+pub fn squads_of(lineup: Lineup) -> List<Squad> {
+  claim are_squads_of(result, lineup)
+
+  places = lineup.defenders
+  List.filled_by(places.size.ceil_div(lane_count), index => Squad {
+    xs: floats(k => F32(places[min(index * lane_count + k, places.size - 1)].x)),
+    ys: floats(k => F32(places[min(index * lane_count + k, places.size - 1)].y)),
+  })
+}
+
+// Depths are measured from the tile's middle, along the common line of sight.
+pub inline fn face(edit squads: [Squad], tile: Tile, common: Sight, lineup: ProofOnly<Lineup>) {
+  proved require are_squads_of(squads, lineup)
+
+  claim are_squads_of(squads, lineup) and every squad in squads { squad.has_faced(tile, common) }
+
+  for index, edit squad in squads {
+    invariant are_squads_of(squads, lineup)
+      and every done in 0..index { squads[done].has_faced(tile, common) }
+
+    (xs, ys) = (squad.xs, squad.ys)
+    nearest = floats(k => gap(tile.x, tile.y, tile.seen_from(xs[k], ys[k]), common).0)
+    farthest = floats(k => gap(tile.x, tile.y, tile.seen_from(xs[k], ys[k]), common).1)
+    (squad.nearest, squad.farthest) = (nearest, farthest)
+  }
+}
+
+// One defender's `nearest` and `farthest`.
+inline fn gap(xs: Extent, ys: Extent, own: Sight, common: Sight) -> (F32, F32) {
+  (half_width, half_height) = (xs.half_size(), ys.half_size())
+  half_squared_radius = (half_width * half_width + half_height * half_height) / 2
+  turn = (own.across - common.across).abs() * half_width
+    + (own.along - common.along).abs() * half_height
+    + slack_mm
+  (own.distance - turn, own.distance + turn + half_squared_radius * own.per_mm)
+}
+
+// What a defender can do about a volley. One whose gap is below `digs_all` gets to every ball, and
+// one whose gap is above `digs_none` to none.
+data Reaches { squared_ranges: [Integers; vector_count], digs_all: F32, digs_none: F32 }
+
+inline fn Reaches.new(team: Team, depths: Depths, volley: Volley) -> Reaches {
+  proved require are_finite(depths)
+
+  claim result.are_of(team, depths, volley)
+
+  var low = [F32(1e5); lane_count], high = [F32(-1e5); lane_count]
+  for v in 0..vector_count {
+    invariant every k in 0..lane_count { -1e5 <= low[k] <= 1e5 and -1e5 <= high[k] <= 1e5 }
+    invariant every done in 0..v {
+      every k in 0..lane_count {
+        low[k] <= spare(team, volley.times[done][k], depths[done][k]) <= high[k]
+      }
+    }
+
+    spares = floats(k => spare(team, volley.times[v][k], depths[v][k]))
+    prove every k in 0..lane_count { -1e5 <= spares[k] <= 1e5 }
+    (low, high) = (floats(k => lesser(low[k], spares[k])), floats(k => greater(high[k], spares[k])))
+  }
+
+  proof lanes.ends_are_bounds(low, -1e5, 1e5)
+  proof lanes.ends_are_bounds(high, -1e5, 1e5)
+  Reaches {
+    squared_ranges: squared_ranges(team, volley),
+    digs_all: lanes.least(low),
+    digs_none: lanes.greatest(high),
+  }
+}
+
+inline fn spare(team: Team, time: FlightTime, depth: F32) -> F32 {
+  claim if -9000 <= depth <= 9000 { -1e5 <= result <= 1e5 }
+
+  F32(team.defender_range(time)) - depth
+}
+
+inline fn squared_ranges(team: Team, volley: Volley) -> [Integers; vector_count] {
+  claim every cell in 0..cell_count {
+    result[cell / lane_count][cell % lane_count]
+      == boards.signed_square(team.defender_range(volley.time(cell)))
+  }
+
+  volley.squared_ranges(time => team.defender_range(time))
+}
+
+// Adds the balls that each defender doesn't dig.
+pub inline fn add_undug(
+  edit sums: Tally,
+  team: Team,
+  lineup: Lineup,
+  squads: [Squad],
+  board: Board,
+  depths: Depths,
+  volley: Volley,
+  changes: [Change],
+  weight: Int,
+) {
+  spec width = lineup.defenders.size.round_up(lane_count)
+  proved require sums.has_size(lineup.blockers.size, width),
+    changes_are_of(changes, lineup.blockers.size)
+  proved require are_facing(squads, lineup, board, depths)
+
+  claim sums.has_size(lineup.blockers.size, width)
+  claim every blocker in 0..lineup.blockers.size {
+    every defender in 0..lineup.defenders.size {
+      sums.score(blocker, defender)
+        == (old sums).score(blocker, defender)
+          + gained(changes, blocker, undug(team, board, volley, lineup.place(defender)), weight)
+    }
+  }
+
+  prove are_finite(depths) and squads.size == lineup.defenders.size.ceil_div(lane_count) by {
+    unfold are_facing(squads, lineup, board, depths)
+  }
+
+  reaches = Reaches(team, depths, volley)
+  proof gaps_sort_the_squads(reaches, team, lineup, squads, board, depths, volley)
+
+  // If there are many changes, most are to balls that all the defenders dig, or that none does.
+  var never_dug: u64 = 0, ever_open = ~u64(0)
+  if changes.size > 4 {
+    (never_dug, ever_open) =
+      board.beyond_rectangle(reaches.squared_ranges, lineup.zone.defender_x, lineup.zone.defender_y)
+    prove every defender in 0..lineup.defenders.size {
+      is_between(never_dug, reaches.undug(board, lineup.place(defender)), ever_open)
+    } by {
+      lineup.is_in_its_zone(0, defender)
+      rectangle_brackets(
+        reaches,
+        board,
+        lineup.zone.defender_x,
+        lineup.zone.defender_y,
+        lineup.place(defender),
+      )
+    }
+  }
+
+  prove every defender in 0..lineup.defenders.size {
+    is_between(never_dug, reaches.undug(board, lineup.place(defender)), ever_open)
+  }
+
+  disputed = ever_open & ~never_dug
+  spec start = sums
+  for index, change in changes {
+    invariant sums.has_size(lineup.blockers.size, width)
+    invariant every blocker in 0..lineup.blockers.size {
+      every defender in 0..lineup.defenders.size {
+        sums.score(blocker, defender)
+          == start.score(blocker, defender) + gained(
+            changes[..index],
+            blocker,
+            reaches.undug(board, lineup.place(defender)),
+            weight,
+          )
+      }
+    }
+
+    spec before = sums
+    sums.for_all[change.blocker] += weight * change.among(never_dug)
+    add_disputed(
+      edit sums.by_defender[change.blocker],
+      lineup,
+      squads,
+      board,
+      reaches,
+      change,
+      disputed,
+      weight,
+    )
+    prove every blocker in 0..lineup.blockers.size {
+      every defender in 0..lineup.defenders.size {
+        sums.score(blocker, defender)
+          == start.score(blocker, defender) + gained(
+            changes[..index + 1],
+            blocker,
+            reaches.undug(board, lineup.place(defender)),
+            weight,
+          )
+      }
+    } by {
+      cells = reaches.undug(board, lineup.place(defender))
+      change_splits(change, never_dug, cells, ever_open, weight)
+      tally.takes_a_change(before, sums, changes, index, blocker, defender, cells, weight)
+    }
+  }
+}
+
+inline fn add_disputed(
+  edit row: [Int],
+  lineup: Lineup,
+  squads: [Squad],
+  board: Board,
+  reaches: Reaches,
+  change: Change,
+  disputed: u64,
+  weight: Int,
+) {
+  proved require reaches.sort(squads, lineup, board),
+    squads.size == lineup.defenders.size.ceil_div(lane_count),
+    row.size == squads.size * lane_count
+
+  claim every defender in 0..lineup.defenders.size {
+    row[defender]
+      == (old row)[defender]
+        + share(change, disputed, reaches.undug(board, lineup.place(defender)), weight)
+  }
+
+  if (change.now ^ change.before) & disputed == 0 { return }
+  whole = weight * change.among(disputed)
+  spec start = row
+  for index, squad in squads {
+    invariant every defender in 0..lineup.defenders.size {
+      row[defender]
+        == start[defender]
+          + if defender < index * lane_count {
+            share(change, disputed, reaches.undug(board, lineup.place(defender)), weight)
+          } else {
+            0
+          }
+    }
+
+    first = index * lane_count
+    places = lineup.defenders[first..min(first + lane_count, lineup.defenders.size)]
+    prove every k, place in places {
+      reaches.sorts(squad.nearest[k], squad.farthest[k], reaches.undug(board, place))
+    } by {
+      unfold reaches.sort(squads, lineup, board)
+      prove place == lineup.place(first + k)
+    }
+
+    add_squad(
+      edit row[first..first + lane_count],
+      places,
+      squad,
+      board,
+      reaches,
+      change,
+      disputed,
+      weight,
+      whole,
+    )
+  }
+}
+
+inline fn add_squad(
+  edit own: [Int],
+  places: [Place],
+  squad: Squad,
+  board: Board,
+  reaches: Reaches,
+  change: Change,
+  disputed: u64,
+  weight: Int,
+  whole: Int,
+) {
+  require own.size == lane_count, places.size <= lane_count
+  proved require whole == share(change, disputed, ~0, weight)
+  proved require every k, place in places {
+    reaches.sorts(squad.nearest[k], squad.farthest[k], reaches.undug(board, place))
+  }
+
+  claim every k, place in places {
+    own[k] == (old own)[k] + share(change, disputed, reaches.undug(board, place), weight)
+  }
+
+  spec start = own
+  for k in 0..lane_count {
+    own[k] += if squad.nearest[k] > reaches.digs_none { whole } else { 0 }
+  }
+
+  near = masks.bitmask_x16(
+    k => (squad.nearest[k] <= reaches.digs_none) & (squad.farthest[k] >= reaches.digs_all)
+  )
+  var partly = u64(near) & ((u64(1) << places.size) - 1)
+  while partly != 0 {
+    invariant every k in 0..64 {
+      if has_bit(partly, k) { k < places.size }
+    }
+
+    invariant every k, place in places {
+      own[k]
+        == start[k]
+          + if has_bit(partly, k) {
+            0
+          } else {
+            share(change, disputed, reaches.undug(board, place), weight)
+          }
+    }
+
+    k = masks.first_set_bit(partly)
+    partly = masks.clear_first_set_bit(partly)
+    proof unfold reaches.undug(board, places[k])
+    proof unfold share(change, disputed, reaches.undug(board, places[k]), weight)
+    own[k] += weight
+      * change.among(disputed & board.beyond(reaches.squared_ranges, places[k].x, places[k].y))
+  }
+}
