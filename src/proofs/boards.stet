@@ -498,3 +498,27 @@ pub proof fn is_subset(part: u64, whole: u64) {
 
   prove not has_bit(part & ~whole, masks.first_set_bit(part & ~whole))
 }
+
+pub proof fn counts_differ_at(cells: u64, others: u64, at: Cell) {
+  require every cell in 0..cell_count {
+    cell == at or has_bit(cells, cell) == has_bit(others, cell)
+  }
+
+  claim cells.count_ones() - Int(has_bit(cells, at))
+    == others.count_ones() - Int(has_bit(others, at))
+
+  counts_its_bits(cells)
+  counts_its_bits(others)
+  low_counts_differ_at(cells, others, at, cell_count)
+}
+
+proof fn low_counts_differ_at(cells: u64, others: u64, at: Cell, end: Int) {
+  require 0 <= end <= cell_count,
+    every cell in 0..cell_count { cell == at or has_bit(cells, cell) == has_bit(others, cell) }
+  decreases end
+
+  claim ones_below(cells, end) - Int(at < end and has_bit(cells, at))
+    == ones_below(others, end) - Int(at < end and has_bit(others, at))
+
+  if end > 0 { low_counts_differ_at(cells, others, at, end - 1) }
+}

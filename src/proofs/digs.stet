@@ -160,26 +160,25 @@ proof fn offset_is_near(extent: Extent, place: Coordinate) {
 
   claim -4001.0 <= offset(extent, place) <= 4001.0 and 0 <= extent.half_size() <= 4001
   claim offset(extent, place).abs() <= F64(extent.half_size()) * (1.0 + 1.3e-7) + 1e-20
-  claim (F64(F32(place) - extent.middle()) - offset(extent, place)).abs() <= 0.002
+  claim (F64(F32(place) - extent.middle()) - offset(extent, place)).abs() <= 0.0025
 
-  halves_are_near(
-    place,
-    extent.low + extent.high,
-    extent.high - extent.low,
-    2 * place - extent.low - extent.high,
-  )
+  halves_are_near(extent.high - extent.low, 2 * place - extent.low - extent.high)
+  middle_is_near(extent, place)
 }
 
-proof fn halves_are_near(place: Coordinate, sum: i32, size: i32, twice: Int) {
-  require 0 <= sum <= 16_000,
-    0 <= size <= 8000,
-    -size <= twice <= size,
-    -8000 <= twice <= 8000,
-    twice == 2 * place - sum
+proof fn middle_is_near(extent: Extent, place: Coordinate) {
+  require extent.has(place)
+
+  claim (F64(F32(place) - extent.middle()) - offset(extent, place)).abs() <= 0.0025
+
+  sights.way_adds_up(extent, F32(place), place)
+}
+
+proof fn halves_are_near(size: i32, twice: Int) {
+  require 0 <= size <= 8000, -size <= twice <= size, -8000 <= twice <= 8000
 
   claim -4001.0 <= F64(twice) / 2.0 <= 4001.0 and 0 <= F32(size) / 2 <= 4001
   claim (F64(twice) / 2.0).abs() <= F64(F32(size) / 2) * (1.0 + 1.3e-7) + 1e-20
-  claim (F64(F32(place) - F32(sum) / 2) - F64(twice) / 2.0).abs() <= 0.002
 
   cases size == 0
 }
@@ -213,13 +212,13 @@ proof fn sum_is_near(x: F32, y: F32, u: F64, v: F64, a: F32, b: F32) {
     -4001.0 <= v <= 4001.0,
     -1.001 <= a <= 1.001,
     -1.001 <= b <= 1.001
-  require (F64(x) - u).abs() <= 0.002, (F64(y) - v).abs() <= 0.002
+  require (F64(x) - u).abs() <= 0.0025, (F64(y) - v).abs() <= 0.0025
 
   claim -9000 <= y.mul_add(b, x * a) <= 9000
     and (F64(y.mul_add(b, x * a)) - (F64(a) * u + F64(b) * v)).abs() <= 0.007
 
   prove -4002 <= x <= 4002 and -4002 <= y <= 4002
-  prove (F64(a) * (F64(x) - u)).abs() <= 0.0021 and (F64(b) * (F64(y) - v)).abs() <= 0.0021
+  prove (F64(a) * (F64(x) - u)).abs() <= 0.0026 and (F64(b) * (F64(y) - v)).abs() <= 0.0026
 }
 
 proof fn turn_is_enough(own: F32, common: F32, u: F64, half: F32) {
@@ -236,7 +235,20 @@ proof fn turn_is_enough(own: F32, common: F32, u: F64, half: F32) {
 
   prove u.abs() * u.abs()
     <= (F64(half) * (1.0 + 1.3e-7) + 1e-20) * (F64(half) * (1.0 + 1.3e-7) + 1e-20)
-  cases own >= common, u >= 0.0
+  prove u.abs() <= F64(half) + 0.0006
+  product_is_within(F64(own) - F64(common), u, F64(half) + 0.0006)
+  cases own >= common
+}
+
+proof fn product_is_within(factor: F64, number: F64, limit: F64) {
+  require -3.0 <= factor <= 3.0,
+    -5000.0 <= number <= 5000.0,
+    0.0 <= limit <= 5000.0,
+    number.abs() <= limit
+
+  claim (factor * number).abs() <= factor.abs() * limit + 1e-9
+
+  cases factor >= 0.0, number >= 0.0
 }
 
 proof fn bulge_is_enough(half_width: F32, half_height: F32, own: Sight, spread: F64) {

@@ -1,6 +1,6 @@
 part of sights
 
-proof fn way_adds_up(extent: Extent, from: F32, place: Coordinate) {
+pub proof fn way_adds_up(extent: Extent, from: F32, place: Coordinate) {
   spec to_middle = extent.middle() - from
 
   require extent.has(place), 0 <= from <= 8000
