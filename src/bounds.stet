@@ -6,6 +6,7 @@ import masks
 import ./candidates { Pairings }
 import ./court { Extent }
 import ./crossings { Crossings }
+import ./defense { Position }
 import ./lanes { Floats, floats, greater, lane_count, zeros }
 import ./matchup { Matchup }
 import ./ramps { Approaches, Depth, Footprint, Plane, Stands }
@@ -18,6 +19,40 @@ pub fn tile_side(matchup: Matchup, leeway_mm: Int) -> TileSide {
   var side: TileSide = 128
   while side > 4 and (side * cell_mm).pow(2) > 4000 * leeway_mm + 60_000 { side /= 2 }
   side
+}
+
+// Whether a position with this bound leaves more than this weight open.
+pub inline fn rules_out(bound: F32, limit: Int) -> Bool { F64(bound) > F64(limit) }
+
+pub spec fn is_bound(bound: F32, weight: Int) -> Bool {
+  every limit: Int {
+    if weight <= limit { not rules_out(bound, limit) }
+  }
+}
+
+pub spec fn are_bounds(table: [Floats], matchup: Matchup, pairings: Pairings) -> Bool {
+  table.size == pairings.defenders.size and every position: Position {
+    every defender, least in table {
+      every k in 0..lane_count {
+        if pairings.has(k, defender, position) { is_bound(least[k], matchup.open_weight(position)) }
+      }
+    }
+  }
+}
+
+// What the search takes for granted of `least_open`. It's only tested.
+pub spec fn are_sound(matchup: Matchup) -> Bool {
+  opaque
+
+  every pairings: Pairings {
+    every side: TileSide {
+      every parts: Size {
+        if least_open(matchup, pairings, side, parts) returns table {
+          are_bounds(table, matchup, pairings)
+        }
+      }
+    }
+  }
 }
 
 // For each of the defender's rectangles, returns a bound for each of the blocker's stretches, and

@@ -6,29 +6,10 @@ import ./defense { Position, Team }
 import ./samples { any_position, extent_around, likely_attack, likely_team }
 import ./survey { Survey }
 
-fn hull_of(extents: [Extent]) -> Extent {
-  var whole = extents[0]
-  for extent in extents {
-    whole = Extent { low: min(whole.low, extent.low), high: max(whole.high, extent.high) }
-  }
-
-  whole
-}
-
-fn pairings_of(blockers: [Extent], defenders: [(Extent, Extent)]) -> Pairings {
-  zone = Zone {
-    blocker_x: hull_of(blockers),
-    defender_x: hull_of(defenders.map(place => place.0)),
-    defender_y: hull_of(defenders.map(place => place.1)),
-  }
-
-  Pairings { zone, blockers, defenders }
-}
-
 fn expect_bounds_hold(attack: Attack, team: Team) {
   blockers = List.filled_by(sim.one_of([1, 2, 16]), _ => any_position().blocker_x)
   defenders = List.filled_by(sim.one_of([1, 2, 17]), _ => any_position())
-  pairings = pairings_of(
+  pairings = Pairings(
     blockers.map(x => extent_around(x)),
     defenders.map(place => (extent_around(place.defender_x), extent_around(place.defender_y))),
   )
@@ -71,8 +52,7 @@ test "on small tiles, one position's bound is near its score" {
   }
 
   (blocker, defender) = (Extent { low: 1700, high: 1700 }, Extent { low: 5000, high: 5000 })
-  bound =
-    least_open(Matchup(attack, team), pairings_of([blocker], [(defender, defender)]), 4, 1)[0][0]
+  bound = least_open(Matchup(attack, team), Pairings([blocker], [(defender, defender)]), 4, 1)[0][0]
   position = Position { blocker_x: 1700, defender_x: 5000, defender_y: 5000 }
   expect 0.95 < bound / F32(Survey(attack, team, position).open_weight) <= 1
 }

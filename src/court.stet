@@ -29,6 +29,10 @@ pub inline fn Extent.at(place: Coordinate) -> Extent { Extent { low: place, high
 
 pub spec fn Extent.has(self, place: Int) -> Bool { @low <= place <= @high }
 
+pub spec fn Extent.is_within(self, other: Extent) -> Bool {
+  other.low <= @low and @high <= other.high
+}
+
 pub inline fn Extent.middle(self) -> F32 { F32(@low + @high) / 2 }
 pub inline fn Extent.half_size(self) -> F32 { F32(@high - @low) / 2 }
 

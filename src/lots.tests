@@ -8,11 +8,11 @@ fn any_span() -> Span {
 
 test "lots hold each region once, and are no larger than asked" (_run: u8) {
   var regions = List<Region>()
-  Region { blockers: any_span(), xs: any_span(), ys: any_span() }.each_square(2, square => {
+  for square in squares_of([Region { blockers: any_span(), xs: any_span(), ys: any_span() }], 2) {
     if regions.is_empty() or Sim.below(3) > 0 {
       regions.push(Region { ..square, blockers: any_span() })
     }
-  })
+  }
 
   lots = of(regions, 2, 64)
   expect lots.all(lot => 1 <= defender_count(lot) <= 64)

@@ -3,14 +3,15 @@
 // A position is only dropped if its bound is above another's exact score, so ties are kept. The
 // sizes here were found by timing, and can't change the answer.
 import parallel
-import ./bounds
-import ./candidates { Candidates, Region, defender_count, hull, squares_of }
-import ./lanes { lane_count }
+import ./bounds { rules_out }
+import ./candidates { Candidates, Pick, Region, covers, defender_count, hull, squares_of }
+import ./lanes { Floats, lane_count }
 import ./lots { Lot }
 import ./matchup { Matchup }
-import ./scouting { Guess }
+import ./scouting { Guess, is_a_score }
 import ./sieve
 import ./stations { Count, Span }
+import ./tiles
 
 // The rounds end before a square would have both fewer cells and fewer stations on a side than
 // these.
@@ -28,26 +29,118 @@ const min_sifted_cells = 2500
 const min_sifted_defenders = 64
 const max_sifted_defenders = 4096
 
-// Returns regions that hold every position with the least open weight.
-pub fn contenders(matchup: Matchup, candidates: Candidates, cores: Size) -> List<Region> {
+// `limit` is some position's score, and the regions hold every position that's as good.
+pub data Contenders { regions: List<Region>, limit: Int }
+
+pub spec fn is_as_good(matchup: Matchup, candidates: Candidates, pick: Pick, limit: Int) -> Bool {
+  bounds.are_sound(matchup) and matchup.open_weight(candidates.position(pick)) <= limit
+}
+
+pub fn contenders(matchup: Matchup, candidates: Candidates, cores: Size) -> Contenders {
+  claim is_a_score(matchup, candidates, result.limit)
+  claim every pick: Pick {
+    if candidates.all().has(pick) and is_as_good(matchup, candidates, pick, result.limit) {
+      covers(result.regions, pick)
+    }
+  }
+
   all = candidates.all()
   var regions: List<Region> = [all], guess = scouting.guess(matchup, candidates, all, cores)
   for square in square_sides(matchup, candidates) {
-    round = lots.of(regions, square, max_squares_in_lot * square * square)
-    verdicts = parallel.map(
-      round,
-      lot => judge(matchup, candidates, lot, square, guess, cores.ceil_div(round.size)),
-    )
-    regions = verdicts.flat_map(verdict => verdict.kept)
-    if better_lead(verdicts, guess) is some(lead) {
-      guess = guess.improved(matchup, candidates, lead, cores)
+    invariant is_a_score(matchup, candidates, guess.open_weight)
+    invariant every pick: Pick {
+      if all.has(pick) and is_as_good(matchup, candidates, pick, guess.open_weight) {
+        covers(regions, pick)
+      }
+    }
+
+    (kept, lead) = judge_all(matchup, candidates, regions, square, guess, cores)
+    regions = kept
+    if lead is some(better) { guess = guess.improved(matchup, candidates, better, cores) }
+  }
+
+  limit = guess.open_weight
+  Contenders { regions: sift_all(matchup, candidates, regions, limit, cores), limit }
+}
+
+// One round. Returns the regions that it keeps, and any that's worth a new guess.
+fn judge_all(
+  matchup: Matchup,
+  candidates: Candidates,
+  regions: [Region],
+  square: Size,
+  guess: Guess,
+  cores: Size,
+) -> (List<Region>, Region?) {
+  claim every pick: Pick {
+    if covers(regions, pick) and is_as_good(matchup, candidates, pick, guess.open_weight) {
+      covers(result.0, pick)
+    }
+  }
+
+  round = lots.of(regions, square, max_squares_in_lot * square * square)
+  verdicts = parallel.map(
+    round,
+    lot => judge(matchup, candidates, lot, square, guess, cores.ceil_div(round.size)),
+  )
+  prove every pick: Pick {
+    every index, lot in round {
+      if covers(lot, pick) and is_as_good(matchup, candidates, pick, guess.open_weight) {
+        covers(verdicts[index].kept, pick)
+      }
+    }
+  }
+
+  var kept = List<Region>()
+  for index, verdict in verdicts {
+    invariant every pick: Pick {
+      every done in 0..index {
+        if covers(verdicts[done].kept, pick) { covers(kept, pick) }
+      }
+    }
+
+    kept.extend(verdict.kept)
+  }
+
+  (kept, better_lead(verdicts, guess))
+}
+
+fn sift_all(
+  matchup: Matchup,
+  candidates: Candidates,
+  regions: [Region],
+  limit: Int,
+  cores: Size,
+) -> List<Region> {
+  claim every pick: Pick {
+    if covers(regions, pick) and is_as_good(matchup, candidates, pick, limit) {
+      covers(result, pick)
     }
   }
 
   last = lots.of(regions, 16, max_sifted_defenders)
-  parallel
-    .map(last, lot => sift(matchup, candidates, lot, guess.open_weight, cores.ceil_div(last.size)))
-    .flatten()
+  sifted =
+    parallel.map(last, lot => sift(matchup, candidates, lot, limit, cores.ceil_div(last.size)))
+  prove every pick: Pick {
+    every index, lot in last {
+      if covers(lot, pick) and is_as_good(matchup, candidates, pick, limit) {
+        covers(sifted[index], pick)
+      }
+    }
+  }
+
+  var kept = List<Region>()
+  for index, part in sifted {
+    invariant every pick: Pick {
+      every done in 0..index {
+        if covers(sifted[done], pick) { covers(kept, pick) }
+      }
+    }
+
+    kept.extend(part)
+  }
+
+  kept
 }
 
 // How many of the defender's stations are on the side of a region, in each round.
@@ -83,33 +176,219 @@ fn judge(
   guess: Guess,
   cores: Size,
 ) -> Verdict {
+  claim every pick: Pick {
+    if covers(lot, pick) and is_as_good(matchup, candidates, pick, guess.open_weight) {
+      covers(result.kept, pick)
+    }
+  }
+
   side = bounds.tile_side(matchup, (square - 1) * candidates.defender_xs.step)
-  var verdict = Verdict { lead: lot[0] }, blockers = List<Span?>.filled(lot.size, none)
-  for stretches in stretches_of(hull(lot).blockers, square).chunks(lane_count) {
-    table = bounds.least_open(matchup, candidates.pairings(stretches, lot), side, cores)
-    for index, least in table {
-      for k, stretch in stretches {
-        region = Region { ..lot[index], blockers: stretch }
-        if F64(least[k]) > F64(guess.open_weight) or not region.overlaps(lot[index]) { continue }
-        blockers[index] = region.blockers.hull(blockers[index] else region.blockers)
-        if least[k] < verdict.lead_bound { (verdict.lead, verdict.lead_bound) = (region, least[k]) }
-        if region.overlaps(guess.region) { verdict.guess_bound = least[k] }
+  whole = hull(lot).blockers
+  size = stretch_size(whole, square)
+  var verdict = Verdict { lead: lot[0] }
+  var blockers = List<Span?>.filled(lot.size, none)
+  var start = whole.start
+  while start < whole.end {
+    invariant blockers.size == lot.size
+    invariant every pick: Pick {
+      every index, region in lot {
+        if region.has(pick)
+            and pick.blocker < start
+            and is_as_good(matchup, candidates, pick, guess.open_weight) {
+          keeps(blockers[index], pick.blocker)
+        }
+      }
+    }
+
+    vector = whole.part(start, lane_count * size)
+    verdict.judge_vector(
+      edit blockers,
+      matchup,
+      candidates,
+      lot,
+      stretches_of(vector, size),
+      guess,
+      side,
+      cores,
+    )
+    start = vector.end
+  }
+
+  verdict.kept = with_blockers(lot, blockers)
+  verdict
+}
+
+spec fn keeps(blockers: Span?, blocker: Int) -> Bool {
+  blockers is some(span) and span.has(blocker)
+}
+
+// Adds to each region's blockers the stretches that no bound rules out.
+fn Verdict.judge_vector(
+  edit self,
+  edit blockers: [Span?],
+  matchup: Matchup,
+  candidates: Candidates,
+  lot: [Region],
+  stretches: [Span],
+  guess: Guess,
+  side: tiles.TileSide,
+  cores: Size,
+) {
+  require blockers.size == lot.size
+
+  claim every pick: Pick {
+    every index in 0..lot.size {
+      if keeps((old blockers)[index], pick.blocker) { keeps(blockers[index], pick.blocker) }
+    }
+  }
+
+  claim every pick: Pick {
+    every index, region in lot {
+      every stretch in stretches {
+        if region.has(pick)
+            and stretch.has(pick.blocker)
+            and is_as_good(matchup, candidates, pick, guess.open_weight) {
+          keeps(blockers[index], pick.blocker)
+        }
       }
     }
   }
 
-  for index, region in lot {
-    if blockers[index] is some(span) { verdict.kept.push(Region { ..region, blockers: span }) }
+  pairings = candidates.pairings(stretches, lot)
+  table = bounds.least_open(matchup, pairings, side, cores)
+  prove if bounds.are_sound(matchup) { bounds.are_bounds(table, matchup, pairings) } by {
+    unfold bounds.are_sound(matchup)
   }
 
-  verdict
+  for index, region in lot {
+    invariant every pick: Pick {
+      every each in 0..lot.size {
+        if keeps((old blockers)[each], pick.blocker) { keeps(blockers[each], pick.blocker) }
+      }
+    }
+
+    invariant every pick: Pick {
+      every done in 0..index {
+        every stretch in stretches {
+          if lot[done].has(pick)
+              and stretch.has(pick.blocker)
+              and is_as_good(matchup, candidates, pick, guess.open_weight) {
+            keeps(blockers[done], pick.blocker)
+          }
+        }
+      }
+    }
+
+    least = table[index]
+    prove every pick: Pick {
+      every k, stretch in stretches {
+        if region.has(pick)
+            and stretch.has(pick.blocker)
+            and is_as_good(matchup, candidates, pick, guess.open_weight) {
+          not rules_out(least[k], guess.open_weight)
+        }
+      }
+    } by {
+      prove pairings.has(k, index, candidates.position(pick))
+    }
+
+    @judge_region(edit blockers[index], region, stretches, least, guess)
+  }
+}
+
+inline fn Verdict.judge_region(
+  edit self,
+  edit blockers: Span?,
+  whole: Region,
+  stretches: [Span],
+  least: Floats,
+  guess: Guess,
+) {
+  require stretches.size <= lane_count
+
+  claim every pick: Pick {
+    if keeps(old blockers, pick.blocker) { keeps(blockers, pick.blocker) }
+  }
+
+  claim every pick: Pick {
+    every k, stretch in stretches {
+      if whole.has(pick)
+          and stretch.has(pick.blocker)
+          and not rules_out(least[k], guess.open_weight) {
+        keeps(blockers, pick.blocker)
+      }
+    }
+  }
+
+  for k, stretch in stretches {
+    invariant every pick: Pick {
+      if keeps(old blockers, pick.blocker) { keeps(blockers, pick.blocker) }
+    }
+
+    invariant every pick: Pick {
+      every done in 0..k {
+        if whole.has(pick)
+            and stretches[done].has(pick.blocker)
+            and not rules_out(least[done], guess.open_weight) {
+          keeps(blockers, pick.blocker)
+        }
+      }
+    }
+
+    region = Region { ..whole, blockers: stretch }
+    if rules_out(least[k], guess.open_weight) or not region.overlaps(whole) { continue }
+    blockers = stretch.hull(blockers else stretch)
+    if least[k] < @lead_bound { (@lead, @lead_bound) = (region, least[k]) }
+    if region.overlaps(guess.region) { @guess_bound = least[k] }
+  }
+}
+
+// Keeps the regions that have some blockers left, with just those.
+fn with_blockers(regions: [Region], blockers: [Span?]) -> List<Region> {
+  require blockers.size == regions.size
+
+  claim every pick: Pick {
+    every index, region in regions {
+      if region.has(pick) and keeps(blockers[index], pick.blocker) { covers(result, pick) }
+    }
+  }
+
+  var kept = List<Region>()
+  for index, region in regions {
+    invariant every pick: Pick {
+      every done in 0..index {
+        if regions[done].has(pick) and keeps(blockers[done], pick.blocker) { covers(kept, pick) }
+      }
+    }
+
+    if blockers[index] is some(span) { kept.push(Region { ..region, blockers: span }) }
+  }
+
+  kept
 }
 
 // Cuts the blockers as finely as the defenders, within a few vectors, and fills those vectors.
-fn stretches_of(blockers: Span, square: Size) -> List<Span> {
+fn stretch_size(blockers: Span, square: Size) -> Size {
   vectors = min(blockers.size().ceil_div(lane_count * square), max_blocker_vectors)
-  var stretches = List<Span>()
-  blockers.each_part(blockers.size().ceil_div(lane_count * vectors), part => stretches.push(part))
+  blockers.size().ceil_div(lane_count * vectors)
+}
+
+fn stretches_of(blockers: Span, size: Size) -> List<Span> {
+  claim every blocker in blockers.start..blockers.end {
+    any stretch in result { stretch.has(blocker) }
+  }
+
+  var stretches = List<Span>(), start = blockers.start
+  while start < blockers.end {
+    invariant every blocker in blockers.start..start {
+      any stretch in stretches { stretch.has(blocker) }
+    }
+
+    next = blockers.part(start, size)
+    stretches.push(next)
+    start = next.end
+  }
+
   stretches
 }
 
@@ -130,22 +409,45 @@ fn sift(
   limit: Int,
   cores: Size,
 ) -> List<Region> {
-  blockers = hull(lot).blockers
+  claim every pick: Pick {
+    if covers(lot, pick) and is_as_good(matchup, candidates, pick, limit) { covers(result, pick) }
+  }
+
   if matchup.attack.grid.cell_count() < min_sifted_cells
-      or blockers.size() > max_sifted_blockers
+      or hull(lot).blockers.size() > max_sifted_blockers
       or defender_count(lot) < min_sifted_defenders {
     return lot
   }
 
   singles = squares_of(lot, 1)
-  least = sieve.least_scores(matchup, candidates.lineup(singles), cores)
-  var kept = List<Region>()
-  for defender, region in singles {
-    first = least.find_where(scores => scores[defender] <= limit) else continue
-    last = least.find_last_where(scores => scores[defender] <= limit) else first
-    span = Span { start: Count(blockers.start + first), end: Count(blockers.start + last + 1) }
-    kept.push(Region { ..region, blockers: span })
+  (lineup, start) = (candidates.lineup(singles), hull(singles).blockers.start)
+  least = sieve.least_scores(matchup, lineup, cores)
+  blockers =
+    List.filled_by(singles.size, defender => blockers_within(least, defender, limit, start))
+  prove every pick: Pick {
+    every defender, single in singles {
+      if single.has(pick) and is_as_good(matchup, candidates, pick, limit) {
+        keeps(blockers[defender], pick.blocker)
+      }
+    }
+  } by {
+    prove lineup.has(pick.blocker - start, defender)
+      and lineup.at(pick.blocker - start, defender) == candidates.position(pick)
+    prove least[pick.blocker - start][defender] <= limit
   }
 
-  kept
+  with_blockers(singles, blockers)
+}
+
+// The first row of `least` is for the blocker at `start`.
+fn blockers_within(least: [List<Int>], defender: Size, limit: Int, start: Count) -> Span? {
+  proved require every scores in least { defender < scores.size }
+
+  claim every row, scores in least {
+    if scores[defender] <= limit { keeps(result, start + row) }
+  }
+
+  first = try least.find_where(scores => scores[defender] <= limit)
+  last = least.find_last_where(scores => scores[defender] <= limit) else first
+  Span { start: Count(start + first), end: Count(start + last + 1) }
 }

@@ -7,8 +7,6 @@ import ./samples { any_position, likely_attack, likely_team }
 import ./scoring
 import ./stations { Stations, Step }
 
-fn Span.has(self, index: Int) -> Bool { @start <= index < @end }
-
 fn any_candidates() -> Candidates {
   position = any_position()
   Candidates {
@@ -26,18 +24,18 @@ fn expect_no_contender_dropped(matchup: Matchup) {
   candidates = any_candidates()
   table = scoring.scores(matchup, candidates.lineup([candidates.all()]), 1)
   least = table.flatten().min()
-  kept = contenders(matchup, candidates, 2)
+  kept = contenders(matchup, candidates, 2).regions
   per_row = candidates.defender_xs.count
   var kept_blockers = List.filled(candidates.all().defender_count(), Span { start: 0, end: 0 })
-  for region in kept {
-    region.each_square(1, one => {
-      kept_blockers[one.ys.start * per_row + one.xs.start] = one.blockers
-    })
+  for one in squares_of(kept, 1) {
+    kept_blockers[one.ys.start * per_row + one.xs.start] = one.blockers
   }
 
   for blocker, scores in table {
     for defender, score in scores {
-      if score == least { expect kept_blockers[defender].has(blocker) }
+      if score == least {
+        expect kept_blockers[defender].start <= blocker < kept_blockers[defender].end
+      }
     }
   }
 }

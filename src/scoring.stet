@@ -21,9 +21,7 @@ pub fn scores(matchup: Matchup, lineup: Lineup, parts: Size) -> List<List<Int>> 
   claim result.size == lineup.blockers.size
     and every row in result { row.size == lineup.defenders.size }
   claim every blocker, row in result {
-    every defender, score in row {
-      score == matchup.play(lineup.at(blocker, defender)).open_weight()
-    }
+    every defender, score in row { score == matchup.open_weight(lineup.at(blocker, defender)) }
   }
 
   hands = min(parts, tiles.band_count(matchup, boards.side))
@@ -32,8 +30,7 @@ pub fn scores(matchup: Matchup, lineup: Lineup, parts: Size) -> List<List<Int>> 
   table = totals(tallies, lineup, proof_only(lineup.defenders.size.round_up(lane_count)))
   prove every blocker in 0..lineup.blockers.size {
     every defender in 0..lineup.defenders.size {
-      total_score(all, blocker, defender)
-        == matchup.play(lineup.at(blocker, defender)).open_weight()
+      total_score(all, blocker, defender) == matchup.open_weight(lineup.at(blocker, defender))
     }
   } by {
     bands = tiles.band_count(matchup, boards.side)

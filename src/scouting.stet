@@ -1,6 +1,7 @@
 // Finds a good position quickly, so that the search has a score to beat.
 import ./bounds
 import ./candidates { Candidates, Region }
+import ./defense { Position }
 import ./lanes { lane_count }
 import ./matchup { Matchup }
 import ./scoring
@@ -11,9 +12,17 @@ const zoom = 4
 // A region of one position, and its exact score.
 pub data Guess { region: Region, open_weight: Int }
 
+pub spec fn is_a_score(matchup: Matchup, candidates: Candidates, weight: Int) -> Bool {
+  any position: Position {
+    candidates.has(position) and matchup.open_weight(position) == weight
+  }
+}
+
 // Looks at the window, and then ever more closely around the sample that has the lowest bound.
 pub fn guess(matchup: Matchup, candidates: Candidates, window: Region, cores: Size) -> Guess {
   decreases window.blockers.size() + window.xs.size() + window.ys.size()
+
+  claim is_a_score(matchup, candidates, result.open_weight)
 
   blockers = window.blockers.samples(lane_count)
   defenders = window.ys.samples(samples_per_side).flat_map(ys => {
@@ -26,8 +35,7 @@ pub fn guess(matchup: Matchup, candidates: Candidates, window: Region, cores: Si
   blocker = estimates[defender].find_min_by(least => least) else panic("there's a sample")
   best = Region { ..defenders[defender], blockers: blockers[blocker] }
   if blockers.size == window.blockers.size() and defenders.size == window.defender_count() {
-    scores = scoring.scores(matchup, candidates.lineup([best]), cores)
-    return Guess { region: best, open_weight: scores[0][0] }
+    return Guess { region: best, open_weight: score(matchup, candidates, best, cores) }
   }
 
   closer = Region {
@@ -39,6 +47,15 @@ pub fn guess(matchup: Matchup, candidates: Candidates, window: Region, cores: Si
   guess(matchup, candidates, closer, cores)
 }
 
+fn score(matchup: Matchup, candidates: Candidates, single: Region, cores: Size) -> Int {
+  claim is_a_score(matchup, candidates, result)
+
+  lineup = candidates.lineup([single])
+  scores = scoring.scores(matchup, lineup, cores)
+  prove candidates.has(lineup.at(0, 0)) and scores[0][0] == matchup.open_weight(lineup.at(0, 0))
+  scores[0][0]
+}
+
 // Returns the better of a guess so far and one in or around this region.
 pub fn Guess.improved(
   self,
@@ -47,6 +64,9 @@ pub fn Guess.improved(
   lead: Region,
   cores: Size,
 ) -> Guess {
+  claim result == self
+    or (result.open_weight < @open_weight and is_a_score(matchup, candidates, result.open_weight))
+
   window = Region {
     blockers: candidates.blocker_xs.around(
       lead.blockers,

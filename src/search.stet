@@ -21,7 +21,7 @@ data Choice { position: Position, open_weight: Int }
 
 pub fn recommend(attack: Attack, team: Team, candidates: Candidates) -> Recommendation {
   (matchup, cores) = (Matchup(attack, team), machine.count())
-  contenders = lots.of(pruning.contenders(matchup, candidates, cores), 4, max_lineup_size)
+  contenders = lots.of(pruning.contenders(matchup, candidates, cores).regions, 4, max_lineup_size)
   choice = best_choice(matchup, candidates, contenders, cores)
   chart = Chart(attack, team, choice.position)
   if chart.open_weight != choice.open_weight { panic("the search's score isn't the map's") }

@@ -37,9 +37,7 @@ pub fn least_scores(matchup: Matchup, lineup: Lineup, parts: Size) -> List<List<
   claim result.size == lineup.blockers.size
     and every row in result { row.size == lineup.defenders.size }
   claim every blocker, row in result {
-    every defender, bound in row {
-      bound <= matchup.play(lineup.at(blocker, defender)).open_weight()
-    }
+    every defender, bound in row { bound <= matchup.open_weight(lineup.at(blocker, defender)) }
   }
 
   bands = parallel.filled_by(
@@ -53,8 +51,7 @@ pub fn least_scores(matchup: Matchup, lineup: Lineup, parts: Size) -> List<List<
   table = totals(tallies, lineup, proof_only(lineup.defenders.size))
   prove every blocker in 0..lineup.blockers.size {
     every defender in 0..lineup.defenders.size {
-      total_score(all, blocker, defender)
-        <= matchup.play(lineup.at(blocker, defender)).open_weight()
+      total_score(all, blocker, defender) <= matchup.open_weight(lineup.at(blocker, defender))
     }
   } by {
     position = lineup.at(blocker, defender)

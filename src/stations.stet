@@ -14,10 +14,26 @@ pub type Stations { first: Coordinate, pub readonly step: Step, pub readonly cou
 
 // From 0, as far as the court goes.
 pub fn Stations.spaced(step: Step) -> Stations {
+  claim every place: Coordinate { result.has(place) == (place % step == 0) } by {
+    prove place / step <= side_mm / step
+    prove if place % step == 0 { result.place(place / step) == place } by {
+      unfold result.place(place / step)
+    }
+
+    prove every index in 0..result.count { result.place(index) % step == 0 } by {
+      prove index * step <= side_mm
+      unfold result.place(index)
+    }
+  }
+
   Stations { first: 0, step, count: side_mm / step + 1 }
 }
 
 pub fn Stations.only(place: Coordinate) -> Stations {
+  claim every other: Coordinate { result.has(other) == (other == place) } by {
+    unfold result.place(0)
+  }
+
   Stations { first: place, step: side_mm, count: 1 }
 }
 
@@ -34,6 +50,10 @@ pub spec fn Stations.place(self, index: Int) -> Coordinate {
   opaque
 
   Coordinate(min(max(@first + index * @step, 0), side_mm))
+}
+
+pub spec fn Stations.has(self, place: Int) -> Bool {
+  any index in 0..@count { @place(index) == place }
 }
 
 pub proof fn places_rise(stations: Stations, index: Int, later: Int) {
@@ -58,11 +78,11 @@ pub fn Span.hull(self, other: Span) -> Span {
   Span { start: min(@start, other.start), end: max(@end, other.end) }
 }
 
-// Cuts it into parts of this size, of which the last may be short.
-pub inline fn Span.each_part(self, size: Size, visit: fn(Span)) {
-  for start in Int(@start)..@end by size {
-    visit(Span { start: Count(start), end: Count(min(start + size, @end)) })
-  }
+pub spec fn Span.has(self, index: Int) -> Bool { @start <= index < @end }
+
+// The part of it that starts here, and has this size if there's room.
+pub inline fn Span.part(self, start: Count, size: Size) -> Span {
+  Span { start, end: Count(min(start + size, @end)) }
 }
 
 // Up to this many spans of one, spread evenly over it.

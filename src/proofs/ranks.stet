@@ -29,6 +29,12 @@ pub spec fn Matchup.play(self, position: Position) -> Play {
   Play { attack: @attack, team: @team, position }
 }
 
+pub spec fn Matchup.open_weight(self, position: Position) -> Int {
+  opaque
+
+  @play(position).open_weight()
+}
+
 pub spec fn Matchup.shot(self, rank: Int) -> Shot {
   if 0 <= rank < @shots.size { @shots[rank] } else { Shot { speed: 1, weight: 1 } }
 }

@@ -783,10 +783,11 @@ pub proof fn tiles_make_their_band(
 pub proof fn bands_make_the_court(matchup: Matchup, side: TileSide, position: Position) {
   spec bands = band_count(matchup, side)
   claim range_list(0, bands).sum(index => band_weight(matchup, side, position, index))
-    == matchup.play(position).open_weight()
+    == matchup.open_weight(position)
 
   prove bands * side >= matchup.rows.size
   bands_add_up(matchup, side, position, bands)
+  unfold matchup.open_weight(position)
 }
 
 proof fn bands_add_up(matchup: Matchup, side: TileSide, position: Position, bands: Int) {
