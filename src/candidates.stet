@@ -40,6 +40,26 @@ pub spec fn Region.has(self, pick: Pick) -> Bool {
   @blockers.has(pick.blocker) and @xs.has(pick.x) and @ys.has(pick.y)
 }
 
+pub proof fn Candidates.picks_it(self, position: Position) {
+  require @has(position)
+
+  claim any pick: Pick { @all().has(pick) and @position(pick) == position }
+
+  prove every blocker in 0..@blocker_xs.count {
+    every x in 0..@defender_xs.count {
+      every y in 0..@defender_ys.count {
+        if @blocker_xs.place(blocker) == position.blocker_x
+            and @defender_xs.place(x) == position.defender_x
+            and @defender_ys.place(y) == position.defender_y {
+          any pick: Pick { @all().has(pick) and @position(pick) == position }
+        }
+      }
+    }
+  } by {
+    prove @all().has(Pick { blocker, x, y }) and @position(Pick { blocker, x, y }) == position
+  }
+}
+
 pub spec fn covers(regions: [Region], pick: Pick) -> Bool {
   any region in regions { region.has(pick) }
 }
@@ -363,6 +383,11 @@ pub fn Lineup.position(self, blocker: Size, defender: Size) -> Position {
 
 pub spec fn Lineup.has(self, blocker: Int, defender: Int) -> Bool {
   0 <= blocker < @blockers.size and 0 <= defender < @defenders.size
+}
+
+pub spec fn Lineup.offers(self, position: Position) -> Bool {
+  @blockers.has(position.blocker_x)
+    and @defenders.has(Place { x: position.defender_x, y: position.defender_y })
 }
 
 pub spec fn Lineup.place(self, defender: Int) -> Place {

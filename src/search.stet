@@ -4,14 +4,17 @@ import cores as machine
 import parallel
 import ./arcs { Contact }
 import ./attack { Attack }
-import ./candidates { Candidates, Lineup }
+import ./bounds
+import ./candidates { Candidates, Lineup, Pick, covers }
 import ./chart { Chart }
 import ./court { side_mm }
 import ./defense { Position, Team }
 import ./lots { Lot }
 import ./matchup { Matchup }
+import ./play { Play }
 import ./pruning
 import ./scoring
+import ./scouting
 
 const max_lineup_size = 1024
 
@@ -20,70 +23,199 @@ pub data Recommendation { position: Position, chart: Chart }
 data Choice { position: Position, open_weight: Int }
 
 pub fn recommend(attack: Attack, team: Team, candidates: Candidates) -> Recommendation {
-  (matchup, cores) = (Matchup(attack, team), machine.count())
-  contenders = lots.of(pruning.contenders(matchup, candidates, cores).regions, 4, max_lineup_size)
-  choice = best_choice(matchup, candidates, contenders, cores)
+  claim candidates.has(result.position)
+  claim result.chart.shows(Play { attack, team, position: result.position })
+  claim if bounds.are_sound(Matchup(attack, team)) {
+    is_best(result.position, attack, team, candidates)
+  }
+
+  matchup = Matchup(attack, team)
+  choice = best_choice(matchup, candidates, machine.count())
   chart = Chart(attack, team, choice.position)
   if chart.open_weight != choice.open_weight { panic("the search's score isn't the map's") }
+  prove every other: Position {
+    if is_preferred(matchup, choice.position, other) {
+      is_no_worse(choice.position, other, attack, team)
+    }
+  } by {
+    unfold is_preferred(matchup, choice.position, other)
+    unfold matchup.open_weight(choice.position)
+    unfold matchup.open_weight(other)
+  }
+
   Recommendation { position: choice.position, chart }
 }
 
-fn best_choice(matchup: Matchup, candidates: Candidates, contenders: [Lot], cores: Size) -> Choice {
-  claim every lot in contenders {
-    is_no_more_than_any(
-      result.open_weight,
-      scoring.scores(matchup, candidates.lineup(lot), cores.ceil_div(contenders.size)),
-    )
+pub spec fn is_best(
+  position: Position,
+  attack: Attack,
+  team: Team,
+  candidates: Candidates,
+) -> Bool {
+  every other: Position {
+    if candidates.has(other) { is_no_worse(position, other, attack, team) }
+  }
+}
+
+// Whether it leaves less open, or as much and is no odder.
+spec fn is_no_worse(position: Position, other: Position, attack: Attack, team: Team) -> Bool {
+  (own, others) = (
+    Play { attack, team, position }.open_weight(),
+    Play { attack, team, position: other }.open_weight(),
+  )
+  own < others or (own == others and is_no_odder(position, other, attack.contact))
+}
+
+fn best_choice(matchup: Matchup, candidates: Candidates, cores: Size) -> Choice {
+  claim result.is_scored(matchup) and candidates.has(result.position)
+  claim every other: Position {
+    if candidates.has(other) and bounds.are_sound(matchup) {
+      is_preferred(matchup, result.position, other)
+    }
+  }
+
+  contenders = pruning.contenders(matchup, candidates, cores)
+  best = best_in_lots(matchup, candidates, lots.of(contenders.regions, 4, max_lineup_size), cores)
+  prove every pick: Pick {
+    if covers(contenders.regions, pick) {
+      is_preferred(matchup, best.position, candidates.position(pick))
+    }
+  }
+
+  proof the_rest_are_worse(matchup, candidates, best.position, contenders.limit)
+  best
+}
+
+fn best_in_lots(
+  matchup: Matchup,
+  candidates: Candidates,
+  contenders: [Lot],
+  cores: Size,
+) -> Choice {
+  claim result.is_scored(matchup) and candidates.has(result.position)
+  claim every pick: Pick {
+    every lot in contenders {
+      if covers(lot, pick) {
+        is_preferred(matchup, result.position, candidates.position(pick))
+      }
+    }
   }
 
   choices = parallel.map(
     contenders,
-    lot => best_in_lineup(matchup, candidates.lineup(lot), cores.ceil_div(contenders.size)),
+    lot => best_in_lot(matchup, candidates, lot, cores.ceil_div(contenders.size)),
   )
   var best = choices[0]
   for index, choice in choices {
-    invariant every earlier in 0..index { best.open_weight <= choices[earlier].open_weight }
+    invariant best.is_scored(matchup) and candidates.has(best.position)
+    invariant every earlier in 0..index { best.outdoes(choices[earlier], matchup) }
 
-    if choice.beats(best, matchup.attack.contact) { best = choice }
+    best = best.or_better(choice, matchup)
+  }
+
+  prove every pick: Pick {
+    every index, lot in contenders {
+      if covers(lot, pick) {
+        is_preferred(matchup, choices[index].position, candidates.position(pick))
+      }
+    }
+  }
+
+  best
+}
+
+fn best_in_lot(matchup: Matchup, candidates: Candidates, lot: Lot, parts: Size) -> Choice {
+  claim result.is_scored(matchup) and candidates.has(result.position)
+  claim every pick: Pick {
+    if covers(lot, pick) {
+      is_preferred(matchup, result.position, candidates.position(pick))
+    }
+  }
+
+  lineup = candidates.lineup(lot)
+  best = best_in_lineup(matchup, lineup, parts)
+  prove every pick: Pick {
+    if covers(lot, pick) { lineup.offers(candidates.position(pick)) }
   }
 
   best
 }
 
 fn best_in_lineup(matchup: Matchup, lineup: Lineup, parts: Size) -> Choice {
-  claim is_no_more_than_any(result.open_weight, scoring.scores(matchup, lineup, parts))
+  claim result.is_scored(matchup) and lineup.offers(result.position)
+  claim every other: Position {
+    if lineup.offers(other) { is_preferred(matchup, result.position, other) }
+  }
 
   (table, contact) = (scoring.scores(matchup, lineup, parts), matchup.attack.contact)
 
   // Starting with the blocker who wins ties lets most of the others be passed over.
   nearest =
     lineup.blockers.find_min_by(x => gap_to_attacker(x, contact)) else panic("there's a blocker")
-  var best = best_with(lineup, nearest, table[nearest], contact)
+  var best = best_with(matchup, lineup, nearest, table[nearest])
   for blocker, scores in table {
+    invariant best.is_scored(matchup) and lineup.offers(best.position)
+    invariant every done in 0..blocker {
+      every defender in 0..lineup.defenders.size {
+        is_preferred(matchup, best.position, lineup.at(done, defender))
+      }
+    }
+
     loses_ties = gap_to_attacker(lineup.blockers[blocker], contact)
       > gap_to_attacker(best.position.blocker_x, contact)
-    if not has_any_below(scores, best.open_weight + Int(not loses_ties)) { continue }
-    choice = best_with(lineup, blocker, scores, contact)
-    if choice.beats(best, contact) { best = choice }
+    if has_any_below(scores, best.open_weight + Int(not loses_ties)) {
+      best = best.or_better(best_with(matchup, lineup, blocker, scores), matchup)
+    } else {
+      prove every defender in 0..lineup.defenders.size {
+        is_preferred(matchup, best.position, lineup.at(blocker, defender))
+      } by {
+        prove scores[defender] >= best.open_weight + Int(not loses_ties)
+        unfold is_preferred(matchup, best.position, lineup.at(blocker, defender))
+        unfold is_no_odder(best.position, lineup.at(blocker, defender), contact)
+      }
+    }
   }
 
   best
 }
 
-fn best_with(lineup: Lineup, blocker: Size, scores: [Int], contact: Contact) -> Choice {
-  claim every score in scores { result.open_weight <= score }
+fn best_with(matchup: Matchup, lineup: Lineup, blocker: Size, scores: [Int]) -> Choice {
+  proved require every defender, score in scores {
+    score == matchup.open_weight(lineup.at(blocker, defender))
+  }
+
+  claim result.is_scored(matchup) and lineup.offers(result.position)
+  claim every defender in 0..scores.size {
+    is_preferred(matchup, result.position, lineup.at(blocker, defender))
+  }
 
   var best = Choice { position: lineup.position(blocker, 0), open_weight: scores[0] }
   for defender, open_weight in scores {
+    invariant best.is_scored(matchup) and lineup.offers(best.position)
+    invariant every done in 0..defender {
+      is_preferred(matchup, best.position, lineup.at(blocker, done))
+    }
+
+    proof unfold is_preferred(matchup, best.position, lineup.at(blocker, defender))
     if open_weight > best.open_weight { continue }
-    choice = Choice { position: lineup.position(blocker, defender), open_weight }
-    if choice.beats(best, contact) { best = choice }
+    best =
+      best.or_better(Choice { position: lineup.position(blocker, defender), open_weight }, matchup)
   }
 
   best
 }
 
 simd fn has_any_below(scores: [Int], limit: Int) -> Bool { scores.any(score => score < limit) }
+
+inline fn Choice.or_better(self, other: Choice, matchup: Matchup) -> Choice {
+  proved require @is_scored(matchup), other.is_scored(matchup)
+
+  claim result == self or result == other
+  claim result.outdoes(self, matchup) and result.outdoes(other, matchup)
+
+  proof beating_is_preferring(other, self, matchup)
+  if other.beats(self, matchup.attack.contact) { other } else { self }
+}
 
 fn Choice.beats(self, other: Choice, contact: Contact) -> Bool {
   if @open_weight != other.open_weight { return @open_weight < other.open_weight }
@@ -106,8 +238,99 @@ fn oddness(position: Position, contact: Contact) -> (Int, Int, Int, Int, Int) {
 
 fn gap_to_attacker(blocker_x: Int, contact: Contact) -> Int { (blocker_x - contact.x.units).abs() }
 
-spec fn is_no_more_than_any(open_weight: Int, table: [List<Int>]) -> Bool {
-  every scores in table {
-    every score in scores { open_weight <= score }
+spec fn is_no_odder(position: Position, other: Position, contact: Contact) -> Bool {
+  opaque
+
+  oddness(position, contact) <= oddness(other, contact)
+}
+
+// `is_no_worse`, in a form that the prover doesn't look into.
+spec fn is_preferred(matchup: Matchup, position: Position, other: Position) -> Bool {
+  opaque
+
+  (own, others) = (matchup.open_weight(position), matchup.open_weight(other))
+  own < others or (own == others and is_no_odder(position, other, matchup.attack.contact))
+}
+
+spec fn Choice.is_scored(self, matchup: Matchup) -> Bool {
+  @open_weight == matchup.open_weight(@position)
+}
+
+// Whether it's preferred to the other, and to all that the other is preferred to.
+spec fn Choice.outdoes(self, other: Choice, matchup: Matchup) -> Bool {
+  is_preferred(matchup, @position, other.position) and every third: Position {
+    if is_preferred(matchup, other.position, third) { is_preferred(matchup, @position, third) }
+  }
+}
+
+proof fn beating_is_preferring(choice: Choice, other: Choice, matchup: Matchup) {
+  spec contact = matchup.attack.contact
+  spec winner = if choice.beats(other, contact) { choice } else { other }
+
+  require choice.is_scored(matchup), other.is_scored(matchup)
+
+  claim winner.outdoes(choice, matchup) and winner.outdoes(other, matchup)
+
+  prove is_preferred(matchup, winner.position, choice.position) by {
+    unfold is_preferred(matchup, winner.position, choice.position)
+    unfold is_no_odder(winner.position, choice.position, contact)
+  }
+
+  prove is_preferred(matchup, winner.position, other.position) by {
+    unfold is_preferred(matchup, winner.position, other.position)
+    unfold is_no_odder(winner.position, other.position, contact)
+  }
+
+  preferences_chain(matchup, winner.position, choice.position)
+  preferences_chain(matchup, winner.position, other.position)
+}
+
+proof fn preferences_chain(matchup: Matchup, first: Position, second: Position) {
+  spec contact = matchup.attack.contact
+
+  require is_preferred(matchup, first, second)
+
+  claim every third: Position {
+    if is_preferred(matchup, second, third) { is_preferred(matchup, first, third) }
+  } by {
+    oddness_chains(first, second, third, contact)
+    unfold is_preferred(matchup, first, second)
+    unfold is_preferred(matchup, second, third)
+    unfold is_preferred(matchup, first, third)
+  }
+}
+
+proof fn oddness_chains(first: Position, second: Position, third: Position, contact: Contact) {
+  claim if is_no_odder(first, second, contact) and is_no_odder(second, third, contact) {
+    is_no_odder(first, third, contact)
+  }
+
+  unfold is_no_odder(first, second, contact)
+  unfold is_no_odder(second, third, contact)
+  unfold is_no_odder(first, third, contact)
+}
+
+// The position whose score is the limit was kept, so the best one is within the limit too.
+proof fn the_rest_are_worse(matchup: Matchup, candidates: Candidates, best: Position, limit: Int) {
+  require scouting.is_a_score(matchup, candidates, limit)
+  require every pick: Pick {
+    if candidates.all().has(pick) and pruning.is_as_good(matchup, candidates, pick, limit) {
+      is_preferred(matchup, best, candidates.position(pick))
+    }
+  }
+
+  claim every other: Position {
+    if candidates.has(other) and bounds.are_sound(matchup) { is_preferred(matchup, best, other) }
+  } by {
+    unfold is_preferred(matchup, best, other)
+  }
+
+  prove every other: Position {
+    if candidates.has(other) and bounds.are_sound(matchup) and matchup.open_weight(other) <= limit {
+      is_preferred(matchup, best, other) and matchup.open_weight(best) <= limit
+    }
+  } by {
+    candidates.picks_it(other)
+    unfold is_preferred(matchup, best, other)
   }
 }
