@@ -58,8 +58,12 @@ pub fn Chart.new(attack: Attack, team: Team, position: Position) -> Chart {
 pub spec fn Chart.shows(self, model: Play) -> Bool {
   (every sand: Sand { @counts[Int(sand)] == model.count(sand) })
     and @open_weight == model.open_weight()
-    and @shades.size == picture.rows
-    and every row in 0..picture.rows { are_shades_of(@shades[row], model, row) }
+    and is_picture_of(@shades, model)
+}
+
+pub spec fn is_picture_of(shades: [List<Shade>], model: Play) -> Bool {
+  shades.size == picture.rows
+    and every row in 0..picture.rows { are_shades_of(shades[row], model, row) }
 }
 
 // Each character shows the worst of the cells that it touches.

@@ -1,12 +1,15 @@
 import cli
+import colors { ColorSupport }
 import io
 import terminal
 import ./arcs { Contact, ContactX, Height, OffNet }
 import ./attack { Attack, Shot, max_shots }
 import ./candidates { Candidates }
+import ./chart { is_picture_of }
 import ./court { CellSize, Coordinate, Grid, Meters, OnCourt }
 import ./defense { BlockWidth, Delay, Reach, RunSpeed, Team }
 import ./picture
+import ./play { Play }
 import ./report
 import ./search { Recommendation }
 import ./stations { Stations, Step }
@@ -92,19 +95,37 @@ fn Options.stations(self, kept_at: OnCourt?) -> Stations {
   Stations.only(Coordinate(place.units))
 }
 
-fn main() -> u8 {
-  options = cli.read<Options>("open-sand") catch e { return cli.report(e) }
-  (attack, team, candidates) = (options.attack(), options.team(), options.candidates())
-  Recommendation { position, chart } = search.recommend(attack, team, candidates)
+fn advice(attack: Attack, team: Team, candidates: Candidates, palette: ColorSupport) -> Text {
+  // The picture and the numbers are those of the position that's named.
+  claim before picture.draw(drawn_attack, drawn_team, drawn, shades, _) {
+    (drawn_attack, drawn_team) == (attack, team)
+      and is_picture_of(shades, Play { attack, team, position: drawn })
+  }
 
-  palette = terminal.palette(:output)
+  claim before report.positions(named, _) {
+    candidates.has(named) and picture.draw(position: named) called
+  }
+
+  claim before report.totals(_, counted, _) {
+    every report.positions(named, _) returned _ {
+      counted.shows(Play { attack, team, position: named })
+    }
+  }
+
+  Recommendation { position, chart } = search.recommend(attack, team, candidates)
   sections = [
     picture.draw(attack, team, position, chart.shades, palette),
     report.positions(position, candidates.count()),
     report.totals(attack, chart, palette),
   ]
 
-  io.with_stdout(add => add(sections.join("\n"))) catch e {
+  sections.join("\n")
+}
+
+fn main() -> u8 {
+  options = cli.read<Options>("open-sand") catch e { return cli.report(e) }
+  text = advice(options.attack(), options.team(), options.candidates(), terminal.palette(:output))
+  io.with_stdout(add => add(text)) catch e {
     return io.report(1, "open-sand: output was lost: {e}")
   }
 
