@@ -204,3 +204,55 @@ pub proof fn scales(
   adds(area, factor, part, (_, _) => 0, whole)
   is_bounded(area, 0, (_, _) => 0)
 }
+
+// How many of the numbers from `left` up to `right` are also from `start` up to `end`.
+pub spec fn overlap(left: Int, right: Int, start: Int, end: Int) -> Int {
+  max(min(right, end) - max(left, start), 0)
+}
+
+pub proof fn fits_in_a_run(left: Int, right: Int, start: Int, end: Int, amount: fn(Int) -> Int) {
+  require every index in left..right { 0 <= amount(index) <= Int(start <= index < end) }
+  decreases max(right - left, 0)
+
+  claim 0 <= range_list(left, right).sum(index => amount(index)) <= overlap(left, right, start, end)
+
+  if left < right { fits_in_a_run(left, right - 1, start, end, amount) }
+}
+
+// The run has a gap from `gap_start` up to `gap_end`.
+pub proof fn fills_a_run(
+  left: Int,
+  right: Int,
+  start: Int,
+  end: Int,
+  gap_start: Int,
+  gap_end: Int,
+  amount: fn(Int) -> Int,
+) {
+  require every index in left..right {
+    amount(index) >= Int(start <= index < end and not (gap_start <= index < gap_end))
+  }
+
+  decreases max(right - left, 0)
+
+  claim range_list(left, right).sum(index => amount(index))
+    >= overlap(left, right, start, end)
+      - overlap(left, right, max(start, gap_start), min(end, gap_end))
+
+  if left < right {
+    fills_a_run(left, right - 1, start, end, gap_start, gap_end, amount)
+  }
+}
+
+pub proof fn gains_a_row(area: Area, amount: fn(Int, Int) -> Int) {
+  spec taller = Area { ..area, bottom: area.bottom + 1 }
+
+  require area.top <= area.bottom
+
+  claim taller.sum(amount)
+    == area.sum(amount)
+      + range_list(area.left, area.right).sum(column => amount(area.bottom, column))
+
+  splits_at_row(taller, area.bottom, amount)
+  has_one_row(Area { ..taller, top: area.bottom }, amount)
+}

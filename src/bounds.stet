@@ -5,7 +5,7 @@
 import masks
 import ./candidates { Pairings }
 import ./court { Extent }
-import ./crossings { Crossings }
+import ./crossings { Cells, Crossings }
 import ./defense { Position }
 import ./lanes { Floats, floats, greater, lane_count, zeros }
 import ./matchup { Matchup }
@@ -129,11 +129,16 @@ simd fn Sums.add_band(edit self, matchup: Matchup, players: Players, side: TileS
   if band_tiles.is_empty() { return }
   (contact, team) = (matchup.attack.contact, matchup.team)
   landing = F32(team.landing.units) * 0.001
-  net = Crossings(matchup, players.blockers, matchup.rows[band * side..].first_items(side))
+  net = Crossings(matchup, players.blockers, band_tiles[0].rows)
   for tile in band_tiles {
     (depth, footprint) =
       (Depth(contact, tile), Footprint(tile, F32(matchup.attack.grid.cell_size.units)))
-    shadowed = if tile.shadow is :maybe_at_block { net.most_behind_block(tile) } else { zeros }
+    shadowed = if tile.shadow is :maybe_at_block {
+      net.most_behind_block(tile, proof_only(matchup), proof_only(players.blockers))
+    } else {
+      [0; lane_count]
+    }
+
     if tile.first_scoring < tile.first_undug {
       for vector, stands in players.defenders { @approaches[vector] = stands.approach(tile) }
     }
@@ -141,7 +146,7 @@ simd fn Sums.add_band(edit self, matchup: Matchup, players: Players, side: TileS
     tile.each_shot(matchup, (rank, weight) => {
       energy = matchup.energies[rank]
       times = depth.times(energy) else return  // A shot that may fall short counts for nothing.
-      var passing = net.least_passing(tile, shadowed, rank, energy)
+      var passing = least_passing(net, matchup, tile, shadowed, rank)
       if rank < tile.first_unchased {
         chased = footprint.most_in_range(
           players.blockers.approach(tile),
@@ -164,6 +169,21 @@ simd fn Sums.add_band(edit self, matchup: Matchup, players: Players, side: TileS
       }
     })
   }
+}
+
+// For each blocker, the fewest cells where a shot gets past the net and the block, given
+// `most_behind_block`. The shot has to get to all of the tile.
+inline fn least_passing(
+  net: Crossings,
+  matchup: Matchup,
+  tile: Tile,
+  behind_block: [Cells; lane_count],
+  rank: Size,
+) -> Floats {
+  over_net = net.least_over(matchup, tile, tile.over_net, tile.lower_obstacle(), rank)
+  if tile.shadow is not :maybe_at_block { return [F32(over_net); lane_count] }
+  over_block = net.least_over(matchup, tile, tile.over_block, :block, rank)
+  floats(k => F32(max(over_net - behind_block[k], over_block)))
 }
 
 // Adds the balls that pass each blocker, less the most that each defender digs.

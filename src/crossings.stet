@@ -3,165 +3,308 @@
 // In a row of cells, the balls that pass between the antennas are one run of columns. So are those
 // that cross at a blocker, and those of a shot that are too low. Every count errs toward the
 // defense.
-import ./arcs { Contact, gravity }
-import ./court { ball_radius_mm, side_mm }
-import ./lanes { Floats, floats, greater, lane_count, lesser, zeros }
-import ./matchup { Matchup, Obstacle, Row, tolerance }
-import ./ramps { Stands }
-import ./tiles { Edge, Tile, slack_mm }
+part proofs/crossings
 
-// In each lane, the columns from `starts` up to `ends`.
-data Runs { starts: Floats, ends: Floats }
+import ./arcs { Contact, energy_for, gravity, squared_time }
+import ./areas { Area }
+import ./court { Center, Coordinate, Grid, ball_radius_mm, side_mm }
+import ./defense { Team }
+import ./lanes { Floats, greater, lane_count, lesser, zeros }
+import ./matchup {
+  Ball, Matchup, Obstacle, Row, ball_is_in_range, clearing_divides, is_squared_time, knows_energy,
+  knows_row, tolerance,
+}
+import ./ramps { Stand, Stands }
+import ./stations { Count, Span }
+import ./tiles { Edge, Tile, max_cells, max_side, slack_mm }
 
-// Turns a distance to the right of the contact into a column's number.
+// Turns a distance to the right of the contact into a number of columns.
 data Scale { contact_column: F32, columns_per_mm: F32 }
 
+inline fn Scale.new(contact: Contact, grid: Grid) -> Scale {
+  cell_mm = F32(grid.cell_size.units)
+  Scale { contact_column: F32(contact.x.units) / cell_mm + 0.5, columns_per_mm: 1 / cell_mm }
+}
+
+inline fn Scale.columns_before(self, offset: F32) -> Count {
+  Count(offset.mul_add(@columns_per_mm, @contact_column).to_int_clamped(0, 800))
+}
+
 // The columns whose centers are within these distances.
-inline fn Scale.runs(self, lefts: Floats, rights: Floats) -> Runs {
-  Runs {
-    starts: floats(k => lefts[k].mul_add(@columns_per_mm, @contact_column).ceil()),
-    ends: floats(k => rights[k].mul_add(@columns_per_mm, @contact_column).floor() + 1),
-  }
+inline fn Scale.run(self, left: F32, right: F32) -> Span {
+  Span { start: @columns_before(left), end: @columns_before(right) }
 }
 
-inline fn Runs.within(self, other: Runs) -> Runs {
-  Runs {
-    starts: floats(k => greater(@starts[k], other.starts[k])),
-    ends: floats(k => lesser(@ends[k], other.ends[k])),
-  }
+inline fn common(run: Span, other: Span) -> Span {
+  Span { start: max(run.start, other.start), end: min(run.end, other.end) }
 }
 
-inline fn Runs.sizes(self) -> Floats { floats(k => greater(@ends[k] - @starts[k], 0)) }
+inline fn length(run: Span) -> Count { max(run.end - run.start, 0) }
 
-inline fn columns_of(tile: Tile) -> Runs {
-  Runs { starts: [F32(tile.columns.start); lane_count], ends: [F32(tile.columns.end); lane_count] }
+// How much wider than at the net a fan of balls is in a row. It's kept finite for a ball that's hit
+// right above the net.
+inline fn spread_of(before_net: F64) -> F32 { 1 / greater(F32(before_net), 1e-7) }
+
+// A stretch of the net, by how far to the right of the contact its ends are. Where a ball crosses
+// is rounded, which adds half a millimeter at each end.
+data Stretch { left: F32, right: F32 }
+
+inline fn Stretch.inside(contact: Contact) -> Stretch {
+  (margin, contact_x) = (ball_radius_mm - 0.5 + slack_mm, F32(contact.x.units))
+  Stretch { left: margin - contact_x, right: side_mm - margin - contact_x }
+}
+
+inline fn Stretch.of_block(contact: Contact, team: Team, blocker: Stand) -> Stretch {
+  (middle, reach) = (
+    blocker.x - F32(contact.x.units),
+    blocker.half_width + F32(team.block_reach()) + 0.5 + slack_mm,
+  )
+  Stretch { left: middle - reach, right: middle + reach }
+}
+
+inline fn Scale.behind(self, stretch: Stretch, spread: F32) -> Span {
+  @run(stretch.left * spread, stretch.right * spread)
+}
+
+// From the contact to the nearest point of a row's line.
+inline fn squared_distance_to(contact: Contact, y: Center) -> F32 {
+  (along, height) = (y + i32(contact.off_net.units), i32(contact.height.units))
+  F32(along * along + height * height)
 }
 
 // A lane for each of some rows. Spare lanes have no column inside.
 data Rows {
-  inside: Runs,
-  squared_distance: Floats,  // From the contact to the nearest point of the row's line.
-  over_net: Floats,
-  over_block: Floats,
+  inside_starts: [Count; lane_count] = [0; lane_count],
+  inside_ends: [Count; lane_count] = [0; lane_count],
+  squared_distances: Floats = zeros,
+  over_net: Floats = zeros,
+  over_block: Floats = zeros,
+}
+
+fn Rows.new(matchup: Matchup, scale: Scale, first: Size, end: Size) -> Rows {
+  claim result.are_of(matchup, scale, first, end)
+
+  contact = matchup.attack.contact
+  var rows = Rows {}
+  for k in 0..min(end - first, lane_count) {
+    invariant rows.are_of(matchup, scale, first, first + k)
+
+    row = matchup.rows[first + k]
+    inside = scale.behind(Stretch.inside(contact), spread_of(row.before_net))
+    (rows.inside_starts[k], rows.inside_ends[k]) = (inside.start, inside.end)
+    rows.squared_distances[k] = squared_distance_to(contact, row.y)
+    (rows.over_net[k], rows.over_block[k]) = (row.over_net, row.over_block)
+  }
+
+  rows
+}
+
+inline fn Rows.inside(self, k: Int) -> Span {
+  Span { start: @inside_starts[k], end: @inside_ends[k] }
 }
 
 pub type Crossings {
   scale: Scale,
   rows: List<Rows>,
-  spreads: List<F32>,  // For each row, how much wider than at the net a fan of balls is.
+  spreads: List<F32>,
 
-  // For each blocker, how far to the right of the contact the block's two ends may be.
+  // For each blocker, the stretch that the block may be in.
   block_lefts: Floats,
   block_rights: Floats,
 }
 
 // For the tiles that have these rows.
-pub simd fn Crossings.new(matchup: Matchup, blockers: Stands, rows: [Row]) -> Crossings {
+pub simd fn Crossings.new(matchup: Matchup, blockers: Stands, span: Span) -> Crossings {
+  claim result.has_rows(matchup, span) and result.has_blocks(matchup, blockers, span)
+
   contact = matchup.attack.contact
-  (contact_x, cell_mm) = (F32(contact.x.units), F32(matchup.attack.grid.cell_size.units))
-  scale = Scale { contact_column: contact_x / cell_mm - 0.5, columns_per_mm: 1 / cell_mm }
+  var block_lefts = zeros, block_rights = zeros
+  for k in 0..lane_count {
+    invariant every done in 0..k {
+      identical(
+        Stretch { left: block_lefts[done], right: block_rights[done] },
+        Stretch.of_block(contact, matchup.team, blockers.at(done)),
+      )
+    }
 
-  // Where a ball crosses is rounded, which adds half a millimeter to a stretch of the net.
-  reach = F32(matchup.team.block_reach()) + 0.5 + slack_mm
-  Crossings {
+    block = Stretch.of_block(contact, matchup.team, blockers.at(k))
+    (block_lefts[k], block_rights[k]) = (block.left, block.right)
+  }
+
+  scale = Scale(contact, matchup.attack.grid)
+  net = Crossings {
     scale,
-    rows: rows.chunks(lane_count).map(chunk => Rows(contact, scale, chunk)),
-    spreads: rows.map(row => 1 / F32(row.before_net)),
-    block_lefts: floats(k => blockers.x[k] - blockers.half_width[k] - reach - contact_x),
-    block_rights: floats(k => blockers.x[k] + blockers.half_width[k] + reach - contact_x),
-  }
-}
-
-inline fn Rows.new(contact: Contact, scale: Scale, rows: [Row]) -> Rows {
-  var alongs = zeros, before_net = zeros, over_net = zeros, over_block = zeros
-  for k, row in rows {
-    (alongs[k], before_net[k]) = (F32(row.y + contact.off_net.units), F32(row.before_net))
-    (over_net[k], over_block[k]) = (row.over_net, row.over_block)
+    rows: List.filled_by(
+      span.size().ceil_div(lane_count),
+      vector => Rows(matchup, scale, span.start + vector * lane_count, span.end),
+    ),
+    spreads: List.filled_by(
+      span.size(),
+      index => spread_of(matchup.rows[span.start + index].before_net),
+    ),
+    block_lefts,
+    block_rights,
   }
 
-  (contact_x, height) = (F32(contact.x.units), F32(contact.height.units))
-  margin = ball_radius_mm - 0.5 + slack_mm
-  inside = scale.runs(
-    floats(k => (margin - contact_x) / before_net[k]),
-    floats(k => (side_mm - margin - contact_x) / before_net[k]),
-  )
-  Rows {
-    inside: Runs { ..inside, ends: floats(k => if k < rows.size { inside.ends[k] } else { 0 }) },
-    squared_distance: floats(k => alongs[k] * alongs[k] + height * height),
-    over_net,
-    over_block,
-  }
+  proof unfold net.has_rows(matchup, span)
+  proof unfold net.has_blocks(matchup, blockers, span)
+  net
 }
+
+inline fn Crossings.block(self, k: Int) -> Stretch {
+  Stretch { left: @block_lefts[k], right: @block_rights[k] }
+}
+
+// A number of a tile's cells.
+pub type Cells = i32 where 0 <= it <= max_cells
 
 // For each blocker, the most cells whose balls can cross the net at the block.
-pub inline fn Crossings.most_behind_block(self, tile: Tile) -> Floats {
-  var cells = zeros
-  for spread in @spreads {
-    runs =
-      @scale.runs(floats(k => @block_lefts[k] * spread), floats(k => @block_rights[k] * spread))
-    sizes = runs.within(columns_of(tile)).sizes()
-    cells = floats(k => cells[k] + sizes[k])
+pub inline fn Crossings.most_behind_block(
+  self,
+  tile: Tile,
+  matchup: ProofOnly<Matchup>,
+  blockers: ProofOnly<Stands>,
+) -> [Cells; lane_count] {
+  proved require @has_blocks(matchup, blockers, tile.rows), tile.fits(matchup, max_side)
+
+  claim every k in 0..lane_count {
+    holds_the_shadow(result[k], matchup, tile.area(), blockers.at(k))
+  }
+
+  var cells: [Cells; lane_count] = [0; lane_count]
+  prove @spreads.size == tile.rows.size() by { unfold @has_blocks(matchup, blockers, tile.rows) }
+  prove every k in 0..lane_count {
+    holds_the_shadow(0, matchup, first_rows(tile, 0), blockers.at(k))
+  } by {
+    no_rows_have_no_shadow(matchup, first_rows(tile, 0), blockers.at(k))
+  }
+
+  for index, spread in @spreads {
+    invariant every k in 0..lane_count {
+      cells[k] <= index * max_side
+        and holds_the_shadow(cells[k], matchup, first_rows(tile, index), blockers.at(k))
+    }
+
+    for k in 0..lane_count {
+      invariant every each in 0..k {
+        cells[each] <= (index + 1) * max_side
+          and holds_the_shadow(cells[each], matchup, first_rows(tile, index + 1), blockers.at(each))
+      }
+
+      invariant every each in k..lane_count {
+        cells[each] <= index * max_side
+          and holds_the_shadow(cells[each], matchup, first_rows(tile, index), blockers.at(each))
+      }
+
+      run = @scale.behind(@block(k), spread)
+      proof row_adds_its_shadow(self, matchup, blockers, tile, index, k, cells[k], run)
+      cells[k] = min(cells[k] + length(common(run, tile.columns)), max_cells)
+    }
   }
 
   cells
 }
 
-// For each blocker, the fewest cells where a shot gets past the net and the block, given
-// `most_behind_block`. The shot has to get to all of the tile.
-pub inline fn Crossings.least_passing(
-  self,
-  tile: Tile,
-  behind_block: Floats,
-  rank: Size,
-  energy: F32,
-) -> Floats {
-  over_net = @least_over(tile, tile.over_net, tile.lower_obstacle(), rank, energy)
-  if tile.shadow is not :maybe_at_block { return [over_net; lane_count] }
-  over_block = @least_over(tile, tile.over_block, :block, rank, energy)
-  floats(k => greater(over_net - behind_block[k], over_block))
-}
-
 // The fewest cells where a shot passes between the antennas and over the obstacle, whose edge this
-// is.
-inline fn Crossings.least_over(
+// is. The shot has to get to all of the tile.
+pub inline fn Crossings.least_over(
   self,
+  matchup: Matchup,
   tile: Tile,
   edge: Edge,
   obstacle: Obstacle,
   rank: Size,
-  energy: F32,
-) -> F32 {
-  if rank >= edge.end { return 0 }
-  var cells = zeros
-  for rows in @rows {
-    inside = rows.inside.within(columns_of(tile))
-    var sizes = inside.sizes()
-    if rank >= edge.start {
-      too_low = @too_low(
-        rows,
-        if obstacle is :net { rows.over_net } else { rows.over_block },
-        energy,
-      )
-        .within(inside)
-        .sizes()
-      sizes = floats(k => sizes[k] - too_low[k])
-    }
+) -> Cells {
+  proved require @has_rows(matchup, tile.rows),
+    tile.fits(matchup, max_side),
+    rank < matchup.shots.size
+  proved require gets_to_all(matchup, tile, rank, obstacle, rank < edge.start)
 
-    cells = floats(k => cells[k] + sizes[k])
+  claim result <= cells_over(matchup, tile.area(), obstacle, rank)
+
+  proof counts_are_bounded(matchup, tile.area(), obstacle, rank)
+  proof counts_are_bounded(matchup, first_rows(tile, 0), obstacle, rank)
+  if rank >= edge.end { return 0 }
+  (energy, is_high) = (matchup.energies[rank], rank < edge.start)
+  prove @rows.size == tile.rows.size().ceil_div(lane_count) by {
+    unfold @has_rows(matchup, tile.rows)
   }
 
-  lanes.total(cells)
+  var cells: Cells = 0
+  for vector, rows in @rows {
+    invariant cells <= cells_over(matchup, first_rows(tile, vector * lane_count), obstacle, rank)
+
+    counts = @counts_over(rows, tile, obstacle, energy, is_high)
+    proof rows_add_their_cells(
+      self, matchup, tile, obstacle, rank, is_high, vector, counts, lane_count,
+    )
+    cells = min(cells + total(counts), max_cells)
+  }
+
+  cells
 }
 
-// The columns where a flight may not last long enough. It's the equation of `arcs.flat_arc`, solved
-// for the distance.
-inline fn Crossings.too_low(self, rows: Rows, squared_times: Floats, energy: F32) -> Runs {
-  half_widths = floats(k => {
-    possible = lesser(squared_times[k], energy * F32(2.0 / (gravity * gravity)))
-    squared_distance = possible * (energy - possible * F32(gravity * gravity / 4.0))
-    squared = squared_distance * (1 + 2 * tolerance) - rows.squared_distance[k]
-    if squared < 0 { -1 } else { squared.sqrt() + slack_mm }
-  })
+inline fn total(counts: [Count; lane_count]) -> Cells {
+  claim result == first_total(counts, lane_count)
 
-  @scale.runs(floats(k => -half_widths[k]), half_widths)
+  var sum: i32 = 0
+  for k, count in counts {
+    invariant sum == first_total(counts, k)
+
+    sum += count
+  }
+
+  Cells(sum)
+}
+
+inline fn Crossings.counts_over(
+  self,
+  rows: Rows,
+  tile: Tile,
+  obstacle: Obstacle,
+  energy: F32,
+  is_high: Bool,
+) -> [Count; lane_count] {
+  claim every k in 0..lane_count {
+    result[k] == @count_over(rows, k, tile, obstacle, energy, is_high)
+  }
+
+  var counts: [Count; lane_count] = [0; lane_count]
+  for k in 0..lane_count {
+    invariant every done in 0..k {
+      counts[done] == length(common(rows.inside(done), tile.columns))
+    }
+
+    counts[k] = length(common(rows.inside(k), tile.columns))
+  }
+
+  if is_high { return counts }
+  times = if obstacle is :net { rows.over_net } else { rows.over_block }
+  for k in 0..lane_count {
+    invariant every done in 0..k {
+      counts[done] == @count_over(rows, done, tile, obstacle, energy, false)
+    }
+
+    invariant every each in k..lane_count {
+      counts[each] == length(common(rows.inside(each), tile.columns))
+    }
+
+    too_low = @scale.too_low(rows.squared_distances[k], times[k], energy)
+    counts[k] = max(counts[k] - length(common(too_low, common(rows.inside(k), tile.columns))), 0)
+  }
+
+  counts
+}
+
+// The columns of a row where a flight may not last long enough.
+inline fn Scale.too_low(self, squared_distance: F32, time: F32, energy: F32) -> Span {
+  squared = squared_flight(time, energy) - squared_distance
+  half_width = if squared < 0 { -1 } else { squared.sqrt() + slack_mm }
+  @run(-half_width, half_width)
+}
+
+// The equation of `arcs.flat_arc`, solved for the square of the distance, and a little more.
+inline fn squared_flight(time: F32, energy: F32) -> F32 {
+  possible = lesser(time, energy * F32(2.0 / (gravity * gravity)))
+  possible * (energy - possible * F32(gravity * gravity / 4.0)) * (1 + 2 * tolerance)
 }

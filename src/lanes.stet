@@ -40,7 +40,6 @@ pub inline fn greater(a: F32, b: F32) -> F32 {
 
 pub inline fn least(vector: Floats) -> F32 { fold(vector, lesser) }
 pub inline fn greatest(vector: Floats) -> F32 { fold(vector, greater) }
-pub inline fn total(vector: Floats) -> F32 { fold(vector, (a, b) => a + b) }
 
 inline fn fold(vector: Floats, join: fn(F32, F32) -> F32) -> F32 {
   eight = floats(k => join(vector[k], vector[k ^ 8]))
@@ -60,5 +59,5 @@ pub proof fn ends_are_bounds(vector: Floats, low: F32, high: F32) {
 test "a fold takes in every lane" {
   odd_one = each(0..lane_count)
   vector = floats(k => if k == odd_one { 5 } else { 1 })
-  expect greatest(vector) == 5 and total(vector) == 20 and least(floats(k => -vector[k])) == -5
+  expect greatest(vector) == 5 and least(floats(k => -vector[k])) == -5
 }

@@ -374,6 +374,8 @@ fn stretch_size(blockers: Span, square: Size) -> Size {
 }
 
 fn stretches_of(blockers: Span, size: Size) -> List<Span> {
+  require size > 0
+
   claim every blocker in blockers.start..blockers.end {
     any stretch in result { stretch.has(blocker) }
   }

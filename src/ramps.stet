@@ -4,24 +4,46 @@
 // that's below the one and a plane that's above the other, and the cells in range all lie on one
 // side of a straight line. Their number is then bounded by an area.
 import ./arcs { Contact, gravity }
-import ./court { Extent }
+import ./court { Coordinate, Extent }
 import ./defense { Team }
 import ./lanes { Floats, floats, greater, lane_count, lesser, zeros }
 import ./tiles { Tile, slack_mm }
 
-// In each lane, a rectangle that a player stands somewhere in.
+// A rectangle that a player stands somewhere in.
+pub data Stand { x: F32, y: F32, half_width: F32, half_height: F32 }
+
+pub inline fn Stand.new(xs: Extent, ys: Extent) -> Stand {
+  Stand { x: xs.middle(), y: ys.middle(), half_width: xs.half_size(), half_height: ys.half_size() }
+}
+
+pub spec fn Stand.has(self, x: Coordinate, y: Coordinate) -> Bool {
+  is_around(x, @x, @half_width) and is_around(y, @y, @half_height)
+}
+
+spec fn is_around(place: Coordinate, middle: F32, half: F32) -> Bool {
+  0 <= middle <= 8000
+    and 0 <= half <= 4001
+    and (F64(place) - F64(middle)).abs() <= F64(half) + 0.002
+}
+
+// A Stand in each lane.
 pub data Stands { x: Floats, y: Floats, half_width: Floats, half_height: Floats }
 
 // Spare lanes repeat the last rectangle.
 pub fn Stands.new(rectangles: [(Extent, Extent)]) -> Stands {
   var stands = Stands { x: zeros, y: zeros, half_width: zeros, half_height: zeros }
   for k in 0..lane_count {
-    (x, y) = rectangles[min(k, rectangles.size - 1)]
-    (stands.x[k], stands.half_width[k]) = (x.middle(), x.half_size())
-    (stands.y[k], stands.half_height[k]) = (y.middle(), y.half_size())
+    (xs, ys) = rectangles[min(k, rectangles.size - 1)]
+    stand = Stand(xs, ys)
+    (stands.x[k], stands.half_width[k]) = (stand.x, stand.half_width)
+    (stands.y[k], stands.half_height[k]) = (stand.y, stand.half_height)
   }
 
   stands
+}
+
+pub inline fn Stands.at(self, k: Int) -> Stand {
+  Stand { x: @x[k], y: @y[k], half_width: @half_width[k], half_height: @half_height[k] }
 }
 
 // A cell that's u from the tile's middle is at least `distance` + u · (across, along) away.

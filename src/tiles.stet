@@ -24,7 +24,10 @@ import ./stations { Count, Span }
 pub const slack_mm: F32 = 0.1
 
 // In cells. A larger tile would have more rounding than `ramps` allows for.
-pub type TileSide = Size where 1 <= it <= 128
+pub const max_side = 128
+pub const max_cells = max_side * max_side
+
+pub type TileSide = Size where 1 <= it <= max_side
 
 // Where the players may stand.
 pub data Zone { blocker_x: Extent, defender_x: Extent, defender_y: Extent }

@@ -320,7 +320,7 @@ proof fn lift_decides(start: F64, share: F64, needed: F64, t: F64) {
   prove if lift >= rise * t * (1.0 + 1.3e-7) { top <= needed / (1.0 - share) * (1.0 - 5e-15) }
 }
 
-proof fn clearing_divides(ball: Ball, height: Height, t: F64, time: F32) {
+pub proof fn clearing_divides(ball: Ball, height: Height, t: F64, time: F32) {
   spec limit = ball.time_to_clear(height)
 
   require identical(squared_time(ball.e(), ball.d()), some(t)), is_squared_time(time)
