@@ -256,3 +256,25 @@ pub proof fn gains_a_row(area: Area, amount: fn(Int, Int) -> Int) {
   splits_at_row(taller, area.bottom, amount)
   has_one_row(Area { ..taller, top: area.bottom }, amount)
 }
+
+pub proof fn transposes(area: Area, amount: fn(Int, Int) -> Int, swapped: fn(Int, Int) -> Int) {
+  spec turned = Area { top: area.left, bottom: area.right, left: area.top, right: area.bottom }
+
+  require area.left <= area.right
+  require every row in area.top..area.bottom {
+    every column in area.left..area.right { amount(row, column) <= swapped(column, row) }
+  }
+
+  decreases area.right - area.left
+
+  claim area.sum(amount) <= turned.sum(swapped)
+
+  if area.left == area.right {
+    has_no_rows(turned, swapped)
+  } else {
+    last = area.right - 1
+    transposes(Area { ..area, right: last }, amount, swapped)
+    gains_a_row(Area { ..turned, bottom: last }, swapped)
+    sum_le(range_list(area.top, area.bottom), row => amount(row, last), row => swapped(last, row))
+  }
+}
