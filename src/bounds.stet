@@ -128,11 +128,10 @@ simd fn Sums.add_band(edit self, matchup: Matchup, players: Players, side: TileS
   band_tiles = tiles.in_band(matchup, players.zone, side, band)
   if band_tiles.is_empty() { return }
   (contact, team) = (matchup.attack.contact, matchup.team)
-  landing = F32(team.landing.units) * 0.001
+  landing = i32(team.landing.units)
   net = Crossings(matchup, players.blockers, band_tiles[0].rows)
   for tile in band_tiles {
-    (depth, footprint) =
-      (Depth(contact, tile), Footprint(tile, F32(matchup.attack.grid.cell_size.units)))
+    (depth, footprint) = (Depth(contact, tile), Footprint(tile, matchup.attack.grid))
     shadowed = if tile.shadow is :maybe_at_block {
       net.most_behind_block(tile, proof_only(matchup), proof_only(players.blockers))
     } else {
@@ -145,7 +144,8 @@ simd fn Sums.add_band(edit self, matchup: Matchup, players: Players, side: TileS
 
     tile.each_shot(matchup, (rank, weight) => {
       energy = matchup.energies[rank]
-      times = depth.times(energy) else return  // A shot that may fall short counts for nothing.
+      if not depth.is_reached(energy) { return }  // A shot that may fall short counts for nothing.
+      times = depth.times(energy)
       var passing = least_passing(net, matchup, tile, shadowed, rank)
       if rank < tile.first_unchased {
         chased = footprint.most_in_range(

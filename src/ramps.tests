@@ -41,8 +41,9 @@ fn excess(contact: Contact, speed: ShotSpeed, team: Team, grid: Grid, leeway: Co
   })
 
   depth = Depth(contact, tile)
-  times = depth.times(F32(contact.energy(speed))) else return 0
-  if flights.is_empty() { return 0 }
+  energy = F32(contact.energy(speed))
+  if not depth.is_reached(energy) or flights.is_empty() { return 0 }
+  times = depth.times(energy)
   (target, angle) = (sim.one_of(flights), F64(Sim.below(48) * 15).to_radians() / 2)
   range = F64(team.defender_range(target.time))
   (x, y) =
@@ -52,7 +53,7 @@ fn excess(contact: Contact, speed: ShotSpeed, team: Team, grid: Grid, leeway: Co
   stands = Stands([
     (Extent { low: max(x - leeway, 0), high: x }, Extent { low: y, high: min(y + leeway, 8000) }),
   ])
-  footprint = Footprint(tile, F32(grid.cell_size.units))
+  footprint = Footprint(tile, grid)
   footprint.most_in_range(stands.approach(tile), depth.range(team, times, 0))[0] - F32(dug)
 }
 

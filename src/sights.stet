@@ -71,3 +71,39 @@ pub proof fn sight_bounds_a_distance(
     F64(y) - F64(from_y),
   )
 }
+
+// The same plane is about how far ahead of the player a cell is, along the line of sight.
+pub proof fn plane_is_ahead(
+  xs: Extent,
+  ys: Extent,
+  from_x: F32,
+  from_y: F32,
+  x: Coordinate,
+  y: Coordinate,
+  sight: Sight,
+) {
+  spec a = F64(sight.across)
+  spec b = F64(sight.along)
+
+  require xs.has(x), ys.has(y), 0 <= from_x <= 8000, 0 <= from_y <= 8000
+  require identical(sight, Sight(xs.middle() - from_x, ys.middle() - from_y))
+
+  claim sight.is_sound()
+    and -4001.0 <= offset(xs, x) <= 4001.0
+    and -4001.0 <= offset(ys, y) <= 4001.0
+  claim F64(sight.distance) + a * offset(xs, x) + b * offset(ys, y)
+    <= a * (F64(x) - F64(from_x)) + b * (F64(y) - F64(from_y)) + 0.03
+
+  way_adds_up(xs, from_x, x)
+  way_adds_up(ys, from_y, y)
+  sight_is_near(xs.middle() - from_x, ys.middle() - from_y, sight)
+  ahead_in_numbers(
+    F64(sight.distance),
+    a,
+    b,
+    offset(xs, x),
+    offset(ys, y),
+    F64(x) - F64(from_x),
+    F64(y) - F64(from_y),
+  )
+}

@@ -64,7 +64,7 @@ proof fn throw_has_the_distance(throw: Throw) {
   squares_convert(throw.x - contact.x.units, throw.y + contact.off_net.units, contact.height.units)
 }
 
-proof fn squares_convert(a: Int, b: Int, c: Int) {
+pub proof fn squares_convert(a: Int, b: Int, c: Int) {
   spec whole = F64(a * a + b * b + c * c)
 
   require -20_000 <= a <= 20_000, 1 <= b <= 20_000, 0 <= c <= 20_000

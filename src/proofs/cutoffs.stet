@@ -96,7 +96,7 @@ proof fn sum_is_near(squared: F32, time: F32) {
 }
 
 // A shot gets there just if it has the least energy.
-proof fn arrives_with_the_least(e: F64, d: F64) {
+pub proof fn arrives_with_the_least(e: F64, d: F64) {
   require 1.0 <= e <= 1.1e10, 1.0 <= d <= 6e8
 
   claim if gravity * d.sqrt() * (1.0 + 1e-12) <= e { squared_time(e, d) is not none }

@@ -162,7 +162,7 @@ proof fn offset_is_near(extent: Extent, place: Coordinate) {
   claim offset(extent, place).abs() <= F64(extent.half_size()) * (1.0 + 1.3e-7) + 1e-20
   claim (F64(F32(place) - extent.middle()) - offset(extent, place)).abs() <= 0.0025
 
-  halves_are_near(extent.high - extent.low, 2 * place - extent.low - extent.high)
+  sights.halves_are_near(extent.high - extent.low, 2 * place - extent.low - extent.high)
   middle_is_near(extent, place)
 }
 
@@ -172,15 +172,6 @@ proof fn middle_is_near(extent: Extent, place: Coordinate) {
   claim (F64(F32(place) - extent.middle()) - offset(extent, place)).abs() <= 0.0025
 
   sights.way_adds_up(extent, F32(place), place)
-}
-
-proof fn halves_are_near(size: i32, twice: Int) {
-  require 0 <= size <= 8000, -size <= twice <= size, -8000 <= twice <= 8000
-
-  claim -4001.0 <= F64(twice) / 2.0 <= 4001.0 and 0 <= F32(size) / 2 <= 4001
-  claim (F64(twice) / 2.0).abs() <= F64(F32(size) / 2) * (1.0 + 1.3e-7) + 1e-20
-
-  cases size == 0
 }
 
 proof fn depth_is_near(xs: Extent, ys: Extent, x: Coordinate, y: Coordinate, common: Sight) {

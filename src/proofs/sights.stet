@@ -256,3 +256,24 @@ proof fn wholes_follow(a: Int, b: Int, limit: Int, near_a: F64, near_b: F64, nea
   claim if near_a + near_b >= near_limit * (1.0 + 1e-9) + 1e-7 { a + b > limit }
   claim if near_a + near_b <= near_limit { a + b <= limit }
 }
+
+proof fn ahead_in_numbers(d: F64, a: F64, b: F64, u: F64, v: F64, across: F64, along: F64) {
+  require 0.008 <= d <= 11_401.0, -1.002 <= a <= 1.002, -1.002 <= b <= 1.002
+  require u.abs() <= 4001.0, v.abs() <= 4001.0, across.abs() <= 8001.0, along.abs() <= 8001.0
+  require d * (a * a + b * b) >= d - 0.02,
+    (across - (d * a + u)).abs() <= 0.0032,
+    (along - (d * b + v)).abs() <= 0.0032
+
+  claim d + a * u + b * v <= a * across + b * along + 0.03
+
+  prove a * (across - (d * a + u)) >= -0.0033 and b * (along - (d * b + v)) >= -0.0033
+}
+
+pub proof fn halves_are_near(size: i32, twice: Int) {
+  require 0 <= size <= 8000, -size <= twice <= size, -8000 <= twice <= 8000
+
+  claim -4001.0 <= F64(twice) / 2.0 <= 4001.0 and 0 <= F32(size) / 2 <= 4001
+  claim (F64(twice) / 2.0).abs() <= F64(F32(size) / 2) * (1.0 + 1.3e-7) + 1e-20
+
+  cases size == 0
+}
