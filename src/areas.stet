@@ -278,3 +278,21 @@ pub proof fn transposes(area: Area, amount: fn(Int, Int) -> Int, swapped: fn(Int
     sum_le(range_list(area.top, area.bottom), row => amount(row, last), row => swapped(last, row))
   }
 }
+
+pub proof fn is_within_two(
+  area: Area,
+  whole: fn(Int, Int) -> Int,
+  first: fn(Int, Int) -> Int,
+  second: fn(Int, Int) -> Int,
+) {
+  require every row in area.top..area.bottom {
+    every column in area.left..area.right {
+      whole(row, column) <= first(row, column) + second(row, column)
+    }
+  }
+
+  claim area.sum(whole) <= area.sum(first) + area.sum(second)
+
+  keeps_order(area, whole, (row, column) => first(row, column) + second(row, column))
+  adds(area, 1, second, first, (row, column) => first(row, column) + second(row, column))
+}

@@ -2,15 +2,27 @@
 //
 // In each tile, the balls that clear the net and the block are counted row by row, almost exactly.
 // The most that either player could get to is then taken off.
+part proofs/bounds
+
 import masks
+import parallel
+import ./areas { Area }
+import ./attack
 import ./candidates { Pairings }
-import ./court { Extent }
-import ./crossings { Cells, Crossings }
+import ./court { Coordinate, Extent }
+import ./crossings {
+  Cells, Crossings, cells_over, cells_shadowed, gets_to_all, holds_the_shadow, is_shadowed, passes,
+}
 import ./defense { Position }
 import ./lanes { Floats, floats, greater, lane_count, zeros }
-import ./matchup { Matchup }
-import ./ramps { Approaches, Depth, Footprint, Plane, Stands }
-import ./tiles { Tile, TileSide, Zone }
+import ./matchup { Matchup, fate_follows_the_arc, knows_energy, knows_weight, weights_rise }
+import ./play { max_total }
+import ./ramps {
+  Approaches, Depth, Footprint, Plane, Player, Stand, Stands, Times, cells_played, exceeds,
+  is_played,
+}
+import ./shares { dealt }
+import ./tiles { Tile, TileSide, Zone, band_weight, max_side, scores_at }
 
 // A bound is loosened in proportion to a player's leeway, and to the square of the tile's side.
 // This keeps the two about equal.
@@ -40,21 +52,6 @@ pub spec fn are_bounds(table: [Floats], matchup: Matchup, pairings: Pairings) ->
   }
 }
 
-// What the search takes for granted of `least_open`. It's only tested.
-pub spec fn are_sound(matchup: Matchup) -> Bool {
-  opaque
-
-  every pairings: Pairings {
-    every side: TileSide {
-      every parts: Size {
-        if least_open(matchup, pairings, side, parts) returns table {
-          are_bounds(table, matchup, pairings)
-        }
-      }
-    }
-  }
-}
-
 // For each of the defender's rectangles, returns a bound for each of the blocker's stretches, and
 // infinity in the spare lanes. The work is cut into this many parts, for different cores.
 pub fn least_open(
@@ -63,40 +60,85 @@ pub fn least_open(
   side: TileSide,
   parts: Size,
 ) -> List<Floats> {
-  players = Players {
-    zone: pairings.zone,
-    blockers: Stands(pairings.blockers.map(x => (x, Extent.at(0)))),
-    blocker_count: pairings.blockers.size,
-    defenders: pairings.defenders.chunks(lane_count).map(chunk => Stands(chunk)),
-  }
+  claim are_bounds(result, matchup, pairings)
 
-  sums = tiles.share_bands(
-    matchup,
-    side,
-    parts,
-    () => Sums(players),
-    (edit part, band) => part.add_band(matchup, players, side, band),
-  )
-
-  // Each addition can round a sum up by half an epsilon of itself.
-  additions = sums.map(part => part.additions).max() else panic("the court has a band")
-  discount = 1 - F32(additions + 4 * parts) * F32.epsilon()
-  totals(sums, pairings.defenders.size, players.blocker_count, discount)
+  (players, hands) = (Players(pairings), min(parts, tiles.band_count(matchup, side)))
+  sums = parallel.filled_by(hands, hand => sum_bands(matchup, players, side, hand, hands))
+  additions = most_additions(sums)
+  table = totals(sums, pairings.defenders.size, players.blocker_count, discount(additions, hands))
+  proof totals_are_bounds(table, matchup, pairings, players, side, sums, additions)
+  table
 }
 
-simd fn totals(sums: [Sums], defenders: Size, blockers: Size, discount: F32) -> List<Floats> {
+fn most_additions(sums: [Sums]) -> Size {
+  claim sums.size > 0 and every part in sums { part.additions <= result }
+
+  var most = sums[0].additions
+  for index, part in sums {
+    invariant every done in 0..index { sums[done].additions <= most }
+
+    most = max(most, part.additions)
+  }
+
+  most
+}
+
+// Each addition can round a sum up by half an epsilon of itself.
+fn discount(additions: Size, hands: Size) -> F32 {
+  greater(
+    1 - F32(min(additions, max_roundings) + 4 * min(hands, max_roundings) + 8) * F32.epsilon(),
+    0,
+  )
+}
+
+// After this many, the discount leaves nothing of a sum.
+const max_roundings = 8_600_000
+
+simd fn totals(sums: [Sums], defenders: Size, blockers: Size, share: F32) -> List<Floats> {
+  require blockers <= lane_count
+
+  claim result.size == defenders
+  claim every defender, row in result {
+    every blocker in 0..blockers { is_total(row[blocker], sums, blocker, defender, share) }
+  }
+
   var bounds = List.filled(defenders, [F32.infinity(); lane_count])
-  for first in 0..defenders by lane_count {
-    vector = first / lane_count
+  for vector in 0..defenders.ceil_div(lane_count) {
+    invariant bounds.size == defenders
+    invariant every defender, row in bounds {
+      every each in 0..blockers {
+        if defender < vector * lane_count { is_total(row[each], sums, each, defender, share) }
+      }
+    }
+
+    first = vector * lane_count
     for blocker in 0..blockers {
-      var total = zeros
-      for part in sums {
-        (shared, own) = (part.by_defender[vector], part.by_both[vector * blockers + blocker])
-        total = floats(k => total[k] + shared[k] + own[k] + part.by_blocker[blocker])
+      invariant bounds.size == defenders
+      invariant every defender, row in bounds {
+        every each in 0..blockers {
+          if defender < first + lane_count * Int(each < blocker) {
+            is_total(row[each], sums, each, defender, share)
+          }
+        }
       }
 
+      total = vector_total(sums, blocker, vector)
       for k in 0..min(defenders - first, lane_count) {
-        bounds[first + k][blocker] = total[k] * discount
+        invariant bounds.size == defenders
+        invariant every defender, row in bounds {
+          every each in 0..blockers {
+            if defender < first + lane_count * Int(each < blocker)
+                or (each == blocker and defender < first + k) {
+              is_total(row[each], sums, each, defender, share)
+            }
+          }
+        }
+
+        prove is_total(total[k] * share, sums, blocker, first + k, share) by {
+          unfold is_total(total[k] * share, sums, blocker, first + k, share)
+        }
+
+        bounds[first + k][blocker] = total[k] * share
       }
     }
   }
@@ -104,86 +146,354 @@ simd fn totals(sums: [Sums], defenders: Size, blockers: Size, discount: F32) -> 
   bounds
 }
 
+inline fn vector_total(sums: [Sums], blocker: Size, vector: Size) -> Floats {
+  claim every lane in 0..lane_count {
+    identical(result[lane], total_of(sums, sums.size, Slot { blocker, vector, lane }))
+  }
+
+  var total = zeros
+  for index, part in sums {
+    invariant every lane in 0..lane_count {
+      identical(total[lane], total_of(sums, index, Slot { blocker, vector, lane }))
+    }
+
+    (shared, own) = (part.by_defender[vector], part.by_both[vector][blocker])
+    total = floats(k => total[k] + shared[k] + own[k] + part.by_blocker[blocker])
+  }
+
+  total
+}
+
 data Players { zone: Zone, blockers: Stands, blocker_count: Size, defenders: List<Stands> }
+
+fn Players.new(pairings: Pairings) -> Players {
+  claim result.are_of(pairings)
+
+  count = pairings.defenders.size
+  Players {
+    zone: pairings.zone,
+    blockers: Stands(pairings.blockers.map(x => (x, Extent.at(0)))),
+    blocker_count: pairings.blockers.size,
+    defenders: List.filled_by(
+      count.ceil_div(lane_count),
+      vector => Stands(pairings.defenders[vector * lane_count..]),
+    ),
+  }
+}
 
 // A pair's bound is the sum of its entries in the first three.
 type Sums {
   by_blocker: Floats = zeros,
   by_defender: List<Floats>,
-  by_both: List<Floats>,         // For each vector of defenders, an entry for each blocker.
-  additions: Int = 0,            // The most that any entry has had.
-  approaches: List<Approaches>,  // Scratch space.
+  by_both: List<[Floats; lane_count]>,  // For each vector of defenders, an entry for each blocker.
+  additions: Size = 0,                  // The most that any entry has had.
 }
 
-fn Sums.new(players: Players) -> Sums {
+// The rows of tiles are dealt out in turn to a number of hands.
+fn sum_bands(matchup: Matchup, players: Players, side: TileSide, hand: Size, hands: Size) -> Sums {
+  require hand < hands
+
+  claim every pair: Pair {
+    if players.has(pair) {
+      result.entry(pair.slot).follows(
+        no_entry(),
+        hand_weight(matchup, side, pair.position, hand, hands, tiles.band_count(matchup, side)),
+      )
+    }
+  }
+
   vectors = players.defenders.size
-  Sums {
+  var sums = Sums {
     by_defender: List.filled(vectors, zeros),
-    by_both: List.filled(vectors * players.blocker_count, zeros),
-    approaches: List.filled(vectors, Approaches {}),
+    by_both: List.filled(vectors, [zeros; lane_count]),
+  }
+
+  var approaches = List.filled(vectors, Approaches {})
+  for band in 0..tiles.band_count(matchup, side) {
+    invariant approaches.size == vectors
+    invariant every pair: Pair {
+      if players.has(pair) {
+        sums.entry(pair.slot)
+          .follows(no_entry(), hand_weight(matchup, side, pair.position, hand, hands, band))
+      }
+    }
+
+    if band % hands == hand { sums.add_band(matchup, players, side, band, edit approaches) }
+  }
+
+  sums
+}
+
+// `approaches` is scratch space.
+simd fn Sums.add_band(
+  edit self,
+  matchup: Matchup,
+  players: Players,
+  side: TileSide,
+  band: Size,
+  edit approaches: [Approaches],
+) {
+  require approaches.size == players.defenders.size
+
+  claim every pair: Pair {
+    if players.has(pair) {
+      @gains(old self, pair, band_weight(matchup, side, pair.position, band))
+    }
+  }
+
+  band_tiles = tiles.in_band(matchup, players.zone, side, band)
+  prove every pair: Pair {
+    if players.has(pair) {
+      tiles.open_weight_of(band_tiles, matchup, pair.position)
+        == band_weight(matchup, side, pair.position, band)
+    }
+  } by {
+    unfold players.has(pair)
+    tiles.tiles_make_their_band(band_tiles, matchup, players.zone, side, pair.position, band)
+  }
+
+  if band_tiles.is_empty() { return }
+  net = Crossings(matchup, players.blockers, band_tiles[0].rows)
+  for index, tile in band_tiles {
+    invariant every pair: Pair {
+      if players.has(pair) {
+        @gains(old self, pair, tiles.open_weight_of(band_tiles[..index], matchup, pair.position))
+      }
+    }
+
+    if tile.first_scoring < tile.first_undug { approach(edit approaches, players.defenders, tile) }
+    @add_tile(matchup, players, net, tile, approaches)
   }
 }
 
-simd fn Sums.add_band(edit self, matchup: Matchup, players: Players, side: TileSide, band: Size) {
-  band_tiles = tiles.in_band(matchup, players.zone, side, band)
-  if band_tiles.is_empty() { return }
-  (contact, team) = (matchup.attack.contact, matchup.team)
-  landing = i32(team.landing.units)
-  net = Crossings(matchup, players.blockers, band_tiles[0].rows)
-  for tile in band_tiles {
-    (depth, footprint) = (Depth(contact, tile), Footprint(tile, matchup.attack.grid))
-    shadowed = if tile.shadow is :maybe_at_block {
-      net.most_behind_block(tile, proof_only(matchup), proof_only(players.blockers))
+inline fn approach(edit approaches: [Approaches], defenders: [Stands], tile: Tile) {
+  require approaches.size == defenders.size
+
+  claim are_approaches(approaches, defenders, tile)
+
+  for vector, stands in defenders {
+    invariant every done in 0..vector { approaches[done].are_of(defenders[done], tile) }
+
+    approaches[vector] = stands.approach(tile)
+  }
+}
+
+// What's the same for all of a tile's shots.
+data View { depth: Depth, footprint: Footprint, behind_block: [Cells; lane_count] }
+
+inline fn View.new(
+  matchup: Matchup,
+  blockers: ProofOnly<Stands>,
+  net: Crossings,
+  tile: Tile,
+) -> View {
+  proved require tile.fits(matchup, max_side), net.has_blocks(matchup, blockers, tile.rows)
+
+  claim result.is_of(matchup, blockers, tile)
+
+  view = View {
+    depth: Depth(matchup.attack.contact, tile),
+    footprint: Footprint(tile, matchup.attack.grid),
+    behind_block: if tile.shadow is :maybe_at_block {
+      net.most_behind_block(tile, proof_only(matchup), blockers)
     } else {
       [0; lane_count]
+    },
+  }
+
+  proof unfold view.is_of(matchup, blockers, tile)
+  view
+}
+
+inline fn Sums.add_tile(
+  edit self,
+  matchup: Matchup,
+  players: Players,
+  net: Crossings,
+  tile: Tile,
+  approaches: [Approaches],
+) {
+  proved require tile.fits(matchup, max_side), tile.is_solved(matchup, players.zone)
+  proved require net.has_rows(matchup, tile.rows),
+    net.has_blocks(matchup, players.blockers, tile.rows)
+  proved require tile.first_scoring >= tile.first_undug
+    or are_approaches(approaches, players.defenders, tile)
+
+  claim every pair: Pair {
+    if players.has(pair) {
+      @gains(old self, pair, tile.open_weight(matchup, pair.position))
+    }
+  }
+
+  view = View(matchup, proof_only(players.blockers), net, tile)
+  var rank: Size = tile.first_scoring
+  proof other_shots_add_nothing(matchup, players, tile, rank)
+  while rank < tile.over_net.end {
+    invariant tile.first_scoring <= rank <= matchup.shots.size
+    invariant every pair: Pair {
+      if players.has(pair) {
+        @gains(old self, pair, tile.open_below(matchup, pair.position, rank))
+      }
     }
 
-    if tile.first_scoring < tile.first_undug {
-      for vector, stands in players.defenders { @approaches[vector] = stands.approach(tile) }
+    end = tile.run_end(rank)
+    weight = matchup.weight_between(rank, end)
+    proof run_adds_its_weight(matchup, players, tile, rank, end, weight)
+    @add_shot(matchup, players, net, tile, view, approaches, rank, weight)
+    rank = end
+  }
+
+  proof other_shots_add_nothing(matchup, players, tile, rank)
+}
+
+inline fn Sums.add_shot(
+  edit self,
+  matchup: Matchup,
+  players: Players,
+  net: Crossings,
+  tile: Tile,
+  view: View,
+  approaches: [Approaches],
+  rank: Size,
+  weight: Int,
+) {
+  proved require tile.fits(matchup, max_side), tile.is_solved(matchup, players.zone)
+  proved require net.has_rows(matchup, tile.rows), view.is_of(matchup, players.blockers, tile)
+  proved require rank >= tile.first_undug or are_approaches(approaches, players.defenders, tile)
+  proved require rank < matchup.shots.size, is_weight(weight)
+
+  claim every pair: Pair {
+    if players.has(pair) {
+      @gains(old self, pair, shot_weight(matchup, tile, pair.position, rank, weight))
     }
+  }
 
-    tile.each_shot(matchup, (rank, weight) => {
-      energy = matchup.energies[rank]
-      if not depth.is_reached(energy) { return }  // A shot that may fall short counts for nothing.
-      times = depth.times(energy)
-      var passing = least_passing(net, matchup, tile, shadowed, rank)
-      if rank < tile.first_unchased {
-        chased = footprint.most_in_range(
-          players.blockers.approach(tile),
-          depth.range(team, times, landing),
-        )
-        passing = floats(k => greater(passing[k] - chased[k], 0))
-      }
+  spec before = self
+  energy = matchup.energies[rank]
 
-      @additions += 1
-      if rank < tile.first_undug {
-        @add_undug(
-          players.blocker_count,
-          passing,
-          footprint,
-          depth.range(team, times, 0),
-          F32(weight),
-        )
-      } else {
-        @by_blocker = floats(k => passing[k].mul_add(F32(weight), @by_blocker[k]))
+  // A shot that may fall short counts for nothing.
+  if not view.depth.is_reached(energy) {
+    proof skipping_is_safe(self, matchup, tile, rank, weight)
+    return
+  }
+
+  times = view.depth.times(energy)
+  passing = view.least_past_blockers(matchup, players, net, tile, rank, times)
+  @additions += 1
+  if rank < tile.first_undug {
+    range = view.depth.range(matchup.team, times, 0)
+    @add_undug(players.blocker_count, passing, view.footprint, approaches, range, F32(weight))
+    prove every pair: Pair {
+      if players.has(pair) {
+        @gains(before, pair, shot_weight(matchup, tile, pair.position, rank, weight))
       }
-    })
+    } by {
+      unfold players.has(pair)
+      undug_balls_score(
+        @entry(pair.slot),
+        before.entry(pair.slot),
+        matchup,
+        players,
+        tile,
+        view,
+        approaches[pair.slot.vector],
+        rank,
+        weight,
+        passing,
+        pair,
+      )
+    }
+  } else {
+    add_balls(edit @by_blocker, passing, F32(weight))
+    prove every pair: Pair {
+      if players.has(pair) {
+        @gains(before, pair, shot_weight(matchup, tile, pair.position, rank, weight))
+      }
+    } by {
+      unfold players.has(pair)
+      passing_balls_score(
+        @entry(pair.slot),
+        before.entry(pair.slot),
+        matchup,
+        players,
+        tile,
+        rank,
+        weight,
+        passing,
+        pair,
+      )
+    }
   }
 }
 
-// For each blocker, the fewest cells where a shot gets past the net and the block, given
-// `most_behind_block`. The shot has to get to all of the tile.
-inline fn least_passing(
-  net: Crossings,
+// For each blocker, the fewest cells where a shot gets past the net and the block, and isn't chased
+// down.
+inline fn View.least_past_blockers(
+  self,
   matchup: Matchup,
+  players: Players,
+  net: Crossings,
   tile: Tile,
-  behind_block: [Cells; lane_count],
+  rank: Size,
+  times: Times,
+) -> Floats {
+  proved require tile.fits(matchup, max_side), tile.is_solved(matchup, players.zone)
+  proved require net.has_rows(matchup, tile.rows), @is_of(matchup, players.blockers, tile)
+  proved require rank < matchup.shots.size,
+    @depth.is_reached(matchup.energies[rank]),
+    identical(times, @depth.times(matchup.energies[rank]))
+
+  claim are_past(result, matchup, players, tile, rank, :blocker)
+
+  over = @least_past_blocks(matchup, players, net, tile, rank)
+  if rank >= tile.first_unchased {
+    proof unchased_balls_get_past(over, matchup, players, tile, rank)
+    return over
+  }
+
+  ways = players.blockers.approach(tile)
+  chased = @footprint.most_in_range(
+    ways,
+    @depth.range(matchup.team, times, i32(matchup.team.landing.units)),
+  )
+  passing = all_but(over, chased)
+  proof other_balls_get_past(passing, over, chased, ways, matchup, players, tile, self, rank)
+  passing
+}
+
+inline fn View.least_past_blocks(
+  self,
+  matchup: Matchup,
+  players: Players,
+  net: Crossings,
+  tile: Tile,
   rank: Size,
 ) -> Floats {
+  proved require tile.fits(matchup, max_side), tile.is_solved(matchup, players.zone)
+  proved require net.has_rows(matchup, tile.rows), @is_of(matchup, players.blockers, tile)
+  proved require rank < matchup.shots.size, @depth.is_reached(matchup.energies[rank])
+
+  claim are_past(result, matchup, players, tile, rank, :block)
+
+  proof shot_gets_to_all(matchup, players, tile, self, rank)
   over_net = net.least_over(matchup, tile, tile.over_net, tile.lower_obstacle(), rank)
-  if tile.shadow is not :maybe_at_block { return [F32(over_net); lane_count] }
-  over_block = net.least_over(matchup, tile, tile.over_block, :block, rank)
-  floats(k => F32(max(over_net - behind_block[k], over_block)))
+  over_block = if tile.shadow is :maybe_at_block {
+    net.least_over(matchup, tile, tile.over_block, :block, rank)
+  } else {
+    over_net
+  }
+
+  var passing = zeros
+  for k in 0..lane_count {
+    invariant every done in 0..k {
+      identical(passing[done], F32(max(over_net - @behind_block[done], over_block)))
+    }
+
+    passing[k] = F32(max(over_net - @behind_block[k], over_block))
+  }
+
+  proof counted_balls_get_past(passing, over_net, over_block, matchup, players, tile, self, rank)
+  passing
 }
 
 // Adds the balls that pass each blocker, less the most that each defender digs.
@@ -192,23 +502,151 @@ inline fn Sums.add_undug(
   blockers: Size,
   passing: Floats,
   footprint: Footprint,
+  approaches: [Approaches],
   range: Plane,
   weight: F32,
 ) {
+  claim @additions == (old self).additions
+  claim every slot: Slot {
+    if slot.is_among(blockers, approaches.size) {
+      @entry(slot).takes_the_undug(
+        (old self).entry(slot),
+        passing,
+        slot.blocker,
+        most_dug(footprint, approaches[slot.vector], range)[slot.lane],
+        weight,
+      )
+    }
+  }
+
   if masks.bitmask_x16(k => passing[k] != passing[0]) != 0 {
-    for vector, ways in @approaches {
-      dug = footprint.most_in_range(ways, range)
-      for blocker, edit sum in @by_both[vector * blockers..(vector + 1) * blockers] {
-        add_open(edit sum, passing[blocker], dug, weight)
+    add_for_each(edit @by_both, blockers, passing, footprint, approaches, range, weight)
+  } else if passing[0] > 0 {
+    add_for_all(edit @by_defender, passing[0], footprint, approaches, range, weight)
+  }
+}
+
+inline fn add_for_each(
+  edit sums: [[Floats; lane_count]],
+  blockers: Size,
+  passing: Floats,
+  footprint: Footprint,
+  approaches: [Approaches],
+  range: Plane,
+  weight: F32,
+) {
+  require sums.size == approaches.size, blockers <= lane_count
+
+  claim every vector, ways in approaches {
+    every blocker in 0..blockers {
+      have_added(
+        sums[vector][blocker],
+        (old sums)[vector][blocker],
+        passing[blocker],
+        most_dug(footprint, ways, range),
+        weight,
+      )
+    }
+  }
+
+  for vector, ways in approaches {
+    invariant every done in 0..vector {
+      every blocker in 0..blockers {
+        have_added(
+          sums[done][blocker],
+          (old sums)[done][blocker],
+          passing[blocker],
+          most_dug(footprint, approaches[done], range),
+          weight,
+        )
       }
     }
-  } else if passing[0] > 0 {
-    for vector, ways in @approaches {
-      add_open(edit @by_defender[vector], passing[0], footprint.most_in_range(ways, range), weight)
+
+    invariant every later in vector..sums.size { identical(sums[later], (old sums)[later]) }
+
+    proof unfold most_dug(footprint, ways, range)
+    add_to_each(edit sums[vector], blockers, passing, footprint.most_in_range(ways, range), weight)
+  }
+}
+
+inline fn add_to_each(
+  edit sums: [Floats; lane_count],
+  blockers: Size,
+  passing: Floats,
+  dug: Floats,
+  weight: F32,
+) {
+  require blockers <= lane_count
+
+  claim every blocker in 0..blockers {
+    have_added(sums[blocker], (old sums)[blocker], passing[blocker], dug, weight)
+  }
+
+  for blocker in 0..blockers {
+    invariant every done in 0..blocker {
+      have_added(sums[done], (old sums)[done], passing[done], dug, weight)
     }
+
+    invariant every later in blocker..lane_count { identical(sums[later], (old sums)[later]) }
+
+    add_open(edit sums[blocker], passing[blocker], dug, weight)
+  }
+}
+
+inline fn add_for_all(
+  edit sums: [Floats],
+  passing: F32,
+  footprint: Footprint,
+  approaches: [Approaches],
+  range: Plane,
+  weight: F32,
+) {
+  require sums.size == approaches.size
+
+  claim every vector, ways in approaches {
+    have_added(sums[vector], (old sums)[vector], passing, most_dug(footprint, ways, range), weight)
+  }
+
+  for vector, ways in approaches {
+    invariant every done in 0..vector {
+      have_added(
+        sums[done],
+        (old sums)[done],
+        passing,
+        most_dug(footprint, approaches[done], range),
+        weight,
+      )
+    }
+
+    invariant every later in vector..sums.size { identical(sums[later], (old sums)[later]) }
+
+    proof unfold most_dug(footprint, ways, range)
+    add_open(edit sums[vector], passing, footprint.most_in_range(ways, range), weight)
   }
 }
 
 inline fn add_open(edit sum: Floats, passing: F32, dug: Floats, weight: F32) {
-  sum = floats(k => greater(passing - dug[k], 0).mul_add(weight, sum[k]))
+  claim have_added(sum, old sum, passing, dug, weight)
+
+  add_balls(edit sum, all_but([passing; lane_count], dug), weight)
+}
+
+inline fn all_but(balls: Floats, played: Floats) -> Floats {
+  claim every k in 0..lane_count { identical(result[k], unplayed(balls[k], played[k])) }
+
+  var rest = zeros
+  for k in 0..lane_count {
+    invariant every done in 0..k { identical(rest[done], unplayed(balls[done], played[done])) }
+
+    proof unfold unplayed(balls[k], played[k])
+    rest[k] = greater(balls[k] - played[k], 0)
+  }
+
+  rest
+}
+
+inline fn add_balls(edit sum: Floats, balls: Floats, weight: F32) {
+  claim every k in 0..lane_count { identical(sum[k], balls[k].mul_add(weight, (old sum)[k])) }
+
+  sum = floats(k => balls[k].mul_add(weight, sum[k]))
 }

@@ -33,7 +33,7 @@ const max_sifted_defenders = 4096
 pub data Contenders { regions: List<Region>, limit: Int }
 
 pub spec fn is_as_good(matchup: Matchup, candidates: Candidates, pick: Pick, limit: Int) -> Bool {
-  bounds.are_sound(matchup) and matchup.open_weight(candidates.position(pick)) <= limit
+  matchup.open_weight(candidates.position(pick)) <= limit
 }
 
 pub fn contenders(matchup: Matchup, candidates: Candidates, cores: Size) -> Contenders {
@@ -256,10 +256,6 @@ fn Verdict.judge_vector(
 
   pairings = candidates.pairings(stretches, lot)
   table = bounds.least_open(matchup, pairings, side, cores)
-  prove if bounds.are_sound(matchup) { bounds.are_bounds(table, matchup, pairings) } by {
-    unfold bounds.are_sound(matchup)
-  }
-
   for index, region in lot {
     invariant every pick: Pick {
       every each in 0..lot.size {

@@ -4,7 +4,6 @@ import cores as machine
 import parallel
 import ./arcs { Contact }
 import ./attack { Attack }
-import ./bounds
 import ./candidates { Candidates, Lineup, Pick, covers }
 import ./chart { Chart }
 import ./court { side_mm }
@@ -25,9 +24,7 @@ data Choice { position: Position, open_weight: Int }
 pub fn recommend(attack: Attack, team: Team, candidates: Candidates) -> Recommendation {
   claim candidates.has(result.position)
   claim result.chart.shows(Play { attack, team, position: result.position })
-  claim if bounds.are_sound(Matchup(attack, team)) {
-    is_best(result.position, attack, team, candidates)
-  }
+  claim is_best(result.position, attack, team, candidates)
 
   matchup = Matchup(attack, team)
   choice = best_choice(matchup, candidates, machine.count())
@@ -69,9 +66,7 @@ spec fn is_no_worse(position: Position, other: Position, attack: Attack, team: T
 fn best_choice(matchup: Matchup, candidates: Candidates, cores: Size) -> Choice {
   claim result.is_scored(matchup) and candidates.has(result.position)
   claim every other: Position {
-    if candidates.has(other) and bounds.are_sound(matchup) {
-      is_preferred(matchup, result.position, other)
-    }
+    if candidates.has(other) { is_preferred(matchup, result.position, other) }
   }
 
   contenders = pruning.contenders(matchup, candidates, cores)
@@ -320,13 +315,13 @@ proof fn the_rest_are_worse(matchup: Matchup, candidates: Candidates, best: Posi
   }
 
   claim every other: Position {
-    if candidates.has(other) and bounds.are_sound(matchup) { is_preferred(matchup, best, other) }
+    if candidates.has(other) { is_preferred(matchup, best, other) }
   } by {
     unfold is_preferred(matchup, best, other)
   }
 
   prove every other: Position {
-    if candidates.has(other) and bounds.are_sound(matchup) and matchup.open_weight(other) <= limit {
+    if candidates.has(other) and matchup.open_weight(other) <= limit {
       is_preferred(matchup, best, other) and matchup.open_weight(best) <= limit
     }
   } by {

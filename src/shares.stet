@@ -9,7 +9,7 @@ pub spec fn dealt(count: Int, hand: Int, hands: Int, amount: fn(Int) -> Int) -> 
     + if (count - 1) % hands == hand { amount(count - 1) } else { 0 }
 }
 
-proof fn all_is_dealt(count: Int, hands: Int, amount: fn(Int) -> Int) {
+pub proof fn all_is_dealt(count: Int, hands: Int, amount: fn(Int) -> Int) {
   require count >= 0, hands > 0
   decreases count
 

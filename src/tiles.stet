@@ -4,7 +4,6 @@
 // find them from the cutoffs of the tile's nearest and farthest cells.
 part proofs/tiles
 
-import parallel
 import ./arcs { Contact, Height }
 import ./areas { Area }
 import ./court { Center, Coordinate, Extent }
@@ -73,17 +72,8 @@ pub inline fn Tile.seen_from(self, x: F32, y: F32) -> Sight {
   Sight(@x.middle() - x, @y.middle() - y)
 }
 
-// Passes on the rank and weight of each shot that may score here. A run of shots that all score in
-// the same cells, wherever the players are, is passed as its first with the weight of them all.
-pub inline fn Tile.each_shot(self, matchup: Matchup, visit: fn(Size, Int)) {
-  var rank: Size = @first_scoring
-  while rank < @over_net.end {
-    end = @run_end(rank)
-    visit(rank, matchup.weight_between(rank, end))
-    rank = end
-  }
-}
-
+// A run of shots all score in the same cells, wherever the players are. So a search looks at the
+// first of them, with the weight of them all.
 pub inline fn Tile.run_end(self, rank: Size) -> Size {
   edge = if rank < @over_block.end { @over_block.start } else { @over_net.start }
   if rank < @first_unplayed() { rank + 1 } else { max(rank + 1, edge) }
@@ -92,22 +82,6 @@ pub inline fn Tile.run_end(self, rank: Size) -> Size {
 // The number of rows of tiles, if a tile has this many cells on a side.
 pub fn band_count(matchup: Matchup, side: TileSide) -> Size {
   matchup.attack.grid.cells_per_side().ceil_div(side)
-}
-
-// Deals the rows of tiles out in turn to a number of parts, which run on different cores.
-pub inline fn share_bands<T: Owned>(
-  matchup: Matchup,
-  side: TileSide,
-  parts: Size,
-  start: pure fn() -> T,
-  add_band: pure fn(edit T, Size),
-) -> List<T> {
-  bands = band_count(matchup, side)
-  parallel.filled_by(min(parts, bands), part => {
-    var total = start()
-    for band in part..bands by parts { add_band(edit total, band) }
-    total
-  })
 }
 
 // Returns one row of tiles, without those where nothing can score.
@@ -353,10 +327,8 @@ inline fn Waits.new(team: Team, zone: Zone, x: Extent, y: Extent) -> Waits {
 inline fn meets_block(matchup: Matchup, blocker_x: Extent, x: Extent, band: Band) -> (Bool, Bool) {
   ends = crossings(matchup.attack.contact, x, band.before_net)
   (low, high, reach) = (F32(blocker_x.low), F32(blocker_x.high), F32(matchup.team.block_reach()))
-  (
-    (ends.greatest >= low - reach) & (ends.least <= high + reach),
-    (ends.least >= high - reach) & (ends.greatest <= low + reach),
-  )
+  is_ever = (ends.greatest >= low - reach) & (ends.least <= high + reach)
+  (is_ever, is_ever & (ends.least >= high - reach) & (ends.greatest <= low + reach))
 }
 
 // Where along the net a tile's balls cross it. The extra millimeter allows for rounding.

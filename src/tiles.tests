@@ -6,6 +6,16 @@ import ./defense { Position, Team }
 import ./samples { any_position, extent_around, likely_attack, likely_team }
 import ./survey { Survey }
 
+// Goes through the runs of shots as a search does.
+fn Tile.each_shot(self, matchup: Matchup, visit: fn(Size, Int)) {
+  var rank: Size = @first_scoring
+  while rank < @over_net.end {
+    end = @run_end(rank)
+    visit(rank, matchup.weight_between(rank, end))
+    rank = end
+  }
+}
+
 // Following only the shots that the tiles pass on has to give every cell its whole weight.
 fn expect_no_shot_missed(attack: Attack, team: Team, position: Position) {
   zone = Zone {

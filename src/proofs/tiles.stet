@@ -29,7 +29,11 @@ pub spec fn Tile.fits(self, matchup: Matchup, side: Int) -> Bool {
 // What the tile says of one ball, wherever the players are.
 pub spec fn Tile.tells_heights(self, matchup: Matchup, rank: Int, ball: Ball) -> Bool {
   (if rank >= min(@first_unchased, @first_undug) { not ball.falls_short() })
-    and @over_block.tells(rank, ball, matchup.height_of(@higher_obstacle()))
+    and @tells_edges(matchup, rank, ball)
+}
+
+pub spec fn Tile.tells_edges(self, matchup: Matchup, rank: Int, ball: Ball) -> Bool {
+  @over_block.tells(rank, ball, matchup.height_of(@higher_obstacle()))
     and @over_net.tells(rank, ball, matchup.height_of(@lower_obstacle()))
 }
 
@@ -194,7 +198,43 @@ pub proof fn tile_tells(
     }
   } by {
     tile_tells_times(tile, matchup, zone, band, position, rank, x, y)
-    tile_tells_the_rest(tile, matchup, zone, band, position.blocker_x, rank, x, matchup.rows[row])
+    band_tells_the_edges(tile, matchup, zone, band, rank, x, matchup.rows[row])
+    shadow_is_right(matchup, zone.blocker_x, tile.x, band, position.blocker_x, x, matchup.rows[row])
+  }
+
+  unfold tile.is_solved(matchup, zone)
+}
+
+// This part needs no position.
+pub proof fn tile_tells_its_edges(
+  tile: Tile,
+  matchup: Matchup,
+  side: Int,
+  zone: Zone,
+  rank: Int,
+  row: Int,
+  column: Int,
+) {
+  spec x = matchup.attack.grid.place(column)
+  spec ball = matchup.ball(rank, x, matchup.attack.grid.place(row))
+
+  require tile.fits(matchup, side),
+    tile.is_solved(matchup, zone),
+    tile.area().has(row, column),
+    0 <= rank < matchup.shots.size
+
+  claim tile.tells_edges(matchup, rank, ball)
+
+  tile_has_its_cells(tile, matchup, side, row, column)
+  knows_row(matchup, row)
+  prove every band: Band {
+    if band.y == tile.y
+        and band.covers(matchup, tile.rows)
+        and tile.has_ranks_of(matchup, solve_tile(matchup, zone, tile.x, band)) {
+      tile.tells_edges(matchup, rank, ball)
+    }
+  } by {
+    band_tells_the_edges(tile, matchup, zone, band, rank, x, matchup.rows[row])
   }
 
   unfold tile.is_solved(matchup, zone)
@@ -359,12 +399,11 @@ proof fn corners_tell_a_height(
   height_cutoff_is_right(ball, farthest, most, height, times.least)
 }
 
-proof fn tile_tells_the_rest(
+proof fn band_tells_the_edges(
   tile: Tile,
   matchup: Matchup,
   zone: Zone,
   band: Band,
-  blocker_x: Coordinate,
   rank: Int,
   x: Center,
   row: Row,
@@ -373,17 +412,11 @@ proof fn tile_tells_the_rest(
 
   require band.y == tile.y, tile.has_ranks_of(matchup, solve_tile(matchup, zone, tile.x, band))
   require band.is_finite(), band.has(row), matchup.has_row(row)
-  require are_centers(tile.y),
-    tile.x.has(x),
-    tile.y.has(row.y),
-    zone.blocker_x.has(blocker_x),
-    0 <= rank < matchup.shots.size
+  require are_centers(tile.y), tile.x.has(x), tile.y.has(row.y), 0 <= rank < matchup.shots.size
 
-  claim tile.tells_shadow(matchup, blocker_x, x, row.y)
   claim tile.over_block.tells(rank, ball, matchup.height_of(tile.higher_obstacle()))
   claim tile.over_net.tells(rank, ball, matchup.height_of(tile.lower_obstacle()))
 
-  shadow_is_right(matchup, zone.blocker_x, tile.x, band, blocker_x, x, row)
   (higher, lower) = (tile.higher_obstacle(), tile.lower_obstacle())
   corners_tell_a_height(
     matchup,
