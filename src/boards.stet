@@ -134,7 +134,8 @@ inline fn Board.distance(self, v: Vector, k: Lane16) -> Distance {
 pub inline fn Board.behind(self, blocker_x: Coordinate, range: Range) -> u64 {
   claim every cell in 0..cell_count { has_bit(result, cell) == @is_behind(cell, blocker_x, range) }
 
-  cells_where((v, k) => (@net_xs[v][k] - blocker_x).abs() <= range)
+  (left, right) = (blocker_x - range, blocker_x + range)
+  cells_where((v, k) => (@net_xs[v][k] >= left) & (@net_xs[v][k] <= right))
 }
 
 pub spec fn Board.is_behind(self, cell: Cell, blocker_x: Int, range: Int) -> Bool {

@@ -409,12 +409,14 @@ inline fn ColumnSums.plus(
   claim result.are_of(model, Area { ..area, bottom: area.bottom + 1 })
 
   proof row_adds_up(self, cells, model, area)
+
+  // The claim shows that nothing wraps, so the loop needs no guard against it.
   var sums = self
   for sand in 0..4 {
-    sums.counts[sand] = integers(k => @counts[sand][k] + i32(cells.sand[k] == i32(sand)))
+    sums.counts[sand] = integers(k => @counts[sand][k] +% i32(cells.sand[k] == i32(sand)))
   }
 
-  for k in 0..lane_count { sums.weights[k] = @weights[k] + cells.weights[k] }
+  for k in 0..lane_count { sums.weights[k] = @weights[k] +% cells.weights[k] }
   sums
 }
 
