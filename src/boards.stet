@@ -1,4 +1,4 @@
-// Solves one shot's arcs to a tile of 8 by 8 cells, in vector loops, and asks `arcs.solve` about
+// Solves one shot's arcs to a tile of 8 by 8 cells, in vector loops, and asks the plain code about
 // any that F32s can't settle. A set of a tile's cells is a u64, with a bit for each, row by row.
 part proofs/boards, proofs/times
 

@@ -56,3 +56,31 @@ test "on small tiles, one position's bound is near its score" {
   position = Position { blocker_x: 1700, defender_x: 5000, defender_y: 5000 }
   expect 0.95 < bound / F32(Survey(attack, team, position).open_weight) <= 1
 }
+
+test "on the largest tiles, no corner of a region leaves less open than its bound" {
+  shots = [Shot { speed: 20, weight: 1_000_000 }, Shot { speed: 9, weight: 999_999 }]
+  contact = Contact { x: 1.5, off_net: each(0, 0.8), height: 3.1 }
+  attack = Attack(contact, shots, 2.43, Grid { cell_size: 0.05 })
+  team = Team {
+    reach: 1,
+    reaction: 0.25,
+    speed: 4,
+    block_width: 0.6,
+    block_height: 3,
+    landing: 0.5,
+  }
+
+  (blocker, defender) = (Extent { low: 1600, high: 1800 }, Extent { low: 4900, high: 5200 })
+  pairings = Pairings([blocker], [(defender, defender)])
+  bound = least_open(Matchup(attack, team), pairings, each(32, 128), 3)[0][0]
+  position = Position {
+    blocker_x: each(1600, 1800),
+    defender_x: each(4900, 5200),
+    defender_y: 5200,
+  }
+
+  expect F64(bound) <= F64(Survey(attack, team, position).open_weight)
+
+  // The block stops every ball that's hit right above the net.
+  expect (bound == 0) == (contact.off_net == 0)
+}

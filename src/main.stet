@@ -103,7 +103,9 @@ fn advice(attack: Attack, team: Team, candidates: Candidates, palette: ColorSupp
   }
 
   claim before report.positions(named, _) {
-    candidates.has(named) and picture.draw(position: named) called
+    candidates.has(named)
+      and search.is_best(named, attack, team, candidates)
+      and picture.draw(position: named) called
   }
 
   claim before report.totals(_, counted, _) {

@@ -71,3 +71,15 @@ test "the defender follows the shot that's hit most" {
     Attack(Contact { x: 4, off_net: 1.2, height: 3.3 }, shots, 2.43, Grid { cell_size: 0.25 })
   expect (recommend(attack, usual_team, spaced(500)).position.defender_y < 3000) == is_short
 }
+
+// The search's claims hold if it returns, so this tries that on attacks far from any real one.
+test "any recommendation is the plain search's" (
+  contact: Contact,
+  shots: [Shot; 2],
+  net: arcs.Height,
+  team: Team,
+) {
+  attack = Attack(contact, shots, net, Grid { cell_size: sim.one_of<court.CellSize>([1.6, 4, 8]) })
+  step = sim.one_of<Step>([1999, 2667, 7999, 8000])
+  expect recommend(attack, team, spaced(step)).position == plain_best(attack, team, step)
+}

@@ -1,5 +1,5 @@
-// Maps the court for one position, a ball at a time. The vector code is tested against this, and
-// asks it about any cell that's in doubt.
+// Maps the court for one position, a ball at a time. The vector code asks it about any cell that's
+// in doubt, and tests use it as a model.
 import ./areas
 import ./attack { Attack, max_total_weight, max_weight }
 import ./defense { Position, Sand, Team, is_no_slower }
