@@ -24,7 +24,8 @@
 - The ball has a radius of 10.5 cm. All of it has to pass over the net and between the antennas, and
   any of it touching the block stops it. Nothing goes off the hands.
 - Where a ball crosses the net is rounded to the nearest millimeter, and its flight time down to a
-  millisecond. A player who arrives just as the ball does plays it.
+  millisecond. How far a player gets in that time is rounded down to a millimeter. One who arrives
+  just as the ball does plays it.
 - The blocker is tried at each multiple of `--step` along the net, and the defender at each multiple
   across and along the court, lines included. The two don't get in each other's way.
 - A position counts as tried whether it's scored, or shown by a bound to be worse than another.
@@ -32,5 +33,6 @@
   the middle of the court. After that, the defender nearer the net wins, and then the leftmost.
 - The picture is always 64 by 32 characters. Each shows the worst of the cells that it touches, so
   it can show a little more open sand than the counts do. The D hides what's under it.
+- There can be at most a million shots.
 - Numbers have at most three decimal places, and ranges far wider than real play, so that they fit
   the vector lanes. One outside its range is refused with exit code 2, and lost output exits with 1.

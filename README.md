@@ -101,23 +101,38 @@ run, or when one slow shot has nearly all the weight. With `--step 0.01`, such a
 few seconds.
 
 ## What's proved
-The first three are proved of the plain map in src/survey.stet, which works out each ball by itself,
-and are about the flights as they were solved, in whole millimeters and milliseconds. The map that's
-printed comes from vector code, which is only tested to agree with it.
-- Every cell is exactly one of the four kinds, and their counts total the grid.
-- With the players in the same places, running faster, reacting or landing sooner, or reaching
-  farther never opens a cell.
-- If a cell isn't open, each ball that can land there touches the block, or a player gets to it in
-  time.
-- Of the positions that the search hasn't dropped, the score that it picks is no higher than any that
-  it worked out.
+These are proved of the vector code whose results are printed, for any options, and with its rounding
+taken into account. src/play.stet defines the map that they're about, and the long proofs are in
+src/proofs/.
 
-**Checked on every run:** that score is the weighted open area of the map that's drawn.
+**One ball** (`solve` in src/arcs.stet, and `Team.outcome` in src/defense.stet)
+- A ball that counts is a real flight at its shot's speed. It lands on its cell, and passes over the
+  net and between the antennas, to the nearest millimeter.
+- No real flight on the flatter arc is left out, unless it's at the very end of its speed's range,
+  where the two arcs' times are within 0.01% of each other.
+- A ball is blocked just when it touches the block. Otherwise it's covered just when a player gets to
+  it in time, and open if not.
+
+**The map** (`Chart.new` and the lemmas after it, in src/chart.stet)
+- Making the map always ends, and never fails.
+- Each count is the number of cells of its kind, as the table above has them, so the counts total the
+  grid. The open weight adds up, over the cells, the weights of the shots that score there.
+- Each character's shade is that of the worst cell that it touches. So wherever a shot scores, the
+  shade is open.
+- With the players in the same places, running faster, reacting or landing sooner, or reaching
+  farther never opens a cell, and never adds to the open weight.
+
+**The recommendation** (`recommend` in src/search.stet, and `advice` in src/main.stet), whenever the
+search gives one
+- It's one of the positions tried, and none of them leaves less weight open or wins a tie against it.
+  That includes the positions that a bound or the sieve ruled out without a score.
+- The shades and the counts that go into the picture and the report are that position's.
+
+**Also checked on every run:** the search's score for it is the open weight of the map that's drawn.
 
 **Only tested:**
-- the arcs and the test of the net, against the textbook's formulas
-- that the printed counts, weighted area and picture are the plain map's, and that those counts
-  total the grid
-- that the search scores a position right, against the plain map, and never drops one of the best
-- that a ball which can be stopped isn't called open, and which of the other three kinds a cell is
-- the options, the picture and the printed numbers
+- that the search ends with an answer
+- that the order which breaks ties is the one in NOTES.md, since the claim and the code share it
+- reading the options into an attack, a team and the positions to try
+- turning the results into text: the characters, the marks for the players, the areas in m² and the
+  number of positions
