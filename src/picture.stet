@@ -62,9 +62,15 @@ pub fn draw(
 
 // A character shows the worst of the cells that it touches, so no sliver of open sand is hidden.
 // These return the first row or column of those cells, and the one after their last.
-pub fn cells_under_row(grid: Grid, row: Size) -> (Size, Size) { cells_under(grid, row, row_mm) }
+pub fn cells_under_row(grid: Grid, row: Size) -> (Size, Size) {
+  require row < rows
+
+  cells_under(grid, row, row_mm)
+}
 
 pub fn cells_under_column(grid: Grid, column: Size) -> (Size, Size) {
+  require column < columns
+
   cells_under(grid, column, column_mm)
 }
 
