@@ -104,7 +104,13 @@ proof fn throw_crosses_alike(throw: Throw) {
   require 1e-6 <= throw.seconds <= 10.0
 
   claim -1e6 <= throw.net_height() <= 1e6, -1e6 <= center_height <= 1e6
-  claim (throw.net_x() - F64(throw.contact.net_x(throw.x, share))).abs() <= 0.501
+  claim (throw.net_x() - F64(throw.contact.net_x(throw.x, share))).abs() <= 0.501 by {
+    start = F64(throw.contact.x.units)
+    net_x_is_near(throw.contact, throw.x, share)
+    prove (throw.net_x() - (start + throw.across() * share)).abs() <= 1e-7
+    prove ((throw.across() - (F64(throw.x) - start)) * share).abs() <= 1e-7
+  }
+
   claim (throw.net_height() + F64(ball_radius_mm) - center_height).abs() <= 1e-5
 
   arc_is_in_range(throw.contact, 1, throw.y)
@@ -372,5 +378,5 @@ pub proof fn net_x_is_near(contact: Contact, x: Coordinate, share: F64) {
 
   require 0.0 <= share <= 1.0
 
-  claim (F64(contact.net_x(x, share)) - exact).abs() <= 0.501
+  claim (F64(contact.net_x(x, share)) - exact).abs() <= 0.5001
 }
