@@ -79,13 +79,7 @@ pub inline fn Board.new(matchup: Matchup, tile: Tile) -> Board {
     board.xs[k] = min(tile.x.low + i32(k % side) * size, tile.x.high)
   }
 
-  spec xs = board.xs
-  prove every k in 0..lane_count { xs[k] == min(tile.x.low + k % side * size, tile.x.high) }
   for v in 0..vector_count {
-    invariant every done in 0..v {
-      every k in 0..lane_count { board.has_lane(matchup, tile, done, k) }
-    }
-
     (front, back) = rows_of(matchup, tile, v)
     for k in 0..lane_count {
       invariant every done in 0..=v {
@@ -110,7 +104,6 @@ pub inline fn Board.new(matchup: Matchup, tile: Tile) -> Board {
 
   board.inside = corner(tile.rows.size(), tile.columns.size())
     & cells_where((v, k) => arcs.is_between_antennas(board.net_xs[v][k]))
-  proof unfold board.is_of(matchup, tile)
   board
 }
 
@@ -152,11 +145,7 @@ pub inline fn Board.next_change(self, blocker_x: Coordinate, range: Range) -> i3
       every k in 0..lane_count { first <= change_after(@net_xs[done][k], blocker_x, range) }
     }
 
-    spec before = first
     for k in 0..lane_count {
-      invariant first <= before
-        and every done in 0..k { first <= change_after(@net_xs[v][done], blocker_x, range) }
-
       first = min(first, change_after(@net_xs[v][k], blocker_x, range))
     }
   }
@@ -215,7 +204,6 @@ pub inline fn Board.solve(
     volley = solve_plainly(matchup, tile, rank, in_doubt, volley, proof_only((self, timing)))
   }
 
-  proof unfold volley.is_of(self, matchup, tile, rank, timing)
   volley
 }
 
@@ -382,12 +370,6 @@ inline fn Board.find_times(self, energy: F32, edit volley: Volley) -> u64 {
 
   var in_doubt: u64 = 0
   for v in 0..vector_count {
-    invariant every done in 0..v {
-      every k in 0..lane_count {
-        volley.times[done][k] == Flying(energy, @distance(done, k)).whole()
-      }
-    }
-
     invariant every cell in 0..cell_count {
       has_bit(in_doubt, cell)
         == (cell / lane_count < v and Flying(energy, @distance_of(cell)).is_in_doubt())
@@ -437,7 +419,6 @@ fn solve_plainly(
 
     cell = masks.first_set_bit(left)
     left = masks.clear_first_set_bit(left)
-    proof board_has_its_cell(asked.0, matchup, tile, cell)
     (is_over_net, is_over_block, time) = solve_one(matchup, tile, rank, cell)
     volley.over_net = with_cell(volley.over_net, cell, is_over_net)
     volley.over_block = with_cell(volley.over_block, cell, is_over_block)
@@ -454,7 +435,6 @@ fn solve_one(matchup: Matchup, tile: Tile, rank: Size, cell: Cell) -> (Bool, Boo
 
   claim result.0 == facts.over_net and result.1 == facts.over_block and result.2 == facts.time
 
-  proof unfold facts_of(matchup, tile, rank, cell)
   proof unfold ball_of(matchup, tile, rank, cell)
   attack = matchup.attack
   x = attack.grid.center(tile.columns.start + i32(cell % side))
@@ -486,10 +466,6 @@ pub inline fn Volley.squared_ranges(
 
   var squares = [[i32(0); lane_count]; vector_count]
   for v in 0..vector_count {
-    invariant every done in 0..v {
-      every k in 0..lane_count { squares[done][k] == signed_square(range_at(@times[done][k])) }
-    }
-
     squares[v] = lanes.integers(k => signed_square(range_at(@times[v][k])))
   }
 

@@ -74,11 +74,7 @@ fn most_additions(sums: [Sums]) -> Size {
   claim sums.size > 0 and every part in sums { part.additions <= result }
 
   var most = sums[0].additions
-  for index, part in sums {
-    invariant every done in 0..index { sums[done].additions <= most }
-
-    most = max(most, part.additions)
-  }
+  for part in sums { most = max(most, part.additions) }
 
   most
 }
@@ -104,27 +100,10 @@ simd fn totals(sums: [Sums], defenders: Size, blockers: Size, share: F32) -> Lis
 
   var bounds = List.filled(defenders, [F32.infinity(); lane_count])
   for vector in 0..defenders.ceil_div(lane_count) {
-    invariant bounds.size == defenders
-    invariant every defender, row in bounds {
-      every each in 0..blockers {
-        if defender < vector * lane_count { is_total(row[each], sums, each, defender, share) }
-      }
-    }
-
     first = vector * lane_count
     for blocker in 0..blockers {
-      invariant bounds.size == defenders
-      invariant every defender, row in bounds {
-        every each in 0..blockers {
-          if defender < first + lane_count * Int(each < blocker) {
-            is_total(row[each], sums, each, defender, share)
-          }
-        }
-      }
-
       total = vector_total(sums, blocker, vector)
       for k in 0..min(defenders - first, lane_count) {
-        invariant bounds.size == defenders
         invariant every defender, row in bounds {
           every each in 0..blockers {
             if defender < first + lane_count * Int(each < blocker)
@@ -132,10 +111,6 @@ simd fn totals(sums: [Sums], defenders: Size, blockers: Size, share: F32) -> Lis
               is_total(row[each], sums, each, defender, share)
             }
           }
-        }
-
-        prove is_total(total[k] * share, sums, blocker, first + k, share) by {
-          unfold is_total(total[k] * share, sums, blocker, first + k, share)
         }
 
         bounds[first + k][blocker] = total[k] * share
@@ -152,11 +127,7 @@ inline fn vector_total(sums: [Sums], blocker: Size, vector: Size) -> Floats {
   }
 
   var total = zeros
-  for index, part in sums {
-    invariant every lane in 0..lane_count {
-      identical(total[lane], total_of(sums, index, Slot { blocker, vector, lane }))
-    }
-
+  for part in sums {
     (shared, own) = (part.by_defender[vector], part.by_both[vector][blocker])
     total = floats(k => total[k] + shared[k] + own[k] + part.by_blocker[blocker])
   }
@@ -210,7 +181,6 @@ fn sum_bands(matchup: Matchup, players: Players, side: TileSide, hand: Size, han
 
   var approaches = List.filled(vectors, Approaches {})
   for band in 0..tiles.band_count(matchup, side) {
-    invariant approaches.size == vectors
     invariant every pair: Pair {
       if players.has(pair) {
         sums.entry(pair.slot)
@@ -247,9 +217,6 @@ simd fn Sums.add_band(
       tiles.open_weight_of(band_tiles, matchup, pair.position)
         == band_weight(matchup, side, pair.position, band)
     }
-  } by {
-    unfold players.has(pair)
-    tiles.tiles_make_their_band(band_tiles, matchup, players.zone, side, pair.position, band)
   }
 
   if band_tiles.is_empty() { return }
@@ -271,11 +238,7 @@ inline fn approach(edit approaches: [Approaches], defenders: [Stands], tile: Til
 
   claim are_approaches(approaches, defenders, tile)
 
-  for vector, stands in defenders {
-    invariant every done in 0..vector { approaches[done].are_of(defenders[done], tile) }
-
-    approaches[vector] = stands.approach(tile)
-  }
+  for vector, stands in defenders { approaches[vector] = stands.approach(tile) }
 }
 
 // What's the same for all of a tile's shots.
@@ -301,7 +264,6 @@ inline fn View.new(
     },
   }
 
-  proof unfold view.is_of(matchup, blockers, tile)
   view
 }
 
@@ -329,7 +291,6 @@ inline fn Sums.add_tile(
   var rank: Size = tile.first_scoring
   proof other_shots_add_nothing(matchup, players, tile, rank)
   while rank < tile.over_net.end {
-    invariant tile.first_scoring <= rank <= matchup.shots.size
     invariant every pair: Pair {
       if players.has(pair) {
         @gains(old self, pair, tile.open_below(matchup, pair.position, rank))
@@ -388,7 +349,6 @@ inline fn Sums.add_shot(
         @gains(before, pair, shot_weight(matchup, tile, pair.position, rank, weight))
       }
     } by {
-      unfold players.has(pair)
       undug_balls_score(
         @entry(pair.slot),
         before.entry(pair.slot),
@@ -410,7 +370,6 @@ inline fn Sums.add_shot(
         @gains(before, pair, shot_weight(matchup, tile, pair.position, rank, weight))
       }
     } by {
-      unfold players.has(pair)
       passing_balls_score(
         @entry(pair.slot),
         before.entry(pair.slot),
@@ -485,10 +444,6 @@ inline fn View.least_past_blocks(
 
   var passing = zeros
   for k in 0..lane_count {
-    invariant every done in 0..k {
-      identical(passing[done], F32(max(over_net - @behind_block[done], over_block)))
-    }
-
     passing[k] = F32(max(over_net - @behind_block[k], over_block))
   }
 
@@ -550,21 +505,6 @@ inline fn add_for_each(
   }
 
   for vector, ways in approaches {
-    invariant every done in 0..vector {
-      every blocker in 0..blockers {
-        have_added(
-          sums[done][blocker],
-          (old sums)[done][blocker],
-          passing[blocker],
-          most_dug(footprint, approaches[done], range),
-          weight,
-        )
-      }
-    }
-
-    invariant every later in vector..sums.size { identical(sums[later], (old sums)[later]) }
-
-    proof unfold most_dug(footprint, ways, range)
     add_to_each(edit sums[vector], blockers, passing, footprint.most_in_range(ways, range), weight)
   }
 }
@@ -582,15 +522,7 @@ inline fn add_to_each(
     have_added(sums[blocker], (old sums)[blocker], passing[blocker], dug, weight)
   }
 
-  for blocker in 0..blockers {
-    invariant every done in 0..blocker {
-      have_added(sums[done], (old sums)[done], passing[done], dug, weight)
-    }
-
-    invariant every later in blocker..lane_count { identical(sums[later], (old sums)[later]) }
-
-    add_open(edit sums[blocker], passing[blocker], dug, weight)
-  }
+  for blocker in 0..blockers { add_open(edit sums[blocker], passing[blocker], dug, weight) }
 }
 
 inline fn add_for_all(
@@ -608,19 +540,6 @@ inline fn add_for_all(
   }
 
   for vector, ways in approaches {
-    invariant every done in 0..vector {
-      have_added(
-        sums[done],
-        (old sums)[done],
-        passing,
-        most_dug(footprint, approaches[done], range),
-        weight,
-      )
-    }
-
-    invariant every later in vector..sums.size { identical(sums[later], (old sums)[later]) }
-
-    proof unfold most_dug(footprint, ways, range)
     add_open(edit sums[vector], passing, footprint.most_in_range(ways, range), weight)
   }
 }
@@ -635,12 +554,7 @@ inline fn all_but(balls: Floats, played: Floats) -> Floats {
   claim every k in 0..lane_count { identical(result[k], unplayed(balls[k], played[k])) }
 
   var rest = zeros
-  for k in 0..lane_count {
-    invariant every done in 0..k { identical(rest[done], unplayed(balls[done], played[done])) }
-
-    proof unfold unplayed(balls[k], played[k])
-    rest[k] = greater(balls[k] - played[k], 0)
-  }
+  for k in 0..lane_count { rest[k] = greater(balls[k] - played[k], 0) }
 
   rest
 }

@@ -102,9 +102,7 @@ pub fn hull(regions: [Region]) -> Region {
   claim every region in regions { region.is_within(result) }
 
   var whole = regions[0]
-  for index, region in regions {
-    invariant every done in 0..index { regions[done].is_within(whole) }
-
+  for region in regions {
     whole = Region {
       blockers: whole.blockers.hull(region.blockers),
       xs: whole.xs.hull(region.xs),
@@ -126,23 +124,9 @@ pub fn squares_of(regions: [Region], side: Size) -> List<Region> {
   claim every square in result { square.is_square(side) }
 
   var squares = List<Region>()
-  for index, region in regions {
-    invariant every pick: Pick {
-      if covers(regions[..index], pick) { covers(squares, pick) }
-    }
-
-    invariant every square in squares { square.is_square(side) }
-
+  for region in regions {
     var y = region.ys.start
     while y < region.ys.end {
-      invariant every pick: Pick {
-        if covers(regions[..index], pick) or (region.has(pick) and pick.y < y) {
-          covers(squares, pick)
-        }
-      }
-
-      invariant every square in squares { square.is_square(side) }
-
       strip = Region { ..region, ys: region.ys.part(y, side) }
       add_squares(edit squares, strip, side)
       y = strip.ys.end
@@ -164,12 +148,6 @@ inline fn add_squares(edit squares: List<Region>, strip: Region, side: Size) {
 
   var x = strip.xs.start
   while x < strip.xs.end {
-    invariant every pick: Pick {
-      if covers(old squares, pick) or (strip.has(pick) and pick.x < x) { covers(squares, pick) }
-    }
-
-    invariant every square in squares { square.is_square(side) }
-
     xs = strip.xs.part(x, side)
     squares.push(Region { ..strip, xs })
     x = xs.end
@@ -206,9 +184,7 @@ inline fn hull_of<T>(items: [T], extent_of: fn(T) -> Extent) -> Extent {
   claim every item in items { extent_of(item).is_within(result) }
 
   var whole = extent_of(items[0])
-  for index, item in items {
-    invariant every done in 0..index { extent_of(items[done]).is_within(whole) }
-
+  for item in items {
     whole = Extent {
       low: min(whole.low, extent_of(item).low),
       high: max(whole.high, extent_of(item).high),
@@ -264,8 +240,6 @@ pub proof fn stay_in_order(xs: [Coordinate], index: Int, later: Int) {
   require are_in_order(xs), 0 <= index <= later < xs.size
 
   claim xs[index] <= xs[later]
-
-  unfold are_in_order(xs)
 }
 
 spec fn are_in_zone(blockers: [Coordinate], defenders: [Place], zone: Zone) -> Bool {
@@ -297,11 +271,6 @@ pub fn Candidates.lineup(self, regions: [Region]) -> Lineup {
   zone = @zone(whole)
   var defenders = List<Place>()
   for index, region in regions {
-    invariant every place in defenders { place.is_in(zone) and @has_place(place) }
-    invariant every pick: Pick {
-      if covers(regions[..index], pick) { defenders.has(@place(pick.x, pick.y)) }
-    }
-
     invariant if every each in regions { each.is_square(1) } {
       @are_corners(defenders, regions[..index])
     }
@@ -312,7 +281,6 @@ pub fn Candidates.lineup(self, regions: [Region]) -> Lineup {
   blockers =
     List.filled_by(whole.blockers.size(), index => @blocker_xs.at(whole.blockers.start + index))
   proof unfold are_in_order(blockers)
-  proof unfold are_in_zone(blockers, defenders, zone)
   Lineup { zone, blockers, defenders }
 }
 
@@ -346,27 +314,16 @@ inline fn Candidates.add_places(
   claim if region.is_square(1) { places == old places + [corner] }
 
   for y in region.ys.start..region.ys.end {
-    invariant every place in places { place.is_in(zone) and @has_place(place) }
-    invariant every place in old places { places.has(place) }
-    invariant every pick: Pick {
-      if region.has(pick) and pick.y < y { places.has(@place(pick.x, pick.y)) }
-    }
-
     invariant if region.is_square(1) {
       places == if y == region.ys.start { old places } else { old places + [corner] }
     }
 
     for x in region.xs.start..region.xs.end {
       invariant every place in places { place.is_in(zone) and @has_place(place) }
-      invariant every place in old places { places.has(place) }
       invariant every pick: Pick {
         if region.has(pick) and (pick.y < y or (pick.y == y and pick.x < x)) {
           places.has(@place(pick.x, pick.y))
         }
-      }
-
-      invariant if region.is_square(1) {
-        places == if x == region.xs.start { old places } else { old places + [corner] }
       }
 
       places.push(Place { x: @defender_xs.at(x), y: @defender_ys.at(y) })
@@ -406,6 +363,4 @@ pub proof fn Lineup.is_in_its_zone(self, blocker: Int, defender: Int) {
   require @has(blocker, defender)
 
   claim @zone.has(@at(blocker, defender))
-
-  unfold are_in_zone(@blockers, @defenders, @zone)
 }

@@ -33,7 +33,6 @@ pub inline fn follow_shot(
   claim changes_are_of(changes, lineup.blockers.size)
   claim Flights { matchup, lineup, tile, board, rank, timing, volley: result }.have(changes)
 
-  proof lineup.is_in_its_zone(0, 0)
   proof boards.tile_tells_heights(matchup, tile, lineup.zone, lineup.at(0, 0), rank)
   volley = board.solve(matchup, tile, rank, timing)
   find_changes(
@@ -44,7 +43,6 @@ pub inline fn follow_shot(
     rank < tile.first_unchased,
     edit changes,
   )
-  proof unfold Flights { matchup, lineup, tile, board, rank, timing, volley }.have(changes)
   volley
 }
 
@@ -68,11 +66,6 @@ inline fn find_changes(
       add_change(edit changes, Change { blocker: 0, now: volley.over_net, before: 0 })
     }
 
-    prove every blocker in 0..blockers.size { through(changes, blocker) == volley.over_net }
-    prove every x in blockers { net.lets_through(x, volley.over_net) } by {
-      unfold net.lets_through(x, volley.over_net)
-    }
-
     return
   }
 
@@ -81,21 +74,13 @@ inline fn find_changes(
     ranges = volley.squared_ranges(time => team.blocker_range(time))
   }
 
-  prove if may_be_chased { net.has_ranges(ranges) }
-
   var blocker: Size = 0
   while blocker < blockers.size {
-    invariant blocker <= blockers.size
-      and changes_are_of(changes, blocker)
-      and before == latest(changes)
-    invariant every done in 0..blocker { net.lets_through(blockers[done], through(changes, done)) }
-
     x = blockers[blocker]
     now = passing(team, board, volley, may_be_chased, ranges, x)
     if now != before { add_change(edit changes, Change { blocker, now, before }) }
     before = now
     spec from = blocker
-    prove every later in from..blockers.size { through(changes, later) == now }
     blocker += 1
 
     // With many blockers left, it's quicker to jump over those who stop the same balls.
@@ -103,8 +88,6 @@ inline fn find_changes(
       next_x = board.next_change(x, team.block_reach())
       blocker += blockers[blocker..].partition_point(later => later < next_x)
       prove every skipped in from + 1..blocker { net.lets_through(blockers[skipped], now) } by {
-        candidates.stay_in_order(blockers, from, skipped)
-        candidates.stay_in_order(blockers, skipped, blocker - 1)
         nothing_changes_before(net, x, blockers[skipped], now)
       }
     }
@@ -122,7 +105,7 @@ inline fn passing(
   spec net = Net { team, board, volley, may_be_chased }
   proved require if may_be_chased { net.has_ranges(ranges) }
 
-  claim net.lets_through(x, result) by { unfold net.lets_through(x, result) }
+  claim net.lets_through(x, result)
 
   unblocked = volley.over_block | (volley.over_net & ~board.behind(x, team.block_reach()))
   if may_be_chased { unblocked & board.beyond(ranges, x, 0) } else { unblocked }

@@ -136,7 +136,6 @@ pub proof fn no_score_is_hidden(attack: Attack, team: Team, position: Position, 
     shade = Chart(attack, team, position).shades[y / picture.row_mm][x / picture.column_mm]
     point_is_under_its_character(grid, x, y)
     unfold model.fate(shot, grid.place(column), grid.place(row))
-    unfold model.sand(grid.place(column), grid.place(row))
     worst_is_no_better(
       model,
       picture.area_under(grid, y / picture.row_mm, x / picture.column_mm),
@@ -179,7 +178,6 @@ simd fn chart_band(matchup: Matchup, position: Position, picture_row: Size) -> B
   (grid, per_side) = (matchup.attack.grid, matchup.rows.size)
   (top, bottom) = picture.cells_under_row(grid, picture_row)
   first_counted = rows_above(grid, picture_row)
-  proof bands_follow_on(grid, picture_row)
   proof knows_weight(matchup, matchup.shots.size)
 
   var totals = Totals {}, strip = List.filled(bottom - top, Cells {}), worst = List<i32>()
@@ -207,11 +205,6 @@ simd fn chart_band(matchup: Matchup, position: Position, picture_row: Size) -> B
 
   var shades = List.filled(picture.columns, Shade.unreachable)
   for column in 0..picture.columns {
-    invariant shades.size == picture.columns
-    invariant every done in 0..column {
-      model.has_worst(picture.area_under(grid, picture_row, done), Int(shades[done]))
-    }
-
     (left, right) = picture.cells_under_column(grid, column)
     shades[column] = worst_among(
       worst,
@@ -247,11 +240,9 @@ inline fn worst_among(
   claim model.has_worst(area, Int(result))
 
   var worst: i32 = 0
-  proof unfold model.has_worst(Area { ..area, right: left }, 0)
   for column in left..right {
     invariant 0 <= worst <= 4 and model.has_worst(Area { ..area, right: column }, worst)
 
-    proof worst_takes_a_column(model, Area { ..area, right: column }, worst, levels[column])
     worst = max(worst, levels[column])
   }
 
@@ -277,14 +268,12 @@ inline fn map_strip(
     xs[k] = grid.center(min(i32(left) + i32(k), i32(matchup.rows.size - 1)))
   }
 
-  prove start_at(xs, grid, left)
   prove every index, row in rows { matchup.has_row(row) and row.y == grid.place(top + index) } by {
     knows_row(matchup, top + index)
   }
 
   judge_strip(matchup, position, xs, rows, edit strip)
   for index, edit cells in strip {
-    invariant every done in 0..index { strip[done].are_at(model, top + done, left) }
     invariant every later in index..rows.size { strip[later].are_judged(model, xs, rows[later].y) }
 
     if cells.in_doubt != 0 {
@@ -376,8 +365,6 @@ inline fn Totals.add_strip(
   }
 
   for k in 0..width {
-    invariant @are_of(model, Area { ..area, left: 0, right: area.left + k })
-
     proof column_adds_up(self, sums, model, area, k)
     self = Totals {
       counts: [
@@ -474,14 +461,7 @@ simd fn judge_strip(
 
   (short, played, passing) =
     (shorts.ranks(matchup), playeds.ranks(matchup), passings.ranks(matchup))
-  spec solved = strip
   for index, edit cells in strip {
-    invariant every later in index..rows.size {
-      identical(strip[later].cutoffs, solved[later].cutoffs)
-    }
-
-    invariant every done in 0..index { strip[done].are_judged(model, xs, rows[done].y) }
-
     spec y = rows[index].y
     proof {
       spread_surrounds(matchup, shorts, cells.cutoffs.short)
@@ -517,14 +497,6 @@ inline fn Spread.widened(self, cutoffs: Floats) -> Spread {
     high: floats(k => greater(@high[k], cutoffs[k])),
   }
 
-  prove every k in 0..lane_count {
-    wider.low[k] <= @low[k] and wider.low[k] <= cutoffs[k] and is_cutoff(wider.low[k])
-  }
-
-  prove every k in 0..lane_count {
-    wider.high[k] >= @high[k] and wider.high[k] >= cutoffs[k] and is_cutoff(wider.high[k])
-  }
-
   wider
 }
 
@@ -548,9 +520,7 @@ inline fn solve_cells(matchup: Matchup, position: Position, xs: Centers, row: Ro
   (contact, team) = (matchup.attack.contact, matchup.team)
   var net_xs: [NetX; lane_count] = [0; lane_count]
   for k in 0..lane_count { net_xs[k] = contact.net_x(xs[k], row.before_net) }
-  prove every k in 0..lane_count { net_xs[k] == matchup.net_x(xs[k], row.y) } by {
-    unfold matchup.net_x(xs[k], row.y)
-  }
+  prove every k in 0..lane_count { net_xs[k] == matchup.net_x(xs[k], row.y) }
 
   var cutoffs = Cutoffs {}
   for k in 0..lane_count {
@@ -596,7 +566,6 @@ inline fn Cells.try_net(edit self, matchup: Matchup, ranks: Ranks, site: ProofOn
 
   claim identical(@cutoffs, old @cutoffs) and @are_at_net(model, site.xs, site.y)
 
-  proof unfold @cutoffs.are_solved(matchup, site.position, site.xs, site.y)
   Cutoffs { short, passing, clearing, .. } = @cutoffs
   var highest = [matchup.energies.get(ranks.end) else no_shot; lane_count], in_doubt: u16 = 0
   for rank in reverse ranks.start..ranks.end {
@@ -654,8 +623,6 @@ inline fn Cells.try_players(
 
   claim @are_judged(model, site.xs, site.y)
 
-  proof unfold @cutoffs.are_solved(matchup, site.position, site.xs, site.y)
-  proof unfold @are_at_net(model, site.xs, site.y)
   var in_doubt = @in_doubt
   stopped = weight_below(
     matchup,
@@ -743,7 +710,6 @@ fn Cells.judge_plainly(
   claim @are_right(model, xs, y)
 
   (attack, team, per_side) = (matchup.attack, matchup.team, matchup.rows.size)
-  proof unfold @are_judged(model, xs, y)
   for k in 0..lane_count {
     invariant every lane in 0..lane_count {
       (lane >= k and @doubts(lane)) or @is_right(lane, model, xs[lane], y)

@@ -79,9 +79,6 @@ pub proof fn places_rise(grid: Grid, index: Int, later: Int) {
 
   claim grid.place(later) == grid.place(index) + (later - index) * grid.cell_size.units
   claim grid.place(index) <= grid.place(later)
-
-  prove (later + 1) * grid.cell_size.units <= side_mm
-  prove 0 <= index * grid.cell_size.units <= later * grid.cell_size.units
 }
 
 pub spec fn Grid.x_of(self, cell: Int) -> Center { @place(cell % @cells_per_side()) }

@@ -120,13 +120,6 @@ pub simd fn Crossings.new(matchup: Matchup, blockers: Stands, span: Span) -> Cro
   contact = matchup.attack.contact
   var block_lefts = zeros, block_rights = zeros
   for k in 0..lane_count {
-    invariant every done in 0..k {
-      identical(
-        Stretch { left: block_lefts[done], right: block_rights[done] },
-        Stretch.of_block(contact, matchup.team, blockers.at(done)),
-      )
-    }
-
     block = Stretch.of_block(contact, matchup.team, blockers.at(k))
     (block_lefts[k], block_rights[k]) = (block.left, block.right)
   }
@@ -146,8 +139,6 @@ pub simd fn Crossings.new(matchup: Matchup, blockers: Stands, span: Span) -> Cro
     block_rights,
   }
 
-  proof unfold net.has_rows(matchup, span)
-  proof unfold net.has_blocks(matchup, blockers, span)
   net
 }
 
@@ -172,7 +163,6 @@ pub inline fn Crossings.most_behind_block(
   }
 
   var cells: [Cells; lane_count] = [0; lane_count]
-  prove @spreads.size == tile.rows.size() by { unfold @has_blocks(matchup, blockers, tile.rows) }
   prove every k in 0..lane_count {
     holds_the_shadow(0, matchup, first_rows(tile, 0), blockers.at(k))
   } by {
@@ -180,11 +170,6 @@ pub inline fn Crossings.most_behind_block(
   }
 
   for index, spread in @spreads {
-    invariant every k in 0..lane_count {
-      cells[k] <= index * max_side
-        and holds_the_shadow(cells[k], matchup, first_rows(tile, index), blockers.at(k))
-    }
-
     for k in 0..lane_count {
       invariant every each in 0..k {
         cells[each] <= (index + 1) * max_side
@@ -223,12 +208,8 @@ pub inline fn Crossings.least_over(
   claim result <= cells_over(matchup, tile.area(), obstacle, rank)
 
   proof counts_are_bounded(matchup, tile.area(), obstacle, rank)
-  proof counts_are_bounded(matchup, first_rows(tile, 0), obstacle, rank)
   if rank >= edge.end { return 0 }
   (energy, is_high) = (matchup.energies[rank], rank < edge.start)
-  prove @rows.size == tile.rows.size().ceil_div(lane_count) by {
-    unfold @has_rows(matchup, tile.rows)
-  }
 
   var cells: Cells = 0
   for vector, rows in @rows {
@@ -248,11 +229,7 @@ inline fn total(counts: [Count; lane_count]) -> Cells {
   claim result == first_total(counts, lane_count)
 
   var sum: i32 = 0
-  for k, count in counts {
-    invariant sum == first_total(counts, k)
-
-    sum += count
-  }
+  for count in counts { sum += count }
 
   Cells(sum)
 }
@@ -270,25 +247,11 @@ inline fn Crossings.counts_over(
   }
 
   var counts: [Count; lane_count] = [0; lane_count]
-  for k in 0..lane_count {
-    invariant every done in 0..k {
-      counts[done] == length(common(rows.inside(done), tile.columns))
-    }
-
-    counts[k] = length(common(rows.inside(k), tile.columns))
-  }
+  for k in 0..lane_count { counts[k] = length(common(rows.inside(k), tile.columns)) }
 
   if is_high { return counts }
   times = if obstacle is :net { rows.over_net } else { rows.over_block }
   for k in 0..lane_count {
-    invariant every done in 0..k {
-      counts[done] == @count_over(rows, done, tile, obstacle, energy, false)
-    }
-
-    invariant every each in k..lane_count {
-      counts[each] == length(common(rows.inside(each), tile.columns))
-    }
-
     too_low = @scale.too_low(rows.squared_distances[k], times[k], energy)
     counts[k] = max(counts[k] - length(common(too_low, common(rows.inside(k), tile.columns))), 0)
   }

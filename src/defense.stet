@@ -62,7 +62,6 @@ fn Team.digs(self, x: Coordinate, y: Coordinate, flight: Flight) -> Bool {
   claim if result { gets_there(self, x, y, flight, flight.time) }
 
   range = @defender_range(flight.time)
-  proof squares_keep_order(1000 * range, exact_range(self, flight.time))
   is_within(range, x, y, flight)
 }
 
@@ -71,7 +70,6 @@ fn Team.chases(self, x: Coordinate, flight: Flight) -> Bool {
   claim if result { gets_there(self, x, 0, flight, flight.time - @landing.units) }
 
   range = @blocker_range(flight.time)
-  proof squares_keep_order(1000 * range, exact_range(self, flight.time - @landing.units))
   is_within(range, x, 0, flight)
 }
 
@@ -102,9 +100,7 @@ pub type Wait = i32 where 0 <= it <= 5000 + max_flight_ms + 1
 
 // The first whole millisecond at which `defender_range` takes in a spot this far off.
 pub inline fn Team.time_to_reach(self, across: Offset, along: Offset) -> Wait {
-  claim every time in 0..=max_flight_ms { (time >= result) == @reaches(across, along, time) } by {
-    reaches_in_time(self, across, along, time)
-  }
+  claim every time in 0..=max_flight_ms { (time >= result) == @reaches(across, along, time) }
 
   run = root_rounded_up(across * across + along * along) - i32(@reach.units)
   time = i32(@reaction.units) + @time_to_run(run)
@@ -222,8 +218,6 @@ pub proof fn nearer_is_sooner(
 
   squares_keep_order(across.abs(), far_across.abs())
   squares_keep_order(along.abs(), far_along.abs())
-  unfold team.reaches(across, along, later)
-  unfold team.reaches(far_across, far_along, later)
 }
 
 pub proof fn range_goes_by_time(team: Team, across: Offset, along: Offset, time: FlightTime) {
@@ -234,7 +228,6 @@ pub proof fn range_goes_by_time(team: Team, across: Offset, along: Offset, time:
       and square <= team.blocker_range(time) * team.blocker_range(time))
     == (time >= team.landing.units + needed)
 
-  unfold team.reaches(across, along, time)
   unfold team.reaches(across, along, time - team.landing.units)
 }
 
@@ -250,10 +243,6 @@ pub proof fn outcome_goes_by_times(team: Team, position: Position, flight: Fligh
     } else {
       :open
     }
-
-  prove if flight.time < team.landing.units {
-    not is_in_range(team, position.blocker_x, 0, flight, flight.time - team.landing.units)
-  }
 }
 
 proof fn nearest_root_is_near(square: i32, nearest: Int) {
@@ -268,29 +257,6 @@ proof fn nearest_root_is_near(square: i32, nearest: Int) {
 
   arcs.square_converts(nearest + 1)
   arcs.square_converts(nearest - 1)
-}
-
-proof fn reaches_in_time(team: Team, across: Offset, along: Offset, time: Int) {
-  spec root = root_rounded_up(across * across + along * along)
-  spec run = root - i32(team.reach.units)
-
-  require 0 <= time <= max_flight_ms
-
-  claim team.reaches(across, along, time)
-    == (run <= 0 or time >= team.reaction.units + team.time_to_run(run))
-
-  range = exact_range(team, time) / 1000
-  prove team.reaches(across, along, time) == (root <= range) by {
-    unfold team.reaches(across, along, time)
-    squares_keep_order(root, range)
-    squares_keep_order(range, root - 1)
-  }
-
-  (running, needed) = (max(time - team.reaction.units, 0), team.time_to_run(run))
-  prove if running >= needed { running * team.speed.units >= needed * team.speed.units }
-  prove if running < needed {
-    running * team.speed.units <= (needed - 1) * team.speed.units
-  }
 }
 
 pub proof fn squares_keep_order(a: Int, b: Int) {

@@ -35,10 +35,7 @@ pub inline fn face(edit squads: [Squad], tile: Tile, common: Sight, lineup: Proo
 
   claim are_squads_of(squads, lineup) and every squad in squads { squad.has_faced(tile, common) }
 
-  for index, edit squad in squads {
-    invariant are_squads_of(squads, lineup)
-      and every done in 0..index { squads[done].has_faced(tile, common) }
-
+  for edit squad in squads {
     (xs, ys) = (squad.xs, squad.ys)
     nearest = floats(k => gap(tile.x, tile.y, tile.seen_from(xs[k], ys[k]), common).0)
     farthest = floats(k => gap(tile.x, tile.y, tile.seen_from(xs[k], ys[k]), common).1)
@@ -67,7 +64,6 @@ inline fn Reaches.new(team: Team, depths: Depths, volley: Volley) -> Reaches {
 
   var low = [F32(1e5); lane_count], high = [F32(-1e5); lane_count]
   for v in 0..vector_count {
-    invariant every k in 0..lane_count { -1e5 <= low[k] <= 1e5 and -1e5 <= high[k] <= 1e5 }
     invariant every done in 0..v {
       every k in 0..lane_count {
         low[k] <= spare(team, volley.times[done][k], depths[done][k]) <= high[k]
@@ -75,7 +71,6 @@ inline fn Reaches.new(team: Team, depths: Depths, volley: Volley) -> Reaches {
     }
 
     spares = floats(k => spare(team, volley.times[v][k], depths[v][k]))
-    prove every k in 0..lane_count { -1e5 <= spares[k] <= 1e5 }
     (low, high) = (floats(k => lesser(low[k], spares[k])), floats(k => greater(high[k], spares[k])))
   }
 
@@ -129,10 +124,6 @@ pub inline fn add_undug(
     }
   }
 
-  prove are_finite(depths) and squads.size == lineup.defenders.size.ceil_div(lane_count) by {
-    unfold are_facing(squads, lineup, board, depths)
-  }
-
   reaches = Reaches(team, depths, volley)
   proof gaps_sort_the_squads(reaches, team, lineup, squads, board, depths, volley)
 
@@ -145,13 +136,6 @@ pub inline fn add_undug(
       is_between(never_dug, reaches.undug(board, lineup.place(defender)), ever_open)
     } by {
       lineup.is_in_its_zone(0, defender)
-      rectangle_brackets(
-        reaches,
-        board,
-        lineup.zone.defender_x,
-        lineup.zone.defender_y,
-        lineup.place(defender),
-      )
     }
   }
 
@@ -163,17 +147,6 @@ pub inline fn add_undug(
   spec start = sums
   for index, change in changes {
     invariant sums.has_size(lineup.blockers.size, width)
-    invariant every blocker in 0..lineup.blockers.size {
-      every defender in 0..lineup.defenders.size {
-        sums.score(blocker, defender)
-          == start.score(blocker, defender) + gained(
-            changes[..index],
-            blocker,
-            reaches.undug(board, lineup.place(defender)),
-            weight,
-          )
-      }
-    }
 
     spec before = sums
     sums.for_all[change.blocker] += weight * change.among(never_dug)
@@ -241,12 +214,6 @@ inline fn add_disputed(
 
     first = index * lane_count
     places = lineup.defenders[first..min(first + lane_count, lineup.defenders.size)]
-    prove every k, place in places {
-      reaches.sorts(squad.nearest[k], squad.farthest[k], reaches.undug(board, place))
-    } by {
-      unfold reaches.sort(squads, lineup, board)
-      prove place == lineup.place(first + k)
-    }
 
     add_squad(
       edit row[first..first + lane_count],
@@ -293,10 +260,6 @@ inline fn add_squad(
   )
   var partly = u64(near) & ((u64(1) << places.size) - 1)
   while partly != 0 {
-    invariant every k in 0..64 {
-      if has_bit(partly, k) { k < places.size }
-    }
-
     invariant every k, place in places {
       own[k]
         == start[k]

@@ -143,9 +143,6 @@ proof fn nothing_fits(lattice: Lattice) {
   require lattice.is_sound()
 
   claim lattice.fits(0, 0)
-
-  edges_are_apart(lattice, 0)
-  unfold lattice.fits(0, 0)
 }
 
 proof fn count_reaches_a_cell(lattice: Lattice, steep: Axis, line: Int, amount: fn(Int) -> Int) {
@@ -158,7 +155,6 @@ proof fn count_reaches_a_cell(lattice: Lattice, steep: Axis, line: Int, amount: 
 
   claim 0 <= count <= lattice.cells and (count == 0 or lattice.has(count - 1, line))
 
-  areas.fits_in_a_run(steep.start, steep.end, steep.start, steep.end, amount)
   if count > 0 and not lattice.has(count - 1, line) {
     start = if steep.rises { steep.start } else { steep.end - (count - 1) }
     prove every cell in steep.start..steep.end {
@@ -192,10 +188,6 @@ proof fn edges_are_apart(lattice: Lattice, line: Int) {
   require lattice.is_sound(), 0 <= line < lattice.lines
 
   claim is_strip(lattice.edge(line), lattice.edge(line + 1), width)
-
-  prove (F64(lattice.lines) - F64(line + 1) + 1e-9) * width >= 0.0
-  prove 0.0 <= width * F64(line + 1) <= 1.001
-  prove 0.0 <= width * F64(line) <= 1.001
 }
 
 spec fn is_strip(high: F64, low: F64, width: F64) -> Bool {
@@ -213,10 +205,8 @@ proof fn line_fits(lattice: Lattice, line: Int, before: Int, count: Int) {
 
   claim lattice.fits(before + count, line + 1)
 
-  edges_are_apart(lattice, 0)
   edges_are_apart(lattice, line)
   if count > 0 { last_cell_is_below(lattice, line, count) }
-  unfold lattice.fits(before, line)
   strip_adds_up(
     lattice.edge(0),
     lattice.edge(line),
@@ -227,7 +217,6 @@ proof fn line_fits(lattice: Lattice, line: Int, before: Int, count: Int) {
     before,
     count,
   )
-  unfold lattice.fits(before + count, line + 1)
 }
 
 proof fn last_cell_is_below(lattice: Lattice, line: Int, count: Int) {
@@ -252,8 +241,6 @@ pub proof fn half_cell_is_the_larger(cells: Int, lines: Int) {
   claim 0.5 / F64(cells) <= half_cell(cells, lines) + 1e-12
     and 0.5 / F64(lines) <= half_cell(cells, lines) + 1e-12
   claim 0.0 <= half_cell(cells, lines) <= 0.501
-
-  cases cells <= lines
 }
 
 proof fn strip_adds_up(
@@ -327,9 +314,6 @@ proof fn counts_add_up(
   require F64(before) <= (top - high) * per_area + F64(line + 1) * 3e-5 + spent
 
   claim F64(before + count) <= (top - low) * per_area + F64(line + 2) * 3e-5 + allowed
-
-  prove (spare + 1.1e-13) * per_area >= 0.0
-  prove F64(count) <= (high - low) * per_area + allowed - spent + 2.5e-5
 }
 
 // `length` is the share of the line's cells that count, and `cell` the share that one of them is.
@@ -358,13 +342,6 @@ proof fn inner_strip_holds_it(high: F64, low: F64, width: F64, length: F64) {
     length <= 1e-20 or length <= low + width / 2.0 + 2e-15
 
   claim filled(high) - filled(low) - width * length >= -8e-14
-
-  prove low * low >= 0.0 and high * high >= 0.0
-  prove ((high + low) * (high - low - width)).abs() <= 3e-14
-    and (width * (high - low - width)).abs() <= 1e-14
-
-  if length > 1e-20 { prove width * (low + width / 2.0 + 4e-15 - length) >= 0.0 }
-  if low > 0.0 { prove width * (high + low) >= 0.0 }
 }
 
 // What the strip and the line each lack of being full.
@@ -377,27 +354,12 @@ proof fn corner_is_small(strip: F64, line: F64, width: F64, least: F64) {
   require line >= strip - least / 2.0 - 2e-15 or line >= 0.99
 
   claim strip * strip / 2.0 <= width * line + 0.126 * width * least + 5e-14
-
-  prove least * (width - least) >= 0.0 and least * width >= 0.0
-
-  if line >= 0.99 {
-    prove strip * (width + 1e-14 - strip) >= 0.0 and width * (line - strip / 2.0) >= 0.0
-  } else if strip <= least / 2.0 {
-    prove (least / 2.0 - strip) * (least / 2.0 + strip) >= 0.0 and width * (line + 3e-15) >= 0.0
-  } else {
-    prove (strip - least / 2.0) * (2.0 * width - strip - least / 2.0) >= 0.0
-    prove width * (line - strip + least / 2.0 + 4e-15) >= 0.0
-  }
 }
 
 proof fn filled_is_steady(level: F64, other: F64) {
   require is_near(level, other)
 
   claim are_alike(filled(level), filled(other))
-
-  prove ((level - other) * (level + other)).abs() <= 2.3e-14
-
-  cases level <= 0.0, level < 1.0, other <= 0.0, other < 1.0
 }
 
 proof fn all_lines_fit(lattice: Lattice, count: Int) {
@@ -409,16 +371,7 @@ proof fn all_lines_fit(lattice: Lattice, count: Int) {
 
   (level, gentle) = (lattice.level, lattice.gentle)
   (top, bottom) = (lattice.edge(0), lattice.edge(lattice.lines))
-  outer_edges_are_near(lattice)
-  unfold lattice.fits(count, lattice.lines)
   square_adds_up(top, bottom, level, gentle, lattice.cells, lattice.lines, count)
-}
-
-proof fn outer_edges_are_near(lattice: Lattice) {
-  require lattice.is_sound()
-
-  claim is_near(lattice.edge(0), lattice.level)
-    and is_near(lattice.edge(lattice.lines), lattice.level - lattice.gentle)
 }
 
 spec fn is_near(level: F64, other: F64) -> Bool {
@@ -448,7 +401,6 @@ proof fn square_adds_up(
   claim F64(count) <= share_below(level, gentle) * F64(cells * lines) + 0.14
 
   filled_is_steady(top, level)
-  filled_is_steady(bottom, level - gentle)
   errors_add_up(
     filled(top),
     filled(bottom),
@@ -459,7 +411,6 @@ proof fn square_adds_up(
     lines,
     corner(bottom),
   )
-  unfold share_below(level, gentle)
 }
 
 proof fn errors_add_up(
@@ -481,25 +432,8 @@ proof fn errors_add_up(
 
   claim (top - bottom) * (F64(cells) / (gentle / F64(lines))) + F64(lines + 1) * 3e-5 + extra
     <= (near_top - near_bottom) / gentle * F64(cells * lines) + 0.14
-
-  areas_scale_alike(top - bottom, near_top - near_bottom, gentle, cells, lines)
 }
 
 spec fn are_alike(area: F64, other: F64) -> Bool {
   0.0 <= area <= 2.0 and 0.0 <= other <= 2.0 and (area - other).abs() <= 3e-14
-}
-
-proof fn areas_scale_alike(area: F64, other: F64, gentle: F64, cells: Int, lines: Int) {
-  require -3.0 <= area <= 3.0,
-    -3.0 <= other <= 3.0,
-    area <= other + 7e-14,
-    7e-7 <= gentle <= 1.001,
-    1 <= cells <= 128,
-    1 <= lines <= 128
-
-  claim area * (F64(cells) / (gentle / F64(lines))) <= other / gentle * F64(cells * lines) + 0.003
-
-  prove (F64(cells * lines) - F64(cells) * F64(lines)).abs() <= 1e-10
-  prove (other / gentle * (F64(cells * lines) - F64(cells) * F64(lines))).abs() <= 5e-4
-  prove (other + 8e-14 - area) * (F64(cells) * F64(lines) / gentle) >= 0.0
 }

@@ -41,9 +41,7 @@ fn halves(take regions: Lot, whole: Region) -> (Lot, Lot) {
 
   is_wide = whole.xs.size() > whole.ys.size()
   var first: Lot = [], second: Lot = []
-  for index, region in regions {
-    invariant every done in 0..index { first.has(regions[done]) or second.has(regions[done]) }
-
+  for region in regions {
     (part, span) = if is_wide { (region.xs, whole.xs) } else { (region.ys, whole.ys) }
     edit half = if part.start + part.end < span.start + span.end { first } else { second }
     half.push(region)

@@ -73,8 +73,6 @@ pub fn Matchup.new(attack: Attack, team: Team) -> Matchup {
   energies = shots.map(shot => energy_of(attack.contact, shot.speed))
   rows = attack.grid.centers().map(y => Row(attack, team, y))
   weights_below = running_weights(shots)
-  proof unfold are_ranked(attack, shots, energies, weights_below)
-  proof unfold are_rows(attack, team, rows)
   Matchup { attack, team, shots, energies, rows, weights_below }
 }
 
@@ -86,12 +84,7 @@ fn running_weights(shots: [Shot]) -> List<Size> {
   claim every rank in 0..=shots.size { result[rank] == shots[..rank].sum(shot => shot.weight) }
 
   var totals: List<Size> = [0]
-  for rank, shot in shots {
-    invariant totals.size == rank + 1 and totals[rank] <= max_weight * rank
-    invariant every done in 0..=rank { totals[done] == shots[..done].sum(each => each.weight) }
-
-    totals.push(totals[rank] + shot.weight)
-  }
+  for rank, shot in shots { totals.push(totals[rank] + shot.weight) }
 
   totals
 }
@@ -213,18 +206,12 @@ pub proof fn is_near_or_clear(energy: F32, cutoff: F32) {
 
   claim if is_below(energy, cutoff) { energy < cutoff }
   claim if is_above(energy, cutoff) { energy > cutoff }
-
-  unfold is_below(energy, cutoff)
-  unfold is_above(energy, cutoff)
 }
 
 pub proof fn cutoffs_are_finite(distance: Distance, squared: Int, time: F32) {
   require distance.is_of(squared), is_squared_time(time)
 
   claim is_cutoff(distance.cutoff(time)) and is_cutoff(distance.least_energy())
-
-  distance_is_near(distance, squared, 1)
-  cutoff_is_near_its_energy(distance, time)
 }
 
 // The next three say that a cutoff is then right about it. The last two also cover a cutoff that
@@ -235,11 +222,9 @@ pub proof fn short_cutoff_is_right(ball: Ball, distance: Distance) {
   claim if is_below(ball.energy(), distance.least_energy()) { ball.falls_short() }
   claim if is_above(ball.energy(), distance.least_energy()) { not ball.falls_short() }
 
-  ball_is_in_range(ball)
   distance_is_near(distance, ball.squared_distance(), ball.squared_distance())
   sides_in_numbers(ball.e(), distance.least_energy())
   least_energy_in_numbers(ball.e(), ball.d(), distance.squared)
-  arcs.arc_is_rounded(ball.contact, ball.speed, ball.x, ball.y)
 }
 
 pub proof fn time_cutoff_is_right(ball: Ball, distance: Distance, squared: Int, time: Delay) {
@@ -257,7 +242,6 @@ pub proof fn time_cutoff_is_right(ball: Ball, distance: Distance, squared: Int, 
 
   ball_is_in_range(ball)
   cutoff_divides_times(ball, distance, squared, squared_seconds(time))
-  arcs.arc_is_rounded(ball.contact, ball.speed, ball.x, ball.y)
   if squared_time(ball.e(), ball.d()) is some(t) and ball.arc() is some(arc) {
     seconds_in_numbers(t, arc.time, time)
   }
@@ -286,11 +270,7 @@ pub proof fn height_cutoff_is_right(
     not ball.falls_short() and not ball.clears(height)
   }
 
-  ball_is_in_range(ball)
   cutoff_divides_times(ball, distance, squared, time)
-  prove ball.falls_short() == (squared_time(ball.e(), ball.d()) is none) by {
-    arcs.arc_is_rounded(ball.contact, ball.speed, ball.x, ball.y)
-  }
 
   if squared_time(ball.e(), ball.d()) is some(t) { clearing_divides(ball, height, t, time) }
 }

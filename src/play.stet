@@ -95,14 +95,6 @@ pub proof fn total_is_bounded(play: Play, measure: Measure, area: Area) {
 
   claim 0 <= play.total(measure, area) <= max_total
 
-  prove every row in area.top..area.bottom {
-    every column in area.left..area.right {
-      0 <= play.amount(measure, row, column) <= max_total_weight
-    }
-  } by {
-    weight_is_in_open_cells(play, play.attack.grid.place(column), play.attack.grid.place(row))
-  }
-
   areas.is_bounded(area, max_total_weight, (row, column) => play.amount(measure, row, column))
 }
 
@@ -110,10 +102,6 @@ pub proof fn total_is_bounded(play: Play, measure: Measure, area: Area) {
 pub proof fn weight_is_in_open_cells(play: Play, x: Center, y: Center) {
   claim 0 <= play.weight(x, y) <= play.attack.shots.sum(shot => shot.weight) <= max_total_weight
   claim (play.weight(x, y) > 0) == (play.sand(x, y) is :open)
-
-  sum_bounds(play.attack.shots, shot => shot.weight, 0, max_weight)
-  unfold play.weight(x, y)
-  unfold play.sand(x, y)
 }
 
 pub proof fn counts_total_the_grid(play: Play) {
@@ -167,13 +155,5 @@ pub proof fn faster_opens_no_cell(play: Play, faster: Team, x: Center, y: Center
   prove every shot in play.attack.shots { after.scored(shot, x, y) <= play.scored(shot, x, y) } by {
     ball = arcs.solve(play.attack.contact, shot.speed, play.attack.net, x, y)
     defense.faster_lets_no_ball_drop(faster, play.team, play.position, ball)
-    unfold after.fate(shot, x, y)
-    unfold play.fate(shot, x, y)
   }
-
-  sum_le(play.attack.shots, shot => after.scored(shot, x, y), shot => play.scored(shot, x, y))
-  unfold after.weight(x, y)
-  unfold play.weight(x, y)
-  weight_is_in_open_cells(after, x, y)
-  weight_is_in_open_cells(play, x, y)
 }

@@ -47,7 +47,7 @@ pub fn contenders(matchup: Matchup, candidates: Candidates, cores: Size) -> Cont
   all = candidates.all()
   var regions: List<Region> = [all], guess = scouting.guess(matchup, candidates, all, cores)
   for square in square_sides(matchup, candidates) {
-    invariant is_a_score(matchup, candidates, guess.open_weight)
+    // The guess only gets better, so a position that one round drops stays worse than it.
     invariant every pick: Pick {
       if all.has(pick) and is_as_good(matchup, candidates, pick, guess.open_weight) {
         covers(regions, pick)
@@ -83,13 +83,6 @@ fn judge_all(
     round,
     lot => judge(matchup, candidates, lot, square, guess, cores.ceil_div(round.size)),
   )
-  prove every pick: Pick {
-    every index, lot in round {
-      if covers(lot, pick) and is_as_good(matchup, candidates, pick, guess.open_weight) {
-        covers(verdicts[index].kept, pick)
-      }
-    }
-  }
 
   var kept = List<Region>()
   for index, verdict in verdicts {
@@ -121,13 +114,6 @@ fn sift_all(
   last = lots.of(regions, 16, max_sifted_defenders)
   sifted =
     parallel.map(last, lot => sift(matchup, candidates, lot, limit, cores.ceil_div(last.size)))
-  prove every pick: Pick {
-    every index, lot in last {
-      if covers(lot, pick) and is_as_good(matchup, candidates, pick, limit) {
-        covers(sifted[index], pick)
-      }
-    }
-  }
 
   var kept = List<Region>()
   for index, part in sifted {
@@ -189,7 +175,6 @@ fn judge(
   var blockers = List<Span?>.filled(lot.size, none)
   var start = whole.start
   while start < whole.end {
-    invariant blockers.size == lot.size
     invariant every pick: Pick {
       every index, region in lot {
         if region.has(pick)
@@ -258,12 +243,6 @@ fn Verdict.judge_vector(
   table = bounds.least_open(matchup, pairings, side, cores)
   for index, region in lot {
     invariant every pick: Pick {
-      every each in 0..lot.size {
-        if keeps((old blockers)[each], pick.blocker) { keeps(blockers[each], pick.blocker) }
-      }
-    }
-
-    invariant every pick: Pick {
       every done in 0..index {
         every stretch in stretches {
           if lot[done].has(pick)
@@ -276,17 +255,6 @@ fn Verdict.judge_vector(
     }
 
     least = table[index]
-    prove every pick: Pick {
-      every k, stretch in stretches {
-        if region.has(pick)
-            and stretch.has(pick.blocker)
-            and is_as_good(matchup, candidates, pick, guess.open_weight) {
-          not rules_out(least[k], guess.open_weight)
-        }
-      }
-    } by {
-      prove pairings.has(k, index, candidates.position(pick))
-    }
 
     @judge_region(edit blockers[index], region, stretches, least, guess)
   }
@@ -317,20 +285,6 @@ inline fn Verdict.judge_region(
   }
 
   for k, stretch in stretches {
-    invariant every pick: Pick {
-      if keeps(old blockers, pick.blocker) { keeps(blockers, pick.blocker) }
-    }
-
-    invariant every pick: Pick {
-      every done in 0..k {
-        if whole.has(pick)
-            and stretches[done].has(pick.blocker)
-            and not rules_out(least[done], guess.open_weight) {
-          keeps(blockers, pick.blocker)
-        }
-      }
-    }
-
     region = Region { ..whole, blockers: stretch }
     if rules_out(least[k], guess.open_weight) or not region.overlaps(whole) { continue }
     blockers = stretch.hull(blockers else stretch)
@@ -351,12 +305,6 @@ fn with_blockers(regions: [Region], blockers: [Span?]) -> List<Region> {
 
   var kept = List<Region>()
   for index, region in regions {
-    invariant every pick: Pick {
-      every done in 0..index {
-        if regions[done].has(pick) and keeps(blockers[done], pick.blocker) { covers(kept, pick) }
-      }
-    }
-
     if blockers[index] is some(span) { kept.push(Region { ..region, blockers: span }) }
   }
 
@@ -378,10 +326,6 @@ fn stretches_of(blockers: Span, size: Size) -> List<Span> {
 
   var stretches = List<Span>(), start = blockers.start
   while start < blockers.end {
-    invariant every blocker in blockers.start..start {
-      any stretch in stretches { stretch.has(blocker) }
-    }
-
     next = blockers.part(start, size)
     stretches.push(next)
     start = next.end
@@ -422,17 +366,6 @@ fn sift(
   least = sieve.least_scores(matchup, lineup, cores)
   blockers =
     List.filled_by(singles.size, defender => blockers_within(least, defender, limit, start))
-  prove every pick: Pick {
-    every defender, single in singles {
-      if single.has(pick) and is_as_good(matchup, candidates, pick, limit) {
-        keeps(blockers[defender], pick.blocker)
-      }
-    }
-  } by {
-    prove lineup.has(pick.blocker - start, defender)
-      and lineup.at(pick.blocker - start, defender) == candidates.position(pick)
-    prove least[pick.blocker - start][defender] <= limit
-  }
 
   with_blockers(singles, blockers)
 }

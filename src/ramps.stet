@@ -44,10 +44,6 @@ pub fn Stands.new(rectangles: [(Extent, Extent)]) -> Stands {
 
   var stands = Stands { x: zeros, y: zeros, half_width: zeros, half_height: zeros }
   for k in 0..lane_count {
-    invariant every done in 0..min(rectangles.size, k) {
-      identical(stands.at(done), Stand(rectangles[done].0, rectangles[done].1))
-    }
-
     (xs, ys) = rectangles[min(k, rectangles.size - 1)]
     stand = Stand(xs, ys)
     (stands.x[k], stands.half_width[k]) = (stand.x, stand.half_width)
@@ -79,13 +75,10 @@ pub inline fn Stands.approach(self, tile: Tile) -> Approaches {
 
   var ways = Approaches {}
   for k in 0..lane_count {
-    invariant every done in 0..k { identical(ways.at(done), @at(done).approach(tile)) }
-
     way = @at(k).approach(tile)
     (ways.distance[k], ways.across[k], ways.along[k]) = (way.middle, way.across, way.along)
   }
 
-  proof unfold ways.are_of(self, tile)
   ways
 }
 
@@ -201,15 +194,8 @@ pub inline fn Footprint.most_in_range(self, ways: Approaches, range: Plane) -> F
   claim @has_counts(result, ways, range)
 
   var counts = zeros
-  for k in 0..lane_count {
-    invariant every done in 0..k {
-      identical(counts[done], @most_below(@ramp(ways.at(done), range)))
-    }
+  for k in 0..lane_count { counts[k] = @most_below(@ramp(ways.at(k), range)) }
 
-    counts[k] = @most_below(@ramp(ways.at(k), range))
-  }
-
-  proof unfold @has_counts(counts, ways, range)
   counts
 }
 

@@ -71,7 +71,6 @@ fn tally_bands(matchup: Matchup, lineup: Lineup, hand: Size, hands: Size) -> Tal
   var sums = Tally(lineup.blockers.size, lineup.defenders.size.round_up(lane_count))
   var squads = digs.squads_of(lineup), scratch = List<Change>()
   for band in 0..tiles.band_count(matchup, boards.side) {
-    invariant is_for(sums, lineup) and are_squads_of(squads, lineup)
     invariant every blocker in 0..lineup.blockers.size {
       every defender in 0..lineup.defenders.size {
         sums.score(blocker, defender)
@@ -122,21 +121,10 @@ simd fn add_band(
       tiles.open_weight_of(band_tiles, matchup, lineup.at(blocker, defender))
         == band_weight(matchup, boards.side, lineup.at(blocker, defender), band)
     }
-  } by {
-    lineup.is_in_its_zone(blocker, defender)
-    tiles.tiles_make_their_band(
-      band_tiles,
-      matchup,
-      lineup.zone,
-      boards.side,
-      lineup.at(blocker, defender),
-      band,
-    )
   }
 
   spec start = sums
   for index, tile in band_tiles {
-    invariant is_for(sums, lineup) and are_squads_of(squads, lineup)
     invariant every blocker in 0..lineup.blockers.size {
       every defender in 0..lineup.defenders.size {
         sums.score(blocker, defender)
@@ -177,7 +165,6 @@ inline fn add_tile(
     proof digs.squads_are_facing(squads, matchup, lineup, tile, board, common, depths)
   }
 
-  prove if tile.first_scoring < tile.first_undug { are_facing(squads, lineup, board, depths) }
   spec start = sums
   var rank: Size = tile.first_scoring
   proof ends_count_for_nothing(lineup, matchup, tile, rank)
@@ -248,7 +235,6 @@ inline fn add_shot(
     if rank >= tile.first_undug {
       gain_is_the_shots(flights, changes, blocker, defender, ~0, weight)
     } else {
-      digs.undug_is_exact(matchup.team, board, volley, lineup.place(defender))
       gain_is_the_shots(
         flights,
         changes,

@@ -52,7 +52,6 @@ fn score(matchup: Matchup, candidates: Candidates, single: Region, cores: Size) 
 
   lineup = candidates.lineup([single])
   scores = scoring.scores(matchup, lineup, cores)
-  prove candidates.has(lineup.at(0, 0)) and scores[0][0] == matchup.open_weight(lineup.at(0, 0))
   scores[0][0]
 }
 

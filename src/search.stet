@@ -35,8 +35,6 @@ pub fn recommend(attack: Attack, team: Team, candidates: Candidates) -> Recommen
       is_no_worse(choice.position, other, attack, team)
     }
   } by {
-    unfold is_preferred(matchup, choice.position, other)
-    unfold matchup.open_weight(choice.position)
     unfold matchup.open_weight(other)
   }
 
@@ -71,11 +69,6 @@ fn best_choice(matchup: Matchup, candidates: Candidates, cores: Size) -> Choice 
 
   contenders = pruning.contenders(matchup, candidates, cores)
   best = best_in_lots(matchup, candidates, lots.of(contenders.regions, 4, max_lineup_size), cores)
-  prove every pick: Pick {
-    if covers(contenders.regions, pick) {
-      is_preferred(matchup, best.position, candidates.position(pick))
-    }
-  }
 
   proof the_rest_are_worse(matchup, candidates, best.position, contenders.limit)
   best
@@ -129,9 +122,6 @@ fn best_in_lot(matchup: Matchup, candidates: Candidates, lot: Lot, parts: Size) 
 
   lineup = candidates.lineup(lot)
   best = best_in_lineup(matchup, lineup, parts)
-  prove every pick: Pick {
-    if covers(lot, pick) { lineup.offers(candidates.position(pick)) }
-  }
 
   best
 }
@@ -186,12 +176,6 @@ fn best_with(matchup: Matchup, lineup: Lineup, blocker: Size, scores: [Int]) -> 
 
   var best = Choice { position: lineup.position(blocker, 0), open_weight: scores[0] }
   for defender, open_weight in scores {
-    invariant best.is_scored(matchup) and lineup.offers(best.position)
-    invariant every done in 0..defender {
-      is_preferred(matchup, best.position, lineup.at(blocker, done))
-    }
-
-    proof unfold is_preferred(matchup, best.position, lineup.at(blocker, defender))
     if open_weight > best.open_weight { continue }
     best =
       best.or_better(Choice { position: lineup.position(blocker, defender), open_weight }, matchup)
@@ -208,7 +192,6 @@ inline fn Choice.or_better(self, other: Choice, matchup: Matchup) -> Choice {
   claim result == self or result == other
   claim result.outdoes(self, matchup) and result.outdoes(other, matchup)
 
-  proof beating_is_preferring(other, self, matchup)
   if other.beats(self, matchup.attack.contact) { other } else { self }
 }
 
@@ -258,53 +241,6 @@ spec fn Choice.outdoes(self, other: Choice, matchup: Matchup) -> Bool {
   }
 }
 
-proof fn beating_is_preferring(choice: Choice, other: Choice, matchup: Matchup) {
-  spec contact = matchup.attack.contact
-  spec winner = if choice.beats(other, contact) { choice } else { other }
-
-  require choice.is_scored(matchup), other.is_scored(matchup)
-
-  claim winner.outdoes(choice, matchup) and winner.outdoes(other, matchup)
-
-  prove is_preferred(matchup, winner.position, choice.position) by {
-    unfold is_preferred(matchup, winner.position, choice.position)
-    unfold is_no_odder(winner.position, choice.position, contact)
-  }
-
-  prove is_preferred(matchup, winner.position, other.position) by {
-    unfold is_preferred(matchup, winner.position, other.position)
-    unfold is_no_odder(winner.position, other.position, contact)
-  }
-
-  preferences_chain(matchup, winner.position, choice.position)
-  preferences_chain(matchup, winner.position, other.position)
-}
-
-proof fn preferences_chain(matchup: Matchup, first: Position, second: Position) {
-  spec contact = matchup.attack.contact
-
-  require is_preferred(matchup, first, second)
-
-  claim every third: Position {
-    if is_preferred(matchup, second, third) { is_preferred(matchup, first, third) }
-  } by {
-    oddness_chains(first, second, third, contact)
-    unfold is_preferred(matchup, first, second)
-    unfold is_preferred(matchup, second, third)
-    unfold is_preferred(matchup, first, third)
-  }
-}
-
-proof fn oddness_chains(first: Position, second: Position, third: Position, contact: Contact) {
-  claim if is_no_odder(first, second, contact) and is_no_odder(second, third, contact) {
-    is_no_odder(first, third, contact)
-  }
-
-  unfold is_no_odder(first, second, contact)
-  unfold is_no_odder(second, third, contact)
-  unfold is_no_odder(first, third, contact)
-}
-
 // The position whose score is the limit was kept, so the best one is within the limit too.
 proof fn the_rest_are_worse(matchup: Matchup, candidates: Candidates, best: Position, limit: Int) {
   require scouting.is_a_score(matchup, candidates, limit)
@@ -316,8 +252,6 @@ proof fn the_rest_are_worse(matchup: Matchup, candidates: Candidates, best: Posi
 
   claim every other: Position {
     if candidates.has(other) { is_preferred(matchup, best, other) }
-  } by {
-    unfold is_preferred(matchup, best, other)
   }
 
   prove every other: Position {
@@ -326,6 +260,5 @@ proof fn the_rest_are_worse(matchup: Matchup, candidates: Candidates, best: Posi
     }
   } by {
     candidates.picks_it(other)
-    unfold is_preferred(matchup, best, other)
   }
 }

@@ -91,13 +91,6 @@ fn sort_tiles(bands: [List<Tile>], zone: Zone, matchup: ProofOnly<Matchup>) -> L
 
   (x, y) = (zone.defender_x.middle(), zone.defender_y.middle())
   var sectors = List.filled(sector_count, List<TileId>())
-  prove every position: Position { sorted_weight(sectors, bands, matchup, position) == 0 } by {
-    changes.runs_on_zeros(
-      sector_count - 1,
-      sector => sector_weight(sectors, sector, bands, matchup, position),
-    )
-    unfold sorted_weight(sectors, bands, matchup, position)
-  }
 
   for band, band_tiles in bands {
     invariant sectors.size == sector_count
@@ -158,7 +151,6 @@ fn tally_sectors(
 
   var sums = Tally(lineup.blockers.size, lineup.defenders.size)
   for sector in 0..sector_count {
-    invariant sums.has_size(lineup.blockers.size, lineup.defenders.size)
     invariant every blocker in 0..lineup.blockers.size {
       every defender in 0..lineup.defenders.size {
         sums.score(blocker, defender) <= dealt(
@@ -207,7 +199,6 @@ fn direction(share: F32) -> (F32, F32) {
   claim sights.is_direction(result.0, result.1)
 
   length = (share * share + (1 - share) * (1 - share)).sqrt()
-  prove 0.5 <= length <= 1.5
   ((1 - share) / length, share / length)
 }
 
@@ -235,7 +226,7 @@ inline fn Scale.bin(self, advance: F32) -> Bin {
 data Sector { heading: Heading, scale: Scale, reached: List<Bin> }
 
 inline fn Sector.new(lineup: Lineup, index: Size) -> Sector {
-  claim result.is_of(lineup) by { unfold result.is_of(lineup) }
+  claim result.is_of(lineup)
 
   heading = Heading(lineup.zone, index)
   advances = lineup.defenders.map(place => heading.advance(place.x, place.y))
@@ -295,13 +286,10 @@ simd fn add_sector(
     }
   } by {
     changes.runs_on_zeros(blocker, each => beyond_in(histograms, each, sector.bin(defender)))
-    unfold held(histograms, blocker, sector.bin(defender))
   }
 
   spec start = sums
   for done, id in ids {
-    invariant sums.has_size(lineup.blockers.size, lineup.defenders.size)
-      and histograms.size == lineup.blockers.size
     invariant every blocker in 0..lineup.blockers.size {
       every defender in 0..lineup.defenders.size {
         found(sums, histograms, sector, blocker, defender)
@@ -345,7 +333,6 @@ inline fn add_histograms(
   spec start = sums
   var tails = [0; bin_count]
   for blocker, histogram in histograms {
-    invariant sums.has_size(lineup.blockers.size, lineup.defenders.size)
     invariant every each in 0..lineup.blockers.size {
       every defender in 0..lineup.defenders.size {
         sums.by_defender[each][defender]
@@ -371,8 +358,6 @@ inline fn add_tails(
 
   claim every defender, sum in row {
     sum == (old row)[defender] + beyond(histogram, sector.bin(defender))
-  } by {
-    unfold beyond(histogram, sector.bin(defender))
   }
 
   var tail = 0
@@ -415,8 +400,6 @@ inline fn add_tile(
   var rank: Size = tile.first_scoring
   proof ends_count_for_nothing(lineup, matchup, tile, rank)
   while rank < tile.over_net.end {
-    invariant sums.has_size(lineup.blockers.size, lineup.defenders.size)
-      and rank <= matchup.shots.size
     invariant every blocker in 0..lineup.blockers.size {
       every defender in 0..lineup.defenders.size {
         found(sums, histograms, sector, blocker, defender)
@@ -500,9 +483,6 @@ inline fn add_shot(
     }
   } else {
     bins = bins_to_dig(matchup.team, sector.scale, depths, volley)
-    prove are_bins_of(bins, matchup.team, sector, board, volley) by {
-      unfold are_bins_of(bins, matchup.team, sector, board, volley)
-    }
 
     prove every blocker in 0..lineup.blockers.size {
       every defender in 0..lineup.defenders.size {
@@ -537,25 +517,7 @@ inline fn bins_to_dig(team: Team, scale: Scale, depths: Depths, volley: Volley) 
 
   var bins: Bins = [0; cell_count]
   for v in 0..vector_count {
-    invariant every cell in 0..cell_count {
-      bins[cell] <= max(
-        scale.bin(
-          depths[cell / lane_count][cell % lane_count] - longest_range(team, volley.time(cell))
-        ),
-        lane_count - 1,
-      )
-    }
-
     for k in 0..lane_count {
-      invariant every cell in 0..cell_count {
-        bins[cell] <= max(
-          scale.bin(
-            depths[cell / lane_count][cell % lane_count] - longest_range(team, volley.time(cell))
-          ),
-          lane_count - 1,
-        )
-      }
-
       // Each lane has its own bins at the ends, so that additions there don't wait for each other.
       bin = scale.bin(depths[v][k] - longest_range(team, volley.times[v][k]))
       bins[v * lane_count + k] = min(max(bin, i32(k)), bin_count - 1 - i32(k))
@@ -577,14 +539,6 @@ inline fn add_changes(edit histograms: [List<Int>], list: [Change], bins: Bins, 
   }
 
   for index, change in list {
-    invariant every blocker in 0..histograms.size {
-      every reached: Bin {
-        held(histograms, blocker, reached)
-          == held(old histograms, blocker, reached)
-            + gained(list[..index], blocker, past(bins, reached), weight)
-      }
-    }
-
     spec before = histograms
     add_change(edit histograms[change.blocker], change, bins, weight)
     prove every blocker in 0..histograms.size {
@@ -607,12 +561,7 @@ inline fn add_change(edit histogram: List<Int>, change: Change, bins: Bins, weig
     change_is_counted(change, bins, reached, weight)
   }
 
-  if histogram.is_empty() {
-    histogram = List.filled(bin_count, 0)
-    prove every reached: Bin { beyond(histogram, reached) == 0 } by {
-      unfold beyond(histogram, reached)
-    }
-  }
+  if histogram.is_empty() { histogram = List.filled(bin_count, 0) }
 
   add_balls(edit histogram, bins, change.now & ~change.before, weight)
   add_balls(edit histogram, bins, change.before & ~change.now, -weight)
@@ -647,11 +596,6 @@ inline fn add_balls(edit histogram: [Int], bins: Bins, cells: u64, weight: Int) 
 
   var left = cells
   while left != 0 {
-    invariant every reached: Bin {
-      beyond(histogram, reached) + counted(left, bins, reached, weight)
-        == beyond(old histogram, reached) + counted(cells, bins, reached, weight)
-    }
-
     rest = masks.clear_first_set_bit(left)
     add_ball(edit histogram, bins, masks.first_set_bit(left), weight, proof_only((left, rest)))
     left = rest

@@ -15,24 +15,14 @@ pub type Stations { first: Coordinate, pub readonly step: Step, pub readonly cou
 // From 0, as far as the court goes.
 pub fn Stations.spaced(step: Step) -> Stations {
   claim every place: Coordinate { result.has(place) == (place % step == 0) } by {
-    prove place / step <= side_mm / step
-    prove if place % step == 0 { result.place(place / step) == place } by {
-      unfold result.place(place / step)
-    }
-
-    prove every index in 0..result.count { result.place(index) % step == 0 } by {
-      prove index * step <= side_mm
-      unfold result.place(index)
-    }
+    prove if place % step == 0 { result.place(place / step) == place }
   }
 
   Stations { first: 0, step, count: side_mm / step + 1 }
 }
 
 pub fn Stations.only(place: Coordinate) -> Stations {
-  claim every other: Coordinate { result.has(other) == (other == place) } by {
-    unfold result.place(0)
-  }
+  claim every other: Coordinate { result.has(other) == (other == place) }
 
   Stations { first: place, step: side_mm, count: 1 }
 }
@@ -60,10 +50,6 @@ pub proof fn places_rise(stations: Stations, index: Int, later: Int) {
   about stations.place(index), stations.place(later)
 
   claim if index <= later { stations.place(index) <= stations.place(later) }
-
-  prove if index <= later { index * stations.step <= later * stations.step }
-  unfold stations.place(index)
-  unfold stations.place(later)
 }
 
 // The stations, or the rows or columns of cells, from `start` up to, but not including, `end`.

@@ -44,11 +44,7 @@ fn total(weights: [Int]) -> Int {
   claim result == weights.sum(weight => weight)
 
   var sum = 0
-  for cell, weight in weights {
-    invariant sum == weights[..cell].sum(earlier => earlier) and 0 <= sum <= max_total_weight * cell
-
-    sum += weight
-  }
+  for weight in weights { sum += weight }
 
   sum
 }
@@ -62,7 +58,6 @@ pub fn sand_at(attack: Attack, team: Team, position: Position, cell: Size) -> Sa
   claim result
     == Play { attack, team, position }.sand(attack.grid.x_of(cell), attack.grid.y_of(cell))
 
-  proof unfold Play { attack, team, position }.sand(attack.grid.x_of(cell), attack.grid.y_of(cell))
   if has_ball(attack, team, position, cell, :open) { return :open }
   if has_ball(attack, team, position, cell, :covered) { return :covered }
   if has_ball(attack, team, position, cell, :blocked) { :blocked } else { :unreachable }
@@ -76,12 +71,6 @@ fn has_ball(attack: Attack, team: Team, position: Position, cell: Size, sand: Sa
 
   claim never panics
   claim result == model.has_ball(sand, x, y)
-
-  prove every shot in attack.shots {
-    team.outcome(position, attack.flight(shot, cell)) == model.fate(shot, x, y)
-  } by {
-    unfold model.fate(shot, x, y)
-  }
 
   attack.shots.any(shot => team.outcome(position, attack.flight(shot, cell)) == sand)
 }
@@ -98,7 +87,6 @@ pub fn weight_at(attack: Attack, team: Team, position: Position, cell: Size) -> 
   var weight = 0
   for index, shot in attack.shots {
     invariant weight == attack.shots[..index].sum(earlier => model.scored(earlier, x, y))
-    invariant 0 <= weight <= max_weight * index
 
     if team.outcome(position, attack.flight(shot, cell)) is :open { weight += shot.weight }
   }

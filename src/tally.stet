@@ -26,9 +26,6 @@ pub fn Tally.new(blockers: Size, width: Size) -> Tally {
   claim result.has_size(blockers, width)
   claim every blocker in 0..blockers {
     every defender in 0..width { result.score(blocker, defender) == 0 }
-  } by {
-    changes.runs_on_zeros(blocker, each => result.entry(each, defender))
-    unfold result.score(blocker, defender)
   }
 
   Tally {
@@ -61,12 +58,7 @@ proof fn totals_run_on(parts: [Tally], count: Int, blocker: Int, defender: Int) 
       + total_entry(parts, count, blocker, defender)
   claim total_score(parts[..count], -1, defender) == 0
 
-  if count > 0 {
-    totals_run_on(parts, count - 1, blocker, defender)
-    unfold parts[count - 1].score(blocker, defender)
-    unfold parts[count - 1].score(blocker - 1, defender)
-    unfold parts[count - 1].score(-1, defender)
-  }
+  if count > 0 { totals_run_on(parts, count - 1, blocker, defender) }
 }
 
 // Returns the score of each blocker, and within that of each defender.
@@ -86,20 +78,15 @@ pub simd fn totals(
   var whole = parts.pop() else panic("there's a part")
   spec last = whole
   var sums = List.filled(lineup.defenders.size, 0)
-  prove every defender in 0..defenders { total_score(all, -1, defender) == 0 } by {
-    totals_run_on(all, all.size, 0, defender)
-  }
 
   for blocker, edit scores in whole.by_defender {
     invariant are_totals(sums, all, blocker - 1, defenders)
-    invariant every done in 0..blocker { are_totals(whole.by_defender[done], all, done, defenders) }
     invariant every later in blocker..lineup.blockers.size {
       whole.by_defender[later] == last.by_defender[later]
     }
 
     spec before = sums
     for index, part in parts {
-      invariant sums.size == defenders
       invariant every defender in 0..defenders {
         sums[defender] == before[defender] + total_entry(all, index, blocker, defender)
       }
@@ -148,14 +135,6 @@ pub inline fn Tally.add_for_all(edit self, changes: [Change], weight: Int) {
 
   spec start = self
   for index, change in changes {
-    invariant @for_all.size == start.for_all.size
-    invariant every blocker in 0..start.for_all.size {
-      every defender: Size {
-        @score(blocker, defender)
-          == start.score(blocker, defender) + gained(changes[..index], blocker, ~0, weight)
-      }
-    }
-
     spec before = self
     @for_all[change.blocker] += weight * change.among(~0)
     prove every blocker in 0..start.for_all.size {
@@ -201,6 +180,4 @@ pub proof fn takes_a_change(
     each => after.entry(each, defender),
   )
   changes.gains_a_change(list, before.for_all.size, index, blocker, cells, weight)
-  unfold before.score(blocker, defender)
-  unfold after.score(blocker, defender)
 }

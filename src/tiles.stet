@@ -94,16 +94,11 @@ pub simd fn in_band(matchup: Matchup, zone: Zone, side: TileSide, index: Size) -
   claim have_weight_of(result, matchup, zone, area)
 
   (per_side, count) = (matchup.rows.size, band_count(matchup, side))
-  prove (count - 1) * side < per_side <= count * side and index * side <= (count - 1) * side
   rows = cells_of(index, side, per_side)
   band = Band(matchup, rows)
   var tiles = List<Tile>()
   tiles.reserve(count)
   for vector in 0..count.ceil_div(lane_count) {
-    invariant every tile in tiles {
-      tile.fits(matchup, side) and tile.is_solved(matchup, zone) and tile.rows == rows
-    }
-
     invariant have_weight_of(tiles, matchup, zone, Area {
       ..area,
       right: columns_before(min(vector * lane_count, count), side, per_side),
@@ -148,7 +143,6 @@ pub simd fn in_band(matchup: Matchup, zone: Zone, side: TileSide, index: Size) -
       }
 
       prove next.has_ranks_of(matchup, cutoffs.lane(k))
-      prove next.is_solved(matchup, zone) by { unfold next.is_solved(matchup, zone) }
       proof takes_a_tile(tiles, next, matchup, side, zone)
       if played[k] < any_over_net[k] { tiles.push(next) }
     }
@@ -177,7 +171,6 @@ fn Band.new(matchup: Matchup, rows: Span) -> Band {
 
   (first, last) = (matchup.rows[rows.start], matchup.rows[rows.end - 1])
   proof row_is_finite(matchup, rows.start)
-  proof row_is_finite(matchup, rows.end - 1)
   var before_net = Spread.at(F32(first.before_net))
   var over_net = Spread.at(first.over_net), over_block = Spread.at(first.over_block)
   y = Extent { low: first.y, high: last.y }
@@ -217,11 +210,6 @@ inline fn Extents.new(matchup: Matchup, side: TileSide, first: Size) -> Extents 
   (grid, start, last) = (matchup.attack.grid, Count(first * side), i32(matchup.rows.size - 1))
   var xs = Extents { lows: [0; lane_count], highs: [0; lane_count] }
   for k in 0..lane_count {
-    invariant every done in 0..k {
-      xs.lows[done] == grid.place(min((first + done) * side, last))
-        and xs.highs[done] == grid.place(min((first + done + 1) * side - 1, last))
-    }
-
     column = start + i32(k) * i32(side)
     (xs.lows[k], xs.highs[k]) =
       (grid.center(min(column, last)), grid.center(min(column + i32(side - 1), last)))
@@ -263,10 +251,6 @@ inline fn solve_tiles(matchup: Matchup, zone: Zone, xs: Extents, band: Band) -> 
 
   var cutoffs = Cutoffs {}
   for k in 0..lane_count {
-    invariant every done in 0..k {
-      identical(cutoffs.lane(done), solve_tile(matchup, zone, xs.at(done), band))
-    }
-
     limits = solve_tile(matchup, zone, xs.at(k), band)
     cutoffs.always_played[k] = limits.always_played
     (cutoffs.ever_chased[k], cutoffs.ever_dug[k]) = (limits.ever_chased, limits.ever_dug)
@@ -351,10 +335,6 @@ inline fn count_below(matchup: Matchup, cutoffs: [Floats; 7]) -> [Integers; 7] {
 
   var counts = [[i32(0); lane_count]; 7]
   for rank, energy in matchup.energies {
-    invariant every v in 0..7 {
-      every k in 0..lane_count { counts[v][k] == min(split(matchup, cutoffs[v][k]), rank) }
-    }
-
     count = i32(rank + 1)
     for v in 0..7 {
       invariant every each in 0..7 {

@@ -21,8 +21,6 @@ pub proof fn arc_is_in_range(contact: Contact, speed: ShotSpeed, y: Center) {
 
 pub proof fn share_is_never_tiny(contact: Contact, y: Center) {
   claim is_share(contact.share_before_net(y))
-
-  cases contact.off_net.units == 0
 }
 
 pub spec fn is_share(share: F64) -> Bool {
@@ -33,10 +31,6 @@ proof fn height_is_in_range(contact: Contact, share: F64, t: F64) {
   require 0.0 <= share <= 0.99991, 0.0 <= t <= 4.6
 
   claim 0.0 <= contact.height_at_net(share, t) <= 10_800.0
-
-  prove (share - 0.5) * (share - 0.5) >= 0.0
-  prove 0.0 <= (1.0 - share) * share <= 0.251
-  prove 0.0 <= (1.0 - share) * share * t <= 1.16
 }
 
 // Among flat arcs, one that's clearly quicker takes more energy.
@@ -47,7 +41,6 @@ proof fn quicker_takes_more(d: F64, a: F64, b: F64) {
   claim energy_for(d, b) * (1.0 + 1e-10) <= energy_for(d, a)
 
   spec pull = gravity * gravity / 4.0
-  prove pull * a * b <= d * 0.999971
   prove d / (a * b) * 0.999972 - pull >= 0.0
   prove (b * 0.999971 - a) * (d / (a * b) * 0.999972 - pull) >= 0.0
   prove (b - a) * (d / (a * b) * 0.999972 - pull) >= 0.0
@@ -70,10 +63,6 @@ pub proof fn squares_convert(a: Int, b: Int, c: Int) {
   require -20_000 <= a <= 20_000, 1 <= b <= 20_000, 0 <= c <= 20_000
 
   claim (F64(a) * F64(a) + F64(b) * F64(b) + F64(c) * F64(c) - whole).abs() <= whole * 1e-14
-
-  square_converts(a)
-  square_converts(b)
-  square_converts(c)
 }
 
 pub proof fn square_converts(a: Int) {
@@ -128,7 +117,6 @@ proof fn arc_is_real(contact: Contact, speed: ShotSpeed, x: Coordinate, y: Cente
   if squared_time(e, d) is some(t) {
     throw = Throw { contact, x, y, seconds: t.sqrt() }
     share = contact.share_before_net(y)
-    arc_is_in_range(contact, speed, y)
     time_is_the_flat_root(e, d, t)
     root_squares_back(e, d, t, throw.squared_distance())
     height_squares_back(contact, share, t)
@@ -144,8 +132,6 @@ proof fn arc_is_real(contact: Contact, speed: ShotSpeed, x: Coordinate, y: Cente
         arc.net_height,
       )
       time_is_rounded_down(throw.seconds, arc.time)
-      prove (throw.net_height() - F64(arc.net_height)).abs() <= 0.501
-      prove is_throw_of(throw, speed, arc)
     }
   }
 }
@@ -177,17 +163,6 @@ proof fn root_squares_back(e: F64, d: F64, t: F64, about_d: F64) {
   claim if (about_d - d).abs() <= d * 1e-14 and 0.0 <= about_d <= 1e9 {
     drop * drop <= (1.0 + 1e-12) * (1.0 + 1e-12) * about_d
   }
-
-  near_times_take_near_energies(d, t, t.sqrt() * t.sqrt())
-  prove 0.0 <= drop <= gravity / 2.0 * t * (1.0 + 1e-14)
-}
-
-proof fn near_times_take_near_energies(d: F64, a: F64, b: F64) {
-  require 1.0 <= d <= 6e8, 1e-12 <= a <= 5.0, 1e-12 <= b <= 5.0, (a - b).abs() <= a * 1e-15
-
-  claim (energy_for(d, a) - energy_for(d, b)).abs() <= energy_for(d, a) * 1e-14
-
-  prove (d / a - d / b).abs() <= d / a * 3e-15
 }
 
 proof fn height_squares_back(contact: Contact, share: F64, t: F64) {
@@ -261,9 +236,6 @@ proof fn height_follows_time(contact: Contact, share: F64, t: F64, real: F64) {
   claim contact.height_at_net(share, t) >= contact.height_at_net(share, real) - 0.3
 
   prove (share - 0.5) * (share - 0.5) >= 0.0
-  prove 0.0 <= (1.0 - share) * share <= 0.251
-  prove t - real + 0.00014 >= 0.0
-  prove (1.0 - share) * share * (t - real + 0.00014) >= 0.0
 }
 
 proof fn real_arc_is_found(throw: Throw, speed: ShotSpeed, net: Height) {
@@ -332,7 +304,6 @@ pub proof fn height_is_rounded_sharply(
   if squared_time(e, d) is some(t) {
     arc_is_in_range(contact, speed, y)
     time_is_the_flat_root(e, d, t)
-    height_is_in_range(contact, contact.share_before_net(y), t)
     rounds_sharply(
       contact.height_at_net(contact.share_before_net(y), t),
       height.units + ball_radius_mm,

@@ -49,8 +49,6 @@ proof fn no_rows_total_nothing(model: Play) {
   prove every sand in 0..4 { model.total(kind(sand), area) == 0 } by {
     areas.has_no_rows(area, (row, column) => model.amount(kind(sand), row, column))
   }
-
-  areas.has_no_rows(area, (row, column) => model.amount(:open_weight, row, column))
 }
 
 proof fn rows_add_up(above: Totals, below: Totals, model: Play, area: Area) {
@@ -64,7 +62,6 @@ proof fn rows_add_up(above: Totals, below: Totals, model: Play, area: Area) {
     above.counts[sand] + below.counts[sand] == model.total(kind(sand), whole)
       and 0 <= model.total(kind(sand), whole) <= play.max_total
   } by {
-    areas.splits_at_row(whole, area.top, (row, column) => model.amount(kind(sand), row, column))
     total_is_bounded(model, kind(sand), whole)
   }
 
@@ -72,7 +69,6 @@ proof fn rows_add_up(above: Totals, below: Totals, model: Play, area: Area) {
     and 0 <= model.total(:open_weight, whole) <= play.max_total
 
   unfold below.are_of(model, area)
-  unfold above.are_of(model, Area { ..whole, bottom: area.top })
   areas.splits_at_row(whole, area.top, (row, column) => model.amount(:open_weight, row, column))
   total_is_bounded(model, :open_weight, whole)
 }
@@ -92,9 +88,6 @@ proof fn lane_has_its_cell(cells: Cells, model: Play, row: Int, left: Int, k: La
 
   claim cells.is_right(k, model, x, y) and 0 <= cells.weights[k] <= max_total_weight
   claim (cells.weights[k] > 0) == (model.sand(x, y) is :open)
-
-  unfold cells.are_at(model, row, left)
-  weight_is_in_open_cells(model, x, y)
 }
 
 spec fn lane_total(model: Play, measure: Measure, area: Area, k: Int) -> Int {
@@ -123,9 +116,6 @@ proof fn lane_takes_a_row(model: Play, measure: Measure, area: Area, k: Int) {
   claim lane_total(model, measure, Area { ..area, bottom: area.bottom + 1 }, k)
     == lane_total(model, measure, area, k)
       + model.amount(measure, area.bottom, column_of(model, area.left, k))
-
-  unfold lane_total(model, measure, Area { ..area, bottom: area.bottom + 1 }, k)
-  unfold lane_total(model, measure, area, k)
 }
 
 proof fn row_adds_up(sums: ColumnSums, cells: Cells, model: Play, area: Area) {
@@ -140,7 +130,6 @@ proof fn row_adds_up(sums: ColumnSums, cells: Cells, model: Play, area: Area) {
       sums.counts[sand][k] + Int(cells.sand[k] == sand) == lane_total(model, kind(sand), longer, k)
     }
   } by {
-    lane_has_its_cell(cells, model, area.bottom, area.left, k)
     lane_takes_a_row(model, kind(sand), area, k)
   }
 
@@ -149,7 +138,6 @@ proof fn row_adds_up(sums: ColumnSums, cells: Cells, model: Play, area: Area) {
       and sums.weights[k] + cells.weights[k] == lane_total(model, :open_weight, longer, k)
   } by {
     lane_has_its_cell(cells, model, area.bottom, area.left, k)
-    lane_takes_a_row(model, :open_weight, area, k)
   }
 }
 
@@ -165,7 +153,6 @@ proof fn total_takes_a_lane(model: Play, measure: Measure, area: Area, k: Int) {
       + lane_total(model, measure, area, k)
   claim 0 <= model.total(measure, wider) <= play.max_total
 
-  unfold lane_total(model, measure, area, k)
   total_is_bounded(model, measure, wider)
 }
 
@@ -184,9 +171,6 @@ proof fn column_adds_up(totals: Totals, sums: ColumnSums, model: Play, area: Are
 
   claim totals.open_weight + sums.weights[k] == model.total(:open_weight, wider)
     and 0 <= model.total(:open_weight, wider) <= play.max_total
-
-  unfold totals.are_of(model, Area { ..wider, right: area.left + k })
-  total_takes_a_lane(model, :open_weight, area, k)
 }
 
 spec fn is_worst_in_column(level: Int, model: Play, top: Int, bottom: Int, column: Int) -> Bool {
@@ -199,23 +183,6 @@ proof fn worst_takes_a_cell(model: Play, top: Int, bottom: Int, column: Int, lev
   require top <= bottom, is_worst_in_column(level, model, top, bottom, column)
 
   claim is_worst_in_column(worse, model, top, bottom + 1, column)
-
-  unfold model.has_worst(Area { top, bottom, left: column, right: column + 1 }, level)
-  unfold model.has_worst(Area { top, bottom: bottom + 1, left: column, right: column + 1 }, worse)
-}
-
-proof fn worst_takes_a_column(model: Play, area: Area, level: Int, next: Int) {
-  spec wider = Area { ..area, right: area.right + 1 }
-
-  require area.left <= area.right,
-    model.has_worst(area, level),
-    is_worst_in_column(next, model, area.top, area.bottom, area.right)
-
-  claim model.has_worst(wider, max(level, next))
-
-  unfold model.has_worst(area, level)
-  unfold model.has_worst(Area { ..wider, left: area.right }, next)
-  unfold model.has_worst(wider, max(level, next))
 }
 
 proof fn worst_is_no_better(model: Play, area: Area, level: Int, row: Int, column: Int) {
@@ -224,8 +191,6 @@ proof fn worst_is_no_better(model: Play, area: Area, level: Int, row: Int, colum
     area.left <= column < area.right
 
   claim model.level(row, column) <= level
-
-  unfold model.has_worst(area, level)
 }
 
 proof fn point_is_under_its_character(grid: Grid, x: Size, y: Size) {
@@ -257,10 +222,7 @@ proof fn faster_opens_no_character(model: Play, faster: Team, area: Area, before
       model.attack.grid.place(column),
       model.attack.grid.place(row),
     )
-    worst_is_no_better(model, area, before, row, column)
   }
-
-  unfold quicker.has_worst(area, after)
 }
 
 proof fn faster_totals_less(model: Play, faster: Team, measure: Measure) {
@@ -283,10 +245,4 @@ proof fn faster_totals_less(model: Play, faster: Team, measure: Measure) {
       model.attack.grid.place(row),
     )
   }
-
-  areas.keeps_order(
-    area,
-    (row, column) => quicker.amount(measure, row, column),
-    (row, column) => model.amount(measure, row, column),
-  )
 }

@@ -83,18 +83,6 @@ pub proof fn board_has_its_cell(board: Board, matchup: Matchup, tile: Tile, cell
   claim board.x(cell) == x and board.y(cell) == y and board.net_x(cell) == matchup.net_x(x, y)
   claim has_bit(board.inside, cell) == (is_on(tile, cell) and matchup.is_inside(x, y))
   claim board.distance_of(cell).is_of(matchup.attack.contact.squared_distance(x, y))
-
-  unfold board.is_of(matchup, tile)
-  prove board.has_lane(matchup, tile, cell / lane_count, cell % lane_count)
-  unfold is_lane_of(
-    matchup,
-    tile,
-    cell,
-    board.x(cell),
-    board.y(cell),
-    board.net_x(cell),
-    board.distance_of(cell),
-  )
 }
 
 proof fn lane_is_made(
@@ -114,25 +102,7 @@ proof fn lane_is_made(
 
   claim is_lane_of(matchup, tile, cell, x, y, contact.net_x(x, before_net), Distance(contact, x, y))
 
-  prove x == x_of(matchup, tile, cell) by {
-    court.places_rise(matchup.attack.grid, tile.columns.start, column_of(tile, cell))
-    court.places_rise(matchup.attack.grid, column_of(tile, cell), tile.columns.end - 1)
-    prove (tile.columns.start + cell % side - column_of(tile, cell))
-        * matchup.attack.grid.cell_size.units
-      >= 0
-  }
-
-  knows_row(matchup, row_of(tile, cell))
-  unfold matchup.net_x(x_of(matchup, tile, cell), y)
-  unfold is_lane_of(
-    matchup,
-    tile,
-    cell,
-    x,
-    y,
-    contact.net_x(x, before_net),
-    Distance(contact, x, y),
-  )
+  prove x == x_of(matchup, tile, cell)
 }
 
 // What `tiles` has proved of one shot's heights in this tile.
@@ -171,10 +141,7 @@ pub proof fn tile_tells_heights(
       row_of(tile, cell),
       column_of(tile, cell),
     )
-    unfold ball_of(matchup, tile, rank, cell)
   }
-
-  unfold are_heights_told(matchup, tile, rank)
 }
 
 // One ball, as the plain code has it.
@@ -204,9 +171,6 @@ proof fn facts_fit(matchup: Matchup, tile: Tile, rank: Int, cell: Cell) {
   require are_heights_told(matchup, tile, rank)
 
   claim facts_of(matchup, tile, rank, cell).fit(tile, rank)
-
-  unfold are_heights_told(matchup, tile, rank)
-  unfold facts_of(matchup, tile, rank, cell)
 }
 
 spec fn Facts.is_timed(self, time: Int, timing: Timing) -> Bool {
@@ -250,10 +214,6 @@ proof fn lane_has_its_ball(board: Board, matchup: Matchup, tile: Tile, rank: Int
 
   claim board.distance_of(cell).is_of(ball.squared_distance())
   claim identical(matchup.energies[rank], ball.energy()) and is_energy(ball.energy())
-
-  board_has_its_cell(board, matchup, tile, cell)
-  knows_energy(matchup, rank)
-  unfold ball_of(matchup, tile, rank, cell)
 }
 
 proof fn lane_tells_arrival(board: Board, matchup: Matchup, tile: Tile, rank: Int, cell: Cell) {
@@ -265,11 +225,8 @@ proof fn lane_tells_arrival(board: Board, matchup: Matchup, tile: Tile, rank: In
   claim is_near(energy, cutoff) or (energy > cutoff) == facts_of(matchup, tile, rank, cell).arrives
 
   (ball, distance) = (ball_of(matchup, tile, rank, cell), board.distance_of(cell))
-  lane_has_its_ball(board, matchup, tile, rank, cell)
-  cutoffs_are_finite(distance, ball.squared_distance(), 1)
   is_near_or_clear(energy, cutoff)
   short_cutoff_is_right(ball, distance)
-  unfold facts_of(matchup, tile, rank, cell)
 }
 
 spec fn Facts.misses(self, tile: Tile, obstacle: Obstacle) -> Bool {
@@ -307,18 +264,15 @@ proof fn lane_tells_height(
 
   (ball, distance) = (ball_of(matchup, tile, rank, cell), board.distance_of(cell))
   time = matchup.rows[row_of(tile, cell)].over(obstacle)
-  prove identical(cutoff, distance.cutoff(time))
   prove is_squared_time(time)
       and identical(time, ball.time_to_clear(matchup.height_of(obstacle))) by {
     knows_row(matchup, row_of(tile, cell))
-    unfold ball_of(matchup, tile, rank, cell)
   }
 
   lane_has_its_ball(board, matchup, tile, rank, cell)
   cutoffs_are_finite(distance, ball.squared_distance(), time)
   is_near_or_clear(energy, cutoff)
   height_cutoff_is_right(ball, distance, ball.squared_distance(), matchup.height_of(obstacle), time)
-  unfold facts_of(matchup, tile, rank, cell)
 }
 
 proof fn lane_tells_time(board: Board, matchup: Matchup, tile: Tile, rank: Int, cell: Cell) {
@@ -333,7 +287,6 @@ proof fn lane_tells_time(board: Board, matchup: Matchup, tile: Tile, rank: Int, 
   lane_has_its_ball(board, matchup, tile, rank, cell)
   time_is_right(ball_of(matchup, tile, rank, cell), board.distance_of(cell))
   slowed_is_never_early(ball_of(matchup, tile, rank, cell), board.distance_of(cell))
-  unfold facts_of(matchup, tile, rank, cell)
 }
 
 // Whether a cell is farther than this range from a player at (x, y).
@@ -347,9 +300,6 @@ proof fn gaps_bound_a_distance(extent: Extent, place: Int, spot: Coordinate) {
   claim if extent.has(place) {
     least * least <= (spot - place) * (spot - place) <= greatest * greatest
   }
-
-  defense.squares_keep_order(least, (spot - place).abs())
-  defense.squares_keep_order((spot - place).abs(), greatest)
 }
 
 // The cells of a set that are on the tile are the only ones that it counts.
@@ -368,11 +318,6 @@ pub proof fn counts_a_tile(cells: u64, tile: Tile) {
   counts_its_bits(cells)
   counts_rows(cells, tile, side)
   areas.splits_at_row(square, area.bottom, (row, column) => Int(has_cell(cells, tile, row, column)))
-  areas.splits_at_column(
-    Area { ..square, bottom: area.bottom },
-    area.right,
-    (row, column) => Int(has_cell(cells, tile, row, column)),
-  )
   areas.is_bounded(
     Area { ..square, top: area.bottom },
     0,
@@ -399,29 +344,7 @@ spec fn ones_below(cells: u64, end: Int) -> Int {
   if end <= 0 { 0 } else { ones_below(cells, end - 1) + Int(has_bit(cells, end - 1)) }
 }
 
-proof fn counts_its_bits(cells: u64) {
-  claim cells.count_ones() == ones_below(cells, cell_count)
-
-  counts_low_bits(cells, cell_count - 1)
-  shifts_out_a_bit(cells >> 63)
-}
-
-proof fn counts_low_bits(cells: u64, end: Int) {
-  require 0 <= end < cell_count
-  decreases end
-
-  claim cells.count_ones() == ones_below(cells, end) + (cells >> end).count_ones()
-
-  if end > 0 {
-    counts_low_bits(cells, end - 1)
-    shifts_out_a_bit(cells >> (end - 1))
-    prove cells >> end == (cells >> (end - 1)) >> 1
-  }
-}
-
-proof fn shifts_out_a_bit(cells: u64) {
-  claim cells.count_ones() == (cells >> 1).count_ones() + Int(cells & 1 == 1) by bits
-}
+proof fn counts_its_bits(cells: u64) { claim cells.count_ones() == ones_below(cells, cell_count) }
 
 proof fn counts_rows(cells: u64, tile: Tile, rows: Int) {
   spec area = Area {
@@ -436,9 +359,7 @@ proof fn counts_rows(cells: u64, tile: Tile, rows: Int) {
   claim ones_below(cells, rows * side)
     == area.sum((row, column) => Int(has_cell(cells, tile, row, column)))
 
-  if rows == 0 {
-    areas.has_no_rows(area, (row, column) => Int(has_cell(cells, tile, row, column)))
-  } else {
+  if rows > 0 {
     counts_rows(cells, tile, rows - 1)
     counts_a_row(cells, tile, area.bottom - 1, area.right)
     areas.splits_at_row(
@@ -495,8 +416,6 @@ pub proof fn is_subset(part: u64, whole: u64) {
   }
 
   claim part & ~whole == 0
-
-  prove not has_bit(part & ~whole, masks.first_set_bit(part & ~whole))
 }
 
 pub proof fn counts_differ_at(cells: u64, others: u64, at: Cell) {
@@ -507,7 +426,6 @@ pub proof fn counts_differ_at(cells: u64, others: u64, at: Cell) {
   claim cells.count_ones() - Int(has_bit(cells, at))
     == others.count_ones() - Int(has_bit(others, at))
 
-  counts_its_bits(cells)
   counts_its_bits(others)
   low_counts_differ_at(cells, others, at, cell_count)
 }

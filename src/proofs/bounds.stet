@@ -129,8 +129,6 @@ proof fn tile_has_few_cells(matchup: Matchup, tile: Tile, amount: fn(Int, Int) -
     }
 
   claim 0 <= tile.area().sum(amount) <= 16_384
-
-  areas.is_bounded(tile.area(), 1, amount)
 }
 
 proof fn few_cells_are_past(
@@ -149,7 +147,6 @@ proof fn few_cells_are_past(
     tile,
     (row, column) => Int(is_past(matchup, position, rank, stage, row, column)),
   )
-  unfold cells_past(matchup, tile.area(), position, rank, stage)
 }
 
 proof fn shot_gets_to_all(matchup: Matchup, players: Players, tile: Tile, view: View, rank: Size) {
@@ -169,8 +166,6 @@ proof fn shot_gets_to_all(matchup: Matchup, players: Players, tile: Tile, view: 
       not matchup.ball(rank, grid.place(column), grid.place(row)).falls_short()
     }
   } by {
-    unfold view.is_of(matchup, players.blockers, tile)
-    knows_energy(matchup, rank)
     tiles.tile_has_its_cells(tile, matchup, max_side, row, column)
     ramps.reached_ball_lands(tile, matchup.ball(rank, grid.place(column), grid.place(row)))
   }
@@ -182,9 +177,6 @@ proof fn shot_gets_to_all(matchup: Matchup, players: Players, tile: Tile, view: 
   } by {
     tiles.tile_tells_its_edges(tile, matchup, max_side, players.zone, rank, row, column)
   }
-
-  unfold gets_to_all(matchup, tile, rank, tile.lower_obstacle(), rank < tile.over_net.start)
-  unfold gets_to_all(matchup, tile, rank, :block, rank < tile.over_block.start)
 }
 
 // What the tile and the ball's fate say, in the terms that cells are counted in.
@@ -232,11 +224,6 @@ proof fn cells_are_told(
       matchup.attack.grid.place(column),
       matchup.attack.grid.place(row),
     )
-    unfold passes(matchup, :net, rank, row, column)
-    unfold passes(matchup, :block, rank, row, column)
-    unfold is_shadowed(matchup, position.blocker_x, row, column)
-    unfold is_played(matchup, blocker_in(matchup, position), rank, row, column)
-    unfold is_played(matchup, defender_in(position), rank, row, column)
   }
 }
 
@@ -266,16 +253,6 @@ proof fn block_takes_few(
     (row, column) => Int(passes(matchup, higher, rank, row, column)),
     (row, column) => Int(is_past(matchup, position, rank, :block, row, column)),
   )
-  areas.is_within_two(
-    area,
-    (row, column) => Int(passes(matchup, :net, rank, row, column)),
-    (row, column) => Int(is_past(matchup, position, rank, :block, row, column)),
-    (row, column) => Int(is_shadowed(matchup, position.blocker_x, row, column)),
-  )
-  unfold cells_over(matchup, area, higher, rank)
-  unfold cells_over(matchup, area, :net, rank)
-  unfold cells_shadowed(matchup, area, position.blocker_x)
-  unfold cells_past(matchup, area, position, rank, :block)
 }
 
 proof fn player_takes_few(
@@ -299,9 +276,6 @@ proof fn player_takes_few(
     (row, column) => Int(is_past(matchup, position, rank, after, row, column)),
     (row, column) => Int(is_played(matchup, player, rank, row, column)),
   )
-  unfold cells_past(matchup, area, position, rank, before)
-  unfold cells_past(matchup, area, position, rank, after)
-  unfold cells_played(matchup, area, player, rank)
 }
 
 proof fn player_takes_none(matchup: Matchup, tile: Tile, player: Player, rank: Int) {
@@ -319,7 +293,6 @@ proof fn player_takes_none(matchup: Matchup, tile: Tile, player: Player, rank: I
     0,
     (row, column) => Int(is_played(matchup, player, rank, row, column)),
   )
-  unfold cells_played(matchup, tile.area(), player, rank)
 }
 
 proof fn the_rest_score(
@@ -366,26 +339,18 @@ proof fn few_cells_are_open(matchup: Matchup, tile: Tile, position: Position, ra
     tile,
     (row, column) => Int(scores_at(matchup, position, rank, row, column)),
   )
-  unfold tile.open_cells(matchup, position, rank)
 }
 
 proof fn count_converts(count: i32, cells: Int) {
   require 0 <= count <= cells <= 16_384
 
   claim is_at_most(F32(count), cells)
-
-  unfold is_at_most(F32(count), cells)
 }
 
 proof fn more_is_no_less(found: F32, same: F32, cells: Int, more: Int) {
   require is_at_most(found, cells), cells <= more <= 16_384
 
   claim is_at_most(found, more) and (if found == same { is_at_most(same, more) })
-
-  unfold is_at_most(found, cells)
-  unfold is_at_most(found, more)
-  unfold is_at_most(same, more)
-  cases cells == more
 }
 
 spec fn unplayed(balls: F32, played: F32) -> F32 {
@@ -401,11 +366,6 @@ proof fn unplayed_are_left(balls: F32, played: F32, real_balls: Int, real_played
     real_balls <= left + real_played
 
   claim is_at_most(unplayed(balls, played), left)
-
-  unfold is_at_most(balls, real_balls)
-  unfold is_at_most(unplayed(balls, played), left)
-  unfold unplayed(balls, played)
-  cases balls - played > 0
 }
 
 proof fn counted_balls_get_past(
@@ -439,13 +399,11 @@ proof fn counted_balls_get_past(
         )
     }
   } by {
-    unfold players.has(pair)
     (k, area) = (pair.slot.blocker, tile.area())
     prove if tile.shadow is :maybe_at_block {
       cells_shadowed(matchup, area, pair.position.blocker_x) <= view.behind_block[k]
     } by {
       unfold view.is_of(matchup, players.blockers, tile)
-      unfold holds_the_shadow(view.behind_block[k], matchup, area, players.blockers.at(k))
     }
 
     block_takes_few(matchup, players, tile, pair.position, rank)
@@ -455,8 +413,6 @@ proof fn counted_balls_get_past(
       cells_past(matchup, area, pair.position, rank, :block),
     )
   }
-
-  unfold are_past(passing, matchup, players, tile, rank, :block)
 }
 
 proof fn unchased_balls_get_past(
@@ -474,7 +430,6 @@ proof fn unchased_balls_get_past(
 
   claim are_past(passing, matchup, players, tile, rank, :blocker)
 
-  unfold are_past(passing, matchup, players, tile, rank, :block)
   prove every pair: Pair {
     if players.has(pair) {
       0 <= pair.slot.blocker < lane_count
@@ -484,12 +439,10 @@ proof fn unchased_balls_get_past(
         )
     }
   } by {
-    unfold players.has(pair)
     (count, area, position) = (passing[pair.slot.blocker], tile.area(), pair.position)
     cells_are_told(matchup, players, tile, position, rank)
     player_takes_none(matchup, tile, blocker_in(matchup, position), rank)
     player_takes_few(matchup, area, position, rank, blocker_in(matchup, position), :block, :blocker)
-    few_cells_are_past(matchup, tile, position, rank, :blocker)
     more_is_no_less(
       count,
       count,
@@ -497,8 +450,6 @@ proof fn unchased_balls_get_past(
       cells_past(matchup, area, position, rank, :blocker),
     )
   }
-
-  unfold are_past(passing, matchup, players, tile, rank, :blocker)
 }
 
 proof fn other_balls_get_past(
@@ -527,7 +478,6 @@ proof fn other_balls_get_past(
 
   claim are_past(passing, matchup, players, tile, rank, :blocker)
 
-  unfold are_past(over, matchup, players, tile, rank, :block)
   prove every pair: Pair {
     if players.has(pair) {
       0 <= pair.slot.blocker < lane_count
@@ -540,8 +490,6 @@ proof fn other_balls_get_past(
     (k, area, position) = (pair.slot.blocker, tile.area(), pair.position)
     blocker = blocker_in(matchup, position)
     prove exceeds(chased[k], cells_played(matchup, area, blocker, rank)) by {
-      unfold players.has(pair)
-      unfold view.is_of(matchup, players.blockers, tile)
       ramps.no_player_gets_more(
         matchup, tile, view.depth, rank, players.blockers, ways, chased, k, blocker,
       )
@@ -557,8 +505,6 @@ proof fn other_balls_get_past(
       cells_past(matchup, area, position, rank, :blocker),
     )
   }
-
-  unfold are_past(passing, matchup, players, tile, rank, :blocker)
 }
 
 // What Sums holds for one slot.
@@ -626,8 +572,6 @@ proof fn entry_follows_itself(entry: Entry, earlier: Entry, added: Int) {
   about entry.follows(earlier, added)
 
   claim if identical(entry, earlier) and added == 0 { entry.follows(earlier, added) }
-
-  unfold entry.follows(earlier, added)
 }
 
 proof fn gains_add_up(last: Entry, middle: Entry, first: Entry, later: Int, sooner: Int) {
@@ -635,22 +579,6 @@ proof fn gains_add_up(last: Entry, middle: Entry, first: Entry, later: Int, soon
 
   claim if last.follows(middle, later) and middle.follows(first, sooner) {
     last.follows(first, sooner + later)
-  }
-
-  if last.follows(middle, later) and middle.follows(first, sooner) {
-    unfold last.follows(middle, later)
-    unfold middle.follows(first, sooner)
-    prove every weight in 0..=max_total {
-      if first.holds(weight) { last.holds(weight + (sooner + later)) }
-    } by {
-      prove middle.holds(weight + sooner)
-      if weight + sooner > max_total {
-        unfold first.holds(weight)
-        unfold last.holds(weight + (sooner + later))
-      }
-    }
-
-    unfold last.follows(first, sooner + later)
   }
 }
 
@@ -718,11 +646,8 @@ proof fn bound_loosens(
 
   claim is_nearly_below(sum, more_weight, more_roundings)
 
-  unfold is_nearly_below(sum, weight, roundings)
-  prove 1.0 - F64(more_roundings) * 1e-7 <= 1.0 - F64(roundings) * 1e-7
   prove sum * (1.0 - F64(more_roundings) * 1e-7) <= sum * (1.0 - F64(roundings) * 1e-7)
   prove F64(weight) <= F64(more_weight)
-  unfold is_nearly_below(sum, more_weight, more_roundings)
 }
 
 // Adding two sums takes one or two more roundings than the worse of them had.
@@ -768,8 +693,6 @@ proof fn discount_keeps_up(sum: F64, total: F64, share: F64, next: F64, growth: 
 
   prove next * (sum * growth + 1e-30 - total) >= 0.0
   prove (growth - 1.0) * (1.0 - next) >= 0.0
-  prove sum * (share * (1.0 - 2e-9) - next * growth) >= 0.0
-  prove total * (next - 0.139) >= 0.0
 }
 
 proof fn product_is_nearly_below(balls: F32, cells: Int, weight: Int) {
@@ -780,10 +703,7 @@ proof fn product_is_nearly_below(balls: F32, cells: Int, weight: Int) {
   claim 0 <= balls <= 2e4 and weight * cells >= 0 and is_nearly_below(product, weight * cells, 5)
   claim if weight * cells == 0 { balls == 0 or F32(weight) == 0 }
 
-  unfold is_at_most(balls, cells)
-  prove 0 <= weight * cells <= 16_384 * attack.max_total_weight
   prove F64(weight) * F64(cells) <= F64(weight * cells) * (1.0 + 1e-14)
-  prove F64(weight) * (F64(cells) * (1.0 + 8e-8) + 2e-30 - F64(balls)) >= 0.0
   prove 0.0 <= product <= F64(weight * cells) * (1.0 + 3e-7) + 1e-17
   unfold is_nearly_below(product, weight * cells, 5)
 }
@@ -839,34 +759,18 @@ proof fn balls_add_their_weight(entry: Entry, earlier: Entry, balls: F32, cells:
   prove every held in 0..=max_total {
     if earlier.holds(held) { entry.holds(held + added) }
   } by {
-    unfold earlier.holds(held)
-    unfold entry.holds(held + added)
     if is_tracked(held + added, roundings + 1) {
       entry_is_rounded(entry, earlier, balls, F32(weight))
       bound_loosens(product, added, 5, added, roundings)
       bounds_add_up(earlier.sum(), product, entry.sum(), held, added, roundings, 1)
     }
   }
-
-  unfold entry.follows(earlier, added)
 }
 
 proof fn nothing_is_little_enough(entry: Entry, added: Int) {
   require added >= 0
 
   claim entry.follows(entry, added)
-
-  prove every held in 0..=max_total {
-    if entry.holds(held) { entry.holds(held + added) }
-  } by {
-    unfold entry.holds(held)
-    unfold entry.holds(held + added)
-    if is_tracked(held + added, entry.additions + 5) {
-      bound_loosens(entry.sum(), held, entry.additions + 5, held + added, entry.additions + 5)
-    }
-  }
-
-  unfold entry.follows(entry, added)
 }
 
 proof fn skipping_is_safe(sums: Sums, matchup: Matchup, tile: Tile, rank: Int, weight: Int) {
@@ -876,7 +780,6 @@ proof fn skipping_is_safe(sums: Sums, matchup: Matchup, tile: Tile, rank: Int, w
     sums.gains(sums, pair, shot_weight(matchup, tile, pair.position, rank, weight))
   } by {
     few_cells_are_open(matchup, tile, pair.position, rank)
-    unfold shot_weight(matchup, tile, pair.position, rank, weight)
     nothing_is_little_enough(
       sums.entry(pair.slot),
       shot_weight(matchup, tile, pair.position, rank, weight),
@@ -909,8 +812,6 @@ proof fn passing_balls_score(
   claim entry.follows(earlier, shot_weight(matchup, tile, pair.position, rank, weight))
 
   (balls, open) = (passing[pair.slot.blocker], tile.open_cells(matchup, pair.position, rank))
-  unfold players.has(pair)
-  unfold are_past(passing, matchup, players, tile, rank, :blocker)
   the_rest_score(matchup, players, tile, pair.position, rank)
   more_is_no_less(
     balls,
@@ -919,7 +820,6 @@ proof fn passing_balls_score(
     open,
   )
   balls_add_their_weight(entry, earlier, balls, open, weight)
-  unfold shot_weight(matchup, tile, pair.position, rank, weight)
 }
 
 proof fn undug_balls_score(
@@ -957,9 +857,7 @@ proof fn undug_balls_score(
     cells_past(matchup, tile.area(), pair.position, rank, :blocker),
     cells_played(matchup, tile.area(), defender, rank),
   )
-  unfold players.has(pair)
   prove exceeds(dug[slot.lane], played) by {
-    unfold view.is_of(matchup, players.blockers, tile)
     ramps.no_player_gets_more(
       matchup,
       tile,
@@ -973,10 +871,7 @@ proof fn undug_balls_score(
     )
   }
 
-  unfold are_past(passing, matchup, players, tile, rank, :blocker)
   the_rest_score(matchup, players, tile, pair.position, rank)
-  few_cells_are_past(matchup, tile, pair.position, rank, :blocker)
-  more_is_no_less(passing[slot.blocker], passing[0], past, past)
   balls = if entry.takes(earlier, unplayed(passing[slot.blocker], dug[slot.lane]), F32(weight)) {
     passing[slot.blocker]
   } else {
@@ -985,7 +880,6 @@ proof fn undug_balls_score(
 
   unplayed_are_left(balls, dug[slot.lane], past, played, open)
   balls_add_their_weight(entry, earlier, unplayed(balls, dug[slot.lane]), open, weight)
-  unfold shot_weight(matchup, tile, pair.position, rank, weight)
 }
 
 proof fn other_shots_add_nothing(matchup: Matchup, players: Players, tile: Tile, rank: Size) {
@@ -1001,7 +895,6 @@ proof fn other_shots_add_nothing(matchup: Matchup, players: Players, tile: Tile,
         })
     }
   } by {
-    unfold players.has(pair)
     tiles.other_shots_never_score(tile, matchup, max_side, players.zone, pair.position, rank)
   }
 }
@@ -1020,10 +913,7 @@ proof fn run_adds_its_weight(
   require end == tile.run_end(rank),
     weight == matchup.weights_below[end] - matchup.weights_below[rank]
 
-  claim is_weight(weight) by {
-    weights_rise(matchup, rank, end)
-    knows_weight(matchup, end)
-  }
+  claim is_weight(weight)
 
   claim every pair: Pair {
     if players.has(pair) {
@@ -1032,8 +922,6 @@ proof fn run_adds_its_weight(
           + shot_weight(matchup, tile, pair.position, rank, weight)
     }
   } by {
-    unfold players.has(pair)
-    unfold shot_weight(matchup, tile, pair.position, rank, weight)
     tiles.run_adds_its_weight(
       tile, matchup, max_side, players.zone, pair.position, rank, end, weight,
     )
@@ -1077,14 +965,6 @@ spec fn is_total_below(total: F32, weight: Int, roundings: Int) -> Bool {
     })
 }
 
-proof fn zero_is_below(roundings: Int) {
-  require is_tracked(0, roundings)
-
-  claim is_nearly_below(0.0, 0, roundings)
-
-  unfold is_nearly_below(0.0, 0, roundings)
-}
-
 proof fn hand_adds_its_entry(total: F32, entry: Entry, held: Int, added: Int, roundings: Int) {
   spec next = total + entry.by_defender + entry.by_both + entry.by_blocker
 
@@ -1094,16 +974,11 @@ proof fn hand_adds_its_entry(total: F32, entry: Entry, held: Int, added: Int, ro
 
   claim is_total_below(next, held + added, roundings + 2)
 
-  prove added >= 0 and entry.holds(added) by {
-    zero_is_below(5)
-    prove no_entry().holds(0) by { unfold no_entry().holds(0) }
-    unfold entry.follows(no_entry(), added)
-  }
+  prove added >= 0 and entry.holds(added)
 
   if is_tracked(held + added, roundings + 2) {
     unfold entry.holds(added)
     total_is_rounded(total, entry)
-    bound_loosens(entry.sum(), added, entry.additions + 5, added, roundings)
     bounds_add_up(F64(total), entry.sum(), F64(next), held, added, roundings, 2)
   }
 }
@@ -1146,8 +1021,6 @@ proof fn hands_add_up(
       weight(hands - 1),
       additions + 3 + 2 * hands,
     )
-  } else if is_tracked(0, additions + 5) {
-    zero_is_below(additions + 5)
   }
 }
 
@@ -1162,12 +1035,7 @@ proof fn discount_is_enough(total: F32, weight: Int, additions: Size, hands: Siz
   count = min(additions, max_roundings) + 4 * min(hands, max_roundings) + 8
   discount_is_near(count)
   if roundings <= max_roundings {
-    prove F64(share) + 1.5e-7 <= 1.0 - F64(roundings) * 1e-7
     discounted_is_below(total, share, 1.0 - F64(roundings) * 1e-7)
-    unfold is_nearly_below(F64(total), weight, roundings)
-    whole_limits_hold(total * share, weight)
-  } else {
-    nothing_rules_out(total, share, weight)
   }
 }
 
@@ -1176,30 +1044,6 @@ proof fn discounted_is_below(total: F32, share: F32, allowed: F64) {
 
   claim 0 <= total * share <= 2e19 and (if F64(total) == 0.0 { total * share == 0 })
   claim F64(total * share) <= 0.9 or F64(total * share) <= F64(total) * allowed
-
-  prove F64(total) * (allowed - F64(share) - 1.4e-7) >= 0.0
-
-  cases total <= 0.5
-}
-
-proof fn whole_limits_hold(bound: F32, weight: Int) {
-  require 0 <= bound <= 2e19, 0 <= weight <= max_total, F64(bound) <= F64(weight)
-
-  claim is_bound(bound, weight)
-
-  prove every limit: Int {
-    if weight <= limit { F64(weight) <= F64(limit) }
-  }
-}
-
-proof fn nothing_rules_out(total: F32, share: F32, weight: Int) {
-  require identical(share, 0), weight >= 0
-
-  claim is_bound(total * share, weight)
-
-  prove not (total * share > 0) by { cases total.is_nan(), total.is_finite(), total >= 0 }
-
-  cases (total * share).is_nan()
 }
 
 proof fn discount_is_near(count: Int) {
@@ -1254,7 +1098,6 @@ proof fn totals_are_bounds(
     slot = slot_of(k, defender)
     pairing_has_a_slot(pairings, players, k, defender, position)
     total_is_a_bound(matchup, side, position, sums, slot, additions)
-    unfold is_total(least[k], sums, k, defender, discount(additions, sums.size))
   }
 }
 
@@ -1274,7 +1117,6 @@ proof fn pairing_has_a_slot(
   (xs, ys) = pairings.defenders[defender]
   ramps.stand_has_its_places(pairings.blockers[blocker], Extent.at(0), position.blocker_x, 0)
   ramps.stand_has_its_places(xs, ys, position.defender_x, position.defender_y)
-  unfold players.has(pair)
 }
 
 proof fn total_is_a_bound(

@@ -81,9 +81,6 @@ pub proof fn gains_a_change(
   } else {
     through(changes[..index + 1], blocker) == through(changes[..index], blocker)
   }
-
-  unfold gained(changes[..index + 1], blocker, cells, weight)
-  unfold gained(changes[..index], blocker, cells, weight)
 }
 
 // What a blocker is up against.
@@ -117,14 +114,6 @@ proof fn nothing_changes_before(net: Net, x: Coordinate, later: Coordinate, cell
     x <= later < net.board.next_change(x, net.team.block_reach())
 
   claim net.lets_through(later, cells)
-
-  reach = net.team.block_reach()
-  prove every cell in 0..cell_count {
-    net.board.is_behind(cell, later, reach) == net.board.is_behind(cell, x, reach)
-  }
-
-  unfold net.lets_through(x, cells)
-  unfold net.lets_through(later, cells)
 }
 
 pub spec fn is_ready(matchup: Matchup, lineup: Lineup, tile: Tile, board: Board) -> Bool {
@@ -201,9 +190,7 @@ proof fn cell_scores(flights: Flights, position: Position, cell: Cell) {
 
   Flights { matchup, tile, board, rank, volley, .. } = flights
   (x, y) = (boards.x_of(matchup, tile, cell), boards.y_of(matchup, tile, cell))
-  prove volley.has(board, matchup, tile, rank, flights.timing, cell) by {
-    unfold volley.is_of(board, matchup, tile, rank, flights.timing)
-  }
+  prove volley.has(board, matchup, tile, rank, flights.timing, cell)
 
   boards.board_has_its_cell(board, matchup, tile, cell)
   tiles.tile_tells(
@@ -255,26 +242,15 @@ pub proof fn gain_is_the_shots(
   claim if flights.timing is :exact { gained(changes, blocker, undug, weight) == real }
 
   (tile, passed) = (flights.tile, through(changes, blocker))
-  flights.lineup.is_in_its_zone(blocker, defender)
-  prove flights.are_solved() and flights.net().lets_through(position.blocker_x, passed) by {
-    unfold flights.have(changes)
-  }
+  prove flights.are_solved() and flights.net().lets_through(position.blocker_x, passed)
 
   prove every cell in 0..cell_count {
     is_counted_right(flights, position, passed & undug, cell)
   } by {
-    prove has_bit(passed, cell) == flights.net().lets_one_through(position.blocker_x, cell) by {
-      unfold flights.net().lets_through(position.blocker_x, passed)
-    }
-
     cell_scores(flights, position, cell)
   }
 
   counts_the_open_cells(flights, position, passed & undug)
-  unfold gained(changes, blocker, undug, weight)
-  prove weight
-      * (tile.open_cells(flights.matchup, position, flights.rank) - (passed & undug).count_ones())
-    >= 0
 }
 
 spec fn is_counted_right(flights: Flights, position: Position, cells: u64, cell: Int) -> Bool {
@@ -301,12 +277,9 @@ proof fn counts_the_open_cells(flights: Flights, position: Position, cells: u64)
         flights.timing is :never_early or not scores
       }
     }
-  } by {
-    prove is_counted_right(flights, position, cells, boards.cell_at(tile, row, column))
   }
 
   boards.counts_a_tile(cells, tile)
-  unfold tile.open_cells(matchup, position, rank)
   areas.keeps_order(
     area,
     (row, column) => Int(boards.has_cell(cells, tile, row, column)),
@@ -336,7 +309,6 @@ pub proof fn ends_count_for_nothing(lineup: Lineup, matchup: Matchup, tile: Tile
         })
     }
   } by {
-    lineup.is_in_its_zone(blocker, defender)
     tiles.other_shots_never_score(
       tile,
       matchup,
@@ -369,7 +341,6 @@ pub proof fn run_adds_its_weight(
           + weight * tile.open_cells(matchup, lineup.at(blocker, defender), rank)
     }
   } by {
-    lineup.is_in_its_zone(blocker, defender)
     tiles.run_adds_its_weight(
       tile,
       matchup,

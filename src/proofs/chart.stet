@@ -59,12 +59,7 @@ proof fn limits_are_right(matchup: Matchup, position: Position, x: Center, row: 
       Distance(matchup.attack.contact, x, row.y),
       matchup.attack.contact.squared_distance(x, row.y),
     )
-    time =
-      min(matchup.dig_time(position, x, row.y), matchup.chase_time(position.blocker_x, x, row.y))
-    unfold limits_at(matchup, position, x, row)
     cutoffs_are_finite(distance, squared, row.over_net)
-    cutoffs_are_finite(distance, squared, row.over_block)
-    cutoffs_are_finite(distance, squared, squared_seconds(i32(time)))
   }
 
   prove every rank in 0..matchup.shots.size {
@@ -72,8 +67,6 @@ proof fn limits_are_right(matchup: Matchup, position: Position, x: Center, row: 
   } by {
     limits_tell(matchup, position, x, row, rank)
   }
-
-  unfold limits.are_right(matchup, position, x, row.y)
 }
 
 proof fn limits_tell(matchup: Matchup, position: Position, x: Center, row: Row, rank: Int) {
@@ -85,10 +78,7 @@ proof fn limits_tell(matchup: Matchup, position: Position, x: Center, row: Row, 
   ball = matchup.ball(rank, x, row.y)
   (distance, squared) = (Distance(ball.contact, x, row.y), ball.squared_distance())
   time = min(matchup.dig_time(position, x, row.y), matchup.chase_time(position.blocker_x, x, row.y))
-  unfold limits_at(matchup, position, x, row)
-  knows_energy(matchup, rank)
   fate_follows_the_arc(matchup, position, rank, x, row.y)
-  is_near_or_clear(ball.energy(), 0)
   short_cutoff_is_right(ball, distance)
   time_cutoff_is_right(ball, distance, squared, i32(time))
   height_cutoff_is_right(ball, distance, squared, matchup.height_of(:net), row.over_net)
@@ -127,11 +117,7 @@ proof fn ranks_surround(matchup: Matchup, ranks: Ranks, low: F32, high: F32, cut
     knows_energy(matchup, rank)
     rank_divides(matchup, low * (1 - tolerance), rank)
     rank_divides(matchup, high * (1 + tolerance), rank)
-    margins_are_safe(energy, low, cutoff)
-    margins_are_safe(energy, high, cutoff)
   }
-
-  unfold ranks.surround(matchup, cutoff)
 }
 
 spec fn energy_at(matchup: Matchup, rank: Int) -> F32 { matchup.energies.get(rank) else no_shot }
@@ -149,19 +135,12 @@ proof fn tries_a_shot(matchup: Matchup, rank: Int, start: Int, end: Int, cutoff:
   knows_energy(matchup, rank)
   rank_divides(matchup, cutoff, rank)
   is_near_or_clear(matchup.energies[rank], cutoff)
-  unfold split(matchup, cutoff)
-  unfold are_clear(matchup, start, rank, cutoff)
-  unfold are_clear(matchup, start, rank + 1, cutoff)
-  unfold are_clear(matchup, rank, end, cutoff)
-  unfold are_clear(matchup, rank + 1, end, cutoff)
 }
 
 proof fn no_shots_are_clear(matchup: Matchup, start: Int, end: Int, cutoff: F32) {
   about are_clear(matchup, start, end, cutoff)
 
   claim if start >= end { are_clear(matchup, start, end, cutoff) }
-
-  unfold are_clear(matchup, start, end, cutoff)
 }
 
 proof fn side_goes_by_rank(
@@ -184,10 +163,6 @@ proof fn side_goes_by_rank(
   }
 
   rank_divides(matchup, cutoff, rank)
-  is_near_or_clear(matchup.energies[rank], cutoff)
-  unfold split(matchup, cutoff)
-  unfold ranks.surround(matchup, cutoff)
-  unfold are_clear(matchup, start, end, cutoff)
 }
 
 // The number of shots below a cutoff, if all those before these ranks are and none after.
@@ -226,11 +201,9 @@ proof fn highest_decides(
       fate <= level and (rank != first or fate == level)
     } by {
       side_goes_by_rank(matchup, ranks, ranks.start, ranks.end, limits.short, rank)
-      limits_apply(matchup, position, x, y, limits, rank)
       if rank >= first {
         knows_order(matchup, first, rank)
         knows_energy(matchup, first)
-        knows_energy(matchup, rank)
         faster_does_no_better(
           limits,
           highest,
@@ -240,7 +213,6 @@ proof fn highest_decides(
       }
     }
 
-    prove if first == matchup.shots.size { level == 0 }
     worst_ball_decides(matchup, position, x, y, first, level)
   }
 }
@@ -256,8 +228,6 @@ proof fn limits_apply(
   require limits.are_right(matchup, position, x, y), 0 <= rank < matchup.shots.size
 
   claim limits.tell(matchup.energies[rank], matchup.fate(position, rank, x, y))
-
-  unfold limits.are_right(matchup, position, x, y)
 }
 
 proof fn faster_does_no_better(limits: Limits, highest: F32, energy: F32, fate: Sand) {
@@ -271,18 +241,6 @@ proof fn faster_does_no_better(limits: Limits, highest: F32, energy: F32, fate: 
   claim if identical(energy, highest) { min(Int(fate), 2) == level }
 
   is_near_or_clear(highest, limits.passing)
-  is_near_or_clear(highest, limits.clearing)
-  faster_is_above_too(highest, energy, limits.passing)
-  faster_is_above_too(highest, energy, limits.clearing)
-}
-
-proof fn faster_is_above_too(slower: F32, faster: F32, cutoff: F32) {
-  require is_energy(slower), is_energy(faster), slower <= faster
-
-  claim if is_above(slower, cutoff) { is_above(faster, cutoff) }
-
-  unfold is_above(slower, cutoff)
-  unfold is_above(faster, cutoff)
 }
 
 proof fn worst_ball_decides(
@@ -305,9 +263,6 @@ proof fn worst_ball_decides(
   claim min(Int(matchup.play(position).sand(x, y)), 2) == level
 
   knows_balls(matchup, position, :open, x, y)
-  knows_balls(matchup, position, :covered, x, y)
-  knows_balls(matchup, position, :blocked, x, y)
-  unfold matchup.play(position).sand(x, y)
 }
 
 // The shots that score are those between two cutoffs.
@@ -370,7 +325,6 @@ proof fn weight_of_a_run(
   run_scores_alike(matchup, position, 0, start, x, y, false)
   run_scores_alike(matchup, position, start, max(start, end), x, y, true)
   run_scores_alike(matchup, position, max(start, end), matchup.shots.size, x, y, false)
-  if end < start { weights_rise(matchup, end, start) }
 }
 
 spec fn Cells.doubts(self, k: Int) -> Bool { has_bit(@in_doubt, k) }
@@ -421,7 +375,6 @@ proof fn ranks_are_in_order(matchup: Matchup, ranks: Ranks, cutoff: F32) {
 
   claim ranks.start <= ranks.end
 
-  unfold ranks.surround(matchup, cutoff)
   if ranks.end < ranks.start { is_near_or_clear(matchup.energies[ranks.end], cutoff) }
 }
 
@@ -482,14 +435,10 @@ proof fn nothing_scores(
 
   claim cells.are_judged(model, xs, y)
 
-  unfold cells.cutoffs.are_solved(matchup, position, xs, y)
-  unfold cells.are_at_net(model, xs, y)
   prove every k in 0..lane_count { cells.doubts(k) or cells.is_right(k, model, xs[k], y) } by {
     weight_is_between(matchup, position, xs[k], y, cells.cutoffs.lane(k), played, passing)
     weight_is_in_open_cells(model, xs[k], y)
   }
-
-  unfold cells.are_judged(model, xs, y)
 }
 
 spec fn start_at(xs: Centers, grid: Grid, left: Int) -> Bool {
@@ -519,8 +468,4 @@ proof fn sure_cells_are_mapped(cells: Cells, model: Play, xs: Centers, row: Int,
   require cells.are_right(model, xs, y) or (cells.in_doubt == 0 and cells.are_judged(model, xs, y))
 
   claim cells.are_at(model, row, left)
-
-  unfold cells.are_right(model, xs, y)
-  unfold cells.are_judged(model, xs, y)
-  unfold cells.are_at(model, row, left)
 }

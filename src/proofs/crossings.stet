@@ -113,31 +113,6 @@ spec fn crosses_before(contact: Contact, grid: Grid, share: F64, place: F32, col
   lands_before(contact, grid, place * spread_of(share), column)
 }
 
-proof fn run_is_between(contact: Contact, grid: Grid, left: F32, right: F32, column: Int) {
-  claim Scale(contact, grid).run(left, right).has(column)
-    == (lands_before(contact, grid, right, column)
-      and not lands_before(contact, grid, left, column))
-
-  unfold lands_before(contact, grid, left, column)
-  unfold lands_before(contact, grid, right, column)
-}
-
-proof fn fan_is_between(contact: Contact, grid: Grid, share: F64, stretch: Stretch, column: Int) {
-  claim Scale(contact, grid).behind(stretch, spread_of(share)).has(column)
-    == (crosses_before(contact, grid, share, stretch.right, column)
-      and not crosses_before(contact, grid, share, stretch.left, column))
-
-  run_is_between(
-    contact,
-    grid,
-    stretch.left * spread_of(share),
-    stretch.right * spread_of(share),
-    column,
-  )
-  unfold crosses_before(contact, grid, share, stretch.left, column)
-  unfold crosses_before(contact, grid, share, stretch.right, column)
-}
-
 proof fn scale_divides(contact: Contact, grid: Grid, offset: F32, column: Int) {
   spec across = F64(grid.place(column) - contact.x.units)
 
@@ -149,18 +124,9 @@ proof fn scale_divides(contact: Contact, grid: Grid, offset: F32, column: Int) {
     across >= F64(offset) - 0.02
   }
 
-  unfold lands_before(contact, grid, offset, column)
   size = grid.cell_size.units
-  prove (column + 1) * size <= side_mm and column * size >= 0
   prove 2 * grid.place(column) == (2 * column + 1) * size
-  place_in_numbers(size, column, grid.place(column))
   scale_in_numbers(contact.x.units, size, offset, column, grid.place(column))
-}
-
-proof fn place_in_numbers(size: Int, column: Int, x: Center) {
-  require 10 <= size <= 8000, 0 <= column < 800, 2 * x == (2 * column + 1) * size
-
-  claim (F64(x) - (F64(column) + 0.5) * F64(size)).abs() <= 1e-6
 }
 
 proof fn scale_in_numbers(contact_x: Int, size: Int, offset: F32, column: Int, x: Center) {
@@ -190,8 +156,6 @@ proof fn scale_is_near(contact_x: Int, size: Int, offset: F32) {
   claim -1e12 <= found <= 1e12
   claim (F64(found) * F64(size) - (F64(offset) + F64(contact_x) + 0.5 * F64(size))).abs()
     <= 0.006 + 3e-7 * F64(offset).abs()
-
-  cases offset >= 0, contact_x >= 0
 }
 
 proof fn whole_part_divides(found: F32, column: Int, size: F64) {
@@ -235,11 +199,6 @@ proof fn spread_undoes_the_share(share: F64, rounded: F32, place: F32, across: F
   claim -1e12 <= offset <= 1e12
   claim if across <= F64(offset) + 0.02 { across * share <= F64(place) + 0.03 }
   claim if across >= F64(offset) - 0.02 { across * share >= F64(place) - 0.03 }
-
-  prove (F64(offset) * F64(rounded) - F64(place)).abs() <= 0.003
-  prove (across * (F64(rounded) - share)).abs() <= 0.003
-  prove if across <= F64(offset) + 0.02 { (F64(offset) + 0.021 - across) * F64(rounded) >= 0.0 }
-  prove if across >= F64(offset) - 0.02 { (across + 0.021 - F64(offset)) * F64(rounded) >= 0.0 }
 }
 
 proof fn stretch_is_inside(contact: Contact) {
@@ -265,8 +224,6 @@ proof fn run_is_inside(contact: Contact, grid: Grid, share: F64, column: Int) {
     net_divides(contact, grid, share, inside.left, column, ball_radius_mm - 1)
     net_divides(contact, grid, share, inside.right, column, side_mm - ball_radius_mm + 1)
   }
-
-  fan_is_between(contact, grid, share, inside, column)
 }
 
 proof fn stretch_has_the_block(contact: Contact, team: Team, blocker: Stand, x: Coordinate) {
@@ -277,8 +234,6 @@ proof fn stretch_has_the_block(contact: Contact, team: Team, blocker: Stand, x: 
   claim -2e4 <= block.left <= 2e4 and -2e4 <= block.right <= 2e4
   claim F64(block.left) <= F64(x - team.block_reach() - contact.x.units) - 0.58
   claim F64(block.right) >= F64(x + team.block_reach() - contact.x.units) + 0.58
-
-  prove 0 <= team.block_reach() <= 4105
 }
 
 proof fn run_has_the_shadow(
@@ -307,10 +262,7 @@ proof fn run_has_the_shadow(
     stretch_has_the_block(contact, matchup.team, blocker, x)
     net_divides(contact, grid, share, block.left, column, x - matchup.team.block_reach())
     net_divides(contact, grid, share, block.right, column, x + matchup.team.block_reach())
-    unfold is_shadowed(matchup, x, row, column)
   }
-
-  fan_is_between(contact, grid, share, block, column)
 }
 
 proof fn row_has_its_share(matchup: Matchup, row: Int, x: Center) {
@@ -321,9 +273,7 @@ proof fn row_has_its_share(matchup: Matchup, row: Int, x: Center) {
 
   claim 0.0 <= share <= 1.0 and matchup.net_x(x, y) == matchup.attack.contact.net_x(x, share)
 
-  knows_row(matchup, row)
   arcs.arc_is_in_range(matchup.attack.contact, 1, y)
-  unfold matchup.net_x(x, y)
 }
 
 proof fn no_rows_have_no_shadow(matchup: Matchup, area: Area, blocker: Stand) {
@@ -331,12 +281,7 @@ proof fn no_rows_have_no_shadow(matchup: Matchup, area: Area, blocker: Stand) {
 
   claim holds_the_shadow(0, matchup, area, blocker)
 
-  prove every x: Coordinate { cells_shadowed(matchup, area, x) == 0 } by {
-    areas.has_no_rows(area, (row, column) => Int(is_shadowed(matchup, x, row, column)))
-    unfold cells_shadowed(matchup, area, x)
-  }
-
-  unfold holds_the_shadow(0, matchup, area, blocker)
+  prove every x: Coordinate { cells_shadowed(matchup, area, x) == 0 }
 }
 
 proof fn row_adds_its_shadow(
@@ -374,14 +319,11 @@ proof fn row_adds_its_shadow(
     run_has_the_shadow(matchup, blockers.at(k), x, area.bottom, column)
   }
 
-  unfold holds_the_shadow(cells, matchup, area, blockers.at(k))
   prove every x: Coordinate {
     if blockers.at(k).has(x, 0) { cells_shadowed(matchup, taller, x) <= more }
   } by {
     shadow_gains_a_run(matchup, area, x, run)
   }
-
-  unfold holds_the_shadow(more, matchup, taller, blockers.at(k))
 }
 
 proof fn shadow_gains_a_run(matchup: Matchup, area: Area, x: Int, run: Span) {
@@ -403,8 +345,6 @@ proof fn shadow_gains_a_run(matchup: Matchup, area: Area, x: Int, run: Span) {
     run.end,
     column => Int(is_shadowed(matchup, x, area.bottom, column)),
   )
-  unfold cells_shadowed(matchup, area, x)
-  unfold cells_shadowed(matchup, taller, x)
 }
 
 // As in `arcs.energy_for`, `d` is the square of a distance, `t` that of a time and `e` an energy.
@@ -419,11 +359,8 @@ proof fn flight_is_longer(e: F64, d: F64, t: F64, time: F32) {
   claim 0 <= flight <= 3e12
   claim if t <= F64(time) * (1.0 + 2e-7) { d * (1.0 + 6e-7) <= F64(flight) }
 
-  possible = lesser(time, F32(e) * F32(2.0 / (gravity * gravity)))
   arc_in_squares(e, d, t)
   possible_is_near(e, t, time)
-  flight_is_near(e, possible)
-  if t <= F64(time) * (1.0 + 2e-7) { later_is_farther(e, t, F64(possible)) }
 }
 
 proof fn arc_in_squares(e: F64, d: F64, t: F64) {
@@ -433,8 +370,6 @@ proof fn arc_in_squares(e: F64, d: F64, t: F64) {
   claim pull * t <= e * (0.5 + 1e-12) and d <= t * (e - pull * t) * (1.0 + 1e-12)
 
   prove pull * t <= d / t * (1.0 + 2e-14)
-  prove d / t <= (e - pull * t) * (1.0 + 1e-13)
-  prove t * ((e - pull * t) * (1.0 + 2e-13) - d / t) >= 0.0
 }
 
 proof fn possible_is_near(e: F64, t: F64, time: F32) {
@@ -447,44 +382,6 @@ proof fn possible_is_near(e: F64, t: F64, time: F32) {
 
   claim is_squared_time(possible) and pull * F64(possible) <= e * (0.5 + 1.4e-7)
   claim if t <= F64(time) * (1.0 + 2e-7) { t <= F64(possible) * (1.0 + 2.8e-7) }
-
-  longest_is_near(e)
-}
-
-proof fn longest_is_near(e: F64) {
-  spec longest = F32(e) * F32(2.0 / (gravity * gravity))
-
-  require 1.0 <= e <= 1.1e10
-
-  claim 1e-9 <= longest <= 300 and (pull * F64(longest) - e * 0.5).abs() <= e * 1.3e-7
-}
-
-proof fn flight_is_near(e: F64, time: F32) {
-  spec flight = time * (F32(e) - time * F32(pull)) * (1 + 2 * tolerance)
-
-  require 1.0 <= e <= 1.1e10, is_squared_time(time), pull * F64(time) <= e * (0.5 + 1.4e-7)
-
-  claim 0 <= flight <= 3e12 and F64(time) * (e - pull * F64(time)) * (1.0 + 1.2e-6) <= F64(flight)
-
-  rest = F32(e) - time * F32(pull)
-  prove 0.4 <= rest <= 1.2e10 and F64(rest) >= (e - pull * F64(time)) * (1.0 - 4e-7)
-  prove F64(time) * (F64(rest) - (e - pull * F64(time)) * (1.0 - 4e-7)) >= 0.0
-}
-
-proof fn later_is_farther(e: F64, t: F64, later: F64) {
-  require 1.0 <= e <= 1.1e10, 1e-11 <= t <= 4.6, 1e-21 <= later <= 201.0
-  require t <= later * (1.0 + 2.8e-7),
-    pull * later <= e * (0.5 + 1.4e-7),
-    pull * t <= e * (0.5 + 1e-12)
-
-  claim t * (e - pull * t) <= later * (e - pull * later) * (1.0 + 5e-7)
-
-  prove later * (e * 0.51 - pull * later) >= 0.0
-
-  if t >= later {
-    prove t * (t - later) >= 0.0
-    prove (later * (1.0 + 2.9e-7) - t) * (e - pull * later) >= 0.0
-  }
 }
 
 proof fn outside_is_farther(flight: F32, to_row: Int, across: Int) {
@@ -496,13 +393,6 @@ proof fn outside_is_farther(flight: F32, to_row: Int, across: Int) {
   claim -1 <= half_width <= 1e7
   claim if F64(across).abs() >= F64(half_width) - 0.03 {
     F64(flight) <= F64(across * across + to_row) * (1.0 + 4e-7)
-  }
-
-  arcs.square_converts(across)
-  if squared >= 0 and F64(across).abs() >= F64(half_width) - 0.03 {
-    prove squared.sqrt() <= 11_001 and F64(squared.sqrt()) <= F64(across).abs()
-    prove F64(squared.sqrt()) * F64(squared.sqrt()) <= F64(across).abs() * F64(across).abs()
-    prove F64(squared) <= F64(across * across) * (1.0 + 2e-7) + 1e-12
   }
 }
 
@@ -568,7 +458,6 @@ proof fn run_has_its_middle(contact: Contact, grid: Grid, column: Int, half_widt
 
   scale_divides(contact, grid, -half_width, column)
   scale_divides(contact, grid, half_width, column)
-  run_is_between(contact, grid, -half_width, half_width, column)
 }
 
 spec fn Crossings.gap(
@@ -612,9 +501,6 @@ proof fn counts_are_bounded(matchup: Matchup, area: Area, obstacle: Obstacle, ra
   require area.top <= area.bottom, area.left <= area.right
 
   claim cells_over(matchup, area, obstacle, rank) >= 0
-
-  areas.is_bounded(area, 1, (row, column) => Int(passes(matchup, obstacle, rank, row, column)))
-  unfold cells_over(matchup, area, obstacle, rank)
 }
 
 proof fn rows_add_their_cells(
@@ -682,19 +568,10 @@ proof fn row_adds_its_cells(
         passes(matchup, obstacle, rank, area.bottom, column)
       }
     } by {
-      prove identical(net.scale, Scale(matchup.attack.contact, matchup.attack.grid))
-          and rows.has(k, matchup.attack.contact, net.scale, matchup.rows[area.bottom]) by {
-        unfold net.has_rows(matchup, tile.rows)
-      }
-
       counted_cell_passes(net, matchup, rows, k, obstacle, rank, area.bottom, column)
-      unfold gets_to_all(matchup, tile, rank, obstacle, is_high)
-      unfold passes(matchup, obstacle, rank, area.bottom, column)
     }
 
     cells_gain_a_run(matchup, area, obstacle, rank, rows.inside(k), gap)
-  } else {
-    prove rows.inside_ends[k] == 0 by { unfold net.has_rows(matchup, tile.rows) }
   }
 }
 
@@ -724,7 +601,6 @@ proof fn counted_cell_passes(
       or net.gap(rows, k, obstacle, matchup.energies[rank], false).has(column)
       or ball.clears(matchup.height_of(obstacle)) by {
     knows_row(matchup, row)
-    knows_energy(matchup, rank)
     outside_is_high_enough(ball, grid, column, matchup.height_of(obstacle))
   }
 }
@@ -761,6 +637,4 @@ proof fn cells_gain_a_run(
     gap.end,
     column => Int(passes(matchup, obstacle, rank, area.bottom, column)),
   )
-  unfold cells_over(matchup, area, obstacle, rank)
-  unfold cells_over(matchup, taller, obstacle, rank)
 }

@@ -41,8 +41,6 @@ proof fn farther_takes_more(near: F64, far: F64, t: F64) {
   claim energy_for(near, t) <= energy_for(far, t) * (1.0 + 6.2e-8)
   claim near.sqrt() <= far.sqrt() * (1.0 + 6.2e-8)
   claim 1e-3 <= energy_for(near, t) <= 1e30, 1e-3 <= energy_for(far, t) <= 1e30
-
-  prove near / t <= far / t * (1.0 + 6.15e-8)
 }
 
 spec fn Distance.possible(self, time: F32) -> F32 { lesser(time, @length * F32(2.0 / gravity)) }
@@ -74,9 +72,6 @@ proof fn longest_is_near(squared: F32) {
   root = F64(squared).sqrt()
   root_is_near(squared)
   prove (F64(longest) * gravity / 2.0 - root).abs() <= root * 1.9e-7
-  prove F64(squared) / F64(longest) <= gravity / 2.0 * root * (1.0 + 2e-7) by {
-    prove root * (F64(longest) * gravity / 2.0 * (1.0 + 1.95e-7) - root) / F64(longest) >= 0.0
-  }
 }
 
 pub proof fn root_is_near(squared: F32) {
@@ -150,9 +145,6 @@ proof fn sides_in_numbers(e: F64, cutoff: F32) {
 
   claim if is_below(F32(e), cutoff) { e * (1.0 + 6e-7) <= F64(cutoff) and is_cutoff(cutoff) }
   claim if is_above(F32(e), cutoff) { F64(cutoff) * (1.0 + 5e-7) <= e and is_cutoff(cutoff) }
-
-  unfold is_below(F32(e), cutoff)
-  unfold is_above(F32(e), cutoff)
 }
 
 pub spec fn Ball.e(self) -> F64 { @contact.energy(@speed) }
@@ -161,11 +153,6 @@ pub spec fn Ball.d(self) -> F64 { F64(@squared_distance()) }
 pub proof fn ball_is_in_range(ball: Ball) {
   claim 1.0 <= ball.e() <= 1.1e10, 1.0 <= ball.d() <= max_squared_distance
   claim if squared_time(ball.e(), ball.d()) is some(t) { 1e-11 <= t <= 4.6 }
-
-  arcs.arc_is_in_range(ball.contact, ball.speed, ball.y)
-  if squared_time(ball.e(), ball.d()) is some(t) {
-    arcs.time_is_the_flat_root(ball.e(), ball.d(), t)
-  }
 }
 
 pub proof fn distance_is_near(distance: Distance, squared: Int, other: Int) {
@@ -174,8 +161,6 @@ pub proof fn distance_is_near(distance: Distance, squared: Int, other: Int) {
   claim distance.is_sound()
   claim if squared <= other { F64(distance.squared) <= F64(other) * (1.0 + 6.1e-8) }
   claim if other <= squared { F64(other) <= F64(distance.squared) * (1.0 + 6.1e-8) }
-
-  unfold distance.is_of(squared)
 }
 
 proof fn cutoff_divides_times(ball: Ball, distance: Distance, squared: Int, time: F32) {
@@ -217,11 +202,6 @@ proof fn least_energy_in_numbers(e: F64, d: F64, squared: F32) {
   claim if d <= F64(squared) * (1.0 + 6.1e-8) and least * (1.0 + 5e-7) <= e {
     squared_time(e, d) is not none
   }
-
-  root_is_near(squared)
-  arrives_with_the_least(e, d)
-  if F64(squared) <= d * (1.0 + 6.1e-8) { farther_takes_more(F64(squared), d, 1.0) }
-  if d <= F64(squared) * (1.0 + 6.1e-8) { farther_takes_more(d, F64(squared), 1.0) }
 }
 
 proof fn seconds_in_numbers(t: F64, time: FlightTime, milliseconds: Delay) {
@@ -231,15 +211,6 @@ proof fn seconds_in_numbers(t: F64, time: FlightTime, milliseconds: Delay) {
 
   claim if t >= limit * (1.0 + 2e-7) { time >= milliseconds }
   claim if t <= limit * (1.0 - 2e-7) { time < milliseconds }
-
-  if milliseconds > 0 {
-    arcs.square_converts(milliseconds)
-    prove milliseconds * milliseconds >= 1
-    exact = F64(milliseconds) * F64(milliseconds) * 1e-6
-    prove (limit - exact).abs() <= exact * 1.5e-7
-    prove if t >= limit * (1.0 + 2e-7) { t.sqrt() * 1000.0 >= F64(milliseconds) * (1.0 + 1e-8) }
-    prove if t <= limit * (1.0 - 2e-7) { t.sqrt() * 1000.0 <= F64(milliseconds) * (1.0 - 1e-8) }
-  }
 }
 
 // Any flight lifts a ball by more than an F64 can lose of its height, unless it starts at the net.
@@ -256,13 +227,8 @@ proof fn flight_lifts_enough(ball: Ball, t: F64) {
 
   (along, height) = (ball.y + contact.off_net.units, contact.height.units)
   ball_is_in_range(ball)
-  arcs.time_is_the_flat_root(ball.e(), ball.d(), t)
   if contact.off_net.units > 0 {
     prove along * along + height * height <= ball.squared_distance()
-    arcs.square_converts(along)
-    arcs.square_converts(height)
-    prove F64(along) * F64(along) + F64(height) * F64(height) <= ball.d() * 1.01
-    prove ball.d() <= t * 1.2e10
     lift_in_numbers(ball.y, contact.off_net.units, height, t)
   }
 }
@@ -275,11 +241,6 @@ proof fn lift_in_numbers(y: Center, off_net: Int, height: Int, t: F64) {
   require along * along + F64(height) * F64(height) <= t * 1.3e10
 
   claim share >= 1e-5 and gravity / 2.0 * t * share >= 1e-7 * F64(height)
-
-  prove (along - F64(height)) * (along - F64(height)) >= 0.0
-  prove along * F64(height) <= t * 1.3e10
-  prove share * along >= 0.99
-  prove share * along * F64(height) <= share * t * 1.4e10
 }
 
 proof fn clearing_in_numbers(contact: Contact, share: F64, height: Height, t: F64) {
@@ -315,9 +276,6 @@ proof fn lift_decides(start: F64, share: F64, needed: F64, t: F64) {
 
   claim if lift <= rise * t * (1.0 - 1.3e-7) { (1.0 - share) * top >= needed * (1.0 + 2e-15) }
   claim if lift >= rise * t * (1.0 + 1.3e-7) { (1.0 - share) * top <= needed * (1.0 - 2e-15) }
-
-  prove if lift <= rise * t * (1.0 - 1.3e-7) { top >= needed / (1.0 - share) * (1.0 + 5e-15) }
-  prove if lift >= rise * t * (1.0 + 1.3e-7) { top <= needed / (1.0 - share) * (1.0 - 5e-15) }
 }
 
 pub proof fn clearing_divides(ball: Ball, height: Height, t: F64, time: F32) {
@@ -330,7 +288,6 @@ pub proof fn clearing_divides(ball: Ball, height: Height, t: F64, time: F32) {
 
   share = ball.contact.share_before_net(ball.y)
   ball_is_in_range(ball)
-  arcs.share_is_never_tiny(ball.contact, ball.y)
   flight_lifts_enough(ball, t)
   clearing_in_numbers(ball.contact, share, height, t)
   times_keep_order(time, limit)

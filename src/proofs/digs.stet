@@ -115,8 +115,6 @@ pub proof fn squads_are_facing(
   } by {
     depth_is_near(tile.x, tile.y, board.x(v * lane_count + k), board.y(v * lane_count + k), common)
   }
-
-  unfold are_facing(squads, lineup, board, depths)
 }
 
 proof fn place_faces(place: Place, tile: Tile, board: Board, common: Sight, depths: Depths) {
@@ -147,8 +145,6 @@ proof fn place_faces(place: Place, tile: Tile, board: Board, common: Sight, dept
       common,
     )
   }
-
-  unfold faces(own.0, own.1, place, board, depths)
 }
 
 spec fn depth_in(xs: Extent, ys: Extent, x: Coordinate, y: Coordinate, common: Sight) -> F32 {
@@ -163,15 +159,6 @@ proof fn offset_is_near(extent: Extent, place: Coordinate) {
   claim (F64(F32(place) - extent.middle()) - offset(extent, place)).abs() <= 0.0025
 
   sights.halves_are_near(extent.high - extent.low, 2 * place - extent.low - extent.high)
-  middle_is_near(extent, place)
-}
-
-proof fn middle_is_near(extent: Extent, place: Coordinate) {
-  require extent.has(place)
-
-  claim (F64(F32(place) - extent.middle()) - offset(extent, place)).abs() <= 0.0025
-
-  sights.way_adds_up(extent, F32(place), place)
 }
 
 proof fn depth_is_near(xs: Extent, ys: Extent, x: Coordinate, y: Coordinate, common: Sight) {
@@ -207,9 +194,6 @@ proof fn sum_is_near(x: F32, y: F32, u: F64, v: F64, a: F32, b: F32) {
 
   claim -9000 <= y.mul_add(b, x * a) <= 9000
     and (F64(y.mul_add(b, x * a)) - (F64(a) * u + F64(b) * v)).abs() <= 0.007
-
-  prove -4002 <= x <= 4002 and -4002 <= y <= 4002
-  prove (F64(a) * (F64(x) - u)).abs() <= 0.0026 and (F64(b) * (F64(y) - v)).abs() <= 0.0026
 }
 
 proof fn turn_is_enough(own: F32, common: F32, u: F64, half: F32) {
@@ -223,23 +207,6 @@ proof fn turn_is_enough(own: F32, common: F32, u: F64, half: F32) {
 
   claim 0 <= turn <= 8100 and (F64(own) * u - F64(common) * u).abs() <= F64(turn) + 0.003
   claim u * u <= F64(half) * F64(half) * (1.0 + 2.7e-7) + 1e-12
-
-  prove u.abs() * u.abs()
-    <= (F64(half) * (1.0 + 1.3e-7) + 1e-20) * (F64(half) * (1.0 + 1.3e-7) + 1e-20)
-  prove u.abs() <= F64(half) + 0.0006
-  product_is_within(F64(own) - F64(common), u, F64(half) + 0.0006)
-  cases own >= common
-}
-
-proof fn product_is_within(factor: F64, number: F64, limit: F64) {
-  require -3.0 <= factor <= 3.0,
-    -5000.0 <= number <= 5000.0,
-    0.0 <= limit <= 5000.0,
-    number.abs() <= limit
-
-  claim (factor * number).abs() <= factor.abs() * limit + 1e-9
-
-  cases factor >= 0.0, number >= 0.0
 }
 
 proof fn bulge_is_enough(half_width: F32, half_height: F32, own: Sight, spread: F64) {
@@ -251,11 +218,6 @@ proof fn bulge_is_enough(half_width: F32, half_height: F32, own: Sight, spread: 
       + 1e-11
 
   claim 0 <= found <= 2e9 and spread / (2.0 * F64(own.distance)) <= F64(found) * (1.0 + 7e-7) + 1e-6
-
-  radius = (half_width * half_width + half_height * half_height) / 2
-  prove 0 <= radius <= 1.7e7 and spread <= 2.0 * F64(radius) * (1.0 + 4.8e-7) + 1e-10
-  prove spread / (2.0 * F64(own.distance))
-    <= F64(radius) / F64(own.distance) * (1.0 + 4.9e-7) + 1e-7
 }
 
 proof fn gap_brackets(
@@ -426,8 +388,6 @@ proof fn slack_is_enough(
   require plane - 0.043 <= real <= plane + curve + 0.023
 
   claim is_bracketed(distance, sideways, forward, bulge, depth, real)
-
-  cases bulge <= 22_000
 }
 
 spec fn Reaches.are_of(self, team: Team, depths: Depths, volley: Volley) -> Bool {
@@ -455,11 +415,7 @@ pub proof fn undug_is_exact(team: Team, board: Board, volley: Volley, place: Pla
   claim every cell in 0..cell_count {
     has_bit(undug(team, board, volley, place), cell)
       == is_undug(team, board, volley, place.x, place.y, cell)
-  } by {
-    unfold is_undug(team, board, volley, place.x, place.y, cell)
   }
-
-  unfold undug(team, board, volley, place)
 }
 
 spec fn Reaches.sorts(self, nearest: F32, farthest: F32, cells: u64) -> Bool {
@@ -496,14 +452,6 @@ proof fn gaps_sort_the_squads(
     reaches.undug(board, place) == undug(team, board, volley, place)
   }
 
-  unfold are_facing(squads, lineup, board, depths)
-  prove every place: Place {
-    reaches.undug(board, place) == undug(team, board, volley, place)
-  } by {
-    unfold reaches.undug(board, place)
-    unfold undug(team, board, volley, place)
-  }
-
   prove every defender in 0..lineup.defenders.size {
     (squad, k) = (squads[defender / lane_count], defender % lane_count)
     reaches.sorts(squad.nearest[k], squad.farthest[k], reaches.undug(board, lineup.place(defender)))
@@ -520,8 +468,6 @@ proof fn gaps_sort_the_squads(
       own.farthest[lane],
     )
   }
-
-  unfold reaches.sort(squads, lineup, board)
 }
 
 proof fn gap_sorts_a_defender(
@@ -541,7 +487,6 @@ proof fn gap_sorts_a_defender(
   claim reaches.sorts(nearest, farthest, cells)
 
   undug_is_exact(team, board, volley, place)
-  unfold faces(nearest, farthest, place, board, depths)
   prove every cell in 0..cell_count {
     if nearest > reaches.digs_none {
       has_bit(cells, cell)
@@ -557,13 +502,6 @@ proof fn gap_sorts_a_defender(
       board.y(cell) - place.y,
       team.defender_range(volley.time(cell)),
     )
-    unfold is_undug(team, board, volley, place.x, place.y, cell)
-  }
-
-  prove nearest > reaches.digs_none or nearest <= reaches.digs_none by { cases has_bit(cells, 0) }
-  if nearest > reaches.digs_none { boards.is_subset(~0, cells) }
-  if nearest <= reaches.digs_none and not (farthest >= reaches.digs_all) {
-    boards.is_subset(cells, 0)
   }
 }
 
@@ -583,24 +521,11 @@ proof fn gap_sorts_a_ball(
   claim farthest >= F32(range) - depth or not is_beyond
   claim -3e4 <= nearest <= 3e4
 
-  unfold brackets(nearest, farthest, depth, across, along)
   sights.length_decides(across, along, range)
 }
 
 spec fn is_between(least: u64, cells: u64, most: u64) -> Bool {
   least & ~cells == 0 and cells & ~most == 0
-}
-
-proof fn rectangle_brackets(reaches: Reaches, board: Board, xs: Extent, ys: Extent, place: Place) {
-  spec ends = board.beyond_rectangle(reaches.squared_ranges, xs, ys)
-
-  require xs.has(place.x), ys.has(place.y)
-
-  claim is_between(ends.0, reaches.undug(board, place), ends.1)
-
-  unfold reaches.undug(board, place)
-  boards.is_subset(ends.0, reaches.undug(board, place))
-  boards.is_subset(reaches.undug(board, place), ends.1)
 }
 
 // What a change adds for one defender, among the disputed balls.
@@ -627,5 +552,4 @@ proof fn change_splits(change: Change, least: u64, cells: u64, most: u64, weight
   boards.parts_add_up(change.now & cells, change.now & least, change.now & rest)
   boards.parts_add_up(change.before & cells, change.before & least, change.before & rest)
   prove change.among(cells) == change.among(least) + change.among(rest)
-  unfold share(change, most & ~least, cells, weight)
 }

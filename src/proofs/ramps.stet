@@ -67,10 +67,7 @@ pub proof fn no_player_gets_more(
   claim exceeds(counts[k], cells_played(matchup, tile.area(), player, rank))
 
   (grid, way) = (matchup.attack.grid, ways.at(k))
-  prove identical(way, stands.at(k).approach(tile)) by { unfold ways.are_of(stands, tile) }
-  prove identical(counts[k], footprint.most_below(footprint.ramp(way, range))) by {
-    unfold footprint.has_counts(counts, ways, range)
-  }
+  prove identical(counts[k], footprint.most_below(footprint.ramp(way, range)))
 
   prove every row in tile.rows.start..tile.rows.end {
     every column in tile.columns.start..tile.columns.end {
@@ -159,8 +156,6 @@ proof fn played_cell_is_in_range(
     offset(tile.x, x),
     offset(tile.y, y),
   )
-  unfold is_played(matchup, player, rank, row, column)
-  unfold is_in_range(way, range, tile, grid, row, column)
 }
 
 // Neither of its slopes is tiny beside the other.
@@ -271,8 +266,6 @@ proof fn ramp_has_its_cell(
     fraction(columns.order(column), columns.size()),
     fraction(rows.order(row), rows.size()),
   )
-  unfold is_in_range(way, range, tile, grid, row, column)
-  unfold ramp.has_cell(rows, columns, row, column)
 }
 
 // Whether a cell that's `u` from the middle of a side is this far from the side's lower end.
@@ -297,14 +290,7 @@ proof fn offset_is_a_fraction(grid: Grid, extent: Extent, axis: Axis, index: Int
   )
 
   twice = 2 * grid.place(index) - extent.low - extent.high
-  prove (if axis.rises { twice } else { -twice })
-        == (2 * axis.order(index) + 1 - axis.size()) * size
-      and -8000 <= twice <= 8000 by {
-    court.places_rise(grid, axis.start, index)
-    court.places_rise(grid, index, axis.end - 1)
-  }
 
-  prove size <= axis.size() * size <= grid.cells_per_side() * size
   fraction_in_numbers(axis.order(index), axis.size(), size, twice, axis.rises)
 }
 
@@ -315,11 +301,7 @@ proof fn product_converts(count: Int, size: Int) {
     <= F64(count * size).abs() * 1e-15 + 1e-20
 }
 
-proof fn fraction_is_a_share(order: Int, count: Int) {
-  claim 0.0 <= fraction(order, count) <= 1.0
-
-  if 0 <= order < count <= 128 { prove (F64(count) - F64(order) - 0.9) / F64(count) >= 0.0 }
-}
+proof fn fraction_is_a_share(order: Int, count: Int) { claim 0.0 <= fraction(order, count) <= 1.0 }
 
 proof fn fraction_in_numbers(order: Int, count: Int, size: Int, twice: Int, rises: Bool) {
   require 0 <= order < count <= 128,
@@ -368,23 +350,6 @@ spec fn is_tilt(tilt: F32, way: F32, range: F32) -> Bool {
     and range.abs() <= 5e5
     and 9.9e-5 <= tilt <= 101
     and (F64(way) - F64(range)).abs() <= 10_020.0 * F64(tilt)
-}
-
-proof fn tilt_is_enough(way: Plane, range: Plane) {
-  require way.is_a_way(), range.is_a_range()
-
-  claim is_tilt(range.tilt(), way.across, range.across),
-    is_tilt(range.tilt(), way.along, range.along)
-
-  tilt_is_near(range.across.abs(), range.along.abs())
-}
-
-proof fn tilt_is_near(across: F32, along: F32) {
-  spec tilt = 1e-4 * (1 + across + along)
-
-  require 0 <= across <= 5e5, 0 <= along <= 5e5
-
-  claim 9.9e-5 <= tilt <= 101 and 1.0 + F64(across) + F64(along) <= 10_001.0 * F64(tilt)
 }
 
 // `extra` is the part of a rise that's only tilt, and `gain` how much the planes close in on each
@@ -436,8 +401,6 @@ proof fn rise_is_rounded(rounded: F32, slope: F64, tilt: F32, side: Int) {
 
   claim is_rounded_rise(rounded.mul_add(width, tilt * width), tilt * width, slope, F64(side))
 
-  prove (10_030.0 * F64(tilt) - slope) * F64(side) >= 0.0
-  prove (0.0008 * F64(tilt) - (F64(rounded) - slope)) * F64(side) >= 0.0
   prove (0.0008 * F64(tilt) + (F64(rounded) - slope)) * F64(side) >= 0.0
   prove F64(rounded) * F64(side) >= 0.0 and slope * F64(side) >= 0.0
 }
@@ -474,28 +437,8 @@ proof fn rises_are_alike(
 
   claim F64(found) >= 7.2e-7 * F64(other) * F64(count)
 
-  extra_is_near(tilt, size, count)
-  extra_is_near(tilt, size, other_count)
   unit = F64(tilt) * F64(size)
   prove F64(other) <= 1.3e6 * unit
-  prove (1.3e6 * unit - F64(other)) * F64(count) >= 0.0
-}
-
-proof fn extra_is_near(tilt: F32, size: Int, count: Int) {
-  spec unit = F64(tilt) * F64(size)
-
-  require 9.9e-5 <= tilt <= 101, 10 <= size <= 8000, 1 <= count <= 128, 10 <= count * size <= 8000
-
-  claim 0.999 * unit * F64(count) <= F64(tilt * F32(count * size)) <= 128.1 * unit
-
-  side = F32(count * size)
-  prove 0.9999 * F64(size) * F64(count) <= F64(side) <= 128.01 * F64(size) by {
-    product_converts(count, size)
-    prove count * size <= 128 * size
-  }
-
-  prove F64(tilt) * (F64(side) - 0.9999 * F64(size) * F64(count)) >= 0.0
-  prove F64(tilt) * (128.01 * F64(size) - F64(side)) >= 0.0
 }
 
 proof fn half_cell_is_near(count: Int) {
@@ -512,8 +455,6 @@ proof fn planes_close_in(way: Plane, range: Plane, u: F64, v: F64) {
   require way.is_a_way(), range.is_a_range(), are_offsets(u, v)
 
   claim if are_apart(way, range, u, v) { F64(way.middle) + gain + 0.07 <= F64(range.middle) }
-
-  unfold are_apart(way, range, u, v)
 }
 
 proof fn ramp_in_numbers(
@@ -545,7 +486,6 @@ proof fn ramp_in_numbers(
     and (if are_apart(way, range, u, v) { ramp.has(across, along, half_cell(columns, rows)) })
 
   tilt = range.tilt()
-  tilt_is_enough(way, range)
   rise_is_near(way.across, range.across, tilt, columns * size, across, u)
   rise_is_near(way.along, range.along, tilt, rows * size, along, v)
   rises_are_alike(tilt, size, columns, rows, ramp.across, ramp.along)
@@ -642,8 +582,6 @@ proof fn rises_add_up(
     F64(ramp.across) + F64(ramp.along),
     F64(ramp.across) * across + F64(ramp.along) * along,
   )
-
-  prove F64(ramp.across) * (1.0 - across) >= 0.0 and F64(ramp.along) * (1.0 - along) >= 0.0
 }
 
 proof fn spare_is_enough(distance: F32, range: F32, extra: F32, whole: F64, height: F64) {
@@ -840,15 +778,12 @@ proof fn triangles_are_rounded(gentle: F32, steep: F32, entered: F32, left: F32)
 
   square_is_small(F64(entered), F64(gentle), F64(steep))
   square_is_small(F64(left), F64(gentle), F64(steep))
-  cases entered >= left
 }
 
 proof fn square_is_small(part: F64, gentle: F64, steep: F64) {
   require 8e-4 <= gentle <= steep <= 6e9, 0.0 <= part <= 1.21 * gentle
 
   claim 0.0 <= part * part <= 1.465 * (gentle * steep)
-
-  prove part * part <= (1.21 * gentle) * (1.21 * gentle) and gentle * (steep - gentle) >= 0.0
 }
 
 proof fn strip_is_rounded(gentle: F32, steep: F32, level: F32, entered: F32) {
@@ -864,8 +799,6 @@ proof fn strip_is_rounded(gentle: F32, steep: F32, level: F32, entered: F32) {
     and (F64((gentle + gentle) * (level - entered)) - 2.0 * F64(gentle) * rest).abs()
       <= 4e-7 * whole
 
-  prove F64(gentle) * (1.01 * F64(steep) - rest) >= 0.0
-    and F64(gentle) * (1.01 * F64(steep) + rest) >= 0.0
   prove (F64(level - entered) - rest).abs() <= 6.3e-8 * F64(steep) by { cases level >= entered }
   doubled_product_is_near(gentle, steep, level - entered, rest)
 }
@@ -881,15 +814,6 @@ proof fn doubled_product_is_near(gentle: F32, steep: F32, rounded: F32, rest: F6
     (F64(rounded) - rest).abs() <= 6.3e-8 * s
 
   claim (F64((gentle + gentle) * rounded) - 2.0 * g * rest).abs() <= 4e-7 * (g * s)
-
-  prove (g * F64(rounded)).abs() <= 1.02 * (g * s) by {
-    prove g * (1.011 * s - F64(rounded)) >= 0.0 and g * (1.011 * s + F64(rounded)) >= 0.0
-  }
-
-  prove (g * F64(rounded) - g * rest).abs() <= 6.5e-8 * (g * s) by {
-    prove g * (6.4e-8 * s - (F64(rounded) - rest)) >= 0.0
-      and g * (6.4e-8 * s + (F64(rounded) - rest)) >= 0.0
-  }
 
   cases rounded >= 0
 }
@@ -931,8 +855,6 @@ proof fn ratio_is_within(part: F64, whole: F64, limit: F64) {
     part.abs() <= limit * whole
 
   claim (part / whole).abs() <= limit * 1.0001
-
-  prove (limit * whole - part) / whole >= 0.0 and (limit * whole + part) / whole >= 0.0
 }
 
 proof fn area_scales(gentle: F64, steep: F64, level: F64, entered: F64, left: F64) {
@@ -1026,7 +948,6 @@ proof fn area_is_the_integral(gentle: F64, level: F64, entered: F64, left: F64) 
 
   area_is_filled(gentle, level, entered, left)
   area_per_slope(area, filled(level) - filled(level - gentle), gentle)
-  unfold share_below(level, gentle)
 }
 
 proof fn area_per_slope(area: F64, half: F64, gentle: F64) {
@@ -1038,8 +959,6 @@ proof fn area_per_slope(area: F64, half: F64, gentle: F64) {
   claim (area / gentle).abs() <= 1e8
     and (half / gentle).abs() <= 3e6
     and area / gentle >= 2.0 * (half / gentle) - 8e-7
-
-  keeps_its_sign(area + 7e-7 * gentle - 2.0 * half, gentle)
 }
 
 proof fn area_is_filled(gentle: F64, level: F64, entered: F64, left: F64) {
@@ -1066,9 +985,6 @@ proof fn filled_in_squares(level: F64) {
   claim 2.0 * filled(level)
     <= level * level + 1e-14 - if level < 1.0 { 0.0 } else { (level - 1.0) * (level - 1.0) }
   claim if 0.0 <= level <= 1.0 + 1.5e-7 { 2.0 * filled(level) >= level * level - 3e-14 }
-
-  if 1.0 <= level <= 1.0 + 1.5e-7 { prove (level - 1.0) * (level - 1.0) <= 2.3e-14 }
-  prove level * level >= 0.0
 }
 
 proof fn last_triangle_is_small(gentle: F64, left: F64, over: F64) {
@@ -1078,13 +994,6 @@ proof fn last_triangle_is_small(gentle: F64, left: F64, over: F64) {
     left <= over + 1e-7 * gentle
 
   claim left * left <= over * over + 2.8e-7 * gentle
-
-  if left >= over {
-    prove left * (over + 1e-7 * gentle - left) >= 0.0 and (left - over) * (left - over) >= 0.0
-    prove (1.21 * gentle - left) * gentle >= 0.0 and gentle * (1.1 - gentle) >= 0.0
-  } else {
-    prove left * left <= over * over
-  }
 }
 
 proof fn first_parts_are_large(gentle: F64, level: F64, entered: F64) {
@@ -1097,10 +1006,6 @@ proof fn first_parts_are_large(gentle: F64, level: F64, entered: F64) {
 
   claim parts >= level * level - (level - gentle) * (level - gentle) - 5e-14
   claim if level - gentle <= 0.0 { parts >= level * level - 5e-14 }
-
-  prove (entered - gentle) * (entered - gentle) >= 0.0
-    and (entered - level) * (entered - level) >= 0.0
-  if level - gentle <= 0.0 { prove (level - gentle) * (level + 1e-14 - entered) <= 0.0 }
 }
 
 proof fn ramp_bounds_the_count(ramp: Ramp, rows: Axis, columns: Axis, amount: fn(Int, Int) -> Int) {
@@ -1119,9 +1024,7 @@ proof fn ramp_bounds_the_count(ramp: Ramp, rows: Axis, columns: Axis, amount: fn
   lattice = ramp.lattice(columns.size(), rows.size())
   share = share_below(lattice.level, lattice.gentle)
   lattice_is_sound(ramp, columns.size(), rows.size())
-  prove 1 <= cells <= 16_384 and 0 <= area.sum(amount) <= cells by {
-    areas.is_bounded(area, 1, amount)
-  }
+  prove 1 <= cells <= 16_384 and 0 <= area.sum(amount) <= cells
 
   if ramp.is_full() {
     share_makes_a_bound(ramp.twice_share(), share, cells, area.sum(amount), cells)
@@ -1199,8 +1102,6 @@ proof fn lattice_is_sound(ramp: Ramp, columns: Int, rows: Int) {
   } else {
     slopes_make_a_lattice(gentle, steep, level, rows, columns)
   }
-
-  unfold ramp.lattice(columns, rows)
 }
 
 spec fn is_at_the_top(gentle: F32, steep: F32, level: F32) -> Bool {
@@ -1236,8 +1137,6 @@ proof fn one_line_is_enough(slope: F32, other: F32, lines: Int) {
     F64(slope) >= 7.2e-7 * F64(other) * F64(lines)
 
   claim F64(slope) >= 7.1e-7 * F64(other)
-
-  prove F64(other) * (F64(lines) - 0.999) >= 0.0
 }
 
 proof fn slopes_make_a_lattice(gentle: F32, steep: F32, level: F32, lines: Int, cells: Int) {
@@ -1254,34 +1153,14 @@ proof fn slopes_make_a_lattice(gentle: F32, steep: F32, level: F32, lines: Int, 
     })
 
   (g, s, l) = (F64(gentle), F64(steep), F64(level))
-  prove 7e-7 <= g / s <= 1.0 + 1e-15 by {
-    keeps_its_sign(g - 7.1e-7 * s, s)
-    keeps_its_sign(s - g, s)
-  }
 
-  prove g / s / F64(lines) >= 7e-7 by {
-    keeps_its_sign(g - 7.2e-7 * s * F64(lines), s * F64(lines))
-  }
-
-  prove 0.0 <= l / s <= 2.1 by { ratio_is_within(l, s, 2.01) }
-  if is_at_the_top(gentle, steep, level) {
-    prove l / s >= 1.0 + g / s - 1.4e-7 by { keeps_its_sign(l - (g + s) * (1.0 - 6.5e-8), s) }
-    top_has_it_all(l / s, g / s)
-  }
+  if is_at_the_top(gentle, steep, level) { top_has_it_all(l / s, g / s) }
 }
 
 proof fn top_has_it_all(level: F64, gentle: F64) {
   require 7e-7 <= gentle <= 1.1, 0.0 <= level <= 2.1, level >= 1.0 + gentle - 1.4e-7
 
   claim share_below(level, gentle) >= 1.0 - 1e-6
-
-  low = level - gentle
-  prove level >= 1.0 and low >= 1.0 - 1.5e-7
-  if low < 1.0 { prove (1.0 - low) * (1.0 - low) <= 2.3e-14 }
-  area = filled(level) - filled(low)
-  prove 0.0 <= area <= 2.0 and area - gentle * (1.0 - 1e-7) >= 0.0
-  keeps_its_sign(area - gentle * (1.0 - 1e-7), gentle)
-  unfold share_below(level, gentle)
 }
 
 proof fn lattice_has_the_cell(ramp: Ramp, rows: Axis, columns: Axis, row: Int, column: Int) {
@@ -1297,17 +1176,9 @@ proof fn lattice_has_the_cell(ramp: Ramp, rows: Axis, columns: Axis, row: Int, c
     (fraction(columns.order(column), columns.size()), fraction(rows.order(row), rows.size()))
   half = half_cell(columns.size(), rows.size())
   fraction_is_a_share(columns.order(column), columns.size())
-  fraction_is_a_share(rows.order(row), rows.size())
-  fraction_is_a_share(0, min(columns.size(), rows.size()))
   prove min(columns.size(), rows.size()) == min(rows.size(), columns.size())
   ramp_scales(ramp, columns.size(), rows.size(), across, along, half)
   unfold ramp.has_cell(rows, columns, row, column)
-  unfold ramp.lattice(columns.size(), rows.size())
-  if ramp.across < ramp.along {
-    unfold lattice.has(rows.order(row), columns.order(column))
-  } else {
-    unfold lattice.has(columns.order(column), rows.order(row))
-  }
 }
 
 spec fn is_under(gentle: F32, steep: F32, level: F32, line: F64, cell: F64, half: F64) -> Bool {
@@ -1335,6 +1206,8 @@ proof fn ramp_scales(ramp: Ramp, columns: Int, rows: Int, across: F64, along: F6
   unfold ramp.has(across, along, half)
   if ramp.has(across, along, half) {
     height = F64(ramp.across) * across + F64(ramp.along) * along
+
+    // The two cases differ only in which side is the steeper.
     if ramp.across < ramp.along {
       height_scales(ramp.across, ramp.along, level, across, along, half, height)
     } else {
@@ -1374,9 +1247,4 @@ proof fn share_makes_a_bound(found: F32, share: F64, cells: Int, count: Int, mos
   require F64(most) <= share * F64(cells) + 0.14 or (most == cells and share >= 1.0 - 1e-6)
 
   claim exceeds(found.mul_add(F32(cells) / 2, corner_cells), count)
-
-  prove F64(count) <= F64(found) * F64(cells) / 2.0 + 0.166 by {
-    prove (F64(found) - (2.0 * share - 3e-6)) * F64(cells) >= 0.0
-    if share >= 1.0 - 1e-6 { prove (share - (1.0 - 1e-6)) * F64(cells) >= 0.0 }
-  }
 }

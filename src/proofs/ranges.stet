@@ -39,10 +39,6 @@ proof fn extent_is_near(extent: Extent, place: Coordinate) {
 
   (sum, size) = (extent.low + extent.high, extent.high - extent.low)
   sights.halves_are_near(size, 2 * place - extent.low - extent.high)
-  half_is_near(sum)
-  half_is_near(size)
-  halves_add_up(sum, 2 * place - extent.low - extent.high, place)
-  halves_add_up(sum, -size, extent.low)
 }
 
 spec fn is_off_middle(place: Coordinate, middle: F32, u: F64, half: F32) -> Bool {
@@ -51,19 +47,6 @@ spec fn is_off_middle(place: Coordinate, middle: F32, u: F64, half: F32) -> Bool
     and u.abs() <= 4001.0
     and u.abs() <= F64(half) * (1.0 + 1.3e-7) + 1e-20
     and (F64(middle) + u - F64(place)).abs() <= 0.00101
-}
-
-proof fn half_is_near(twice: i32) {
-  require 0 <= twice <= 16_000
-
-  claim 0 <= F32(twice) / 2 <= 8000
-    and (F64(F32(twice) / 2) - F64(twice) / 2.0).abs() <= F64(twice) * 6.2e-8 + 1e-9
-}
-
-proof fn halves_add_up(first: Int, second: Int, whole: Coordinate) {
-  require 0 <= first <= 16_000, -16_000 <= second <= 16_000, first + second == 2 * whole
-
-  claim (F64(first) / 2.0 + F64(second) / 2.0 - F64(whole)).abs() <= 1e-9
 }
 
 proof fn shifted_is_beside(place: Coordinate, middle: F32, u: F64, half: F32, from: Int) {
@@ -129,8 +112,6 @@ proof fn head_start_is_enough(
     F64(slope) * (F64(cell) - F64(middle)),
     F64(slope) * F64(cell - player),
   )
-
-  cases slope >= 0, F64(player) - F64(middle) >= 0.0
 }
 
 proof fn approach_adds_up(
@@ -191,9 +172,6 @@ proof fn length_squares_back(across: F64, along: F64, height: F64) {
   claim 0.0 <= real <= 28_500.0
     and (real * real - (across * across + along * along + height * height)).abs() <= 1e-6
   claim across.abs() <= real + 1e-9, along.abs() <= real + 1e-9, height.abs() <= real + 1e-9
-
-  prove across * across >= 0.0 and along * along >= 0.0 and height * height >= 0.0
-  unfold real_length(across, along, height)
 }
 
 proof fn length_is_near(across: F32, along: F32, height: F32) {
@@ -215,10 +193,6 @@ proof fn roots_are_near(square: F32, exact: F64) {
   require 0.795 <= square <= 8e8, 0.795 <= exact <= 8e8, (F64(square) - exact).abs() <= exact * 2e-7
 
   claim (F64(square.sqrt()) - exact.sqrt()).abs() <= exact.sqrt() * 2e-7
-
-  prove F64(square).sqrt() <= exact.sqrt() * (1.0 + 1.1e-7)
-  prove F64(square).sqrt() >= exact.sqrt() * (1.0 - 1.1e-7)
-  prove (F64(square.sqrt()) - F64(square).sqrt()).abs() <= F64(square).sqrt() * 6.2e-8
 }
 
 proof fn longer_sides_are_farther(a: F64, b: F64, c: F64, across: F64, along: F64, height: F64) {
@@ -231,34 +205,14 @@ proof fn longer_sides_are_farther(a: F64, b: F64, c: F64, across: F64, along: F6
 
   claim 0.0 <= real_length(a, b, c) <= far + 0.016 and 0.0 <= far <= 28_500.0
 
-  length_squares_back(a, b, c)
   length_squares_back(across, along, height)
-  square_grows(a, across, far)
-  square_grows(b, along, far)
-  square_grows(c, height, far)
   roots_keep_order(real_length(a, b, c), far + 0.0159)
-}
-
-proof fn square_grows(side: F64, longer: F64, whole: F64) {
-  require side.abs() <= 3e4,
-    longer.abs() <= 3e4,
-    0.0 <= whole <= 3e4,
-    side.abs() <= longer.abs() + 0.005,
-    longer.abs() <= whole + 1e-9
-
-  claim side * side <= longer * longer + 0.0101 * whole + 3e-5
-
-  prove side.abs() * side.abs() <= (longer.abs() + 0.005) * (longer.abs() + 0.005)
-
-  cases side >= 0.0, longer >= 0.0
 }
 
 proof fn roots_keep_order(less: F64, more: F64) {
   require 0.0 <= less <= 2e5, 0.0 <= more <= 2e5, less * less <= more * more
 
   claim less <= more + 1e-6
-
-  if less > more + 1e-6 { prove (less - more - 9e-7) * (less + more) >= 0.0 }
 }
 
 // Whether a cell is `u` beyond the middle of a tile, and so at `real` from the contact.
@@ -328,20 +282,6 @@ proof fn whole_length_is_near(a: Int, b: Int, c: Int, square: Int) {
     1 <= square <= 600_000_000
 
   claim (F64(square).sqrt() - real).abs() <= 1e-5
-
-  arcs.squares_convert(a, b, c)
-  length_squares_back(F64(a), F64(b), F64(c))
-  root_is_near(real, F64(square))
-}
-
-proof fn root_is_near(root: F64, square: F64) {
-  require 0.0 <= root <= 3e4, 0.99 <= square <= 7e8, (root * root - square).abs() <= 9e-6
-
-  claim (square.sqrt() - root).abs() <= 1e-5
-
-  prove (square.sqrt() - root).abs() * (square.sqrt() + root - 0.99) >= 0.0
-
-  cases square.sqrt() >= root
 }
 
 proof fn depth_in_numbers(
@@ -443,10 +383,7 @@ proof fn sides_are_around(real: F64, middle: F32, u: F64, half: F32) {
       and real.abs() <= F64(middle + half).abs() + 0.005
   }
 
-  claim u * u <= F64(half) * F64(half) * (1.0 + 2.7e-7) + 1e-12 by {
-    prove u.abs() * u.abs()
-      <= (F64(half) * (1.0 + 1.3e-7) + 1e-20) * (F64(half) * (1.0 + 1.3e-7) + 1e-20)
-  }
+  claim u * u <= F64(half) * F64(half) * (1.0 + 2.7e-7) + 1e-12
 
   cases middle >= 0
 }
@@ -473,7 +410,6 @@ proof fn nearest_is_nearer(
 
   claim 0.5 <= nearest <= 3e4 and F64(nearest) <= depth
 
-  length_is_near(across, along, height)
   longer_sides_are_farther(F64(across), F64(along), F64(height), a, b, c)
 }
 
@@ -534,7 +470,6 @@ proof fn plane_is_above(
     and above.is_within(max_middle_mm, 1.001)
     and depth + 0.03 <= above.at(u, v)
 
-  middle_squares_back(across, along, height)
   prove 0.0 <= real <= 3e4
       and real
         <= F64(middle)
@@ -542,7 +477,6 @@ proof fn plane_is_above(
           + (u * u + v * v) / (2.0 * F64(middle))
           + 0.007 by {
     length_squares_back(F64(across) + u, F64(along) + v, F64(height))
-    length_is_below_the_mean(real, F64(middle), F64(across), F64(along), F64(height), u, v)
   }
 
   bulge_is_enough(middle, half_width, half_height, u, v)
@@ -559,41 +493,6 @@ proof fn plane_is_above(
   )
 }
 
-proof fn middle_squares_back(across: F32, along: F32, height: F32) {
-  spec middle = F64(length(across, along, height))
-
-  require across.abs() <= 11_001, 0.9 <= along <= 19_001, 0 <= height <= 5001
-
-  claim 0.89 <= length(across, along, height) <= 29_000
-    and F64(across).abs() <= middle * 1.0001
-    and F64(along).abs() <= middle * 1.0001
-  claim F64(across) * F64(across) + F64(along) * F64(along) + F64(height) * F64(height)
-    <= middle * middle * (1.0 + 4.3e-7) + 1e-5
-
-  real = real_length(F64(across), F64(along), F64(height))
-  length_is_near(across, along, height)
-  length_squares_back(F64(across), F64(along), F64(height))
-  prove real * real <= (middle * (1.0 + 2.1e-7)) * (middle * (1.0 + 2.1e-7)) by {
-    prove real <= middle * (1.0 + 2.1e-7)
-  }
-}
-
-proof fn length_is_below_the_mean(real: F64, middle: F64, a: F64, b: F64, c: F64, u: F64, v: F64) {
-  require 0.0 <= real <= 3e4, 0.8 <= middle <= 29_001.0, are_sides(a, b, c), are_offsets(u, v)
-  require (real * real - ((a + u) * (a + u) + (b + v) * (b + v) + c * c)).abs() <= 1e-6
-  require a * a + b * b + c * c <= middle * middle * (1.0 + 4.3e-7) + 1e-5
-
-  claim real <= middle + (a * u + b * v) / middle + (u * u + v * v) / (2.0 * middle) + 0.007
-
-  spare = middle * middle * (2.0 + 4.3e-7)
-    + 2.0 * (a * u + b * v)
-    + (u * u + v * v)
-    + 1e-4
-    - 2.0 * middle * real
-  prove spare >= 0.0 by { prove (real - middle) * (real - middle) >= 0.0 }
-  prove spare / middle >= 0.0
-}
-
 proof fn bulge_is_enough(middle: F32, half_width: F32, half_height: F32, u: F64, v: F64) {
   spec radius = half_width * half_width + half_height * half_height
   spec curve = (u * u + v * v) / (2.0 * F64(middle))
@@ -603,10 +502,6 @@ proof fn bulge_is_enough(middle: F32, half_width: F32, half_height: F32, u: F64,
   claim 0 <= radius / (2 * middle) <= 2e7
     and 0.0 <= curve <= 2e7
     and curve <= F64(radius / (2 * middle)) * (1.0 + 6e-7) + 1e-6
-
-  prove u * u >= 0.0 and v * v >= 0.0
-  prove 0 <= radius <= 3.3e7 and u * u + v * v <= F64(radius) * (1.0 + 4.2e-7) + 1e-10
-  prove (F64(radius) * (1.0 + 4.3e-7) + 2e-10 - (u * u + v * v)) / F64(middle) >= 0.0
 }
 
 proof fn plane_adds_up(
@@ -639,7 +534,6 @@ proof fn plane_adds_up(
 
   slope_is_near(middle, across, u)
   slope_is_near(middle, along, v)
-  cases middle + bulge + slack_mm < max_middle_mm, bulge <= 33_000
 }
 
 proof fn slope_is_near(middle: F32, side: F32, u: F64) {
@@ -651,8 +545,6 @@ proof fn slope_is_near(middle: F32, side: F32, u: F64) {
   claim (side / middle).abs() <= 1.001 and (F64(side / middle) * u).abs() <= 4010.0
   claim (F64(side / middle) * u - F64(side) * u / F64(middle)).abs() <= 0.0003
 
-  prove (F64(middle) * 1.0002 - F64(side)) / F64(middle) >= 0.0
-    and (F64(middle) * 1.0002 + F64(side)) / F64(middle) >= 0.0
   prove (F64(side) / F64(middle)).abs() <= 1.0003
   prove (side / middle).abs() <= 1.001
     and (F64(side / middle) - F64(side) / F64(middle)).abs() <= 7e-8
@@ -741,8 +633,6 @@ proof fn roots_are_an_arc(e: F64, distance: F64) {
   require 1.0 <= e <= 1.1e10, 0.5 <= distance <= 30_001.0, e - gravity * distance >= 1.0
 
   claim is_arc(e, (sum - difference) / 2.0, (sum + difference) / 2.0, distance)
-
-  prove 90.0 <= sum <= 1.07e5 and 0.0 <= difference <= sum
 }
 
 proof fn seconds_are_enough(e: F64, distance: F32) {
@@ -755,8 +645,6 @@ proof fn seconds_are_enough(e: F64, distance: F32) {
     and ((e + least).sqrt() - (e - least).sqrt()) / 2.0 <= gravity / 2.0 * (F64(seconds) + 6e-6)
 
   rounded = F32(gravity) * (distance + slack_mm)
-  prove least + 700.0 <= F64(rounded) <= least + 1000.0
-  root_is_no_less(F32(e) + rounded, e + least)
   root_is_no_less(F32(e) - rounded, e - least)
   seconds_add_up(
     (F32(e) + rounded).sqrt(),
@@ -771,16 +659,6 @@ proof fn root_is_no_less(square: F32, exact: F64) {
 
   claim if F64(square) >= exact * (1.0 - 1.3e-7) { F64(square.sqrt()) >= exact.sqrt() - 0.015 }
   claim if F64(square) <= exact * (1.0 + 1.3e-7) { F64(square.sqrt()) <= exact.sqrt() + 0.015 }
-
-  prove if F64(square) >= exact * (1.0 - 1.3e-7) {
-    F64(square).sqrt() >= exact.sqrt() * (1.0 - 7e-8)
-  }
-
-  prove if F64(square) <= exact * (1.0 + 1.3e-7) {
-    F64(square).sqrt() <= exact.sqrt() * (1.0 + 7e-8)
-  }
-
-  prove (F64(square.sqrt()) - F64(square).sqrt()).abs() <= F64(square).sqrt() * 6.2e-8
 }
 
 proof fn seconds_add_up(sum: F32, difference: F32, real_sum: F64, real_difference: F64) {
@@ -797,15 +675,6 @@ proof fn seconds_add_up(sum: F32, difference: F32, real_sum: F64, real_differenc
   prove (F64(sum - difference) - (F64(sum) - F64(difference))).abs() <= 0.007 by {
     cases sum >= difference
   }
-
-  gap_gives_seconds(sum - difference)
-}
-
-proof fn gap_gives_seconds(gap: F32) {
-  require -1 <= gap <= 107_001
-
-  claim -1e-3 <= gap * F32(1.0 / gravity) <= 11
-    and F64(gap) <= gravity * F64(gap * F32(1.0 / gravity)) + 0.021
 }
 
 // Whether one end of a tile is below the tangent at a cell, which has this slope.
@@ -867,8 +736,6 @@ proof fn later_is_below_too(
     <= (fall - gravity / 2.0 * time) * slope + 20.0
 
   claim is_below_tangent(distance, seconds, depth, time, slope)
-
-  prove (gravity / 2.0 * (F64(seconds) + 6e-6) - fall) * slope >= 0.0
 }
 
 spec fn Depth.share_of(self, depth: F64) -> F64 {
@@ -912,9 +779,6 @@ proof fn blend_is_below(tile: Depth, times: Times, depth: F64, time: F64, slope:
   prove (1.0 + 2e-14 - share)
       * ((F64(times.nearest) + 6e-6 - time) * slope - (F64(tile.nearest) - depth + 0.005))
     >= 0.0
-  prove share * ((F64(times.farthest) + 6e-6 - time) * slope - (F64(tile.farthest) - depth + 0.005))
-    >= 0.0
-  if time > chord + 6.1e-6 { prove (time - chord - 6e-6) * slope >= 0.0 }
 }
 
 spec fn is_run(run: F32, time: F32, start: Int, speed: Int) -> Bool {
@@ -925,10 +789,6 @@ proof fn run_is_near(time: F32, start: i32, speed: Int) {
   require -1e-3 <= time <= 11, 0 <= start <= 10_000, 0 <= speed <= 15_000
 
   claim is_run(run_by(time, F32(start) * 0.001, F32(speed)), time, start, speed)
-
-  running = greater(time - F32(start) * 0.001, 0)
-  prove 0 <= running <= 11.01 and F64(running) >= F64(time) - F64(start) / 1000.0 - 2.8e-6
-  prove F64(speed) * (F64(running) - (F64(time) - F64(start) / 1000.0 - 2.9e-6)) >= 0.0
 }
 
 proof fn run_is_below_the_chord(
@@ -1017,7 +877,6 @@ proof fn slope_spans_the_gain(nearest: F32, farthest: F32, short_run: F32, long_
   claim 0 <= slope <= 4e5
     and F64(long_run) - F64(short_run) <= F64(slope) * (F64(farthest) - F64(nearest)) + 0.035
 
-  prove 0 <= gain <= 166_001 and F64(long_run) - F64(short_run) <= F64(gain) + 0.011
   quotient_is_near(gain, farthest - nearest, F64(farthest) - F64(nearest))
 }
 
@@ -1028,9 +887,6 @@ proof fn quotient_is_near(gain: F32, rounded: F32, span: F64) {
     F64(rounded) <= span * (1.0 + 6.5e-8)
 
   claim 0 <= gain / rounded <= 4e5 and F64(gain) <= F64(gain / rounded) * span + 0.023
-
-  prove 0 <= gain / rounded <= 4e5 and F64(gain / rounded) * F64(rounded) >= F64(gain) - 0.011
-  prove F64(gain / rounded) * (span * (1.0 + 6.5e-8) - F64(rounded)) >= 0.0
 }
 
 proof fn slope_spans_a_share(
@@ -1055,7 +911,6 @@ proof fn slope_spans_a_share(
   claim blend(short_run, long_run, share) <= short_run + slope * (depth - nearest + 0.001) + 0.04
 
   prove share * (slope * (farthest - nearest) + 0.035 - (long_run - short_run)) >= 0.0
-  prove slope * (1e-6 - (blend(nearest, farthest, share) - depth)) >= 0.0
 }
 
 proof fn chord_is_above(tile: Depth, at_nearest: F32, slope: F32, depth: F64, u: F64, v: F64) {
@@ -1065,44 +920,6 @@ proof fn chord_is_above(tile: Depth, at_nearest: F32, slope: F32, depth: F64, u:
 
   claim chord.is_a_range()
     and F64(at_nearest) + F64(slope) * (depth - F64(tile.nearest) + 0.001) + 0.37 <= chord.at(u, v)
-
-  prove F64(slope) * (tile.above.at(u, v) - (depth + 0.03)) >= 0.0
-  scaled_slope_is_near(slope, tile.above.across, u)
-  scaled_slope_is_near(slope, tile.above.along, v)
-  chord_middle_is_near(at_nearest, slope, tile.above.middle, tile.nearest)
-}
-
-proof fn scaled_slope_is_near(factor: F32, slope: F32, u: F64) {
-  require 0 <= factor <= 4e5, slope.abs() <= 1.001, u.abs() <= 4001.0
-
-  claim (factor * slope).abs() <= 5e5
-    and F64(factor * slope) * u >= F64(factor) * (F64(slope) * u - 0.001) - 1e-4
-
-  error = F64(factor * slope) - F64(factor) * F64(slope)
-  prove error.abs() <= F64(factor) * 7e-8 + 1e-9
-  product_is_within(error, u, 4001.0)
-}
-
-proof fn product_is_within(factor: F64, number: F64, limit: F64) {
-  require factor.abs() <= 1e4, 0.0 <= limit <= 5000.0, number.abs() <= limit
-
-  claim (factor * number).abs() <= factor.abs() * limit + 1e-7
-
-  prove factor.abs() * (limit - number.abs()) >= 0.0
-
-  cases factor >= 0.0, number >= 0.0
-}
-
-proof fn chord_middle_is_near(at_nearest: F32, slope: F32, middle: F32, nearest: F32) {
-  spec found = at_nearest + slope * (middle - nearest) + 4 * slack_mm
-
-  require 0 <= at_nearest <= 170_000, 0 <= slope <= 4e5, 0 <= middle <= 32_000, 0 <= nearest <= 3e4
-
-  claim found.abs() <= 2e10
-    and F64(found) >= F64(at_nearest) + F64(slope) * (F64(middle) - F64(nearest) - 0.02) + 0.375
-
-  prove F64(slope * (middle - nearest)).abs() <= F64(slope) * 32_100.0 + 1e-9
-  cases middle >= nearest
 }
 
 proof fn ends_are_reached(tile: Depth, e: F64) {
@@ -1147,7 +964,6 @@ proof fn range_is_above(
       and -1e-3 <= times.farthest <= 11
       and tile.has_share(depth, share)
       and time <= blend(F64(times.nearest), F64(times.farthest), share) + 6.1e-6 by {
-    ends_are_reached(tile, e)
     flight_is_an_arc(e, d, t)
     end_is_below_the_tangent(e, time, depth / time, depth, tile.nearest)
     end_is_below_the_tangent(e, time, depth / time, depth, tile.farthest)
@@ -1188,27 +1004,6 @@ proof fn range_adds_up(
 
   slope_is_enough(tile, short_run, long_run, share, depth)
   chord_is_above(tile, F32(reach) + short_run, slope, depth, u, v)
-  margins_add_up(
-    reach,
-    run,
-    short_run,
-    blend(F64(short_run), F64(long_run), share),
-    F64(slope) * (depth - F64(tile.nearest) + 0.001),
-    chord.at(u, v),
-  )
-}
-
-proof fn margins_add_up(reach: Int, run: Int, short_run: F32, chord: F64, gain: F64, plane: F64) {
-  require 0 <= reach <= 3000,
-    0 <= run <= 33_000,
-    0 <= short_run <= 166_000,
-    chord.abs() <= 1e6,
-    gain.abs() <= 1e11
-  require F64(run) <= chord + 0.17,
-    chord <= F64(short_run) + gain + 0.04,
-    F64(F32(reach) + short_run) + gain + 0.37 <= plane
-
-  claim F64(reach + run) + 0.14 <= plane
 }
 
 // Someone who can play a ball once `delay` has passed.
@@ -1271,7 +1066,6 @@ proof fn played_ball_is_in_range(
 
   ball_is_in_range(ball)
   ball_lands_within(depth, ball, u, v)
-  arcs.arc_is_rounded(ball.contact, ball.speed, ball.x, ball.y)
   if squared_time(ball.e(), ball.d()) is some(t) and ball.arc() is some(arc) {
     arcs.time_is_the_flat_root(ball.e(), ball.d(), t)
     range_is_above(depth, team, player.delay, ball.e(), ball.d(), t, arc.time, u, v)

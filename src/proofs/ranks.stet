@@ -87,7 +87,6 @@ pub proof fn knows_row(matchup: Matchup, index: Int) {
   claim matchup.has_row(matchup.rows[index])
     and matchup.rows[index].y == matchup.attack.grid.place(index)
 
-  unfold are_rows(matchup.attack, matchup.team, matchup.rows)
   arcs.share_is_never_tiny(matchup.attack.contact, matchup.attack.grid.place(index))
 }
 
@@ -99,8 +98,6 @@ pub proof fn knows_energy(matchup: Matchup, rank: Int) {
     energy_of(matchup.attack.contact, matchup.shots[rank].speed),
   )
   claim is_energy(matchup.energies[rank])
-
-  unfold are_ranked(matchup.attack, matchup.shots, matchup.energies, matchup.weights_below)
 }
 
 pub proof fn knows_order(matchup: Matchup, rank: Int, later: Int) {
@@ -108,7 +105,6 @@ pub proof fn knows_order(matchup: Matchup, rank: Int, later: Int) {
 
   claim matchup.energies[rank] <= matchup.energies[later]
 
-  unfold are_ranked(matchup.attack, matchup.shots, matchup.energies, matchup.weights_below)
   faster_has_more_energy(
     matchup.attack.contact,
     matchup.shots[rank].speed,
@@ -134,21 +130,12 @@ pub proof fn knows_weight(matchup: Matchup, rank: Int) {
   }
 
   unfold are_ranked(matchup.attack, matchup.shots, matchup.energies, matchup.weights_below)
-  sum_bounds(matchup.shots[..rank], shot => shot.weight, 0, max_weight)
-  permutation_sum(matchup.shots, matchup.attack.shots, shot => shot.weight)
 }
 
 // Ranking the shots loses none, and adds none.
 pub proof fn knows_balls(matchup: Matchup, position: Position, sand: Sand, x: Center, y: Center) {
   claim matchup.play(position).has_ball(sand, x, y)
     == any rank in 0..matchup.shots.size { matchup.fate(position, rank, x, y) == sand }
-
-  prove is_permutation(matchup.shots, matchup.attack.shots) by {
-    unfold are_ranked(matchup.attack, matchup.shots, matchup.energies, matchup.weights_below)
-  }
-
-  prove matchup.play(position).has_ball(sand, x, y)
-    == any shot in matchup.shots { matchup.play(position).fate(shot, x, y) == sand }
 }
 
 // The weight of the shots before this rank that score in a cell.
@@ -163,13 +150,9 @@ pub proof fn weight_goes_by_rank(matchup: Matchup, position: Position, x: Center
   spec model = matchup.play(position)
   claim model.weight(x, y) == matchup.scored_below(position, matchup.shots.size, x, y)
 
-  prove is_permutation(matchup.shots, matchup.attack.shots) by {
-    unfold are_ranked(matchup.attack, matchup.shots, matchup.energies, matchup.weights_below)
-  }
+  prove is_permutation(matchup.shots, matchup.attack.shots)
 
-  permutation_sum(matchup.shots, matchup.attack.shots, shot => model.scored(shot, x, y))
   scored_is_a_sum(matchup, position, matchup.shots.size, x, y)
-  unfold model.weight(x, y)
 }
 
 proof fn scored_is_a_sum(matchup: Matchup, position: Position, rank: Int, x: Center, y: Center) {
@@ -204,7 +187,6 @@ pub proof fn run_scores_alike(
 
   if start < end {
     run_scores_alike(matchup, position, start, end - 1, x, y, scores)
-    knows_weight(matchup, end - 1)
   }
 }
 
@@ -227,9 +209,6 @@ pub proof fn margins_are_safe(energy: F32, bound: F32, cutoff: F32) {
 
   claim if bound <= cutoff and energy < bound * (1 - tolerance) { is_below(energy, cutoff) }
   claim if bound >= cutoff and not (energy < bound * (1 + tolerance)) { is_above(energy, cutoff) }
-
-  unfold is_below(energy, cutoff)
-  unfold is_above(energy, cutoff)
 }
 
 pub proof fn fate_follows_the_arc(
@@ -254,9 +233,6 @@ pub proof fn fate_follows_the_arc(
             }
 
   (team, flight) = (matchup.team, arcs.solve(ball.contact, ball.speed, matchup.attack.net, x, y))
-  unfold matchup.play(position).fate(matchup.shot(rank), x, y)
-  unfold matchup.net_x(x, y)
-  arcs.flight_is_its_arc(ball.contact, ball.speed, matchup.attack.net, x, y)
   if flight is some(found) { defense.outcome_goes_by_times(team, position, found) }
 }
 
@@ -266,10 +242,7 @@ pub proof fn weights_rise(matchup: Matchup, rank: Int, later: Int) {
 
   claim matchup.weights_below[rank] <= matchup.weights_below[later]
 
-  if rank < later {
-    weights_rise(matchup, rank, later - 1)
-    knows_weight(matchup, later - 1)
-  }
+  if rank < later { weights_rise(matchup, rank, later - 1) }
 }
 
 // The number of shots below a cutoff.

@@ -64,8 +64,6 @@ proof fn sorts_a_tile(
     each => sector_weight(before, each, bands, matchup, position),
     each => sector_weight(after, each, bands, matchup, position),
   )
-  unfold sorted_weight(before, bands, matchup, position)
-  unfold sorted_weight(after, bands, matchup, position)
 }
 
 spec fn are_solved(bands: [List<Tile>], matchup: Matchup, zone: Zone) -> Bool {
@@ -136,33 +134,6 @@ proof fn bins_keep_order(scale: Scale, less: F32, more: F32) {
     F64(less) + 0.03 <= F64(more)
 
   claim scale.bin(less) <= scale.bin(more)
-
-  prove (F64(more) - F64(less) - 0.029) * F64(scale.bins_per_mm) >= 0.0
-  prove less.mul_add(scale.bins_per_mm, scale.bin_of_zero)
-    <= more.mul_add(scale.bins_per_mm, scale.bin_of_zero)
-}
-
-proof fn range_has_slack(team: Team, time: FlightTime) {
-  claim 0 <= longest_range(team, time) <= 37_000
-    and F64(longest_range(team, time)) >= F64(team.defender_range(time)) + 0.08
-
-  running_time = max(time - i32(team.reaction.units), 0)
-  product_has_slack(running_time, team.speed.units, team.reach.units, team.defender_range(time))
-}
-
-proof fn product_has_slack(time: i32, speed: Int, reach: Int, range: i32) {
-  spec found = F32(time).mul_add(F32(speed) / 1000, F32(reach) + slack_mm)
-
-  require 0 <= time <= 2200,
-    0 <= speed <= 15_000,
-    0 <= reach <= 3000,
-    0 <= range <= 36_000,
-    1000 * range <= 1000 * reach + speed * time
-
-  claim 0 <= found <= 37_000 and F64(found) >= F64(range) + 0.08
-
-  prove 0 <= speed * time <= 33_000_000
-  prove (F64(speed * time) - F64(speed) * F64(time)).abs() <= 0.001
 }
 
 proof fn ball_is_out_of_range(
@@ -184,7 +155,6 @@ proof fn ball_is_out_of_range(
 
   (ball, player) = (heading.advance(x, y), heading.advance(place.x, place.y))
   lead_is_within_length(heading, x, y, place)
-  range_has_slack(team, time)
   lead_is_beyond_range(
     scale,
     ball,
@@ -229,8 +199,6 @@ proof fn lead_is_within_length(heading: Heading, x: Coordinate, y: Coordinate, p
   claim -17_000 <= ball <= 17_000 and -17_000 <= player <= 17_000 and 0.0 <= length <= 2e4
   claim F64(ball) - F64(player) <= length + 0.02
 
-  advance_is_near(heading, x, y)
-  advance_is_near(heading, place.x, place.y)
   sights.ahead_is_within_length(
     F64(heading.across),
     F64(heading.along),
@@ -280,7 +248,6 @@ proof fn past_is_undug(
       changes.is_undug(team, board, volley, place.x, place.y, cell)
     }
   } by {
-    prove bins[cell] > sector.bin(defender) by { unfold past(bins, sector.bin(defender)) }
     ball_is_out_of_range(
       sector.heading,
       sector.scale,
@@ -290,11 +257,7 @@ proof fn past_is_undug(
       volley.time(cell),
       place,
     )
-    unfold changes.is_undug(team, board, volley, place.x, place.y, cell)
   }
-
-  unfold are_bins_of(bins, team, sector, board, volley)
-  unfold sector.is_of(lineup)
 }
 
 // The weight in the bins beyond this one.
@@ -352,19 +315,13 @@ proof fn adds_a_ball(
     == beyond(before, reached) + counted(left, bins, reached, weight)
 
   cells = past(bins, reached)
-  prove has_bit(cells, cell) == (bins[cell] > reached) by { unfold past(bins, reached) }
+  prove has_bit(cells, cell) == (bins[cell] > reached)
   prove (left & cells).count_ones() == (rest & cells).count_ones() + Int(bins[cell] > reached) by {
     boards.counts_differ_at(left & cells, rest & cells, cell)
   }
 
   prove beyond(after, reached)
-      == beyond(before, reached) + if bins[cell] > reached { weight } else { 0 } by {
-    unfold beyond(after, reached)
-    unfold beyond(before, reached)
-  }
-
-  unfold counted(rest, bins, reached, weight)
-  unfold counted(left, bins, reached, weight)
+    == beyond(before, reached) + if bins[cell] > reached { weight } else { 0 }
 }
 
 proof fn change_is_counted(change: Change, bins: Bins, reached: Int, weight: Int) {
@@ -378,11 +335,7 @@ proof fn change_is_counted(change: Change, bins: Bins, reached: Int, weight: Int
     (change.before & ~change.now) & cells,
     change.now & change.before & cells,
   )
-  boards.parts_add_up(change.now & cells, added, both)
-  boards.parts_add_up(change.before & cells, removed, both)
   prove change.among(cells) == added.count_ones() - removed.count_ones()
-  unfold counted(change.now & ~change.before, bins, reached, weight)
-  unfold counted(change.before & ~change.now, bins, reached, -weight)
 }
 
 proof fn holds_a_change(
@@ -415,8 +368,6 @@ proof fn holds_a_change(
     each => beyond_in(after, each, reached),
   )
   changes.gains_a_change(list, before.size, index, blocker, cells, weight)
-  unfold held(before, blocker, reached)
-  unfold held(after, blocker, reached)
 }
 
 proof fn tally_takes_histograms(
@@ -437,13 +388,7 @@ proof fn tally_takes_histograms(
   claim after.score(blocker, defender)
     == before.score(blocker, defender) + held(histograms, blocker, reached)
 
-  unfold after.score(blocker, defender)
-  unfold before.score(blocker, defender)
-  unfold held(histograms, blocker, reached)
   if blocker >= 0 {
     tally_takes_histograms(before, after, histograms, blocker - 1, defender, reached)
-    unfold after.score(blocker - 1, defender)
-    unfold before.score(blocker - 1, defender)
-    unfold held(histograms, blocker - 1, reached)
   }
 }

@@ -21,7 +21,6 @@ proof fn sight_is_near(across: F32, along: F32, sight: Sight) {
   claim d * (a * a + b * b) >= d - 0.02
 
   distance_is_near(across, along)
-  direction_is_near(across, along, sight.distance)
 }
 
 proof fn distance_is_near(across: F32, along: F32) {
@@ -33,11 +32,6 @@ proof fn distance_is_near(across: F32, along: F32) {
 
   claim 0.0099 <= square.sqrt() <= 11_400
   claim (d * d - exact).abs() <= d * d * 4e-7
-
-  prove F64(across) * F64(across) >= 0.0 and F64(along) * F64(along) >= 0.0
-  prove (F64(square) - exact).abs() <= exact * 2.5e-7
-  prove 9.9e-5 <= square <= 1.29e8
-  root_squares_back(square)
 }
 
 pub proof fn root_squares_back(square: F32) {
@@ -46,57 +40,6 @@ pub proof fn root_squares_back(square: F32) {
   claim 0 <= square.sqrt() <= 2e5
   claim (F64(square.sqrt()) * F64(square.sqrt()) - F64(square)).abs()
     <= F64(square) * 1.28e-7 + 1e-20
-}
-
-proof fn direction_is_near(across: F32, along: F32, distance: F32) {
-  spec sight = Sight {
-    distance,
-    per_mm: 1 / distance,
-    across: across * (1 / distance),
-    along: along * (1 / distance),
-  }
-
-  spec d = F64(distance)
-  spec a = F64(sight.across)
-  spec b = F64(sight.along)
-
-  require -8001 <= across <= 8001, -8001 <= along <= 8001, 0.0099 <= distance <= 11_400
-  require (d * d - (F64(across) * F64(across) + F64(along) * F64(along) + 1e-4)).abs()
-    <= d * d * 4e-7
-
-  claim sight.is_sound()
-  claim (d * a - F64(across)).abs() <= 0.0011 and (d * b - F64(along)).abs() <= 0.0011
-  claim d * (a * a + b * b) >= d - 0.02
-
-  (p, q) = (F64(across) / d, F64(along) / d)
-  prove (p * p + q * q + 1e-4 / (d * d) - 1.0).abs() <= 4.1e-7
-  prove p * p >= 0.0 and q * q >= 0.0
-  prove p * p + q * q <= 1.0 + 4.2e-7
-  prove d * (p * p + q * q) >= d - 0.015
-  part_is_near(across, distance)
-  part_is_near(along, distance)
-  squares_stay_near(d, p * p + q * q, a * a + b * b)
-}
-
-proof fn part_is_near(part: F32, distance: F32) {
-  spec share = part * (1 / distance)
-  spec exact = F64(part) / F64(distance)
-
-  require -8001 <= part <= 8001, 0.0099 <= distance <= 11_400, exact * exact <= 1.0 + 1e-6
-
-  claim -1.001 <= share <= 1.001 and (F64(distance) * F64(share) - F64(part)).abs() <= 0.0011
-  claim (F64(share) * F64(share) - exact * exact).abs() <= exact * exact * 2.6e-7 + 1e-20
-
-  prove -1.0001 <= exact <= 1.0001
-}
-
-proof fn squares_stay_near(d: F64, exact: F64, found: F64) {
-  require 0.009 <= d <= 11_401.0, 0.0 <= exact <= 2.0, 0.0 <= found <= 3.0
-  require found >= exact - 3e-7, d * exact >= d - 0.015
-
-  claim d * found >= d - 0.02
-
-  prove d * (found - exact + 3.1e-7) >= 0.0
 }
 
 // Nothing is farther ahead in some direction than it's away.
@@ -108,8 +51,6 @@ pub proof fn ahead_is_within_length(a: F64, b: F64, across: F64, along: F64) {
 
   (ahead, square) = (a * across + b * along, across * across + along * along)
   prove (a * along - b * across) * (a * along - b * across) >= 0.0
-  prove (1.0 + 1.001e-6 - (a * a + b * b)) * square >= 0.0
-  prove ahead * ahead <= square * (1.0 + 1.01e-6) + 1e-6
   root_is_no_less(ahead, square)
 }
 
@@ -119,10 +60,6 @@ proof fn root_is_no_less(number: F64, square: F64) {
     number * number <= square * (1.0 + 1.01e-6) + 1e-6
 
   claim number <= square.sqrt() + 0.006
-
-  if number > square.sqrt() + 0.006 {
-    prove number * number >= (square.sqrt() + 0.006) * (square.sqrt() + 0.006)
-  }
 }
 
 pub proof fn near_ways_are_as_long(
@@ -154,9 +91,6 @@ proof fn near_square(number: F64, other: F64, most: F64, error: F64) {
   require other <= most + 1e-9, number <= other + 1.001 * error
 
   claim number * number <= other * other + 2.01 * error * most + 1.1 * error * error
-
-  prove number * number <= (other + 1.001 * error) * (other + 1.001 * error)
-  prove error * other <= error * (most + 1e-9)
 }
 
 proof fn plane_is_near(d: F64, a: F64, b: F64, u: F64, v: F64, across: F64, along: F64) {
@@ -195,9 +129,6 @@ proof fn bulge_is_enough(d: F64, a: F64, b: F64, u: F64, v: F64) {
   claim real <= d + a * u + b * v + (u * u + v * v) / (2.0 * d) + 0.007
 
   square = (d * a + u) * (d * a + u) + (d * b + v) * (d * b + v)
-  prove d * d * (1.0 + 1.001e-6 - (a * a + b * b)) >= 0.0
-  prove 0.0 <= square <= 6e8
-  prove square <= d * d * (1.0 + 1.01e-6) + 2.0 * d * (a * u + b * v) + (u * u + v * v) + 1e-6
   root_is_below_the_mean(square, d, a * u + b * v, u * u + v * v)
 }
 
@@ -210,9 +141,7 @@ proof fn root_is_below_the_mean(square: F64, d: F64, ahead: F64, spread: F64) {
 
   claim square.sqrt() <= d + ahead + spread / (2.0 * d) + 0.0065
 
-  prove (square.sqrt() - d) * (square.sqrt() - d) >= 0.0
   prove square.sqrt() <= (square + d * d) / (2.0 * d) * (1.0 + 1e-14) + 1e-6
-  prove square / (2.0 * d) <= d * (0.5 + 5.1e-7) + ahead + spread / (2.0 * d) + 1e-4
 }
 
 // A length that's clearly more or less than a whole number has a square that is too.
@@ -225,11 +154,8 @@ pub proof fn length_decides(across: Int, along: Int, range: Int) {
   claim if real <= F64(range) - 0.001 { across * across + along * along <= range * range }
 
   (square, limit) = (F64(across) * F64(across) + F64(along) * F64(along), F64(range) * F64(range))
-  prove 0.0 <= square <= 2e8
-  root_decides(square, F64(range))
   arcs.square_converts(across)
   arcs.square_converts(along)
-  arcs.square_converts(range)
   wholes_follow(
     across * across,
     along * along,
@@ -238,13 +164,6 @@ pub proof fn length_decides(across: Int, along: Int, range: Int) {
     F64(along) * F64(along),
     limit,
   )
-}
-
-proof fn root_decides(square: F64, range: F64) {
-  require 0.0 <= square <= 2e8, 0.0 <= range <= 36_000.0
-
-  claim if square.sqrt() >= range + 0.001 { square >= range * range * (1.0 + 1e-9) + 1e-7 }
-  claim if square.sqrt() <= range - 0.001 { square <= range * range }
 }
 
 proof fn wholes_follow(a: Int, b: Int, limit: Int, near_a: F64, near_b: F64, near_limit: F64) {
@@ -265,8 +184,6 @@ proof fn ahead_in_numbers(d: F64, a: F64, b: F64, u: F64, v: F64, across: F64, a
     (along - (d * b + v)).abs() <= 0.0032
 
   claim d + a * u + b * v <= a * across + b * along + 0.03
-
-  prove a * (across - (d * a + u)) >= -0.0033 and b * (along - (d * b + v)) >= -0.0033
 }
 
 pub proof fn halves_are_near(size: i32, twice: Int) {
@@ -274,6 +191,4 @@ pub proof fn halves_are_near(size: i32, twice: Int) {
 
   claim -4001.0 <= F64(twice) / 2.0 <= 4001.0 and 0 <= F32(size) / 2 <= 4001
   claim (F64(twice) / 2.0).abs() <= F64(F32(size) / 2) * (1.0 + 1.3e-7) + 1e-20
-
-  cases size == 0
 }

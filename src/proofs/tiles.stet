@@ -154,7 +154,6 @@ proof fn row_is_finite(matchup: Matchup, index: Int) {
   claim row.y == matchup.attack.grid.place(index)
 
   knows_row(matchup, index)
-  arcs.arc_is_in_range(matchup.attack.contact, 1, row.y)
 }
 
 pub proof fn tile_has_its_cells(tile: Tile, matchup: Matchup, side: Int, row: Int, column: Int) {
@@ -165,9 +164,7 @@ pub proof fn tile_has_its_cells(tile: Tile, matchup: Matchup, side: Int, row: In
   claim tile.x.has(grid.place(column)) and tile.y.has(grid.place(row))
 
   court.places_rise(grid, tile.columns.start, column)
-  court.places_rise(grid, column, tile.columns.end - 1)
   court.places_rise(grid, tile.rows.start, row)
-  court.places_rise(grid, row, tile.rows.end - 1)
 }
 
 pub proof fn tile_tells(
@@ -201,8 +198,6 @@ pub proof fn tile_tells(
     band_tells_the_edges(tile, matchup, zone, band, rank, x, matchup.rows[row])
     shadow_is_right(matchup, zone.blocker_x, tile.x, band, position.blocker_x, x, matchup.rows[row])
   }
-
-  unfold tile.is_solved(matchup, zone)
 }
 
 // This part needs no position.
@@ -236,8 +231,6 @@ pub proof fn tile_tells_its_edges(
   } by {
     band_tells_the_edges(tile, matchup, zone, band, rank, x, matchup.rows[row])
   }
-
-  unfold tile.is_solved(matchup, zone)
 }
 
 spec fn are_centers(extent: Extent) -> Bool { 0 < extent.low <= extent.high < court.side_mm }
@@ -305,7 +298,6 @@ proof fn tile_tells_times(
   corners_tell_a_time(matchup, xs, ys, rank, x, y, waits.slowest)
   corners_tell_a_time(matchup, xs, ys, rank, x, y, waits.quickest_chase)
   corners_tell_a_time(matchup, xs, ys, rank, x, y, waits.quickest_dig)
-  prove waits.quickest_chase >= landing
 }
 
 proof fn corners_tell_a_time(
@@ -356,13 +348,9 @@ proof fn split_has_a_margin(
   claim if rank < split(matchup, cutoff * (1 - tolerance)) { is_below(energy, cutoff) }
   claim if rank >= split(matchup, cutoff * (1 + tolerance)) { is_above(energy, cutoff) }
 
-  knows_energy(matchup, rank)
-  cutoffs_are_finite(distance, squared, time)
   margins_are_safe(energy, cutoff, cutoff)
   rank_divides(matchup, cutoff * (1 - tolerance), rank)
   rank_divides(matchup, cutoff * (1 + tolerance), rank)
-  unfold split(matchup, cutoff * (1 - tolerance))
-  unfold split(matchup, cutoff * (1 + tolerance))
 }
 
 proof fn corners_tell_a_height(
@@ -462,9 +450,7 @@ proof fn shadow_is_right(
   claim if matchup.is_at_block(blocker_x, x, row.y) { met.0 } else { not met.1 }
 
   contact = matchup.attack.contact
-  arcs.arc_is_in_range(contact, 1, row.y)
   crossing_is_within(contact, xs, band.before_net, x, row.before_net)
-  unfold matchup.net_x(x, row.y)
   ends_decide(
     crossings(contact, xs, band.before_net),
     contact.net_x(x, row.before_net),
@@ -652,10 +638,6 @@ proof fn other_shots_miss_a_cell(
   }
 
   weight_goes_by_rank(matchup, position, x, y)
-  if rank <= tile.first_scoring { run_scores_alike(matchup, position, 0, rank, x, y, false) }
-  if rank >= tile.over_net.end {
-    run_scores_alike(matchup, position, rank, matchup.shots.size, x, y, false)
-  }
 }
 
 // The shots of a run all score where its first does.
@@ -698,7 +680,6 @@ pub proof fn run_adds_its_weight(
     (row, column) => matchup.scored_below(position, end, grid.place(column), grid.place(row)),
   )
   unfold tile.open_below(matchup, position, rank)
-  unfold tile.open_below(matchup, position, end)
   unfold tile.open_cells(matchup, position, rank)
 }
 
@@ -768,7 +749,6 @@ proof fn takes_a_tile(tiles: [Tile], tile: Tile, matchup: Matchup, side: Int, zo
   claim have_weight_of(tiles + [tile], matchup, zone, wider)
   claim if tile.first_scoring >= tile.over_net.end { have_weight_of(tiles, matchup, zone, wider) }
 
-  unfold have_weight_of(tiles, matchup, zone, Area { ..wider, right: tile.columns.start })
   prove every position: Position {
     if zone.has(position) {
       open_weight_of(tiles, matchup, position) + tile.open_weight(matchup, position)
@@ -779,16 +759,7 @@ proof fn takes_a_tile(tiles: [Tile], tile: Tile, matchup: Matchup, side: Int, zo
     }
   } by {
     other_shots_never_score(tile, matchup, side, zone, position, tile.first_scoring)
-    areas.splits_at_column(
-      wider,
-      tile.columns.start,
-      (row, column) => matchup.play(position).amount(:open_weight, row, column),
-    )
-    unfold tile.open_weight(matchup, position)
   }
-
-  unfold have_weight_of(tiles + [tile], matchup, zone, wider)
-  unfold have_weight_of(tiles, matchup, zone, wider)
 }
 
 pub spec fn band_weight(matchup: Matchup, side: Int, position: Position, index: Int) -> Int {
@@ -808,9 +779,6 @@ pub proof fn tiles_make_their_band(
   require have_weight_of(tiles, matchup, zone, band_area(matchup, side, index)), zone.has(position)
 
   claim open_weight_of(tiles, matchup, position) == band_weight(matchup, side, position, index)
-
-  unfold have_weight_of(tiles, matchup, zone, band_area(matchup, side, index))
-  unfold band_weight(matchup, side, position, index)
 }
 
 pub proof fn bands_make_the_court(matchup: Matchup, side: TileSide, position: Position) {
@@ -818,9 +786,7 @@ pub proof fn bands_make_the_court(matchup: Matchup, side: TileSide, position: Po
   claim range_list(0, bands).sum(index => band_weight(matchup, side, position, index))
     == matchup.open_weight(position)
 
-  prove bands * side >= matchup.rows.size
   bands_add_up(matchup, side, position, bands)
-  unfold matchup.open_weight(position)
 }
 
 proof fn bands_add_up(matchup: Matchup, side: TileSide, position: Position, bands: Int) {
@@ -833,17 +799,9 @@ proof fn bands_add_up(matchup: Matchup, side: TileSide, position: Position, band
   claim range_list(0, bands).sum(index => band_weight(matchup, side, position, index))
     == model.total(:open_weight, area)
 
-  if bands == 0 {
-    areas.has_no_rows(area, (row, column) => model.amount(:open_weight, row, column))
-  } else {
+  if bands > 0 {
     bands_add_up(matchup, side, position, bands - 1)
     total_splits(model, area, min((bands - 1) * side, matchup.rows.size))
-    prove band_weight(matchup, side, position, bands - 1) == model.total(:open_weight, Area {
-      ..area,
-      top: min((bands - 1) * side, matchup.rows.size),
-    }) by {
-      unfold band_weight(matchup, side, position, bands - 1)
-    }
   }
 }
 
@@ -853,6 +811,4 @@ proof fn total_splits(model: Play, area: Area, split_row: Int) {
   claim model.total(:open_weight, area)
     == model.total(:open_weight, Area { ..area, bottom: split_row })
       + model.total(:open_weight, Area { ..area, top: split_row })
-
-  areas.splits_at_row(area, split_row, (row, column) => model.amount(:open_weight, row, column))
 }

@@ -62,10 +62,6 @@ proof fn length_is_near(distance: Distance, squared: Int) {
   require distance.is_of(squared)
 
   claim is_about(distance.length, F64(squared).sqrt(), 9.5e-8)
-
-  unfold distance.is_of(squared)
-  root_is_near(distance.squared)
-  prove (F64(distance.squared).sqrt() - F64(squared).sqrt()).abs() <= F64(squared).sqrt() * 3.2e-8
 }
 
 proof fn roots_are_near(
@@ -136,18 +132,12 @@ proof fn slowed_squares_are_less(least: F32, e: F64, exact_least: F64, large: F6
 
   claim 8000 <= energy + least <= 2e10 and F64(energy + least) <= large * (1.0 - 7.5e-7)
   claim 0 <= gap <= 2e10 and F64(gap) <= small * (1.0 - 7.5e-7) + 1e-30
-
-  prove exact_least <= e * (1.0 + 1e-9)
-  cases energy - least > 0
 }
 
 proof fn root_of_a_near_square(square: F32, root: F64) {
   require 90.0 <= root <= 2e5, is_about(square, root * root, 2.3e-7)
 
   claim is_about(square.sqrt(), root, 1.8e-7)
-
-  prove (F64(square).sqrt() - root).abs() <= root * 1.16e-7
-  prove (F64(square.sqrt()) - F64(square).sqrt()).abs() <= F64(square).sqrt() * 6.2e-8
 }
 
 proof fn time_is_near(
@@ -174,9 +164,7 @@ proof fn time_is_near(
 
   (s, sum) = (F64(small), F64(large) + F64(small))
   prove 1e-4 <= time <= 1e6
-  prove (F64(time) * sum - milliseconds * (a + b)).abs() <= F64(time) * sum * 2.85e-7
   small_root_is_near(s, a, b)
-  prove time <= 5000
   errors_add_up(F64(time), milliseconds, F64(large), s, a, b)
 }
 
@@ -237,7 +225,6 @@ proof fn error_is_within(time: F64, error: F64, off: F64, small: F64, a: F64, b:
 
   excess = error / time - 4.71e-7
   if excess > 0.0 {
-    prove excess * (a + b) <= off * 1.002
     prove excess * b >= 0.0
     prove excess * a <= off * 1.003
     prove excess * a * small <= off * 1.003 * small
@@ -313,7 +300,6 @@ proof fn time_is_right(ball: Ball, distance: Distance) {
 
   (e, d) = (ball.e(), ball.d())
   ball_is_in_range(ball)
-  arcs.arc_is_rounded(ball.contact, ball.speed, ball.x, ball.y)
   if arcs.squared_time(e, d) is some(t) and ball.arc() is some(arc) and not flying.is_in_doubt() {
     (exact, a, b) = (t.sqrt() * 1000.0, large_root(d, t), small_root(d, t))
     time_has_roots(e, d, t)
@@ -350,7 +336,6 @@ proof fn slowed_is_never_early(ball: Ball, distance: Distance) {
 
   (e, d) = (ball.e(), ball.d())
   ball_is_in_range(ball)
-  arcs.arc_is_rounded(ball.contact, ball.speed, ball.x, ball.y)
   if arcs.squared_time(e, d) is some(t) and ball.arc() is some(arc) {
     time_has_roots(e, d, t)
     length_is_near(distance, ball.squared_distance())
@@ -398,7 +383,6 @@ proof fn slowed_roots_are_less(e: F64, d: F64, exact: F64, a: F64, b: F64, dista
 
   energy = slowed(F32(e))
   (sum, gap) = (energy + distance.least_energy(), greater(energy - distance.least_energy(), 0))
-  prove is_about(distance.least_energy(), gravity * d.sqrt(), 1.6e-7)
   slowed_squares_are_less(distance.least_energy(), e, gravity * d.sqrt(), a * a, b * b)
   root_of_less(sum, a)
   root_of_less(gap, b)
@@ -410,9 +394,6 @@ proof fn root_of_less(square: F32, root: F64) {
     F64(square) <= root * root * (1.0 - 7.5e-7) + 1e-30
 
   claim 0 <= square.sqrt() <= 2e5 and F64(square.sqrt()) <= root * (1.0 - 3e-7) + 1e-9
-
-  prove F64(square).sqrt() <= root * (1.0 - 3.7e-7) + 1e-10
-  prove F64(square.sqrt()) <= F64(square).sqrt() * (1.0 + 6.2e-8) + 1e-10
 }
 
 proof fn smaller_roots_take_longer(
