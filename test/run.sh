@@ -13,3 +13,11 @@ code=0
 "$PROGRAM" --blocker 9 2> err || code=$?
 test "$code" = 2
 grep -q 'from 0 to 8 m' err
+
+# Whatever it was asked to print, output that's lost is reported, and exits with 1.
+for arguments in "--cell 1" --help -h; do
+  code=0
+  "$PROGRAM" $arguments > /dev/full 2> err || code=$?
+  test "$code" = 1
+  grep -q 'open-sand: output was lost' err
+done
