@@ -124,12 +124,20 @@ fn advice(attack: Attack, team: Team, candidates: Candidates, palette: ColorSupp
   sections.join("\n")
 }
 
-fn main() -> u8 {
-  options = cli.read<Options>("open-sand") catch e { return cli.report(e) }
-  text = advice(options.attack(), options.team(), options.candidates(), terminal.palette(:output))
+// Returns the exit code.
+fn print(text: Str) -> u8 {
   io.with_stdout(add => add(text)) catch e {
     return io.report(1, "open-sand: output was lost: {e}")
   }
 
   0
+}
+
+fn main() -> u8 {
+  options = cli.read<Options>("open-sand", prints_help: false) catch e {
+    if e.reason is not :help { return cli.report(e) }
+    return print(e.help.map(line => "{line}\n").join(""))
+  }
+
+  print(advice(options.attack(), options.team(), options.candidates(), terminal.palette(:output)))
 }
