@@ -108,10 +108,12 @@ fn advice(attack: Attack, team: Team, candidates: Candidates, palette: ColorSupp
       and picture.draw(position: named) called
   }
 
-  claim before report.totals(_, counted, _) {
-    every report.positions(named, _) returned _ {
-      counted.shows(Play { attack, team, position: named })
-    }
+  claim before report.totals(counted_attack, counted, _) {
+    counted_attack == attack
+      and report.positions returned _
+      and every report.positions(named, _) returned _ {
+        counted.shows(Play { attack, team, position: named })
+      }
   }
 
   Recommendation { position, chart } = search.recommend(attack, team, candidates)
