@@ -81,6 +81,10 @@ first. The **weighted open area** counts each open cell by the share of the shot
 and the recommendation is the position with the least. Only the speeds that you give are tried, so
 a map with few of them has bands where a speed in between would go over the block.
 
+The model is simple, and sand that it calls safe may not be. It has no high lobs, the block stays up
+for every ball, and a ball is tested against the net, the antennas and the block only at the moment
+when its center crosses the net. NOTES.md says how much each of these matters.
+
 ## Speed
 On four cores with AVX-512:
 
@@ -97,28 +101,30 @@ drops those that can't match a position that it has already scored (src/pruning.
 rest exactly, so the answer is the one that scoring every position would give.
 
 Little can be dropped when most positions are about as good as the best, as when the players can't
-run, or when one slow shot has nearly all the weight. With `--step 0.01`, such a search can take a
-few seconds.
+run, or when one slow shot has nearly all the weight. With `--step 0.01`, such a search can take
+ten seconds. The time also grows with the number of shots: 10,000 take 3 s on the finest grid.
 
 ## What's proved
 These are proved of the vector code whose results are printed, for any options, and with its rounding
-taken into account. src/play.stet defines the map that they're about, and the long proofs are in
-src/proofs/.
+taken into account. They're about the model above, which src/play.stet defines. The long proofs are
+in src/proofs/.
 
 **One ball** (`solve` in src/arcs.stet, and `Team.outcome` in src/defense.stet)
-- A ball that counts is a real flight at its shot's speed. It lands on its cell, and passes over the
-  net and between the antennas, to the nearest millimeter.
+- A ball that counts is a real flight at its shot's speed. It lands on its cell. As its center
+  crosses the net, it's above the tape and between the antennas, to the nearest millimeter. A steep
+  or angled ball that would clip them just before or after that still counts.
 - No real flight on the flatter arc is left out, unless it's at the very end of its speed's range,
   where the two arcs' times are within 0.01% of each other.
-- A ball is blocked just when it touches the block. Otherwise it's covered just when a player gets to
-  it in time, and open if not.
+- A ball is blocked just when, at that same moment, its underside is below the top of the hands and
+  some of its width is between their ends. Otherwise it's covered just when a player gets to it in
+  time, and open if not.
 
 **The map** (`Chart.new` and the lemmas after it, in src/chart.stet)
 - Making the map always ends, and never fails.
 - Each count is the number of cells of its kind, as the table above has them, so the counts total the
   grid. The open weight adds up, over the cells, the weights of the shots that score there.
-- Each character's shade is that of the worst cell that it touches. So wherever a shot scores, the
-  shade is open.
+- Each character's shade is that of the worst cell that it touches. So if a shot scores at a cell's
+  center, all of that cell is shaded open.
 - With the players in the same places, running faster, reacting or landing sooner, or reaching
   farther never opens a cell, and never adds to the open weight.
 

@@ -87,7 +87,7 @@ pub fn solve(contact: Contact, speed: ShotSpeed, net: Height, x: Coordinate, y: 
   arc = try flat_arc(contact, speed, x, y)
   net_x = contact.net_x(x, contact.share_before_net(y))
 
-  // The whole ball has to pass over the tape and between the antennas.
+  // As it crosses the net, the whole ball has to be above the tape and between the antennas.
   if arc.net_height < net.units or not is_between_antennas(net_x) { return none }
   Flight { x, y, time: arc.time, net_x, net_height: arc.net_height }
 }
