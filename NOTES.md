@@ -1,43 +1,38 @@
 # Notes
 
 ## Open questions
-The figures are for the defaults unless options are given, with the players kept where they're
-recommended today. The default map has 6,838 open cells, and a weighted open area of 3.41 m².
-
-- **What weights the open area?** SPEC.md doesn't say. Here each shot has a weight, which is how
-  often the attacker hits it, and an open cell counts by the share of the shots that score there.
-  No part of the court is worth more than another.
-- **Does "a faster defender never opens a cell" hold across recommendations?** It's taken to mean
-  that the players stand where they stood. A faster pair may be told to stand somewhere else, and
-  so give up different cells, but never more weighted area.
-- **Which arc does a shot take?** Two arcs of one speed land on a spot. Only the flatter is used,
-  since the other is mostly a sky ball, which would make nearly every cell reachable. But some are
-  ordinary lobs over the block, which rule 4 then misses: 301 cells that are drawn blocked are open
-  to them. With `--contact-x 4 --off-net 0.5 --height 2.6`, they'd raise 0.05 m² to 0.43 m².
-- **Should the speeds between the given ones count?** Here they don't. With a shot at every 0.1 m/s
-  from 4.5 to 20, there are 11,700 open cells, and 1,566 blocked in place of 5,386. The weighted
-  area hardly moves, to 3.49 m².
-- **Should the ball be a sphere all along its flight?** Here it's a square that's tested once, as its
-  center crosses the net, which keeps rule 5 only at that moment. A sphere would clip the tape, an
-  antenna or the hands on its way to 756 of the open cells, and slip past the hands to 58 blocked
-  ones, for 2.73 m². With `--off-net 0 --height 3.2 --shot 20`, a ball that's hit straight down
-  through the tape scores. A sphere would also land when its underside does, and not its center.
-  That alone opens 855 cells and closes 157, for 3.88 m². The two changes together give 3.08 m².
-- **Can a blocker who has landed still block?** Here they can: `--landing` only delays their chase.
-  With `--contact-x 4 --off-net 3`, 163 cells are drawn blocked though a ball that crosses after the
-  landing would score there. If the block ended then, landing sooner could open a cell.
-- **Does the blocker chase balls too?** Here they do, once they've landed, with the same reach,
-  reaction and running speed as the defender.
+None.
 
 ## Rules that must always hold
+For a sheet, the attacker's shots are those of all its lines, each hit from its own line's contact.
+
 1. Every cell is exactly one of unreachable, blocked, covered or open, and the counts total the grid.
-2. A faster defender never opens a cell.
+2. A faster defender never opens a cell, if the players stand where they stood.
 3. The recommended position leaves no more weighted open area than any other position tried.
-4. I'm never told that sand is safe when one of the attacker's shots scores there.
-5. No shot counts that falls short, hits the net or passes outside an antenna.
+4. I'm never told that sand is safe when one of the attacker's shots scores there. A shot is one
+   given speed, on the flatter arc.
+5. No shot counts that falls short, or that's in the net or outside an antenna as its center crosses.
 6. The picture and the numbers are those of the position that's printed with them.
+7. A set's own best never leaves it more open than the shared position does.
+8. Reordering a sheet's lines changes only the order of the rows.
 
 ## Other rules
+The figures are for the defaults unless options are given, with the players kept where they're
+recommended. The default map has 6,838 open cells, and a weighted open area of 3.41 m².
+
+- An open cell counts by the share of the weight that scores there. No part of the court is worth
+  more than another.
+- A faster pair may be told to stand somewhere else, and so give up different cells, but never more
+  weighted area.
+- The higher arc isn't a shot, even where it's an ordinary lob over the block. Such lobs would open
+  301 cells that are drawn blocked.
+- Nor are the speeds between the given ones. With a shot at every 0.1 m/s from 4.5 to 20, there are
+  11,700 open cells, though the weighted area is only 3.49 m².
+- The net, the antennas and the block are tested once, as the ball's center crosses, so a steep ball
+  can clip the tape and score. A sphere all along its flight would leave 3.08 m².
+- The block stays up for every ball, and `--landing` only delays the blocker's chase. With
+  `--contact-x 4 --off-net 3`, 163 cells are drawn blocked though the ball crosses after the landing.
+- Once they've landed, the blocker chases balls with the defender's reach, reaction and speed.
 - The ball has a radius of 10.5 cm. README.md says how it's tested against the net and the block.
   Nothing goes off the hands. A ball lands when its center gets to the sand.
 - A cell is judged by its center alone, so a coarse `--cell` can miss open sand.
@@ -48,11 +43,17 @@ recommended today. The default map has 6,838 open cells, and a weighted open are
   across and along the court, from 0. So the right sideline and the end line are tried only if the
   step divides 8 m. The two don't get in each other's way.
 - A position counts as tried whether it's scored, or shown by a bound to be worse than another.
-- Among equally good positions, the blocker is nearest the attacker, and then the defender nearest
-  the middle of the court. After that, the defender nearer the net wins, and then the leftmost.
+- Among equally good positions, the blocker is nearest the mean X of the shots, by weight, rounded
+  down to a millimeter. Then the defender is nearest the middle of the court. After that, the
+  defender nearer the net wins, and then the leftmost. A set's own best goes by its own shots.
 - The picture is always 64 by 32 characters. Each shows the worst of the cells that it touches, so
-  it can show a little more open sand than the counts do. The D hides what's under it.
-- There can be at most a million shots.
+  it can show a little more open sand than the counts do. The D hides what's under it. Lines of a
+  sheet whose Xs are in the same column share one A.
+- There can be at most a million shots, on the command line or in a whole sheet.
+- A sheet is refused at the first line that's bad or that takes it over a limit, and the message
+  names that line. A comment can hold any bytes, and a byte-order mark at the start is skipped.
+- `--sheet` is refused with `--contact-x`, `--off-net` or `--height` even at its default value.
+- Each row's share and areas are rounded by themselves, so the shares may not total 100%.
 - Numbers have at most three decimal places, and ranges far wider than real play, so that they fit
   the vector lanes. One outside its range is refused with exit code 2, and lost output exits with 1.
   A closed pipe ends the program quietly, with 141.
