@@ -1,14 +1,16 @@
 // Maps the court for one position, in vector loops, and keeps only what's shown of the map.
 //
 // For every cell, the arc is solved for the speeds that fall short, that a player gets to, and that
-// clear the net and the block. The shots that score are those between these cutoffs.
-part proofs/chart, proofs/bands
+// clear the net and the block. The shots that score are those between these cutoffs. That's done
+// for each of a sheet's attacks in turn, and their cells are laid over each other.
+part proofs/chart, proofs/layers, proofs/bands
 
 import masks { Lane16 }
 import parallel
 import ./arcs { NetX }
 import ./areas { Area }
-import ./attack { Attack, max_total_weight }
+import ./attack { max_total_weight }
+import ./contest { Contest }
 import ./court { Center, Grid }
 import ./defense { Position, Sand, Team }
 import ./lanes { Centers, Floats, Integers, floats, greater, integers, lane_count, lesser, zeros }
@@ -20,7 +22,9 @@ import ./matchup {
   weight_goes_by_rank, weights_rise,
 }
 import ./picture { Shade }
-import ./play { Measure, Play, total_is_bounded, weight_is_in_open_cells }
+import ./play { Play, weight_is_in_open_cells }
+import ./series { Measure, Series }
+import ./sheet { Sheet }
 import ./survey
 
 pub data Chart {
@@ -29,24 +33,24 @@ pub data Chart {
   shades: List<List<Shade>>,  // The picture's characters, row by row.
 }
 
-pub fn Chart.new(attack: Attack, team: Team, position: Position) -> Chart {
-  spec model = Play { attack, team, position }
+pub fn Chart.new(sheet: Sheet, team: Team, position: Position) -> Chart {
+  spec model = Series { sheet, team, position }
   claim never panics
   claim terminates
   claim result.shows(model)
 
-  matchup = Matchup(attack, team)
-  bands = parallel.filled_by(picture.rows, row => chart_band(matchup, position, row))
+  contest = Contest(sheet, team)
+  bands = parallel.filled_by(picture.rows, row => chart_band(contest, position, row))
   var totals = Totals {}
   proof no_rows_total_nothing(model)
   for row, band in bands {
-    invariant totals.are_of(model, rows_between(model, 0, rows_above(attack.grid, row)))
+    invariant totals.are_of(model, rows_between(model, 0, rows_above(sheet.grid, row)))
 
-    proof bands_follow_on(attack.grid, row)
+    proof bands_follow_on(sheet.grid, row)
     totals = totals.above(band.totals, proof_only(model), proof_only(band_area(model, row)))
   }
 
-  proof bands_follow_on(attack.grid, picture.rows - 1)
+  proof bands_follow_on(sheet.grid, picture.rows - 1)
   proof unfold totals.are_of(model, model.court())
   Chart {
     counts: totals.counts,
@@ -55,38 +59,38 @@ pub fn Chart.new(attack: Attack, team: Team, position: Position) -> Chart {
   }
 }
 
-pub spec fn Chart.shows(self, model: Play) -> Bool {
+pub spec fn Chart.shows(self, model: Series) -> Bool {
   (every sand: Sand { @counts[Int(sand)] == model.count(sand) })
     and @open_weight == model.open_weight()
     and is_picture_of(@shades, model)
 }
 
-pub spec fn is_picture_of(shades: [List<Shade>], model: Play) -> Bool {
+pub spec fn is_picture_of(shades: [List<Shade>], model: Series) -> Bool {
   shades.size == picture.rows
     and every row in 0..picture.rows { are_shades_of(shades[row], model, row) }
 }
 
 // Each character shows the worst of the cells that it touches.
-spec fn are_shades_of(shades: [Shade], model: Play, row: Int) -> Bool {
+spec fn are_shades_of(shades: [Shade], model: Series, row: Int) -> Bool {
   0 <= row < picture.rows
     and shades.size == picture.columns
     and every column in 0..picture.columns {
-      model.has_worst(picture.area_under(model.attack.grid, row, column), Int(shades[column]))
+      model.has_worst(picture.area_under(model.sheet.grid, row, column), Int(shades[column]))
     }
 }
 
-pub proof fn counts_total_the_grid(attack: Attack, team: Team, position: Position) {
-  claim Chart(attack, team, position).counts.sum() == attack.grid.cell_count()
+pub proof fn counts_total_the_grid(sheet: Sheet, team: Team, position: Position) {
+  claim Chart(sheet, team, position).counts.sum() == sheet.grid.cell_count()
 
-  (model, counts) = (Play { attack, team, position }, Chart(attack, team, position).counts)
+  (model, counts) = (Series { sheet, team, position }, Chart(sheet, team, position).counts)
   prove counts
     == [model.count(:unreachable), model.count(:blocked), model.count(:covered), model.count(:open)]
-  play.counts_total_the_grid(model)
+  series.counts_total_the_grid(model)
 }
 
-pub proof fn faster_opens_nothing(attack: Attack, faster: Team, slower: Team, position: Position) {
-  spec after = Chart(attack, faster, position)
-  spec before = Chart(attack, slower, position)
+pub proof fn faster_opens_nothing(sheet: Sheet, faster: Team, slower: Team, position: Position) {
+  spec after = Chart(sheet, faster, position)
+  spec before = Chart(sheet, slower, position)
 
   require defense.is_no_slower(faster, slower)
 
@@ -100,42 +104,44 @@ pub proof fn faster_opens_nothing(attack: Attack, faster: Team, slower: Team, po
     }
   } by {
     faster_opens_no_character(
-      Play { attack, team: slower, position },
+      Series { sheet, team: slower, position },
       faster,
-      picture.area_under(attack.grid, row, column),
+      picture.area_under(sheet.grid, row, column),
       Int(before.shades[row][column]),
       Int(after.shades[row][column]),
     )
   }
 
-  faster_totals_less(Play { attack, team: slower, position }, faster, :cells_of(:open))
-  faster_totals_less(Play { attack, team: slower, position }, faster, :open_weight)
+  faster_totals_less(Series { sheet, team: slower, position }, faster, :cells_of(:open))
+  faster_totals_less(Series { sheet, team: slower, position }, faster, :open_weight)
 }
 
 // Wherever on the court a point is, if a shot scores in its cell then its character is drawn open.
-pub proof fn no_score_is_hidden(attack: Attack, team: Team, position: Position, x: Size, y: Size) {
-  spec grid = attack.grid
+pub proof fn no_score_is_hidden(sheet: Sheet, team: Team, position: Position, x: Size, y: Size) {
+  spec grid = sheet.grid
 
   require x < court.side_mm, y < court.side_mm
 
-  claim every shot in attack.shots {
-    flight = arcs.solve(
-      attack.contact,
-      shot.speed,
-      attack.net,
-      grid.place(x / grid.cell_size.units),
-      grid.place(y / grid.cell_size.units),
-    )
-    if team.outcome(position, flight) is :open {
-      Chart(attack, team, position).shades[y / picture.row_mm][x / picture.column_mm] is :open
-        | :wide_open
+  claim every attack in sheet.attacks {
+    every shot in attack.shots {
+      flight = arcs.solve(
+        attack.contact,
+        shot.speed,
+        attack.net,
+        grid.place(x / grid.cell_size.units),
+        grid.place(y / grid.cell_size.units),
+      )
+      if team.outcome(position, flight) is :open {
+        Chart(sheet, team, position).shades[y / picture.row_mm][x / picture.column_mm] is :open
+          | :wide_open
+      }
     }
   } by {
     (model, row, column) =
-      (Play { attack, team, position }, y / grid.cell_size.units, x / grid.cell_size.units)
-    shade = Chart(attack, team, position).shades[y / picture.row_mm][x / picture.column_mm]
+      (Series { sheet, team, position }, y / grid.cell_size.units, x / grid.cell_size.units)
+    shade = Chart(sheet, team, position).shades[y / picture.row_mm][x / picture.column_mm]
     point_is_under_its_character(grid, x, y)
-    unfold model.fate(shot, grid.place(column), grid.place(row))
+    unfold model.play(attack).fate(shot, grid.place(column), grid.place(row))
     worst_is_no_better(
       model,
       picture.area_under(grid, y / picture.row_mm, x / picture.column_mm),
@@ -149,7 +155,7 @@ pub proof fn no_score_is_hidden(attack: Attack, team: Team, position: Position, 
 data Totals { counts: [Int; 4] = [0; 4], open_weight: Int = 0 }
 
 // Adds the totals of the rows just below these.
-fn Totals.above(self, below: Totals, model: ProofOnly<Play>, area: ProofOnly<Area>) -> Totals {
+fn Totals.above(self, below: Totals, model: ProofOnly<Series>, area: ProofOnly<Area>) -> Totals {
   proved require is_on_a_grid(area),
     below.are_of(model, area),
     @are_of(model, Area { ..area, top: 0, bottom: area.top })
@@ -167,18 +173,18 @@ fn Totals.above(self, below: Totals, model: ProofOnly<Play>, area: ProofOnly<Are
 data Band { totals: Totals, shades: List<Shade> }
 
 // Charts a band in strips that are a vector wide.
-simd fn chart_band(matchup: Matchup, position: Position, picture_row: Size) -> Band {
-  spec model = matchup.play(position)
+simd fn chart_band(contest: Contest, position: Position, picture_row: Size) -> Band {
+  spec model = contest.series(position)
   require picture_row < picture.rows
 
   claim never panics
   claim result.totals.are_of(model, band_area(model, picture_row))
   claim are_shades_of(result.shades, model, picture_row)
 
-  (grid, per_side) = (matchup.attack.grid, matchup.rows.size)
+  (grid, per_side) = (contest.sheet.grid, contest.sheet.grid.cells_per_side())
   (top, bottom) = picture.cells_under_row(grid, picture_row)
   first_counted = rows_above(grid, picture_row)
-  proof knows_weight(matchup, matchup.shots.size)
+  proof sheet.weight_is_bounded(contest.sheet)
 
   var totals = Totals {}, strip = List.filled(bottom - top, Cells {}), worst = List<i32>()
   for vector in 0..per_side.ceil_div(lane_count) {
@@ -193,8 +199,8 @@ simd fn chart_band(matchup: Matchup, position: Position, picture_row: Size) -> B
     left = vector * lane_count
     width = min(per_side - left, lane_count)
     spec area = Area { top, bottom, left, right: left + width }
-    map_strip(matchup, position, top, left, edit strip)
-    worst.extend(worst_shades(strip, matchup.total_weight(), proof_only(model), proof_only(area)))
+    map_attacks(contest, position, top, left, edit strip)
+    worst.extend(worst_shades(strip, contest.total_weight, proof_only(model), proof_only(area)))
     totals.add_strip(
       strip[first_counted - top..],
       width,
@@ -229,7 +235,7 @@ inline fn worst_among(
   levels: [i32],
   left: Size,
   right: Size,
-  model: ProofOnly<Play>,
+  model: ProofOnly<Series>,
   area: ProofOnly<Area>,
 ) -> Shade {
   proved require left == area.left, right == area.right, left <= right <= levels.size
@@ -250,6 +256,37 @@ inline fn worst_among(
 }
 
 // Maps the rows from `top` on, in the columns from `left` on.
+inline fn map_attacks(
+  contest: Contest,
+  position: Position,
+  top: Size,
+  left: Size,
+  edit strip: [Cells],
+) {
+  spec model = contest.series(position)
+  spec per_side = contest.sheet.grid.cells_per_side()
+  proved require top + strip.size <= per_side, left < per_side
+
+  claim every index, cells in strip { cells.show(model, top + index, left) }
+
+  map_strip(contest.matchups[0], position, top, left, edit strip)
+  if contest.matchups.size == 1 { return }
+  var layer = List.filled(strip.size, Cells {})
+  for line in 1..contest.matchups.size {
+    invariant layer.size == strip.size
+    invariant every index, cells in strip { cells.show_first(model, line, top + index, left) }
+
+    map_strip(contest.matchups[line], position, top, left, edit layer)
+    for index, edit cells in strip { cells.overlay(layer[index]) }
+  }
+}
+
+inline fn Cells.overlay(edit self, other: Cells) {
+  @sand = integers(k => max(@sand[k], other.sand[k]))
+  for k in 0..lane_count { @weights[k] += other.weights[k] }
+}
+
+// The same for one attack.
 inline fn map_strip(
   matchup: Matchup,
   position: Position,
@@ -288,14 +325,20 @@ inline fn map_strip(
 inline fn worst_shades(
   strip: [Cells],
   total_weight: Int,
-  model: ProofOnly<Play>,
+  model: ProofOnly<Series>,
   area: ProofOnly<Area>,
 ) -> Integers {
   proved require is_strip(strip, model, area), 0 <= total_weight <= max_total_weight
-  proved require total_weight == model.attack.shots.sum(shot => shot.weight)
+  proved require total_weight == model.sheet.weight()
 
   claim every k in 0..lane_count {
-    is_worst_in_column(result[k], model, area.top, area.bottom, column_of(model, area.left, k))
+    is_worst_in_column(
+      result[k],
+      model,
+      area.top,
+      area.bottom,
+      column_of(model.sheet.grid, area.left, k),
+    )
   }
 
   half = max(total_weight.ceil_div(2), 1)
@@ -307,7 +350,7 @@ inline fn worst_shades(
         model,
         area.top,
         area.top + index,
-        column_of(model, area.left, k),
+        column_of(model.sheet.grid, area.left, k),
       )
     }
 
@@ -323,16 +366,16 @@ inline fn worst_shades(
         model,
         area.top,
         area.top + index + 1,
-        column_of(model, area.left, k),
+        column_of(model.sheet.grid, area.left, k),
       )
     } by {
       lane_has_its_cell(cells, model, area.top + index, area.left, k)
-      prove levels[k] == model.level(area.top + index, column_of(model, area.left, k))
+      prove levels[k] == model.level(area.top + index, column_of(model.sheet.grid, area.left, k))
       worst_takes_a_cell(
         model,
         area.top,
         area.top + index,
-        column_of(model, area.left, k),
+        column_of(model.sheet.grid, area.left, k),
         worst[k],
       )
     }
@@ -348,7 +391,7 @@ inline fn Totals.add_strip(
   edit self,
   strip: [Cells],
   width: Size,
-  model: ProofOnly<Play>,
+  model: ProofOnly<Series>,
   area: ProofOnly<Area>,
 ) {
   proved require is_strip(strip, model, area), width == area.right - area.left
@@ -386,12 +429,12 @@ data ColumnSums {
 inline fn ColumnSums.plus(
   self,
   cells: Cells,
-  model: ProofOnly<Play>,
+  model: ProofOnly<Series>,
   area: ProofOnly<Area>,
 ) -> ColumnSums {
   proved require 0 <= area.top <= area.bottom < 800,
     @are_of(model, area),
-    cells.are_at(model, area.bottom, area.left)
+    cells.show(model, area.bottom, area.left)
 
   claim result.are_of(model, Area { ..area, bottom: area.bottom + 1 })
 

@@ -9,9 +9,10 @@ import ./chart { is_picture_of }
 import ./court { CellSize, Coordinate, Grid, Meters, OnCourt }
 import ./defense { BlockWidth, Delay, Reach, RunSpeed, Team }
 import ./picture
-import ./play { Play }
 import ./report
 import ./search { Recommendation }
+import ./series { Series }
+import ./sheet { Sheet }
 import ./stations { Stations, Step }
 
 // A hard hit, a roll shot, a deep looping shot, a cut and a poke.
@@ -95,32 +96,32 @@ fn Options.stations(self, kept_at: OnCourt?) -> Stations {
   Stations.only(Coordinate(place.units))
 }
 
-fn advice(attack: Attack, team: Team, candidates: Candidates, palette: ColorSupport) -> Text {
+fn advice(sheet: Sheet, team: Team, candidates: Candidates, palette: ColorSupport) -> Text {
   // The picture and the numbers are those of the position that's named.
-  claim before picture.draw(drawn_attack, drawn_team, drawn, shades, _) {
-    (drawn_attack, drawn_team) == (attack, team)
-      and is_picture_of(shades, Play { attack, team, position: drawn })
+  claim before picture.draw(drawn_sheet, drawn_team, drawn, shades, _) {
+    (drawn_sheet, drawn_team) == (sheet, team)
+      and is_picture_of(shades, Series { sheet, team, position: drawn })
   }
 
   claim before report.positions(named, _) {
     candidates.has(named)
-      and search.is_best(named, attack, team, candidates)
+      and search.is_best(named, sheet.attacks[0], team, candidates)
       and picture.draw(position: named) called
   }
 
-  claim before report.totals(counted_attack, counted, _) {
-    counted_attack == attack
+  claim before report.totals(counted_sheet, counted, _) {
+    counted_sheet == sheet
       and report.positions returned _
       and every report.positions(named, _) returned _ {
-        counted.shows(Play { attack, team, position: named })
+        counted.shows(Series { sheet, team, position: named })
       }
   }
 
-  Recommendation { position, chart } = search.recommend(attack, team, candidates)
+  Recommendation { position, chart } = search.recommend(sheet.attacks[0], team, candidates)
   sections = [
-    picture.draw(attack, team, position, chart.shades, palette),
+    picture.draw(sheet, team, position, chart.shades, palette),
     report.positions(position, candidates.count()),
-    report.totals(attack, chart, palette),
+    report.totals(sheet, chart, palette),
   ]
 
   sections.join("\n")
@@ -141,5 +142,12 @@ fn main() -> u8 {
     return print(e.help.map(line => "{line}\n").join(""))
   }
 
-  print(advice(options.attack(), options.team(), options.candidates(), terminal.palette(:output)))
+  print(
+    advice(
+      Sheet([options.attack()]),
+      options.team(),
+      options.candidates(),
+      terminal.palette(:output),
+    )
+  )
 }

@@ -2,9 +2,9 @@
 import colors { ColorSupport }
 import extra/tui { Run, Style }
 import ./areas { Area }
-import ./attack { Attack }
 import ./court { Grid, side_mm }
 import ./defense { Position, Sand, Team }
+import ./sheet { Sheet }
 
 // A character is about twice as tall as it's wide, so this looks square.
 pub const columns = 64
@@ -39,16 +39,13 @@ pub fn Shade.mark(self) -> Run {
 }
 
 pub fn draw(
-  attack: Attack,
+  sheet: Sheet,
   team: Team,
   position: Position,
   shades: [List<Shade>],
   palette: ColorSupport,
 ) -> Text {
-  var lines: List<Text> = [
-    attacker_line(attack),
-    tui.format_runs(net_line(team, position), palette),
-  ]
+  var lines: List<Text> = [attacker_line(sheet), tui.format_runs(net_line(team, position), palette)]
   for row in 0..rows {
     var marks = shades[row].map(shade => shade.mark())
     if row == row_at(position.defender_y) { marks[column_at(position.defender_x)] = player("D") }
@@ -98,11 +95,15 @@ fn cells_between(grid: Grid, start_mm: Size, end_mm: Size) -> (Size, Size) {
   (start_mm / size, end_mm.ceil_div(size))
 }
 
+fn attacker_line(sheet: Sheet) -> Text {
+  indents = sheet.attacks.map(attack => attacker_indent(attack.contact.x.units))
+  last = indents.max() else panic("there's an attack")
+  "{margin}{List.filled_by(last + 1, indent => if indents.has(indent) { "A" } else { " " }).join("")}"
+}
+
 // An attacker who's outside the court is drawn above the nearer antenna.
-fn attacker_line(attack: Attack) -> Text {
-  x = attack.contact.x.units
-  indent = if x < 0 { 0 } else if x > side_mm { columns + 1 } else { column_at(x) + 1 }
-  "{margin}{" ".repeat(indent)}A"
+fn attacker_indent(x: Int) -> Int {
+  if x < 0 { 0 } else if x > side_mm { columns + 1 } else { column_at(x) + 1 }
 }
 
 fn net_line(team: Team, position: Position) -> List<Run> {

@@ -1,6 +1,6 @@
 import sim
 import ./arcs { Contact }
-import ./attack { Shot }
+import ./attack { Attack, Shot }
 import ./chart { Chart }
 import ./court { CellSize, Coordinate, Grid }
 import ./samples { any_position, likely_attack, likely_team }
@@ -10,7 +10,8 @@ test "every open cell is drawn open, unless the defender stands on it" (_run: u8
   grid = Grid { cell_size: sim.one_of<CellSize>([0.2, 0.32, 0.5, 1.6, 8]) }
   (attack, team, position) = (likely_attack(grid), likely_team(), any_position())
   survey = Survey(attack, team, position)
-  picture = draw(attack, team, position, Chart(attack, team, position).shades, :plain)
+  picture =
+    draw(Sheet([attack]), team, position, Chart(Sheet([attack]), team, position).shades, :plain)
   lines = picture.lines()
   centers = grid.centers()
   for cell, sand in survey.cells {
@@ -25,10 +26,12 @@ test "every open cell is drawn open, unless the defender stands on it" (_run: u8
 
 test "players on the lines, and an attacker beyond them, stay in the frame" {
   (x, edge, a_at, b_at) = each((arcs.ContactX(-3), Coordinate(0), 4, 5), (11, 8000, 69, 68))
-  attack = Attack(Contact { x, off_net: 1, height: 3 }, [], 2.43, Grid { cell_size: 8 })
+  shots = [Shot { speed: 1, weight: 1 }]
+  attack = Attack(Contact { x, off_net: 1, height: 3 }, shots, 2.43, Grid { cell_size: 8 })
   team = Team { reach: 1, reaction: 0, speed: 0, block_width: 8, block_height: 3, landing: 0 }
   position = Position { blocker_x: edge, defender_x: edge, defender_y: edge }
-  picture = draw(attack, team, position, Chart(attack, team, position).shades, :plain)
+  picture =
+    draw(Sheet([attack]), team, position, Chart(Sheet([attack]), team, position).shades, :plain)
   lines = picture.lines()
   expect lines[0][a_at] == 'A' and lines[1][b_at] == 'B'
   expect lines[if edge == 0 { 2 } else { 33 }][b_at] == 'D'
@@ -41,6 +44,16 @@ test "sand is wide open once half of the weight scores there" {
   shots = [Shot { speed: 8, weight: 3 }, Shot { speed: 1, weight: other_weight }]
   attack = Attack(Contact { x: 4, off_net: 1, height: 3.2 }, shots, 2.43, Grid { cell_size: 8 })
   team = Team { reach: 0, reaction: 0, speed: 0, block_width: 0, block_height: 0, landing: 0 }
-  chart = Chart(attack, team, Position { blocker_x: 0, defender_x: 0, defender_y: 0 })
+  chart = Chart(Sheet([attack]), team, Position { blocker_x: 0, defender_x: 0, defender_y: 0 })
   expect chart.shades[0][0].symbol == symbol
+}
+
+test "each line of a sheet has an A, and those in one column share it" {
+  shots = [Shot { speed: 20, weight: 1 }]
+  xs: List<arcs.ContactX> = [8.4, 0.5, -0.5, 0.6, 4.232]
+  sheet = Sheet(xs.map(x => Attack(Contact { x, off_net: 1, height: 3 }, shots, 2.43, Grid {
+    cell_size: 8,
+  })))
+
+  expect attacker_line(sheet) == "    A    A{" ".repeat(28)}A{" ".repeat(30)}A"
 }

@@ -1,11 +1,11 @@
 // Puts a position and its map into words.
 import colors { ColorSupport }
 import extra/tui
-import ./attack { Attack }
 import ./chart { Chart }
 import ./court { Meters }
 import ./defense { Position, Sand }
 import ./picture
+import ./sheet { Sheet }
 
 pub fn positions(position: Position, tried: Int) -> Text {
   heading = if tried == 1 {
@@ -23,19 +23,19 @@ pub fn positions(position: Position, tried: Int) -> Text {
 }
 
 // The counts, which are also the picture's key.
-pub fn totals(attack: Attack, chart: Chart, palette: ColorSupport) -> Text {
-  cell_area = F64(attack.grid.cell_size).powi(2)
+pub fn totals(sheet: Sheet, chart: Chart, palette: ColorSupport) -> Text {
+  cell_area = F64(sheet.grid.cell_size).powi(2)
   var text = ""
   for sand in Sand.all {
     key = tui.format_runs([picture.shade_of(sand).mark()], palette)
     text.add("{key}  {total_line(sand.name, chart.counts[Int(sand)], cell_area)}\n")
   }
 
-  text.add("   {total_line("total", attack.grid.cell_count(), cell_area)}\n")
+  text.add("   {total_line("total", sheet.grid.cell_count(), cell_area)}\n")
   wide_open_key = tui.format_runs([picture.Shade.wide_open.mark()], palette)
   text.add("{wide_open_key}  is open sand where at least half of the attacker's shots score\n\n")
 
-  weighted_area = F64(chart.open_weight) / F64(attack.total_weight()) * cell_area
+  weighted_area = F64(chart.open_weight) / F64(sheet.total_weight()) * cell_area
   text.add("Weighted open area: {weighted_area.to_fixed(2)} m²\n")
   text
 }

@@ -1,5 +1,5 @@
 import ./arcs { Contact }
-import ./attack { Shot }
+import ./attack { Attack, Shot }
 import ./court { Grid }
 
 test "each player's numbers are printed in their own places" {
@@ -15,7 +15,8 @@ test "each player's numbers are printed in their own places" {
 test "each count is printed with its own kind, and the weight as a share of all the shots'" {
   shots = [Shot { speed: 20, weight: 3 }, Shot { speed: 8, weight: 1 }]
   attack = Attack(Contact { x: 4, off_net: 1, height: 3 }, shots, 2.43, Grid { cell_size: 0.5 })
-  text = totals(attack, Chart { counts: [1, 20, 200, 35], open_weight: 60, shades: [] }, :plain)
+  text =
+    totals(Sheet([attack]), Chart { counts: [1, 20, 200, 35], open_weight: 60, shades: [] }, :plain)
   expect text == """
        unreachable       1 cell    0.25 m²
     #  blocked          20 cells   5.00 m²

@@ -5,6 +5,11 @@ import ./arcs { Contact }
 import ./attack { Attack, Shot }
 import ./court { Coordinate, Extent, Grid, Meters, MetersPerSecond, Seconds }
 import ./defense { Position, Team }
+import ./sheet { Sheet }
+
+pub fn likely_sheet(grid: Grid) -> Sheet {
+  Sheet(List.filled_by(2 + Sim.below(3), _ => likely_attack(grid)))
+}
 
 pub fn likely_attack(grid: Grid) -> Attack { Attack(likely_contact(), likely_shots(), 2.43, grid) }
 

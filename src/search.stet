@@ -14,6 +14,8 @@ import ./play { Play }
 import ./pruning
 import ./scoring
 import ./scouting
+import ./series { Series }
+import ./sheet { Sheet }
 
 const max_lineup_size = 1024
 
@@ -23,12 +25,12 @@ data Choice { position: Position, open_weight: Int }
 
 pub fn recommend(attack: Attack, team: Team, candidates: Candidates) -> Recommendation {
   claim candidates.has(result.position)
-  claim result.chart.shows(Play { attack, team, position: result.position })
+  claim result.chart.shows(Series { sheet: Sheet([attack]), team, position: result.position })
   claim is_best(result.position, attack, team, candidates)
 
   matchup = Matchup(attack, team)
   choice = best_choice(matchup, candidates, machine.count())
-  chart = Chart(attack, team, choice.position)
+  chart = Chart(Sheet([attack]), team, choice.position)
   if chart.open_weight != choice.open_weight { panic("the search's score isn't the map's") }
   prove every other: Position {
     if is_preferred(matchup, choice.position, other) {

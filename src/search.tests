@@ -37,7 +37,7 @@ test "the recommendation is the plain search's" (_run: u8) {
   step = sim.one_of<Step>([1600, 2000, 2500, 8000])
   recommended = recommend(attack, team, spaced(step))
   expect recommended.position == plain_best(attack, team, step)
-  expect recommended.chart == Chart(attack, team, recommended.position)
+  expect recommended.chart == Chart(Sheet([attack]), team, recommended.position)
 }
 
 test "a faster team never leaves more weight open, wherever it's sent" (_run: u8) {

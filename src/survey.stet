@@ -31,7 +31,7 @@ pub fn Survey.new(attack: Attack, team: Team, position: Position) -> Survey {
     grid.cells_per_side(),
     grid.cells_per_side(),
     weight => weight,
-    (row, column) => model.amount(:open_weight, row, column),
+    (row, column) => model.cell_weight(row, column),
   )
   Survey { cells, open_weight: total(weights), weights }
 }

@@ -15,21 +15,21 @@ spec fn kind(place: Int) -> Measure {
   })
 }
 
-spec fn Totals.are_of(self, model: Play, area: Area) -> Bool {
+spec fn Totals.are_of(self, model: Series, area: Area) -> Bool {
   opaque
 
   (every sand in 0..4 { @counts[sand] == model.total(kind(sand), area) })
     and @open_weight == model.total(:open_weight, area)
 }
 
-spec fn rows_between(model: Play, top: Int, bottom: Int) -> Area {
+spec fn rows_between(model: Series, top: Int, bottom: Int) -> Area {
   Area { ..model.court(), top, bottom }
 }
 
-spec fn band_area(model: Play, row: Int) -> Area {
+spec fn band_area(model: Series, row: Int) -> Area {
   require 0 <= row < picture.rows
 
-  rows_between(model, rows_above(model.attack.grid, row), rows_above(model.attack.grid, row + 1))
+  rows_between(model, rows_above(model.sheet.grid, row), rows_above(model.sheet.grid, row + 1))
 }
 
 proof fn bands_follow_on(grid: Grid, row: Size) {
@@ -42,7 +42,7 @@ proof fn bands_follow_on(grid: Grid, row: Size) {
   claim if row == picture.rows - 1 { under.1 == grid.cells_per_side() }
 }
 
-proof fn no_rows_total_nothing(model: Play) {
+proof fn no_rows_total_nothing(model: Series) {
   spec area = rows_between(model, 0, 0)
   claim Totals {}.are_of(model, area)
 
@@ -51,7 +51,7 @@ proof fn no_rows_total_nothing(model: Play) {
   }
 }
 
-proof fn rows_add_up(above: Totals, below: Totals, model: Play, area: Area) {
+proof fn rows_add_up(above: Totals, below: Totals, model: Series, area: Area) {
   spec whole = Area { ..area, top: 0 }
 
   require is_on_a_grid(area),
@@ -62,7 +62,7 @@ proof fn rows_add_up(above: Totals, below: Totals, model: Play, area: Area) {
     above.counts[sand] + below.counts[sand] == model.total(kind(sand), whole)
       and 0 <= model.total(kind(sand), whole) <= play.max_total
   } by {
-    total_is_bounded(model, kind(sand), whole)
+    series.total_is_bounded(model, kind(sand), whole)
   }
 
   claim above.open_weight + below.open_weight == model.total(:open_weight, whole)
@@ -70,33 +70,34 @@ proof fn rows_add_up(above: Totals, below: Totals, model: Play, area: Area) {
 
   unfold below.are_of(model, area)
   areas.splits_at_row(whole, area.top, (row, column) => model.amount(:open_weight, row, column))
-  total_is_bounded(model, :open_weight, whole)
+  series.total_is_bounded(model, :open_weight, whole)
 }
 
-spec fn is_strip(strip: [Cells], model: Play, area: Area) -> Bool {
+spec fn is_strip(strip: [Cells], model: Series, area: Area) -> Bool {
   is_on_a_grid(area)
-    and area.right <= min(area.left + lane_count, model.attack.grid.cells_per_side())
+    and area.right <= min(area.left + lane_count, model.sheet.grid.cells_per_side())
     and strip.size == area.bottom - area.top
-    and every index, cells in strip { cells.are_at(model, area.top + index, area.left) }
+    and every index, cells in strip { cells.show(model, area.top + index, area.left) }
 }
 
-proof fn lane_has_its_cell(cells: Cells, model: Play, row: Int, left: Int, k: Lane16) {
-  spec x = model.attack.grid.place(column_of(model, left, k))
-  spec y = model.attack.grid.place(row)
+proof fn lane_has_its_cell(cells: Cells, model: Series, row: Int, left: Int, k: Lane16) {
+  spec x = model.sheet.grid.place(column_of(model.sheet.grid, left, k))
+  spec y = model.sheet.grid.place(row)
 
-  require cells.are_at(model, row, left)
+  require cells.show(model, row, left)
 
-  claim cells.is_right(k, model, x, y) and 0 <= cells.weights[k] <= max_total_weight
+  claim cells.sand[k] == Int(model.sand(x, y)) and cells.weights[k] == model.weight(x, y)
+  claim 0 <= cells.weights[k] <= max_total_weight
   claim (cells.weights[k] > 0) == (model.sand(x, y) is :open)
 }
 
-spec fn lane_total(model: Play, measure: Measure, area: Area, k: Int) -> Int {
+spec fn lane_total(model: Series, measure: Measure, area: Area, k: Int) -> Int {
   opaque
 
-  model.column_total(measure, area.top, area.bottom, column_of(model, area.left, k))
+  model.column_total(measure, area.top, area.bottom, column_of(model.sheet.grid, area.left, k))
 }
 
-spec fn ColumnSums.are_of(self, model: Play, area: Area) -> Bool {
+spec fn ColumnSums.are_of(self, model: Series, area: Area) -> Bool {
   rows = area.bottom - area.top
   (every sand in 0..4 {
     every k in 0..lane_count {
@@ -110,20 +111,20 @@ spec fn ColumnSums.are_of(self, model: Play, area: Area) -> Bool {
     }
 }
 
-proof fn lane_takes_a_row(model: Play, measure: Measure, area: Area, k: Int) {
+proof fn lane_takes_a_row(model: Series, measure: Measure, area: Area, k: Int) {
   require area.top <= area.bottom
 
   claim lane_total(model, measure, Area { ..area, bottom: area.bottom + 1 }, k)
     == lane_total(model, measure, area, k)
-      + model.amount(measure, area.bottom, column_of(model, area.left, k))
+      + model.amount(measure, area.bottom, column_of(model.sheet.grid, area.left, k))
 }
 
-proof fn row_adds_up(sums: ColumnSums, cells: Cells, model: Play, area: Area) {
+proof fn row_adds_up(sums: ColumnSums, cells: Cells, model: Series, area: Area) {
   spec longer = Area { ..area, bottom: area.bottom + 1 }
 
   require area.top <= area.bottom,
     sums.are_of(model, area),
-    cells.are_at(model, area.bottom, area.left)
+    cells.show(model, area.bottom, area.left)
 
   claim every sand in 0..4 {
     every k in 0..lane_count {
@@ -141,25 +142,25 @@ proof fn row_adds_up(sums: ColumnSums, cells: Cells, model: Play, area: Area) {
   }
 }
 
-proof fn total_takes_a_lane(model: Play, measure: Measure, area: Area, k: Int) {
+proof fn total_takes_a_lane(model: Series, measure: Measure, area: Area, k: Int) {
   spec wider = Area { ..area, left: 0, right: area.left + k + 1 }
 
   require is_on_a_grid(area),
     0 <= k,
-    area.left + k < area.right <= model.attack.grid.cells_per_side()
+    area.left + k < area.right <= model.sheet.grid.cells_per_side()
 
   claim model.total(measure, wider)
     == model.total(measure, Area { ..wider, right: area.left + k })
       + lane_total(model, measure, area, k)
   claim 0 <= model.total(measure, wider) <= play.max_total
 
-  total_is_bounded(model, measure, wider)
+  series.total_is_bounded(model, measure, wider)
 }
 
-proof fn column_adds_up(totals: Totals, sums: ColumnSums, model: Play, area: Area, k: Lane16) {
+proof fn column_adds_up(totals: Totals, sums: ColumnSums, model: Series, area: Area, k: Lane16) {
   spec wider = Area { ..area, left: 0, right: area.left + k + 1 }
 
-  require is_on_a_grid(area), area.left + k < area.right <= model.attack.grid.cells_per_side()
+  require is_on_a_grid(area), area.left + k < area.right <= model.sheet.grid.cells_per_side()
   require sums.are_of(model, area), totals.are_of(model, Area { ..wider, right: area.left + k })
 
   claim every sand in 0..4 {
@@ -173,11 +174,11 @@ proof fn column_adds_up(totals: Totals, sums: ColumnSums, model: Play, area: Are
     and 0 <= model.total(:open_weight, wider) <= play.max_total
 }
 
-spec fn is_worst_in_column(level: Int, model: Play, top: Int, bottom: Int, column: Int) -> Bool {
+spec fn is_worst_in_column(level: Int, model: Series, top: Int, bottom: Int, column: Int) -> Bool {
   0 <= level <= 4 and model.has_worst(Area { top, bottom, left: column, right: column + 1 }, level)
 }
 
-proof fn worst_takes_a_cell(model: Play, top: Int, bottom: Int, column: Int, level: Int) {
+proof fn worst_takes_a_cell(model: Series, top: Int, bottom: Int, column: Int, level: Int) {
   spec worse = max(level, model.level(bottom, column))
 
   require top <= bottom, is_worst_in_column(level, model, top, bottom, column)
@@ -185,7 +186,7 @@ proof fn worst_takes_a_cell(model: Play, top: Int, bottom: Int, column: Int, lev
   claim is_worst_in_column(worse, model, top, bottom + 1, column)
 }
 
-proof fn worst_is_no_better(model: Play, area: Area, level: Int, row: Int, column: Int) {
+proof fn worst_is_no_better(model: Series, area: Area, level: Int, row: Int, column: Int) {
   require model.has_worst(area, level),
     area.top <= row < area.bottom,
     area.left <= column < area.right
@@ -202,8 +203,14 @@ proof fn point_is_under_its_character(grid: Grid, x: Size, y: Size) {
   claim area.left <= x / grid.cell_size.units < area.right
 }
 
-proof fn faster_opens_no_character(model: Play, faster: Team, area: Area, before: Int, after: Int) {
-  spec quicker = Play { ..model, team: faster }
+proof fn faster_opens_no_character(
+  model: Series,
+  faster: Team,
+  area: Area,
+  before: Int,
+  after: Int,
+) {
+  spec quicker = Series { ..model, team: faster }
 
   require defense.is_no_slower(faster, model.team),
     model.has_worst(area, before),
@@ -216,17 +223,17 @@ proof fn faster_opens_no_character(model: Play, faster: Team, area: Area, before
       if quicker.level(row, column) >= 3 { before >= 3 }
     }
   } by {
-    play.faster_opens_no_cell(
+    series.faster_opens_no_cell(
       model,
       faster,
-      model.attack.grid.place(column),
-      model.attack.grid.place(row),
+      model.sheet.grid.place(column),
+      model.sheet.grid.place(row),
     )
   }
 }
 
-proof fn faster_totals_less(model: Play, faster: Team, measure: Measure) {
-  spec quicker = Play { ..model, team: faster }
+proof fn faster_totals_less(model: Series, faster: Team, measure: Measure) {
+  spec quicker = Series { ..model, team: faster }
   spec area = model.court()
 
   require defense.is_no_slower(faster, model.team), measure is :open_weight | :cells_of(:open)
@@ -238,11 +245,11 @@ proof fn faster_totals_less(model: Play, faster: Team, measure: Measure) {
       quicker.amount(measure, row, column) <= model.amount(measure, row, column)
     }
   } by {
-    play.faster_opens_no_cell(
+    series.faster_opens_no_cell(
       model,
       faster,
-      model.attack.grid.place(column),
-      model.attack.grid.place(row),
+      model.sheet.grid.place(column),
+      model.sheet.grid.place(row),
     )
   }
 }

@@ -1151,7 +1151,7 @@ proof fn total_is_a_bound(
   shares.all_is_dealt(bands, sums.size, band => band_weight(matchup, side, position, band))
   tiles.bands_make_the_court(matchup, side, position)
   prove matchup.open_weight(position) <= max_total by {
-    play.total_is_bounded(matchup.play(position), :open_weight, matchup.play(position).court())
+    play.total_is_bounded(matchup.play(position), matchup.play(position).court())
     unfold matchup.open_weight(position)
   }
 

@@ -448,16 +448,14 @@ spec fn start_at(xs: Centers, grid: Grid, left: Int) -> Bool {
 }
 
 // The column that a lane has.
-spec fn column_of(model: Play, left: Int, k: Int) -> Int {
-  min(left + k, model.attack.grid.cells_per_side() - 1)
-}
+spec fn column_of(grid: Grid, left: Int, k: Int) -> Int { min(left + k, grid.cells_per_side() - 1) }
 
 spec fn Cells.are_at(self, model: Play, row: Int, left: Int) -> Bool {
   opaque
 
   grid = model.attack.grid
   every k in 0..lane_count {
-    @is_right(k, model, grid.place(column_of(model, left, k)), grid.place(row))
+    @is_right(k, model, grid.place(column_of(grid, left, k)), grid.place(row))
   }
 }
 

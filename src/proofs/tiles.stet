@@ -535,7 +535,7 @@ pub spec fn Tile.open_below(self, matchup: Matchup, position: Position, rank: In
 pub spec fn Tile.open_weight(self, matchup: Matchup, position: Position) -> Int {
   opaque
 
-  matchup.play(position).total(:open_weight, @area())
+  matchup.play(position).total(@area())
 }
 
 pub spec fn scores_at(
@@ -580,7 +580,7 @@ pub proof fn other_shots_never_score(
     every column in area.left..area.right {
       scored = matchup.scored_below(position, rank, grid.place(column), grid.place(row))
       (if rank <= tile.first_scoring { scored == 0 })
-        and (if rank >= tile.over_net.end { scored == model.amount(:open_weight, row, column) })
+        and (if rank >= tile.over_net.end { scored == model.cell_weight(row, column) })
     }
   } by {
     other_shots_miss_a_cell(tile, matchup, side, zone, position, rank, row, column)
@@ -592,7 +592,7 @@ pub proof fn other_shots_never_score(
     areas.scales(
       area,
       0,
-      (row, column) => model.amount(:open_weight, row, column),
+      (row, column) => model.cell_weight(row, column),
       (row, column) => matchup.scored_below(position, rank, grid.place(column), grid.place(row)),
     )
   }
@@ -601,7 +601,7 @@ pub proof fn other_shots_never_score(
     areas.scales(
       area,
       1,
-      (row, column) => model.amount(:open_weight, row, column),
+      (row, column) => model.cell_weight(row, column),
       (row, column) => matchup.scored_below(position, rank, grid.place(column), grid.place(row)),
     )
   }
@@ -735,7 +735,7 @@ pub spec fn have_weight_of(tiles: [Tile], matchup: Matchup, zone: Zone, area: Ar
 
   every position: Position {
     if zone.has(position) {
-      open_weight_of(tiles, matchup, position) == matchup.play(position).total(:open_weight, area)
+      open_weight_of(tiles, matchup, position) == matchup.play(position).total(area)
     }
   }
 }
@@ -752,7 +752,7 @@ proof fn takes_a_tile(tiles: [Tile], tile: Tile, matchup: Matchup, side: Int, zo
   prove every position: Position {
     if zone.has(position) {
       open_weight_of(tiles, matchup, position) + tile.open_weight(matchup, position)
-          == matchup.play(position).total(:open_weight, wider)
+          == matchup.play(position).total(wider)
         and (if tile.first_scoring >= tile.over_net.end {
           tile.open_weight(matchup, position) == 0
         })
@@ -765,7 +765,7 @@ proof fn takes_a_tile(tiles: [Tile], tile: Tile, matchup: Matchup, side: Int, zo
 pub spec fn band_weight(matchup: Matchup, side: Int, position: Position, index: Int) -> Int {
   opaque
 
-  matchup.play(position).total(:open_weight, band_area(matchup, side, index))
+  matchup.play(position).total(band_area(matchup, side, index))
 }
 
 pub proof fn tiles_make_their_band(
@@ -797,7 +797,7 @@ proof fn bands_add_up(matchup: Matchup, side: TileSide, position: Position, band
   decreases bands
 
   claim range_list(0, bands).sum(index => band_weight(matchup, side, position, index))
-    == model.total(:open_weight, area)
+    == model.total(area)
 
   if bands > 0 {
     bands_add_up(matchup, side, position, bands - 1)
@@ -808,7 +808,7 @@ proof fn bands_add_up(matchup: Matchup, side: TileSide, position: Position, band
 proof fn total_splits(model: Play, area: Area, split_row: Int) {
   require area.top <= split_row <= area.bottom
 
-  claim model.total(:open_weight, area)
-    == model.total(:open_weight, Area { ..area, bottom: split_row })
-      + model.total(:open_weight, Area { ..area, top: split_row })
+  claim model.total(area)
+    == model.total(Area { ..area, bottom: split_row })
+      + model.total(Area { ..area, top: split_row })
 }

@@ -1,0 +1,30 @@
+// A sheet and a team, with a Matchup for each of the sheet's attacks.
+import ./defense { Position, Team }
+import ./matchup { Matchup }
+import ./series { Series }
+import ./sheet { Sheet }
+
+pub type Contest {
+  pub readonly sheet: Sheet,
+  pub readonly team: Team,
+  pub readonly matchups: List<Matchup>,
+  pub readonly total_weight: Int,
+}
+  claim @matchups.size == @sheet.attacks.size
+  claim every line, matchup in @matchups {
+    matchup.attack == @sheet.attacks[line] and matchup.team == @team
+  }
+
+  claim @total_weight == @sheet.weight()
+
+pub fn Contest.new(sheet: Sheet, team: Team) -> Contest {
+  claim never panics
+  claim result.sheet == sheet and result.team == team
+
+  matchups = sheet.attacks.map(attack => Matchup(attack, team))
+  Contest { sheet, team, matchups, total_weight: sheet.total_weight() }
+}
+
+pub spec fn Contest.series(self, position: Position) -> Series {
+  Series { sheet: @sheet, team: @team, position }
+}
