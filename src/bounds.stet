@@ -9,7 +9,7 @@ import parallel
 import ./areas { Area }
 import ./attack
 import ./candidates { Pairings }
-import ./court { Coordinate, Extent }
+import ./court { Coordinate, Extent, Grid }
 import ./crossings {
   Cells, Crossings, cells_over, cells_shadowed, gets_to_all, holds_the_shadow, is_shadowed, passes,
 }
@@ -26,8 +26,8 @@ import ./tiles { Tile, TileSide, Zone, band_weight, max_side, scores_at }
 
 // A bound is loosened in proportion to a player's leeway, and to the square of the tile's side.
 // This keeps the two about equal.
-pub fn tile_side(matchup: Matchup, leeway_mm: Int) -> TileSide {
-  cell_mm = matchup.attack.grid.cell_size.units
+pub fn tile_side(grid: Grid, leeway_mm: Int) -> TileSide {
+  cell_mm = grid.cell_size.units
   var side: TileSide = 128
   while side > 4 and (side * cell_mm).pow(2) > 4000 * leeway_mm + 60_000 { side /= 2 }
   side

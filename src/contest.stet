@@ -9,22 +9,29 @@ pub type Contest {
   pub readonly team: Team,
   pub readonly matchups: List<Matchup>,
   pub readonly total_weight: Int,
+  pub readonly mean_x: Int,
 }
   claim @matchups.size == @sheet.attacks.size
   claim every line, matchup in @matchups {
     matchup.attack == @sheet.attacks[line] and matchup.team == @team
   }
 
-  claim @total_weight == @sheet.weight()
+  claim @total_weight == @sheet.weight() and @mean_x == @sheet.mean_x()
 
 pub fn Contest.new(sheet: Sheet, team: Team) -> Contest {
   claim never panics
   claim result.sheet == sheet and result.team == team
 
   matchups = sheet.attacks.map(attack => Matchup(attack, team))
-  Contest { sheet, team, matchups, total_weight: sheet.total_weight() }
+  Contest { sheet, team, matchups, total_weight: sheet.total_weight(), mean_x: sheet.mean_x() }
 }
 
 pub spec fn Contest.series(self, position: Position) -> Series {
   Series { sheet: @sheet, team: @team, position }
+}
+
+pub spec fn Contest.open_weight(self, position: Position) -> Int {
+  opaque
+
+  @series(position).open_weight()
 }

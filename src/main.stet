@@ -105,7 +105,7 @@ fn advice(sheet: Sheet, team: Team, candidates: Candidates, palette: ColorSuppor
 
   claim before report.positions(named, _) {
     candidates.has(named)
-      and search.is_best(named, sheet.attacks[0], team, candidates)
+      and search.is_best(named, sheet, team, candidates)
       and picture.draw(position: named) called
   }
 
@@ -117,7 +117,7 @@ fn advice(sheet: Sheet, team: Team, candidates: Candidates, palette: ColorSuppor
       }
   }
 
-  Recommendation { position, chart } = search.recommend(sheet.attacks[0], team, candidates)
+  Recommendation { position, chart } = search.recommend(sheet, team, candidates)
   sections = [
     picture.draw(sheet, team, position, chart.shades, palette),
     report.positions(position, candidates.count()),

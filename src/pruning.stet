@@ -5,11 +5,11 @@
 import parallel
 import ./bounds { rules_out }
 import ./candidates { Candidates, Pick, Region, covers, defender_count, hull, squares_of }
+import ./contest { Contest }
 import ./lanes { Floats, lane_count }
 import ./lots { Lot }
-import ./matchup { Matchup }
+import ./pooling
 import ./scouting { Guess, is_a_score }
-import ./sieve
 import ./stations { Count, Span }
 import ./tiles
 
@@ -32,40 +32,40 @@ const max_sifted_defenders = 4096
 // `limit` is some position's score, and the regions hold every position that's as good.
 pub data Contenders { regions: List<Region>, limit: Int }
 
-pub spec fn is_as_good(matchup: Matchup, candidates: Candidates, pick: Pick, limit: Int) -> Bool {
-  matchup.open_weight(candidates.position(pick)) <= limit
+pub spec fn is_as_good(contest: Contest, candidates: Candidates, pick: Pick, limit: Int) -> Bool {
+  contest.open_weight(candidates.position(pick)) <= limit
 }
 
-pub fn contenders(matchup: Matchup, candidates: Candidates, cores: Size) -> Contenders {
-  claim is_a_score(matchup, candidates, result.limit)
+pub fn contenders(contest: Contest, candidates: Candidates, cores: Size) -> Contenders {
+  claim is_a_score(contest, candidates, result.limit)
   claim every pick: Pick {
-    if candidates.all().has(pick) and is_as_good(matchup, candidates, pick, result.limit) {
+    if candidates.all().has(pick) and is_as_good(contest, candidates, pick, result.limit) {
       covers(result.regions, pick)
     }
   }
 
   all = candidates.all()
-  var regions: List<Region> = [all], guess = scouting.guess(matchup, candidates, all, cores)
-  for square in square_sides(matchup, candidates) {
+  var regions: List<Region> = [all], guess = scouting.guess(contest, candidates, all, cores)
+  for square in square_sides(contest, candidates) {
     // The guess only gets better, so a position that one round drops stays worse than it.
     invariant every pick: Pick {
-      if all.has(pick) and is_as_good(matchup, candidates, pick, guess.open_weight) {
+      if all.has(pick) and is_as_good(contest, candidates, pick, guess.open_weight) {
         covers(regions, pick)
       }
     }
 
-    (kept, lead) = judge_all(matchup, candidates, regions, square, guess, cores)
+    (kept, lead) = judge_all(contest, candidates, regions, square, guess, cores)
     regions = kept
-    if lead is some(better) { guess = guess.improved(matchup, candidates, better, cores) }
+    if lead is some(better) { guess = guess.improved(contest, candidates, better, cores) }
   }
 
   limit = guess.open_weight
-  Contenders { regions: sift_all(matchup, candidates, regions, limit, cores), limit }
+  Contenders { regions: sift_all(contest, candidates, regions, limit, cores), limit }
 }
 
 // One round. Returns the regions that it keeps, and any that's worth a new guess.
 fn judge_all(
-  matchup: Matchup,
+  contest: Contest,
   candidates: Candidates,
   regions: [Region],
   square: Size,
@@ -73,7 +73,7 @@ fn judge_all(
   cores: Size,
 ) -> (List<Region>, Region?) {
   claim every pick: Pick {
-    if covers(regions, pick) and is_as_good(matchup, candidates, pick, guess.open_weight) {
+    if covers(regions, pick) and is_as_good(contest, candidates, pick, guess.open_weight) {
       covers(result.0, pick)
     }
   }
@@ -81,7 +81,7 @@ fn judge_all(
   round = lots.of(regions, square, max_squares_in_lot * square * square)
   verdicts = parallel.map(
     round,
-    lot => judge(matchup, candidates, lot, square, guess, cores.ceil_div(round.size)),
+    lot => judge(contest, candidates, lot, square, guess, cores.ceil_div(round.size)),
   )
 
   var kept = List<Region>()
@@ -99,21 +99,21 @@ fn judge_all(
 }
 
 fn sift_all(
-  matchup: Matchup,
+  contest: Contest,
   candidates: Candidates,
   regions: [Region],
   limit: Int,
   cores: Size,
 ) -> List<Region> {
   claim every pick: Pick {
-    if covers(regions, pick) and is_as_good(matchup, candidates, pick, limit) {
+    if covers(regions, pick) and is_as_good(contest, candidates, pick, limit) {
       covers(result, pick)
     }
   }
 
   last = lots.of(regions, 16, max_sifted_defenders)
   sifted =
-    parallel.map(last, lot => sift(matchup, candidates, lot, limit, cores.ceil_div(last.size)))
+    parallel.map(last, lot => sift(contest, candidates, lot, limit, cores.ceil_div(last.size)))
 
   var kept = List<Region>()
   for index, part in sifted {
@@ -130,9 +130,9 @@ fn sift_all(
 }
 
 // How many of the defender's stations are on the side of a region, in each round.
-fn square_sides(matchup: Matchup, candidates: Candidates) -> List<Size> {
+fn square_sides(contest: Contest, candidates: Candidates) -> List<Size> {
   stations = max(candidates.defender_xs.count, candidates.defender_ys.count)
-  least_mm = last_square_cells * matchup.attack.grid.cell_size.units
+  least_mm = last_square_cells * contest.sheet.grid.cell_size.units
   var sides = List<Size>(), side: Size = 1
   while side * first_squares_per_side < stations {
     if side >= last_square_stations or side * candidates.defender_xs.step >= least_mm {
@@ -155,7 +155,7 @@ data Verdict {
 
 // Keeps each region that may be as good as the guess, with just the blockers that may.
 fn judge(
-  matchup: Matchup,
+  contest: Contest,
   candidates: Candidates,
   lot: Lot,
   square: Size,
@@ -163,12 +163,12 @@ fn judge(
   cores: Size,
 ) -> Verdict {
   claim every pick: Pick {
-    if covers(lot, pick) and is_as_good(matchup, candidates, pick, guess.open_weight) {
+    if covers(lot, pick) and is_as_good(contest, candidates, pick, guess.open_weight) {
       covers(result.kept, pick)
     }
   }
 
-  side = bounds.tile_side(matchup, (square - 1) * candidates.defender_xs.step)
+  side = bounds.tile_side(contest.sheet.grid, (square - 1) * candidates.defender_xs.step)
   whole = hull(lot).blockers
   size = stretch_size(whole, square)
   var verdict = Verdict { lead: lot[0] }
@@ -179,7 +179,7 @@ fn judge(
       every index, region in lot {
         if region.has(pick)
             and pick.blocker < start
-            and is_as_good(matchup, candidates, pick, guess.open_weight) {
+            and is_as_good(contest, candidates, pick, guess.open_weight) {
           keeps(blockers[index], pick.blocker)
         }
       }
@@ -188,7 +188,7 @@ fn judge(
     vector = whole.part(start, lane_count * size)
     verdict.judge_vector(
       edit blockers,
-      matchup,
+      contest,
       candidates,
       lot,
       stretches_of(vector, size),
@@ -211,7 +211,7 @@ spec fn keeps(blockers: Span?, blocker: Int) -> Bool {
 fn Verdict.judge_vector(
   edit self,
   edit blockers: [Span?],
-  matchup: Matchup,
+  contest: Contest,
   candidates: Candidates,
   lot: [Region],
   stretches: [Span],
@@ -232,7 +232,7 @@ fn Verdict.judge_vector(
       every stretch in stretches {
         if region.has(pick)
             and stretch.has(pick.blocker)
-            and is_as_good(matchup, candidates, pick, guess.open_weight) {
+            and is_as_good(contest, candidates, pick, guess.open_weight) {
           keeps(blockers[index], pick.blocker)
         }
       }
@@ -240,14 +240,14 @@ fn Verdict.judge_vector(
   }
 
   pairings = candidates.pairings(stretches, lot)
-  table = bounds.least_open(matchup, pairings, side, cores)
+  table = pooling.least_open(contest, pairings, side, cores)
   for index, region in lot {
     invariant every pick: Pick {
       every done in 0..index {
         every stretch in stretches {
           if lot[done].has(pick)
               and stretch.has(pick.blocker)
-              and is_as_good(matchup, candidates, pick, guess.open_weight) {
+              and is_as_good(contest, candidates, pick, guess.open_weight) {
             keeps(blockers[done], pick.blocker)
           }
         }
@@ -345,17 +345,17 @@ fn better_lead(verdicts: [Verdict], guess: Guess) -> Region? {
 
 // Keeps each defender who has a bound within the limit, with just the blockers that do.
 fn sift(
-  matchup: Matchup,
+  contest: Contest,
   candidates: Candidates,
   lot: Lot,
   limit: Int,
   cores: Size,
 ) -> List<Region> {
   claim every pick: Pick {
-    if covers(lot, pick) and is_as_good(matchup, candidates, pick, limit) { covers(result, pick) }
+    if covers(lot, pick) and is_as_good(contest, candidates, pick, limit) { covers(result, pick) }
   }
 
-  if matchup.attack.grid.cell_count() < min_sifted_cells
+  if contest.sheet.grid.cell_count() < min_sifted_cells
       or hull(lot).blockers.size() > max_sifted_blockers
       or defender_count(lot) < min_sifted_defenders {
     return lot
@@ -363,7 +363,7 @@ fn sift(
 
   singles = squares_of(lot, 1)
   (lineup, start) = (candidates.lineup(singles), hull(singles).blockers.start)
-  least = sieve.least_scores(matchup, lineup, cores)
+  least = pooling.least_scores(contest, lineup, cores)
   blockers =
     List.filled_by(singles.size, defender => blockers_within(least, defender, limit, start))
 

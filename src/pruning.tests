@@ -3,8 +3,8 @@ import ./arcs { Contact, Height }
 import ./attack { Attack, Shot }
 import ./court { CellSize, Grid }
 import ./defense { Team }
-import ./samples { any_position, likely_attack, likely_team }
-import ./scoring
+import ./samples { any_position, likely_attack, likely_sheet, likely_team }
+import ./sheet { Sheet }
 import ./stations { Stations, Step }
 
 fn any_candidates() -> Candidates {
@@ -20,11 +20,11 @@ fn any_candidates() -> Candidates {
 }
 
 // Scores every position, and looks for each of the best.
-fn expect_no_contender_dropped(matchup: Matchup) {
+fn expect_no_contender_dropped(contest: Contest) {
   candidates = any_candidates()
-  table = scoring.scores(matchup, candidates.lineup([candidates.all()]), 1)
+  table = pooling.scores(contest, candidates.lineup([candidates.all()]), 1)
   least = table.flatten().min()
-  kept = contenders(matchup, candidates, 2).regions
+  kept = contenders(contest, candidates, 2).regions
   per_row = candidates.defender_xs.count
   var kept_blockers = List.filled(candidates.all().defender_count(), Span { start: 0, end: 0 })
   for one in squares_of(kept, 1) {
@@ -42,7 +42,12 @@ fn expect_no_contender_dropped(matchup: Matchup) {
 
 test "none of a likely attack's best positions is dropped" (_run: u8) {
   grid = Grid { cell_size: sim.one_of<CellSize>([0.1, 0.25, 1]) }
-  expect_no_contender_dropped(Matchup(likely_attack(grid), likely_team()))
+  expect_no_contender_dropped(Contest(Sheet([likely_attack(grid)]), likely_team()))
+}
+
+test "none of a likely sheet's best positions is dropped" (_run: u8) {
+  grid = Grid { cell_size: sim.one_of<CellSize>([0.16, 1]) }
+  expect_no_contender_dropped(Contest(likely_sheet(grid), likely_team()))
 }
 
 test "none of any attack's best positions is dropped" (
@@ -51,19 +56,21 @@ test "none of any attack's best positions is dropped" (
   net: Height,
   team: Team,
 ) {
-  expect_no_contender_dropped(Matchup(Attack(contact, shots, net, Grid { cell_size: 0.5 }), team))
+  expect_no_contender_dropped(
+    Contest(Sheet([Attack(contact, shots, net, Grid { cell_size: 0.5 })]), team)
+  )
 }
 
 test "a round and the sieve keep every position that's as good as a poor guess" (_run: u8) {
-  matchup = Matchup(likely_attack(Grid { cell_size: 0.25 }), likely_team())
+  contest = Contest(Sheet([likely_attack(Grid { cell_size: 0.25 })]), likely_team())
   stations = Stations.spaced(900)
   candidates = Candidates { blocker_xs: stations, defender_xs: stations, defender_ys: stations }
   singles = squares_of([candidates.all()], 1)
-  table = scoring.scores(matchup, candidates.lineup(singles), 1)
+  table = pooling.scores(contest, candidates.lineup(singles), 1)
   poor = Region { ..sim.one_of(singles), blockers: sim.one_of(stations.all().samples(9)) }
-  guess = scouting.guess(matchup, candidates, poor, 1)
-  kept = judge(matchup, candidates, squares_of([candidates.all()], 2), 2, guess, 2).kept
-  sifted = sift(matchup, candidates, singles, guess.open_weight, 2)
+  guess = scouting.guess(contest, candidates, poor, 1)
+  kept = judge(contest, candidates, squares_of([candidates.all()], 2), 2, guess, 2).kept
+  sifted = sift(contest, candidates, singles, guess.open_weight, 2)
   for blocker, span in stations.all().samples(9) {
     for defender, single in singles {
       if table[blocker][defender] > guess.open_weight { continue }

@@ -1,10 +1,10 @@
 // Finds a good position quickly, so that the search has a score to beat.
 import ./bounds
 import ./candidates { Candidates, Region }
+import ./contest { Contest }
 import ./defense { Position }
 import ./lanes { lane_count }
-import ./matchup { Matchup }
-import ./scoring
+import ./pooling
 
 const samples_per_side = 8
 const zoom = 4
@@ -12,30 +12,30 @@ const zoom = 4
 // A region of one position, and its exact score.
 pub data Guess { region: Region, open_weight: Int }
 
-pub spec fn is_a_score(matchup: Matchup, candidates: Candidates, weight: Int) -> Bool {
+pub spec fn is_a_score(contest: Contest, candidates: Candidates, weight: Int) -> Bool {
   any position: Position {
-    candidates.has(position) and matchup.open_weight(position) == weight
+    candidates.has(position) and contest.open_weight(position) == weight
   }
 }
 
 // Looks at the window, and then ever more closely around the sample that has the lowest bound.
-pub fn guess(matchup: Matchup, candidates: Candidates, window: Region, cores: Size) -> Guess {
+pub fn guess(contest: Contest, candidates: Candidates, window: Region, cores: Size) -> Guess {
   decreases window.blockers.size() + window.xs.size() + window.ys.size()
 
-  claim is_a_score(matchup, candidates, result.open_weight)
+  claim is_a_score(contest, candidates, result.open_weight)
 
   blockers = window.blockers.samples(lane_count)
   defenders = window.ys.samples(samples_per_side).flat_map(ys => {
     window.xs.samples(samples_per_side).map(xs => Region { ..window, xs, ys })
   })
 
-  side = bounds.tile_side(matchup, window.xs.size() / zoom * candidates.defender_xs.step)
-  estimates = bounds.least_open(matchup, candidates.pairings(blockers, defenders), side, cores)
+  side = bounds.tile_side(contest.sheet.grid, window.xs.size() / zoom * candidates.defender_xs.step)
+  estimates = pooling.least_open(contest, candidates.pairings(blockers, defenders), side, cores)
   defender = estimates.find_min_by(least => lanes.least(least)) else panic("there's a sample")
   blocker = estimates[defender].find_min_by(least => least) else panic("there's a sample")
   best = Region { ..defenders[defender], blockers: blockers[blocker] }
   if blockers.size == window.blockers.size() and defenders.size == window.defender_count() {
-    return Guess { region: best, open_weight: score(matchup, candidates, best, cores) }
+    return Guess { region: best, open_weight: score(contest, candidates, best, cores) }
   }
 
   closer = Region {
@@ -44,27 +44,27 @@ pub fn guess(matchup: Matchup, candidates: Candidates, window: Region, cores: Si
     ys: candidates.defender_ys.around(best.ys, window.ys.size().ceil_div(zoom)),
   }
 
-  guess(matchup, candidates, closer, cores)
+  guess(contest, candidates, closer, cores)
 }
 
-fn score(matchup: Matchup, candidates: Candidates, single: Region, cores: Size) -> Int {
-  claim is_a_score(matchup, candidates, result)
+fn score(contest: Contest, candidates: Candidates, single: Region, cores: Size) -> Int {
+  claim is_a_score(contest, candidates, result)
 
   lineup = candidates.lineup([single])
-  scores = scoring.scores(matchup, lineup, cores)
+  scores = pooling.scores(contest, lineup, cores)
   scores[0][0]
 }
 
 // Returns the better of a guess so far and one in or around this region.
 pub fn Guess.improved(
   self,
-  matchup: Matchup,
+  contest: Contest,
   candidates: Candidates,
   lead: Region,
   cores: Size,
 ) -> Guess {
   claim result == self
-    or (result.open_weight < @open_weight and is_a_score(matchup, candidates, result.open_weight))
+    or (result.open_weight < @open_weight and is_a_score(contest, candidates, result.open_weight))
 
   window = Region {
     blockers: candidates.blocker_xs.around(
@@ -75,6 +75,6 @@ pub fn Guess.improved(
     ys: candidates.defender_ys.around(lead.ys, zoom * lead.ys.size()),
   }
 
-  other = guess(matchup, candidates, window, cores)
+  other = guess(contest, candidates, window, cores)
   if other.open_weight < @open_weight { other } else { self }
 }

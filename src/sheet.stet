@@ -31,3 +31,14 @@ pub fn Sheet.total_weight(self) -> Int {
   proof weight_is_bounded(self)
   @attacks.sum(attack => attack.total_weight())
 }
+
+// Where along the net the shots are hit on average, by weight, rounded down to a millimeter.
+pub fn Sheet.mean_x(self) -> Int {
+  spec moment =
+    @attacks.sum(attack => attack.contact.x.units * attack.shots.sum(shot => shot.weight))
+  claim never panics
+  claim result * @weight() <= moment < (result + 1) * @weight()
+  claim -3000 <= result <= 11_000
+
+  @attacks.sum(attack => attack.contact.x.units * attack.total_weight()).floor_div(@total_weight())
+}
