@@ -8,12 +8,15 @@ import ./candidates { Candidates }
 import ./chart { is_picture_of }
 import ./court { CellSize, Coordinate, Grid, Meters, OnCourt }
 import ./defense { BlockWidth, Delay, Reach, RunSpeed, Team }
+import ./entries { Entry }
 import ./picture
 import ./report
 import ./search { Recommendation }
 import ./series { Series }
 import ./sheet { Sheet }
 import ./stations { Stations, Step }
+
+const usual_contact = Contact { x: 1.5, off_net: 0.8, height: 3.1 }
 
 // A hard hit, a roll shot, a deep looping shot, a cut and a poke.
 const usual_shots: List<Shot> = [
@@ -30,11 +33,13 @@ type Spacing = Meters where 0.01 <= it <= 8, "must be from 0.01 to 8 m"
 // defender should stand. Units are meters and seconds. X is measured from the defenders' left
 // sideline, and Y from the net.
 data Options {
-  contact_x: ContactX = 1.5,  // where along the net the ball is hit
-  off_net: OffNet = 0.8,      // how far from the net it's hit
-  height: Height = 3.1,       // how high it's hit
+  contact_x: ContactX?,  // where along the net the ball is hit (1.500 by default)
+  off_net: OffNet?,      // how far from the net it's hit (0.800 by default)
+  height: Height?,       // how high it's hit (3.100 by default)
   // a shot's speed, and how often it's hit (20:5, 11:2, 8, 6 and 4.5 by default)
   shots: List<Shot>,
+  // in place of those four, read lines of NAME X OFF-NET HEIGHT SHOT... (- is standard input)
+  sheet: cli.FileOrDash?,
   net: Height = 2.43,             // the net's height
   reach: Reach = 1,               // how far a player reaches without running
   reaction: Delay = 0.25,         // how long a player takes to start running
@@ -46,13 +51,19 @@ data Options {
   step: Spacing = 0.1,            // the distance between the positions that are tried
   blocker: OnCourt?,              // keep the blocker here
   defender: (OnCourt, OnCourt)?,  // keep the defender here
-} where shots.size <= max_shots, "--shot can be given at most a million times"
+}
+  where shots.size <= max_shots, "--shot can be given at most a million times",
+    sheet is none or contact_x is none, "--sheet can't be used with --contact-x",
+    sheet is none or off_net is none, "--sheet can't be used with --off-net",
+    sheet is none or height is none, "--sheet can't be used with --height",
+    sheet is none or shots.is_empty(), "--sheet can't be used with --shot"
 
 Options is cli.Cli {
   contact_x as "--contact-x X",
   off_net as "--off-net METERS",
   height as "--height METERS",
   shots as "--shot SPEED[:WEIGHT]",
+  sheet as "--sheet FILE",
   net as "--net METERS",
   reach as "--reach METERS",
   reaction as "--reaction SECONDS",
@@ -67,7 +78,12 @@ Options is cli.Cli {
 }
 
 fn Options.attack(self) -> Attack {
-  contact = Contact { x: @contact_x, off_net: @off_net, height: @height }
+  contact = Contact {
+    x: @contact_x else usual_contact.x,
+    off_net: @off_net else usual_contact.off_net,
+    height: @height else usual_contact.height,
+  }
+
   shots = if @shots.is_empty() { usual_shots } else { @shots }
   Attack(contact, shots, @net, Grid { cell_size: @cell })
 }
@@ -127,6 +143,13 @@ fn advice(sheet: Sheet, team: Team, candidates: Candidates, palette: ColorSuppor
   sections.join("\n")
 }
 
+// Reads standard input if there's no path.
+fn read_entries(path: Path?, net: Height, grid: Grid) -> List<Entry> {
+  var reader = entries.Reader(net, grid)
+  io.reader_or_stdin(path).each_line(line => reader.add(line))
+  reader.finish()
+}
+
 // Returns the exit code.
 fn print(text: Str) -> u8 {
   io.with_stdout(add => add(text)) catch e {
@@ -142,12 +165,13 @@ fn main() -> u8 {
     return print(e.help.map(line => "{line}\n").join(""))
   }
 
-  print(
-    advice(
-      Sheet([options.attack()]),
-      options.team(),
-      options.candidates(),
-      terminal.palette(:output),
-    )
-  )
+  (team, candidates, palette) = (options.team(), options.candidates(), terminal.palette(:output))
+  file =
+    options.sheet else return print(advice(Sheet([options.attack()]), team, candidates, palette))
+
+  lines = read_entries(file.path(), options.net, Grid { cell_size: options.cell }) catch e {
+    return io.report(2, "open-sand: --sheet: {e}")
+  }
+
+  print(advice(Sheet(lines.map(line => line.attack)), team, candidates, palette))
 }

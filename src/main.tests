@@ -1,5 +1,5 @@
 // These tests run the real main on a simulated machine.
-import server/scenarios { CommandResult, run_command }
+import server/scenarios { CommandResult, run_command, write_file }
 
 fn with_tool(scene: fn()) { scenarios.run(main, autostart: false, scene) }
 
@@ -91,6 +91,7 @@ test "each option goes to its own part of the attack, the team and the positions
     off_net: 1.2,
     height: 1.3,
     shots,
+    sheet: none,
     net: 1.4,
     reach: 1.5,
     reaction: 1.6,
@@ -120,4 +121,45 @@ test "each option goes to its own part of the attack, the team and the positions
     defender_xs: Stations.only(2300),
     defender_ys: Stations.only(2400),
   }
+}
+
+test "a sheet of one line is mapped as the same attack in options is" with scenarios {
+  with_tool(() => {
+    others = "--cell 0.5 --step 1 --net 2.24"
+    plain = run_command("{others} --contact-x 6 --off-net 1 --height 2.8 --shot 17:3 --shot 9")
+    write_file("one.txt", "\u{feff}line 6 1 2.8 17:3 9\r\n")
+    from_file = run_command("{others} --sheet one.txt")
+    expect from_file.exit_code == 0 and from_file.stdout.starts_with(plain.stdout)
+    expect run_command("{others} --sheet -", input: "line 6 1 2.8 17:3 9") == from_file
+  })
+}
+
+test "a sheet that can't be used is refused with the reason" with scenarios {
+  good = "pin 1.5 0.8 3.1 20\n"
+  (sheet, arguments, reason) = each(
+    ("# first match\n{good}\npin 1.5 0.8 3.1\npin 1.5 0.8 9 20\n", "", "line 4: expected NAME"),
+    ("# nothing charted yet\n\n", "", "no attack lines"),
+    (good.repeat(201), "", "at most 200"),
+    (good, "--sheet missing.txt", "no such file"),
+    (good, "--contact-x 1.5", "with --contact-x"),
+    (good, "--off-net 0.8", "with --off-net"),
+    (good, "--height 3.1", "with --height"),
+    (good, "--shot 20", "with --shot"),
+  )
+
+  with_tool(() => {
+    write_file("scouted.txt", sheet)
+    outcome = run_command("--sheet scouted.txt {arguments}")
+    expect outcome.exit_code == 2 and outcome.stdout == "" and outcome.stderr.contains(reason)
+  })
+}
+
+test "the help shows the sheet, and the contact that's used without one" with scenarios {
+  with_tool(() => {
+    help = run_command("--help").stdout
+    expect help.contains("--sheet FILE")
+    expect help.contains("the ball is hit ({usual_contact.x} by default)")
+    expect help.contains("the net it's hit ({usual_contact.off_net} by default)")
+    expect help.contains("high it's hit ({usual_contact.height} by default)")
+  })
 }
