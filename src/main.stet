@@ -13,6 +13,7 @@ import ./picture
 import ./report
 import ./search { Recommendation }
 import ./series { Series }
+import ./sets { NamedSet }
 import ./sheet { Sheet }
 import ./stations { Stations, Step }
 
@@ -112,7 +113,14 @@ fn Options.stations(self, kept_at: OnCourt?) -> Stations {
   Stations.only(Coordinate(place.units))
 }
 
-fn advice(sheet: Sheet, team: Team, candidates: Candidates, palette: ColorSupport) -> Text {
+// There are no sets without `--sheet`.
+fn advice(
+  sheet: Sheet,
+  named_sets: [NamedSet],
+  team: Team,
+  candidates: Candidates,
+  palette: ColorSupport,
+) -> Text {
   // The picture and the numbers are those of the position that's named.
   claim before picture.draw(drawn_sheet, drawn_team, drawn, shades, _) {
     (drawn_sheet, drawn_team) == (sheet, team)
@@ -133,12 +141,28 @@ fn advice(sheet: Sheet, team: Team, candidates: Candidates, palette: ColorSuppor
       }
   }
 
+  claim before report.comparisons(compared_sheet, rows) {
+    compared_sheet == sheet
+      and rows.size == named_sets.size
+      and (every row in rows { row.open_at_best <= row.open_at_shared })
+      and report.positions returned _
+      and every report.positions(named, _) returned _ {
+        every index, row in rows { row.is_of(named_sets[index], team, candidates, named) }
+      }
+  }
+
   Recommendation { position, chart } = search.recommend(sheet, team, candidates)
-  sections = [
+  var sections: List<Text> = [
     picture.draw(sheet, team, position, chart.shades, palette),
     report.positions(position, candidates.count()),
     report.totals(sheet, chart, palette),
   ]
+
+  if not named_sets.is_empty() {
+    sections.push(
+      report.comparisons(sheet, sets.compare_all(named_sets, team, candidates, position))
+    )
+  }
 
   sections.join("\n")
 }
@@ -166,12 +190,12 @@ fn main() -> u8 {
   }
 
   (team, candidates, palette) = (options.team(), options.candidates(), terminal.palette(:output))
-  file =
-    options.sheet else return print(advice(Sheet([options.attack()]), team, candidates, palette))
+  file = options.sheet
+    else return print(advice(Sheet([options.attack()]), [], team, candidates, palette))
 
   lines = read_entries(file.path(), options.net, Grid { cell_size: options.cell }) catch e {
     return io.report(2, "open-sand: --sheet: {e}")
   }
 
-  print(advice(Sheet(lines.map(line => line.attack)), team, candidates, palette))
+  print(advice(Sheet(lines.map(line => line.attack)), sets.of(lines), team, candidates, palette))
 }

@@ -1,5 +1,8 @@
 // These tests run the real main on a simulated machine.
+import random
+import sim
 import server/scenarios { CommandResult, run_command, write_file }
+import ./samples
 
 fn with_tool(scene: fn()) { scenarios.run(main, autostart: false, scene) }
 
@@ -161,5 +164,75 @@ test "the help shows the sheet, and the contact that's used without one" with sc
     expect help.contains("the ball is hit ({usual_contact.x} by default)")
     expect help.contains("the net it's hit ({usual_contact.off_net} by default)")
     expect help.contains("high it's hit ({usual_contact.height} by default)")
+  })
+}
+
+const one_line_output: Str = embed "../test/one_line.out"
+const wide_output: Str = embed "../test/wide.out"
+const kept_blocker_output: Str = embed "../test/kept_blocker.out"
+const three_sets_output: Str = embed "../test/three_sets.out"
+
+test "a sheet of one set has the same best both ways" with scenarios {
+  with_tool(() => {
+    sheet = "pin 1.5 0.8 3.1 20:5 11:2 8 6 4.5\n"
+    expect run_command("--sheet - --cell 0.2 --step 0.25", input: sheet)
+      == CommandResult { stdout: one_line_output }
+  })
+}
+
+fn expect_sheet_output(sheet: Str, options: Str, stdout: Str) {
+  with_tool(() => {
+    write_file("scouted.txt", sheet)
+    expect run_command("--sheet scouted.txt {options}") == CommandResult { stdout }
+  })
+}
+
+test "a blocker who makes no difference goes to each set's mean X" with scenarios {
+  expect_sheet_output(
+    "wide\t-0.5\t1\t3\t15:2 9 # outside the antenna\r\n\r\nBack 8.4 2 3 14\r\n"
+      + "wide 0.5 0.8 3 18:2\r\nback 4.232 3 2.9 13:2\r\n",
+    "--cell 0.2 --step 0.01 --defender 4 5 --block-height 0 --landing 5",
+    wide_output,
+  )
+}
+
+test "a blocker who's kept in place stays there for every set" with scenarios {
+  expect_sheet_output(
+    "line 7 0.7 2.85 17:3 9\nshort 4 2 1 2\ncross 6.2 0.9 2.8 16:2 7",
+    "--net 2.24 --block-height 2.75 --blocker 6.8 --cell 0.1 --step 0.5",
+    kept_blocker_output,
+  )
+}
+
+test "each set is compared with its own best" with scenarios {
+  sheet = """
+    # name  x  off-net  height  shots
+    pin     1.2 0.8 3.1   20:4 11:2 6
+    pin     1.5 0.8 3.1   20:5 11:2 8 6 4.5
+    pin     1.8 0.6 3.1   20:3 8:2
+    inside  2.8 1.0 3.05  19:3 11:2 6
+    inside  3.1 1.2 3.0   18:2 8
+    on-2    4.5 1.5 2.9   12:2 7
+    """
+  expect_sheet_output(sheet, "", three_sets_output)
+}
+
+fn likely_line() -> Text {
+  attack = samples.likely_attack(Grid { cell_size: 1 })
+  Contact { x, off_net, height } = attack.contact
+  shots = attack.shots.map(shot => "{shot}").join(" ")
+  "{sim.one_of(["pin", "inside", "on-2"])} {x} {off_net} {height} {shots}"
+}
+
+test "reordering a sheet's lines changes only the order of the rows" (seed: u64) with scenarios {
+  var lines = List.filled_by(2 + Sim.below(4), _ => likely_line()), rng = random.new(seed)
+  command = "--sheet - --cell 1 --step 1"
+  with_tool(() => {
+    before = run_command(command, input: lines.join("\n")).stdout
+    rng.shuffle(edit lines)
+    after = run_command(command, input: lines.join("\n")).stdout
+    expect before.contains("Each set")
+      and after.cut_text("Each set").0 == before.cut_text("Each set").0
+    expect after.lines().sorted() == before.lines().sorted()
   })
 }

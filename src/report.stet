@@ -2,9 +2,10 @@
 import colors { ColorSupport }
 import extra/tui
 import ./chart { Chart }
-import ./court { Meters }
+import ./court { Grid, Meters }
 import ./defense { Position, Sand }
 import ./picture
+import ./sets { Comparison }
 import ./sheet { Sheet }
 
 pub fn positions(position: Position, tried: Int) -> Text {
@@ -35,9 +36,46 @@ pub fn totals(sheet: Sheet, chart: Chart, palette: ColorSupport) -> Text {
   wide_open_key = tui.format_runs([picture.Shade.wide_open.mark()], palette)
   text.add("{wide_open_key}  is open sand where at least half of the attacker's shots score\n\n")
 
-  weighted_area = F64(chart.open_weight) / F64(sheet.total_weight()) * cell_area
-  text.add("Weighted open area: {weighted_area.to_fixed(2)} m²\n")
+  text.add(
+    "Weighted open area: {weighted_area(chart.open_weight, sheet.total_weight(), sheet.grid)} m²\n"
+  )
   text
+}
+
+pub fn comparisons(sheet: Sheet, rows: [Comparison]) -> Text {
+  (grid, total_weight) = (sheet.grid, sheet.total_weight())
+  name_width = rows.map(row => row.name.size).max() else panic("there's a set")
+  var text = "Each set, at this position and at its own best:\n"
+  for row in rows {
+    columns = [
+      row.name.pad_end(name_width),
+      "{percent(row.weight, total_weight)}%".pad_start(4),
+      "{weighted_area(row.open_at_shared, row.weight, grid).pad_start(5)} m²",
+      "{weighted_area(row.open_at_best, row.weight, grid).pad_start(5)} m²",
+      "B {meters(row.best.blocker_x)}",
+      "D {meters(row.best.defender_x)} {meters(row.best.defender_y)}",
+    ]
+
+    text.add("{columns.join("  ")}\n")
+  }
+
+  // A set's area times its weight is its open weight, so this is their mean with no rounding.
+  if_read = weighted_area(rows.sum(row => row.open_at_best), total_weight, grid)
+  text.add("\nIf every set is read: {if_read} m²\n")
+  text
+}
+
+// Halves are rounded up.
+fn percent(part: Int, whole: Int) -> Int {
+  require 0 <= part <= whole, whole > 0
+
+  claim (2 * result - 1) * whole <= 200 * part < (2 * result + 1) * whole
+
+  (200 * part + whole) / (2 * whole)
+}
+
+fn weighted_area(open_weight: Int, total_weight: Int, grid: Grid) -> Text {
+  (F64(open_weight) / F64(total_weight) * F64(grid.cell_size).powi(2)).to_fixed(2)
 }
 
 fn total_line(name: Str, cells: Int, cell_area: F64) -> Text {

@@ -29,3 +29,22 @@ test "each count is printed with its own kind, and the weight as a share of all 
 
     """
 }
+
+test "a set's areas go by its own weight, and their mean is taken before rounding" {
+  shots = [Shot { speed: 20, weight: 200 }]
+  attack = Attack(Contact { x: 4, off_net: 1, height: 3 }, shots, 2.43, Grid { cell_size: 0.1 })
+  best = Position { blocker_x: 0, defender_x: 6405, defender_y: 4000 }
+  rows = [
+    Comparison { name: "a", weight: 101, open_at_shared: 646_400, open_at_best: 60, best },
+    Comparison { name: "longer", weight: 99, open_at_shared: 99, open_at_best: 0, best },
+  ]
+
+  expect comparisons(Sheet([attack]), rows) == """
+    Each set, at this position and at its own best:
+    a        51%  64.00 m²   0.01 m²  B 0  D 6.405 4
+    longer   50%   0.01 m²   0.00 m²  B 0  D 6.405 4
+
+    If every set is read: 0.00 m²
+
+    """
+}

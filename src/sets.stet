@@ -1,0 +1,72 @@
+// Compares the position that's shared by a whole sheet with the best one for each of its sets.
+import ./candidates { Candidates }
+import ./chart { Chart }
+import ./defense { Position, Team }
+import ./entries { Entry, Name }
+import ./search { Recommendation }
+import ./series { Series }
+import ./sheet { Sheet }
+
+// The lines that share a name, as a sheet of their own.
+pub data NamedSet { name: Name, sheet: Sheet }
+
+// In order of first appearance.
+pub fn of(entries: [Entry]) -> List<NamedSet> {
+  entries
+    .group_by(entry => entry.name)
+    .map((name, lines) => NamedSet { name, sheet: Sheet(lines.map(line => line.attack)) })
+}
+
+pub data Comparison {
+  name: Name,
+  weight: Int,          // Of the set's shots.
+  open_at_shared: Int,  // Its open weight at the shared position.
+  open_at_best: Int,
+  best: Position,
+}
+
+pub spec fn Comparison.is_of(
+  self,
+  set: NamedSet,
+  team: Team,
+  candidates: Candidates,
+  common: Position,
+) -> Bool {
+  @name == set.name
+    and @weight == set.sheet.weight()
+    and @open_at_shared == Series { sheet: set.sheet, team, position: common }.open_weight()
+    and @open_at_best == Series { sheet: set.sheet, team, position: @best }.open_weight()
+    and candidates.has(@best)
+    and search.is_best(@best, set.sheet, team, candidates)
+}
+
+pub fn compare_all(
+  sets: [NamedSet],
+  team: Team,
+  candidates: Candidates,
+  common: Position,
+) -> List<Comparison> {
+  claim result.size == sets.size
+  claim every index, row in result { row.is_of(sets[index], team, candidates, common) }
+
+  // A set's own best never leaves it more open than the shared position does.
+  claim if candidates.has(common) {
+    every row in result { row.open_at_best <= row.open_at_shared }
+  }
+
+  sets.map(set => compare(set, team, candidates, common))
+}
+
+fn compare(set: NamedSet, team: Team, candidates: Candidates, common: Position) -> Comparison {
+  claim result.is_of(set, team, candidates, common)
+  claim if candidates.has(common) { result.open_at_best <= result.open_at_shared }
+
+  Recommendation { position, chart } = search.recommend(set.sheet, team, candidates)
+  Comparison {
+    name: set.name,
+    weight: set.sheet.total_weight(),
+    open_at_shared: Chart(set.sheet, team, common).open_weight,
+    open_at_best: chart.open_weight,
+    best: position,
+  }
+}
