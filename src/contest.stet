@@ -35,3 +35,7 @@ pub spec fn Contest.open_weight(self, position: Position) -> Int {
 
   @series(position).open_weight()
 }
+
+pub spec fn open_weight_of(matchups: [Matchup], position: Position) -> Int {
+  matchups.sum(matchup => matchup.open_weight(position))
+}

@@ -1,5 +1,6 @@
 import cli
 import colors { ColorSupport }
+import cores
 import io
 import terminal
 import ./arcs { Contact, ContactX, Height, OffNet }
@@ -151,7 +152,7 @@ fn advice(
       }
   }
 
-  Recommendation { position, chart } = search.recommend(sheet, team, candidates)
+  Recommendation { position, chart } = search.recommend(sheet, team, candidates, cores.count())
   var sections: List<Text> = [
     picture.draw(sheet, team, position, chart.shades, palette),
     report.positions(position, candidates.count()),
@@ -160,7 +161,10 @@ fn advice(
 
   if not named_sets.is_empty() {
     sections.push(
-      report.comparisons(sheet, sets.compare_all(named_sets, team, candidates, position))
+      report.comparisons(
+        sheet,
+        sets.compare_all(named_sets, team, candidates, position, cores.count()),
+      )
     )
   }
 

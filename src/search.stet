@@ -1,6 +1,5 @@
 // Picks the position that leaves the least open. Each one is either ruled out by a bound, or
 // scored.
-import cores as machine
 import parallel
 import ./candidates { Candidates, Lineup, Pick, covers }
 import ./chart { Chart }
@@ -20,13 +19,13 @@ pub data Recommendation { position: Position, chart: Chart }
 
 data Choice { position: Position, open_weight: Int }
 
-pub fn recommend(sheet: Sheet, team: Team, candidates: Candidates) -> Recommendation {
+pub fn recommend(sheet: Sheet, team: Team, candidates: Candidates, cores: Size) -> Recommendation {
   claim candidates.has(result.position)
   claim result.chart.shows(Series { sheet, team, position: result.position })
   claim is_best(result.position, sheet, team, candidates)
 
   contest = Contest(sheet, team)
-  choice = best_choice(contest, candidates, machine.count())
+  choice = best_choice(contest, candidates, cores)
   chart = Chart(sheet, team, choice.position)
   if chart.open_weight != choice.open_weight { panic("the search's score isn't the map's") }
   prove every other: Position {

@@ -1,3 +1,5 @@
+import parallel
+
 // Compares the position that's shared by a whole sheet with the best one for each of its sets.
 import ./candidates { Candidates }
 import ./chart { Chart }
@@ -45,6 +47,7 @@ pub fn compare_all(
   team: Team,
   candidates: Candidates,
   common: Position,
+  cores: Size,
 ) -> List<Comparison> {
   claim result.size == sets.size
   claim every index, row in result { row.is_of(sets[index], team, candidates, common) }
@@ -54,14 +57,20 @@ pub fn compare_all(
     every row in result { row.open_at_best <= row.open_at_shared }
   }
 
-  sets.map(set => compare(set, team, candidates, common))
+  parallel.map(sets, set => compare(set, team, candidates, common, cores.ceil_div(sets.size)))
 }
 
-fn compare(set: NamedSet, team: Team, candidates: Candidates, common: Position) -> Comparison {
+fn compare(
+  set: NamedSet,
+  team: Team,
+  candidates: Candidates,
+  common: Position,
+  cores: Size,
+) -> Comparison {
   claim result.is_of(set, team, candidates, common)
   claim if candidates.has(common) { result.open_at_best <= result.open_at_shared }
 
-  Recommendation { position, chart } = search.recommend(set.sheet, team, candidates)
+  Recommendation { position, chart } = search.recommend(set.sheet, team, candidates, cores)
   Comparison {
     name: set.name,
     weight: set.sheet.total_weight(),
