@@ -129,7 +129,8 @@ pub inline fn add_undug(
 
   // If there are many changes, most are to balls that all the defenders dig, or that none does.
   var never_dug: u64 = 0, ever_open = ~u64(0)
-  if changes.size > 4 {
+  has_many = changes.size > 4
+  if has_many {
     (never_dug, ever_open) =
       board.beyond_rectangle(reaches.squared_ranges, lineup.zone.defender_x, lineup.zone.defender_y)
     prove every defender in 0..lineup.defenders.size {
@@ -144,22 +145,34 @@ pub inline fn add_undug(
   }
 
   disputed = ever_open & ~never_dug
+  partial = if has_many {
+    partial_digs(lineup, squads, board, reaches, disputed)
+  } else {
+    List<PartialDig>()
+  }
+
   spec start = sums
   for index, change in changes {
     invariant sums.has_size(lineup.blockers.size, width)
 
     spec before = sums
     sums.for_all[change.blocker] += weight * change.among(never_dug)
-    add_disputed(
-      edit sums.by_defender[change.blocker],
-      lineup,
-      squads,
-      board,
-      reaches,
-      change,
-      disputed,
-      weight,
-    )
+    edit row = sums.by_defender[change.blocker]
+    if has_many {
+      add_listed(
+        edit row,
+        squads,
+        reaches,
+        partial,
+        change,
+        disputed,
+        weight,
+        proof_only((lineup, board)),
+      )
+    } else {
+      add_disputed(edit row, lineup, squads, board, reaches, change, disputed, weight)
+    }
+
     prove every blocker in 0..lineup.blockers.size {
       every defender in 0..lineup.defenders.size {
         sums.score(blocker, defender)
@@ -251,14 +264,8 @@ inline fn add_squad(
   }
 
   spec start = own
-  for k in 0..lane_count {
-    own[k] += if squad.nearest[k] > reaches.digs_none { whole } else { 0 }
-  }
-
-  near = masks.bitmask_x16(
-    k => (squad.nearest[k] <= reaches.digs_none) & (squad.farthest[k] >= reaches.digs_all)
-  )
-  var partly = u64(near) & ((u64(1) << places.size) - 1)
+  add_for_distant(edit own, squad, reaches, whole)
+  var partly = reaches.near_lanes(squad, places.size)
   while partly != 0 {
     invariant every k, place in places {
       own[k]
@@ -277,4 +284,96 @@ inline fn add_squad(
     own[k] += weight
       * change.among(disputed & board.beyond(reaches.squared_ranges, places[k].x, places[k].y))
   }
+}
+
+// Adds the same to each defender who digs none of the balls.
+inline fn add_for_distant(edit own: [Int], squad: Squad, reaches: Reaches, whole: Int) {
+  require own.size == lane_count
+
+  claim every k in 0..lane_count {
+    own[k] == (old own)[k] + if squad.nearest[k] > reaches.digs_none { whole } else { 0 }
+  }
+
+  for k in 0..lane_count {
+    own[k] += if squad.nearest[k] > reaches.digs_none { whole } else { 0 }
+  }
+}
+
+// Whether a defender may dig some of the balls, and not others.
+inline fn Reaches.is_near(self, squad: Squad, k: masks.Lane16) -> Bool {
+  (squad.nearest[k] <= @digs_none) & (squad.farthest[k] >= @digs_all)
+}
+
+// Those among a squad's first few.
+inline fn Reaches.near_lanes(self, squad: Squad, count: Size) -> u64 {
+  require count <= lane_count
+
+  claim every k in 0..64 { has_bit(result, k) == (k < count and @is_near(squad, k)) }
+
+  u64(masks.bitmask_x16(k => @is_near(squad, k))) & ((u64(1) << count) - 1)
+}
+
+// A near defender, and the disputed balls that they don't dig.
+data PartialDig { defender: Size, undug: u64 }
+
+// These are the same for every blocker, so with many changes it's quicker to list them once.
+inline fn partial_digs(
+  lineup: Lineup,
+  squads: [Squad],
+  board: Board,
+  reaches: Reaches,
+  disputed: u64,
+) -> List<PartialDig> {
+  proved require squads.size == lineup.defenders.size.ceil_div(lane_count)
+
+  var partial = List<PartialDig>()
+  if disputed == 0 { return partial }
+  partial.reserve(lineup.defenders.size)
+  for index, squad in squads {
+    first = index * lane_count
+    var partly = reaches.near_lanes(squad, min(lineup.defenders.size - first, lane_count))
+    while partly != 0 {
+      defender = first + masks.first_set_bit(partly)
+      partly = masks.clear_first_set_bit(partly)
+      place = lineup.defenders[defender]
+      cells = disputed & board.beyond(reaches.squared_ranges, place.x, place.y)
+      if cells != 0 { partial.push(PartialDig { defender, undug: cells }) }
+    }
+  }
+
+  partial
+}
+
+// The same as `add_disputed`, from that list.
+inline fn add_listed(
+  edit row: [Int],
+  squads: [Squad],
+  reaches: Reaches,
+  partial: [PartialDig],
+  change: Change,
+  disputed: u64,
+  weight: Int,
+  site: ProofOnly<(Lineup, Board)>,
+) {
+  spec lineup = site.0
+  spec board = site.1
+  proved require reaches.sort(squads, lineup, board),
+    squads.size == lineup.defenders.size.ceil_div(lane_count),
+    row.size == squads.size * lane_count
+
+  claim every defender in 0..lineup.defenders.size {
+    row[defender]
+      == (old row)[defender]
+        + share(change, disputed, reaches.undug(board, lineup.place(defender)), weight)
+  }
+
+  if (change.now ^ change.before) & disputed == 0 { return }
+  whole = weight * change.among(disputed)
+  if whole != 0 {
+    for index, squad in squads {
+      add_for_distant(edit row[index * lane_count..(index + 1) * lane_count], squad, reaches, whole)
+    }
+  }
+
+  for dig in partial { row[dig.defender] += weight * change.among(dig.undug) }
 }
