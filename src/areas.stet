@@ -274,3 +274,51 @@ pub proof fn is_within_two(
 
   claim area.sum(whole) <= area.sum(first) + area.sum(second)
 }
+
+// If each cell's amount is a sum over some layers, so is the area's.
+pub proof fn adds_layers<T: Exact>(
+  area: Area,
+  layers: [T],
+  part: fn(T, Int, Int) -> Int,
+  whole: fn(Int, Int) -> Int,
+  total: fn(T) -> Int,
+) {
+  require every row in area.top..area.bottom {
+    every column in area.left..area.right {
+      whole(row, column) == layers.sum(layer => part(layer, row, column))
+    }
+  }
+
+  require every layer in layers {
+    total(layer) == area.sum((row, column) => part(layer, row, column))
+  }
+
+  claim area.sum(whole) == layers.sum(total)
+
+  prove every column in area.left..area.right {
+    column_sum(area.top, area.bottom, column, whole) == layers.sum(
+      layer => column_sum(area.top, area.bottom, column, (row, each) => part(layer, row, each))
+    )
+  } by {
+    sum_by_rows_or_columns(
+      range_list(area.top, area.bottom),
+      layers,
+      (row, layer) => part(layer, row, column),
+      row => whole(row, column),
+      layer => column_sum(area.top, area.bottom, column, (row, each) => part(layer, row, each)),
+    )
+  }
+
+  sum_by_rows_or_columns(
+    range_list(area.left, area.right),
+    layers,
+    (column, layer) => column_sum(
+      area.top,
+      area.bottom,
+      column,
+      (row, each) => part(layer, row, each),
+    ),
+    column => column_sum(area.top, area.bottom, column, whole),
+    total,
+  )
+}

@@ -270,6 +270,10 @@ inline fn map_attacks(
   claim every index, cells in strip { cells.show(model, top + index, left) }
 
   map_strip(contest.matchups[0], position, top, left, edit strip)
+  prove every index, cells in strip { cells.show_first(model, 1, top + index, left) } by {
+    first_layer_shows(cells, model, top + index, left)
+  }
+
   if contest.matchups.size == 1 { return }
   var layer = List.filled(strip.size, Cells {})
   for line in 1..contest.matchups.size {
@@ -277,11 +281,23 @@ inline fn map_attacks(
     invariant every index, cells in strip { cells.show_first(model, line, top + index, left) }
 
     map_strip(contest.matchups[line], position, top, left, edit layer)
-    for index, edit cells in strip { cells.overlay(layer[index]) }
+    for index, edit cells in strip {
+      invariant every each in 0..layer.size {
+        strip[each].show_first(model, line + Int(each < index), top + each, left)
+      }
+
+      cells.overlay(layer[index], proof_only(Layer { model, line, row: top + index, left }))
+    }
   }
 }
 
-inline fn Cells.overlay(edit self, other: Cells) {
+inline fn Cells.overlay(edit self, other: Cells, layer: ProofOnly<Layer>) {
+  proved require layer.is_next(self, other)
+
+  claim never panics
+  claim @show_first(layer.model, layer.line + 1, layer.row, layer.left)
+
+  proof lanes_take_a_layer(self, other, layer)
   @sand = integers(k => max(@sand[k], other.sand[k]))
   for k in 0..lane_count { @weights[k] += other.weights[k] }
 }

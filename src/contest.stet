@@ -39,3 +39,27 @@ pub spec fn Contest.open_weight(self, position: Position) -> Int {
 pub spec fn open_weight_of(matchups: [Matchup], position: Position) -> Int {
   matchups.sum(matchup => matchup.open_weight(position))
 }
+
+pub proof fn matchups_add_up(contest: Contest, position: Position) {
+  about contest.open_weight(position)
+
+  claim contest.open_weight(position) == open_weight_of(contest.matchups, position)
+
+  series.attacks_add_up(contest.series(position))
+  first_matchups_add_up(contest, position, contest.matchups.size)
+  unfold contest.open_weight(position)
+}
+
+proof fn first_matchups_add_up(contest: Contest, position: Position, count: Int) {
+  require 0 <= count <= contest.matchups.size
+  decreases count
+
+  claim open_weight_of(contest.matchups[..count], position) == contest.sheet.attacks[..count].sum(
+    attack => contest.series(position).play(attack).open_weight()
+  )
+
+  if count > 0 {
+    first_matchups_add_up(contest, position, count - 1)
+    unfold contest.matchups[count - 1].open_weight(position)
+  }
+}

@@ -324,21 +324,41 @@ inline fn partial_digs(
   reaches: Reaches,
   disputed: u64,
 ) -> List<PartialDig> {
+  spec dispute = Dispute { lineup, squads, board, reaches, disputed }
   proved require squads.size == lineup.defenders.size.ceil_div(lane_count)
+
+  claim dispute.is_listed(result, lineup.defenders.size)
 
   var partial = List<PartialDig>()
   if disputed == 0 { return partial }
   partial.reserve(lineup.defenders.size)
   for index, squad in squads {
+    invariant dispute.is_listed(partial, min(index * lane_count, lineup.defenders.size))
+
     first = index * lane_count
-    var partly = reaches.near_lanes(squad, min(lineup.defenders.size - first, lane_count))
+    count = min(lineup.defenders.size - first, lane_count)
+    var partly = reaches.near_lanes(squad, count)
+    spec var next = 0
     while partly != 0 {
-      defender = first + masks.first_set_bit(partly)
+      invariant 0 <= next <= count and dispute.is_listed(partial, first + next)
+      invariant every k in 0..64 {
+        has_bit(partly, k) == (next <= k < count and reaches.is_near(squad, k))
+      }
+
+      k = masks.first_set_bit(partly)
       partly = masks.clear_first_set_bit(partly)
-      place = lineup.defenders[defender]
+      place = lineup.defenders[first + k]
       cells = disputed & board.beyond(reaches.squared_ranges, place.x, place.y)
-      if cells != 0 { partial.push(PartialDig { defender, undug: cells }) }
+      proof skips_lanes(dispute, partial, index, next, k)
+      proof takes_a_lane(dispute, partial, index, k, cells)
+      if cells != 0 {
+        partial.push(PartialDig { defender: first + k, undug: cells })
+      }
+
+      spec next = k + 1
     }
+
+    proof skips_lanes(dispute, partial, index, next, count)
   }
 
   partial
@@ -357,23 +377,66 @@ inline fn add_listed(
 ) {
   spec lineup = site.0
   spec board = site.1
+  spec dispute = Dispute { lineup, squads, board, reaches, disputed }
   proved require reaches.sort(squads, lineup, board),
     squads.size == lineup.defenders.size.ceil_div(lane_count),
     row.size == squads.size * lane_count
+  proved require dispute.is_listed(partial, lineup.defenders.size)
 
   claim every defender in 0..lineup.defenders.size {
     row[defender]
       == (old row)[defender]
         + share(change, disputed, reaches.undug(board, lineup.place(defender)), weight)
+  } by {
+    share_is_whole_or_partial(dispute, change, weight, defender)
   }
 
   if (change.now ^ change.before) & disputed == 0 { return }
   whole = weight * change.among(disputed)
+  spec start = row
   if whole != 0 {
     for index, squad in squads {
+      invariant every defender in 0..lineup.defenders.size {
+        row[defender]
+          == start[defender]
+            + if defender < index * lane_count and dispute.is_distant(defender) { whole } else { 0 }
+      }
+
       add_for_distant(edit row[index * lane_count..(index + 1) * lane_count], squad, reaches, whole)
     }
   }
 
-  for dig in partial { row[dig.defender] += weight * change.among(dig.undug) }
+  add_partial(edit row, partial, change, weight, proof_only(dispute))
+}
+
+inline fn add_partial(
+  edit row: [Int],
+  partial: [PartialDig],
+  change: Change,
+  weight: Int,
+  dispute: ProofOnly<Dispute>,
+) {
+  spec count = dispute.lineup.defenders.size
+  proved require row.size >= count, dispute.is_listed(partial, count)
+
+  claim every defender in 0..count {
+    row[defender] == (old row)[defender] + partial_share(change, dispute.partial(defender), weight)
+  }
+
+  spec start = row
+  proof unfold dispute.is_listed(partial, count)
+  for index, dig in partial {
+    invariant every defender in 0..count {
+      row[defender]
+        == start[defender]
+          + if defender < after_digs(partial, index) {
+            partial_share(change, dispute.partial(defender), weight)
+          } else {
+            0
+          }
+    }
+
+    proof unfold partial_share(change, dig.undug, weight)
+    row[dig.defender] += weight * change.among(dig.undug)
+  }
 }

@@ -1,13 +1,15 @@
 // What a position leaves open to a sheet is the sum of what it leaves open to each attack. So this
 // adds up their scores, and their bounds. Each half of the attacks gets half of the cores.
 import parallel
-import ./bounds { is_bound }
+import ./bounds { is_bound, rules_out }
 import ./candidates { Lineup, Pairings }
-import ./contest { Contest, open_weight_of }
+import ./contest { Contest, matchups_add_up, open_weight_of }
 import ./defense { Position }
-import ./lanes { Floats, floats, lane_count }
+import ./lanes { Floats, floats, greater, lane_count }
 import ./matchup { Matchup }
+import ./play { max_total }
 import ./scoring
+import ./series
 import ./sieve
 import ./tiles { TileSide }
 
@@ -97,6 +99,16 @@ pub fn least_open(
     }
   }
 
+  prove every position: Position { open_weight_of(contest.matchups, position) <= max_total } by {
+    matchups_add_up(contest, position)
+    unfold contest.open_weight(position)
+    series.total_is_bounded(
+      contest.series(position),
+      :open_weight,
+      contest.series(position).court(),
+    )
+  }
+
   pool_bounds(contest.matchups, pairings, side, parts)
 }
 
@@ -113,7 +125,7 @@ fn pool_bounds(
   claim every position: Position {
     every defender, least in result {
       every k in 0..lane_count {
-        if pairings.has(k, defender, position) {
+        if pairings.has(k, defender, position) and open_weight_of(matchups, position) <= max_total {
           is_bound(least[k], open_weight_of(matchups, position))
         }
       }
@@ -126,6 +138,41 @@ fn pool_bounds(
     () => pool_bounds(matchups[..middle], pairings, side, share),
     () => pool_bounds(matchups[middle..], pairings, side, share),
   )
+  prove every position: Position {
+    every defender in 0..first.size {
+      every k in 0..lane_count {
+        if pairings.has(k, defender, position) and open_weight_of(matchups, position) <= max_total {
+          is_bound(
+            add_bounds(first[defender][k], second[defender][k]),
+            open_weight_of(matchups, position),
+          )
+        }
+      }
+    }
+  } by {
+    halves_add_up(matchups, middle, position)
+    prove 0 <= open_weight_of(matchups, position) <= max_total
+    bounds_add_up(
+      first[defender][k],
+      second[defender][k],
+      open_weight_of(matchups[..middle], position),
+      open_weight_of(matchups[middle..], position),
+    )
+  }
+
+  add_bound_tables(first, second)
+}
+
+simd fn add_bound_tables(first: [Floats], second: [Floats]) -> List<Floats> {
+  require first.size == second.size
+
+  claim result.size == first.size
+  claim every defender, least in result {
+    every k in 0..lane_count {
+      identical(least[k], add_bounds(first[defender][k], second[defender][k]))
+    }
+  }
+
   List.filled_by(
     first.size,
     defender => floats(k => add_bounds(first[defender][k], second[defender][k])),
@@ -133,4 +180,40 @@ fn pool_bounds(
 }
 
 // It takes off more than rounding can add.
-inline fn add_bounds(first: F32, second: F32) -> F32 { (first + second) * (1 - 2 * F32.epsilon()) }
+inline fn add_bounds(first: F32, second: F32) -> F32 {
+  sum = greater(first, 0) + greater(second, 0)
+  sum * (1 - 4 * F32.epsilon())
+}
+
+proof fn bounds_add_up(first: F32, second: F32, first_weight: Int, second_weight: Int) {
+  require 0 <= first_weight <= max_total, 0 <= second_weight <= max_total
+  require is_bound(first, first_weight), is_bound(second, second_weight)
+
+  claim is_bound(add_bounds(first, second), first_weight + second_weight)
+
+  prove not rules_out(first, first_weight) and not rules_out(second, second_weight)
+
+  sum_is_below(greater(first, 0), greater(second, 0), first_weight, second_weight)
+}
+
+proof fn sum_is_below(first: F32, second: F32, first_weight: Int, second_weight: Int) {
+  require 0 <= first_weight <= max_total, 0 <= second_weight <= max_total
+  require 0 <= first <= 1e19, 0 <= second <= 1e19
+  require F64(first) <= F64(first_weight), F64(second) <= F64(second_weight)
+
+  claim F64((first + second) * (1 - 4 * F32.epsilon())) <= F64(first_weight + second_weight)
+}
+
+proof fn halves_add_up(matchups: [Matchup], middle: Int, position: Position) {
+  spec first = open_weight_of(matchups[..middle], position)
+  spec second = open_weight_of(matchups[middle..], position)
+
+  require 0 <= middle <= matchups.size
+
+  claim first >= 0 and second >= 0 and first + second == open_weight_of(matchups, position)
+
+  prove every each in matchups { each.open_weight(position) >= 0 } by {
+    play.total_is_bounded(each.play(position), each.play(position).court())
+    unfold each.open_weight(position)
+  }
+}

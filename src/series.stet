@@ -5,7 +5,7 @@ import ./attack { Attack, max_total_weight }
 import ./court { Center }
 import ./defense { Position, Sand, Team, is_no_slower }
 import ./play { Play, max_total }
-import ./sheet { Sheet }
+import ./sheet { Sheet, weight_of }
 
 // A Play for each of a sheet's attacks, all against one position.
 pub spec data Series { sheet: Sheet, team: Team, position: Position }
@@ -88,6 +88,15 @@ pub proof fn total_is_bounded(series: Series, measure: Measure, area: Area) {
 
   claim 0 <= series.total(measure, area) <= max_total
 
+  grid = series.sheet.grid
+  prove every row in area.top..area.bottom {
+    every column in area.left..area.right {
+      0 <= series.amount(measure, row, column) <= max_total_weight
+    }
+  } by {
+    weight_is_in_open_cells(series, grid.place(column), grid.place(row))
+  }
+
   areas.is_bounded(area, max_total_weight, (row, column) => series.amount(measure, row, column))
 }
 
@@ -95,6 +104,19 @@ pub proof fn total_is_bounded(series: Series, measure: Measure, area: Area) {
 pub proof fn weight_is_in_open_cells(series: Series, x: Center, y: Center) {
   claim 0 <= series.weight(x, y) <= series.sheet.weight() <= max_total_weight
   claim (series.weight(x, y) > 0) == (series.sand(x, y) is :open)
+
+  attacks = series.sheet.attacks
+  sheet.weight_is_bounded(series.sheet)
+  prove every attack in attacks {
+    weight = series.play(attack).weight(x, y)
+    0 <= weight <= weight_of(attack) and (weight > 0) == (series.play(attack).sand(x, y) is :open)
+  } by {
+    play.weight_is_in_open_cells(series.play(attack), x, y)
+  }
+
+  sum_le(attacks, attack => series.play(attack).weight(x, y), attack => weight_of(attack))
+  unfold series.weight(x, y)
+  unfold series.sand(x, y)
 }
 
 pub proof fn counts_total_the_grid(series: Series) {
@@ -147,4 +169,46 @@ pub proof fn faster_opens_no_cell(series: Series, faster: Team, x: Center, y: Ce
 
   claim if after.sand(x, y) is :open { series.sand(x, y) is :open }
   claim after.weight(x, y) <= series.weight(x, y)
+
+  prove every attack in series.sheet.attacks {
+    after.play(attack).weight(x, y) <= series.play(attack).weight(x, y)
+  } by {
+    play.faster_opens_no_cell(series.play(attack), faster, x, y)
+  }
+
+  unfold after.weight(x, y)
+  unfold series.weight(x, y)
+  weight_is_in_open_cells(series, x, y)
+  weight_is_in_open_cells(after, x, y)
+}
+
+// This is what lets a search score each attack by itself.
+pub proof fn attacks_add_up(series: Series) {
+  spec attacks = series.sheet.attacks
+  claim series.open_weight() == attacks.sum(attack => series.play(attack).open_weight())
+
+  area = series.court()
+  prove every attack in attacks { series.play(attack).court() == area }
+  prove every row in area.top..area.bottom {
+    every column in area.left..area.right {
+      series.amount(:open_weight, row, column)
+        == attacks.sum(attack => series.play(attack).cell_weight(row, column))
+    }
+  } by {
+    (x, y) = (series.sheet.grid.place(column), series.sheet.grid.place(row))
+    unfold series.weight(x, y)
+    sum_same(
+      attacks,
+      attack => series.play(attack).weight(x, y),
+      attack => series.play(attack).cell_weight(row, column),
+    )
+  }
+
+  areas.adds_layers(
+    area,
+    attacks,
+    (attack, row, column) => series.play(attack).cell_weight(row, column),
+    (row, column) => series.amount(:open_weight, row, column),
+    attack => series.play(attack).open_weight(),
+  )
 }

@@ -18,11 +18,29 @@ pub fn Sheet.new(take attacks: List<Attack>) -> Sheet {
 }
 
 // The weight of all the shots, for claims.
-pub spec fn Sheet.weight(self) -> Int {
-  @attacks.sum(attack => attack.shots.sum(shot => shot.weight))
+pub spec fn Sheet.weight(self) -> Int { @attacks.sum(attack => weight_of(attack)) }
+
+pub spec fn weight_of(attack: Attack) -> Int {
+  claim attack.shots.size <= result <= max_weight * attack.shots.size
+
+  attack.shots.sum(shot => shot.weight)
 }
 
-pub proof fn weight_is_bounded(sheet: Sheet) { claim 1 <= sheet.weight() <= max_total_weight }
+pub proof fn weight_is_bounded(sheet: Sheet) {
+  claim 1 <= sheet.weight() <= max_total_weight
+
+  weight_goes_by_shots(sheet.attacks)
+}
+
+proof fn weight_goes_by_shots(attacks: [Attack]) {
+  spec shots = attacks.sum(attack => attack.shots.size)
+
+  decreases attacks.size
+
+  claim shots <= attacks.sum(attack => weight_of(attack)) <= max_weight * shots
+
+  if attacks.size > 0 { weight_goes_by_shots(attacks[..attacks.size - 1]) }
+}
 
 pub fn Sheet.total_weight(self) -> Int {
   claim never panics
@@ -32,13 +50,25 @@ pub fn Sheet.total_weight(self) -> Int {
   @attacks.sum(attack => attack.total_weight())
 }
 
+// The sum of each shot's X times its weight.
+pub spec fn Sheet.moment(self) -> Int {
+  @attacks.sum(attack => attack.contact.x.units * weight_of(attack))
+}
+
 // Where along the net the shots are hit on average, by weight, rounded down to a millimeter.
 pub fn Sheet.mean_x(self) -> Int {
-  spec moment =
-    @attacks.sum(attack => attack.contact.x.units * attack.shots.sum(shot => shot.weight))
   claim never panics
-  claim result * @weight() <= moment < (result + 1) * @weight()
-  claim -3000 <= result <= 11_000
+  claim result == @moment().floor_div(max(@weight(), 1))
 
-  @attacks.sum(attack => attack.contact.x.units * attack.total_weight()).floor_div(@total_weight())
+  var moment = 0
+  for line, attack in @attacks {
+    invariant moment == @attacks[..line].sum(each => each.contact.x.units * weight_of(each))
+    invariant moment.abs() <= line * 11_000 * max_total_weight
+
+    weight = attack.total_weight()
+    prove weight == weight_of(attack) and 0 <= weight <= max_total_weight
+    moment += attack.contact.x.units * weight
+  }
+
+  moment.floor_div(@total_weight())
 }

@@ -89,6 +89,10 @@ proof fn lane_has_its_cell(cells: Cells, model: Series, row: Int, left: Int, k: 
   claim cells.sand[k] == Int(model.sand(x, y)) and cells.weights[k] == model.weight(x, y)
   claim 0 <= cells.weights[k] <= max_total_weight
   claim (cells.weights[k] > 0) == (model.sand(x, y) is :open)
+
+  unfold cells.show_first(model, model.sheet.attacks.size, row, left)
+  all_attacks_make_the_cell(model, x, y)
+  series.weight_is_in_open_cells(model, x, y)
 }
 
 spec fn lane_total(model: Series, measure: Measure, area: Area, k: Int) -> Int {
@@ -132,6 +136,7 @@ proof fn row_adds_up(sums: ColumnSums, cells: Cells, model: Series, area: Area) 
     }
   } by {
     lane_takes_a_row(model, kind(sand), area, k)
+    lane_has_its_cell(cells, model, area.bottom, area.left, k)
   }
 
   claim every k in 0..lane_count {

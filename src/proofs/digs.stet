@@ -553,3 +553,113 @@ proof fn change_splits(change: Change, least: u64, cells: u64, most: u64, weight
   boards.parts_add_up(change.before & cells, change.before & least, change.before & rest)
   prove change.among(cells) == change.among(least) + change.among(rest)
 }
+
+// What a list of PartialDigs is made from.
+spec data Dispute { lineup: Lineup, squads: [Squad], board: Board, reaches: Reaches, disputed: u64 }
+
+spec fn Dispute.is_distant(self, defender: Int) -> Bool {
+  defender >= 0
+    and @squads.get(defender / lane_count) is some(squad)
+    and squad.nearest[defender % lane_count] > @reaches.digs_none
+}
+
+spec fn Dispute.is_near(self, defender: Int) -> Bool {
+  defender >= 0
+    and @squads.get(defender / lane_count) is some(squad)
+    and @reaches.is_near(squad, defender % lane_count)
+}
+
+// What the list has for a defender. Those for whom it's empty are left out.
+spec fn Dispute.partial(self, defender: Int) -> u64 {
+  opaque
+
+  claim if @disputed == 0 or not @is_near(defender) { result == 0 }
+
+  if @is_near(defender) { @disputed & @reaches.undug(@board, @lineup.place(defender)) } else { 0 }
+}
+
+spec fn Dispute.is_gap(self, start: Int, end: Int) -> Bool {
+  start <= end and every defender in start..end { @partial(defender) == 0 }
+}
+
+// The defender after those of the first few digs.
+spec fn after_digs(digs: [PartialDig], count: Int) -> Int {
+  if 0 < count <= digs.size { digs[count - 1].defender + 1 } else { 0 }
+}
+
+// Whether this is the list for the defenders before `end`.
+spec fn Dispute.is_listed(self, digs: [PartialDig], end: Int) -> Bool {
+  opaque
+
+  @is_gap(after_digs(digs, digs.size), end) and every index, dig in digs {
+    dig.defender < end
+      and dig.undug == @partial(dig.defender)
+      and @is_gap(after_digs(digs, index), dig.defender)
+  }
+}
+
+proof fn skips_lanes(dispute: Dispute, digs: [PartialDig], squad: Int, start: Int, end: Int) {
+  spec first = squad * lane_count
+
+  require 0 <= squad < dispute.squads.size, 0 <= start <= end <= lane_count
+  require dispute.is_listed(digs, first + start)
+  require every k in start..end { not dispute.reaches.is_near(dispute.squads[squad], k) }
+
+  claim dispute.is_listed(digs, first + end)
+
+  prove every defender in first + start..first + end { not dispute.is_near(defender) } by {
+    prove defender / lane_count == squad and start <= defender % lane_count < end
+  }
+
+  unfold dispute.is_listed(digs, first + start)
+  unfold dispute.is_listed(digs, first + end)
+}
+
+proof fn takes_a_lane(dispute: Dispute, digs: [PartialDig], squad: Int, k: Int, cells: u64) {
+  spec defender = squad * lane_count + k
+  spec place = dispute.lineup.place(defender)
+
+  require 0 <= squad < dispute.squads.size,
+    0 <= k < lane_count,
+    defender < dispute.lineup.defenders.size
+  require dispute.is_listed(digs, defender), dispute.reaches.is_near(dispute.squads[squad], k)
+  require cells
+    == dispute.disputed & dispute.board.beyond(dispute.reaches.squared_ranges, place.x, place.y)
+
+  claim dispute.is_listed(digs + [PartialDig { defender, undug: cells }], defender + 1)
+  claim if cells == 0 { dispute.is_listed(digs, defender + 1) }
+
+  prove cells == dispute.partial(defender) by {
+    prove defender / lane_count == squad and defender % lane_count == k
+    unfold dispute.partial(defender)
+    unfold dispute.reaches.undug(dispute.board, place)
+  }
+
+  unfold dispute.is_listed(digs, defender)
+  unfold dispute.is_listed(digs, defender + 1)
+  unfold dispute.is_listed(digs + [PartialDig { defender, undug: cells }], defender + 1)
+}
+
+spec fn partial_share(change: Change, cells: u64, weight: Int) -> Int {
+  opaque
+
+  claim if cells == 0 { result == 0 }
+
+  weight * change.among(cells)
+}
+
+proof fn share_is_whole_or_partial(dispute: Dispute, change: Change, weight: Int, defender: Int) {
+  spec cells = dispute.reaches.undug(dispute.board, dispute.lineup.place(defender))
+
+  require dispute.reaches.sort(dispute.squads, dispute.lineup, dispute.board)
+  require 0 <= defender < dispute.lineup.defenders.size
+
+  claim share(change, dispute.disputed, cells, weight)
+    == partial_share(change, dispute.partial(defender), weight)
+      + if dispute.is_distant(defender) { weight * change.among(dispute.disputed) } else { 0 }
+
+  unfold dispute.reaches.sort(dispute.squads, dispute.lineup, dispute.board)
+  unfold dispute.partial(defender)
+  unfold share(change, dispute.disputed, cells, weight)
+  unfold partial_share(change, dispute.partial(defender), weight)
+}
