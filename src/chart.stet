@@ -152,6 +152,33 @@ pub proof fn no_score_is_hidden(sheet: Sheet, team: Team, position: Position, x:
   }
 }
 
+pub proof fn order_is_ignored(first: Chart, second: Chart, model: Series, reordered: Sheet) {
+  require is_permutation(model.sheet.attacks, reordered.attacks)
+  require first.shows(model), second.shows(Series { ..model, sheet: reordered })
+
+  claim first == second
+
+  sheet.order_is_ignored(model.sheet, reordered)
+  series.order_keeps_totals(model, reordered, :open_weight)
+  prove every sand: Sand { first.counts[Int(sand)] == second.counts[Int(sand)] } by {
+    series.order_keeps_totals(model, reordered, :cells_of(sand))
+  }
+
+  prove every row in 0..picture.rows { first.shades[row] == second.shades[row] } by {
+    prove every column in 0..picture.columns {
+      first.shades[row][column] == second.shades[row][column]
+    } by {
+      series.order_keeps_the_worst(
+        model,
+        reordered,
+        picture.area_under(reordered.grid, row, column),
+        Int(first.shades[row][column]),
+        Int(second.shades[row][column]),
+      )
+    }
+  }
+}
+
 data Totals { counts: [Int; 4] = [0; 4], open_weight: Int = 0 }
 
 // Adds the totals of the rows just below these.

@@ -1,4 +1,5 @@
 // A sheet and a team, with a Matchup for each of the sheet's attacks.
+import ./arcs { ContactX }
 import ./defense { Position, Team }
 import ./matchup { Matchup }
 import ./series { Series }
@@ -9,7 +10,7 @@ pub type Contest {
   pub readonly team: Team,
   pub readonly matchups: List<Matchup>,
   pub readonly total_weight: Int,
-  pub readonly mean_x: Int,
+  pub readonly mean_x: ContactX,
 }
   claim @matchups.size == @sheet.attacks.size
   claim every line, matchup in @matchups {

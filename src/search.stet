@@ -1,6 +1,7 @@
 // Picks the position that leaves the least open. Each one is either ruled out by a bound, or
 // scored.
 import parallel
+import ./arcs { ContactX }
 import ./candidates { Candidates, Lineup, Pick, covers }
 import ./chart { Chart }
 import ./contest { Contest }
@@ -37,6 +38,63 @@ pub fn recommend(sheet: Sheet, team: Team, candidates: Candidates, cores: Size) 
   }
 
   Recommendation { position: choice.position, chart }
+}
+
+// Reordering a sheet's attacks changes neither the position nor its map, on any number of cores.
+pub proof fn order_is_ignored(
+  sheet: Sheet,
+  reordered: Sheet,
+  team: Team,
+  candidates: Candidates,
+  cores: (Size, Size),
+) {
+  require is_permutation(sheet.attacks, reordered.attacks)
+
+  claim if recommend(sheet, team, candidates, cores.0) returns first {
+    if recommend(reordered, team, candidates, cores.1) returns second { first == second }
+  }
+
+  if recommend(sheet, team, candidates, cores.0) returns first {
+    if recommend(reordered, team, candidates, cores.1) returns second {
+      only_one_is_best(sheet, reordered, team, candidates, first.position, second.position)
+      chart.order_is_ignored(
+        first.chart,
+        second.chart,
+        Series { sheet, team, position: first.position },
+        reordered,
+      )
+    }
+  }
+}
+
+proof fn only_one_is_best(
+  listed: Sheet,
+  reordered: Sheet,
+  team: Team,
+  candidates: Candidates,
+  first: Position,
+  second: Position,
+) {
+  require is_permutation(listed.attacks, reordered.attacks)
+  require candidates.has(first), is_best(first, listed, team, candidates)
+  require candidates.has(second), is_best(second, reordered, team, candidates)
+
+  claim first == second
+
+  sheet.order_is_ignored(listed, reordered)
+  series.order_keeps_totals(
+    Series { sheet: listed, team, position: first },
+    reordered,
+    :open_weight,
+  )
+  series.order_keeps_totals(
+    Series { sheet: listed, team, position: second },
+    reordered,
+    :open_weight,
+  )
+  prove is_no_worse(first, second, listed, team) and is_no_worse(second, first, reordered, team)
+  unfold is_no_odder(first, second, listed.mean_x())
+  unfold is_no_odder(second, first, listed.mean_x())
 }
 
 pub spec fn is_best(position: Position, sheet: Sheet, team: Team, candidates: Candidates) -> Bool {
@@ -188,14 +246,14 @@ inline fn Choice.or_better(self, other: Choice, contest: Contest) -> Choice {
   if other.beats(self, contest.mean_x) { other } else { self }
 }
 
-fn Choice.beats(self, other: Choice, mean_x: Int) -> Bool {
+fn Choice.beats(self, other: Choice, mean_x: ContactX) -> Bool {
   if @open_weight != other.open_weight { return @open_weight < other.open_weight }
   oddness(@position, mean_x) < oddness(other.position, mean_x)
 }
 
 // Breaks ties, so that a player who makes no difference isn't sent to a corner: the blocker stays
 // in front of the attacker's mean place, and the defender in the middle of the court.
-fn oddness(position: Position, mean_x: Int) -> (Int, Int, Int, Int, Int) {
+fn oddness(position: Position, mean_x: ContactX) -> (Int, Int, Int, Int, Int) {
   across = Int(position.defender_x) - side_mm / 2
   along = Int(position.defender_y) - side_mm / 2
   (
@@ -207,9 +265,9 @@ fn oddness(position: Position, mean_x: Int) -> (Int, Int, Int, Int, Int) {
   )
 }
 
-fn gap_to_attacker(blocker_x: Int, mean_x: Int) -> Int { (blocker_x - mean_x).abs() }
+fn gap_to_attacker(blocker_x: Int, mean_x: ContactX) -> Int { (blocker_x - mean_x.units).abs() }
 
-spec fn is_no_odder(position: Position, other: Position, mean_x: Int) -> Bool {
+spec fn is_no_odder(position: Position, other: Position, mean_x: ContactX) -> Bool {
   opaque
 
   oddness(position, mean_x) <= oddness(other, mean_x)

@@ -212,3 +212,83 @@ pub proof fn attacks_add_up(series: Series) {
     attack => series.play(attack).open_weight(),
   )
 }
+
+pub proof fn order_keeps_cells(series: Series, reordered: Sheet, row: Int, column: Int) {
+  spec other = Series { ..series, sheet: reordered }
+
+  require is_permutation(series.sheet.attacks, reordered.attacks)
+
+  claim series.level(row, column) == other.level(row, column)
+  claim every measure: Measure {
+    series.amount(measure, row, column) == other.amount(measure, row, column)
+  }
+
+  (x, y) = (series.sheet.grid.place(column), series.sheet.grid.place(row))
+  sheet.order_is_ignored(series.sheet, reordered)
+  prove series.weight(x, y) == other.weight(x, y) by {
+    permutation_sum(
+      series.sheet.attacks,
+      reordered.attacks,
+      attack => series.play(attack).weight(x, y),
+    )
+    unfold series.weight(x, y)
+    unfold other.weight(x, y)
+  }
+
+  prove every sand: Sand { series.has_cell(sand, x, y) == other.has_cell(sand, x, y) }
+  unfold series.sand(x, y)
+  unfold other.sand(x, y)
+}
+
+pub proof fn order_keeps_totals(series: Series, reordered: Sheet, measure: Measure) {
+  spec other = Series { ..series, sheet: reordered }
+  spec area = series.court()
+
+  require is_permutation(series.sheet.attacks, reordered.attacks)
+
+  claim series.total(measure, area) == other.total(measure, other.court())
+
+  sheet.order_is_ignored(series.sheet, reordered)
+  prove every row in area.top..area.bottom {
+    every column in area.left..area.right {
+      series.amount(measure, row, column) == other.amount(measure, row, column)
+    }
+  } by {
+    order_keeps_cells(series, reordered, row, column)
+  }
+
+  areas.keeps_order(
+    area,
+    (row, column) => series.amount(measure, row, column),
+    (row, column) => other.amount(measure, row, column),
+  )
+  areas.keeps_order(
+    area,
+    (row, column) => other.amount(measure, row, column),
+    (row, column) => series.amount(measure, row, column),
+  )
+}
+
+pub proof fn order_keeps_the_worst(
+  series: Series,
+  reordered: Sheet,
+  area: Area,
+  level: Int,
+  other_level: Int,
+) {
+  spec other = Series { ..series, sheet: reordered }
+
+  require is_permutation(series.sheet.attacks, reordered.attacks)
+  require series.has_worst(area, level), other.has_worst(area, other_level)
+
+  claim level == other_level
+
+  prove every row in area.top..area.bottom {
+    every column in area.left..area.right { series.level(row, column) == other.level(row, column) }
+  } by {
+    order_keeps_cells(series, reordered, row, column)
+  }
+
+  unfold series.has_worst(area, level)
+  unfold other.has_worst(area, other_level)
+}

@@ -1,6 +1,7 @@
 // All the attacks that one position has to answer. Without `--sheet`, there's just one.
+import ./arcs { ContactX }
 import ./attack { Attack, max_shots, max_total_weight, max_weight }
-import ./court { Grid }
+import ./court { Grid, Meters }
 
 pub const max_attacks = 200
 
@@ -56,13 +57,16 @@ pub spec fn Sheet.moment(self) -> Int {
 }
 
 // Where along the net the shots are hit on average, by weight, rounded down to a millimeter.
-pub fn Sheet.mean_x(self) -> Int {
+pub fn Sheet.mean_x(self) -> ContactX {
   claim never panics
-  claim result == @moment().floor_div(max(@weight(), 1))
+  claim result.units == @moment().floor_div(max(@weight(), 1))
 
   var moment = 0
   for line, attack in @attacks {
     invariant moment == @attacks[..line].sum(each => each.contact.x.units * weight_of(each))
+    invariant -3000 * @attacks[..line].sum(each => weight_of(each))
+      <= moment
+      <= 11_000 * @attacks[..line].sum(each => weight_of(each))
     invariant moment.abs() <= line * 11_000 * max_total_weight
 
     weight = attack.total_weight()
@@ -70,5 +74,21 @@ pub fn Sheet.mean_x(self) -> Int {
     moment += attack.contact.x.units * weight
   }
 
-  moment.floor_div(@total_weight())
+  Meters.units(moment.floor_div(@total_weight()))
+}
+
+pub proof fn order_is_ignored(sheet: Sheet, other: Sheet) {
+  require is_permutation(sheet.attacks, other.attacks)
+
+  claim sheet.grid == other.grid and sheet.weight() == other.weight()
+  claim sheet.mean_x() == other.mean_x()
+
+  prove other.attacks.has(sheet.attacks[0])
+
+  permutation_sum(sheet.attacks, other.attacks, attack => weight_of(attack))
+  permutation_sum(
+    sheet.attacks,
+    other.attacks,
+    attack => attack.contact.x.units * weight_of(attack),
+  )
 }

@@ -7,7 +7,7 @@ fn hit_from(x: ContactX, weights: [Weight]) -> Attack {
 }
 
 test "the mean X goes by weight, and is rounded down on either side of the sideline" {
-  expect Sheet([hit_from(1.5, [5, 2])]).mean_x() == 1500
-  expect Sheet([hit_from(1, [1]), hit_from(2, [1, 1])]).mean_x() == 1666
-  expect Sheet([hit_from(-1, [2]), hit_from(-2, [1])]).mean_x() == -1334
+  expect Sheet([hit_from(1.5, [5, 2])]).mean_x() == 1.5
+  expect Sheet([hit_from(1, [1]), hit_from(2, [1, 1])]).mean_x() == 1.666
+  expect Sheet([hit_from(-1, [2]), hit_from(-2, [1])]).mean_x() == -1.334
 }
