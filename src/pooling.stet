@@ -132,7 +132,11 @@ fn pool_bounds(
     }
   }
 
-  if matchups is [only] { return bounds.least_open(only, pairings, side, parts) }
+  if matchups is [only] {
+    // A long sum of F32s is discounted for its rounding, so many shots are cut into more parts.
+    return bounds.least_open(only, pairings, side, max(parts, only.shots.size / 100))
+  }
+
   (middle, share) = (matchups.size / 2, parts.ceil_div(2))
   (first, second) = parallel.both_complete(
     () => pool_bounds(matchups[..middle], pairings, side, share),
