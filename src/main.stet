@@ -40,7 +40,7 @@ data Options {
   height: Height?,       // how high it's hit (3.100 by default)
   // a shot's speed, and how often it's hit (20:5, 11:2, 8, 6 and 4.5 by default)
   shots: List<Shot>,
-  // in place of those four, read lines of NAME X OFF-NET HEIGHT SHOT... (- is standard input)
+  // in place of those four, read lines of NAME X OFF-NET HEIGHT SHOT...
   sheet: cli.FileOrDash?,
   net: Height = 2.43,             // the net's height
   reach: Reach = 1,               // how far a player reaches without running

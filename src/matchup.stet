@@ -119,8 +119,6 @@ pub fn Matchup.weight_between(self, start: Size, end: Size) -> Int {
   @weights_below[end] - @weights_below[start]
 }
 
-pub fn Matchup.total_weight(self) -> Int { @weights_below[@shots.size] }
-
 // The straight line from the contact to a landing spot, in millimeters.
 pub data Distance { length: F32, squared: F32 }
 
