@@ -7,6 +7,7 @@ defender should stand. Build it with `stet build`, which writes tmp/main.
     tmp/main --net 2.24 --height 2.8 --block-height 2.75
     tmp/main --blocker 1.2                    # keep the block on the line, and place the defender
     tmp/main --blocker 2 --defender 5 5       # judge a position of your own
+    tmp/main --sheet scouted.txt              # one position for many attacks
     tmp/main --help                           # every option, with its default
 
 Units are meters and seconds. X is measured from the defenders' left sideline as they face the net,
@@ -65,6 +66,44 @@ o  open          5,667 cells  14.17 m²
 Weighted open area: 4.52 m²
 ```
 
+## A scouting sheet
+No attacker hits from one exact point, so `--sheet FILE` finds one position for all the attacks that
+you've charted. `-` is standard input. Each line is `NAME X OFF-NET HEIGHT SHOT...`:
+
+```text
+# name  x  off-net  height  shots
+pin     1.2 0.8 3.1   20:4 11:2 6
+pin     1.5 0.8 3.1   20:5 11:2 8 6 4.5
+pin     1.8 0.6 3.1   20:3 8:2
+inside  2.8 1.0 3.05  19:3 11:2 6
+inside  3.1 1.2 3.0   18:2 8
+on-2    4.5 1.5 2.9   12:2 7
+```
+
+- Spaces or tabs separate the fields, `#` starts a comment, and blank lines are skipped.
+- NAME is 1 to 20 ASCII letters, digits or hyphens, and case matters. Lines that share a name are one
+  **set**, wherever they are.
+- The other fields are as in `--contact-x`, `--off-net`, `--height` and `--shot`, which can't be used
+  with a sheet. The rest of the options apply to every line.
+- A sheet has 1 to 200 attack lines, each with at least one shot, and at most a million shots. One
+  that can't be used is refused with exit code 2, and the number of its first bad line.
+
+Each shot is hit from its own line's contact, and weights compare across the whole sheet. The map has
+an A for each line, and after it comes this:
+
+```text
+Each set, at this position and at its own best:
+pin      65%   7.85 m²   7.15 m²  B 1.7  D 6.4 4.2
+inside   26%  19.25 m²   4.13 m²  B 2.8  D 6.3 5.4
+on-2      9%  11.02 m²   0.78 m²  B 4.9  D 2.4 5.4
+
+If every set is read: 5.79 m²
+```
+
+A row has the set's share of the weight, and its weighted open area at the recommended position.
+Then come the area and the position that it would get by itself. The last line is the mean of those
+areas by weight: what's left open if the players read every set and move in time.
+
 ## The model
 Each shot is aimed at the center of each cell, along the flatter of its two arcs, with no drag, spin
 or wind. The attacker picks the shot, so a cell is the first of these that applies:
@@ -93,6 +132,8 @@ On four cores with AVX-512:
 | The defaults: 25,600 cells and 531,441 positions | 1 ms | 2 MB |
 | `--cell 0.01 --step 0.01`: 640,000 cells and 514 million positions | 3 ms | 4 MB |
 | Each attack in test/scouted.sh: 40 shots, 640,000 cells and 64 million positions | 3 to 5 ms | 3 to 4 MB |
+| A sheet of 200 lines with five shots each | 0.7 s | 16 MB |
+| The same with `--cell 0.01 --step 0.01` | 1 to 2 min | 150 MB |
 
 A faster shot is both sooner and lower. So for every cell, vector loops solve the arc for the speeds
 that clear the net and the block and that beat the players, and that answers for all the shots at
@@ -104,10 +145,16 @@ Little can be dropped when most positions are about as good as the best, as when
 run, or when one slow shot has nearly all the weight. With `--step 0.01`, such a search can take
 ten seconds. The time also grows with the number of shots: 10,000 take 3 s on the finest grid.
 
+A sheet's bounds and scores are the sums of its lines' (src/pooling.stet). Lines from all along the
+net make many positions about as good, so less is dropped. At the default cell and step, 200 lines
+of five shots have taken up to 4.5 s with unlikely players, and 5 to 6 s with `--net 0` as well.
+100,000 such shots take a minute and a half, so use a coarser `--cell` and `--step` for more.
+
 ## What's proved
 These are proved of the vector code whose results are printed, for any options, and with its rounding
-taken into account. They're about the model above, which src/play.stet defines. The long proofs are
-in src/proofs/.
+taken into account. They're about the model above, which src/play.stet defines for one attack and
+src/series.stet for a sheet. They hold for both, and count the shots of all a sheet's lines. The long
+proofs are in src/proofs/.
 
 **One ball** (`solve` in src/arcs.stet, and `Team.outcome` in src/defense.stet)
 - A ball that counts is a real flight at its shot's speed. It lands on its cell. As its center
@@ -133,6 +180,13 @@ search gives one
 - It's one of the positions tried, and none of them leaves less weight open or wins a tie against it.
   That includes the positions that a bound or the sieve ruled out without a score.
 - The shades and the counts that go into the picture and the report are that position's.
+- Reordering a sheet's lines changes neither the position nor its shades and counts, and nor does
+  the number of cores.
+
+**Set by set** (`compare_all` in src/sets.stet, and `advice`), whenever the searches give answers
+- A row's open weights are its set's, at the position that's printed above and at the row's own.
+- That position is the best of those tried for the set alone, so it never leaves the set more open
+  than the shared one does.
 
 **Also checked on every run:** the search's score for it is the open weight of the map that's drawn.
 
@@ -140,5 +194,7 @@ search gives one
 - that the search ends with an answer
 - that the order which breaks ties is the one in NOTES.md, since the claim and the code share it
 - reading the options into an attack, a team and the positions to try
-- turning the results into text: the characters, the marks for the players, the areas in m² and the
-  number of positions
+- reading or refusing a sheet, and grouping its lines into sets, so also that reordering the lines
+  leaves each row as it was
+- turning the results into text: the characters, the marks for the players, the areas in m², the
+  number of positions, the sets' shares and the mean of their areas

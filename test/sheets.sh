@@ -23,8 +23,8 @@ sort out | diff - reordered
 check 640000
 
 sheet 200 5000 1000000 > million.txt
-"$PROGRAM" --sheet million.txt --cell 2 --step 2 > out
-check 16
+"$PROGRAM" --sheet million.txt --cell 4 --step 4 > out
+check 4
 
 code=0
 sed '$ s/$/ 20/' million.txt | "$PROGRAM" --sheet - > out 2> err || code=$?
