@@ -48,7 +48,6 @@ pub proof fn matchups_add_up(contest: Contest, position: Position) {
 
   series.attacks_add_up(contest.series(position))
   first_matchups_add_up(contest, position, contest.matchups.size)
-  unfold contest.open_weight(position)
 }
 
 proof fn first_matchups_add_up(contest: Contest, position: Position, count: Int) {

@@ -133,11 +133,6 @@ pub inline fn add_undug(
   if has_many {
     (never_dug, ever_open) =
       board.beyond_rectangle(reaches.squared_ranges, lineup.zone.defender_x, lineup.zone.defender_y)
-    prove every defender in 0..lineup.defenders.size {
-      is_between(never_dug, reaches.undug(board, lineup.place(defender)), ever_open)
-    } by {
-      lineup.is_in_its_zone(0, defender)
-    }
   }
 
   prove every defender in 0..lineup.defenders.size {
@@ -357,8 +352,6 @@ inline fn partial_digs(
 
       spec next = k + 1
     }
-
-    proof skips_lanes(dispute, partial, index, next, count)
   }
 
   partial
@@ -424,7 +417,6 @@ inline fn add_partial(
   }
 
   spec start = row
-  proof unfold dispute.is_listed(partial, count)
   for index, dig in partial {
     invariant every defender in 0..count {
       row[defender]

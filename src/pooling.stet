@@ -101,7 +101,6 @@ pub fn least_open(
 
   prove every position: Position { open_weight_of(contest.matchups, position) <= max_total } by {
     matchups_add_up(contest, position)
-    unfold contest.open_weight(position)
     series.total_is_bounded(
       contest.series(position),
       :open_weight,
@@ -155,7 +154,6 @@ fn pool_bounds(
     }
   } by {
     halves_add_up(matchups, middle, position)
-    prove 0 <= open_weight_of(matchups, position) <= max_total
     bounds_add_up(
       first[defender][k],
       second[defender][k],
@@ -218,6 +216,5 @@ proof fn halves_add_up(matchups: [Matchup], middle: Int, position: Position) {
 
   prove every each in matchups { each.open_weight(position) >= 0 } by {
     play.total_is_bounded(each.play(position), each.play(position).court())
-    unfold each.open_weight(position)
   }
 }

@@ -113,10 +113,6 @@ pub proof fn weight_is_in_open_cells(series: Series, x: Center, y: Center) {
   } by {
     play.weight_is_in_open_cells(series.play(attack), x, y)
   }
-
-  sum_le(attacks, attack => series.play(attack).weight(x, y), attack => weight_of(attack))
-  unfold series.weight(x, y)
-  unfold series.sand(x, y)
 }
 
 pub proof fn counts_total_the_grid(series: Series) {
@@ -176,8 +172,6 @@ pub proof fn faster_opens_no_cell(series: Series, faster: Team, x: Center, y: Ce
     play.faster_opens_no_cell(series.play(attack), faster, x, y)
   }
 
-  unfold after.weight(x, y)
-  unfold series.weight(x, y)
   weight_is_in_open_cells(series, x, y)
   weight_is_in_open_cells(after, x, y)
 }
@@ -225,19 +219,8 @@ pub proof fn order_keeps_cells(series: Series, reordered: Sheet, row: Int, colum
 
   (x, y) = (series.sheet.grid.place(column), series.sheet.grid.place(row))
   sheet.order_is_ignored(series.sheet, reordered)
-  prove series.weight(x, y) == other.weight(x, y) by {
-    permutation_sum(
-      series.sheet.attacks,
-      reordered.attacks,
-      attack => series.play(attack).weight(x, y),
-    )
-    unfold series.weight(x, y)
-    unfold other.weight(x, y)
-  }
 
   prove every sand: Sand { series.has_cell(sand, x, y) == other.has_cell(sand, x, y) }
-  unfold series.sand(x, y)
-  unfold other.sand(x, y)
 }
 
 pub proof fn order_keeps_totals(series: Series, reordered: Sheet, measure: Measure) {
@@ -288,7 +271,4 @@ pub proof fn order_keeps_the_worst(
   } by {
     order_keeps_cells(series, reordered, row, column)
   }
-
-  unfold series.has_worst(area, level)
-  unfold other.has_worst(area, other_level)
 }

@@ -82,13 +82,4 @@ pub proof fn order_is_ignored(sheet: Sheet, other: Sheet) {
 
   claim sheet.grid == other.grid and sheet.weight() == other.weight()
   claim sheet.mean_x() == other.mean_x()
-
-  prove other.attacks.has(sheet.attacks[0])
-
-  permutation_sum(sheet.attacks, other.attacks, attack => weight_of(attack))
-  permutation_sum(
-    sheet.attacks,
-    other.attacks,
-    attack => attack.contact.x.units * weight_of(attack),
-  )
 }

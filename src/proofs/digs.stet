@@ -606,13 +606,6 @@ proof fn skips_lanes(dispute: Dispute, digs: [PartialDig], squad: Int, start: In
   require every k in start..end { not dispute.reaches.is_near(dispute.squads[squad], k) }
 
   claim dispute.is_listed(digs, first + end)
-
-  prove every defender in first + start..first + end { not dispute.is_near(defender) } by {
-    prove defender / lane_count == squad and start <= defender % lane_count < end
-  }
-
-  unfold dispute.is_listed(digs, first + start)
-  unfold dispute.is_listed(digs, first + end)
 }
 
 proof fn takes_a_lane(dispute: Dispute, digs: [PartialDig], squad: Int, k: Int, cells: u64) {
@@ -628,16 +621,6 @@ proof fn takes_a_lane(dispute: Dispute, digs: [PartialDig], squad: Int, k: Int, 
 
   claim dispute.is_listed(digs + [PartialDig { defender, undug: cells }], defender + 1)
   claim if cells == 0 { dispute.is_listed(digs, defender + 1) }
-
-  prove cells == dispute.partial(defender) by {
-    prove defender / lane_count == squad and defender % lane_count == k
-    unfold dispute.partial(defender)
-    unfold dispute.reaches.undug(dispute.board, place)
-  }
-
-  unfold dispute.is_listed(digs, defender)
-  unfold dispute.is_listed(digs, defender + 1)
-  unfold dispute.is_listed(digs + [PartialDig { defender, undug: cells }], defender + 1)
 }
 
 spec fn partial_share(change: Change, cells: u64, weight: Int) -> Int {
@@ -659,7 +642,4 @@ proof fn share_is_whole_or_partial(dispute: Dispute, change: Change, weight: Int
       + if dispute.is_distant(defender) { weight * change.among(dispute.disputed) } else { 0 }
 
   unfold dispute.reaches.sort(dispute.squads, dispute.lineup, dispute.board)
-  unfold dispute.partial(defender)
-  unfold share(change, dispute.disputed, cells, weight)
-  unfold partial_share(change, dispute.partial(defender), weight)
 }

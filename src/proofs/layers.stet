@@ -46,10 +46,7 @@ proof fn first_attacks_add_up(model: Series, count: Int, x: Center, y: Center) {
     and every line in 0..count { Int(model.play(attacks[line]).sand(x, y)) <= worst }
   claim worst == 0 or any line in 0..count { Int(model.play(attacks[line]).sand(x, y)) == worst }
 
-  if count > 0 {
-    first_attacks_add_up(model, count - 1, x, y)
-    weight_is_in_open_cells(model.play(attacks[count - 1]), x, y)
-  }
+  if count > 0 { first_attacks_add_up(model, count - 1, x, y) }
 }
 
 proof fn all_attacks_make_the_cell(model: Series, x: Center, y: Center) {
@@ -58,17 +55,12 @@ proof fn all_attacks_make_the_cell(model: Series, x: Center, y: Center) {
   claim weight_of_first(model, count, x, y) == model.weight(x, y)
 
   first_attacks_add_up(model, count, x, y)
-  unfold model.sand(x, y)
-  unfold model.weight(x, y)
 }
 
 proof fn first_layer_shows(cells: Cells, model: Series, row: Int, left: Int) {
   require cells.are_at(model.play(model.sheet.attacks[0]), row, left)
 
   claim cells.show_first(model, 1, row, left)
-
-  unfold cells.are_at(model.play(model.sheet.attacks[0]), row, left)
-  unfold cells.show_first(model, 1, row, left)
 }
 
 // Where a row of a strip is, and which attack is laid over it next.
@@ -98,11 +90,4 @@ proof fn lanes_take_a_layer(cells: Cells, other: Cells, layer: Layer) {
       grid.place(layer.row),
     )
   }
-
-  unfold cells.show_first(layer.model, layer.line, layer.row, layer.left)
-  unfold other.are_at(
-    layer.model.play(layer.model.sheet.attacks[layer.line]),
-    layer.row,
-    layer.left,
-  )
 }
