@@ -147,7 +147,7 @@ ten seconds. The time also grows with the number of shots: 10,000 take 3 s on th
 
 A sheet's bounds and scores are the sums of its lines' (src/pooling.stet). Lines from all along the
 net make many positions about as good, so less is dropped. At the default cell and step, 200 lines
-of five shots have taken up to 4.5 s with unlikely players, and 5 to 6 s with `--net 0` as well.
+of five shots have taken up to 3.5 s with unlikely players, and up to 6 s with `--net 0` as well.
 100,000 such shots take a minute and a half, so use a coarser `--cell` and `--step` for more.
 
 ## What's proved
