@@ -1,7 +1,11 @@
 # Notes
 
 ## Open questions
-None.
+- **Should a set's own best follow `--call` even where that's worse than the shared position?** The
+  ticket has each set follow the call from its own mean X. The shared blocker follows it from the
+  whole sheet's, and so may stand where the set's call doesn't allow, and do better there. That
+  clashes with rule 7, which the ticket doesn't name, so the rule is kept: for just such a set, the
+  row gives the shared position as its own best, and "If every set is read" counts that area.
 
 ## Rules that must always hold
 For a sheet, the attacker's shots are those of all its lines, each hit from its own line's contact.
@@ -15,6 +19,8 @@ For a sheet, the attacker's shots are those of all its lines, each hit from its 
 6. The picture and the numbers are those of the position that's printed with them.
 7. A set's own best never leaves it more open than the shared position does.
 8. Reordering a sheet's lines changes only the order of the rows.
+9. With `--call`, the blocker in the picture is on the called side of the attacker's X, or right at
+   it, whenever one of the usual places is.
 
 ## Other rules
 The figures are for the defaults unless options are given, with the players kept where they're
@@ -42,6 +48,8 @@ recommended. The default map has 6,838 open cells, and a weighted open area of 3
 - The blocker is tried at each multiple of `--step` along the net, and the defender at each multiple
   across and along the court, from 0. So the right sideline and the end line are tried only if the
   step divides 8 m. The two don't get in each other's way.
+- A call goes by the middle of the blocker's hands, so part of the block may be on the other side.
+- With `--call`, a set whose best is just as open as the shared position keeps its own.
 - A position counts as tried whether it's scored, or shown by a bound to be worse than another.
 - Among equally good positions, the blocker is nearest the mean X of the shots, by weight, rounded
   down to a millimeter. Then the defender is nearest the middle of the court. After that, the
