@@ -12,6 +12,8 @@ fn any_candidates() -> Candidates {
   Candidates {
     blocker_xs: sim.one_of([
       Stations.spaced(sim.one_of<Step>([100, 700])),
+      Stations.spaced(100).up_to(position.blocker_x),
+      Stations.spaced(100).on_from(position.blocker_x),
       Stations.only(position.blocker_x),
     ]),
     defender_xs: sim.one_of([Stations.spaced(450), Stations.only(position.defender_x)]),

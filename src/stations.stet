@@ -27,6 +27,20 @@ pub fn Stations.only(place: Coordinate) -> Stations {
   Stations { first: place, step: side_mm, count: 1 }
 }
 
+// Those at or before a place, or just the first if there are none.
+pub fn Stations.up_to(self, place: Int) -> Stations {
+  if place < @first { return Stations.only(@first) }
+  Stations { ..self, count: Count(min((place - @first) / @step + 1, @count)) }
+}
+
+// Those at or after a place, or just the last if there are none.
+pub fn Stations.on_from(self, place: Int) -> Stations {
+  last = @at(@count - 1)
+  if place > last { return Stations.only(last) }
+  skipped = Count(max((place - @first).ceil_div(@step), 0))
+  Stations { first: @at(skipped), step: @step, count: @count - skipped }
+}
+
 pub fn Stations.at(self, index: Int) -> Coordinate {
   require 0 <= index < @count
 
