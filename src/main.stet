@@ -148,7 +148,7 @@ fn advice(
       and (every row in rows { row.open_at_best <= row.open_at_shared })
       and report.positions returned _
       and every report.positions(named, _) returned _ {
-        every index, row in rows { row.is_of(named_sets[index], team, candidates, named) }
+        every index, row in rows { row.is_of(named_sets[index], team, candidates, none, named) }
       }
   }
 
@@ -163,7 +163,7 @@ fn advice(
     sections.push(
       report.comparisons(
         sheet,
-        sets.compare_all(named_sets, team, candidates, position, cores.count()),
+        sets.compare_all(named_sets, team, candidates, none, position, cores.count()),
       )
     )
   }

@@ -28,6 +28,15 @@ pub fn likely_shots() -> List<Shot> {
   })
 }
 
+pub const usual_team = Team {
+  reach: 1,
+  reaction: 0.25,
+  speed: 4,
+  block_width: 0.6,
+  block_height: 3,
+  landing: 0.5,
+}
+
 pub fn likely_team() -> Team {
   Team {
     reach: Meters.units(Sim.below(1500)),

@@ -3,7 +3,7 @@ import ./arcs { Contact }
 import ./attack { Attack, Shot }
 import ./court { Grid }
 import ./defense { RunSpeed, Sand }
-import ./samples { likely_attack, likely_sheet, likely_team }
+import ./samples { likely_attack, likely_sheet, likely_team, usual_team }
 import ./stations { Stations, Step }
 import ./survey { Survey }
 
@@ -68,15 +68,6 @@ test "a faster team never leaves more weight open, wherever it's sent" (_run: u8
   faster = Team { ..slower, speed: slower.speed + RunSpeed.units(Sim.below(1000)) }
   expect recommend(Sheet([attack]), faster, spaced(500), 3).chart.open_weight
     <= recommend(Sheet([attack]), slower, spaced(500), 3).chart.open_weight
-}
-
-const usual_team = Team {
-  reach: 1,
-  reaction: 0.25,
-  speed: 4,
-  block_width: 0.6,
-  block_height: 3,
-  landing: 0.5,
 }
 
 test "if no ball clears the net, the players stand in the usual places" {

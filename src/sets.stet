@@ -1,6 +1,7 @@
 import parallel
 
 // Compares the position that's shared by a whole sheet with the best one for each of its sets.
+import ./calls { Call }
 import ./candidates { Candidates }
 import ./chart { Chart }
 import ./defense { Position, Team }
@@ -27,55 +28,77 @@ pub data Comparison {
   best: Position,
 }
 
+// Its best is the best that the call leaves the set, unless the shared position beats them all.
 pub spec fn Comparison.is_of(
   self,
   set: NamedSet,
   team: Team,
-  candidates: Candidates,
+  usual: Candidates,
+  call: Call?,
   common: Position,
 ) -> Bool {
+  candidates = calls.narrow(usual, call, set.sheet)
+  is_shared_better = every other: Position {
+    if candidates.has(other) {
+      @open_at_shared < Series { sheet: set.sheet, team, position: other }.open_weight()
+    }
+  }
+
   @name == set.name
     and @weight == set.sheet.weight()
     and @open_at_shared == Series { sheet: set.sheet, team, position: common }.open_weight()
     and @open_at_best == Series { sheet: set.sheet, team, position: @best }.open_weight()
-    and candidates.has(@best)
-    and search.is_best(@best, set.sheet, team, candidates)
+    and if is_shared_better {
+      @best == common
+    } else {
+      candidates.has(@best) and search.is_best(@best, set.sheet, team, candidates)
+    }
 }
 
 pub fn compare_all(
   sets: [NamedSet],
   team: Team,
-  candidates: Candidates,
+  usual: Candidates,
+  call: Call?,
   common: Position,
   cores: Size,
 ) -> List<Comparison> {
   claim result.size == sets.size
-  claim every index, row in result { row.is_of(sets[index], team, candidates, common) }
+  claim every index, row in result { row.is_of(sets[index], team, usual, call, common) }
 
   // A set's own best never leaves it more open than the shared position does.
-  claim if candidates.has(common) {
-    every row in result { row.open_at_best <= row.open_at_shared }
-  }
+  claim every row in result { row.open_at_best <= row.open_at_shared }
 
-  parallel.map(sets, set => compare(set, team, candidates, common, cores.ceil_div(sets.size)))
+  parallel.map(sets, set => compare(set, team, usual, call, common, cores.ceil_div(sets.size)))
 }
 
 fn compare(
   set: NamedSet,
   team: Team,
-  candidates: Candidates,
+  usual: Candidates,
+  call: Call?,
   common: Position,
   cores: Size,
 ) -> Comparison {
-  claim result.is_of(set, team, candidates, common)
-  claim if candidates.has(common) { result.open_at_best <= result.open_at_shared }
+  claim result.is_of(set, team, usual, call, common)
+  claim result.open_at_best <= result.open_at_shared
 
+  candidates = calls.narrow(usual, call, set.sheet)
   Recommendation { position, chart } = search.recommend(set.sheet, team, candidates, cores)
+  open_at_shared = Chart(set.sheet, team, common).open_weight
+
+  // The shared blocker follows the call from the whole sheet's X, so may be where this set's can't.
+  (best, open_at_best) = if open_at_shared < chart.open_weight {
+    (common, open_at_shared)
+  } else {
+    (position, chart.open_weight)
+  }
+
   Comparison {
     name: set.name,
     weight: set.sheet.total_weight(),
-    open_at_shared: Chart(set.sheet, team, common).open_weight,
-    open_at_best: chart.open_weight,
-    best: position,
+    open_at_shared,
+    open_at_best,
+    best,
   }
 }
