@@ -5,6 +5,7 @@ import io
 import terminal
 import ./arcs { Contact, ContactX, Height, OffNet }
 import ./attack { Attack, Shot, max_shots }
+import ./calls { Call }
 import ./candidates { Candidates }
 import ./chart { is_picture_of }
 import ./court { CellSize, Coordinate, Grid, Meters, OnCourt }
@@ -51,6 +52,7 @@ data Options {
   landing: Delay = 0.5,           // how long after the hit the blocker lands
   cell: CellSize = 0.05,          // the side of a cell
   step: Spacing = 0.1,            // the distance between the positions that are tried
+  call: Call?,                    // block toward the attacker's own sideline, or away from it
   blocker: OnCourt?,              // keep the blocker here
   defender: (OnCourt, OnCourt)?,  // keep the defender here
 }
@@ -58,7 +60,8 @@ data Options {
     sheet is none or contact_x is none, "--sheet can't be used with --contact-x",
     sheet is none or off_net is none, "--sheet can't be used with --off-net",
     sheet is none or height is none, "--sheet can't be used with --height",
-    sheet is none or shots.is_empty(), "--sheet can't be used with --shot"
+    sheet is none or shots.is_empty(), "--sheet can't be used with --shot",
+    call is none or blocker is none, "--call can't be used with --blocker"
 
 Options is cli.Cli {
   contact_x as "--contact-x X",
@@ -75,6 +78,7 @@ Options is cli.Cli {
   landing as "--landing SECONDS",
   cell as "--cell METERS",
   step as "--step METERS",
+  call as "--call line|angle",
   blocker as "--blocker X",
   defender as "--defender X Y"
 }
@@ -119,7 +123,8 @@ fn advice(
   sheet: Sheet,
   named_sets: [NamedSet],
   team: Team,
-  candidates: Candidates,
+  usual: Candidates,
+  call: Call?,
   palette: ColorSupport,
 ) -> Text {
   // The picture and the numbers are those of the position that's named.
@@ -129,8 +134,8 @@ fn advice(
   }
 
   claim before report.positions(named, _) {
-    candidates.has(named)
-      and search.is_best(named, sheet, team, candidates)
+    calls.narrow(usual, call, sheet).has(named)
+      and search.is_best(named, sheet, team, calls.narrow(usual, call, sheet))
       and picture.draw(position: named) called
   }
 
@@ -148,10 +153,11 @@ fn advice(
       and (every row in rows { row.open_at_best <= row.open_at_shared })
       and report.positions returned _
       and every report.positions(named, _) returned _ {
-        every index, row in rows { row.is_of(named_sets[index], team, candidates, none, named) }
+        every index, row in rows { row.is_of(named_sets[index], team, usual, call, named) }
       }
   }
 
+  candidates = calls.narrow(usual, call, sheet)
   Recommendation { position, chart } = search.recommend(sheet, team, candidates, cores.count())
   var sections: List<Text> = [
     picture.draw(sheet, team, position, chart.shades, palette),
@@ -163,7 +169,7 @@ fn advice(
     sections.push(
       report.comparisons(
         sheet,
-        sets.compare_all(named_sets, team, candidates, none, position, cores.count()),
+        sets.compare_all(named_sets, team, usual, call, position, cores.count()),
       )
     )
   }
@@ -193,13 +199,14 @@ fn main() -> u8 {
     return print(e.help.map(line => "{line}\n").join(""))
   }
 
-  (team, candidates, palette) = (options.team(), options.candidates(), terminal.palette(:output))
+  (team, usual, call) = (options.team(), options.candidates(), options.call)
+  palette = terminal.palette(:output)
   file = options.sheet
-    else return print(advice(Sheet([options.attack()]), [], team, candidates, palette))
+    else return print(advice(Sheet([options.attack()]), [], team, usual, call, palette))
 
   lines = read_entries(file.path(), options.net, Grid { cell_size: options.cell }) catch e {
     return io.report(2, "open-sand: --sheet: {e}")
   }
 
-  print(advice(Sheet(lines.map(line => line.attack)), sets.of(lines), team, candidates, palette))
+  print(advice(Sheet(lines.map(line => line.attack)), sets.of(lines), team, usual, call, palette))
 }

@@ -104,6 +104,7 @@ test "each option goes to its own part of the attack, the team and the positions
     landing: 2.1,
     cell: 0.4,
     step: 2.2,
+    call: none,
     blocker: none,
     defender: (2.3, 2.4),
   }
@@ -226,7 +227,7 @@ fn likely_line() -> Text {
 
 test "reordering a sheet's lines changes only the order of the rows" (seed: u64) with scenarios {
   var lines = List.filled_by(2 + Sim.below(4), _ => likely_line()), rng = random.new(seed)
-  command = "--sheet - --cell 1 --step 1"
+  command = "--sheet - --cell 1 --step 1{each("", " --call line", " --call angle")}"
   with_tool(() => {
     before = run_command(command, input: lines.join("\n")).stdout
     rng.shuffle(edit lines)
@@ -234,5 +235,84 @@ test "reordering a sheet's lines changes only the order of the rows" (seed: u64)
     expect before.contains("Each set")
       and after.cut_text("Each set").0 == before.cut_text("Each set").0
     expect after.lines().sorted() == before.lines().sorted()
+  })
+}
+
+const call_line_output: Str = embed "../test/call_line.out"
+const call_angle_output: Str = embed "../test/call_angle.out"
+const call_line_middle_output: Str = embed "../test/call_line_middle.out"
+const call_line_outside_output: Str = embed "../test/call_line_outside.out"
+const call_angle_sets_output: Str = embed "../test/call_angle_sets.out"
+const call_line_sets_output: Str = embed "../test/call_line_sets.out"
+
+test "a call keeps the blocker to one side of the attacker" with scenarios {
+  (arguments, stdout) = each(
+    ("--call line --cell 0.1", call_line_output),
+    ("--call angle --contact-x 6.55 --cell 0.1 --step 0.25", call_angle_output),
+    ("--call line --contact-x 4 --cell 0.2 --step 0.3", call_line_middle_output),
+    (
+      "--call line --contact-x 8.3 --off-net 1.5 --cell 0.2 --step 0.3 --defender 3 5",
+      call_line_outside_output,
+    ),
+  )
+
+  with_tool(() => { expect run_command(arguments) == CommandResult { stdout } })
+}
+
+test "a set on the right has its angle on the left" with scenarios {
+  expect_sheet_output(
+    "left 1.4 0.8 3.1 20:5 11:2 7\nright 6.5 0.9 3.05 19:3 10:2\nleft 1.7 0.7 3.1 20:3 8\n",
+    "--call angle --cell 0.1 --step 0.25",
+    call_angle_sets_output,
+  )
+}
+
+test "a set on the right has its line on the right" with scenarios {
+  expect_sheet_output(
+    "left 1.2 1.0 3.05 19:2 11\nright 6.6 0.9 3.05 19:2 10\nmiddle 4.2 1.2 3 18:9 12:4 7\n"
+      + "left 1.6 0.8 3.1 20 8\n",
+    "--call line --cell 0.1 --step 0.2",
+    call_line_sets_output,
+  )
+}
+
+test "a row gives the shared position if that beats all that the set's call leaves" with scenarios {
+  // Alone, pin's line ends at 1.5 m. The sheet's goes on to 1.7 m, which suits pin better.
+  sheet = "pin 1.5 0.8 3.1 20\ninside 1.8 0.8 3.1 20:3\n"
+  with_tool(() => {
+    output = run_command("--sheet - --call line --cell 0.25", input: sheet).stdout
+    (blocker, defender) = (words_of(output, "B  "), words_of(output, "D  "))
+    row = words_of(output, "pin ")
+    expect blocker[2] == "1.7" and row[4] == row[2]
+    expect row[6..].join(" ") == "B 1.7 D {defender[2]} {defender[8]}"
+  })
+}
+
+test "a call that can't be used is refused by name" with scenarios {
+  arguments = each(
+    "--call cross",
+    "--call Line",
+    "--call=",
+    "--call",
+    "--call line --blocker 1.2",
+    "--blocker 1.2 --call angle",
+  )
+
+  with_tool(() => {
+    outcome = run_command(arguments)
+    expect outcome.exit_code == 2 and outcome.stdout == "" and outcome.stderr.contains("--call")
+  })
+}
+
+test "the last call counts" with scenarios {
+  with_tool(() => {
+    expect run_command("--call angle --call line --cell 0.1")
+      == CommandResult { stdout: call_line_output }
+  })
+}
+
+test "the help shows both calls" with scenarios {
+  with_tool(() => {
+    expect run_command("--help").stdout.contains("--call line|angle")
   })
 }
