@@ -133,6 +133,13 @@ fn advice(
       and is_picture_of(shades, Series { sheet, team, position: drawn })
   }
 
+  // The blocker who's drawn is on the called side, whenever one of the usual places is.
+  claim before picture.draw(_, _, drawn, _, _) {
+    if call is some(called) and called.allows_any(usual.blocker_xs, sheet.mean_x()) {
+      called.allows(drawn.blocker_x, sheet.mean_x())
+    }
+  }
+
   claim before report.positions(named, _) {
     calls.narrow(usual, call, sheet).has(named)
       and search.is_best(named, sheet, team, calls.narrow(usual, call, sheet))

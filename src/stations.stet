@@ -29,16 +29,27 @@ pub fn Stations.only(place: Coordinate) -> Stations {
 
 // Those at or before a place, or just the first if there are none.
 pub fn Stations.up_to(self, place: Int) -> Stations {
+  claim every other: Coordinate {
+    result.has(other) == (@has(other) and other <= max(place, @place(0)))
+  }
+
   if place < @first { return Stations.only(@first) }
   Stations { ..self, count: Count(min((place - @first) / @step + 1, @count)) }
 }
 
 // Those at or after a place, or just the last if there are none.
 pub fn Stations.on_from(self, place: Int) -> Stations {
+  claim every other: Coordinate {
+    result.has(other) == (@has(other) and other >= min(place, @place(@count - 1)))
+  }
+
   last = @at(@count - 1)
   if place > last { return Stations.only(last) }
   skipped = Count(max((place - @first).ceil_div(@step), 0))
-  Stations { first: @at(skipped), step: @step, count: @count - skipped }
+  rest = Stations { first: @at(skipped), step: @step, count: @count - skipped }
+  prove every index in 0..rest.count { rest.place(index) == @place(index + skipped) }
+  prove every index in skipped..@count { @place(index) == rest.place(index - skipped) }
+  rest
 }
 
 pub fn Stations.at(self, index: Int) -> Coordinate {
