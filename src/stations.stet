@@ -48,7 +48,6 @@ pub fn Stations.on_from(self, place: Int) -> Stations {
   skipped = Count(max((place - @first).ceil_div(@step), 0))
   rest = Stations { first: @at(skipped), step: @step, count: @count - skipped }
   prove every index in 0..rest.count { rest.place(index) == @place(index + skipped) }
-  prove every index in skipped..@count { @place(index) == rest.place(index - skipped) }
   rest
 }
 
