@@ -18,6 +18,14 @@ finest=$(awk '/^Weighted/ { print $4 }' out)
 run_finest --step 0.5
 awk -v finest="$finest" '/^Weighted/ { exit !($4 >= finest) }' out
 
+# The two calls share them out, with those at 1.5 m in both, so one of them has the best.
+run_finest --step 0.01 --call line
+grep -q 'The best of 96,881,751 positions' out
+mv out line
+run_finest --step 0.01 --call angle
+grep -q 'The best of 417,682,251 positions' out
+test "$(awk '/^Weighted/ { print $4 }' line out | sort -n | head -n 1)" = "$finest"
+
 run_finest --contact-x -3 --off-net 11 --height 0 --net 0 --shot 14.7:1000000 --shot 100 \
   --reach 3 --run-speed 15 --reaction 0 --landing 0 --block-width 8 --block-height 5
 grep -q 'Weighted open area: 0.00 m²' out

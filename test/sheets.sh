@@ -19,6 +19,9 @@ check 25600
 sort -r five.txt | STET_CORES=3 "$PROGRAM" --sheet - | sort > reordered
 sort out | diff - reordered
 
+"$PROGRAM" --sheet five.txt --call line --cell 0.1 > out
+check 6400
+
 "$PROGRAM" --sheet five.txt --cell 0.01 --step 0.01 --blocker 4 --defender 4 5 > out
 check 640000
 
