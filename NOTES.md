@@ -49,7 +49,6 @@ recommended. The default map has 6,838 open cells, and a weighted open area of 3
   across and along the court, from 0. So the right sideline and the end line are tried only if the
   step divides 8 m. The two don't get in each other's way.
 - A call goes by the middle of the blocker's hands, so part of the block may be on the other side.
-- With `--call`, a set whose best is just as open as the shared position keeps its own.
 - A position counts as tried whether it's scored, or shown by a bound to be worse than another.
 - Among equally good positions, the blocker is nearest the mean X of the shots, by weight, rounded
   down to a millimeter. Then the defender is nearest the middle of the court. After that, the
@@ -65,4 +64,5 @@ recommended. The default map has 6,838 open cells, and a weighted open area of 3
 - Numbers have at most three decimal places, and ranges far wider than real play, so that they fit
   the vector lanes. One outside its range is refused with exit code 2, and lost output exits with 1.
   A closed pipe ends the program quietly, with 141.
-- If an option other than `--shot` is repeated, the last one counts.
+- If an option other than `--shot` is repeated, the last one counts, and the earlier values
+  aren't checked. So `--call cross --call line` is `--call line`.

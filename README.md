@@ -5,7 +5,8 @@ defender should stand. Build it with `stet build`, which writes tmp/main.
 
     tmp/main                                  # a typical attack from the defenders' left
     tmp/main --net 2.24 --height 2.8 --block-height 2.75
-    tmp/main --blocker 1.2                    # keep the block on the line, and place the defender
+    tmp/main --call line                      # where to stand when the blocker calls line
+    tmp/main --blocker 1.2                    # keep the block at one spot, and place the defender
     tmp/main --blocker 2 --defender 5 5       # judge a position of your own
     tmp/main --sheet scouted.txt              # one position for many attacks
     tmp/main --help                           # every option, with its default
@@ -104,6 +105,24 @@ A row has the set's share of the weight, and its weighted open area at the recom
 Then come the area and the position that it would get by itself. The last line is the mean of those
 areas by weight: what's left open if the players read every set and move in time.
 
+## Calling the block
+`--call line` and `--call angle` find where to stand for each of the blocker's signals. They go by
+the attacker's X, which is `--contact-x`, or for a sheet the mean X of its shots by weight. The
+attacker's own sideline is the left one if that's 4 m or less, and otherwise the right one.
+
+| Call | Of the blocker's usual places, it tries those | For an attacker at 1.5 m |
+|-|-|-|
+| `line` | at that X, or beyond it toward the attacker's own sideline | 0 to 1.5 m |
+| `angle` | at that X, or beyond it the other way | 1.5 to 8 m |
+
+If that leaves none, as for `line` from outside the antenna, only the nearest is tried. "The best of
+N positions" counts those that the call leaves. A call can be used with `--defender`, but not with
+`--blocker`.
+
+Each set's own best follows the call from that set's own mean X, so a set on the right has its line
+on the right. But if the shared position leaves a set less open than any that its call allows, its
+row gives the shared position, since the players would do better not to move.
+
 ## The model
 Each shot is aimed at the center of each cell, along the flatter of its two arcs, with no drag, spin
 or wind. The attacker picks the shot, so a cell is the first of these that applies:
@@ -183,17 +202,24 @@ search gives one
 - Reordering a sheet's lines changes neither the position nor its shades and counts, and nor does
   the number of cores.
 
+**A call** (`narrow` in src/calls.stet, and `advice`)
+- It leaves just the blocker's usual places that are on the called side of the attacker's X or at it,
+  or the nearest if there are none. It leaves all the defender's. Without a call, none is left out.
+- The blocker's place that goes into the picture is on that side or at that X, whenever one of the
+  usual places is.
+
 **Set by set** (`compare_all` in src/sets.stet, and `advice`), whenever the searches give answers
 - A row's open weights are its set's, at the position that's printed above and at the row's own.
-- That position is the best of those tried for the set alone, so it never leaves the set more open
-  than the shared one does.
+- That position is the best of those tried for the set alone, with any call taken from the set's own
+  X. If the shared position leaves less open than all of those, it's the shared one. So it never
+  leaves the set more open than the shared one does.
 
 **Also checked on every run:** the search's score for it is the open weight of the map that's drawn.
 
 **Only tested:**
 - that the search ends with an answer
 - that the order which breaks ties is the one in NOTES.md, since the claim and the code share it
-- reading the options into an attack, a team and the positions to try
+- reading the options into an attack, a team, a call and the usual positions
 - reading or refusing a sheet, and grouping its lines into sets, so also that reordering the lines
   leaves each row as it was
 - turning the results into text: the characters, the marks for the players, the areas in m², the
