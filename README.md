@@ -175,12 +175,15 @@ taken into account. They're about the model above, which src/play.stet defines f
 src/series.stet for a sheet. They hold for both, and count the shots of all a sheet's lines. The long
 proofs are in src/proofs/.
 
+The **open weight** adds up, over the cells, the weights of the shots that score there. It's the
+weighted open area before it's turned into m².
+
 **One ball** (`solve` in src/arcs.stet, and `Team.outcome` in src/defense.stet)
 - A ball that counts is a real flight at its shot's speed. It lands on its cell. As its center
   crosses the net, it's above the tape and between the antennas, to the nearest millimeter. A steep
   or angled ball that would clip them just before or after that still counts.
-- No real flight on the flatter arc is left out, unless it's at the very end of its speed's range,
-  where the two arcs' times are within 0.01% of each other.
+- Every real flight on the flatter arc that clears the net between the antennas counts, unless it's
+  at the very end of its speed's range, where the two arcs' times are within 0.01% of each other.
 - A ball is blocked just when, at that same moment, its underside is below the top of the hands and
   some of its width is between their ends. Otherwise it's covered just when a player gets to it in
   time, and open if not.
@@ -188,7 +191,7 @@ proofs are in src/proofs/.
 **The map** (`Chart.new` and the lemmas after it, in src/chart.stet)
 - Making the map always ends, and never fails.
 - Each count is the number of cells of its kind, as the table above has them, so the counts total the
-  grid. The open weight adds up, over the cells, the weights of the shots that score there.
+  grid. The open weight is exact too.
 - Each character's shade is that of the worst cell that it touches. So if a shot scores at a cell's
   center, all of that cell is shaded open.
 - With the players in the same places, running faster, reacting or landing sooner, or reaching
@@ -196,25 +199,27 @@ proofs are in src/proofs/.
 
 **The recommendation** (`recommend` in src/search.stet, and `advice` in src/main.stet), whenever the
 search gives one
-- It's one of the positions tried, and none of them leaves less weight open or wins a tie against it.
-  That includes the positions that a bound or the sieve ruled out without a score.
+- It's one of the positions tried, and none of them has less open weight or wins a tie against it.
+  That includes the positions that the search ruled out without scoring them.
 - The shades and the counts that go into the picture and the report are that position's.
 - Reordering a sheet's lines changes neither the position nor its shades and counts, and nor does
   the number of cores.
 
 **A call** (`narrow` in src/calls.stet, and `advice`)
-- It leaves just the blocker's usual places that are on the called side of the attacker's X or at it,
-  or the nearest if there are none. It leaves all the defender's. Without a call, none is left out.
-- The blocker's place that goes into the picture is on that side or at that X, whenever one of the
-  usual places is.
+- The blocker is tried at just those usual places that are on the called side of the attacker's X or
+  at it, or at the nearest if there are none. For a sheet that's the mean X, not each line's.
+- The defender is tried at the same places as without a call. With no call, no place is left out.
+- The blocker's place that goes into the picture is on the called side or at that X, whenever one of
+  the usual places is.
 
 **Set by set** (`compare_all` in src/sets.stet, and `advice`), whenever the searches give answers
-- A row's open weights are its set's, at the position that's printed above and at the row's own.
-- That position is the best of those tried for the set alone, with any call taken from the set's own
-  X. If the shared position leaves less open than all of those, it's the shared one. So it never
-  leaves the set more open than the shared one does.
+- A row's two areas come from its set's open weight at the shared position and at its own best.
+- A set's own best never leaves it more open than the shared position does.
+- Its own best is the best position tried for the set alone, with any call taken from the set's mean
+  X. But if the shared position beats all of those, the row gives that one, even though its blocker
+  is on the wrong side of the set's call. The row isn't marked when that happens.
 
-**Also checked on every run:** the search's score for it is the open weight of the map that's drawn.
+**Also checked on every run:** the search and the map agree on the recommended position's open weight.
 
 **Only tested:**
 - that the search ends with an answer
