@@ -181,10 +181,10 @@ test "a sheet of one set has the same best both ways" with scenarios {
   })
 }
 
-fn expect_sheet_output(sheet: Str, options: Str, stdout: Str) {
+fn expect_sheet_output(sheet: Str, options: Str, stdout: Str, stderr: Str = "") {
   with_tool(() => {
     write_file("scouted.txt", sheet)
-    expect run_command("--sheet scouted.txt {options}") == CommandResult { stdout }
+    expect run_command("--sheet scouted.txt {options}") == CommandResult { stdout, stderr }
   })
 }
 
@@ -202,20 +202,49 @@ test "a blocker who's kept in place stays there for every set" with scenarios {
     "line 7 0.7 2.85 17:3 9\nshort 4 2 1 2\ncross 6.2 0.9 2.8 16:2 7",
     "--net 2.24 --block-height 2.75 --blocker 6.8 --cell 0.1 --step 0.5",
     kept_blocker_output,
+    low_warning(2),
   )
 }
 
+const readme_sheet = """
+  # name  x  off-net  height  shots
+  pin     1.2 0.8 3.1   20:4 11:2 6
+  pin     1.5 0.8 3.1   20:5 11:2 8 6 4.5
+  pin     1.8 0.6 3.1   20:3 8:2
+  inside  2.8 1.0 3.05  19:3 11:2 6
+  inside  3.1 1.2 3.0   18:2 8
+  on-2    4.5 1.5 2.9   12:2 7
+
+  """
+
 test "each set is compared with its own best" with scenarios {
-  sheet = """
-    # name  x  off-net  height  shots
-    pin     1.2 0.8 3.1   20:4 11:2 6
-    pin     1.5 0.8 3.1   20:5 11:2 8 6 4.5
-    pin     1.8 0.6 3.1   20:3 8:2
-    inside  2.8 1.0 3.05  19:3 11:2 6
-    inside  3.1 1.2 3.0   18:2 8
-    on-2    4.5 1.5 2.9   12:2 7
-    """
-  expect_sheet_output(sheet, "", three_sets_output)
+  expect_sheet_output(readme_sheet, "", three_sets_output)
+}
+
+const spaced_name_output: Str = embed "../test/spaced_name.out"
+const swapped_columns_output: Str = embed "../test/swapped_columns.out"
+
+fn low_warning(line_number: Int) -> Text {
+  "open-sand: --sheet: line {line_number}: warning: HEIGHT is below the net, so check the columns, "
+    + "and that NAME has no space\n"
+}
+
+test "a name with a space in it gets a warning on each of its lines" with scenarios {
+  expect_sheet_output(
+    readme_sheet.replace("inside", "zone 3"),
+    "--cell 0.1 --step 0.25",
+    spaced_name_output,
+    low_warning(5) + low_warning(6),
+  )
+}
+
+test "swapped columns get a warning, and a HEIGHT at the net's doesn't" with scenarios {
+  sheet = "down 5 2.5 2.24 10 8\npin 1.5 0.8 2.8 17:4 9\n\npin 1.5 2.8 0.8 17:5 9:2\n"
+  options = "--net 2.24 --block-height 2.75 --cell 0.1 --step 0.5"
+  with_tool(() => {
+    expect run_command("--sheet - {options}", input: sheet)
+      == CommandResult { stdout: swapped_columns_output, stderr: low_warning(4) }
+  })
 }
 
 fn likely_line() -> Text {
