@@ -247,6 +247,36 @@ test "swapped columns get a warning, and a HEIGHT at the net's doesn't" with sce
   })
 }
 
+test "just the lines below the net get a warning, in the sheet's order" (_run: u8) with scenarios {
+  net = Meters.units(1 + Sim.below(4999))
+  var sheet = "", stderr = ""
+  for number in 1..=8 {
+    if number < 8 and Sim.below(3) == 0 {
+      sheet.add(sim.one_of(["\n", "# pin 1 1 0 20\n"]))
+      continue
+    }
+
+    height = Meters.units(sim.one_of([net.units - 1, net.units, net.units + 1, Sim.below(5001)]))
+    sheet.add("{sim.one_of(["pin", "inside"])} 1.5 0.8 {height} 20 8\n")
+    if height < net { stderr.add(low_warning(number)) }
+  }
+
+  with_tool(() => {
+    outcome = run_command("--sheet - --net {net} --cell 4 --step 4", input: sheet)
+    expect outcome.exit_code == 0 and outcome.stderr == stderr
+  })
+}
+
+test "a refused sheet gets no warning, and nor does --height" with scenarios {
+  with_tool(() => {
+    refusal = "open-sand: --sheet: line 2: expected NAME X OFF-NET HEIGHT, and at least one shot\n"
+    expect run_command("--sheet -", input: "pin 1.5 3.1 0.8 20\npin\n")
+      == CommandResult { exit_code: 2, stderr: refusal }
+    low = run_command("--height 0.8 --cell 4 --step 4")
+    expect low.exit_code == 0 and low.stderr == ""
+  })
+}
+
 fn likely_line() -> Text {
   attack = samples.likely_attack(Grid { cell_size: 1 })
   Contact { x, off_net, height } = attack.contact
