@@ -59,6 +59,8 @@ recommended. The default map has 6,838 open cells, and a weighted open area of 3
 - There can be at most a million shots, on the command line or in a whole sheet.
 - A sheet is refused at the first line that's bad or that takes it over a limit, and the message
   names that line. A comment can hold any bytes, and a byte-order mark at the start is skipped.
+- A line whose HEIGHT equals the net's gets no warning, and nor does `--height`. If the sheet is
+  refused or the report is lost, that's the only message.
 - `--sheet` is refused with `--contact-x`, `--off-net` or `--height` even at its default value.
 - Each row's share and areas are rounded by themselves, so the shares may not total 100%.
 - Numbers have at most three decimal places, and ranges far wider than real play, so that they fit

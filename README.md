@@ -88,6 +88,10 @@ on-2    4.5 1.5 2.9   12:2 7
   with a sheet. The rest of the options apply to every line.
 - A sheet has 1 to 200 attack lines, each with at least one shot, and at most a million shots. One
   that can't be used is refused with exit code 2, and the number of its first bad line.
+- A slip in the columns, such as a space in a NAME, can make a set look fully defended. So after the
+  report, each line whose HEIGHT is below `--net` gets a warning on standard error. A low ball can be
+  real, so the answer and the exit code stay the same. A slip that leaves a likely height isn't
+  noticed.
 
 Each shot is hit from its own line's contact, and weights compare across the whole sheet. The map has
 an A for each line, and after it comes this:

@@ -10,7 +10,13 @@ const separators = ascii_set(" \t")
 pub type Name = Text where 1 <= it.size <= 20 and it.bytes.all(byte => name_bytes.has(byte))
 
 // One attack line, and the set that it belongs to.
-pub data Entry { name: Name, attack: Attack }
+pub data Entry { name: Name, attack: Attack, line_number: Int }
+
+// A low ball can be real, but a slip in the columns gives one too, and its set then looks defended.
+pub fn Entry.warning(self) -> LogLine? {
+  if @attack.contact.height >= @attack.net { return none }
+  "line {@line_number}: warning: HEIGHT is below the net, so check the columns, and that NAME has no space"
+}
 
 pub table Problem | message: LogLine {
   not_text        | "it isn't UTF-8 text"
@@ -72,7 +78,8 @@ fn Reader.add_entry(edit self, uncommented: [u8]) {
   if @entries.size == max_attacks { fail Problem.too_many_lines }
   if @shot_count + shots.size > max_shots { fail Problem.too_many_shots }
   @shot_count += shots.size
-  @entries.push(Entry { name, attack: Attack(contact, shots, @net, @grid) })
+  attack = Attack(contact, shots, @net, @grid)
+  @entries.push(Entry { name, attack, line_number: @line_count })
 }
 
 fn length<T>(field: Str, in_range: fn(Meters) -> T?) -> T? { in_range(try Meters.read(field)) }

@@ -10,7 +10,7 @@ test "each field goes to its own part of the attack" {
   contact = Contact { x: -0.5, off_net: 0.8, height: 3.1 }
   shots = [Shot { speed: 20, weight: 5 }, Shot { speed: 4.5, weight: 1 }]
   expect read_sheet("# first set\n \t\n\tOn-2  -0.5\t0.8 3.1 20:5 4.5# 9 isn't a shot\n")
-    == [Entry { name: "On-2", attack: Attack(contact, shots, 2.24, grid) }]
+    == [Entry { name: "On-2", attack: Attack(contact, shots, 2.24, grid), line_number: 3 }]
 }
 
 test "the ends of each range are accepted" {

@@ -215,5 +215,12 @@ fn main() -> u8 {
     return io.report(2, "open-sand: --sheet: {e}")
   }
 
-  print(advice(Sheet(lines.map(line => line.attack)), sets.of(lines), team, usual, call, palette))
+  sheet = Sheet(lines.map(line => line.attack))
+  code = print(advice(sheet, sets.of(lines), team, usual, call, palette))
+  if code != 0 { return code }
+  for warning in lines.filter_map(line => line.warning()) {
+    Log.line("open-sand: --sheet: {warning}")
+  }
+
+  0
 }

@@ -6,7 +6,8 @@ import ./stations { Stations }
 
 test "lines that share a name are one set, wherever they are, and case matters" {
   names: List<Name> = ["wide", "Back", "wide", "back"]
-  lines = names.map(name => Entry { name, attack: likely_attack(Grid { cell_size: 1 }) })
+  grid = Grid { cell_size: 1 }
+  lines = names.map(name => Entry { name, attack: likely_attack(grid), line_number: 1 })
   expect of(lines) == [
     NamedSet { name: "wide", sheet: Sheet([lines[0].attack, lines[2].attack]) },
     NamedSet { name: "Back", sheet: Sheet([lines[1].attack]) },

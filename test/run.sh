@@ -21,3 +21,17 @@ for arguments in "--cell 1" --help -h; do
   test "$code" = 1
   grep -q 'open-sand: output was lost' err
 done
+
+# A warning comes after the report, even where the two share a file.
+echo 'pin 1.5 3.1 0.8 20' > low.txt
+"$PROGRAM" --sheet low.txt > both 2>&1
+tail -n 2 both | head -n 1 | grep -q '^If every set is read'
+tail -n 1 both | grep -q '^open-sand: --sheet: line 1: warning: HEIGHT is below the net'
+
+# Losing the warning doesn't change the exit code, and a report that's lost has no warning.
+"$PROGRAM" --sheet low.txt > out 2> /dev/full
+code=0
+"$PROGRAM" --sheet low.txt > /dev/full 2> err || code=$?
+test "$code" = 1
+test "$(wc -l < err)" -eq 1
+grep -q 'open-sand: output was lost' err
