@@ -297,6 +297,34 @@ test "reordering a sheet's lines changes only the order of the rows" (seed: u64)
   })
 }
 
+const cr_endings_output: Str = embed "../test/cr_endings.out"
+const mixed_endings_output: Str = embed "../test/mixed_endings.out"
+
+test "CR alone ends a line and its comment" with scenarios {
+  sheet = "pin 1.5 0.8 3.1 20{each(" # hard", "")}\rright 6.5 0.8 3.1 20\r"
+  with_tool(() => {
+    expect run_command("--sheet - --cell 0.1 --step 0.25", input: sheet)
+      == CommandResult { stdout: cr_endings_output }
+  })
+}
+
+test "line endings can be mixed" with scenarios {
+  expect_sheet_output(
+    "# first match\rpin 1.5 0.8 3.1 20:3 11\r\n\rright 6.5 0.9 3.05 19:2\npin 1.2 0.8 3.1 8\r",
+    "--cell 0.2 --step 0.25",
+    mixed_endings_output,
+  )
+}
+
+test "each kind of ending counts as one line" with scenarios {
+  with_tool(() => {
+    write_file("scouted.txt", "# first match\rpin 1.5 0.8 3.1 20\r\n\rpin 1.5 0.8 9 20\n")
+    outcome = run_command("--sheet scouted.txt")
+    expect outcome.exit_code == 2 and outcome.stdout == ""
+    expect outcome.stderr.contains("line 4: HEIGHT must be")
+  })
+}
+
 const call_line_output: Str = embed "../test/call_line.out"
 const call_angle_output: Str = embed "../test/call_angle.out"
 const call_line_middle_output: Str = embed "../test/call_line_middle.out"
