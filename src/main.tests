@@ -1,7 +1,7 @@
 // These tests run the real main on a simulated machine.
 import random
 import sim
-import server/scenarios { CommandResult, run_command, write_file }
+import server/scenarios { CommandResult, run_command, start_command, write_file }
 import ./samples
 
 fn with_tool(scene: fn()) { scenarios.run(main, autostart: false, scene) }
@@ -322,6 +322,44 @@ test "each kind of ending counts as one line" with scenarios {
     outcome = run_command("--sheet scouted.txt")
     expect outcome.exit_code == 2 and outcome.stdout == ""
     expect outcome.stderr.contains("line 4: HEIGHT must be")
+  })
+}
+
+// A CR before an empty line's LF would be one CRLF, so that pair isn't drawn.
+fn with_any_endings(lines: [Text]) -> Text {
+  var sheet = ""
+  for line in lines {
+    sheet.add(line)
+    endings = if sheet.ends_with("\r") { ["\r\n", "\r"][..] } else { ["\n", "\r\n", "\r"][..] }
+    sheet.add(sim.one_of(endings))
+  }
+
+  sheet
+}
+
+test "the endings change no answer, warning or refusal" (_run: u8) with scenarios {
+  lines = List.filled_by(1 + Sim.below(8), _ => match Sim.below(16) {
+    0 => "bad"
+    1..=3 => ""
+    4..=5 => "# note"
+    6..=8 => "low 1.5 3.1 0.8 20"
+    9..=11 => "{likely_line()} # note"
+    else => likely_line()
+  })
+
+  (command, mark) = ("--sheet - --cell 2 --step 2", sim.one_of(["", "\u{feff}"]))
+  with_tool(() => {
+    expect run_command(command, input: mark + with_any_endings(lines))
+      == run_command(command, input: lines.join("\n"))
+  })
+}
+
+test "a bad line is refused as soon as it ends, while the input is still open" with scenarios {
+  ending = each("\n", "\r\n", "\r")
+  with_tool(() => {
+    tool = start_command("--sheet -")
+    tool.type_text("# note{ending}bad{ending}")
+    expect tool.wait_for_exit(1s) == 2 and tool.stderr().contains("line 2: expected NAME")
   })
 }
 
