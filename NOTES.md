@@ -21,6 +21,7 @@ For a sheet, the attacker's shots are those of all its lines, each hit from its 
 8. Reordering a sheet's lines changes only the order of the rows.
 9. With `--call`, the blocker in the picture is on the called side of the attacker's X, or right at
    it, whenever one of the usual places is.
+10. A sheet gives the same answer and line numbers whether its lines end in LF, CRLF or CR.
 
 ## Other rules
 The figures are for the defaults unless options are given, with the players kept where they're

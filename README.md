@@ -82,6 +82,7 @@ on-2    4.5 1.5 2.9   12:2 7
 ```
 
 - Spaces or tabs separate the fields, `#` starts a comment, and blank lines are skipped.
+- LF, CRLF and CR alone each end a line and its comment, and they can be mixed.
 - NAME is 1 to 20 ASCII letters, digits or hyphens, and case matters. Lines that share a name are one
   **set**, wherever they are.
 - The other fields are as in `--contact-x`, `--off-net`, `--height` and `--shot`, which can't be used

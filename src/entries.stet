@@ -6,6 +6,7 @@ import ./sheet { max_attacks }
 
 const name_bytes = ascii_set_where(c => c is 'a'..='z' | 'A'..='Z' | '0'..='9' | '-')
 const separators = ascii_set(" \t")
+const byte_order_mark = "\u{feff}"
 
 pub type Name = Text where 1 <= it.size <= 20 and it.bytes.all(byte => name_bytes.has(byte))
 
@@ -58,7 +59,8 @@ pub fn Reader.new(net: Height, grid: Grid) -> Reader { Reader { net, grid } }
 // The line comes without its ending.
 pub fn Reader.add(edit self, line: [u8]) {
   @line_count += 1
-  @add_entry(line.cut('#').0) catch problem { fail Refusal.at_line(@line_count, problem) }
+  unmarked = if @line_count == 1 { line.strip_prefix(byte_order_mark) else line } else { line }
+  @add_entry(unmarked.cut('#').0) catch problem { fail Refusal.at_line(@line_count, problem) }
 }
 
 fn Reader.add_entry(edit self, uncommented: [u8]) {

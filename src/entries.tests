@@ -46,6 +46,12 @@ test "only a comment can hold bytes that aren't text" {
   expect reader.add(concat(["caf", [0xe9], " 1 1 3 20"])) fails :at_line(2, :not_text)
 }
 
+test "a byte-order mark is skipped only at the start" {
+  marked = "\u{feff}pin 1 1 3 20\n"
+  expect read_sheet(marked) == read_sheet("pin 1 1 3 20\n")
+  expect read_sheet(marked + marked) fails :at_line(2, :bad_name)
+}
+
 expect read_sheet(each("", "\n", "# nothing yet\n \n")) fails :empty
 
 test "a sheet has room for 200 attack lines, whatever else it has" {

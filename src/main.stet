@@ -10,6 +10,7 @@ import ./candidates { Candidates }
 import ./chart { is_picture_of }
 import ./court { CellSize, Coordinate, Grid, Meters, OnCourt }
 import ./defense { BlockWidth, Delay, Reach, RunSpeed, Team }
+import ./endings
 import ./entries { Entry }
 import ./picture
 import ./report
@@ -186,8 +187,8 @@ fn advice(
 
 // Reads standard input if there's no path.
 fn read_entries(path: Path?, net: Height, grid: Grid) -> List<Entry> {
-  var reader = entries.Reader(net, grid)
-  io.reader_or_stdin(path).each_line(line => reader.add(line))
+  var input = io.reader_or_stdin(path), reader = entries.Reader(net, grid)
+  endings.each_line(() => input.next(), line => reader.add(line))
   reader.finish()
 }
 

@@ -29,6 +29,9 @@ sheet 200 5000 1000000 > million.txt
 "$PROGRAM" --sheet million.txt --cell 4 --step 4 > out
 check 4
 
+# The endings change nothing in a sheet that's read in many chunks.
+tr '\n' '\r' < million.txt | "$PROGRAM" --sheet - --cell 4 --step 4 | diff out -
+
 code=0
 sed '$ s/$/ 20/' million.txt | "$PROGRAM" --sheet - > out 2> err || code=$?
 test "$code" = 2
