@@ -409,8 +409,29 @@ test "a row gives the shared position if that beats all that the set's call leav
     (blocker, defender) = (words_of(output, "B  "), words_of(output, "D  "))
     row = words_of(output, "pin ")
     expect blocker[2] == "1.7" and row[4] == row[2]
-    expect row[6..].join(" ") == "B 1.7 D {defender[2]} {defender[8]}"
+    expect row[6..].join(" ") == "B 1.7 D {defender[2]} {defender[8]} against the call"
   })
+}
+
+const against_call_output: Str = embed "../test/against_call.out"
+const against_call_left_output: Str = embed "../test/against_call_left.out"
+const call_nearest_output: Str = embed "../test/call_nearest.out"
+
+test "a row whose blocker goes against its set's call is marked" with scenarios {
+  expect_sheet_output(readme_sheet, "--call line --cell 0.1", against_call_output)
+  expect_sheet_output(
+    "left 1.5 0.8 3.1 20:3\nright 6.5 0.8 3.1 20\n",
+    "--call line --cell 0.1 --step 0.2",
+    against_call_left_output,
+  )
+}
+
+test "the nearest place isn't marked where it's all that the call leaves" with scenarios {
+  expect_sheet_output(
+    "wide -0.4 1 3.1 18:3 9\npin 0.2 0.8 3.1 20 8\n",
+    "--call line --cell 0.2 --step 0.25",
+    call_nearest_output,
+  )
 }
 
 test "a call that can't be used is refused by name" with scenarios {
