@@ -27,7 +27,7 @@ pub spec fn Call.allows_any(self, usual: Stations, attacker_x: ContactX) -> Bool
 }
 
 // It leaves the usual places that it allows, or else the nearest one.
-spec fn Call.leaves(self, place: Int, usual: Stations, attacker_x: ContactX) -> Bool {
+pub spec fn Call.leaves(self, place: Int, usual: Stations, attacker_x: ContactX) -> Bool {
   is_nearest = every other: Coordinate {
     if usual.has(other) {
       (place - attacker_x.units).abs() <= (other - attacker_x.units).abs()

@@ -165,6 +165,16 @@ fn advice(
       }
   }
 
+  // If a set's call can be kept, its row is marked just when its blocker is on the wrong side.
+  claim before report.comparisons(_, rows) {
+    every index, row in rows {
+      x = named_sets[index].sheet.mean_x()
+      if call is some(called) and called.allows_any(usual.blocker_xs, x) {
+        row.is_against_call == not called.allows(row.best.blocker_x, x)
+      }
+    }
+  }
+
   candidates = calls.narrow(usual, call, sheet)
   Recommendation { position, chart } = search.recommend(sheet, team, candidates, cores.count())
   var sections: List<Text> = [

@@ -434,6 +434,26 @@ test "the nearest place isn't marked where it's all that the call leaves" with s
   )
 }
 
+test "just the printed rows on the wrong side of their call are marked" (_run: u8) with scenarios {
+  // Sets that are near each other often do better at the shared position.
+  first_x = Sim.below(9000) - 800
+  xs = List.filled_by(4, _ => first_x + Sim.below(600))
+  sheet = List.filled_by(xs.size, set => "set-{set} {Meters.units(xs[set])} 0.8 3.1 20\n").join("")
+  call = each("", "--call line", "--call angle")
+  with_tool(() => {
+    output = run_command("--sheet - {call} --cell 0.5 --step 0.25", input: sheet).stdout
+    for set, x in xs {
+      row = words_of(output, "set-{set} ")
+      blocker_x = Meters.read(row[7]) else panic("the row has a B")
+      way = if (call == "--call line") == (x <= 4000) { -1 } else { 1 }
+
+      // From beyond a sideline, line leaves the place on that sideline.
+      is_against = call != "" and (blocker_x.units - x.clamp(0, 8000)) * way < 0
+      expect row[11..].join(" ") == if is_against { "against the call" } else { "" }
+    }
+  })
+}
+
 test "a call that can't be used is refused by name" with scenarios {
   arguments = each(
     "--call cross",

@@ -26,6 +26,7 @@ pub data Comparison {
   open_at_shared: Int,  // Its open weight at the shared position.
   open_at_best: Int,
   best: Position,
+  is_against_call: Bool = false,  // Its blocker is at a place that the set's call doesn't leave.
 }
 
 // Its best is the best that the call leaves the set, unless the shared position beats them all.
@@ -48,6 +49,9 @@ pub spec fn Comparison.is_of(
     and @weight == set.sheet.weight()
     and @open_at_shared == Series { sheet: set.sheet, team, position: common }.open_weight()
     and @open_at_best == Series { sheet: set.sheet, team, position: @best }.open_weight()
+    and @is_against_call
+      == (call is some(called)
+        and not called.leaves(@best.blocker_x, usual.blocker_xs, set.sheet.mean_x()))
     and if is_shared_better {
       @best == common
     } else {
