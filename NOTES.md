@@ -1,12 +1,5 @@
 # Notes
 
-## Open questions
-- **Should a set's own best follow `--call` even where that's worse than the shared position?** The
-  ticket has each set follow the call from its own mean X. The shared blocker follows it from the
-  whole sheet's, and so may stand where the set's call doesn't allow, and do better there. That
-  clashes with rule 7, which the ticket doesn't name, so the rule is kept: for just such a set, the
-  row gives the shared position as its own best, and "If every set is read" counts that area.
-
 ## Rules that must always hold
 For a sheet, the attacker's shots are those of all its lines, each hit from its own line's contact.
 
@@ -22,6 +15,7 @@ For a sheet, the attacker's shots are those of all its lines, each hit from its 
 9. With `--call`, the blocker in the picture is on the called side of the attacker's X, or right at
    it, whenever one of the usual places is.
 10. A sheet gives the same answer and line numbers whether its lines end in LF, CRLF or CR.
+11. A row is marked just when its blocker goes against its set's call.
 
 ## Other rules
 The figures are for the defaults unless options are given, with the players kept where they're

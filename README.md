@@ -126,7 +126,15 @@ N positions" counts those that the call leaves. A call can be used with `--defen
 
 Each set's own best follows the call from that set's own mean X, so a set on the right has its line
 on the right. But if the shared position leaves a set less open than any that its call allows, its
-row gives the shared position, since the players would do better not to move.
+row gives the shared position, since the players would do better not to move. That blocker isn't
+where the set's call would put them, and the row says so. With the sheet above and `--call line`, `pin`
+is hit from 1.472 m:
+
+```text
+pin      65%   7.85 m²   7.85 m²  B 1.7  D 6.2 4.8  against the call
+```
+
+Where a call leaves only the nearest place, that place isn't marked.
 
 ## The model
 Each shot is aimed at the center of each cell, along the flatter of its two arcs, with no drag, spin
@@ -222,7 +230,9 @@ search gives one
 - A set's own best never leaves it more open than the shared position does.
 - Its own best is the best position tried for the set alone, with any call taken from the set's mean
   X. But if the shared position beats all of those, the row gives that one, even though its blocker
-  is on the wrong side of the set's call. The row isn't marked when that happens.
+  is on the wrong side of the set's call.
+- A row is found to be against the call just when its blocker is at a place that the set's own call
+  doesn't leave. With no call, none is.
 
 **Also checked on every run:** the search and the map agree on the recommended position's open weight.
 
@@ -233,4 +243,4 @@ search gives one
 - reading or refusing a sheet, and grouping its lines into sets, so also that reordering the lines
   leaves each row as it was
 - turning the results into text: the characters, the marks for the players, the areas in m², the
-  number of positions, the sets' shares and the mean of their areas
+  number of positions, the sets' shares, the mean of their areas and the words `against the call`

@@ -56,7 +56,8 @@ pub fn comparisons(sheet: Sheet, rows: [Comparison]) -> Text {
       "D {meters(row.best.defender_x)} {meters(row.best.defender_y)}",
     ]
 
-    text.add("{columns.join("  ")}\n")
+    mark = if row.is_against_call { "  against the call" } else { "" }
+    text.add("{columns.join("  ")}{mark}\n")
   }
 
   // A set's area times its weight is its open weight, so this is their mean with no rounding.

@@ -104,5 +104,6 @@ fn compare(
     open_at_shared,
     open_at_best,
     best,
+    is_against_call: call is not none and not candidates.blocker_xs.includes(best.blocker_x),
   }
 }

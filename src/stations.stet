@@ -70,6 +70,13 @@ pub spec fn Stations.has(self, place: Int) -> Bool {
   any index in 0..@count { @place(index) == place }
 }
 
+// The same for code.
+pub fn Stations.includes(self, place: Coordinate) -> Bool {
+  claim result == @has(place)
+
+  any index in 0..@count { @at(index) == place }
+}
+
 pub proof fn places_rise(stations: Stations, index: Int, later: Int) {
   about stations.place(index), stations.place(later)
 
