@@ -168,6 +168,17 @@ test "the help shows the sheet, and the contact that's used without one" with sc
   })
 }
 
+test "a coarse cell can miss open sand, and the help says so" with scenarios {
+  with_tool(() => {
+    for (cell, area) in [("0.05", "3.41"), ("1", "1.90"), ("4", "0.00")] {
+      expect run_command("--cell {cell}").stdout.ends_with("Weighted open area: {area} m²\n")
+    }
+
+    help = words_of(run_command("--help").stdout, "  --cell ").join(" ")
+    expect help.contains("a coarse one can miss open sand")
+  })
+}
+
 const one_line_output: Str = embed "../test/one_line.out"
 const wide_output: Str = embed "../test/wide.out"
 const kept_blocker_output: Str = embed "../test/kept_blocker.out"
