@@ -36,7 +36,6 @@ recommended. The default map has 6,838 open cells, and a weighted open area of 3
 - Once they've landed, the blocker chases balls with the defender's reach, reaction and speed.
 - The ball has a radius of 10.5 cm. README.md says how it's tested against the net and the block.
   Nothing goes off the hands. A ball lands when its center gets to the sand.
-- A cell is judged by its center alone, so a coarse `--cell` can miss open sand.
 - Where a ball crosses the net is rounded to the nearest millimeter, and its flight time down to a
   millisecond. How far a player gets in that time is rounded down to a millimeter. One who arrives
   just as the ball does plays it.

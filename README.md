@@ -156,6 +156,9 @@ The model is simple, and sand that it calls safe may not be. It has no high lobs
 for every ball, and a ball is tested against the net, the antennas and the block only at the moment
 when its center crosses the net. NOTES.md says how much each of these matters.
 
+A cell is also judged by its center alone, so a coarse `--cell` can miss open sand and make the court
+look safer. The default attack leaves 3.41 m², but 1.90 m² with `--cell 1` and 0.00 m² with `--cell 4`.
+
 ## Speed
 On four cores with AVX-512:
 
@@ -180,7 +183,12 @@ ten seconds. The time also grows with the number of shots: 10,000 take 3 s on th
 A sheet's bounds and scores are the sums of its lines' (src/pooling.stet). Lines from all along the
 net make many positions about as good, so less is dropped. At the default cell and step, 200 lines
 of five shots have taken up to 3.5 s with unlikely players, and up to 6 s with `--net 0` as well.
-100,000 such shots take a minute and a half, so use a coarser `--cell` and `--step` for more.
+100,000 such shots take a minute and a half.
+
+If a large sheet is too slow, use a coarser `--step`. At 0.5, 100,000 shots took from a quarter to half
+as long. That may miss a better position, but the areas are still right for the positions that are
+printed. Keep `--cell` as it is, since a coarse one can miss open sand, and can be slower too: 200 lines
+at `--step 0.01` took 10 s, but 50 s with `--cell 1`.
 
 ## What's proved
 These are proved of the vector code whose results are printed, for any options, and with its rounding

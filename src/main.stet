@@ -51,7 +51,7 @@ data Options {
   block_width: BlockWidth = 0.6,  // how wide the blocker's hands are
   block_height: Height = 3,       // how high they reach
   landing: Delay = 0.5,           // how long after the hit the blocker lands
-  cell: CellSize = 0.05,          // the side of a cell
+  cell: CellSize = 0.05,          // the side of a cell; a coarse one can miss open sand
   step: Spacing = 0.1,            // the distance between the positions that are tried
   call: Call?,                    // block toward the attacker's own sideline, or away from it
   blocker: OnCourt?,              // keep the blocker here
