@@ -62,6 +62,17 @@ test "a terminal gets colors" with scenarios {
   })
 }
 
+test "with 16 colors, the worst sand is on red and the safest on blue" with scenarios {
+  term = each("xterm", "screen")
+  with_tool(() => {
+    shown = run_command("TERM={term} --cell 0.25 --step 0.5", has_terminal: true).stdout
+    (picture, some(key)) = shown.cut_text("The best of") else panic("there's a heading")
+    for mark in ["97;41m@", "30;43mo", "30;42m.", "97;44m#"] {
+      expect picture.contains(mark) and key.contains(mark)
+    }
+  })
+}
+
 test "a number that's out of range is refused by name" with scenarios {
   (option, value, reason) = each(
     ("--contact-x", "-3.001", "from -3 to 11 m"),
