@@ -3,7 +3,8 @@ import ./arcs { Contact }
 import ./attack { Attack, Shot }
 import ./chart { Chart }
 import ./court { CellSize, Coordinate, Grid }
-import ./samples { any_position, likely_attack, likely_team }
+import ./report
+import ./samples { any_position, likely_attack, likely_team, usual_team }
 import ./survey { Survey }
 
 test "every open cell is drawn open, unless the defender stands on it" (_run: u8) {
@@ -56,4 +57,49 @@ test "each line of a sheet has an A, and those in one column share it" {
   })))
 
   expect attacker_line(sheet) == "    A    A{" ".repeat(28)}A{" ".repeat(30)}A"
+}
+
+// The style that a terminal gives the first of these characters on a line.
+fn shown_style(line: Str, symbol: Str) -> Style {
+  var pane = tui.Pane.new(80, 1, 0)
+  _ = pane.push(line)
+  (pane.row(0).first_where(run => run.text.starts_with(symbol) and run.style != Style {})
+    else panic("it's in color")).style
+}
+
+// How a shade is shown in the picture, which has to be how it's shown in the key too.
+fn shown(shade: Shade, palette: ColorSupport) -> Style {
+  sheet = Sheet([likely_attack(Grid { cell_size: 8 })])
+  position = Position { blocker_x: 0, defender_x: 8000, defender_y: 8000 }
+  shades = List.filled(rows, List.filled(columns, shade))
+  style = shown_style(draw(sheet, usual_team, position, shades, palette).lines()[2], shade.symbol)
+  key = report.totals(sheet, Chart(sheet, usual_team, position), palette).lines()
+  expect shown_style(key[if shade is :wide_open { 5 } else { Int(shade) }], shade.symbol) == style
+  style
+}
+
+// Roughly how much red and green a color has, from 0 to 5.
+fn red_and_green(color: tui.Color) -> (Int, Int) {
+  match color {
+    :numbered(n) if 16 <= n < 232 => ((n - 16) / 36, (n - 16) / 6 % 6)
+    :red | :magenta | :numbered(9) | :numbered(13) => (5, 0)
+    :green | :cyan | :numbered(10) | :numbered(14) => (0, 5)
+    :yellow | :white | :numbered(11) | :numbered(15) => (5, 5)
+    else => (0, 0)
+  }
+}
+
+test "in any colors, each shade has its own background, and worse sand is redder" {
+  palette = each(ColorSupport.ansi16, :ansi256, :true_color)
+  backgrounds = Shade.all.map(shade => shown(shade, palette).background)
+  expect backgrounds.all(one => backgrounds.count(other => other == one) == 1)
+
+  redness = backgrounds.map(color => red_and_green(color)).map(((red, green)) => red - green)
+  expect redness[Int(Shade.covered)] < redness[Int(Shade.open)] < redness[Int(Shade.wide_open)]
+}
+
+test "in 16 colors, a character is black on a light background, and white on a dark one" {
+  style = shown(each(Shade.all.filter(shade => shade.symbol != " ")), :ansi16)
+  is_light = red_and_green(style.background).1 > 0
+  expect style.color == if is_light { :black } else { :numbered(15) }
 }
