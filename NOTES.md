@@ -50,6 +50,7 @@ recommended. The default map has 6,838 open cells, and a weighted open area of 3
 - The picture is always 64 by 32 characters. Each shows the worst of the cells that it touches, so
   it can show a little more open sand than the counts do. The D hides what's under it. Lines of a
   sheet whose Xs are in the same column share one A.
+- With 16 colors, `@` is on red, `o` on yellow, `.` on green and `#` on blue, in the key too.
 - There can be at most a million shots, on the command line or in a whole sheet.
 - A sheet is refused at the first line that's bad or that takes it over a limit, and the message
   names that line. A comment can hold any bytes, and a byte-order mark at the start is skipped.

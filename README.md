@@ -249,6 +249,7 @@ search gives one
 - that the order which breaks ties is the one in NOTES.md, since the claim and the code share it
 - reading the options into an attack, a team, a call and the usual positions
 - reading or refusing a sheet, and grouping its lines into sets, so also that reordering the lines
-  leaves each row as it was
-- turning the results into text: the characters, the marks for the players, the areas in m², the
+  leaves each row as it was, and that their endings change nothing
+- the warning for a line that's below the net
+- turning the results into text: the characters and their colors, the marks for the players, the areas in m², the
   number of positions, the sets' shares, the mean of their areas and the words `against the call`

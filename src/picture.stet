@@ -14,6 +14,8 @@ pub const row_mm = side_mm / rows
 
 const margin = "    "  // Room for a row's label.
 const player_style = Style { color: :numbered(16), background: :numbered(231), bold: true }
+const bright_black = tui.Color.numbered(8)
+const bright_white = tui.Color.numbered(15)
 
 // From best to worst for the defense. Each has its own character, so it reads without color too.
 pub table Shade | symbol: Str | color: u8 | background: u8 {
@@ -31,7 +33,20 @@ pub table shade_of(sand: Sand) -> Shade {
   :open        => :open
 }
 
-pub fn Shade.mark(self) -> Run {
+// The nearest of 16 colors would make `o` look worse than `@`, so these are chosen by hand.
+table style_in_16_colors(shade: Shade) -> Style {
+  :unreachable => Style { color: :white, background: bright_black }
+  :blocked     => Style { color: bright_white, background: :blue }
+  :covered     => Style { color: :black, background: :green }
+  :open        => Style { color: :black, background: :yellow }
+  :wide_open   => Style { color: bright_white, background: :red }
+}
+
+pub fn Shade.mark(self, palette: ColorSupport) -> Run {
+  if palette is :ansi16 {
+    return Run { text: @symbol, style: style_in_16_colors(self) }
+  }
+
   Run {
     text: @symbol,
     style: Style { color: :numbered(@color), background: :numbered(@background) },
@@ -47,7 +62,7 @@ pub fn draw(
 ) -> Text {
   var lines: List<Text> = [attacker_line(sheet), tui.format_runs(net_line(team, position), palette)]
   for row in 0..rows {
-    var marks = shades[row].map(shade => shade.mark())
+    var marks = shades[row].map(shade => shade.mark(palette))
     if row == row_at(position.defender_y) { marks[column_at(position.defender_x)] = player("D") }
     lines.push("{row_label(row)}|{tui.format_runs(marks, palette)}|")
   }

@@ -28,12 +28,12 @@ pub fn totals(sheet: Sheet, chart: Chart, palette: ColorSupport) -> Text {
   cell_area = F64(sheet.grid.cell_size).powi(2)
   var text = ""
   for sand in Sand.all {
-    key = tui.format_runs([picture.shade_of(sand).mark()], palette)
+    key = tui.format_runs([picture.shade_of(sand).mark(palette)], palette)
     text.add("{key}  {total_line(sand.name, chart.counts[Int(sand)], cell_area)}\n")
   }
 
   text.add("   {total_line("total", sheet.grid.cell_count(), cell_area)}\n")
-  wide_open_key = tui.format_runs([picture.Shade.wide_open.mark()], palette)
+  wide_open_key = tui.format_runs([picture.Shade.wide_open.mark(palette)], palette)
   text.add("{wide_open_key}  is open sand where at least half of the attacker's shots score\n\n")
 
   text.add(
