@@ -226,12 +226,11 @@ fn main() -> u8 {
     return io.report(2, "open-sand: --sheet: {e}")
   }
 
-  sheet = Sheet(lines.map(line => line.attack))
-  code = print(advice(sheet, sets.of(lines), team, usual, call, palette))
+  warnings = lines.filter_map(line => line.warning())
+  text = advice(Sheet(lines.map(line => line.attack)), sets.of(lines), team, usual, call, palette)
+  code = print(text)
   if code != 0 { return code }
-  for warning in lines.filter_map(line => line.warning()) {
-    Log.line("open-sand: --sheet: {warning}")
-  }
+  for warning in warnings { Log.line("open-sand: --sheet: {warning}") }
 
   0
 }
