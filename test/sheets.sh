@@ -29,6 +29,10 @@ sheet 200 5000 1000000 > million.txt
 "$PROGRAM" --sheet million.txt --cell 4 --step 4 > out
 check 4
 
+# Under a net that's above every line, each gets its warning.
+"$PROGRAM" --sheet million.txt --cell 4 --step 4 --net 5 > low 2> err
+test "$(awk '$4 == NR ":" && $5 == "warning:"' err | wc -l)" -eq 200
+
 # The endings change nothing in a sheet that's read in many chunks.
 tr '\n' '\r' < million.txt | "$PROGRAM" --sheet - --cell 4 --step 4 | diff out -
 
