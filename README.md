@@ -126,9 +126,9 @@ N positions" counts those that the call leaves. A call can be used with `--defen
 
 Each set's own best follows the call from that set's own mean X, so a set on the right has its line
 on the right. But if the shared position leaves a set less open than any that its call allows, its
-row gives the shared position, since the players would do better not to move. That blocker isn't
-where the set's call would put them, and the row says so. With the sheet above and `--call line`, `pin`
-is hit from 1.472 m:
+row gives the shared position, since the players would do better not to move. That blocker is at a
+place that the set's call doesn't leave, and the row says so. With the sheet above and `--call line`,
+`pin` is hit from 1.472 m:
 
 ```text
 pin      65%   7.85 m²   7.85 m²  B 1.7  D 6.2 4.8  against the call
@@ -251,5 +251,6 @@ search gives one
 - reading or refusing a sheet, and grouping its lines into sets, so also that reordering the lines
   leaves each row as it was, and that their endings change nothing
 - the warning for a line that's below the net
-- turning the results into text: the characters and their colors, the marks for the players, the areas in m², the
-  number of positions, the sets' shares, the mean of their areas and the words `against the call`
+- turning the results into text: the characters and their colors, the marks for the players, the
+  areas in m², the number of positions, the sets' shares, the mean of their areas and the words
+  `against the call`
