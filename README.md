@@ -149,15 +149,32 @@ or wind. The attacker picks the shot, so a cell is the first of these that appli
 
 A player reacts, runs straight at full speed and reaches for the rest. The blocker has to land
 first. The **weighted open area** counts each open cell by the share of the shots that score there,
-and the recommendation is the position with the least. Only the speeds that you give are tried, so
-a map with few of them has bands where a speed in between would go over the block.
+and the recommendation is the position with the least.
 
-The model is simple, and sand that it calls safe may not be. It has no high lobs, the block stays up
-for every ball, and a ball is tested against the net, the antennas and the block only at the moment
-when its center crosses the net. NOTES.md says how much each of these matters.
+Each character of the picture shows the worst of the cells that it touches, so the picture can show a
+little more open sand than the counts do.
 
-A cell is also judged by its center alone, so a coarse `--cell` can miss open sand and make the court
-look safer. The default attack leaves 3.41 m², but 1.90 m² with `--cell 1` and 0.00 m² with `--cell 4`.
+## Limits of the model
+The model is simple, and sand that it calls safe may not be. The figures here are for the default
+attack, which leaves 6,838 open cells and a weighted open area of 3.41 m². Where they say what another
+rule would give, the players are kept where they're recommended.
+
+- **A tight set's answer swings on its height.** At `--off-net 0.1`, heights of 3.1 and 3.15 m leave
+  1.90 and 13.85 m². Nobody can chart a height so finely, so try a few.
+- **A cell is judged by its center alone,** so a coarse `--cell` can miss open sand and make the court
+  look safer. The default attack leaves 1.90 m² with `--cell 1`, and 0.00 m² with `--cell 4`.
+- **Only the speeds that you give are tried,** so a map with few of them has bands where a speed in
+  between would go over the block. A shot at every 0.1 m/s from 4.5 to 20 leaves about 11,700 open
+  cells, though only 3.49 m².
+- **There are no high lobs.** Lobs over the block would open 301 cells that are drawn blocked.
+- **A ball is in play until its center lands.** If it were dead once its underside touched the sand,
+  370 covered cells would be open, and the area would be 3.61 m².
+- **The block treats the ball as a square.** On 56 cells that are drawn blocked, a round ball would
+  miss the corner of the hands and score.
+- **The block stays up for every ball,** and `--landing` only delays the blocker's chase. With
+  `--contact-x 4 --off-net 3`, 163 cells are drawn blocked though the ball crosses after the landing.
+- **The net, the antennas and the block are tested once,** as the ball's center crosses the net, so a
+  steep ball can clip the tape and score. Testing a sphere all along its flight would leave 3.08 m².
 
 ## Speed
 On four cores with AVX-512:
