@@ -4,19 +4,68 @@ import sim
 import server/scenarios { CommandResult, run_command, start_command, write_file }
 import ./samples
 
+const outputs: [(Str, Str)] = embed "../test/outputs/"
+
+const readme_sheet = """
+  # name  x  off-net  height  shots
+  pin     1.2 0.8 3.1   20:4 11:2 6
+  pin     1.5 0.8 3.1   20:5 11:2 8 6 4.5
+  pin     1.8 0.6 3.1   20:3 8:2
+  inside  2.8 1.0 3.05  19:3 11:2 6
+  inside  3.1 1.2 3.0   18:2 8
+  on-2    4.5 1.5 2.9   12:2 7
+
+  """
+
 fn with_tool(scene: fn()) { scenarios.run(main, autostart: false, scene) }
+
+// A successful run that prints the file of this name in test/outputs/.
+fn printing(output_file: Str, stderr: Str = "") -> CommandResult {
+  (_, stdout) =
+    outputs.first_where(((name, _)) => name == output_file) else panic("test/outputs/ has the file")
+  CommandResult { stdout, stderr }
+}
+
+fn expect_output(arguments: Str, output_file: Str) {
+  with_tool(() => { expect run_command(arguments) == printing(output_file) })
+}
+
+// Gives the sheet both as a file and on standard input.
+fn expect_sheet_output(sheet: Str, options: Str, output_file: Str, stderr: Str = "") {
+  expected = printing(output_file, stderr)
+  with_tool(() => {
+    write_file("scouted.txt", sheet)
+    expect run_command("--sheet scouted.txt {options}") == expected
+    expect run_command("--sheet - {options}", input: sheet) == expected
+  })
+}
+
+fn words_of(output: Str, start: Str) -> List<Text> {
+  for line in output.lines() {
+    if line.starts_with(start) { return line.words().map(word => Text(word)) }
+  }
+
+  panic("no line starts with that")
+}
+
+fn low_warning(line_number: Int) -> Text {
+  "open-sand: --sheet: line {line_number}: warning: HEIGHT is below the net, so check the columns, "
+    + "and that NAME has no space\n"
+}
+
+fn likely_line() -> Text {
+  attack = samples.likely_attack(Grid { cell_size: 1 })
+  Contact { x, off_net, height } = attack.contact
+  shots = attack.shots.map(shot => "{shot}").join(" ")
+  "{sim.one_of(["pin", "inside", "on-2"])} {x} {off_net} {height} {shots}"
+}
 
 // The attack and the team that survey.tests works through, on 2 m cells.
 const small_case = "--contact-x 3 --off-net 1 --height 3.2 --shot 25:3 --shot 8.5 --reaction 0 "
   + "--run-speed 0 --block-width 0.2 --landing 5 --cell 2"
 
-const small_case_output: Str = embed "../test/small.out"
-
 test "a position is drawn with its counts" with scenarios {
-  with_tool(() => {
-    expect run_command("{small_case} --blocker 3 --defender 7 6.5")
-      == CommandResult { stdout: small_case_output }
-  })
+  expect_output("{small_case} --blocker 3 --defender 7 6.5", "small.out")
 }
 
 // Everything but the line that says how many positions were tried.
@@ -32,14 +81,6 @@ test "the recommendation is drawn just as that position is when it's asked for" 
     asked = run_command("--cell 0.5 --blocker {blocker[2]} --defender {defender[2]} {defender[8]}")
     expect without_heading(asked.stdout) == without_heading(searched)
   })
-}
-
-fn words_of(output: Str, start: Str) -> List<Text> {
-  for line in output.lines() {
-    if line.starts_with(start) { return line.words().map(word => Text(word)) }
-  }
-
-  panic("no line starts with that")
 }
 
 test "one player can be kept in place while the other is moved" with scenarios {
@@ -190,24 +231,9 @@ test "a coarse cell can miss open sand, and the help says so" with scenarios {
   })
 }
 
-const one_line_output: Str = embed "../test/one_line.out"
-const wide_output: Str = embed "../test/wide.out"
-const kept_blocker_output: Str = embed "../test/kept_blocker.out"
-const three_sets_output: Str = embed "../test/three_sets.out"
-
 test "a sheet of one set has the same best both ways" with scenarios {
-  with_tool(() => {
-    sheet = "pin 1.5 0.8 3.1 20:5 11:2 8 6 4.5\n"
-    expect run_command("--sheet - --cell 0.2 --step 0.25", input: sheet)
-      == CommandResult { stdout: one_line_output }
-  })
-}
-
-fn expect_sheet_output(sheet: Str, options: Str, stdout: Str, stderr: Str = "") {
-  with_tool(() => {
-    write_file("scouted.txt", sheet)
-    expect run_command("--sheet scouted.txt {options}") == CommandResult { stdout, stderr }
-  })
+  sheet = "pin 1.5 0.8 3.1 20:5 11:2 8 6 4.5\n"
+  expect_sheet_output(sheet, "--cell 0.2 --step 0.25", "one_line.out")
 }
 
 test "a blocker who makes no difference goes to each set's mean X" with scenarios {
@@ -215,7 +241,7 @@ test "a blocker who makes no difference goes to each set's mean X" with scenario
     "wide\t-0.5\t1\t3\t15:2 9 # outside the antenna\r\n\r\nBack 8.4 2 3 14\r\n"
       + "wide 0.5 0.8 3 18:2\r\nback 4.232 3 2.9 13:2\r\n",
     "--cell 0.2 --step 0.01 --defender 4 5 --block-height 0 --landing 5",
-    wide_output,
+    "wide.out",
   )
 }
 
@@ -223,39 +249,20 @@ test "a blocker who's kept in place stays there for every set" with scenarios {
   expect_sheet_output(
     "line 7 0.7 2.85 17:3 9\nshort 4 2 1 2\ncross 6.2 0.9 2.8 16:2 7",
     "--net 2.24 --block-height 2.75 --blocker 6.8 --cell 0.1 --step 0.5",
-    kept_blocker_output,
+    "kept_blocker.out",
     low_warning(2),
   )
 }
 
-const readme_sheet = """
-  # name  x  off-net  height  shots
-  pin     1.2 0.8 3.1   20:4 11:2 6
-  pin     1.5 0.8 3.1   20:5 11:2 8 6 4.5
-  pin     1.8 0.6 3.1   20:3 8:2
-  inside  2.8 1.0 3.05  19:3 11:2 6
-  inside  3.1 1.2 3.0   18:2 8
-  on-2    4.5 1.5 2.9   12:2 7
-
-  """
-
 test "each set is compared with its own best" with scenarios {
-  expect_sheet_output(readme_sheet, "", three_sets_output)
-}
-
-const spaced_name_output: Str = embed "../test/spaced_name.out"
-const swapped_columns_output: Str = embed "../test/swapped_columns.out"
-
-fn low_warning(line_number: Int) -> Text {
-  "open-sand: --sheet: line {line_number}: warning: HEIGHT is below the net, so check the columns, "
-    + "and that NAME has no space\n"
+  expect_sheet_output(readme_sheet, "", "three_sets.out")
 }
 
 test "a name with a space in it gets a warning on each of its lines" with scenarios {
   expect_sheet_output(
     readme_sheet.replace("inside", "zone 3"),
     "--cell 0.1 --step 0.25",
-    spaced_name_output,
+    "spaced_name.out",
     low_warning(5) + low_warning(6),
   )
 }
@@ -263,10 +270,7 @@ test "a name with a space in it gets a warning on each of its lines" with scenar
 test "swapped columns get a warning, and a HEIGHT at the net's doesn't" with scenarios {
   sheet = "down 5 2.5 2.24 10 8\npin 1.5 0.8 2.8 17:4 9\n\npin 1.5 2.8 0.8 17:5 9:2\n"
   options = "--net 2.24 --block-height 2.75 --cell 0.1 --step 0.5"
-  with_tool(() => {
-    expect run_command("--sheet - {options}", input: sheet)
-      == CommandResult { stdout: swapped_columns_output, stderr: low_warning(4) }
-  })
+  expect_sheet_output(sheet, options, "swapped_columns.out", low_warning(4))
 }
 
 test "just the lines below the net get a warning, in the sheet's order" (_run: u8) with scenarios {
@@ -299,13 +303,6 @@ test "a refused sheet gets no warning, and nor does --height" with scenarios {
   })
 }
 
-fn likely_line() -> Text {
-  attack = samples.likely_attack(Grid { cell_size: 1 })
-  Contact { x, off_net, height } = attack.contact
-  shots = attack.shots.map(shot => "{shot}").join(" ")
-  "{sim.one_of(["pin", "inside", "on-2"])} {x} {off_net} {height} {shots}"
-}
-
 test "reordering a sheet's lines changes only the order of the rows" (seed: u64) with scenarios {
   var lines = List.filled_by(2 + Sim.below(4), _ => likely_line()), rng = random.new(seed)
   command = "--sheet - --cell 1 --step 1{each("", " --call line", " --call angle")}"
@@ -319,22 +316,16 @@ test "reordering a sheet's lines changes only the order of the rows" (seed: u64)
   })
 }
 
-const cr_endings_output: Str = embed "../test/cr_endings.out"
-const mixed_endings_output: Str = embed "../test/mixed_endings.out"
-
 test "CR alone ends a line and its comment" with scenarios {
   sheet = "pin 1.5 0.8 3.1 20{each(" # hard", "")}\rright 6.5 0.8 3.1 20\r"
-  with_tool(() => {
-    expect run_command("--sheet - --cell 0.1 --step 0.25", input: sheet)
-      == CommandResult { stdout: cr_endings_output }
-  })
+  expect_sheet_output(sheet, "--cell 0.1 --step 0.25", "cr_endings.out")
 }
 
 test "line endings can be mixed" with scenarios {
   expect_sheet_output(
     "# first match\rpin 1.5 0.8 3.1 20:3 11\r\n\rright 6.5 0.9 3.05 19:2\npin 1.2 0.8 3.1 8\r",
     "--cell 0.2 --step 0.25",
-    mixed_endings_output,
+    "mixed_endings.out",
   )
 }
 
@@ -385,32 +376,25 @@ test "a bad line is refused as soon as it ends, while the input is still open" w
   })
 }
 
-const call_line_output: Str = embed "../test/call_line.out"
-const call_angle_output: Str = embed "../test/call_angle.out"
-const call_line_middle_output: Str = embed "../test/call_line_middle.out"
-const call_line_outside_output: Str = embed "../test/call_line_outside.out"
-const call_angle_sets_output: Str = embed "../test/call_angle_sets.out"
-const call_line_sets_output: Str = embed "../test/call_line_sets.out"
-
 test "a call keeps the blocker to one side of the attacker" with scenarios {
-  (arguments, stdout) = each(
-    ("--call line --cell 0.1", call_line_output),
-    ("--call angle --contact-x 6.55 --cell 0.1 --step 0.25", call_angle_output),
-    ("--call line --contact-x 4 --cell 0.2 --step 0.3", call_line_middle_output),
+  (arguments, output_file) = each(
+    ("--call line --cell 0.1", "call_line.out"),
+    ("--call angle --contact-x 6.55 --cell 0.1 --step 0.25", "call_angle.out"),
+    ("--call line --contact-x 4 --cell 0.2 --step 0.3", "call_line_middle.out"),
     (
       "--call line --contact-x 8.3 --off-net 1.5 --cell 0.2 --step 0.3 --defender 3 5",
-      call_line_outside_output,
+      "call_line_outside.out",
     ),
   )
 
-  with_tool(() => { expect run_command(arguments) == CommandResult { stdout } })
+  expect_output(arguments, output_file)
 }
 
 test "a set on the right has its angle on the left" with scenarios {
   expect_sheet_output(
     "left 1.4 0.8 3.1 20:5 11:2 7\nright 6.5 0.9 3.05 19:3 10:2\nleft 1.7 0.7 3.1 20:3 8\n",
     "--call angle --cell 0.1 --step 0.25",
-    call_angle_sets_output,
+    "call_angle_sets.out",
   )
 }
 
@@ -419,7 +403,7 @@ test "a set on the right has its line on the right" with scenarios {
     "left 1.2 1.0 3.05 19:2 11\nright 6.6 0.9 3.05 19:2 10\nmiddle 4.2 1.2 3 18:9 12:4 7\n"
       + "left 1.6 0.8 3.1 20 8\n",
     "--call line --cell 0.1 --step 0.2",
-    call_line_sets_output,
+    "call_line_sets.out",
   )
 }
 
@@ -435,16 +419,12 @@ test "a row gives the shared position if that beats all that the set's call leav
   })
 }
 
-const against_call_output: Str = embed "../test/against_call.out"
-const against_call_left_output: Str = embed "../test/against_call_left.out"
-const call_nearest_output: Str = embed "../test/call_nearest.out"
-
 test "a row whose blocker goes against its set's call is marked" with scenarios {
-  expect_sheet_output(readme_sheet, "--call line --cell 0.1", against_call_output)
+  expect_sheet_output(readme_sheet, "--call line --cell 0.1", "against_call.out")
   expect_sheet_output(
     "left 1.5 0.8 3.1 20:3\nright 6.5 0.8 3.1 20\n",
     "--call line --cell 0.1 --step 0.2",
-    against_call_left_output,
+    "against_call_left.out",
   )
 }
 
@@ -452,7 +432,7 @@ test "the nearest place isn't marked where it's all that the call leaves" with s
   expect_sheet_output(
     "wide -0.4 1 3.1 18:3 9\npin 0.2 0.8 3.1 20 8\n",
     "--call line --cell 0.2 --step 0.25",
-    call_nearest_output,
+    "call_nearest.out",
   )
 }
 
@@ -493,10 +473,7 @@ test "a call that can't be used is refused by name" with scenarios {
 }
 
 test "the last call counts" with scenarios {
-  with_tool(() => {
-    expect run_command("--call angle --call line --cell 0.1")
-      == CommandResult { stdout: call_line_output }
-  })
+  expect_output("--call angle --call line --cell 0.1", "call_line.out")
 }
 
 test "the help shows both calls" with scenarios {
