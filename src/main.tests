@@ -68,6 +68,34 @@ test "a position is drawn with its counts" with scenarios {
   expect_output("{small_case} --blocker 3 --defender 7 6.5", "small.out")
 }
 
+test "with no options, the default attack is mapped" with scenarios {
+  expect_output("", "defaults.out")
+}
+
+test "both players can be kept in place" with scenarios {
+  expect_output("--blocker 2 --defender 5 5 --cell 0.1", "kept_players.out")
+}
+
+test "the attack and the team can be set together" with scenarios {
+  expect_output(
+    "--contact-x 6.2 --off-net 1.1 --height 2.95 --shot 18.5:4 --shot 7.25 --reach 0.8 "
+      + "--reaction 0.3 --run-speed 3.5 --block-width 0.75 --block-height 2.9 --landing 0.4 "
+      + "--cell 0.1 --step 0.2",
+    "many_options.out",
+  )
+}
+
+test "an attack that reaches nothing still gets a map and a position" with scenarios {
+  expect_output("--shot 1 --contact-x 1.25 --cell 8 --step 0.5", "no_ball_over.out")
+}
+
+test "the last value of a repeated option counts" with scenarios {
+  expect_output(
+    "--call angle --call line --contact-x 6.5 --cell 0.5 --cell 0.2 --step 0.25",
+    "repeated_options.out",
+  )
+}
+
 // Everything but the line that says how many positions were tried.
 fn without_heading(output: Str) -> Text {
   output.lines().filter(line => not line.ends_with(":")).join("\n")
@@ -251,6 +279,14 @@ test "a blocker who's kept in place stays there for every set" with scenarios {
     "--net 2.24 --block-height 2.75 --blocker 6.8 --cell 0.1 --step 0.5",
     "kept_blocker.out",
     low_warning(2),
+  )
+}
+
+test "a sheet can have a byte-order mark, and a step that doesn't divide 8 m" with scenarios {
+  expect_sheet_output(
+    "\u{feff}deep 3.5 3 2.9 16:3 10\nhigh 2 1 3.3 21:2 7\ndeep 5 2.3 2.95 17\n",
+    "--cell 0.2 --step 3",
+    "coarse_step.out",
   )
 }
 
