@@ -189,15 +189,15 @@ On four cores with AVX-512:
 
 A faster shot is both sooner and lower. So for every cell, vector loops solve the arc for the speeds
 that clear the net and the block and that beat the players, and that answers for all the shots at
-once (src/chart.stet). The search bounds the open area of ever smaller regions of positions, and
-drops those that can't match a position that it has already scored (src/pruning.stet). It scores the
+once (src/chart/chart.stet). The search bounds the open area of ever smaller regions of positions, and
+drops those that can't match a position that it has already scored (src/search/pruning.stet). It scores the
 rest exactly, so the answer is the one that scoring every position would give.
 
 Little can be dropped when most positions are about as good as the best, as when the players can't
 run, or when one slow shot has nearly all the weight. With `--step 0.01`, such a search can take
 ten seconds. The time also grows with the number of shots: 10,000 take 3 s on the finest grid.
 
-A sheet's bounds and scores are the sums of its lines' (src/pooling.stet). Lines from all along the
+A sheet's bounds and scores are the sums of its lines' (src/scores/pooling.stet). Lines from all along the
 net make many positions about as good, so less is dropped. At the default cell and step, 200 lines
 of five shots have taken up to 3.5 s with unlikely players, and up to 6 s with `--net 0` as well.
 100,000 such shots take a minute and a half.
@@ -209,14 +209,14 @@ at `--step 0.01` took 10 s, but 50 s with `--cell 1`.
 
 ## What's proved
 These are proved of the vector code whose results are printed, for any options, and with its rounding
-taken into account. They're about the model above, which src/play.stet defines for one attack and
-src/series.stet for a sheet. They hold for both, and count the shots of all a sheet's lines. The long
-proofs are in src/proofs/.
+taken into account. They're about the model above, which src/specs/play.stet defines for one attack and
+src/specs/series.stet for a sheet. They hold for both, and count the shots of all a sheet's lines. The long
+proofs are in the proofs/ of each folder in src/.
 
 The **open weight** adds up, over the cells, the weights of the shots that score there. It's the
 weighted open area before it's turned into m².
 
-**One ball** (`solve` in src/arcs.stet, and `Team.outcome` in src/defense.stet)
+**One ball** (`solve` in src/model/arcs.stet, and `Team.outcome` in src/model/defense.stet)
 - A ball that counts is a real flight at its shot's speed. It lands on its cell. As its center
   crosses the net, it's above the tape and between the antennas, to the nearest millimeter. A steep
   or angled ball that would clip them just before or after that still counts.
@@ -226,7 +226,7 @@ weighted open area before it's turned into m².
   some of its width is between their ends. Otherwise it's covered just when a player gets to it in
   time, and open if not.
 
-**The map** (`Chart.new` and the lemmas after it, in src/chart.stet)
+**The map** (`Chart.new` and the lemmas after it, in src/chart/chart.stet)
 - Making the map always ends, and never fails.
 - Each count is the number of cells of its kind, as the table above has them, so the counts total the
   grid. The open weight is exact too.
@@ -235,7 +235,7 @@ weighted open area before it's turned into m².
 - With the players in the same places, running faster, reacting or landing sooner, or reaching
   farther never opens a cell, and never adds to the open weight.
 
-**The recommendation** (`recommend` in src/search.stet, and `advice` in src/main.stet), whenever the
+**The recommendation** (`recommend` in src/search/search.stet, and `advice` in src/main.stet), whenever the
 search gives one
 - It's one of the positions tried, and none of them has less open weight or wins a tie against it.
   That includes the positions that the search ruled out without scoring them.
@@ -243,14 +243,14 @@ search gives one
 - Reordering a sheet's lines changes neither the position nor its shades and counts, and nor does
   the number of cores.
 
-**A call** (`narrow` in src/calls.stet, and `advice`)
+**A call** (`narrow` in src/search/calls.stet, and `advice`)
 - The blocker is tried at just those usual places that are on the called side of the attacker's X or
   at it, or at the nearest if there are none. For a sheet that's the mean X, not each line's.
 - The defender is tried at the same places as without a call. With no call, no place is left out.
 - The blocker's place that goes into the picture is on the called side or at that X, whenever one of
   the usual places is.
 
-**Set by set** (`compare_all` in src/sets.stet, and `advice`), whenever the searches give answers
+**Set by set** (`compare_all` in src/search/sets.stet, and `advice`), whenever the searches give answers
 - A row's two areas come from its set's open weight at the shared position and at its own best.
 - A set's own best never leaves it more open than the shared position does.
 - Its own best is the best position tried for the set alone, with any call taken from the set's mean

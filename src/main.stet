@@ -3,22 +3,22 @@ import colors { ColorSupport }
 import cores
 import io
 import terminal
-import ./arcs { Contact, ContactX, Height, OffNet }
-import ./attack { Attack, Shot, max_shots }
-import ./calls { Call }
-import ./candidates { Candidates }
-import ./chart { is_picture_of }
-import ./court { CellSize, Coordinate, Grid, Meters, OnCourt }
-import ./defense { BlockWidth, Delay, Reach, RunSpeed, Team }
-import ./endings
-import ./entries { Entry }
-import ./picture
-import ./report
-import ./search { Recommendation }
-import ./series { Series }
-import ./sets { NamedSet }
-import ./sheet { Sheet }
-import ./stations { Stations, Step }
+import ./model/arcs { Contact, ContactX, Height, OffNet }
+import ./model/attack { Attack, Shot, max_shots }
+import ./search/calls { Call }
+import ./search/candidates { Candidates }
+import ./chart/chart { is_picture_of }
+import ./model/court { CellSize, Coordinate, Grid, Meters, OnCourt }
+import ./model/defense { BlockWidth, Delay, Reach, RunSpeed, Team }
+import ./input/endings
+import ./input/entries { Entry }
+import ./output/picture
+import ./output/report
+import ./search/search { Recommendation }
+import ./specs/series { Series }
+import ./search/sets { NamedSet }
+import ./model/sheet { Sheet }
+import ./search/stations { Stations, Step }
 
 const usual_contact = Contact { x: 1.5, off_net: 0.8, height: 3.1 }
 

@@ -1,11 +1,11 @@
 // Attacks and teams for tests. Generated values of the types mostly hit the net or cover
 // everything, so these stay near real volleyball, where all four kinds of sand turn up.
 import sim
-import ./arcs { Contact }
-import ./attack { Attack, Shot }
-import ./court { Coordinate, Extent, Grid, Meters, MetersPerSecond, Seconds }
-import ./defense { Position, Team }
-import ./sheet { Sheet }
+import ./model/arcs { Contact }
+import ./model/attack { Attack, Shot }
+import ./model/court { Coordinate, Extent, Grid, Meters, MetersPerSecond, Seconds }
+import ./model/defense { Position, Team }
+import ./model/sheet { Sheet }
 
 pub fn likely_sheet(grid: Grid) -> Sheet {
   Sheet(List.filled_by(2 + Sim.below(3), _ => likely_attack(grid)))
