@@ -9,7 +9,7 @@ import ../vectors/contest { Contest }
 import ../vectors/lanes { Floats, lane_count }
 import ./lots { Lot }
 import ../scores/pooling
-import ./scouting { Guess, is_a_score }
+import ./guesses { Guess, is_a_score }
 import ./stations { Count, Span }
 import ../scores/tiles
 
@@ -45,7 +45,7 @@ pub fn contenders(contest: Contest, candidates: Candidates, cores: Size) -> Cont
   }
 
   all = candidates.all()
-  var regions: List<Region> = [all], guess = scouting.guess(contest, candidates, all, cores)
+  var regions: List<Region> = [all], guess = guesses.guess(contest, candidates, all, cores)
   for square in square_sides(contest, candidates) {
     // The guess only gets better, so a position that one round drops stays worse than it.
     invariant every pick: Pick {

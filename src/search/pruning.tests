@@ -70,7 +70,7 @@ test "a round and the sieve keep every position that's as good as a poor guess" 
   singles = squares_of([candidates.all()], 1)
   table = pooling.scores(contest, candidates.lineup(singles), 1)
   poor = Region { ..sim.one_of(singles), blockers: sim.one_of(stations.all().samples(9)) }
-  guess = scouting.guess(contest, candidates, poor, 1)
+  guess = guesses.guess(contest, candidates, poor, 1)
   kept = judge(contest, candidates, squares_of([candidates.all()], 2), 2, guess, 2).kept
   sifted = sift(contest, candidates, singles, guess.open_weight, 2)
   for blocker, span in stations.all().samples(9) {

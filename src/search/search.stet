@@ -10,7 +10,7 @@ import ../model/defense { Position, Team }
 import ./lots { Lot }
 import ./pruning
 import ../scores/pooling
-import ./scouting
+import ./guesses
 import ../specs/series { Series }
 import ../model/sheet { Sheet }
 
@@ -294,7 +294,7 @@ spec fn Choice.outdoes(self, other: Choice, contest: Contest) -> Bool {
 
 // The position whose score is the limit was kept, so the best one is within the limit too.
 proof fn the_rest_are_worse(contest: Contest, candidates: Candidates, best: Position, limit: Int) {
-  require scouting.is_a_score(contest, candidates, limit)
+  require guesses.is_a_score(contest, candidates, limit)
   require every pick: Pick {
     if candidates.all().has(pick) and pruning.is_as_good(contest, candidates, pick, limit) {
       is_preferred(contest, best, candidates.position(pick))
