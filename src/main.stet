@@ -9,7 +9,7 @@ import ./search/calls { Call }
 import ./search/candidates { Candidates }
 import ./chart/chart { is_picture_of }
 import ./model/court { CellSize, Coordinate, Grid, Meters, OnCourt }
-import ./model/defense { BlockWidth, Delay, Reach, RunSpeed, Team }
+import ./model/defense { BlockWidth, DelaySeconds, Reach, RunSpeed, Team }
 import ./input/endings
 import ./input/entries { Entry }
 import ./output/picture
@@ -46,11 +46,11 @@ data Options {
   sheet: cli.FileOrDash?,
   net: Height = 2.43,             // the net's height
   reach: Reach = 1,               // how far a player reaches without running
-  reaction: Delay = 0.25,         // how long a player takes to start running
+  reaction: DelaySeconds = 0.25,  // how long a player takes to start running
   run_speed: RunSpeed = 4,        // how fast a player runs
   block_width: BlockWidth = 0.6,  // how wide the blocker's hands are
   block_height: Height = 3,       // how high they reach
-  landing: Delay = 0.5,           // how long after the hit the blocker lands
+  landing: DelaySeconds = 0.5,    // how long after the hit the blocker lands
   cell: CellSize = 0.05,          // the side of a cell; a coarse one can miss open sand
   step: Spacing = 0.1,            // the distance between the positions that are tried
   call: Call?,                    // block toward the attacker's own sideline, or away from it

@@ -199,10 +199,10 @@ fn Totals.above(self, below: Totals, model: ProofOnly<Series>, area: ProofOnly<A
 }
 
 // One row of the picture. A row of cells that's under several is counted with the first of them.
-data Band { totals: Totals, shades: List<Shade> }
+data PictureBand { totals: Totals, shades: List<Shade> }
 
 // Charts a band in strips that are a vector wide.
-simd fn chart_band(contest: Contest, position: Position, picture_row: Size) -> Band {
+simd fn chart_band(contest: Contest, position: Position, picture_row: Size) -> PictureBand {
   spec model = contest.series(position)
   require picture_row < picture.rows
 
@@ -215,7 +215,7 @@ simd fn chart_band(contest: Contest, position: Position, picture_row: Size) -> B
   first_counted = rows_above(grid, picture_row)
   proof sheet.weight_is_bounded(contest.sheet)
 
-  var totals = Totals {}, strip = List.filled(bottom - top, Cells {}), worst = List<i32>()
+  var totals = Totals {}, strip = List.filled(bottom - top, RowCells {}), worst = List<i32>()
   for vector in 0..per_side.ceil_div(lane_count) {
     spec done = min(vector * lane_count, per_side)
 
@@ -250,7 +250,7 @@ simd fn chart_band(contest: Contest, position: Position, picture_row: Size) -> B
     )
   }
 
-  Band { totals, shades }
+  PictureBand { totals, shades }
 }
 
 // The number of rows of cells that earlier rows of the picture have counted.
@@ -290,7 +290,7 @@ inline fn map_attacks(
   position: Position,
   top: Size,
   left: Size,
-  edit strip: [Cells],
+  edit strip: [RowCells],
 ) {
   spec model = contest.series(position)
   spec per_side = contest.sheet.grid.cells_per_side()
@@ -304,7 +304,7 @@ inline fn map_attacks(
   }
 
   if contest.matchups.size == 1 { return }
-  var layer = List.filled(strip.size, Cells {})
+  var layer = List.filled(strip.size, RowCells {})
   for line in 1..contest.matchups.size {
     invariant layer.size == strip.size
     invariant every index, cells in strip { cells.show_first(model, line, top + index, left) }
@@ -320,7 +320,7 @@ inline fn map_attacks(
   }
 }
 
-inline fn Cells.overlay(edit self, other: Cells, layer: ProofOnly<Layer>) {
+inline fn RowCells.overlay(edit self, other: RowCells, layer: ProofOnly<Layer>) {
   proved require layer.is_next(self, other)
 
   claim never panics
@@ -337,7 +337,7 @@ inline fn map_strip(
   position: Position,
   top: Size,
   left: Size,
-  edit strip: [Cells],
+  edit strip: [RowCells],
 ) {
   spec model = matchup.play(position)
   require top + strip.size <= matchup.rows.size, left < matchup.rows.size
@@ -368,7 +368,7 @@ inline fn map_strip(
 
 // For each column, a place in `Shade.all`.
 inline fn worst_shades(
-  strip: [Cells],
+  strip: [RowCells],
   total_weight: Int,
   model: ProofOnly<Series>,
   area: ProofOnly<Area>,
@@ -434,7 +434,7 @@ inline fn worst_shades(
 // Adds the first `width` columns of a strip that's just to the right of those so far.
 inline fn Totals.add_strip(
   edit self,
-  strip: [Cells],
+  strip: [RowCells],
   width: Size,
   model: ProofOnly<Series>,
   area: ProofOnly<Area>,
@@ -473,7 +473,7 @@ data ColumnSums {
 
 inline fn ColumnSums.plus(
   self,
-  cells: Cells,
+  cells: RowCells,
   model: ProofOnly<Series>,
   area: ProofOnly<Area>,
 ) -> ColumnSums {
@@ -496,15 +496,15 @@ inline fn ColumnSums.plus(
 }
 
 // One row of a strip. Lanes beyond the sideline repeat the last column.
-data Cells {
-  cutoffs: Cutoffs = Cutoffs {},
+data RowCells {
+  cutoffs: CellCutoffs = CellCutoffs {},
   sand: Integers = [0; lane_count],  // As a place in `Sand.all`.
   weights: [Int; lane_count] = [0; lane_count],  // Of the shots that score.
   in_doubt: u16 = 0,  // A bit for each cell where a shot is too near a cutoff to tell.
 }
 
 // For each cell, a shot with less energy than this ...
-data Cutoffs {
+data CellCutoffs {
   short: Floats = zeros,     // falls short
   played: Floats = zeros,    // falls short, or takes long enough for a player to get there
   passing: Floats = zeros,   // falls short, or gets past the net and the block
@@ -518,7 +518,7 @@ simd fn judge_strip(
   position: Position,
   xs: Centers,
   rows: [Row],
-  edit strip: [Cells],
+  edit strip: [RowCells],
 ) {
   spec model = matchup.play(position)
   require strip.size == rows.size
@@ -527,7 +527,7 @@ simd fn judge_strip(
   claim never panics
   claim every index, row in rows { strip[index].are_judged(model, xs, row.y) }
 
-  var shorts = Spread {}, playeds = Spread {}, passings = Spread {}
+  var shorts = CutoffSpread {}, playeds = CutoffSpread {}, passings = CutoffSpread {}
   for index, row in rows {
     invariant shorts.is_finite() and playeds.is_finite() and passings.is_finite()
     invariant every done in 0..index {
@@ -570,9 +570,9 @@ simd fn judge_strip(
 spec data Site { position: Position, xs: Centers, y: Center }
 
 // In each lane, the least and the greatest of a strip's cutoffs of one kind.
-data Spread { low: Floats = [max_cutoff; lane_count], high: Floats = zeros }
+data CutoffSpread { low: Floats = [max_cutoff; lane_count], high: Floats = zeros }
 
-inline fn Spread.widened(self, cutoffs: Floats) -> Spread {
+inline fn CutoffSpread.widened(self, cutoffs: Floats) -> CutoffSpread {
   proved require @is_finite(), are_finite(cutoffs)
 
   claim result.is_finite() and result.holds(cutoffs)
@@ -580,7 +580,7 @@ inline fn Spread.widened(self, cutoffs: Floats) -> Spread {
     if @holds(earlier) { result.holds(earlier) }
   }
 
-  wider = Spread {
+  wider = CutoffSpread {
     low: floats(k => lesser(@low[k], cutoffs[k])),
     high: floats(k => greater(@high[k], cutoffs[k])),
   }
@@ -592,14 +592,14 @@ inline fn Spread.widened(self, cutoffs: Floats) -> Spread {
 // above.
 data Ranks { start: Size, end: Size }
 
-inline fn Spread.ranks(self, matchup: Matchup) -> Ranks {
+inline fn CutoffSpread.ranks(self, matchup: Matchup) -> Ranks {
   Ranks {
     start: matchup.rank(lanes.least(@low) * (1 - tolerance)),
     end: matchup.rank(lanes.greatest(@high) * (1 + tolerance)),
   }
 }
 
-inline fn solve_cells(matchup: Matchup, position: Position, xs: Centers, row: Row) -> Cutoffs {
+inline fn solve_cells(matchup: Matchup, position: Position, xs: Centers, row: Row) -> CellCutoffs {
   proved require matchup.has_row(row)
 
   claim result.are_solved(matchup, position, xs, row.y)
@@ -610,7 +610,7 @@ inline fn solve_cells(matchup: Matchup, position: Position, xs: Centers, row: Ro
   for k in 0..lane_count { net_xs[k] = contact.net_x(xs[k], row.before_net) }
   prove every k in 0..lane_count { net_xs[k] == matchup.net_x(xs[k], row.y) }
 
-  var cutoffs = Cutoffs {}
+  var cutoffs = CellCutoffs {}
   for k in 0..lane_count {
     invariant every done in 0..k {
       identical(cutoffs.lane(done), limits_at(matchup, position, xs[done], row))
@@ -647,14 +647,14 @@ inline fn solve_cells(matchup: Matchup, position: Position, xs: Centers, row: Ro
 const no_shot: F32 = 1e31
 
 // Finds what each cell would be if no shot scored. The slowest shot that gets there is the highest.
-inline fn Cells.try_net(edit self, matchup: Matchup, ranks: Ranks, site: ProofOnly<Site>) {
+inline fn RowCells.try_net(edit self, matchup: Matchup, ranks: Ranks, site: ProofOnly<Site>) {
   spec model = matchup.play(site.position)
   proved require @cutoffs.are_solved(matchup, site.position, site.xs, site.y)
   proved require ranks.surround_all(matchup, @cutoffs.short)
 
   claim identical(@cutoffs, old @cutoffs) and @are_at_net(model, site.xs, site.y)
 
-  Cutoffs { short, passing, clearing, .. } = @cutoffs
+  CellCutoffs { short, passing, clearing, .. } = @cutoffs
   var highest = [matchup.energies.get(ranks.end) else no_shot; lane_count], in_doubt: u16 = 0
   for rank in reverse ranks.start..ranks.end {
     invariant every k in 0..lane_count {
@@ -696,7 +696,7 @@ inline fn with_near(in_doubt: u16, energies: Floats, cutoffs: Floats) -> u16 {
   in_doubt | masks.bitmask_x16(k => is_near(energies[k], cutoffs[k]))
 }
 
-inline fn Cells.try_players(
+inline fn RowCells.try_players(
   edit self,
   matchup: Matchup,
   played: Ranks,
@@ -779,7 +779,7 @@ inline fn weight_below(
   below
 }
 
-fn Cells.judge_plainly(
+fn RowCells.judge_plainly(
   edit self,
   matchup: Matchup,
   position: Position,

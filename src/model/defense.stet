@@ -5,7 +5,7 @@ import ./court { Coordinate, Meters, MetersPerSecond, Offset, Seconds, ball_radi
 // These ranges are far wider than any real player's. They keep a squared range in a 32-bit lane.
 pub type Reach = Meters where 0 <= it <= 3, "must be from 0 to 3 m"
 pub type RunSpeed = MetersPerSecond where 0 <= it <= 15, "must be from 0 to 15 m/s"
-pub type Delay = Seconds where 0 <= it <= 5, "must be from 0 to 5 s"
+pub type DelaySeconds = Seconds where 0 <= it <= 5, "must be from 0 to 5 s"
 pub type BlockWidth = Meters where 0 <= it <= 8, "must be from 0 to 8 m"
 
 pub const max_range_mm = 36_000  // The longest reach, and the fastest run for the longest flight.
@@ -16,11 +16,11 @@ pub type Range = i32 where -1 <= it <= max_range_mm
 // Both players have the same reach, reaction and running speed.
 pub data Team {
   reach: Reach,
-  reaction: Delay,
+  reaction: DelaySeconds,
   speed: RunSpeed,
   block_width: BlockWidth,
   block_height: Height,
-  landing: Delay,  // How long after the hit the blocker is back on the sand.
+  landing: DelaySeconds,  // How long after the hit the blocker is back on the sand.
 }
 
 // The blocker stands at the net, where y is 0.

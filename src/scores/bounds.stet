@@ -11,7 +11,8 @@ import ../model/attack
 import ../search/candidates { Pairings }
 import ../model/court { Coordinate, Extent, Grid }
 import ./crossings {
-  Cells, Crossings, cells_over, cells_shadowed, gets_to_all, holds_the_shadow, is_shadowed, passes,
+  CellCount, Crossings, cells_over, cells_shadowed, gets_to_all, holds_the_shadow, is_shadowed,
+  passes,
 }
 import ../model/defense { Position }
 import ../vectors/lanes { Floats, floats, greater, lane_count, zeros }
@@ -244,7 +245,7 @@ inline fn approach(edit approaches: [Approaches], defenders: [Stands], tile: Til
 }
 
 // What's the same for all of a tile's shots.
-data View { depth: Depth, footprint: Footprint, behind_block: [Cells; lane_count] }
+data View { depth: Depth, footprint: Footprint, behind_block: [CellCount; lane_count] }
 
 inline fn View.new(
   matchup: Matchup,

@@ -19,19 +19,19 @@ import ../search/stations { Count, Span }
 import ./tiles { Edge, Tile, max_cells, max_side, slack_mm }
 
 // Turns a distance to the right of the contact into a number of columns.
-data Scale { contact_column: F32, columns_per_mm: F32 }
+data ColumnScale { contact_column: F32, columns_per_mm: F32 }
 
-inline fn Scale.new(contact: Contact, grid: Grid) -> Scale {
+inline fn ColumnScale.new(contact: Contact, grid: Grid) -> ColumnScale {
   cell_mm = F32(grid.cell_size.units)
-  Scale { contact_column: F32(contact.x.units) / cell_mm + 0.5, columns_per_mm: 1 / cell_mm }
+  ColumnScale { contact_column: F32(contact.x.units) / cell_mm + 0.5, columns_per_mm: 1 / cell_mm }
 }
 
-inline fn Scale.columns_before(self, offset: F32) -> Count {
+inline fn ColumnScale.columns_before(self, offset: F32) -> Count {
   Count(offset.mul_add(@columns_per_mm, @contact_column).to_int_clamped(0, 800))
 }
 
 // The columns whose centers are within these distances.
-inline fn Scale.run(self, left: F32, right: F32) -> Span {
+inline fn ColumnScale.run(self, left: F32, right: F32) -> Span {
   Span { start: @columns_before(left), end: @columns_before(right) }
 }
 
@@ -62,7 +62,7 @@ inline fn Stretch.of_block(contact: Contact, team: Team, blocker: Stand) -> Stre
   Stretch { left: middle - reach, right: middle + reach }
 }
 
-inline fn Scale.behind(self, stretch: Stretch, spread: F32) -> Span {
+inline fn ColumnScale.behind(self, stretch: Stretch, spread: F32) -> Span {
   @run(stretch.left * spread, stretch.right * spread)
 }
 
@@ -81,7 +81,7 @@ data Rows {
   over_block: Floats = zeros,
 }
 
-fn Rows.new(matchup: Matchup, scale: Scale, first: Size, end: Size) -> Rows {
+fn Rows.new(matchup: Matchup, scale: ColumnScale, first: Size, end: Size) -> Rows {
   claim result.are_of(matchup, scale, first, end)
 
   contact = matchup.attack.contact
@@ -104,7 +104,7 @@ inline fn Rows.inside(self, k: Int) -> Span {
 }
 
 pub type Crossings {
-  scale: Scale,
+  scale: ColumnScale,
   rows: List<Rows>,
   spreads: List<F32>,
 
@@ -124,7 +124,7 @@ pub simd fn Crossings.new(matchup: Matchup, blockers: Stands, span: Span) -> Cro
     (block_lefts[k], block_rights[k]) = (block.left, block.right)
   }
 
-  scale = Scale(contact, matchup.attack.grid)
+  scale = ColumnScale(contact, matchup.attack.grid)
   net = Crossings {
     scale,
     rows: List.filled_by(
@@ -147,7 +147,7 @@ inline fn Crossings.block(self, k: Int) -> Stretch {
 }
 
 // A number of a tile's cells.
-pub type Cells = i32 where 0 <= it <= max_cells
+pub type CellCount = i32 where 0 <= it <= max_cells
 
 // For each blocker, the most cells whose balls can cross the net at the block.
 pub inline fn Crossings.most_behind_block(
@@ -155,14 +155,14 @@ pub inline fn Crossings.most_behind_block(
   tile: Tile,
   matchup: ProofOnly<Matchup>,
   blockers: ProofOnly<Stands>,
-) -> [Cells; lane_count] {
+) -> [CellCount; lane_count] {
   proved require @has_blocks(matchup, blockers, tile.rows), tile.fits(matchup, max_side)
 
   claim every k in 0..lane_count {
     holds_the_shadow(result[k], matchup, tile.area(), blockers.at(k))
   }
 
-  var cells: [Cells; lane_count] = [0; lane_count]
+  var cells: [CellCount; lane_count] = [0; lane_count]
   prove every k in 0..lane_count {
     holds_the_shadow(0, matchup, first_rows(tile, 0), blockers.at(k))
   } by {
@@ -199,7 +199,7 @@ pub inline fn Crossings.least_over(
   edge: Edge,
   obstacle: Obstacle,
   rank: Size,
-) -> Cells {
+) -> CellCount {
   proved require @has_rows(matchup, tile.rows),
     tile.fits(matchup, max_side),
     rank < matchup.shots.size
@@ -211,7 +211,7 @@ pub inline fn Crossings.least_over(
   if rank >= edge.end { return 0 }
   (energy, is_high) = (matchup.energies[rank], rank < edge.start)
 
-  var cells: Cells = 0
+  var cells: CellCount = 0
   for vector, rows in @rows {
     invariant cells <= cells_over(matchup, first_rows(tile, vector * lane_count), obstacle, rank)
 
@@ -225,13 +225,13 @@ pub inline fn Crossings.least_over(
   cells
 }
 
-inline fn total(counts: [Count; lane_count]) -> Cells {
+inline fn total(counts: [Count; lane_count]) -> CellCount {
   claim result == first_total(counts, lane_count)
 
   var sum: i32 = 0
   for count in counts { sum += count }
 
-  Cells(sum)
+  CellCount(sum)
 }
 
 inline fn Crossings.counts_over(
@@ -260,7 +260,7 @@ inline fn Crossings.counts_over(
 }
 
 // The columns of a row where a flight may not last long enough.
-inline fn Scale.too_low(self, squared_distance: F32, time: F32, energy: F32) -> Span {
+inline fn ColumnScale.too_low(self, squared_distance: F32, time: F32, energy: F32) -> Span {
   squared = squared_flight(time, energy) - squared_distance
   half_width = if squared < 0 { -1 } else { squared.sqrt() + slack_mm }
   @run(-half_width, half_width)

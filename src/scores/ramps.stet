@@ -149,10 +149,10 @@ inline fn seconds_to(distance: F32, energy: F32) -> F32 {
 }
 
 // The milliseconds from the hit until a player starts to react.
-pub type Delay = i32 where 0 <= it <= 5000
+pub type DelayMs = i32 where 0 <= it <= 5000
 
 // A plane above a player's range. The range is convex in the depth, so it's below its chord.
-pub inline fn Depth.range(self, team: Team, times: Times, delay: Delay) -> Plane {
+pub inline fn Depth.range(self, team: Team, times: Times, delay: DelayMs) -> Plane {
   (start, speed) = (F32(delay + i32(team.reaction.units)) * 0.001, F32(team.speed.units))
   (short_run, long_run) =
     (run_by(times.nearest, start, speed), run_by(times.farthest, start, speed))

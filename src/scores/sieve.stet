@@ -207,23 +207,23 @@ inline fn Heading.advance(self, x: Coordinate, y: Coordinate) -> F32 {
 }
 
 // Spreads the defenders' advances over the bins, apart from a vector's worth at each end.
-data Scale { bins_per_mm: F32, bin_of_zero: F32 }
+data BinScale { bins_per_mm: F32, bin_of_zero: F32 }
 
-inline fn Scale.new(least: F32, most: F32) -> Scale {
+inline fn BinScale.new(least: F32, most: F32) -> BinScale {
   proved require -17_000 <= least <= 17_000, -17_000 <= most <= 17_000
 
   claim result.is_sound()
 
   bins_per_mm = (bin_count - 2 * lane_count - 1) / ((most - least).abs() + 1)
-  Scale { bins_per_mm, bin_of_zero: lane_count - least * bins_per_mm }
+  BinScale { bins_per_mm, bin_of_zero: lane_count - least * bins_per_mm }
 }
 
-inline fn Scale.bin(self, advance: F32) -> Bin {
+inline fn BinScale.bin(self, advance: F32) -> Bin {
   i32(advance.mul_add(@bins_per_mm, @bin_of_zero).to_int_clamped(0, bin_count - 1))
 }
 
 // `reached` has the bin that each defender has advanced to.
-data Sector { heading: Heading, scale: Scale, reached: List<Bin> }
+data Sector { heading: Heading, scale: BinScale, reached: List<Bin> }
 
 inline fn Sector.new(lineup: Lineup, index: Size) -> Sector {
   claim result.is_of(lineup)
@@ -234,7 +234,7 @@ inline fn Sector.new(lineup: Lineup, index: Size) -> Sector {
     advance_is_near(heading, lineup.defenders[defender].x, lineup.defenders[defender].y)
   }
 
-  scale = Scale(
+  scale = BinScale(
     advances.min() else panic("there's a defender"),
     advances.max() else panic("there's a defender"),
   )
@@ -505,7 +505,7 @@ inline fn longest_range(team: Team, time: FlightTime) -> F32 {
 }
 
 // For each ball, the least that a defender must have advanced to dig it.
-inline fn bins_to_dig(team: Team, scale: Scale, depths: Depths, volley: Volley) -> Bins {
+inline fn bins_to_dig(team: Team, scale: BinScale, depths: Depths, volley: Volley) -> Bins {
   claim every cell in 0..cell_count {
     result[cell] <= max(
       scale.bin(

@@ -10,7 +10,7 @@ import ../model/court { Center, Coordinate, Extent }
 import ../model/defense { Position, Team, squares_keep_order }
 import ../vectors/lanes { Floats, Integers, floats, greater, integers, lane_count, lesser, zeros }
 import ../vectors/matchup {
-  Ball, Delay, Distance, Matchup, Obstacle, Row, cutoffs_are_finite, energy_of,
+  Ball, ArrivalMs, Distance, Matchup, Obstacle, Row, cutoffs_are_finite, energy_of,
   fate_follows_the_arc, height_cutoff_is_right, is_above, is_below, is_squared_time, knows_energy,
   knows_row, margins_are_safe, rank_divides, run_scores_alike, split, squared_seconds,
   time_cutoff_is_right, tolerance, weight_goes_by_rank,
@@ -95,7 +95,7 @@ pub simd fn in_band(matchup: Matchup, zone: Zone, side: TileSide, index: Size) -
 
   (per_side, count) = (matchup.rows.size, band_count(matchup, side))
   rows = cells_of(index, side, per_side)
-  band = Band(matchup, rows)
+  band = TileBand(matchup, rows)
   var tiles = List<Tile>()
   tiles.reserve(count)
   for vector in 0..count.ceil_div(lane_count) {
@@ -158,11 +158,11 @@ inline fn cells_of(tile: Size, side: TileSide, per_side: Size) -> Span {
 }
 
 // The least and the greatest that one of a Row's numbers is in a band.
-data Spread { least: F32, greatest: F32 }
+data Interval { least: F32, greatest: F32 }
 
-data Band { y: Extent, before_net: Spread, over_net: Spread, over_block: Spread }
+data TileBand { y: Extent, before_net: Interval, over_net: Interval, over_block: Interval }
 
-fn Band.new(matchup: Matchup, rows: Span) -> Band {
+fn TileBand.new(matchup: Matchup, rows: Span) -> TileBand {
   spec grid = matchup.attack.grid
   require rows.start < rows.end <= matchup.rows.size
 
@@ -171,13 +171,13 @@ fn Band.new(matchup: Matchup, rows: Span) -> Band {
 
   (first, last) = (matchup.rows[rows.start], matchup.rows[rows.end - 1])
   proof row_is_finite(matchup, rows.start)
-  var before_net = Spread.at(F32(first.before_net))
-  var over_net = Spread.at(first.over_net), over_block = Spread.at(first.over_block)
+  var before_net = Interval.at(F32(first.before_net))
+  var over_net = Interval.at(first.over_net), over_block = Interval.at(first.over_block)
   y = Extent { low: first.y, high: last.y }
   for index in rows.start..rows.end {
-    invariant Band { y, before_net, over_net, over_block }.is_finite()
+    invariant TileBand { y, before_net, over_net, over_block }.is_finite()
     invariant every done in rows.start..index {
-      Band { y, before_net, over_net, over_block }.has(matchup.rows[done])
+      TileBand { y, before_net, over_net, over_block }.has(matchup.rows[done])
     }
 
     row = matchup.rows[index]
@@ -186,13 +186,13 @@ fn Band.new(matchup: Matchup, rows: Span) -> Band {
     (over_net, over_block) = (over_net.widened(row.over_net), over_block.widened(row.over_block))
   }
 
-  Band { y, before_net, over_net, over_block }
+  TileBand { y, before_net, over_net, over_block }
 }
 
-inline fn Spread.at(number: F32) -> Spread { Spread { least: number, greatest: number } }
+inline fn Interval.at(number: F32) -> Interval { Interval { least: number, greatest: number } }
 
-inline fn Spread.widened(self, number: F32) -> Spread {
-  Spread { least: lesser(@least, number), greatest: greater(@greatest, number) }
+inline fn Interval.widened(self, number: F32) -> Interval {
+  Interval { least: lesser(@least, number), greatest: greater(@greatest, number) }
 }
 
 data Extents { lows: [Coordinate; lane_count], highs: [Coordinate; lane_count] }
@@ -221,7 +221,7 @@ inline fn Extents.new(matchup: Matchup, side: TileSide, first: Size) -> Extents 
 inline fn Extents.at(self, k: Int) -> Extent { Extent { low: @lows[k], high: @highs[k] } }
 
 // For one tile, the energy below which a shot that doesn't fall short is ...
-data Limits {
+data TileLimits {
   always_played: F32,
   ever_chased: F32,
   ever_dug: F32,
@@ -233,7 +233,7 @@ data Limits {
 }
 
 // The same for a vector of tiles.
-data Cutoffs {
+data TileCutoffs {
   always_played: Floats = zeros,
   ever_chased: Floats = zeros,
   ever_dug: Floats = zeros,
@@ -244,12 +244,12 @@ data Cutoffs {
   shadows: Integers = [0; lane_count],
 }
 
-inline fn solve_tiles(matchup: Matchup, zone: Zone, xs: Extents, band: Band) -> Cutoffs {
+inline fn solve_tiles(matchup: Matchup, zone: Zone, xs: Extents, band: TileBand) -> TileCutoffs {
   claim every k in 0..lane_count {
     identical(result.lane(k), solve_tile(matchup, zone, xs.at(k), band))
   }
 
-  var cutoffs = Cutoffs {}
+  var cutoffs = TileCutoffs {}
   for k in 0..lane_count {
     limits = solve_tile(matchup, zone, xs.at(k), band)
     cutoffs.always_played[k] = limits.always_played
@@ -265,14 +265,14 @@ inline fn solve_tiles(matchup: Matchup, zone: Zone, xs: Extents, band: Band) -> 
 }
 
 // A cutoff rises with the distance from the contact, and falls with the time.
-inline fn solve_tile(matchup: Matchup, zone: Zone, x: Extent, band: Band) -> Limits {
+inline fn solve_tile(matchup: Matchup, zone: Zone, x: Extent, band: TileBand) -> TileLimits {
   (contact, waits) = (matchup.attack.contact, Waits(matchup.team, zone, x, band.y))
   nearest = Distance(contact, nearest_x(contact, x), band.y.low)
   farthest = Distance(contact, farthest_x(contact, x), band.y.high)
   (is_ever_at_block, is_always_at_block) = meets_block(matchup, zone.blocker_x, x, band)
   higher = if is_ever_at_block { band.over_block } else { band.over_net }
   lower = if is_always_at_block { band.over_block } else { band.over_net }
-  Limits {
+  TileLimits {
     always_played: nearest.cutoff(squared_seconds(waits.slowest)),
     ever_chased: farthest.cutoff(squared_seconds(waits.quickest_chase)),
     ever_dug: farthest.cutoff(squared_seconds(waits.quickest_dig)),
@@ -293,7 +293,7 @@ inline fn farthest_x(contact: Contact, x: Extent) -> Coordinate {
 }
 
 // How soon each player may get to some of a tile, and by when one of them has got to all of it.
-data Waits { quickest_dig: Delay, quickest_chase: Delay, slowest: Delay }
+data Waits { quickest_dig: ArrivalMs, quickest_chase: ArrivalMs, slowest: ArrivalMs }
 
 inline fn Waits.new(team: Team, zone: Zone, x: Extent, y: Extent) -> Waits {
   landing = i32(team.landing.units)
@@ -308,7 +308,12 @@ inline fn Waits.new(team: Team, zone: Zone, x: Extent, y: Extent) -> Waits {
 }
 
 // Whether any of a tile's balls may cross the net at the block, and whether all of them have to.
-inline fn meets_block(matchup: Matchup, blocker_x: Extent, x: Extent, band: Band) -> (Bool, Bool) {
+inline fn meets_block(
+  matchup: Matchup,
+  blocker_x: Extent,
+  x: Extent,
+  band: TileBand,
+) -> (Bool, Bool) {
   ends = crossings(matchup.attack.contact, x, band.before_net)
   (low, high, reach) = (F32(blocker_x.low), F32(blocker_x.high), F32(matchup.team.block_reach()))
   is_ever = (ends.greatest >= low - reach) & (ends.least <= high + reach)
@@ -316,10 +321,10 @@ inline fn meets_block(matchup: Matchup, blocker_x: Extent, x: Extent, band: Band
 }
 
 // Where along the net a tile's balls cross it. The extra millimeter allows for rounding.
-inline fn crossings(contact: Contact, x: Extent, share: Spread) -> Spread {
+inline fn crossings(contact: Contact, x: Extent, share: Interval) -> Interval {
   contact_x = F32(contact.x.units)
   (left, right) = (F32(x.low) - contact_x, F32(x.high) - contact_x)
-  Spread {
+  Interval {
     least: contact_x + lesser(left * share.least, left * share.greatest) - 1,
     greatest: contact_x + greater(right * share.least, right * share.greatest) + 1,
   }

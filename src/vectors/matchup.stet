@@ -141,10 +141,10 @@ pub inline fn Distance.cutoff(self, squared_time: F32) -> F32 {
   possible.mul_add(F32(gravity * gravity / 4.0), @squared / possible)
 }
 
-// Long enough for the blocker to land, and then to react and run.
-pub type Delay = i32 where 0 <= it <= 12_201
+// When a player gets to a ball. It has room for the blocker to land, and then to react and run.
+pub type ArrivalMs = i32 where 0 <= it <= 12_201
 
-pub inline fn squared_seconds(milliseconds: Delay) -> F32 {
+pub inline fn squared_seconds(milliseconds: ArrivalMs) -> F32 {
   claim is_squared_time(result)
 
   F32(milliseconds * milliseconds).mul_add(1e-6, 2 * at_once)
@@ -225,7 +225,7 @@ pub proof fn short_cutoff_is_right(ball: Ball, distance: Distance) {
   least_energy_in_numbers(ball.e(), ball.d(), distance.squared)
 }
 
-pub proof fn time_cutoff_is_right(ball: Ball, distance: Distance, squared: Int, time: Delay) {
+pub proof fn time_cutoff_is_right(ball: Ball, distance: Distance, squared: Int, time: ArrivalMs) {
   spec cutoff = distance.cutoff(squared_seconds(time))
 
   require distance.is_of(squared)

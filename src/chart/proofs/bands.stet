@@ -73,14 +73,14 @@ proof fn rows_add_up(above: Totals, below: Totals, model: Series, area: Area) {
   series.total_is_bounded(model, :open_weight, whole)
 }
 
-spec fn is_strip(strip: [Cells], model: Series, area: Area) -> Bool {
+spec fn is_strip(strip: [RowCells], model: Series, area: Area) -> Bool {
   is_on_a_grid(area)
     and area.right <= min(area.left + lane_count, model.sheet.grid.cells_per_side())
     and strip.size == area.bottom - area.top
     and every index, cells in strip { cells.show(model, area.top + index, area.left) }
 }
 
-proof fn lane_has_its_cell(cells: Cells, model: Series, row: Int, left: Int, k: Lane16) {
+proof fn lane_has_its_cell(cells: RowCells, model: Series, row: Int, left: Int, k: Lane16) {
   spec x = model.sheet.grid.place(column_of(model.sheet.grid, left, k))
   spec y = model.sheet.grid.place(row)
 
@@ -123,7 +123,7 @@ proof fn lane_takes_a_row(model: Series, measure: Measure, area: Area, k: Int) {
       + model.amount(measure, area.bottom, column_of(model.sheet.grid, area.left, k))
 }
 
-proof fn row_adds_up(sums: ColumnSums, cells: Cells, model: Series, area: Area) {
+proof fn row_adds_up(sums: ColumnSums, cells: RowCells, model: Series, area: Area) {
   spec longer = Area { ..area, bottom: area.bottom + 1 }
 
   require area.top <= area.bottom,

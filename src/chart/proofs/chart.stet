@@ -1,17 +1,17 @@
 part of chart
 
-// One lane of a Cutoffs.
-spec data Limits { short: F32, played: F32, passing: F32, clearing: F32 }
+// One lane of a CellCutoffs.
+spec data CellLimits { short: F32, played: F32, passing: F32, clearing: F32 }
 
-spec fn Cutoffs.lane(self, k: Lane16) -> Limits {
-  Limits { short: @short[k], played: @played[k], passing: @passing[k], clearing: @clearing[k] }
+spec fn CellCutoffs.lane(self, k: Lane16) -> CellLimits {
+  CellLimits { short: @short[k], played: @played[k], passing: @passing[k], clearing: @clearing[k] }
 }
 
-spec fn Limits.are_finite(self) -> Bool {
+spec fn CellLimits.are_finite(self) -> Bool {
   is_cutoff(@short) and is_cutoff(@played) and is_cutoff(@passing) and is_cutoff(@clearing)
 }
 
-spec fn Limits.tell(self, energy: F32, fate: Sand) -> Bool {
+spec fn CellLimits.tell(self, energy: F32, fate: Sand) -> Bool {
   (if is_below(energy, @short) or is_above(energy, @clearing) { fate is :unreachable })
     and (if is_above(energy, @short) and is_below(energy, @clearing) { fate is not :unreachable })
     and (if is_above(energy, @passing) { fate is :unreachable | :blocked })
@@ -20,7 +20,13 @@ spec fn Limits.tell(self, energy: F32, fate: Sand) -> Bool {
     and (if is_above(energy, @played) and is_below(energy, @passing) { fate is :open })
 }
 
-spec fn Limits.are_right(self, matchup: Matchup, position: Position, x: Center, y: Center) -> Bool {
+spec fn CellLimits.are_right(
+  self,
+  matchup: Matchup,
+  position: Position,
+  x: Center,
+  y: Center,
+) -> Bool {
   opaque
 
   every rank in 0..matchup.shots.size {
@@ -28,14 +34,14 @@ spec fn Limits.are_right(self, matchup: Matchup, position: Position, x: Center, 
   }
 }
 
-spec fn limits_at(matchup: Matchup, position: Position, x: Center, row: Row) -> Limits {
+spec fn limits_at(matchup: Matchup, position: Position, x: Center, row: Row) -> CellLimits {
   opaque
 
   distance = Distance(matchup.attack.contact, x, row.y)
   time = min(matchup.dig_time(position, x, row.y), matchup.chase_time(position.blocker_x, x, row.y))
   is_inside = matchup.is_inside(x, row.y)
   clearing = if is_inside { distance.cutoff(row.over_net) } else { 0 }
-  Limits {
+  CellLimits {
     short: distance.least_energy(),
     played: distance.cutoff(squared_seconds(i32(time))),
     passing: if is_inside and matchup.is_at_block(position.blocker_x, x, row.y) {
@@ -176,7 +182,7 @@ proof fn highest_decides(
   position: Position,
   x: Center,
   y: Center,
-  limits: Limits,
+  limits: CellLimits,
   ranks: Ranks,
 ) {
   spec first = min(max(split(matchup, limits.short), ranks.start), ranks.end)
@@ -222,7 +228,7 @@ proof fn limits_apply(
   position: Position,
   x: Center,
   y: Center,
-  limits: Limits,
+  limits: CellLimits,
   rank: Int,
 ) {
   require limits.are_right(matchup, position, x, y), 0 <= rank < matchup.shots.size
@@ -230,7 +236,7 @@ proof fn limits_apply(
   claim limits.tell(matchup.energies[rank], matchup.fate(position, rank, x, y))
 }
 
-proof fn faster_does_no_better(limits: Limits, highest: F32, energy: F32, fate: Sand) {
+proof fn faster_does_no_better(limits: CellLimits, highest: F32, energy: F32, fate: Sand) {
   spec level = Int(highest < limits.clearing) + Int(highest < limits.passing)
 
   require limits.are_finite(), is_energy(highest), is_energy(energy), highest <= energy
@@ -271,7 +277,7 @@ proof fn weight_is_between(
   position: Position,
   x: Center,
   y: Center,
-  limits: Limits,
+  limits: CellLimits,
   played: Ranks,
   passing: Ranks,
 ) {
@@ -327,19 +333,19 @@ proof fn weight_of_a_run(
   run_scores_alike(matchup, position, max(start, end), matchup.shots.size, x, y, false)
 }
 
-spec fn Cells.doubts(self, k: Int) -> Bool { has_bit(@in_doubt, k) }
+spec fn RowCells.doubts(self, k: Int) -> Bool { has_bit(@in_doubt, k) }
 
 // Whether a lane has what its cell would be if no shot scored.
-spec fn Cells.has_tried_net(self, k: Lane16, model: Play, x: Center, y: Center) -> Bool {
+spec fn RowCells.has_tried_net(self, k: Lane16, model: Play, x: Center, y: Center) -> Bool {
   @sand[k] == min(Int(model.sand(x, y)), 2) and @weights[k] == 0
 }
 
-spec fn Cells.is_right(self, k: Lane16, model: Play, x: Center, y: Center) -> Bool {
+spec fn RowCells.is_right(self, k: Lane16, model: Play, x: Center, y: Center) -> Bool {
   @sand[k] == Int(model.sand(x, y)) and @weights[k] == model.weight(x, y)
 }
 
 // The stages that a row of a strip goes through.
-spec fn Cutoffs.are_solved(
+spec fn CellCutoffs.are_solved(
   self,
   matchup: Matchup,
   position: Position,
@@ -353,13 +359,13 @@ spec fn Cutoffs.are_solved(
   }
 }
 
-spec fn Spread.holds(self, cutoffs: Floats) -> Bool {
+spec fn CutoffSpread.holds(self, cutoffs: Floats) -> Bool {
   opaque
 
   every k in 0..lane_count { @low[k] <= cutoffs[k] <= @high[k] }
 }
 
-spec fn Spread.is_finite(self) -> Bool { are_finite(@low) and are_finite(@high) }
+spec fn CutoffSpread.is_finite(self) -> Bool { are_finite(@low) and are_finite(@high) }
 
 spec fn are_finite(cutoffs: Floats) -> Bool {
   every k in 0..lane_count { is_cutoff(cutoffs[k]) }
@@ -378,7 +384,7 @@ proof fn ranks_are_in_order(matchup: Matchup, ranks: Ranks, cutoff: F32) {
   if ranks.end < ranks.start { is_near_or_clear(matchup.energies[ranks.end], cutoff) }
 }
 
-proof fn spread_surrounds(matchup: Matchup, spread: Spread, cutoffs: Floats) {
+proof fn spread_surrounds(matchup: Matchup, spread: CutoffSpread, cutoffs: Floats) {
   require spread.is_finite(), spread.holds(cutoffs)
 
   claim spread.ranks(matchup).surround_all(matchup, cutoffs)
@@ -399,26 +405,26 @@ proof fn spread_surrounds(matchup: Matchup, spread: Spread, cutoffs: Floats) {
   ranks_are_in_order(matchup, spread.ranks(matchup), cutoffs[0])
 }
 
-spec fn Cells.are_at_net(self, model: Play, xs: Centers, y: Center) -> Bool {
+spec fn RowCells.are_at_net(self, model: Play, xs: Centers, y: Center) -> Bool {
   opaque
 
   every k in 0..lane_count { @doubts(k) or @has_tried_net(k, model, xs[k], y) }
 }
 
-spec fn Cells.are_judged(self, model: Play, xs: Centers, y: Center) -> Bool {
+spec fn RowCells.are_judged(self, model: Play, xs: Centers, y: Center) -> Bool {
   opaque
 
   every k in 0..lane_count { @doubts(k) or @is_right(k, model, xs[k], y) }
 }
 
-spec fn Cells.are_right(self, model: Play, xs: Centers, y: Center) -> Bool {
+spec fn RowCells.are_right(self, model: Play, xs: Centers, y: Center) -> Bool {
   opaque
 
   every k in 0..lane_count { @is_right(k, model, xs[k], y) }
 }
 
 proof fn nothing_scores(
-  cells: Cells,
+  cells: RowCells,
   matchup: Matchup,
   position: Position,
   xs: Centers,
@@ -450,7 +456,7 @@ spec fn start_at(xs: Centers, grid: Grid, left: Int) -> Bool {
 // The column that a lane has.
 spec fn column_of(grid: Grid, left: Int, k: Int) -> Int { min(left + k, grid.cells_per_side() - 1) }
 
-spec fn Cells.are_at(self, model: Play, row: Int, left: Int) -> Bool {
+spec fn RowCells.are_at(self, model: Play, row: Int, left: Int) -> Bool {
   opaque
 
   grid = model.attack.grid
@@ -459,7 +465,7 @@ spec fn Cells.are_at(self, model: Play, row: Int, left: Int) -> Bool {
   }
 }
 
-proof fn sure_cells_are_mapped(cells: Cells, model: Play, xs: Centers, row: Int, left: Int) {
+proof fn sure_cells_are_mapped(cells: RowCells, model: Play, xs: Centers, row: Int, left: Int) {
   spec y = model.attack.grid.place(row)
 
   require start_at(xs, model.attack.grid, left)

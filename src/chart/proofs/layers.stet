@@ -17,7 +17,7 @@ spec fn weight_of_first(model: Series, count: Int, x: Center, y: Center) -> Int 
   weight_of_first(model, count - 1, x, y) + model.play(attack).weight(x, y)
 }
 
-spec fn Cells.show_first(self, model: Series, count: Int, row: Int, left: Int) -> Bool {
+spec fn RowCells.show_first(self, model: Series, count: Int, row: Int, left: Int) -> Bool {
   opaque
 
   grid = model.sheet.grid
@@ -28,7 +28,7 @@ spec fn Cells.show_first(self, model: Series, count: Int, row: Int, left: Int) -
   }
 }
 
-spec fn Cells.show(self, model: Series, row: Int, left: Int) -> Bool {
+spec fn RowCells.show(self, model: Series, row: Int, left: Int) -> Bool {
   @show_first(model, model.sheet.attacks.size, row, left)
 }
 
@@ -57,7 +57,7 @@ proof fn all_attacks_make_the_cell(model: Series, x: Center, y: Center) {
   first_attacks_add_up(model, count, x, y)
 }
 
-proof fn first_layer_shows(cells: Cells, model: Series, row: Int, left: Int) {
+proof fn first_layer_shows(cells: RowCells, model: Series, row: Int, left: Int) {
   require cells.are_at(model.play(model.sheet.attacks[0]), row, left)
 
   claim cells.show_first(model, 1, row, left)
@@ -66,13 +66,13 @@ proof fn first_layer_shows(cells: Cells, model: Series, row: Int, left: Int) {
 // Where a row of a strip is, and which attack is laid over it next.
 spec data Layer { model: Series, line: Int, row: Int, left: Int }
 
-spec fn Layer.is_next(self, cells: Cells, other: Cells) -> Bool {
+spec fn Layer.is_next(self, cells: RowCells, other: RowCells) -> Bool {
   0 <= @line < @model.sheet.attacks.size
     and cells.show_first(@model, @line, @row, @left)
     and other.are_at(@model.play(@model.sheet.attacks[@line]), @row, @left)
 }
 
-proof fn lanes_take_a_layer(cells: Cells, other: Cells, layer: Layer) {
+proof fn lanes_take_a_layer(cells: RowCells, other: RowCells, layer: Layer) {
   spec grid = layer.model.sheet.grid
 
   require layer.is_next(cells, other)

@@ -370,8 +370,8 @@ proof fn unplayed_are_left(balls: F32, played: F32, real_balls: Int, real_played
 
 proof fn counted_balls_get_past(
   passing: Floats,
-  over_net: Cells,
-  over_block: Cells,
+  over_net: CellCount,
+  over_block: CellCount,
   matchup: Matchup,
   players: Players,
   tile: Tile,
@@ -508,18 +508,18 @@ proof fn other_balls_get_past(
 }
 
 // What Sums holds for one slot.
-spec data Entry { by_blocker: F32, by_defender: F32, by_both: F32, additions: Int }
+spec data SlotEntry { by_blocker: F32, by_defender: F32, by_both: F32, additions: Int }
 
-spec fn no_entry() -> Entry {
-  Entry { by_blocker: 0, by_defender: 0, by_both: 0, additions: 0 }
+spec fn no_entry() -> SlotEntry {
+  SlotEntry { by_blocker: 0, by_defender: 0, by_both: 0, additions: 0 }
 }
 
-spec fn Sums.entry(self, slot: Slot) -> Entry {
+spec fn Sums.entry(self, slot: Slot) -> SlotEntry {
   if not slot.is_among(lane_count, min(@by_defender.size, @by_both.size)) {
-    return Entry { ..no_entry(), additions: @additions }
+    return SlotEntry { ..no_entry(), additions: @additions }
   }
 
-  Entry {
+  SlotEntry {
     by_blocker: @by_blocker[slot.blocker],
     by_defender: @by_defender[slot.vector][slot.lane],
     by_both: @by_both[slot.vector][slot.blocker][slot.lane],
@@ -542,7 +542,7 @@ spec fn is_nearly_below(sum: F64, weight: Int, roundings: Int) -> Bool {
     and (if weight == 0 { sum == 0.0 } else { sum * (1.0 - F64(roundings) * 1e-7) <= F64(weight) })
 }
 
-spec fn Entry.holds(self, weight: Int) -> Bool {
+spec fn SlotEntry.holds(self, weight: Int) -> Bool {
   opaque
 
   if not is_tracked(weight, @additions + 5) { return weight >= 0 and @additions >= 0 }
@@ -553,10 +553,10 @@ spec fn Entry.holds(self, weight: Int) -> Bool {
     and is_nearly_below(@sum(), weight, @additions + 5)
 }
 
-spec fn Entry.sum(self) -> F64 { F64(@by_blocker) + F64(@by_defender) + F64(@by_both) }
+spec fn SlotEntry.sum(self) -> F64 { F64(@by_blocker) + F64(@by_defender) + F64(@by_both) }
 
 // Whether it's grown from an earlier entry by no more than this weight.
-spec fn Entry.follows(self, earlier: Entry, added: Int) -> Bool {
+spec fn SlotEntry.follows(self, earlier: SlotEntry, added: Int) -> Bool {
   opaque
 
   added >= 0 and @additions >= earlier.additions and every weight in 0..=max_total {
@@ -568,13 +568,19 @@ spec fn Sums.gains(self, earlier: Sums, pair: Pair, added: Int) -> Bool {
   @entry(pair.slot).follows(earlier.entry(pair.slot), added)
 }
 
-proof fn entry_follows_itself(entry: Entry, earlier: Entry, added: Int) {
+proof fn entry_follows_itself(entry: SlotEntry, earlier: SlotEntry, added: Int) {
   about entry.follows(earlier, added)
 
   claim if identical(entry, earlier) and added == 0 { entry.follows(earlier, added) }
 }
 
-proof fn gains_add_up(last: Entry, middle: Entry, first: Entry, later: Int, sooner: Int) {
+proof fn gains_add_up(
+  last: SlotEntry,
+  middle: SlotEntry,
+  first: SlotEntry,
+  later: Int,
+  sooner: Int,
+) {
   about last.follows(middle, later), middle.follows(first, sooner)
 
   claim if last.follows(middle, later) and middle.follows(first, sooner) {
@@ -597,17 +603,17 @@ spec fn shot_weight(
 }
 
 // Whether these balls were added to one of its sums, or to none.
-spec fn Entry.takes(self, earlier: Entry, balls: F32, weight: F32) -> Bool {
-  same = Entry { ..earlier, additions: @additions }
+spec fn SlotEntry.takes(self, earlier: SlotEntry, balls: F32, weight: F32) -> Bool {
+  same = SlotEntry { ..earlier, additions: @additions }
   identical(self, same)
-    or identical(self, Entry { ..same, by_blocker: balls.mul_add(weight, same.by_blocker) })
-    or identical(self, Entry { ..same, by_defender: balls.mul_add(weight, same.by_defender) })
-    or identical(self, Entry { ..same, by_both: balls.mul_add(weight, same.by_both) })
+    or identical(self, SlotEntry { ..same, by_blocker: balls.mul_add(weight, same.by_blocker) })
+    or identical(self, SlotEntry { ..same, by_defender: balls.mul_add(weight, same.by_defender) })
+    or identical(self, SlotEntry { ..same, by_both: balls.mul_add(weight, same.by_both) })
 }
 
-spec fn Entry.takes_the_undug(
+spec fn SlotEntry.takes_the_undug(
   self,
-  earlier: Entry,
+  earlier: SlotEntry,
   passing: Floats,
   blocker: Int,
   dug: F32,
@@ -723,7 +729,7 @@ spec fn is_rounded(found: F32, earlier: F32, added: F64) -> Bool {
     and F64(found) <= (F64(earlier) + added) * (1.0 + 6.5e-8) + 1e-31
 }
 
-proof fn entry_is_rounded(entry: Entry, earlier: Entry, balls: F32, weight: F32) {
+proof fn entry_is_rounded(entry: SlotEntry, earlier: SlotEntry, balls: F32, weight: F32) {
   spec product = F64(balls) * F64(weight) * (1.0 + 7e-8)
 
   require 0 <= balls <= 2e4,
@@ -745,7 +751,13 @@ proof fn entry_is_rounded(entry: Entry, earlier: Entry, balls: F32, weight: F32)
   addition_is_rounded(balls, weight, earlier.by_both)
 }
 
-proof fn balls_add_their_weight(entry: Entry, earlier: Entry, balls: F32, cells: Int, weight: Int) {
+proof fn balls_add_their_weight(
+  entry: SlotEntry,
+  earlier: SlotEntry,
+  balls: F32,
+  cells: Int,
+  weight: Int,
+) {
   require is_at_most(balls, cells),
     is_weight(weight),
     entry.takes(earlier, balls, F32(weight)),
@@ -767,7 +779,7 @@ proof fn balls_add_their_weight(entry: Entry, earlier: Entry, balls: F32, cells:
   }
 }
 
-proof fn nothing_is_little_enough(entry: Entry, added: Int) {
+proof fn nothing_is_little_enough(entry: SlotEntry, added: Int) {
   require added >= 0
 
   claim entry.follows(entry, added)
@@ -788,8 +800,8 @@ proof fn skipping_is_safe(sums: Sums, matchup: Matchup, tile: Tile, rank: Int, w
 }
 
 proof fn passing_balls_score(
-  entry: Entry,
-  earlier: Entry,
+  entry: SlotEntry,
+  earlier: SlotEntry,
   matchup: Matchup,
   players: Players,
   tile: Tile,
@@ -823,8 +835,8 @@ proof fn passing_balls_score(
 }
 
 proof fn undug_balls_score(
-  entry: Entry,
-  earlier: Entry,
+  entry: SlotEntry,
+  earlier: SlotEntry,
   matchup: Matchup,
   players: Players,
   tile: Tile,
@@ -965,7 +977,7 @@ spec fn is_total_below(total: F32, weight: Int, roundings: Int) -> Bool {
     })
 }
 
-proof fn hand_adds_its_entry(total: F32, entry: Entry, held: Int, added: Int, roundings: Int) {
+proof fn hand_adds_its_entry(total: F32, entry: SlotEntry, held: Int, added: Int, roundings: Int) {
   spec next = total + entry.by_defender + entry.by_both + entry.by_blocker
 
   require is_total_below(total, held, roundings),
@@ -983,7 +995,7 @@ proof fn hand_adds_its_entry(total: F32, entry: Entry, held: Int, added: Int, ro
   }
 }
 
-proof fn total_is_rounded(total: F32, entry: Entry) {
+proof fn total_is_rounded(total: F32, entry: SlotEntry) {
   spec next = total + entry.by_defender + entry.by_both + entry.by_blocker
 
   require is_sum(total), is_sum(entry.by_blocker), is_sum(entry.by_defender), is_sum(entry.by_both)

@@ -57,7 +57,7 @@ spec fn first_rows(tile: Tile, count: Int) -> Area {
   Area { ..tile.area(), bottom: min(tile.rows.start + count, tile.rows.end) }
 }
 
-spec fn Rows.has(self, k: Int, contact: Contact, scale: Scale, row: Row) -> Bool {
+spec fn Rows.has(self, k: Int, contact: Contact, scale: ColumnScale, row: Row) -> Bool {
   0 <= k < lane_count
     and @inside(k) == scale.behind(Stretch.inside(contact), spread_of(row.before_net))
     and identical(@squared_distances[k], squared_distance_to(contact, row.y))
@@ -65,7 +65,7 @@ spec fn Rows.has(self, k: Int, contact: Contact, scale: Scale, row: Row) -> Bool
     and identical(@over_block[k], row.over_block)
 }
 
-spec fn Rows.are_of(self, matchup: Matchup, scale: Scale, first: Int, end: Int) -> Bool {
+spec fn Rows.are_of(self, matchup: Matchup, scale: ColumnScale, first: Int, end: Int) -> Bool {
   every k in 0..lane_count {
     if first + k < end {
       0 <= first + k < matchup.rows.size
@@ -79,7 +79,7 @@ spec fn Rows.are_of(self, matchup: Matchup, scale: Scale, first: Int, end: Int) 
 pub spec fn Crossings.has_rows(self, matchup: Matchup, span: Span) -> Bool {
   opaque
 
-  identical(@scale, Scale(matchup.attack.contact, matchup.attack.grid))
+  identical(@scale, ColumnScale(matchup.attack.contact, matchup.attack.grid))
     and @rows.size == (span.end - span.start).ceil_div(lane_count)
     and every vector, rows in @rows {
       rows.are_of(matchup, @scale, span.start + vector * lane_count, span.end)
@@ -89,7 +89,7 @@ pub spec fn Crossings.has_rows(self, matchup: Matchup, span: Span) -> Bool {
 pub spec fn Crossings.has_blocks(self, matchup: Matchup, blockers: Stands, span: Span) -> Bool {
   opaque
 
-  identical(@scale, Scale(matchup.attack.contact, matchup.attack.grid))
+  identical(@scale, ColumnScale(matchup.attack.contact, matchup.attack.grid))
     and @spreads.size == span.end - span.start
     and (every index, spread in @spreads {
       if span.start + index < matchup.rows.size {
@@ -104,7 +104,7 @@ pub spec fn Crossings.has_blocks(self, matchup: Matchup, blockers: Stands, span:
 spec fn lands_before(contact: Contact, grid: Grid, offset: F32, column: Int) -> Bool {
   opaque
 
-  column < Scale(contact, grid).columns_before(offset)
+  column < ColumnScale(contact, grid).columns_before(offset)
 }
 
 spec fn crosses_before(contact: Contact, grid: Grid, share: F64, place: F32, column: Int) -> Bool {
@@ -211,7 +211,9 @@ proof fn stretch_is_inside(contact: Contact) {
 proof fn run_is_inside(contact: Contact, grid: Grid, share: F64, column: Int) {
   require 0.0 <= share <= 1.0, 0 <= column < grid.cells_per_side()
 
-  claim if Scale(contact, grid).behind(Stretch.inside(contact), spread_of(share)).has(column) {
+  claim if ColumnScale(contact, grid)
+      .behind(Stretch.inside(contact), spread_of(share))
+      .has(column) {
     arcs.is_between_antennas(contact.net_x(grid.place(column), share))
   }
 
@@ -250,7 +252,7 @@ proof fn run_has_the_shadow(
   require blocker.has(x, 0), 0 <= row < matchup.rows.size, 0 <= column < matchup.rows.size
 
   claim if is_shadowed(matchup, x, row, column) {
-    Scale(contact, grid).behind(block, spread_of(matchup.rows[row].before_net)).has(column)
+    ColumnScale(contact, grid).behind(block, spread_of(matchup.rows[row].before_net)).has(column)
   }
 
   share = matchup.rows[row].before_net
@@ -398,7 +400,7 @@ proof fn outside_is_farther(flight: F32, to_row: Int, across: Int) {
 
 proof fn outside_is_high_enough(ball: Ball, grid: Grid, column: Int, height: arcs.Height) {
   spec time = ball.time_to_clear(height)
-  spec too_low = Scale(ball.contact, grid)
+  spec too_low = ColumnScale(ball.contact, grid)
     .too_low(squared_distance_to(ball.contact, ball.y), time, ball.energy())
 
   require 0 <= column < grid.cells_per_side(), ball.x == grid.place(column), is_squared_time(time)
@@ -430,7 +432,7 @@ proof fn run_has_the_nearer(contact: Contact, grid: Grid, column: Int, y: Center
   require 0 <= column < grid.cells_per_side(), 0 <= flight <= 3e12
 
   claim if F64(contact.squared_distance(grid.place(column), y)) * (1.0 + 6e-7) <= F64(flight) {
-    Scale(contact, grid).run(-half_width, half_width).has(column)
+    ColumnScale(contact, grid).run(-half_width, half_width).has(column)
   }
 
   (across, along, height) =
@@ -453,7 +455,7 @@ proof fn run_has_its_middle(contact: Contact, grid: Grid, column: Int, half_widt
   require 0 <= column < grid.cells_per_side(), -1 <= half_width <= 1e7
 
   claim if F64(grid.place(column) - contact.x.units).abs() <= F64(half_width) - 0.03 {
-    Scale(contact, grid).run(-half_width, half_width).has(column)
+    ColumnScale(contact, grid).run(-half_width, half_width).has(column)
   }
 
   scale_divides(contact, grid, -half_width, column)
@@ -589,7 +591,7 @@ proof fn counted_cell_passes(
   spec ball = matchup.ball(rank, grid.place(column), grid.place(row))
 
   require rank < matchup.shots.size, 0 <= row < matchup.rows.size, 0 <= column < matchup.rows.size
-  require identical(net.scale, Scale(ball.contact, grid)),
+  require identical(net.scale, ColumnScale(ball.contact, grid)),
     rows.has(k, ball.contact, net.scale, matchup.rows[row])
 
   claim if rows.inside(k).has(column) { matchup.is_inside(ball.x, ball.y) } by {

@@ -34,7 +34,7 @@ pub spec fn exceeds(bound: F32, cells: Int) -> Bool {
   0 <= cells <= 16_384 and 0 <= bound <= 1e5 and F64(cells) + 0.01 <= F64(bound)
 }
 
-pub spec fn range_of(matchup: Matchup, depth: Depth, rank: Size, delay: Delay) -> Plane {
+pub spec fn range_of(matchup: Matchup, depth: Depth, rank: Size, delay: DelayMs) -> Plane {
   require rank < matchup.shots.size
 
   depth.range(matchup.team, depth.times(matchup.energies[rank]), delay)

@@ -936,7 +936,7 @@ spec fn Plane.is_above(self, range: Int, u: F64, v: F64) -> Bool {
 proof fn range_is_above(
   tile: Depth,
   team: Team,
-  delay: Delay,
+  delay: DelayMs,
   e: F64,
   d: F64,
   t: F64,
@@ -1007,7 +1007,7 @@ proof fn range_adds_up(
 }
 
 // Someone who can play a ball once `delay` has passed.
-pub spec data Player { x: Coordinate, y: Coordinate, delay: Delay }
+pub spec data Player { x: Coordinate, y: Coordinate, delay: DelayMs }
 
 spec fn Player.gets(self, team: Team, ball: Ball) -> Bool {
   ball.lasts(@delay + team.time_to_reach(ball.x - @x, ball.y - @y))
@@ -1087,7 +1087,7 @@ proof fn reach_parts_the_planes(
   way: Plane,
   range: Plane,
   team: Team,
-  delay: Delay,
+  delay: DelayMs,
   across: court.Offset,
   along: court.Offset,
   time: arcs.FlightTime,

@@ -97,7 +97,7 @@ proof fn bands_have_their_weight(
   }
 }
 
-spec fn Scale.is_sound(self) -> Bool {
+spec fn BinScale.is_sound(self) -> Bool {
   0.01 <= @bins_per_mm <= 800
     and -2e7 <= @bin_of_zero <= 2e7
     and F64(@bin_of_zero).abs() <= 20_000.0 * F64(@bins_per_mm)
@@ -127,7 +127,7 @@ proof fn advance_is_near(heading: Heading, x: Coordinate, y: Coordinate) {
     and (F64(heading.advance(x, y)) - exact).abs() <= 0.005
 }
 
-proof fn bins_keep_order(scale: Scale, less: F32, more: F32) {
+proof fn bins_keep_order(scale: BinScale, less: F32, more: F32) {
   require scale.is_sound(),
     -6e4 <= less <= 17_000,
     -17_000 <= more <= 17_000,
@@ -138,7 +138,7 @@ proof fn bins_keep_order(scale: Scale, less: F32, more: F32) {
 
 proof fn ball_is_out_of_range(
   heading: Heading,
-  scale: Scale,
+  scale: BinScale,
   team: Team,
   x: Coordinate,
   y: Coordinate,
@@ -167,7 +167,7 @@ proof fn ball_is_out_of_range(
 }
 
 proof fn lead_is_beyond_range(
-  scale: Scale,
+  scale: BinScale,
   ball: F32,
   player: F32,
   longest: F32,

@@ -86,14 +86,14 @@ pub spec fn Tile.tells(
 pub spec fn Tile.is_solved(self, matchup: Matchup, zone: Zone) -> Bool {
   opaque
 
-  any band: Band {
+  any band: TileBand {
     band.y == @y
       and band.covers(matchup, @rows)
       and @has_ranks_of(matchup, solve_tile(matchup, zone, @x, band))
   }
 }
 
-spec fn Tile.has_ranks_of(self, matchup: Matchup, limits: Limits) -> Bool {
+spec fn Tile.has_ranks_of(self, matchup: Matchup, limits: TileLimits) -> Bool {
   (down, up) = (1 - tolerance, 1 + tolerance)
   @first_scoring == split(matchup, limits.always_played * down)
     and @first_unchased == split(matchup, limits.ever_chased * up)
@@ -105,10 +105,10 @@ spec fn Tile.has_ranks_of(self, matchup: Matchup, limits: Limits) -> Bool {
     and Int(@shadow) == limits.shadow
 }
 
-spec fn Cutoffs.lane(self, k: Int) -> Limits {
+spec fn TileCutoffs.lane(self, k: Int) -> TileLimits {
   require 0 <= k < lane_count
 
-  Limits {
+  TileLimits {
     always_played: @always_played[k],
     ever_chased: @ever_chased[k],
     ever_dug: @ever_dug[k],
@@ -120,15 +120,15 @@ spec fn Cutoffs.lane(self, k: Int) -> Limits {
   }
 }
 
-spec fn Spread.has(self, number: F32) -> Bool { @least <= number <= @greatest }
+spec fn Interval.has(self, number: F32) -> Bool { @least <= number <= @greatest }
 
-spec fn Band.has(self, row: Row) -> Bool {
+spec fn TileBand.has(self, row: Row) -> Bool {
   @before_net.has(F32(row.before_net))
     and @over_net.has(row.over_net)
     and @over_block.has(row.over_block)
 }
 
-spec fn Band.is_finite(self) -> Bool {
+spec fn TileBand.is_finite(self) -> Bool {
   0 <= @before_net.least <= 1
     and 0 <= @before_net.greatest <= 1
     and is_squared_time(@over_net.least)
@@ -137,7 +137,7 @@ spec fn Band.is_finite(self) -> Bool {
     and is_squared_time(@over_block.greatest)
 }
 
-spec fn Band.covers(self, matchup: Matchup, rows: Span) -> Bool {
+spec fn TileBand.covers(self, matchup: Matchup, rows: Span) -> Bool {
   @is_finite() and every index, row in matchup.rows {
     if rows.start <= index < rows.end { @has(row) }
   }
@@ -187,7 +187,7 @@ pub proof fn tile_tells(
 
   tile_has_its_cells(tile, matchup, side, row, column)
   knows_row(matchup, row)
-  prove every band: Band {
+  prove every band: TileBand {
     if band.y == tile.y
         and band.covers(matchup, tile.rows)
         and tile.has_ranks_of(matchup, solve_tile(matchup, zone, tile.x, band)) {
@@ -222,7 +222,7 @@ pub proof fn tile_tells_its_edges(
 
   tile_has_its_cells(tile, matchup, side, row, column)
   knows_row(matchup, row)
-  prove every band: Band {
+  prove every band: TileBand {
     if band.y == tile.y
         and band.covers(matchup, tile.rows)
         and tile.has_ranks_of(matchup, solve_tile(matchup, zone, tile.x, band)) {
@@ -260,7 +260,7 @@ proof fn tile_tells_times(
   tile: Tile,
   matchup: Matchup,
   zone: Zone,
-  band: Band,
+  band: TileBand,
   position: Position,
   rank: Int,
   x: Center,
@@ -307,7 +307,7 @@ proof fn corners_tell_a_time(
   rank: Int,
   x: Center,
   y: Center,
-  time: Delay,
+  time: ArrivalMs,
 ) {
   spec contact = matchup.attack.contact
   spec ball = matchup.ball(rank, x, y)
@@ -360,7 +360,7 @@ proof fn corners_tell_a_height(
   rank: Int,
   x: Center,
   y: Center,
-  times: Spread,
+  times: Interval,
   height: Height,
   edge: Edge,
 ) {
@@ -391,7 +391,7 @@ proof fn band_tells_the_edges(
   tile: Tile,
   matchup: Matchup,
   zone: Zone,
-  band: Band,
+  band: TileBand,
   rank: Int,
   x: Center,
   row: Row,
@@ -430,7 +430,7 @@ proof fn band_tells_the_edges(
   )
 }
 
-spec fn Band.over(self, obstacle: Obstacle) -> Spread {
+spec fn TileBand.over(self, obstacle: Obstacle) -> Interval {
   if obstacle is :net { @over_net } else { @over_block }
 }
 
@@ -438,7 +438,7 @@ proof fn shadow_is_right(
   matchup: Matchup,
   blockers: Extent,
   xs: Extent,
-  band: Band,
+  band: TileBand,
   blocker_x: Coordinate,
   x: Center,
   row: Row,
@@ -461,7 +461,7 @@ proof fn shadow_is_right(
 }
 
 proof fn ends_decide(
-  ends: Spread,
+  ends: Interval,
   net_x: arcs.NetX,
   blockers: Extent,
   blocker_x: Coordinate,
@@ -486,7 +486,7 @@ proof fn ends_decide(
   }
 }
 
-proof fn crossing_is_within(contact: Contact, xs: Extent, shares: Spread, x: Center, share: F64) {
+proof fn crossing_is_within(contact: Contact, xs: Extent, shares: Interval, x: Center, share: F64) {
   spec ends = crossings(contact, xs, shares)
 
   require xs.has(x),
@@ -506,7 +506,7 @@ proof fn crossing_is_within(contact: Contact, xs: Extent, shares: Spread, x: Cen
   prove (F64(xs.high) - F64(x)) * share >= 0.0
 }
 
-proof fn product_is_between(offset: F32, shares: Spread, share: F64) {
+proof fn product_is_between(offset: F32, shares: Interval, share: F64) {
   spec first = offset * shares.least
   spec second = offset * shares.greatest
 

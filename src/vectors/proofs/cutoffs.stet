@@ -204,7 +204,7 @@ proof fn least_energy_in_numbers(e: F64, d: F64, squared: F32) {
   }
 }
 
-proof fn seconds_in_numbers(t: F64, time: FlightTime, milliseconds: Delay) {
+proof fn seconds_in_numbers(t: F64, time: FlightTime, milliseconds: ArrivalMs) {
   spec limit = F64(squared_seconds(milliseconds))
 
   require 1e-11 <= t <= 4.6, F64(time) <= t.sqrt() * 1000.0 <= F64(time) + 1.000_000_000_01
