@@ -24,7 +24,7 @@ import ./ramps {
   Approaches, Depth, Footprint, Plane, Player, Stand, Stands, Times, cells_played, exceeds,
   is_played,
 }
-import ../specs/shares { dealt }
+import ../specs/dealing { dealt }
 import ./tiles { Tile, TileSide, Zone, band_weight, max_side, scores_at }
 
 // A bound is loosened in proportion to a player's leeway, and to the square of the tile's side.
@@ -56,36 +56,40 @@ pub spec fn are_bounds(table: [Floats], matchup: Matchup, pairings: Pairings) ->
 }
 
 // For each of the defender's rectangles, returns a bound for each of the blocker's stretches, and
-// infinity in the spare lanes. The work is cut into this many parts, for different cores.
+// infinity in the spare lanes.
 pub fn least_open(
   matchup: Matchup,
   pairings: Pairings,
   side: TileSide,
-  parts: Size,
+  workers: Size,
 ) -> List<Floats> {
   claim are_bounds(result, matchup, pairings)
 
-  (players, hands) = (Players(pairings), min(parts, tiles.band_count(matchup, side)))
-  sums = parallel.filled_by(hands, hand => sum_bands(matchup, players, side, hand, hands))
+  (players, busy_workers) = (Players(pairings), min(workers, tiles.band_count(matchup, side)))
+  sums = parallel.filled_by(
+    busy_workers,
+    worker => sum_bands(matchup, players, side, worker, busy_workers),
+  )
   additions = most_additions(sums)
-  table = totals(sums, pairings.defenders.size, players.blocker_count, discount(additions, hands))
+  table =
+    totals(sums, pairings.defenders.size, players.blocker_count, discount(additions, busy_workers))
   proof totals_are_bounds(table, matchup, pairings, players, side, sums, additions)
   table
 }
 
 fn most_additions(sums: [Sums]) -> Size {
-  claim sums.size > 0 and every part in sums { part.additions <= result }
+  claim sums.size > 0 and every partial in sums { partial.additions <= result }
 
   var most = sums[0].additions
-  for part in sums { most = max(most, part.additions) }
+  for partial in sums { most = max(most, partial.additions) }
 
   most
 }
 
 // Each addition can round a sum up by half an epsilon of itself.
-fn discount(additions: Size, hands: Size) -> F32 {
+fn discount(additions: Size, workers: Size) -> F32 {
   greater(
-    1 - F32(min(additions, max_roundings) + 4 * min(hands, max_roundings) + 8) * F32.epsilon(),
+    1 - F32(min(additions, max_roundings) + 4 * min(workers, max_roundings) + 8) * F32.epsilon(),
     0,
   )
 }
@@ -130,9 +134,9 @@ inline fn vector_total(sums: [Sums], blocker: Size, vector: Size) -> Floats {
   }
 
   var total = zeros
-  for part in sums {
-    (shared, own) = (part.by_defender[vector], part.by_both[vector][blocker])
-    total = floats(k => total[k] + shared[k] + own[k] + part.by_blocker[blocker])
+  for partial in sums {
+    (shared, own) = (partial.by_defender[vector], partial.by_both[vector][blocker])
+    total = floats(k => total[k] + shared[k] + own[k] + partial.by_blocker[blocker])
   }
 
   total
@@ -163,15 +167,28 @@ type Sums {
   additions: Size = 0,                  // The most that any entry has had.
 }
 
-// The rows of tiles are dealt out in turn to a number of hands.
-fn sum_bands(matchup: Matchup, players: Players, side: TileSide, hand: Size, hands: Size) -> Sums {
-  require hand < hands
+// The rows of tiles are dealt out in turn to a number of workers.
+fn sum_bands(
+  matchup: Matchup,
+  players: Players,
+  side: TileSide,
+  worker: Size,
+  workers: Size,
+) -> Sums {
+  require worker < workers
 
   claim every pair: Pair {
     if players.has(pair) {
       result.entry(pair.slot).follows(
         no_entry(),
-        hand_weight(matchup, side, pair.position, hand, hands, tiles.band_count(matchup, side)),
+        worker_weight(
+          matchup,
+          side,
+          pair.position,
+          worker,
+          workers,
+          tiles.band_count(matchup, side),
+        ),
       )
     }
   }
@@ -187,11 +204,11 @@ fn sum_bands(matchup: Matchup, players: Players, side: TileSide, hand: Size, han
     invariant every pair: Pair {
       if players.has(pair) {
         sums.entry(pair.slot)
-          .follows(no_entry(), hand_weight(matchup, side, pair.position, hand, hands, band))
+          .follows(no_entry(), worker_weight(matchup, side, pair.position, worker, workers, band))
       }
     }
 
-    if band % hands == hand { sums.add_band(matchup, players, side, band, edit approaches) }
+    if band % workers == worker { sums.add_band(matchup, players, side, band, edit approaches) }
   }
 
   sums

@@ -1,5 +1,5 @@
 // What a position leaves open to a sheet is the sum of what it leaves open to each attack. So this
-// adds up their scores, and their bounds. Each half of the attacks gets half of the cores.
+// adds up their scores, and their bounds. Each half of the attacks gets half of the workers.
 import parallel
 import ./bounds { is_bound, rules_out }
 import ../search/candidates { Lineup, Pairings }
@@ -14,23 +14,23 @@ import ./sieve
 import ./tiles { TileSide }
 
 // Returns the open weight for each blocker, and within that for each defender.
-pub fn scores(contest: Contest, lineup: Lineup, parts: Size) -> List<List<Int>> {
+pub fn scores(contest: Contest, lineup: Lineup, workers: Size) -> List<List<Int>> {
   claim is_table_for(result, lineup)
   claim every blocker, row in result {
     every defender, score in row { score == contest.open_weight(lineup.at(blocker, defender)) }
   }
 
-  pool_tables(contest.matchups, lineup, :scoring, parts)
+  pool_tables(contest.matchups, lineup, :scoring, workers)
 }
 
 // The same for the sieve's bounds.
-pub fn least_scores(contest: Contest, lineup: Lineup, parts: Size) -> List<List<Int>> {
+pub fn least_scores(contest: Contest, lineup: Lineup, workers: Size) -> List<List<Int>> {
   claim is_table_for(result, lineup)
   claim every blocker, row in result {
     every defender, bound in row { bound <= contest.open_weight(lineup.at(blocker, defender)) }
   }
 
-  pool_tables(contest.matchups, lineup, :sieve, parts)
+  pool_tables(contest.matchups, lineup, :sieve, workers)
 }
 
 pub spec fn is_table_for(table: [List<Int>], lineup: Lineup) -> Bool {
@@ -47,7 +47,7 @@ fn pool_tables(
   matchups: [Matchup],
   lineup: Lineup,
   method: Method,
-  parts: Size,
+  workers: Size,
 ) -> List<List<Int>> {
   require matchups.size > 0
   decreases matchups.size
@@ -61,12 +61,12 @@ fn pool_tables(
 
   if matchups is [only] {
     return match method {
-      :scoring => scoring.scores(only, lineup, parts)
-      :sieve => sieve.least_scores(only, lineup, parts)
+      :scoring => scoring.scores(only, lineup, workers)
+      :sieve => sieve.least_scores(only, lineup, workers)
     }
   }
 
-  (middle, share) = (matchups.size / 2, parts.ceil_div(2))
+  (middle, share) = (matchups.size / 2, workers.ceil_div(2))
   (first, second) = parallel.both_complete(
     () => pool_tables(matchups[..middle], lineup, method, share),
     () => pool_tables(matchups[middle..], lineup, method, share),
@@ -88,7 +88,7 @@ pub fn least_open(
   contest: Contest,
   pairings: Pairings,
   side: TileSide,
-  parts: Size,
+  workers: Size,
 ) -> List<Floats> {
   claim result.size == pairings.defenders.size
   claim every position: Position {
@@ -108,14 +108,14 @@ pub fn least_open(
     )
   }
 
-  pool_bounds(contest.matchups, pairings, side, parts)
+  pool_bounds(contest.matchups, pairings, side, workers)
 }
 
 fn pool_bounds(
   matchups: [Matchup],
   pairings: Pairings,
   side: TileSide,
-  parts: Size,
+  workers: Size,
 ) -> List<Floats> {
   require matchups.size > 0
   decreases matchups.size
@@ -132,11 +132,11 @@ fn pool_bounds(
   }
 
   if matchups is [only] {
-    // A long sum of F32s is discounted for its rounding, so many shots are cut into more parts.
-    return bounds.least_open(only, pairings, side, max(parts, only.shots.size / 100))
+    // A long sum of F32s is discounted for its rounding, so many shots get more workers.
+    return bounds.least_open(only, pairings, side, max(workers, only.shots.size / 100))
   }
 
-  (middle, share) = (matchups.size / 2, parts.ceil_div(2))
+  (middle, share) = (matchups.size / 2, workers.ceil_div(2))
   (first, second) = parallel.both_complete(
     () => pool_bounds(matchups[..middle], pairings, side, share),
     () => pool_bounds(matchups[middle..], pairings, side, share),

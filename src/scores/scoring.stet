@@ -11,21 +11,21 @@ import ../model/defense { Position }
 import ./digs { Squad, add_undug, are_facing, are_squads_of, face }
 import ../vectors/lanes { lane_count }
 import ../vectors/matchup { Matchup, weights_rise }
-import ../specs/shares { dealt }
+import ../specs/dealing { dealt }
 import ./tally { Tally, total_score, totals }
 import ./tiles { Tile, band_weight }
 
-// Returns the open weight for each blocker, and within that for each defender. The work is cut into
-// this many parts, for different cores.
-pub fn scores(matchup: Matchup, lineup: Lineup, parts: Size) -> List<List<Int>> {
+// Returns the open weight for each blocker, and within that for each defender.
+pub fn scores(matchup: Matchup, lineup: Lineup, workers: Size) -> List<List<Int>> {
   claim result.size == lineup.blockers.size
     and every row in result { row.size == lineup.defenders.size }
   claim every blocker, row in result {
     every defender, score in row { score == matchup.open_weight(lineup.at(blocker, defender)) }
   }
 
-  hands = min(parts, tiles.band_count(matchup, boards.side))
-  tallies = parallel.filled_by(hands, hand => tally_bands(matchup, lineup, hand, hands))
+  busy_workers = min(workers, tiles.band_count(matchup, boards.side))
+  tallies =
+    parallel.filled_by(busy_workers, worker => tally_bands(matchup, lineup, worker, busy_workers))
   spec all = tallies
   table = totals(tallies, lineup, proof_only(lineup.defenders.size.round_up(lane_count)))
   prove every blocker in 0..lineup.blockers.size {
@@ -34,10 +34,10 @@ pub fn scores(matchup: Matchup, lineup: Lineup, parts: Size) -> List<List<Int>> 
     }
   } by {
     bands = tiles.band_count(matchup, boards.side)
-    shares.hands_have_all(
+    dealing.workers_have_all(
       all,
       bands,
-      part => part.score(blocker, defender),
+      partial => partial.score(blocker, defender),
       band => band_weight(matchup, boards.side, lineup.at(blocker, defender), band),
     )
     tiles.bands_make_the_court(matchup, boards.side, lineup.at(blocker, defender))
@@ -51,18 +51,18 @@ spec fn is_for(sums: Tally, lineup: Lineup) -> Bool {
   sums.has_size(lineup.blockers.size, lineup.defenders.size.round_up(lane_count))
 }
 
-// The rows of tiles are dealt out in turn to a number of hands.
-fn tally_bands(matchup: Matchup, lineup: Lineup, hand: Size, hands: Size) -> Tally {
-  require hand < hands
+// The rows of tiles are dealt out in turn to a number of workers.
+fn tally_bands(matchup: Matchup, lineup: Lineup, worker: Size, workers: Size) -> Tally {
+  require worker < workers
 
   claim is_for(result, lineup)
   claim every blocker in 0..lineup.blockers.size {
     every defender in 0..lineup.defenders.size {
-      result.score(blocker, defender) == hand_weight(
+      result.score(blocker, defender) == worker_weight(
         matchup,
         lineup.at(blocker, defender),
-        hand,
-        hands,
+        worker,
+        workers,
         tiles.band_count(matchup, boards.side),
       )
     }
@@ -74,11 +74,11 @@ fn tally_bands(matchup: Matchup, lineup: Lineup, hand: Size, hands: Size) -> Tal
     invariant every blocker in 0..lineup.blockers.size {
       every defender in 0..lineup.defenders.size {
         sums.score(blocker, defender)
-          == hand_weight(matchup, lineup.at(blocker, defender), hand, hands, band)
+          == worker_weight(matchup, lineup.at(blocker, defender), worker, workers, band)
       }
     }
 
-    if band % hands == hand {
+    if band % workers == worker {
       add_band(edit sums, matchup, lineup, band, edit squads, edit scratch)
     }
   }
@@ -86,14 +86,14 @@ fn tally_bands(matchup: Matchup, lineup: Lineup, hand: Size, hands: Size) -> Tal
   sums
 }
 
-spec fn hand_weight(
+spec fn worker_weight(
   matchup: Matchup,
   position: Position,
-  hand: Int,
-  hands: Int,
+  worker: Int,
+  workers: Int,
   bands: Int,
 ) -> Int {
-  dealt(bands, hand, hands, band => band_weight(matchup, boards.side, position, band))
+  dealt(bands, worker, workers, band => band_weight(matchup, boards.side, position, band))
 }
 
 simd fn add_band(

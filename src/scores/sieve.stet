@@ -19,7 +19,7 @@ import ../model/court { Coordinate }
 import ../model/defense { Position, Team }
 import ../vectors/lanes { lane_count }
 import ../vectors/matchup { Matchup, weights_rise }
-import ../specs/shares { dealt }
+import ../specs/dealing { dealt }
 import ./sights
 import ./tally { Tally, total_score, totals }
 import ./tiles { Tile, Zone, slack_mm }
@@ -31,9 +31,8 @@ const bin_count = 768
 type Bin = i32 where 0 <= it < bin_count
 type Bins = [Bin; cell_count]
 
-// Returns a bound for each blocker, and within that for each defender. The work is cut into this
-// many parts, for different cores.
-pub fn least_scores(matchup: Matchup, lineup: Lineup, parts: Size) -> List<List<Int>> {
+// Returns a bound for each blocker, and within that for each defender.
+pub fn least_scores(matchup: Matchup, lineup: Lineup, workers: Size) -> List<List<Int>> {
   claim result.size == lineup.blockers.size
     and every row in result { row.size == lineup.defenders.size }
   claim every blocker, row in result {
@@ -45,8 +44,10 @@ pub fn least_scores(matchup: Matchup, lineup: Lineup, parts: Size) -> List<List<
     band => tiles_in(matchup, lineup.zone, band),
   )
   sectors = sort_tiles(bands, lineup.zone, proof_only(matchup))
-  tallies =
-    parallel.filled_by(parts, hand => tally_sectors(matchup, lineup, bands, sectors, hand, parts))
+  tallies = parallel.filled_by(
+    workers,
+    worker => tally_sectors(matchup, lineup, bands, sectors, worker, workers),
+  )
   spec all = tallies
   table = totals(tallies, lineup, proof_only(lineup.defenders.size))
   prove every blocker in 0..lineup.blockers.size {
@@ -56,10 +57,10 @@ pub fn least_scores(matchup: Matchup, lineup: Lineup, parts: Size) -> List<List<
   } by {
     position = lineup.at(blocker, defender)
     lineup.is_in_its_zone(blocker, defender)
-    shares.hands_have_all(
+    dealing.workers_have_all(
       all,
       sector_count,
-      part => part.score(blocker, defender),
+      partial => partial.score(blocker, defender),
       sector => sector_weight(sectors, sector, bands, matchup, position),
     )
     unfold sorted_weight(sectors, bands, matchup, position)
@@ -125,16 +126,16 @@ fn sort_tiles(bands: [List<Tile>], zone: Zone, matchup: ProofOnly<Matchup>) -> L
   sectors
 }
 
-// The sectors are dealt out in turn to a number of hands.
+// The sectors are dealt out in turn to a number of workers.
 fn tally_sectors(
   matchup: Matchup,
   lineup: Lineup,
   bands: [List<Tile>],
   sectors: [List<TileId>],
-  hand: Size,
-  hands: Size,
+  worker: Size,
+  workers: Size,
 ) -> Tally {
-  require hand < hands
+  require worker < workers
   proved require are_solved(bands, matchup, lineup.zone)
 
   claim result.has_size(lineup.blockers.size, lineup.defenders.size)
@@ -142,8 +143,8 @@ fn tally_sectors(
     every defender in 0..lineup.defenders.size {
       result.score(blocker, defender) <= dealt(
         sector_count,
-        hand,
-        hands,
+        worker,
+        workers,
         each => sector_weight(sectors, each, bands, matchup, lineup.at(blocker, defender)),
       )
     }
@@ -155,14 +156,14 @@ fn tally_sectors(
       every defender in 0..lineup.defenders.size {
         sums.score(blocker, defender) <= dealt(
           sector,
-          hand,
-          hands,
+          worker,
+          workers,
           each => sector_weight(sectors, each, bands, matchup, lineup.at(blocker, defender)),
         )
       }
     }
 
-    if sector % hands != hand or sectors[sector].is_empty() { continue }
+    if sector % workers != worker or sectors[sector].is_empty() { continue }
     add_sector(edit sums, matchup, lineup, sector, bands, sectors[sector])
   }
 

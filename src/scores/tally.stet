@@ -34,48 +34,49 @@ pub fn Tally.new(blockers: Size, width: Size) -> Tally {
   }
 }
 
-pub spec fn total_score(parts: [Tally], blocker: Int, defender: Int) -> Int {
-  parts.sum(part => part.score(blocker, defender))
+pub spec fn total_score(partials: [Tally], blocker: Int, defender: Int) -> Int {
+  partials.sum(partial => partial.score(blocker, defender))
 }
 
-spec fn total_entry(parts: [Tally], count: Int, blocker: Int, defender: Int) -> Int {
-  require 0 <= count <= parts.size
+spec fn total_entry(partials: [Tally], count: Int, blocker: Int, defender: Int) -> Int {
+  require 0 <= count <= partials.size
   decreases count
 
   if count == 0 {
     0
   } else {
-    total_entry(parts, count - 1, blocker, defender) + parts[count - 1].entry(blocker, defender)
+    total_entry(partials, count - 1, blocker, defender)
+      + partials[count - 1].entry(blocker, defender)
   }
 }
 
-proof fn totals_run_on(parts: [Tally], count: Int, blocker: Int, defender: Int) {
-  require 0 <= count <= parts.size, blocker >= 0
+proof fn totals_run_on(partials: [Tally], count: Int, blocker: Int, defender: Int) {
+  require 0 <= count <= partials.size, blocker >= 0
   decreases count
 
-  claim total_score(parts[..count], blocker, defender)
-    == total_score(parts[..count], blocker - 1, defender)
-      + total_entry(parts, count, blocker, defender)
-  claim total_score(parts[..count], -1, defender) == 0
+  claim total_score(partials[..count], blocker, defender)
+    == total_score(partials[..count], blocker - 1, defender)
+      + total_entry(partials, count, blocker, defender)
+  claim total_score(partials[..count], -1, defender) == 0
 
-  if count > 0 { totals_run_on(parts, count - 1, blocker, defender) }
+  if count > 0 { totals_run_on(partials, count - 1, blocker, defender) }
 }
 
 // Returns the score of each blocker, and within that of each defender.
 pub simd fn totals(
-  take parts: List<Tally>,
+  take partials: List<Tally>,
   lineup: Lineup,
   width: ProofOnly<Int>,
 ) -> List<List<Int>> {
   spec defenders = lineup.defenders.size
   proved require width >= defenders,
-    every part in parts { part.has_size(lineup.blockers.size, width) }
+    every partial in partials { partial.has_size(lineup.blockers.size, width) }
 
-  claim result.size == lineup.blockers.size and parts.size > 0
-  claim every blocker, scores in result { are_totals(scores, parts, blocker, defenders) }
+  claim result.size == lineup.blockers.size and partials.size > 0
+  claim every blocker, scores in result { are_totals(scores, partials, blocker, defenders) }
 
-  spec all = parts
-  var whole = parts.pop() else panic("there's a part")
+  spec all = partials
+  var whole = partials.pop() else panic("there's a worker")
   spec last = whole
   var sums = List.filled(lineup.defenders.size, 0)
 
@@ -86,12 +87,12 @@ pub simd fn totals(
     }
 
     spec before = sums
-    for index, part in parts {
+    for index, partial in partials {
       invariant every defender in 0..defenders {
         sums[defender] == before[defender] + total_entry(all, index, blocker, defender)
       }
 
-      add_entries(edit sums, part.for_all[blocker], part.by_defender[blocker])
+      add_entries(edit sums, partial.for_all[blocker], partial.by_defender[blocker])
     }
 
     add_entries(edit sums, whole.for_all[blocker], scores)
@@ -108,9 +109,9 @@ pub simd fn totals(
   whole.by_defender
 }
 
-pub spec fn are_totals(scores: [Int], parts: [Tally], blocker: Int, defenders: Int) -> Bool {
+pub spec fn are_totals(scores: [Int], partials: [Tally], blocker: Int, defenders: Int) -> Bool {
   scores.size == defenders
-    and every defender, score in scores { score == total_score(parts, blocker, defender) }
+    and every defender, score in scores { score == total_score(partials, blocker, defender) }
 }
 
 inline fn add_entries(edit sums: [Int], shared: Int, own: [Int]) {

@@ -19,7 +19,7 @@ pub spec fn is_a_score(contest: Contest, candidates: Candidates, weight: Int) ->
 }
 
 // Looks at the window, and then ever more closely around the sample that has the lowest bound.
-pub fn guess(contest: Contest, candidates: Candidates, window: Region, cores: Size) -> Guess {
+pub fn guess(contest: Contest, candidates: Candidates, window: Region, workers: Size) -> Guess {
   decreases window.blockers.size() + window.xs.size() + window.ys.size()
 
   claim is_a_score(contest, candidates, result.open_weight)
@@ -30,12 +30,12 @@ pub fn guess(contest: Contest, candidates: Candidates, window: Region, cores: Si
   })
 
   side = bounds.tile_side(contest.sheet.grid, window.xs.size() / zoom * candidates.defender_xs.step)
-  estimates = pooling.least_open(contest, candidates.pairings(blockers, defenders), side, cores)
+  estimates = pooling.least_open(contest, candidates.pairings(blockers, defenders), side, workers)
   defender = estimates.find_min_by(least => lanes.least(least)) else panic("there's a sample")
   blocker = estimates[defender].find_min_by(least => least) else panic("there's a sample")
   best = Region { ..defenders[defender], blockers: blockers[blocker] }
   if blockers.size == window.blockers.size() and defenders.size == window.defender_count() {
-    return Guess { region: best, open_weight: score(contest, candidates, best, cores) }
+    return Guess { region: best, open_weight: score(contest, candidates, best, workers) }
   }
 
   closer = Region {
@@ -44,14 +44,14 @@ pub fn guess(contest: Contest, candidates: Candidates, window: Region, cores: Si
     ys: candidates.defender_ys.around(best.ys, window.ys.size().ceil_div(zoom)),
   }
 
-  guess(contest, candidates, closer, cores)
+  guess(contest, candidates, closer, workers)
 }
 
-fn score(contest: Contest, candidates: Candidates, single: Region, cores: Size) -> Int {
+fn score(contest: Contest, candidates: Candidates, single: Region, workers: Size) -> Int {
   claim is_a_score(contest, candidates, result)
 
   lineup = candidates.lineup([single])
-  scores = pooling.scores(contest, lineup, cores)
+  scores = pooling.scores(contest, lineup, workers)
   scores[0][0]
 }
 
@@ -61,7 +61,7 @@ pub fn Guess.improved(
   contest: Contest,
   candidates: Candidates,
   lead: Region,
-  cores: Size,
+  workers: Size,
 ) -> Guess {
   claim result == self
     or (result.open_weight < @open_weight and is_a_score(contest, candidates, result.open_weight))
@@ -75,6 +75,6 @@ pub fn Guess.improved(
     ys: candidates.defender_ys.around(lead.ys, zoom * lead.ys.size()),
   }
 
-  other = guess(contest, candidates, window, cores)
+  other = guess(contest, candidates, window, workers)
   if other.open_weight < @open_weight { other } else { self }
 }

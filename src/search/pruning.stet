@@ -36,7 +36,7 @@ pub spec fn is_as_good(contest: Contest, candidates: Candidates, pick: Pick, lim
   contest.open_weight(candidates.position(pick)) <= limit
 }
 
-pub fn contenders(contest: Contest, candidates: Candidates, cores: Size) -> Contenders {
+pub fn contenders(contest: Contest, candidates: Candidates, workers: Size) -> Contenders {
   claim is_a_score(contest, candidates, result.limit)
   claim every pick: Pick {
     if candidates.all().has(pick) and is_as_good(contest, candidates, pick, result.limit) {
@@ -45,7 +45,7 @@ pub fn contenders(contest: Contest, candidates: Candidates, cores: Size) -> Cont
   }
 
   all = candidates.all()
-  var regions: List<Region> = [all], guess = guesses.guess(contest, candidates, all, cores)
+  var regions: List<Region> = [all], guess = guesses.guess(contest, candidates, all, workers)
   for square in square_sides(contest, candidates) {
     // The guess only gets better, so a position that one round drops stays worse than it.
     invariant every pick: Pick {
@@ -54,13 +54,13 @@ pub fn contenders(contest: Contest, candidates: Candidates, cores: Size) -> Cont
       }
     }
 
-    (kept, lead) = judge_all(contest, candidates, regions, square, guess, cores)
+    (kept, lead) = judge_all(contest, candidates, regions, square, guess, workers)
     regions = kept
-    if lead is some(better) { guess = guess.improved(contest, candidates, better, cores) }
+    if lead is some(better) { guess = guess.improved(contest, candidates, better, workers) }
   }
 
   limit = guess.open_weight
-  Contenders { regions: sift_all(contest, candidates, regions, limit, cores), limit }
+  Contenders { regions: sift_all(contest, candidates, regions, limit, workers), limit }
 }
 
 // One round. Returns the regions that it keeps, and any that's worth a new guess.
@@ -70,7 +70,7 @@ fn judge_all(
   regions: [Region],
   square: Size,
   guess: Guess,
-  cores: Size,
+  workers: Size,
 ) -> (List<Region>, Region?) {
   claim every pick: Pick {
     if covers(regions, pick) and is_as_good(contest, candidates, pick, guess.open_weight) {
@@ -81,7 +81,7 @@ fn judge_all(
   round = lots.of(regions, square, max_squares_in_lot * square * square)
   verdicts = parallel.map(
     round,
-    lot => judge(contest, candidates, lot, square, guess, cores.ceil_div(round.size)),
+    lot => judge(contest, candidates, lot, square, guess, workers.ceil_div(round.size)),
   )
 
   var kept = List<Region>()
@@ -103,7 +103,7 @@ fn sift_all(
   candidates: Candidates,
   regions: [Region],
   limit: Int,
-  cores: Size,
+  workers: Size,
 ) -> List<Region> {
   claim every pick: Pick {
     if covers(regions, pick) and is_as_good(contest, candidates, pick, limit) {
@@ -113,7 +113,7 @@ fn sift_all(
 
   last = lots.of(regions, 16, max_sifted_defenders)
   sifted =
-    parallel.map(last, lot => sift(contest, candidates, lot, limit, cores.ceil_div(last.size)))
+    parallel.map(last, lot => sift(contest, candidates, lot, limit, workers.ceil_div(last.size)))
 
   var kept = List<Region>()
   for index, part in sifted {
@@ -160,7 +160,7 @@ fn judge(
   lot: Lot,
   square: Size,
   guess: Guess,
-  cores: Size,
+  workers: Size,
 ) -> Verdict {
   claim every pick: Pick {
     if covers(lot, pick) and is_as_good(contest, candidates, pick, guess.open_weight) {
@@ -194,7 +194,7 @@ fn judge(
       stretches_of(vector, size),
       guess,
       side,
-      cores,
+      workers,
     )
     start = vector.end
   }
@@ -217,7 +217,7 @@ fn Verdict.judge_vector(
   stretches: [Span],
   guess: Guess,
   side: tiles.TileSide,
-  cores: Size,
+  workers: Size,
 ) {
   require blockers.size == lot.size
 
@@ -240,7 +240,7 @@ fn Verdict.judge_vector(
   }
 
   pairings = candidates.pairings(stretches, lot)
-  table = pooling.least_open(contest, pairings, side, cores)
+  table = pooling.least_open(contest, pairings, side, workers)
   for index, region in lot {
     invariant every pick: Pick {
       every done in 0..index {
@@ -349,7 +349,7 @@ fn sift(
   candidates: Candidates,
   lot: Lot,
   limit: Int,
-  cores: Size,
+  workers: Size,
 ) -> List<Region> {
   claim every pick: Pick {
     if covers(lot, pick) and is_as_good(contest, candidates, pick, limit) { covers(result, pick) }
@@ -363,7 +363,7 @@ fn sift(
 
   singles = squares_of(lot, 1)
   (lineup, start) = (candidates.lineup(singles), hull(singles).blockers.start)
-  least = pooling.least_scores(contest, lineup, cores)
+  least = pooling.least_scores(contest, lineup, workers)
   blockers =
     List.filled_by(singles.size, defender => blockers_within(least, defender, limit, start))
 

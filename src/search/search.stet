@@ -20,13 +20,19 @@ pub data Recommendation { position: Position, chart: Chart }
 
 data Choice { position: Position, open_weight: Int }
 
-pub fn recommend(sheet: Sheet, team: Team, candidates: Candidates, cores: Size) -> Recommendation {
+// The work is split among this many workers, which can run at the same time.
+pub fn recommend(
+  sheet: Sheet,
+  team: Team,
+  candidates: Candidates,
+  workers: Size,
+) -> Recommendation {
   claim candidates.has(result.position)
   claim result.chart.shows(Series { sheet, team, position: result.position })
   claim is_best(result.position, sheet, team, candidates)
 
   contest = Contest(sheet, team)
-  choice = best_choice(contest, candidates, cores)
+  choice = best_choice(contest, candidates, workers)
   chart = Chart(sheet, team, choice.position)
   if chart.open_weight != choice.open_weight { panic("the search's score isn't the map's") }
   prove every other: Position {
@@ -40,22 +46,22 @@ pub fn recommend(sheet: Sheet, team: Team, candidates: Candidates, cores: Size) 
   Recommendation { position: choice.position, chart }
 }
 
-// Reordering a sheet's attacks changes neither the position nor its map, on any number of cores.
+// Reordering a sheet's attacks changes neither the position nor its map, on any number of workers.
 pub proof fn order_is_ignored(
   sheet: Sheet,
   reordered: Sheet,
   team: Team,
   candidates: Candidates,
-  cores: (Size, Size),
+  workers: (Size, Size),
 ) {
   require is_permutation(sheet.attacks, reordered.attacks)
 
-  claim if recommend(sheet, team, candidates, cores.0) returns first {
-    if recommend(reordered, team, candidates, cores.1) returns second { first == second }
+  claim if recommend(sheet, team, candidates, workers.0) returns first {
+    if recommend(reordered, team, candidates, workers.1) returns second { first == second }
   }
 
-  if recommend(sheet, team, candidates, cores.0) returns first {
-    if recommend(reordered, team, candidates, cores.1) returns second {
+  if recommend(sheet, team, candidates, workers.0) returns first {
+    if recommend(reordered, team, candidates, workers.1) returns second {
       only_one_is_best(sheet, reordered, team, candidates, first.position, second.position)
       chart.order_is_ignored(
         first.chart,
@@ -112,14 +118,14 @@ spec fn is_no_worse(position: Position, other: Position, sheet: Sheet, team: Tea
   own < others or (own == others and is_no_odder(position, other, sheet.mean_x()))
 }
 
-fn best_choice(contest: Contest, candidates: Candidates, cores: Size) -> Choice {
+fn best_choice(contest: Contest, candidates: Candidates, workers: Size) -> Choice {
   claim result.is_scored(contest) and candidates.has(result.position)
   claim every other: Position {
     if candidates.has(other) { is_preferred(contest, result.position, other) }
   }
 
-  contenders = pruning.contenders(contest, candidates, cores)
-  best = best_in_lots(contest, candidates, lots.of(contenders.regions, 4, max_lineup_size), cores)
+  contenders = pruning.contenders(contest, candidates, workers)
+  best = best_in_lots(contest, candidates, lots.of(contenders.regions, 4, max_lineup_size), workers)
 
   proof the_rest_are_worse(contest, candidates, best.position, contenders.limit)
   best
@@ -129,7 +135,7 @@ fn best_in_lots(
   contest: Contest,
   candidates: Candidates,
   contenders: [Lot],
-  cores: Size,
+  workers: Size,
 ) -> Choice {
   claim result.is_scored(contest) and candidates.has(result.position)
   claim every pick: Pick {
@@ -142,7 +148,7 @@ fn best_in_lots(
 
   choices = parallel.map(
     contenders,
-    lot => best_in_lot(contest, candidates, lot, cores.ceil_div(contenders.size)),
+    lot => best_in_lot(contest, candidates, lot, workers.ceil_div(contenders.size)),
   )
   var best = choices[0]
   for index, choice in choices {
@@ -163,7 +169,7 @@ fn best_in_lots(
   best
 }
 
-fn best_in_lot(contest: Contest, candidates: Candidates, lot: Lot, parts: Size) -> Choice {
+fn best_in_lot(contest: Contest, candidates: Candidates, lot: Lot, workers: Size) -> Choice {
   claim result.is_scored(contest) and candidates.has(result.position)
   claim every pick: Pick {
     if covers(lot, pick) {
@@ -172,18 +178,18 @@ fn best_in_lot(contest: Contest, candidates: Candidates, lot: Lot, parts: Size) 
   }
 
   lineup = candidates.lineup(lot)
-  best = best_in_lineup(contest, lineup, parts)
+  best = best_in_lineup(contest, lineup, workers)
 
   best
 }
 
-fn best_in_lineup(contest: Contest, lineup: Lineup, parts: Size) -> Choice {
+fn best_in_lineup(contest: Contest, lineup: Lineup, workers: Size) -> Choice {
   claim result.is_scored(contest) and lineup.offers(result.position)
   claim every other: Position {
     if lineup.offers(other) { is_preferred(contest, result.position, other) }
   }
 
-  (table, mean_x) = (pooling.scores(contest, lineup, parts), contest.mean_x)
+  (table, mean_x) = (pooling.scores(contest, lineup, workers), contest.mean_x)
 
   // Starting with the blocker who wins ties lets most of the others be passed over.
   nearest =

@@ -65,7 +65,7 @@ pub fn compare_all(
   usual: Candidates,
   call: Call?,
   common: Position,
-  cores: Size,
+  workers: Size,
 ) -> List<Comparison> {
   claim result.size == sets.size
   claim every index, row in result { row.is_of(sets[index], team, usual, call, common) }
@@ -73,7 +73,7 @@ pub fn compare_all(
   // A set's own best never leaves it more open than the shared position does.
   claim every row in result { row.open_at_best <= row.open_at_shared }
 
-  parallel.map(sets, set => compare(set, team, usual, call, common, cores.ceil_div(sets.size)))
+  parallel.map(sets, set => compare(set, team, usual, call, common, workers.ceil_div(sets.size)))
 }
 
 fn compare(
@@ -82,13 +82,13 @@ fn compare(
   usual: Candidates,
   call: Call?,
   common: Position,
-  cores: Size,
+  workers: Size,
 ) -> Comparison {
   claim result.is_of(set, team, usual, call, common)
   claim result.open_at_best <= result.open_at_shared
 
   candidates = calls.narrow(usual, call, set.sheet)
-  Recommendation { position, chart } = search.recommend(set.sheet, team, candidates, cores)
+  Recommendation { position, chart } = search.recommend(set.sheet, team, candidates, workers)
   open_at_shared = Chart(set.sheet, team, common).open_weight
 
   // The shared blocker follows the call from the whole sheet's X, so may be where this set's can't.

@@ -940,24 +940,24 @@ proof fn run_adds_its_weight(
   }
 }
 
-spec fn hand_weight(
+spec fn worker_weight(
   matchup: Matchup,
   side: Int,
   position: Position,
-  hand: Int,
-  hands: Int,
+  worker: Int,
+  workers: Int,
   bands: Int,
 ) -> Int {
-  dealt(bands, hand, hands, band => band_weight(matchup, side, position, band))
+  dealt(bands, worker, workers, band => band_weight(matchup, side, position, band))
 }
 
-// What the first hands have for a slot, added up in F32s.
-spec fn total_of(sums: [Sums], hands: Int, slot: Slot) -> F32 {
-  decreases max(hands, 0)
+// What the first workers have for a slot, added up in F32s.
+spec fn total_of(sums: [Sums], workers: Int, slot: Slot) -> F32 {
+  decreases max(workers, 0)
 
-  if not (0 < hands <= sums.size) { return 0 }
-  entry = sums[hands - 1].entry(slot)
-  total_of(sums, hands - 1, slot) + entry.by_defender + entry.by_both + entry.by_blocker
+  if not (0 < workers <= sums.size) { return 0 }
+  entry = sums[workers - 1].entry(slot)
+  total_of(sums, workers - 1, slot) + entry.by_defender + entry.by_both + entry.by_blocker
 }
 
 spec fn slot_of(blocker: Int, defender: Int) -> Slot {
@@ -977,7 +977,13 @@ spec fn is_total_below(total: F32, weight: Int, roundings: Int) -> Bool {
     })
 }
 
-proof fn hand_adds_its_entry(total: F32, entry: SlotEntry, held: Int, added: Int, roundings: Int) {
+proof fn worker_adds_its_entry(
+  total: F32,
+  entry: SlotEntry,
+  held: Int,
+  added: Int,
+  roundings: Int,
+) {
   spec next = total + entry.by_defender + entry.by_both + entry.by_blocker
 
   require is_total_below(total, held, roundings),
@@ -1004,47 +1010,47 @@ proof fn total_is_rounded(total: F32, entry: SlotEntry) {
   claim if F64(total) == 0.0 and entry.sum() == 0.0 { F64(next) == 0.0 }
 }
 
-proof fn hands_add_up(
+proof fn workers_add_up(
   sums: [Sums],
-  hands: Int,
+  workers: Int,
   slot: Slot,
   additions: Size,
   weight: fn(Int) -> Int,
 ) {
-  require 0 <= hands <= sums.size,
-    every hand, part in sums {
-      part.additions <= additions and part.entry(slot).follows(no_entry(), weight(hand))
+  require 0 <= workers <= sums.size,
+    every worker, partial in sums {
+      partial.additions <= additions and partial.entry(slot).follows(no_entry(), weight(worker))
     }
 
-  decreases hands
+  decreases workers
 
   claim is_total_below(
-    total_of(sums, hands, slot),
-    range_list(0, hands).sum(hand => weight(hand)),
-    additions + 5 + 2 * hands,
+    total_of(sums, workers, slot),
+    range_list(0, workers).sum(worker => weight(worker)),
+    additions + 5 + 2 * workers,
   )
 
-  if hands > 0 {
-    hands_add_up(sums, hands - 1, slot, additions, weight)
-    hand_adds_its_entry(
-      total_of(sums, hands - 1, slot),
-      sums[hands - 1].entry(slot),
-      range_list(0, hands - 1).sum(hand => weight(hand)),
-      weight(hands - 1),
-      additions + 3 + 2 * hands,
+  if workers > 0 {
+    workers_add_up(sums, workers - 1, slot, additions, weight)
+    worker_adds_its_entry(
+      total_of(sums, workers - 1, slot),
+      sums[workers - 1].entry(slot),
+      range_list(0, workers - 1).sum(worker => weight(worker)),
+      weight(workers - 1),
+      additions + 3 + 2 * workers,
     )
   }
 }
 
-proof fn discount_is_enough(total: F32, weight: Int, additions: Size, hands: Size) {
-  spec share = discount(additions, hands)
-  spec roundings = additions + 5 + 2 * hands
+proof fn discount_is_enough(total: F32, weight: Int, additions: Size, workers: Size) {
+  spec share = discount(additions, workers)
+  spec roundings = additions + 5 + 2 * workers
 
   require is_total_below(total, weight, roundings), weight <= max_total
 
   claim is_bound(total * share, weight)
 
-  count = min(additions, max_roundings) + 4 * min(hands, max_roundings) + 8
+  count = min(additions, max_roundings) + 4 * min(workers, max_roundings) + 8
   discount_is_near(count)
   if roundings <= max_roundings {
     discounted_is_below(total, share, 1.0 - F64(roundings) * 1e-7)
@@ -1082,12 +1088,14 @@ proof fn totals_are_bounds(
   require players.are_of(pairings),
     table.size == pairings.defenders.size,
     sums.size > 0,
-    every part in sums { part.additions <= additions }
-  require every hand, part in sums {
+    every partial in sums { partial.additions <= additions }
+  require every worker, partial in sums {
     every pair: Pair {
       if players.has(pair) {
-        part.entry(pair.slot)
-          .follows(no_entry(), hand_weight(matchup, side, pair.position, hand, sums.size, bands))
+        partial.entry(pair.slot).follows(
+          no_entry(),
+          worker_weight(matchup, side, pair.position, worker, sums.size, bands),
+        )
       }
     }
   }
@@ -1142,10 +1150,10 @@ proof fn total_is_a_bound(
   spec bands = tiles.band_count(matchup, side)
 
   require sums.size > 0
-  require every hand, part in sums {
-    part.additions <= additions
-      and part.entry(slot)
-        .follows(no_entry(), hand_weight(matchup, side, position, hand, sums.size, bands))
+  require every worker, partial in sums {
+    partial.additions <= additions
+      and partial.entry(slot)
+        .follows(no_entry(), worker_weight(matchup, side, position, worker, sums.size, bands))
   }
 
   claim is_bound(
@@ -1153,14 +1161,14 @@ proof fn total_is_a_bound(
     matchup.open_weight(position),
   )
 
-  hands_add_up(
+  workers_add_up(
     sums,
     sums.size,
     slot,
     additions,
-    hand => hand_weight(matchup, side, position, hand, sums.size, bands),
+    worker => worker_weight(matchup, side, position, worker, sums.size, bands),
   )
-  shares.all_is_dealt(bands, sums.size, band => band_weight(matchup, side, position, band))
+  dealing.all_is_dealt(bands, sums.size, band => band_weight(matchup, side, position, band))
   tiles.bands_make_the_court(matchup, side, position)
   prove matchup.open_weight(position) <= max_total by {
     play.total_is_bounded(matchup.play(position), matchup.play(position).court())
