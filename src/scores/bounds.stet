@@ -57,7 +57,7 @@ pub spec fn are_bounds(table: [Floats], matchup: Matchup, pairings: Pairings) ->
 
 // For each of the defender's rectangles, returns a bound for each of the blocker's stretches, and
 // infinity in the spare lanes.
-pub fn least_open(
+pub fn region_bounds(
   matchup: Matchup,
   pairings: Pairings,
   side: TileSide,

@@ -14,7 +14,7 @@ fn expect_bounds_hold(attack: Attack, team: Team) {
     defenders.map(place => (extent_around(place.defender_x), extent_around(place.defender_y))),
   )
 
-  bounds = least_open(Matchup(attack, team), pairings, sim.one_of<TileSide>([1, 2, 4, 18]), 2)
+  bounds = region_bounds(Matchup(attack, team), pairings, sim.one_of<TileSide>([1, 2, 4, 18]), 2)
   for _ in 0..3 {
     (blocker, defender) = (Sim.below(blockers.size), Sim.below(defenders.size))
     position = Position { ..defenders[defender], blocker_x: blockers[blocker] }
@@ -52,7 +52,8 @@ test "on small tiles, one position's bound is near its score" {
   }
 
   (blocker, defender) = (Extent { low: 1700, high: 1700 }, Extent { low: 5000, high: 5000 })
-  bound = least_open(Matchup(attack, team), Pairings([blocker], [(defender, defender)]), 4, 1)[0][0]
+  bound =
+    region_bounds(Matchup(attack, team), Pairings([blocker], [(defender, defender)]), 4, 1)[0][0]
   position = Position { blocker_x: 1700, defender_x: 5000, defender_y: 5000 }
   expect 0.95 < bound / F32(Survey(attack, team, position).open_weight) <= 1
 }
@@ -72,7 +73,7 @@ test "on the largest tiles, no corner of a region leaves less open than its boun
 
   (blocker, defender) = (Extent { low: 1600, high: 1800 }, Extent { low: 4900, high: 5200 })
   pairings = Pairings([blocker], [(defender, defender)])
-  bound = least_open(Matchup(attack, team), pairings, each(32, 128), 3)[0][0]
+  bound = region_bounds(Matchup(attack, team), pairings, each(32, 128), 3)[0][0]
   position = Position {
     blocker_x: each(1600, 1800),
     defender_x: each(4900, 5200),

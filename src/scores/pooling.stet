@@ -23,8 +23,8 @@ pub fn scores(contest: Contest, lineup: Lineup, workers: Size) -> List<List<Int>
   pool_tables(contest.matchups, lineup, :scoring, workers)
 }
 
-// The same for the sieve's bounds.
-pub fn least_scores(contest: Contest, lineup: Lineup, workers: Size) -> List<List<Int>> {
+// Returns the sieve's lower bound for each blocker, and within that for each defender.
+pub fn position_bounds(contest: Contest, lineup: Lineup, workers: Size) -> List<List<Int>> {
   claim is_table_for(result, lineup)
   claim every blocker, row in result {
     every defender, bound in row { bound <= contest.open_weight(lineup.at(blocker, defender)) }
@@ -62,7 +62,7 @@ fn pool_tables(
   if matchups is [only] {
     return match method {
       :scoring => scoring.scores(only, lineup, workers)
-      :sieve => sieve.least_scores(only, lineup, workers)
+      :sieve => sieve.position_bounds(only, lineup, workers)
     }
   }
 
@@ -83,8 +83,8 @@ simd fn add_tables(take first: List<List<Int>>, second: [List<Int>]) -> List<Lis
   first
 }
 
-// For each of the defender's rectangles, returns a bound for each of the blocker's stretches.
-pub fn least_open(
+// For each of the defender's rectangles, returns a lower bound for each of the blocker's stretches.
+pub fn region_bounds(
   contest: Contest,
   pairings: Pairings,
   side: TileSide,
@@ -133,7 +133,7 @@ fn pool_bounds(
 
   if matchups is [only] {
     // A long sum of F32s is discounted for its rounding, so many shots get more workers.
-    return bounds.least_open(only, pairings, side, max(workers, only.shots.size / 100))
+    return bounds.region_bounds(only, pairings, side, max(workers, only.shots.size / 100))
   }
 
   (middle, share) = (matchups.size / 2, workers.ceil_div(2))

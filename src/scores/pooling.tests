@@ -16,7 +16,7 @@ test "a sheet's score adds up its attacks' maps, and neither bound is above it" 
   position = lineup.position(blocker, defender)
   plain = sheet.attacks.sum(attack => Survey(attack, team, position).open_weight)
   expect scores(contest, lineup, workers)[blocker][defender] == plain
-  expect least_scores(contest, lineup, workers)[blocker][defender] <= plain
-  least = least_open(contest, all.pairings([region.blockers], [region]), 4, workers)
+  expect position_bounds(contest, lineup, workers)[blocker][defender] <= plain
+  least = region_bounds(contest, all.pairings([region.blockers], [region]), 4, workers)
   expect not bounds.rules_out(least[0][0], plain)
 }

@@ -32,7 +32,7 @@ type Bin = i32 where 0 <= it < bin_count
 type Bins = [Bin; cell_count]
 
 // Returns a bound for each blocker, and within that for each defender.
-pub fn least_scores(matchup: Matchup, lineup: Lineup, workers: Size) -> List<List<Int>> {
+pub fn position_bounds(matchup: Matchup, lineup: Lineup, workers: Size) -> List<List<Int>> {
   claim result.size == lineup.blockers.size
     and every row in result { row.size == lineup.defenders.size }
   claim every blocker, row in result {

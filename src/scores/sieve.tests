@@ -17,7 +17,7 @@ fn bounds_and_scores(matchup: Matchup, step: Step) -> List<(Int, Int)> {
   all = Candidates { blocker_xs: stations, defender_xs: stations, defender_ys: stations }
   lineup = all.lineup([Region { blockers: spans[0], xs: spans[1], ys: spans[2] }])
   (least, exact) =
-    (least_scores(matchup, lineup, 2).flatten(), scoring.scores(matchup, lineup, 1).flatten())
+    (position_bounds(matchup, lineup, 2).flatten(), scoring.scores(matchup, lineup, 1).flatten())
   List.filled_by(exact.size, index => (least[index], exact[index]))
 }
 

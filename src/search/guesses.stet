@@ -30,7 +30,8 @@ pub fn guess(contest: Contest, candidates: Candidates, window: Region, workers: 
   })
 
   side = bounds.tile_side(contest.sheet.grid, window.xs.size() / zoom * candidates.defender_xs.step)
-  estimates = pooling.least_open(contest, candidates.pairings(blockers, defenders), side, workers)
+  estimates =
+    pooling.region_bounds(contest, candidates.pairings(blockers, defenders), side, workers)
   defender = estimates.find_min_by(least => lanes.least(least)) else panic("there's a sample")
   blocker = estimates[defender].find_min_by(least => least) else panic("there's a sample")
   best = Region { ..defenders[defender], blockers: blockers[blocker] }

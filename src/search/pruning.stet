@@ -240,7 +240,7 @@ fn Verdict.judge_vector(
   }
 
   pairings = candidates.pairings(stretches, lot)
-  table = pooling.least_open(contest, pairings, side, workers)
+  table = pooling.region_bounds(contest, pairings, side, workers)
   for index, region in lot {
     invariant every pick: Pick {
       every done in 0..index {
@@ -363,7 +363,7 @@ fn sift(
 
   singles = squares_of(lot, 1)
   (lineup, start) = (candidates.lineup(singles), hull(singles).blockers.start)
-  least = pooling.least_scores(contest, lineup, workers)
+  least = pooling.position_bounds(contest, lineup, workers)
   blockers =
     List.filled_by(singles.size, defender => blockers_within(least, defender, limit, start))
 
