@@ -20,10 +20,10 @@ import ./search/sets { NamedSet }
 import ./model/sheet { Sheet }
 import ./search/stations { Stations, Step }
 
-const usual_contact = Contact { x: 1.5, off_net: 0.8, height: 3.1 }
+const default_contact = Contact { x: 1.5, off_net: 0.8, height: 3.1 }
 
 // A hard hit, a roll shot, a deep looping shot, a cut and a poke.
-const usual_shots: List<Shot> = [
+const default_shots: List<Shot> = [
   Shot { speed: 20, weight: 5 },
   Shot { speed: 11, weight: 2 },
   Shot { speed: 8, weight: 1 },
@@ -86,12 +86,12 @@ Options is cli.Cli {
 
 fn Options.attack(self) -> Attack {
   contact = Contact {
-    x: @contact_x else usual_contact.x,
-    off_net: @off_net else usual_contact.off_net,
-    height: @height else usual_contact.height,
+    x: @contact_x else default_contact.x,
+    off_net: @off_net else default_contact.off_net,
+    height: @height else default_contact.height,
   }
 
-  shots = if @shots.is_empty() { usual_shots } else { @shots }
+  shots = if @shots.is_empty() { default_shots } else { @shots }
   Attack(contact, shots, @net, Grid { cell_size: @cell })
 }
 

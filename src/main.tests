@@ -242,9 +242,9 @@ test "the help shows the sheet, and the contact that's used without one" with sc
   with_tool(() => {
     help = run_command("--help").stdout
     expect help.contains("--sheet FILE")
-    expect help.contains("the ball is hit ({usual_contact.x} by default)")
-    expect help.contains("the net it's hit ({usual_contact.off_net} by default)")
-    expect help.contains("high it's hit ({usual_contact.height} by default)")
+    expect help.contains("the ball is hit ({default_contact.x} by default)")
+    expect help.contains("the net it's hit ({default_contact.off_net} by default)")
+    expect help.contains("high it's hit ({default_contact.height} by default)")
   })
 }
 

@@ -28,7 +28,7 @@ pub fn likely_shots() -> List<Shot> {
   })
 }
 
-pub const usual_team = Team {
+pub const default_team = Team {
   reach: 1,
   reaction: 0.25,
   speed: 4,

@@ -4,7 +4,7 @@ import ../model/attack { Attack, Shot }
 import ../chart/chart { Chart }
 import ../model/court { CellSize, Coordinate, Grid }
 import ./report
-import ../samples { any_position, likely_attack, likely_team, usual_team }
+import ../samples { any_position, likely_attack, likely_team, default_team }
 import ../model/survey { Survey }
 
 test "every open cell is drawn open, unless the defender stands on it" (_run: u8) {
@@ -72,8 +72,8 @@ fn shown(shade: Shade, palette: ColorSupport) -> Style {
   sheet = Sheet([likely_attack(Grid { cell_size: 8 })])
   position = Position { blocker_x: 0, defender_x: 8000, defender_y: 8000 }
   shades = List.filled(rows, List.filled(columns, shade))
-  style = shown_style(draw(sheet, usual_team, position, shades, palette).lines()[2], shade.symbol)
-  key = report.totals(sheet, Chart(sheet, usual_team, position), palette).lines()
+  style = shown_style(draw(sheet, default_team, position, shades, palette).lines()[2], shade.symbol)
+  key = report.totals(sheet, Chart(sheet, default_team, position), palette).lines()
   expect shown_style(key[if shade is :wide_open { 5 } else { Int(shade) }], shade.symbol) == style
   style
 }

@@ -3,7 +3,7 @@ import ../model/arcs { Contact }
 import ../model/attack { Attack, Shot }
 import ../model/court { Grid }
 import ../model/defense { RunSpeed, Sand }
-import ../samples { likely_attack, likely_sheet, likely_team, usual_team }
+import ../samples { likely_attack, likely_sheet, likely_team, default_team }
 import ./stations { Stations, Step }
 import ../model/survey { Survey }
 
@@ -55,7 +55,7 @@ test "among equal positions, the blocker is nearest the shots' mean X" {
   // The means are 250.5 and 251.2 mm. The first rounds down to a tie, which the left one wins.
   (weight, blocker_x) = each((500, 0), (503, 500))
   sheet = Sheet([falling_short(0, 500), falling_short(0.501, weight)])
-  expect recommend(sheet, usual_team, spaced(500), 3).position.blocker_x == blocker_x
+  expect recommend(sheet, default_team, spaced(500), 3).position.blocker_x == blocker_x
 }
 
 fn falling_short(x: arcs.ContactX, weight: attack.Weight) -> Attack {
@@ -70,10 +70,10 @@ test "a faster team never leaves more weight open, wherever it's sent" (_run: u8
     <= recommend(Sheet([attack]), slower, spaced(500), 3).chart.open_weight
 }
 
-test "if no ball clears the net, the players stand in the usual places" {
+test "if no ball clears the net, the players stand where ties send them" {
   shots = [Shot { speed: 1, weight: 1 }]
   attack = Attack(Contact { x: 1.4, off_net: 1, height: 2 }, shots, 2.43, Grid { cell_size: 1 })
-  recommended = recommend(Sheet([attack]), usual_team, spaced(500), 3)
+  recommended = recommend(Sheet([attack]), default_team, spaced(500), 3)
   expect recommended.position == Position { blocker_x: 1500, defender_x: 4000, defender_y: 4000 }
   expect recommended.chart.counts[Int(Sand.unreachable)] == 64
 }
@@ -83,7 +83,7 @@ test "the defender follows the shot that's hit most" {
   shots = [Shot { speed: 20, weight: 10 }, Shot { speed: 4.5, weight: poke_weight }]
   attack =
     Attack(Contact { x: 4, off_net: 1.2, height: 3.3 }, shots, 2.43, Grid { cell_size: 0.25 })
-  expect (recommend(Sheet([attack]), usual_team, spaced(500), 3).position.defender_y < 3000)
+  expect (recommend(Sheet([attack]), default_team, spaced(500), 3).position.defender_y < 3000)
     == is_short
 }
 

@@ -36,7 +36,7 @@ pub spec fn Comparison.is_of(
   team: Team,
   usual: Candidates,
   call: Call?,
-  common: Position,
+  shared: Position,
 ) -> Bool {
   candidates = calls.narrow(usual, call, set.sheet)
   is_shared_better = every other: Position {
@@ -47,13 +47,13 @@ pub spec fn Comparison.is_of(
 
   @name == set.name
     and @weight == set.sheet.weight()
-    and @open_at_shared == Series { sheet: set.sheet, team, position: common }.open_weight()
+    and @open_at_shared == Series { sheet: set.sheet, team, position: shared }.open_weight()
     and @open_at_best == Series { sheet: set.sheet, team, position: @best }.open_weight()
     and @is_against_call
       == (call is some(called)
         and not called.leaves(@best.blocker_x, usual.blocker_xs, set.sheet.mean_x()))
     and if is_shared_better {
-      @best == common
+      @best == shared
     } else {
       candidates.has(@best) and search.is_best(@best, set.sheet, team, candidates)
     }
@@ -64,16 +64,16 @@ pub fn compare_all(
   team: Team,
   usual: Candidates,
   call: Call?,
-  common: Position,
+  shared: Position,
   workers: Size,
 ) -> List<Comparison> {
   claim result.size == sets.size
-  claim every index, row in result { row.is_of(sets[index], team, usual, call, common) }
+  claim every index, row in result { row.is_of(sets[index], team, usual, call, shared) }
 
   // A set's own best never leaves it more open than the shared position does.
   claim every row in result { row.open_at_best <= row.open_at_shared }
 
-  parallel.map(sets, set => compare(set, team, usual, call, common, workers.ceil_div(sets.size)))
+  parallel.map(sets, set => compare(set, team, usual, call, shared, workers.ceil_div(sets.size)))
 }
 
 fn compare(
@@ -81,19 +81,19 @@ fn compare(
   team: Team,
   usual: Candidates,
   call: Call?,
-  common: Position,
+  shared: Position,
   workers: Size,
 ) -> Comparison {
-  claim result.is_of(set, team, usual, call, common)
+  claim result.is_of(set, team, usual, call, shared)
   claim result.open_at_best <= result.open_at_shared
 
   candidates = calls.narrow(usual, call, set.sheet)
   Recommendation { position, chart } = search.recommend(set.sheet, team, candidates, workers)
-  open_at_shared = Chart(set.sheet, team, common).open_weight
+  open_at_shared = Chart(set.sheet, team, shared).open_weight
 
   // The shared blocker follows the call from the whole sheet's X, so may be where this set's can't.
   (best, open_at_best) = if open_at_shared < chart.open_weight {
-    (common, open_at_shared)
+    (shared, open_at_shared)
   } else {
     (position, chart.open_weight)
   }
