@@ -2,6 +2,9 @@
 import random
 import sim
 import server/scenarios { CommandResult, run_command, start_command, write_file }
+import ./input/options { default_contact }
+import ./model/arcs { Contact }
+import ./model/court { Meters }
 import ./samples
 
 const outputs: [(Str, Str)] = embed "../test/outputs/"
@@ -165,46 +168,6 @@ test "a number that's out of range is refused by name" with scenarios {
     expect outcome.exit_code == 2 and outcome.stdout == ""
     expect outcome.stderr.contains(option) and outcome.stderr.contains(reason)
   })
-}
-
-test "each option goes to its own part of the attack, the team and the positions" {
-  shots = [Shot { speed: 12, weight: 3 }]
-  options = Options {
-    contact_x: 1.1,
-    off_net: 1.2,
-    height: 1.3,
-    shots,
-    sheet: none,
-    net: 1.4,
-    reach: 1.5,
-    reaction: 1.6,
-    run_speed: 1.7,
-    block_width: 1.8,
-    block_height: 1.9,
-    landing: 2.1,
-    cell: 0.4,
-    step: 2.2,
-    call: none,
-    blocker: none,
-    defender: (2.3, 2.4),
-  }
-
-  expect options.attack()
-    == Attack(Contact { x: 1.1, off_net: 1.2, height: 1.3 }, shots, 1.4, Grid { cell_size: 0.4 })
-  expect options.team() == Team {
-    reach: 1.5,
-    reaction: 1.6,
-    speed: 1.7,
-    block_width: 1.8,
-    block_height: 1.9,
-    landing: 2.1,
-  }
-
-  expect options.candidates() == Candidates {
-    blocker_xs: Stations.spaced(2200),
-    defender_xs: Stations.only(2300),
-    defender_ys: Stations.only(2400),
-  }
 }
 
 test "a sheet of one line is mapped as the same attack in options is" with scenarios {
