@@ -4,7 +4,7 @@ import sim
 import server/scenarios { CommandResult, run_command, start_command, write_file }
 import ./input/options { default_contact }
 import ./model/arcs { Contact }
-import ./model/court { Meters }
+import ./model/court { Grid, Meters }
 import ./samples
 
 const outputs: [(Str, Str)] = embed "../test/outputs/"

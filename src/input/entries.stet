@@ -1,17 +1,16 @@
 // Reads a scouting sheet, whose lines are `NAME X OFF-NET HEIGHT SHOT...`.
+import io
+import ./endings
 import ../model/arcs { Contact, ContactX, Height, OffNet }
 import ../model/attack { Attack, Shot, max_shots }
 import ../model/court { Grid, Meters }
 import ../model/sheet { max_attacks }
 
-const name_bytes = ascii_set_where(c => c is 'a'..='z' | 'A'..='Z' | '0'..='9' | '-')
 const separators = ascii_set(" \t")
 const byte_order_mark = "\u{feff}"
 
-pub type Name = Text where 1 <= it.size <= 20 and it.bytes.all(byte => name_bytes.has(byte))
-
 // One attack line, and the set that it belongs to.
-pub data Entry { name: Name, attack: Attack, line_number: Int }
+pub data Entry { name: sheet.Name, attack: Attack, line_number: Int }
 
 // A low ball can be real, but a slip in the columns gives one too, and its set then looks defended.
 pub fn Entry.warning(self) -> LogLine? {
@@ -42,8 +41,15 @@ pub Refusal is Shown {
   }
 }
 
+// Reads standard input if there's no path.
+pub fn read_all(path: Path?, net: Height, grid: Grid) -> List<Entry> {
+  var input = io.reader_or_stdin(path), reader = Reader(net, grid)
+  endings.each_line(() => input.next(), line => reader.add(line))
+  reader.finish()
+}
+
 // Takes a line at a time, so that a sheet is refused as soon as it's over a limit.
-pub type Reader {
+type Reader {
   net: Height,
   grid: Grid,
   entries: List<Entry> = [],
@@ -54,10 +60,10 @@ pub type Reader {
   claim @entries.all(entry => entry.attack.grid == @grid and entry.attack.shots.size > 0)
   claim @shot_count == @entries.sum(entry => entry.attack.shots.size) <= max_shots
 
-pub fn Reader.new(net: Height, grid: Grid) -> Reader { Reader { net, grid } }
+fn Reader.new(net: Height, grid: Grid) -> Reader { Reader { net, grid } }
 
 // The line comes without its ending.
-pub fn Reader.add(edit self, line: [u8]) {
+fn Reader.add(edit self, line: [u8]) {
   @line_count += 1
   unmarked = if @line_count == 1 { line.strip_prefix(byte_order_mark) else line } else { line }
   @add_entry(unmarked.cut('#').0) catch problem { fail Refusal.at_line(@line_count, problem) }
@@ -69,7 +75,7 @@ fn Reader.add_entry(edit self, uncommented: [u8]) {
   if fields.is_empty() { return }
   if fields.size < 5 { fail Problem.too_few_fields }
 
-  name = Name.of(fields[0]) else fail Problem.bad_name
+  name = sheet.Name.of(fields[0]) else fail Problem.bad_name
   contact = Contact {
     x: length(fields[1], meters => ContactX.of(meters)) else fail Problem.bad_x,
     off_net: length(fields[2], meters => OffNet.of(meters)) else fail Problem.bad_off_net,
@@ -86,7 +92,7 @@ fn Reader.add_entry(edit self, uncommented: [u8]) {
 
 fn length<T>(field: Str, in_range: fn(Meters) -> T?) -> T? { in_range(try Meters.read(field)) }
 
-pub fn Reader.finish(take self) -> List<Entry> {
+fn Reader.finish(take self) -> List<Entry> {
   if @entries.is_empty() { fail Refusal.empty }
   take @entries
 }

@@ -1,12 +1,15 @@
-// Reads the command line into an attack, a team and the usual positions.
+// Reads the command line, and any sheet that it names, into a Question.
 import cli
 import ../model/arcs { Contact, ContactX, Height, OffNet }
 import ../model/attack { Attack, Shot, max_shots }
 import ../model/court { CellSize, Coordinate, Grid, Meters, OnCourt }
 import ../model/defense { BlockWidth, DelaySeconds, Reach, RunSpeed, Team }
+import ../model/sheet { Name, Sheet }
+import ../search/advice { Question }
 import ../search/calls { Call }
 import ../search/candidates { Candidates }
 import ../search/stations { Stations, Step }
+import ./entries
 
 pub const default_contact = Contact { x: 1.5, off_net: 0.8, height: 3.1 }
 
@@ -72,9 +75,28 @@ pub Options is cli.Cli {
   defender as "--defender X Y"
 }
 
-pub fn Options.grid(self) -> Grid { Grid { cell_size: @cell } }
+// Also returns the sheet's warnings. They're printed last, but collecting them now frees the
+// entries before the search, and those hold a second copy of every shot.
+pub fn Options.read_question(self) -> (Question, List<LogLine>) {
+  file = @sheet else return (@question([@attack()], none), [])
+  lines = entries.read_all(file.path(), @net, @grid())
+  question = @question(lines.map(line => line.attack), lines.map(line => line.name))
+  (question, lines.filter_map(line => line.warning()))
+}
 
-pub fn Options.attack(self) -> Attack {
+fn Options.question(self, take attacks: List<Attack>, take set_names: List<Name>?) -> Question {
+  Question {
+    sheet: Sheet(attacks),
+    set_names,
+    team: @team(),
+    usual: @usual_positions(),
+    call: @call,
+  }
+}
+
+fn Options.grid(self) -> Grid { Grid { cell_size: @cell } }
+
+fn Options.attack(self) -> Attack {
   contact = Contact {
     x: @contact_x else default_contact.x,
     off_net: @off_net else default_contact.off_net,
@@ -85,7 +107,7 @@ pub fn Options.attack(self) -> Attack {
   Attack(contact, shots, @net, @grid())
 }
 
-pub fn Options.team(self) -> Team {
+fn Options.team(self) -> Team {
   Team {
     reach: @reach,
     reaction: @reaction,
@@ -96,7 +118,7 @@ pub fn Options.team(self) -> Team {
   }
 }
 
-pub fn Options.usual_positions(self) -> Candidates {
+fn Options.usual_positions(self) -> Candidates {
   Candidates {
     blocker_xs: @stations(@blocker),
     defender_xs: @stations(@defender.map(place => place.0)),

@@ -5,6 +5,11 @@ import ./court { Grid, Meters }
 
 pub const max_attacks = 200
 
+const name_bytes = ascii_set_where(c => c is 'a'..='z' | 'A'..='Z' | '0'..='9' | '-')
+
+// What a sheet calls one of its sets.
+pub type Name = Text where 1 <= it.size <= 20 and it.bytes.all(byte => name_bytes.has(byte))
+
 // Weights compare across all of its attacks.
 pub data Sheet { attacks: List<Attack>, grid: Grid }
   where 1 <= attacks.size <= max_attacks

@@ -1,14 +1,51 @@
-// Puts a position and its map into words.
+// Lays out the advice: the picture, the position, the counts and any rows for the sets.
 import colors { ColorSupport }
 import extra/tui
 import ../chart/chart { Chart }
 import ../model/court { Grid, Meters }
 import ../model/defense { Position, Sand }
 import ./picture
+import ../search/advice { Advice, Question }
 import ../search/sets { Comparison }
 import ../model/sheet { Sheet }
 
-pub fn positions(position: Position, tried: Int) -> Text {
+pub fn of(advice: Advice, palette: ColorSupport) -> Text {
+  // Each section is given the advice's own values, so the claims of `Advice` hold for what's
+  // printed.
+  claim before picture.draw(drawn_sheet, drawn_team, drawn, shades, _) {
+    drawn_sheet == advice.question.sheet
+      and drawn_team == advice.question.team
+      and drawn == advice.position
+      and shades == advice.chart.shades
+  }
+
+  claim before positions(named, _) {
+    named == advice.position and picture.draw(position: named) called
+  }
+
+  claim before totals(counted_sheet, counted, _) {
+    counted_sheet == advice.question.sheet and counted == advice.chart and positions returned _
+  }
+
+  claim before comparisons(compared_sheet, compared) {
+    compared_sheet == advice.question.sheet
+      and advice.rows is some(rows)
+      and compared == rows
+      and positions returned _
+  }
+
+  Question { sheet, team, .. } = advice.question
+  var sections: List<Text> = [
+    picture.draw(sheet, team, advice.position, advice.chart.shades, palette),
+    positions(advice.position, advice.question.candidates().count()),
+    totals(sheet, advice.chart, palette),
+  ]
+
+  if advice.rows is some(rows) { sections.push(comparisons(sheet, rows)) }
+  sections.join("\n")
+}
+
+fn positions(position: Position, tried: Int) -> Text {
   heading = if tried == 1 {
     "The only position tried"
   } else {
@@ -42,7 +79,7 @@ pub fn totals(sheet: Sheet, chart: Chart, palette: ColorSupport) -> Text {
   text
 }
 
-pub fn comparisons(sheet: Sheet, rows: [Comparison]) -> Text {
+fn comparisons(sheet: Sheet, rows: [Comparison]) -> Text {
   (grid, total_weight) = (sheet.grid, sheet.total_weight())
   name_width = rows.map(row => row.name.size).max() else panic("there's a set")
   var text = "Each set, at this position and at its own best:\n"

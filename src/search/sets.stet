@@ -1,27 +1,28 @@
-import parallel
-
 // Compares the position that's shared by a whole sheet with the best one for each of its sets.
+import parallel
 import ./calls { Call }
 import ./candidates { Candidates }
 import ../chart/chart { Chart }
 import ../model/defense { Position, Team }
-import ../input/entries { Entry, Name }
 import ./search { Recommendation }
 import ../specs/series { Series }
-import ../model/sheet { Sheet }
+import ../model/sheet { Name, Sheet }
 
 // The lines that share a name, as a sheet of their own.
-pub data NamedSet { name: Name, sheet: Sheet }
+pub data NamedSet { name: sheet.Name, sheet: Sheet }
 
-// In order of first appearance.
-pub fn of(entries: [Entry]) -> List<NamedSet> {
-  entries
-    .group_by(entry => entry.name)
-    .map((name, lines) => NamedSet { name, sheet: Sheet(lines.map(line => line.attack)) })
+// Takes a name for each of the sheet's attacks. The sets are in order of first appearance.
+pub fn of(sheet: Sheet, names: [Name]) -> List<NamedSet> {
+  require names.size == sheet.attacks.size
+
+  List
+    .filled_by(names.size, line => line)
+    .group_by(line => names[line])
+    .map((name, lines) => NamedSet { name, sheet: Sheet(lines.map(line => sheet.attacks[line])) })
 }
 
 pub data Comparison {
-  name: Name,
+  name: sheet.Name,
   weight: Int,          // Of the set's shots.
   open_at_shared: Int,  // Its open weight at the shared position.
   open_at_best: Int,

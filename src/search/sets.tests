@@ -5,13 +5,13 @@ import ../samples { any_position, likely_attack, likely_sheet, likely_team, defa
 import ./stations { Stations }
 
 test "lines that share a name are one set, wherever they are, and case matters" {
-  names: List<Name> = ["wide", "Back", "wide", "back"]
+  names: List<sheet.Name> = ["wide", "Back", "wide", "back"]
   grid = Grid { cell_size: 1 }
-  lines = names.map(name => Entry { name, attack: likely_attack(grid), line_number: 1 })
-  expect of(lines) == [
-    NamedSet { name: "wide", sheet: Sheet([lines[0].attack, lines[2].attack]) },
-    NamedSet { name: "Back", sheet: Sheet([lines[1].attack]) },
-    NamedSet { name: "back", sheet: Sheet([lines[3].attack]) },
+  attacks = names.map(_ => likely_attack(grid))
+  expect of(Sheet(attacks), names) == [
+    NamedSet { name: "wide", sheet: Sheet([attacks[0], attacks[2]]) },
+    NamedSet { name: "Back", sheet: Sheet([attacks[1]]) },
+    NamedSet { name: "back", sheet: Sheet([attacks[3]]) },
   ]
 }
 
