@@ -201,6 +201,17 @@ test "a sheet that can't be used is refused with the reason" with scenarios {
   })
 }
 
+test "a bad shot is refused in the same words on a sheet as in an option" with scenarios {
+  rule =
+    "must be SPEED or SPEED:WEIGHT, with a speed above 0 and up to 100 m/s, and a whole weight "
+      + "from 1 to 1000000"
+  with_tool(() => {
+    expect run_command("--shot 0").stderr.contains(rule)
+    expect run_command("--sheet -", input: "pin 1.5 0.8 3.1 0")
+      == CommandResult { exit_code: 2, stderr: "open-sand: --sheet: line 1: a shot {rule}\n" }
+  })
+}
+
 test "the help shows the sheet, and the contact that's used without one" with scenarios {
   with_tool(() => {
     help = run_command("--help").stdout

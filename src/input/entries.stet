@@ -1,5 +1,6 @@
 // Reads a scouting sheet, whose lines are `NAME X OFF-NET HEIGHT SHOT...`.
 import io
+import system
 import ./endings
 import ../model/arcs { Contact, ContactX, Height, OffNet }
 import ../model/attack { Attack, Shot, max_shots }
@@ -25,7 +26,7 @@ pub table Problem | message: LogLine {
   bad_x           | "X must be from -3 to 11 m, with at most 3 decimal places"
   bad_off_net     | "OFF-NET must be from 0 to 11 m, with at most 3 decimal places"
   bad_height      | "HEIGHT must be from 0 to 5 m, with at most 3 decimal places"
-  bad_shot        | "a shot must be SPEED or SPEED:WEIGHT, with a speed above 0 and up to 100 m/s, and a whole weight from 1 to 1000000"
+  bad_shot        | "a shot {system.unquoted_line(Shot.misfit)}"
   too_many_lines  | "a sheet can have at most 200 attack lines"
   too_many_shots  | "a sheet can have at most a million shots"
 }
