@@ -80,21 +80,6 @@ spec fn is_strip(strip: [RowCells], model: Series, area: Area) -> Bool {
     and every index, cells in strip { cells.show(model, area.top + index, area.left) }
 }
 
-proof fn lane_has_its_cell(cells: RowCells, model: Series, row: Int, left: Int, k: Lane16) {
-  spec x = model.sheet.grid.place(column_of(model.sheet.grid, left, k))
-  spec y = model.sheet.grid.place(row)
-
-  require cells.show(model, row, left)
-
-  claim cells.sand[k] == Int(model.sand(x, y)) and cells.weights[k] == model.weight(x, y)
-  claim 0 <= cells.weights[k] <= max_total_weight
-  claim (cells.weights[k] > 0) == (model.sand(x, y) is :open)
-
-  unfold cells.show_first(model, model.sheet.attacks.size, row, left)
-  all_attacks_make_the_cell(model, x, y)
-  series.weight_is_in_open_cells(model, x, y)
-}
-
 spec fn lane_total(model: Series, measure: Measure, area: Area, k: Int) -> Int {
   opaque
 

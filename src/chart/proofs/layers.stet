@@ -1,4 +1,4 @@
-part of chart
+part of strips
 
 // Why laying each attack's cells over those before it gives the sheet's.
 
@@ -28,7 +28,7 @@ spec fn RowCells.show_first(self, model: Series, count: Int, row: Int, left: Int
   }
 }
 
-spec fn RowCells.show(self, model: Series, row: Int, left: Int) -> Bool {
+pub spec fn RowCells.show(self, model: Series, row: Int, left: Int) -> Bool {
   @show_first(model, model.sheet.attacks.size, row, left)
 }
 
@@ -90,4 +90,19 @@ proof fn lanes_take_a_layer(cells: RowCells, other: RowCells, layer: Layer) {
       grid.place(layer.row),
     )
   }
+}
+
+pub proof fn lane_has_its_cell(cells: RowCells, model: Series, row: Int, left: Int, k: Lane16) {
+  spec x = model.sheet.grid.place(column_of(model.sheet.grid, left, k))
+  spec y = model.sheet.grid.place(row)
+
+  require cells.show(model, row, left)
+
+  claim cells.sand[k] == Int(model.sand(x, y)) and cells.weights[k] == model.weight(x, y)
+  claim 0 <= cells.weights[k] <= max_total_weight
+  claim (cells.weights[k] > 0) == (model.sand(x, y) is :open)
+
+  unfold cells.show_first(model, model.sheet.attacks.size, row, left)
+  all_attacks_make_the_cell(model, x, y)
+  series.weight_is_in_open_cells(model, x, y)
 }

@@ -1,4 +1,6 @@
-part of chart
+part of strips
+
+// Why a cell that isn't in doubt is judged by its cutoffs as the plain code would judge it.
 
 // One lane of a CellCutoffs.
 spec data CellLimits { short: F32, played: F32, passing: F32, clearing: F32 }
@@ -454,7 +456,9 @@ spec fn start_at(xs: Centers, grid: Grid, left: Int) -> Bool {
 }
 
 // The column that a lane has.
-spec fn column_of(grid: Grid, left: Int, k: Int) -> Int { min(left + k, grid.cells_per_side() - 1) }
+pub spec fn column_of(grid: Grid, left: Int, k: Int) -> Int {
+  min(left + k, grid.cells_per_side() - 1)
+}
 
 spec fn RowCells.are_at(self, model: Play, row: Int, left: Int) -> Bool {
   opaque
