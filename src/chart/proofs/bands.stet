@@ -1,4 +1,4 @@
-part of chart
+part of bands
 
 // Why strips and bands add up to the whole court, and why a character has its worst cell.
 
@@ -15,24 +15,24 @@ spec fn kind(place: Int) -> Measure {
   })
 }
 
-spec fn Totals.are_of(self, model: Series, area: Area) -> Bool {
+pub spec fn Totals.are_of(self, model: Series, area: Area) -> Bool {
   opaque
 
   (every sand in 0..4 { @counts[sand] == model.total(kind(sand), area) })
     and @open_weight == model.total(:open_weight, area)
 }
 
-spec fn rows_between(model: Series, top: Int, bottom: Int) -> Area {
+pub spec fn rows_between(model: Series, top: Int, bottom: Int) -> Area {
   Area { ..model.court(), top, bottom }
 }
 
-spec fn band_area(model: Series, row: Int) -> Area {
+pub spec fn band_area(model: Series, row: Int) -> Area {
   require 0 <= row < picture.rows
 
   rows_between(model, rows_above(model.sheet.grid, row), rows_above(model.sheet.grid, row + 1))
 }
 
-proof fn bands_follow_on(grid: Grid, row: Size) {
+pub proof fn bands_follow_on(grid: Grid, row: Size) {
   spec under = picture.cells_under_row(grid, row)
 
   require row < picture.rows
@@ -42,7 +42,7 @@ proof fn bands_follow_on(grid: Grid, row: Size) {
   claim if row == picture.rows - 1 { under.1 == grid.cells_per_side() }
 }
 
-proof fn no_rows_total_nothing(model: Series) {
+pub proof fn no_rows_total_nothing(model: Series) {
   spec area = rows_between(model, 0, 0)
   claim Totals {}.are_of(model, area)
 
@@ -174,72 +174,4 @@ proof fn worst_takes_a_cell(model: Series, top: Int, bottom: Int, column: Int, l
   require top <= bottom, is_worst_in_column(level, model, top, bottom, column)
 
   claim is_worst_in_column(worse, model, top, bottom + 1, column)
-}
-
-proof fn worst_is_no_better(model: Series, area: Area, level: Int, row: Int, column: Int) {
-  require model.has_worst(area, level),
-    area.top <= row < area.bottom,
-    area.left <= column < area.right
-
-  claim model.level(row, column) <= level
-}
-
-proof fn point_is_under_its_character(grid: Grid, x: Size, y: Size) {
-  spec area = picture.area_under(grid, y / picture.row_mm, x / picture.column_mm)
-
-  require x < court.side_mm, y < court.side_mm
-
-  claim area.top <= y / grid.cell_size.units < area.bottom
-  claim area.left <= x / grid.cell_size.units < area.right
-}
-
-proof fn faster_opens_no_character(
-  model: Series,
-  faster: Team,
-  area: Area,
-  before: Int,
-  after: Int,
-) {
-  spec quicker = Series { ..model, team: faster }
-
-  require defense.is_no_slower(faster, model.team),
-    model.has_worst(area, before),
-    quicker.has_worst(area, after)
-
-  claim if after >= Int(Shade.open) { before >= Int(Shade.open) }
-
-  prove every row in area.top..area.bottom {
-    every column in area.left..area.right {
-      if quicker.level(row, column) >= 3 { before >= 3 }
-    }
-  } by {
-    series.faster_opens_no_cell(
-      model,
-      faster,
-      model.sheet.grid.place(column),
-      model.sheet.grid.place(row),
-    )
-  }
-}
-
-proof fn faster_totals_less(model: Series, faster: Team, measure: Measure) {
-  spec quicker = Series { ..model, team: faster }
-  spec area = model.court()
-
-  require defense.is_no_slower(faster, model.team), measure is :open_weight | :cells_of(:open)
-
-  claim quicker.total(measure, area) <= model.total(measure, area)
-
-  prove every row in area.top..area.bottom {
-    every column in area.left..area.right {
-      quicker.amount(measure, row, column) <= model.amount(measure, row, column)
-    }
-  } by {
-    series.faster_opens_no_cell(
-      model,
-      faster,
-      model.sheet.grid.place(column),
-      model.sheet.grid.place(row),
-    )
-  }
 }
