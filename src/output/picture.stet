@@ -18,12 +18,20 @@ const bright_black = tui.Color.numbered(8)
 const bright_white = tui.Color.numbered(15)
 
 // From best to worst for the defense. Each has its own character, so it reads without color too.
-pub table Shade | symbol: Str | color: u8 | background: u8 {
-  unreachable   | " "         | 250       | 238
-  blocked       | "#"         | 67        | 24
-  covered       | "."         | 151       | 29
-  open          | "o"         | 179       | 223
-  wide_open     | "@"         | 166       | 208
+// The nearest of 16 colors would make `o` look worse than `@`, so those are chosen by hand.
+pub table Shade | symbol: Str | in_256_colors: Style | in_16_colors: Style {
+  unreachable   | " "         | numbered(250, 238)   | colored(:white, bright_black)
+  blocked       | "#"         | numbered(67, 24)     | colored(bright_white, :blue)
+  covered       | "."         | numbered(151, 29)    | colored(:black, :green)
+  open          | "o"         | numbered(179, 223)   | colored(:black, :yellow)
+  wide_open     | "@"         | numbered(166, 208)   | colored(bright_white, :red)
+}
+
+fn colored(color: tui.Color, background: tui.Color) -> Style { Style { color, background } }
+fn numbered(color: u8, background: u8) -> Style { colored(:numbered(color), :numbered(background)) }
+
+pub fn Shade.mark(self, palette: ColorSupport) -> Run {
+  Run { text: @symbol, style: if palette is :ansi16 { @in_16_colors } else { @in_256_colors } }
 }
 
 pub table shade_of(sand: Sand) -> Shade {
@@ -31,26 +39,6 @@ pub table shade_of(sand: Sand) -> Shade {
   :blocked     => :blocked
   :covered     => :covered
   :open        => :open
-}
-
-// The nearest of 16 colors would make `o` look worse than `@`, so these are chosen by hand.
-table style_in_16_colors(shade: Shade) -> Style {
-  :unreachable => Style { color: :white, background: bright_black }
-  :blocked     => Style { color: bright_white, background: :blue }
-  :covered     => Style { color: :black, background: :green }
-  :open        => Style { color: :black, background: :yellow }
-  :wide_open   => Style { color: bright_white, background: :red }
-}
-
-pub fn Shade.mark(self, palette: ColorSupport) -> Run {
-  if palette is :ansi16 {
-    return Run { text: @symbol, style: style_in_16_colors(self) }
-  }
-
-  Run {
-    text: @symbol,
-    style: Style { color: :numbered(@color), background: :numbered(@background) },
-  }
 }
 
 pub fn draw(
