@@ -1,4 +1,4 @@
-// Attacks and teams for tests. Generated values of the types mostly hit the net or cover
+// Attacks, teams and positions for tests. Generated values of the types mostly hit the net or cover
 // everything, so these stay near real volleyball, where all four kinds of sand turn up.
 import sim
 import ./model/arcs { Contact }
@@ -6,6 +6,8 @@ import ./model/attack { Attack, Shot }
 import ./model/court { Coordinate, Extent, Grid, Meters, MetersPerSecond, Seconds }
 import ./model/defense { Position, Team }
 import ./model/sheet { Sheet }
+import ./search/candidates { Candidates, Region }
+import ./search/stations { Span, Stations, Step }
 
 pub fn likely_sheet(grid: Grid) -> Sheet {
   Sheet(List.filled_by(2 + Sim.below(3), _ => likely_attack(grid)))
@@ -54,6 +56,24 @@ pub fn any_position() -> Position {
     defender_x: any_coordinate(),
     defender_y: any_coordinate(),
   }
+}
+
+pub fn evenly_spaced(step: Step) -> Candidates {
+  places = Stations.spaced(step)
+  Candidates { blocker_xs: places, defender_xs: places, defender_ys: places }
+}
+
+// Neighboring positions anywhere among these. `size` is asked once for each of the three spans.
+pub fn any_neighbors(all: Candidates, size: fn() -> Size) -> Region {
+  Region {
+    blockers: any_span(all.blocker_xs, size()),
+    xs: any_span(all.defender_xs, size()),
+    ys: any_span(all.defender_ys, size()),
+  }
+}
+
+fn any_span(places: Stations, size: Size) -> Span {
+  places.around(sim.one_of(places.all().samples(100)), size)
 }
 
 pub fn extent_around(place: Coordinate) -> Extent {

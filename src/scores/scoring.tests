@@ -1,10 +1,10 @@
 import sim
 import ../model/arcs { Contact, Height }
 import ../model/attack { Attack, Shot }
-import ../search/candidates { Candidates, Region }
+import ../search/candidates { Candidates }
 import ../model/court { Coordinate, Grid }
 import ../model/defense { Position, Team }
-import ../samples { any_position, likely_attack, likely_team }
+import ../samples { any_neighbors, any_position, evenly_spaced, likely_attack, likely_team }
 import ../search/stations { Stations, Step }
 import ../model/survey { Survey }
 
@@ -73,10 +73,8 @@ test "a ball that's both blocked and chased is stopped once" {
 
 test "neighbors' scores match the map's, on many tiles" (_run: u8) {
   (attack, team) = (likely_attack(Grid { cell_size: 0.16 }), likely_team())
-  stations = Stations.spaced(sim.one_of<Step>([10, 70, 400]))
-  spans = List.filled_by(3, _ => stations.around(sim.one_of(stations.all().samples(100)), 6))
-  all = Candidates { blocker_xs: stations, defender_xs: stations, defender_ys: stations }
-  lineup = all.lineup([Region { blockers: spans[0], xs: spans[1], ys: spans[2] }])
+  all = evenly_spaced(sim.one_of<Step>([10, 70, 400]))
+  lineup = all.lineup([any_neighbors(all, () => 6)])
   (blocker, defender) = (Sim.below(6), Sim.below(36))
   expect scores(Matchup(attack, team), lineup, 3)[blocker][defender]
     == Survey(attack, team, lineup.position(blocker, defender)).open_weight

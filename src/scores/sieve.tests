@@ -1,21 +1,15 @@
 import sim
 import ../model/arcs { Contact, Height }
 import ../model/attack { Attack, Shot }
-import ../search/candidates { Candidates, Region }
 import ../model/court { Grid }
-import ../samples { likely_attack, likely_team }
+import ../samples { any_neighbors, evenly_spaced, likely_attack, likely_team }
 import ./scoring
-import ../search/stations { Stations, Step }
+import ../search/stations { Step }
 
 // Returns the bound and the score of each of a few neighboring positions.
 fn bounds_and_scores(matchup: Matchup, step: Step) -> List<(Int, Int)> {
-  stations = Stations.spaced(step)
-  spans = List.filled_by(
-    3,
-    _ => stations.around(sim.one_of(stations.all().samples(100)), 1 + Sim.below(4)),
-  )
-  all = Candidates { blocker_xs: stations, defender_xs: stations, defender_ys: stations }
-  lineup = all.lineup([Region { blockers: spans[0], xs: spans[1], ys: spans[2] }])
+  all = evenly_spaced(step)
+  lineup = all.lineup([any_neighbors(all, () => 1 + Sim.below(4))])
   (least, exact) =
     (position_bounds(matchup, lineup, 2).flatten(), scoring.scores(matchup, lineup, 1).flatten())
   List.filled_by(exact.size, index => (least[index], exact[index]))

@@ -3,7 +3,7 @@ import ../model/arcs { Contact, Height }
 import ../model/attack { Attack, Shot }
 import ../model/court { CellSize, Grid }
 import ../model/defense { Team }
-import ../samples { any_position, likely_attack, likely_sheet, likely_team }
+import ../samples { any_position, evenly_spaced, likely_attack, likely_sheet, likely_team }
 import ../model/sheet { Sheet }
 import ./stations { Stations, Step }
 
@@ -65,15 +65,15 @@ test "none of any attack's best positions is dropped" (
 
 test "a round and the sieve keep every position that's as good as a poor guess" (_run: u8) {
   contest = Contest(Sheet([likely_attack(Grid { cell_size: 0.25 })]), likely_team())
-  stations = Stations.spaced(900)
-  candidates = Candidates { blocker_xs: stations, defender_xs: stations, defender_ys: stations }
+  candidates = evenly_spaced(900)
+  blockers = candidates.blocker_xs.all().samples(9)
   singles = squares_of([candidates.all()], 1)
   table = pooling.scores(contest, candidates.lineup(singles), 1)
-  poor = Region { ..sim.one_of(singles), blockers: sim.one_of(stations.all().samples(9)) }
+  poor = Region { ..sim.one_of(singles), blockers: sim.one_of(blockers) }
   guess = guesses.guess(contest, candidates, poor, 1)
   kept = judge(contest, candidates, squares_of([candidates.all()], 2), 2, guess, 2).kept
   sifted = sift(contest, candidates, singles, guess.open_weight, 2)
-  for blocker, span in stations.all().samples(9) {
+  for blocker, span in blockers {
     for defender, single in singles {
       if table[blocker][defender] > guess.open_weight { continue }
       position = Region { ..single, blockers: span }

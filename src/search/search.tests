@@ -3,14 +3,9 @@ import ../model/arcs { Contact }
 import ../model/attack { Attack, Shot }
 import ../model/court { Grid }
 import ../model/defense { RunSpeed, Sand }
-import ../samples { likely_attack, likely_sheet, likely_team, default_team }
-import ./stations { Stations, Step }
+import ../samples { default_team, evenly_spaced, likely_attack, likely_sheet, likely_team }
+import ./stations { Step }
 import ../model/survey { Survey }
-
-fn spaced(step: Step) -> Candidates {
-  stations = Stations.spaced(step)
-  Candidates { blocker_xs: stations, defender_xs: stations, defender_ys: stations }
-}
 
 // Maps the court for every position, and takes the first of the best.
 fn plain_best(attacks: [Attack], team: Team, step: Step) -> Position {
@@ -23,7 +18,7 @@ fn plain_best(attacks: [Attack], team: Team, step: Step) -> Position {
     }
   }
 
-  expect positions.size == spaced(step).count()
+  expect positions.size == evenly_spaced(step).count()
   hits = attacks.flat_map(attack => attack.shots.map(shot => (attack.contact.x.units, shot.weight)))
   mean_x = hits.sum(((x, weight)) => x * weight).floor_div(hits.sum(((_, weight)) => weight))
   positions.min_by(
@@ -38,7 +33,7 @@ fn plain_best(attacks: [Attack], team: Team, step: Step) -> Position {
 test "the recommendation is the plain search's" (_run: u8) {
   (attack, team) = (likely_attack(Grid { cell_size: 1 }), likely_team())
   step = sim.one_of<Step>([1600, 2000, 2500, 8000])
-  recommended = recommend(Sheet([attack]), team, spaced(step), 3)
+  recommended = recommend(Sheet([attack]), team, evenly_spaced(step), 3)
   expect recommended.position == plain_best([attack], team, step)
   expect recommended.chart == Chart(Sheet([attack]), team, recommended.position)
 }
@@ -46,7 +41,7 @@ test "the recommendation is the plain search's" (_run: u8) {
 test "a sheet's recommendation is the plain search's" (_run: u8) {
   (sheet, team) = (likely_sheet(Grid { cell_size: 1.6 }), likely_team())
   step = sim.one_of<Step>([1600, 2000, 2500, 8000])
-  recommended = recommend(sheet, team, spaced(step), 3)
+  recommended = recommend(sheet, team, evenly_spaced(step), 3)
   expect recommended.position == plain_best(sheet.attacks, team, step)
   expect recommended.chart == Chart(sheet, team, recommended.position)
 }
@@ -55,7 +50,7 @@ test "among equal positions, the blocker is nearest the shots' mean X" {
   // The means are 250.5 and 251.2 mm. The first rounds down to a tie, which the left one wins.
   (weight, blocker_x) = each((500, 0), (503, 500))
   sheet = Sheet([falling_short(0, 500), falling_short(0.501, weight)])
-  expect recommend(sheet, default_team, spaced(500), 3).position.blocker_x == blocker_x
+  expect recommend(sheet, default_team, evenly_spaced(500), 3).position.blocker_x == blocker_x
 }
 
 fn falling_short(x: arcs.ContactX, weight: attack.Weight) -> Attack {
@@ -66,14 +61,14 @@ fn falling_short(x: arcs.ContactX, weight: attack.Weight) -> Attack {
 test "a faster team never leaves more weight open, wherever it's sent" (_run: u8) {
   (attack, slower) = (likely_attack(Grid { cell_size: 0.5 }), likely_team())
   faster = Team { ..slower, speed: slower.speed + RunSpeed.units(Sim.below(1000)) }
-  expect recommend(Sheet([attack]), faster, spaced(500), 3).chart.open_weight
-    <= recommend(Sheet([attack]), slower, spaced(500), 3).chart.open_weight
+  expect recommend(Sheet([attack]), faster, evenly_spaced(500), 3).chart.open_weight
+    <= recommend(Sheet([attack]), slower, evenly_spaced(500), 3).chart.open_weight
 }
 
 test "if no ball clears the net, the players stand where ties send them" {
   shots = [Shot { speed: 1, weight: 1 }]
   attack = Attack(Contact { x: 1.4, off_net: 1, height: 2 }, shots, 2.43, Grid { cell_size: 1 })
-  recommended = recommend(Sheet([attack]), default_team, spaced(500), 3)
+  recommended = recommend(Sheet([attack]), default_team, evenly_spaced(500), 3)
   expect recommended.position == Position { blocker_x: 1500, defender_x: 4000, defender_y: 4000 }
   expect recommended.chart.counts[Int(Sand.unreachable)] == 64
 }
@@ -83,7 +78,8 @@ test "the defender follows the shot that's hit most" {
   shots = [Shot { speed: 20, weight: 10 }, Shot { speed: 4.5, weight: poke_weight }]
   attack =
     Attack(Contact { x: 4, off_net: 1.2, height: 3.3 }, shots, 2.43, Grid { cell_size: 0.25 })
-  expect (recommend(Sheet([attack]), default_team, spaced(500), 3).position.defender_y < 3000)
+  expect (recommend(Sheet([attack]), default_team, evenly_spaced(500), 3).position.defender_y
+      < 3000)
     == is_short
 }
 
@@ -96,6 +92,6 @@ test "any recommendation is the plain search's" (
 ) {
   attack = Attack(contact, shots, net, Grid { cell_size: sim.one_of<court.CellSize>([1.6, 4, 8]) })
   step = sim.one_of<Step>([1999, 2667, 7999, 8000])
-  expect recommend(Sheet([attack]), team, spaced(step), 3).position
+  expect recommend(Sheet([attack]), team, evenly_spaced(step), 3).position
     == plain_best([attack], team, step)
 }
