@@ -355,12 +355,7 @@ fn sift(
     if covers(lot, pick) and is_as_good(contest, candidates, pick, limit) { covers(result, pick) }
   }
 
-  if contest.sheet.grid.cell_count() < min_sifted_cells
-      or hull(lot).blockers.size() > max_sifted_blockers
-      or defender_count(lot) < min_sifted_defenders {
-    return lot
-  }
-
+  if not is_worth_sifting(contest, lot) { return lot }
   singles = squares_of(lot, 1)
   (lineup, start) = (candidates.lineup(singles), hull(singles).blockers.start)
   least = pooling.position_bounds(contest, lineup, workers)
@@ -368,6 +363,12 @@ fn sift(
     List.filled_by(singles.size, defender => blockers_within(least, defender, limit, start))
 
   with_blockers(singles, blockers)
+}
+
+fn is_worth_sifting(contest: Contest, lot: Lot) -> Bool {
+  contest.sheet.grid.cell_count() >= min_sifted_cells
+    and hull(lot).blockers.size() <= max_sifted_blockers
+    and defender_count(lot) >= min_sifted_defenders
 }
 
 // The first row of `least` is for the blocker at `start`.

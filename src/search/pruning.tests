@@ -64,7 +64,9 @@ test "none of any attack's best positions is dropped" (
 }
 
 test "a round and the sieve keep every position that's as good as a poor guess" (_run: u8) {
-  contest = Contest(Sheet([likely_attack(Grid { cell_size: 0.25 })]), likely_team())
+  // The sieve runs on the first grid, and passes the lot through on the second.
+  (cell_size, is_sifted) = each((CellSize(0.16), true), (CellSize(0.25), false))
+  contest = Contest(Sheet([likely_attack(Grid { cell_size })]), likely_team())
   candidates = evenly_spaced(900)
   blockers = candidates.blocker_xs.all().samples(9)
   singles = squares_of([candidates.all()], 1)
@@ -72,6 +74,7 @@ test "a round and the sieve keep every position that's as good as a poor guess" 
   poor = Region { ..sim.one_of(singles), blockers: sim.one_of(blockers) }
   guess = guesses.guess(contest, candidates, poor, 1)
   kept = judge(contest, candidates, squares_of([candidates.all()], 2), 2, guess, 2).kept
+  expect is_worth_sifting(contest, singles) == is_sifted
   sifted = sift(contest, candidates, singles, guess.open_weight, 2)
   for blocker, span in blockers {
     for defender, single in singles {
