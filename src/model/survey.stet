@@ -2,7 +2,7 @@
 // in doubt, and tests use it as a model.
 import ../specs/areas
 import ./attack { Attack, max_total_weight, max_weight }
-import ./defense { Position, Sand, Team, is_no_slower }
+import ./defense { Position, Sand, Team }
 import ../specs/play { Play }
 
 pub type Survey {
@@ -92,37 +92,4 @@ pub fn weight_at(attack: Attack, team: Team, position: Position, cell: Size) -> 
   }
 
   weight
-}
-
-pub proof fn counts_total_the_grid(attack: Attack, team: Team, position: Position) {
-  spec survey = Survey.new(attack, team, position)
-  claim Survey.new(attack, team, position) returns _
-  claim survey.count(:unreachable)
-      + survey.count(:blocked)
-      + survey.count(:covered)
-      + survey.count(:open)
-    == attack.grid.cell_count()
-}
-
-pub proof fn faster_opens_no_cell(
-  attack: Attack,
-  faster: Team,
-  slower: Team,
-  position: Position,
-  cell: Size,
-) {
-  require is_no_slower(faster, slower), cell < attack.grid.cell_count()
-
-  claim Survey.new(attack, faster, position) returns _
-    and Survey.new(attack, slower, position) returns _
-  claim if Survey.new(attack, faster, position).cells[cell] is :open {
-    Survey.new(attack, slower, position).cells[cell] is :open
-  }
-
-  play.faster_opens_no_cell(
-    Play { attack, team: slower, position },
-    faster,
-    attack.grid.x_of(cell),
-    attack.grid.y_of(cell),
-  )
 }

@@ -16,9 +16,7 @@ import ./crossings {
 }
 import ../model/defense { Position }
 import ../vectors/lanes { Floats, floats, greater, lane_count, zeros }
-import ../vectors/matchup {
-  Matchup, fate_follows_the_arc, knows_energy, knows_weight, weights_rise,
-}
+import ../vectors/matchup { Matchup, fate_follows_the_arc, knows_energy, weights_rise }
 import ../specs/play { max_total }
 import ./ramps {
   Approaches, Depth, Footprint, Plane, Player, Stand, Stands, Times, cells_played, exceeds,

@@ -236,12 +236,6 @@ pub spec fn are_in_order(xs: [Coordinate]) -> Bool {
   }
 }
 
-pub proof fn stay_in_order(xs: [Coordinate], index: Int, later: Int) {
-  require are_in_order(xs), 0 <= index <= later < xs.size
-
-  claim xs[index] <= xs[later]
-}
-
 spec fn are_in_zone(blockers: [Coordinate], defenders: [Place], zone: Zone) -> Bool {
   opaque
 

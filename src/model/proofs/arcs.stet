@@ -320,30 +320,6 @@ proof fn rounds_sharply(number: F64, whole: Int) {
   unfold rounded_down
 }
 
-pub proof fn flight_is_its_arc(
-  contact: Contact,
-  speed: ShotSpeed,
-  net: Height,
-  x: Coordinate,
-  y: Center,
-) {
-  spec net_x = contact.net_x(x, contact.share_before_net(y))
-  claim if flat_arc(contact, speed, x, y) is some(arc)
-      and arc.net_height >= net.units
-      and is_between_antennas(net_x) {
-    solve(contact, speed, net, x, y) is some(flight)
-      and flight.x == x
-      and flight.y == y
-      and flight.net_x == net_x
-      and flight.time == arc.time
-      and flight.net_height == arc.net_height
-  } else {
-    solve(contact, speed, net, x, y) is none
-  }
-
-  unfold solve
-}
-
 pub proof fn net_x_is_near(contact: Contact, x: Coordinate, share: F64) {
   spec exact = F64(contact.x.units) + (F64(x) - F64(contact.x.units)) * share
 

@@ -410,14 +410,6 @@ proof fn low_parts_add_up(whole: u64, first: u64, second: u64, end: Int) {
   }
 }
 
-pub proof fn is_subset(part: u64, whole: u64) {
-  require every cell in 0..64 {
-    if has_bit(part, cell) { has_bit(whole, cell) }
-  }
-
-  claim part & ~whole == 0
-}
-
 pub proof fn counts_differ_at(cells: u64, others: u64, at: Cell) {
   require every cell in 0..cell_count {
     cell == at or has_bit(cells, cell) == has_bit(others, cell)

@@ -118,20 +118,6 @@ proof fn faster_has_more_energy(contact: Contact, slower: ShotSpeed, faster: Sho
   claim energy_of(contact, slower) <= energy_of(contact, faster)
 }
 
-pub proof fn knows_weight(matchup: Matchup, rank: Int) {
-  require 0 <= rank <= matchup.shots.size
-
-  claim matchup.weights_below[rank] <= max_total_weight
-  claim if rank == 0 { matchup.weights_below[rank] == 0 }
-  claim if rank < matchup.shots.size {
-    matchup.weights_below[rank + 1] == matchup.weights_below[rank] + matchup.shots[rank].weight
-  } else {
-    matchup.weights_below[rank] == matchup.attack.shots.sum(shot => shot.weight)
-  }
-
-  unfold are_ranked(matchup.attack, matchup.shots, matchup.energies, matchup.weights_below)
-}
-
 // Ranking the shots loses none, and adds none.
 pub proof fn knows_balls(matchup: Matchup, position: Position, sand: Sand, x: Center, y: Center) {
   claim matchup.play(position).has_ball(sand, x, y)
