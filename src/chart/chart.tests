@@ -2,8 +2,8 @@ import sim
 import ../model/arcs { Contact, Height }
 import ../model/attack { Attack, Shot }
 import ../model/court { CellSize, Grid }
-import ../samples { any_position, likely_attack, likely_sheet, likely_team }
 import ../model/survey { Survey }
+import ../samples { any_position, likely_attack, likely_sheet, likely_team }
 
 // Works out every ball by itself, and marks each cell on all the characters that it touches.
 fn plain_chart(sheet: Sheet, team: Team, position: Position) -> Chart {

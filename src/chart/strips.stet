@@ -21,9 +21,8 @@ import ../vectors/lanes {
 import ../vectors/matchup {
   Distance, Matchup, Row, cutoffs_are_finite, fate_follows_the_arc, height_cutoff_is_right,
   is_above, is_below, is_cutoff, is_energy, is_near, is_near_or_clear, knows_balls, knows_energy,
-  knows_order, knows_row, margins_are_safe, max_cutoff, rank_divides, run_scores_alike,
-  short_cutoff_is_right, split, squared_seconds, time_cutoff_is_right, tolerance,
-  weight_goes_by_rank, weights_rise,
+  knows_order, knows_row, max_cutoff, rank_divides, run_scores_alike, short_cutoff_is_right, split,
+  squared_seconds, time_cutoff_is_right, tolerance, weight_goes_by_rank,
 }
 
 // One row of a strip. Lanes beyond the sideline repeat the last column.

@@ -1,11 +1,11 @@
 // Reads a scouting sheet, whose lines are `NAME X OFF-NET HEIGHT SHOT...`.
 import io
 import system
-import ./endings
 import ../model/arcs { Contact, ContactX, Height, OffNet }
 import ../model/attack { Attack, Shot, max_shots }
 import ../model/court { Grid, Meters }
 import ../model/sheet { max_attacks }
+import ./endings
 
 const separators = ascii_set(" \t")
 const byte_order_mark = "\u{feff}"

@@ -1,9 +1,9 @@
 // Maps the court for one position, a ball at a time. The vector code asks it about any cell that's
 // in doubt, and tests use it as a model.
 import ../specs/areas
-import ./attack { Attack, max_total_weight, max_weight }
-import ./defense { Position, Sand, Team }
 import ../specs/play { Play }
+import ./attack { Attack, max_total_weight }
+import ./defense { Position, Sand, Team }
 
 pub type Survey {
   pub readonly cells: List<Sand>,

@@ -1,7 +1,7 @@
+import ../samples { any_position, likely_attack, likely_team }
 import ./arcs { Contact }
 import ./attack { Shot }
 import ./court { Grid }
-import ../samples { any_position, likely_attack, likely_team }
 
 // A narrow block in front of an attacker in the middle, and a defender who only stands and reaches.
 const statues = Team {

@@ -1,10 +1,10 @@
 // Draws the court from above, with the net at the top.
 import colors { ColorSupport }
 import extra/tui { Run, Style }
-import ../specs/areas { Area }
 import ../model/court { Grid, side_mm }
 import ../model/defense { Position, Sand, Team }
 import ../model/sheet { Sheet }
+import ../specs/areas { Area }
 
 // A character is about twice as tall as it's wide, so this looks square.
 pub const columns = 64

@@ -1,11 +1,11 @@
 import sim
+import ../chart/chart { Chart }
 import ../model/arcs { Contact }
 import ../model/attack { Attack, Shot }
-import ../chart/chart { Chart }
 import ../model/court { CellSize, Coordinate, Grid }
-import ./report
-import ../samples { any_position, likely_attack, likely_team, default_team }
 import ../model/survey { Survey }
+import ../samples { any_position, likely_attack, likely_team, default_team }
+import ./report
 
 test "every open cell is drawn open, unless the defender stands on it" (_run: u8) {
   grid = Grid { cell_size: sim.one_of<CellSize>([0.2, 0.32, 0.5, 1.6, 8]) }

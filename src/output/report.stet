@@ -4,10 +4,10 @@ import extra/tui
 import ../chart/chart { Chart }
 import ../model/court { Grid, Meters }
 import ../model/defense { Position, Sand }
-import ./picture
+import ../model/sheet { Sheet }
 import ../search/advice { Advice, Question }
 import ../search/sets { Comparison }
-import ../model/sheet { Sheet }
+import ./picture
 
 pub fn of(advice: Advice, palette: ColorSupport) -> Text {
   // Each section is given the advice's own values, so the claims of `Advice` hold for what's

@@ -4,17 +4,17 @@ part proofs/boards, proofs/times
 
 import masks { Lane16 }
 import ../model/arcs { FlightTime, NetX, gravity, max_flight_ms }
-import ../specs/areas { Area }
-import ../search/candidates { Place }
 import ../model/court { Center, Coordinate, Extent }
 import ../model/defense { Position, Range }
+import ../search/candidates { Place }
+import ../specs/areas { Area }
 import ../vectors/lanes {
   Coordinates, Floats, Integers, floats, greater, lane_count, lesser, zeros,
 }
 import ../vectors/matchup {
   Ball, Distance, Matchup, Obstacle, Row, ball_is_in_range, cutoffs_are_finite,
-  height_cutoff_is_right, is_energy, is_near, is_near_or_clear, is_squared_time, knows_energy,
-  knows_row, root_is_near, short_cutoff_is_right, tolerance,
+  height_cutoff_is_right, is_energy, is_near, is_near_or_clear, is_squared_time, knows_row,
+  short_cutoff_is_right, tolerance,
 }
 import ./sights
 import ./tiles { Tile, Zone }

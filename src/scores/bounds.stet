@@ -6,23 +6,23 @@ part proofs/bounds
 
 import masks
 import parallel
-import ../specs/areas { Area }
 import ../model/attack
+import ../model/court { Extent, Grid }
+import ../model/defense { Position }
 import ../search/candidates { Pairings }
-import ../model/court { Coordinate, Extent, Grid }
+import ../specs/areas { Area }
+import ../specs/dealing { dealt }
+import ../specs/play { max_total }
+import ../vectors/lanes { Floats, floats, greater, lane_count, zeros }
+import ../vectors/matchup { Matchup, fate_follows_the_arc }
 import ./crossings {
   CellCount, Crossings, cells_over, cells_shadowed, gets_to_all, holds_the_shadow, is_shadowed,
   passes,
 }
-import ../model/defense { Position }
-import ../vectors/lanes { Floats, floats, greater, lane_count, zeros }
-import ../vectors/matchup { Matchup, fate_follows_the_arc, knows_energy, weights_rise }
-import ../specs/play { max_total }
 import ./ramps {
   Approaches, Depth, Footprint, Plane, Player, Stand, Stands, Times, cells_played, exceeds,
   is_played,
 }
-import ../specs/dealing { dealt }
 import ./tiles { Tile, TileSide, Zone, band_weight, max_side, scores_at }
 
 // A bound is loosened in proportion to a player's leeway, and to the square of the tile's side.

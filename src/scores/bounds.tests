@@ -3,8 +3,8 @@ import ../model/arcs { Contact, Height }
 import ../model/attack { Attack, Shot }
 import ../model/court { CellSize, Grid }
 import ../model/defense { Position, Team }
-import ../samples { any_position, default_team, extent_around, likely_attack, likely_team }
 import ../model/survey { Survey }
+import ../samples { any_position, default_team, extent_around, likely_attack, likely_team }
 
 fn expect_bounds_hold(attack: Attack, team: Team) {
   blockers = List.filled_by(sim.one_of([1, 2, 16]), _ => any_position().blocker_x)

@@ -1,13 +1,13 @@
 // The blockers' part of scoring: which of a volley's balls each blocker in a lineup lets through.
 part proofs/changes
 
-import ../specs/areas
-import ./boards { Board, Cell, Timing, Volley, cell_count, vector_count }
-import ../search/candidates { Lineup }
 import ../model/court { Coordinate }
 import ../model/defense { Position, Team }
+import ../search/candidates { Lineup }
+import ../specs/areas
 import ../vectors/lanes { Integers, lane_count }
 import ../vectors/matchup { Matchup, fate_follows_the_arc }
+import ./boards { Board, Cell, Timing, Volley, cell_count, vector_count }
 import ./tiles { Tile }
 
 // The balls that this blocker lets through, and those that the one before did.

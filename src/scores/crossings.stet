@@ -6,16 +6,16 @@
 part proofs/crossings
 
 import ../model/arcs { Contact, energy_for, gravity, squared_time }
-import ../specs/areas { Area }
 import ../model/court { Center, Coordinate, Grid, ball_radius_mm, side_mm }
 import ../model/defense { Team }
+import ../search/stations { Count, Span }
+import ../specs/areas { Area }
 import ../vectors/lanes { Floats, greater, lane_count, lesser, zeros }
 import ../vectors/matchup {
-  Ball, Matchup, Obstacle, Row, ball_is_in_range, clearing_divides, is_squared_time, knows_energy,
-  knows_row, tolerance,
+  Ball, Matchup, Obstacle, Row, ball_is_in_range, clearing_divides, is_squared_time, knows_row,
+  tolerance,
 }
 import ./ramps { Stand, Stands }
-import ../search/stations { Count, Span }
 import ./tiles { Edge, Tile, max_cells, max_side, slack_mm }
 
 // Turns a distance to the right of the contact into a number of columns.

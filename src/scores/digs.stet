@@ -3,13 +3,13 @@ part proofs/digs
 
 import masks
 import ../model/arcs { FlightTime }
-import ./boards { Board, Depths, Volley, cell_count, vector_count }
-import ../search/candidates { Lineup, Place }
-import ./changes { Change, changes_are_of, gained, is_undug }
 import ../model/court { Coordinate, Extent }
 import ../model/defense { Team }
+import ../search/candidates { Lineup, Place }
 import ../vectors/lanes { Floats, Integers, floats, greater, lane_count, lesser, zeros }
 import ../vectors/matchup { Matchup }
+import ./boards { Board, Depths, Volley, cell_count, vector_count }
+import ./changes { Change, changes_are_of, gained, is_undug }
 import ./sights { Sight, length, offset }
 import ./tally { Tally }
 import ./tiles { Tile, slack_mm }

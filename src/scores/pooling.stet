@@ -1,15 +1,15 @@
 // What a position leaves open to a sheet is the sum of what it leaves open to each attack. So this
 // adds up their scores, and their bounds. Each half of the attacks gets half of the workers.
 import parallel
-import ./bounds { is_bound, rules_out }
-import ../search/candidates { Lineup, Pairings }
-import ../vectors/contest { Contest, matchups_add_up, open_weight_of }
 import ../model/defense { Position }
+import ../search/candidates { Lineup, Pairings }
+import ../specs/play { max_total }
+import ../specs/series
+import ../vectors/contest { Contest, matchups_add_up, open_weight_of }
 import ../vectors/lanes { Floats, floats, greater, lane_count }
 import ../vectors/matchup { Matchup }
-import ../specs/play { max_total }
+import ./bounds { is_bound, rules_out }
 import ./scoring
-import ../specs/series
 import ./sieve
 import ./tiles { TileSide }
 

@@ -1,8 +1,8 @@
 import sim
 import ../model/court { Grid }
+import ../model/survey { Survey }
 import ../samples { any_neighbors, evenly_spaced, likely_sheet, likely_team }
 import ../search/stations { Step }
-import ../model/survey { Survey }
 
 test "a sheet's score adds up its attacks' maps, and neither bound is above it" (_run: u8) {
   (sheet, team) = (likely_sheet(Grid { cell_size: 0.4 }), likely_team())

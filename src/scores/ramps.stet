@@ -6,14 +6,14 @@
 part proofs/ramps, proofs/ranges
 
 import ../model/arcs { Contact, energy_for, gravity, squared_time }
-import ../specs/areas { Area }
 import ../model/court { Center, Coordinate, Extent, Grid }
 import ../model/defense { Team }
-import ../vectors/lanes { Floats, greater, lane_count, lesser, zeros }
+import ../search/stations { Span }
+import ../specs/areas { Area }
 import ../specs/lattices { Axis, Lattice, filled, fraction, half_cell, share_below }
+import ../vectors/lanes { Floats, greater, lane_count, lesser, zeros }
 import ../vectors/matchup { Ball, Matchup, ball_is_in_range, knows_energy }
 import ./sights { offset }
-import ../search/stations { Span }
 import ./tiles { Tile, max_side, slack_mm }
 
 // A rectangle that a player stands somewhere in.

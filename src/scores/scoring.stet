@@ -1,17 +1,17 @@
 // Works out exactly how much weight each position in a lineup leaves open, a tile and a shot at a
 // time. Only the defenders who dig part of a tile are tested against its cells.
 import parallel
-import ./boards { Board, Depths }
+import ../model/defense { Position }
 import ../search/candidates { Lineup }
+import ../specs/dealing { dealt }
+import ../vectors/lanes { lane_count }
+import ../vectors/matchup { Matchup, weights_rise }
+import ./boards { Board, Depths }
 import ./changes {
   Change, Flights, ends_count_for_nothing, follow_shot, gain_is_the_shots, is_ready,
   run_adds_its_weight,
 }
-import ../model/defense { Position }
 import ./digs { Squad, add_undug, are_facing, are_squads_of, face }
-import ../vectors/lanes { lane_count }
-import ../vectors/matchup { Matchup, weights_rise }
-import ../specs/dealing { dealt }
 import ./tally { Tally, total_score, totals }
 import ./tiles { Tile, band_weight }
 

@@ -1,12 +1,12 @@
 import sim
 import ../model/arcs { Contact, Height }
 import ../model/attack { Attack, Shot }
-import ../search/candidates { Candidates }
 import ../model/court { Coordinate, Grid }
 import ../model/defense { Position, Team }
-import ../samples { any_neighbors, any_position, evenly_spaced, likely_attack, likely_team }
-import ../search/stations { Stations, Step }
 import ../model/survey { Survey }
+import ../samples { any_neighbors, any_position, evenly_spaced, likely_attack, likely_team }
+import ../search/candidates { Candidates }
+import ../search/stations { Stations, Step }
 
 // The plain way to score a position is to map the whole court for it.
 fn expect_plain_scores(

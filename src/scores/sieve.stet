@@ -9,17 +9,17 @@ part proofs/sieve
 import masks
 import parallel
 import ../model/arcs { FlightTime }
-import ./boards { Board, Depths, Volley, cell_count, vector_count }
+import ../model/court { Coordinate }
+import ../model/defense { Position, Team }
 import ../search/candidates { Lineup, Place }
+import ../specs/dealing { dealt }
+import ../vectors/lanes { lane_count }
+import ../vectors/matchup { Matchup, weights_rise }
+import ./boards { Board, Depths, Volley, cell_count, vector_count }
 import ./changes {
   Change, Flights, changes_are_of, ends_count_for_nothing, follow_shot, gain_is_the_shots, gained,
   is_ready, run_adds_its_weight, running,
 }
-import ../model/court { Coordinate }
-import ../model/defense { Position, Team }
-import ../vectors/lanes { lane_count }
-import ../vectors/matchup { Matchup, weights_rise }
-import ../specs/dealing { dealt }
 import ./sights
 import ./tally { Tally, total_score, totals }
 import ./tiles { Tile, Zone, slack_mm }

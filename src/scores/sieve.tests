@@ -3,8 +3,8 @@ import ../model/arcs { Contact, Height }
 import ../model/attack { Attack, Shot }
 import ../model/court { Grid }
 import ../samples { any_neighbors, evenly_spaced, likely_attack, likely_team }
-import ./scoring
 import ../search/stations { Step }
+import ./scoring
 
 // Returns the bound and the score of each of a few neighboring positions.
 fn bounds_and_scores(matchup: Matchup, step: Step) -> List<(Int, Int)> {

@@ -5,19 +5,19 @@
 part proofs/tiles
 
 import ../model/arcs { Contact, Height }
-import ../specs/areas { Area }
 import ../model/court { Center, Coordinate, Extent }
 import ../model/defense { Position, Team, squares_keep_order }
+import ../search/stations { Count, Span }
+import ../specs/areas { Area }
+import ../specs/play { Play }
 import ../vectors/lanes { Floats, Integers, floats, greater, integers, lane_count, lesser, zeros }
 import ../vectors/matchup {
-  Ball, ArrivalMs, Distance, Matchup, Obstacle, Row, cutoffs_are_finite, energy_of,
-  fate_follows_the_arc, height_cutoff_is_right, is_above, is_below, is_squared_time, knows_energy,
-  knows_row, margins_are_safe, rank_divides, run_scores_alike, split, squared_seconds,
-  time_cutoff_is_right, tolerance, weight_goes_by_rank,
+  Ball, ArrivalMs, Distance, Matchup, Obstacle, Row, energy_of, fate_follows_the_arc,
+  height_cutoff_is_right, is_above, is_below, is_squared_time, knows_row, margins_are_safe,
+  rank_divides, run_scores_alike, split, squared_seconds, time_cutoff_is_right, tolerance,
+  weight_goes_by_rank,
 }
-import ../specs/play { Play }
 import ./sights { Sight }
-import ../search/stations { Count, Span }
 
 // Far more than a length on the court can be off by, after a few steps in F32s.
 pub const slack_mm: F32 = 0.1

@@ -3,8 +3,8 @@ import ../model/arcs { Contact, Height }
 import ../model/attack { Attack, Shot }
 import ../model/court { Grid }
 import ../model/defense { Position, Team }
-import ../samples { any_position, extent_around, likely_attack, likely_team }
 import ../model/survey { Survey }
+import ../samples { any_position, extent_around, likely_attack, likely_team }
 
 // Goes through the runs of shots as a search does.
 fn Tile.each_shot(self, matchup: Matchup, visit: fn(Size, Int)) {

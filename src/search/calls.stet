@@ -1,8 +1,8 @@
 // The blocker's signal before a rally, and the positions that it leaves to try.
 import ../model/arcs { ContactX }
-import ./candidates { Candidates }
 import ../model/court { Coordinate, side_mm }
 import ../model/sheet { Sheet }
+import ./candidates { Candidates }
 import ./stations { Stations }
 
 // Line is toward the attacker's own sideline, and angle is away from it.

@@ -1,9 +1,9 @@
 // The positions that are tried, and regions of them.
 import ../model/court { Coordinate, Extent }
 import ../model/defense { Position }
+import ../scores/tiles { Zone }
 import ../vectors/lanes { lane_count }
 import ./stations { Span, Stations }
-import ../scores/tiles { Zone }
 
 // Every combination of these is tried.
 pub data Candidates { blocker_xs: Stations, defender_xs: Stations, defender_ys: Stations }

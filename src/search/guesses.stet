@@ -1,10 +1,10 @@
 // Finds a good position quickly, so that the search has a score to beat.
-import ../scores/bounds
-import ./candidates { Candidates, Region }
-import ../vectors/contest { Contest }
 import ../model/defense { Position }
-import ../vectors/lanes { lane_count }
+import ../scores/bounds
 import ../scores/pooling
+import ../vectors/contest { Contest }
+import ../vectors/lanes { lane_count }
+import ./candidates { Candidates, Region }
 
 const samples_per_side = 8
 const zoom = 4

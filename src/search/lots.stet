@@ -1,6 +1,6 @@
 // Groups regions whose players are neighbors, since they have the same few shots to look at.
-import ./candidates { Pick, Region, covers, defender_count, hull, squares_of }
 import ../vectors/lanes { lane_count }
+import ./candidates { Pick, Region, covers, defender_count, hull, squares_of }
 
 pub type Lot = List<Region>
 

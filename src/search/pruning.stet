@@ -4,14 +4,14 @@
 // sizes here were found by timing, and can't change the answer.
 import parallel
 import ../scores/bounds { rules_out }
-import ./candidates { Candidates, Pick, Region, covers, defender_count, hull, squares_of }
+import ../scores/pooling
+import ../scores/tiles
 import ../vectors/contest { Contest }
 import ../vectors/lanes { Floats, lane_count }
-import ./lots { Lot }
-import ../scores/pooling
+import ./candidates { Candidates, Pick, Region, covers, defender_count, hull, squares_of }
 import ./guesses { Guess, is_a_score }
+import ./lots { Lot }
 import ./stations { Count, Span }
-import ../scores/tiles
 
 // The rounds end before a square would have both fewer cells and fewer stations on a side than
 // these.

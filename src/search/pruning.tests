@@ -3,8 +3,8 @@ import ../model/arcs { Contact, Height }
 import ../model/attack { Attack, Shot }
 import ../model/court { CellSize, Grid }
 import ../model/defense { Team }
-import ../samples { any_position, evenly_spaced, likely_attack, likely_sheet, likely_team }
 import ../model/sheet { Sheet }
+import ../samples { any_position, evenly_spaced, likely_attack, likely_sheet, likely_team }
 import ./stations { Stations, Step }
 
 fn any_candidates() -> Candidates {

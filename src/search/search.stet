@@ -1,18 +1,18 @@
 // Picks the position that leaves the least open. Each one is either ruled out by a bound, or
 // scored.
 import parallel
-import ../model/arcs { ContactX }
-import ./candidates { Candidates, Lineup, Pick, covers }
 import ../chart/chart { Chart }
-import ../vectors/contest { Contest }
+import ../model/arcs { ContactX }
 import ../model/court { side_mm }
 import ../model/defense { Position, Team }
+import ../model/sheet { Sheet }
+import ../scores/pooling
+import ../specs/series { Series }
+import ../vectors/contest { Contest }
+import ./candidates { Candidates, Lineup, Pick, covers }
+import ./guesses
 import ./lots { Lot }
 import ./pruning
-import ../scores/pooling
-import ./guesses
-import ../specs/series { Series }
-import ../model/sheet { Sheet }
 
 const max_lineup_size = 1024
 

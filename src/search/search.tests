@@ -3,9 +3,9 @@ import ../model/arcs { Contact }
 import ../model/attack { Attack, Shot }
 import ../model/court { Grid }
 import ../model/defense { RunSpeed, Sand }
+import ../model/survey { Survey }
 import ../samples { default_team, evenly_spaced, likely_attack, likely_sheet, likely_team }
 import ./stations { Step }
-import ../model/survey { Survey }
 
 // Maps the court for every position, and takes the first of the best.
 fn plain_best(attacks: [Attack], team: Team, step: Step) -> Position {

@@ -1,12 +1,12 @@
 // Compares the position that's shared by a whole sheet with the best one for each of its sets.
 import parallel
-import ./calls { Call }
-import ./candidates { Candidates }
 import ../chart/chart { Chart }
 import ../model/defense { Position, Team }
-import ./search { Recommendation }
-import ../specs/series { Series }
 import ../model/sheet { Name, Sheet }
+import ../specs/series { Series }
+import ./calls { Call }
+import ./candidates { Candidates }
+import ./search { Recommendation }
 
 // The lines that share a name, as a sheet of their own.
 pub data NamedSet { name: sheet.Name, sheet: Sheet }

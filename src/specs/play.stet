@@ -1,10 +1,10 @@
 // What becomes of one attack, for claims. The plain map and the vector loops are proved against
 // these definitions, and none of them runs.
 import ../model/arcs
-import ./areas { Area }
-import ../model/attack { Attack, Shot, max_total_weight, max_weight }
+import ../model/attack { Attack, Shot, max_total_weight }
 import ../model/court { Center }
 import ../model/defense { Position, Sand, Team, is_no_slower }
+import ./areas { Area }
 
 pub spec data Play { attack: Attack, team: Team, position: Position }
 

@@ -1,11 +1,11 @@
 // What the map of a whole sheet means, for claims. The printed map and the search are proved
 // against these definitions, and none of them runs.
-import ./areas { Area }
 import ../model/attack { Attack, max_total_weight }
 import ../model/court { Center }
 import ../model/defense { Position, Sand, Team, is_no_slower }
-import ./play { Play, max_total }
 import ../model/sheet { Sheet, weight_of }
+import ./areas { Area }
+import ./play { Play, max_total }
 
 // A Play for each of a sheet's attacks, all against one position.
 pub spec data Series { sheet: Sheet, team: Team, position: Position }

@@ -1,9 +1,9 @@
 // A sheet and a team, with a Matchup for each of the sheet's attacks.
 import ../model/arcs { ContactX }
 import ../model/defense { Position, Team }
-import ./matchup { Matchup }
-import ../specs/series { Series }
 import ../model/sheet { Sheet }
+import ../specs/series { Series }
+import ./matchup { Matchup }
 
 pub type Contest {
   pub readonly sheet: Sheet,

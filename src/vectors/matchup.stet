@@ -9,11 +9,11 @@ import ../model/arcs {
   Arc, Contact, FlightTime, Height, ShotSpeed, energy_for, gravity, max_squared_distance,
   squared_time,
 }
-import ../model/attack { Attack, Shot, max_shots, max_total_weight, max_weight }
+import ../model/attack { Attack, Shot, max_shots }
 import ../model/court { Center, Coordinate, ball_radius_mm, side_mm }
 import ../model/defense { Position, Sand, Team }
-import ./lanes { lesser }
 import ../specs/play { Play }
+import ./lanes { lesser }
 
 // A cutoff is an F32, and is off by less than this share of itself. A shot that's nearer to it than
 // this has to have its own arc solved.
