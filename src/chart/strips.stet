@@ -192,12 +192,10 @@ inline fn CutoffSpread.widened(self, cutoffs: Floats) -> CutoffSpread {
     if @holds(earlier) { result.holds(earlier) }
   }
 
-  wider = CutoffSpread {
+  CutoffSpread {
     low: floats(k => lesser(@low[k], cutoffs[k])),
     high: floats(k => greater(@high[k], cutoffs[k])),
   }
-
-  wider
 }
 
 // The shots that lie among those cutoffs. Earlier ones are safely below them all, and later ones

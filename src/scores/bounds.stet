@@ -272,7 +272,7 @@ inline fn View.new(
 
   claim result.is_of(matchup, blockers, tile)
 
-  view = View {
+  View {
     depth: Depth(matchup.attack.contact, tile),
     footprint: Footprint(tile, matchup.attack.grid),
     behind_block: if tile.shadow is :maybe_at_block {
@@ -281,8 +281,6 @@ inline fn View.new(
       [0; lane_count]
     },
   }
-
-  view
 }
 
 inline fn Sums.add_tile(

@@ -125,7 +125,7 @@ pub simd fn Crossings.new(matchup: Matchup, blockers: Stands, span: Span) -> Cro
   }
 
   scale = ColumnScale(contact, matchup.attack.grid)
-  net = Crossings {
+  Crossings {
     scale,
     rows: List.filled_by(
       span.size().ceil_div(lane_count),
@@ -138,8 +138,6 @@ pub simd fn Crossings.new(matchup: Matchup, blockers: Stands, span: Span) -> Cro
     block_lefts,
     block_rights,
   }
-
-  net
 }
 
 inline fn Crossings.block(self, k: Int) -> Stretch {

@@ -177,10 +177,7 @@ fn best_in_lot(contest: Contest, candidates: Candidates, lot: Lot, workers: Size
     }
   }
 
-  lineup = candidates.lineup(lot)
-  best = best_in_lineup(contest, lineup, workers)
-
-  best
+  best_in_lineup(contest, candidates.lineup(lot), workers)
 }
 
 fn best_in_lineup(contest: Contest, lineup: Lineup, workers: Size) -> Choice {
