@@ -35,8 +35,22 @@ test "a set's areas go by its own weight, and their mean is taken before roundin
   attack = Attack(Contact { x: 4, off_net: 1, height: 3 }, shots, 2.43, Grid { cell_size: 0.1 })
   best = Position { blocker_x: 0, defender_x: 6405, defender_y: 4000 }
   rows = [
-    Comparison { name: "a", weight: 101, open_at_shared: 646_400, open_at_best: 60, best },
-    Comparison { name: "longer", weight: 99, open_at_shared: 99, open_at_best: 0, best },
+    Comparison {
+      name: "a",
+      weight: 101,
+      open_at_shared: 646_400,
+      open_at_best: 60,
+      best,
+      is_against_call: false,
+    },
+    Comparison {
+      name: "longer",
+      weight: 99,
+      open_at_shared: 99,
+      open_at_best: 0,
+      best,
+      is_against_call: false,
+    },
   ]
 
   expect comparisons(Sheet([attack]), rows) == """

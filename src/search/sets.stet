@@ -27,7 +27,7 @@ pub data Comparison {
   open_at_shared: Int,  // Its open weight at the shared position.
   open_at_best: Int,
   best: Position,
-  is_against_call: Bool = false,  // Its blocker is at a place that the set's call doesn't leave.
+  is_against_call: Bool,  // Its blocker is at a place that the set's call doesn't leave.
 }
 
 // Its best is the best that the call leaves the set, unless the shared position beats them all.
