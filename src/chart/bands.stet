@@ -3,7 +3,7 @@ part proofs/bands
 
 import masks { Lane16 }
 import ../model/attack { max_total_weight }
-import ../model/court { Grid }
+import ../model/court { Grid, max_cells_per_side }
 import ../model/defense { Position }
 import ../model/sheet
 import ../output/picture { Shade }
@@ -234,7 +234,7 @@ inline fn ColumnSums.plus(
   model: ProofOnly<Series>,
   area: ProofOnly<Area>,
 ) -> ColumnSums {
-  proved require 0 <= area.top <= area.bottom < 800,
+  proved require 0 <= area.top <= area.bottom < max_cells_per_side,
     @are_of(model, area),
     cells.show(model, area.bottom, area.left)
 

@@ -44,16 +44,21 @@ pub inline fn Extent.greatest_gap(self, other: Extent) -> Offset {
   max(@high - other.low, other.high - @low)
 }
 
+// A cell's side is at least a centimeter, which makes the finest grid.
+const centimeter_mm = 10
+pub const max_cells_per_side = side_mm / centimeter_mm
+pub const max_court_cells = max_cells_per_side * max_cells_per_side
+
 // Whole centimeters put the center of every cell on a whole millimeter.
 pub type CellSize = Meters
-  where 0.01 <= it <= 8 and it.units % 10 == 0 and side_mm % it.units == 0,
+  where 0.01 <= it <= 8 and it.units % centimeter_mm == 0 and side_mm % it.units == 0,
     "must be whole centimeters that divide 8 m, such as 0.05, 0.1 or 0.25"
 
 // Square cells, numbered row by row from the net. A ball lands on a cell's center.
 pub data Grid { cell_size: CellSize }
 
 pub fn Grid.cells_per_side(self) -> Size {
-  claim 1 <= result <= 800 and result * @cell_size.units == side_mm
+  claim 1 <= result <= max_cells_per_side and result * @cell_size.units == side_mm
 
   side_mm / @cell_size.units
 }

@@ -3,6 +3,7 @@
 import ../specs/areas
 import ../specs/play { Play }
 import ./attack { Attack, max_total_weight }
+import ./court { max_court_cells }
 import ./defense { Position, Sand, Team }
 
 pub type Survey {
@@ -37,7 +38,7 @@ pub fn Survey.new(attack: Attack, team: Team, position: Position) -> Survey {
 }
 
 fn total(weights: [Int]) -> Int {
-  proved require weights.size <= 640_000,
+  proved require weights.size <= max_court_cells,
     every weight in weights { 0 <= weight <= max_total_weight }
 
   claim never panics

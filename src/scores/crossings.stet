@@ -6,7 +6,7 @@
 part proofs/crossings
 
 import ../model/arcs { Contact, energy_for, gravity, squared_time }
-import ../model/court { Center, Coordinate, Grid, ball_radius_mm, side_mm }
+import ../model/court { Center, Coordinate, Grid, ball_radius_mm, max_cells_per_side, side_mm }
 import ../model/defense { Team }
 import ../search/stations { Count, Span }
 import ../specs/areas { Area }
@@ -27,7 +27,7 @@ inline fn ColumnScale.new(contact: Contact, grid: Grid) -> ColumnScale {
 }
 
 inline fn ColumnScale.columns_before(self, offset: F32) -> Count {
-  Count(offset.mul_add(@columns_per_mm, @contact_column).to_int_clamped(0, 800))
+  Count(offset.mul_add(@columns_per_mm, @contact_column).to_int_clamped(0, max_cells_per_side))
 }
 
 // The columns whose centers are within these distances.

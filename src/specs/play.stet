@@ -2,7 +2,7 @@
 // these definitions, and none of them runs.
 import ../model/arcs
 import ../model/attack { Attack, Shot, max_total_weight }
-import ../model/court { Center }
+import ../model/court { Center, max_cells_per_side, max_court_cells }
 import ../model/defense { Position, Sand, Team, is_no_slower }
 import ./areas { Area }
 
@@ -58,10 +58,11 @@ pub spec fn Play.court(self) -> Area {
 // The weighted open area, in cells times the weight of all the shots.
 pub spec fn Play.open_weight(self) -> Int { @total(@court()) }
 
-pub const max_total = 640_000 * max_total_weight
+pub const max_total = max_court_cells * max_total_weight
 
 pub proof fn total_is_bounded(play: Play, area: Area) {
-  require 0 <= area.top <= area.bottom <= 800, 0 <= area.left <= area.right <= 800
+  require 0 <= area.top <= area.bottom <= max_cells_per_side,
+    0 <= area.left <= area.right <= max_cells_per_side
 
   claim 0 <= play.total(area) <= max_total
 

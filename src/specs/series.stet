@@ -1,7 +1,7 @@
 // What the map of a whole sheet means, for claims. The printed map and the search are proved
 // against these definitions, and none of them runs.
 import ../model/attack { Attack, max_total_weight }
-import ../model/court { Center }
+import ../model/court { Center, max_cells_per_side }
 import ../model/defense { Position, Sand, Team, is_no_slower }
 import ../model/sheet { Sheet, weight_of }
 import ./areas { Area }
@@ -84,7 +84,8 @@ pub spec fn Series.has_worst(self, area: Area, level: Int) -> Bool {
 }
 
 pub proof fn total_is_bounded(series: Series, measure: Measure, area: Area) {
-  require 0 <= area.top <= area.bottom <= 800, 0 <= area.left <= area.right <= 800
+  require 0 <= area.top <= area.bottom <= max_cells_per_side,
+    0 <= area.left <= area.right <= max_cells_per_side
 
   claim 0 <= series.total(measure, area) <= max_total
 

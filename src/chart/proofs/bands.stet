@@ -3,7 +3,8 @@ part of bands
 // Why strips and bands add up to the whole court, and why a character has its worst cell.
 
 spec fn is_on_a_grid(area: Area) -> Bool {
-  0 <= area.top <= area.bottom <= 800 and 0 <= area.left <= area.right <= 800
+  0 <= area.top <= area.bottom <= max_cells_per_side
+    and 0 <= area.left <= area.right <= max_cells_per_side
 }
 
 spec fn kind(place: Int) -> Measure {

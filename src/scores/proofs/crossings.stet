@@ -135,10 +135,10 @@ proof fn scale_in_numbers(contact_x: Int, size: Int, offset: F32, column: Int, x
   require -3000 <= contact_x <= 11_000,
     10 <= size <= 8000,
     -1e12 <= offset <= 1e12,
-    0 <= column < 800
+    0 <= column < max_cells_per_side
   require (F64(x) - (F64(column) + 0.5) * F64(size)).abs() <= 1e-6
 
-  claim if column < found.to_int_clamped(0, 800) {
+  claim if column < found.to_int_clamped(0, max_cells_per_side) {
     F64(x - contact_x) <= F64(offset) + 0.02
   } else {
     F64(x - contact_x) >= F64(offset) - 0.02
@@ -159,9 +159,9 @@ proof fn scale_is_near(contact_x: Int, size: Int, offset: F32) {
 }
 
 proof fn whole_part_divides(found: F32, column: Int, size: F64) {
-  require -1e12 <= found <= 1e12, 0 <= column < 800, 9.0 <= size <= 8001.0
+  require -1e12 <= found <= 1e12, 0 <= column < max_cells_per_side, 9.0 <= size <= 8001.0
 
-  claim if column < found.to_int_clamped(0, 800) {
+  claim if column < found.to_int_clamped(0, max_cells_per_side) {
     F64(found) * size >= (F64(column) + 1.0) * size - 1e-5
   } else {
     F64(found) * size <= (F64(column) + 1.0) * size + 1e-5
