@@ -26,11 +26,17 @@ import ./ramps {
 import ./tiles { Tile, TileSide, Zone, band_weight, max_side, scores_at }
 
 // A bound is loosened in proportion to a player's leeway, and to the square of the tile's side.
-// This keeps the two about equal.
+// These keep the two about equal. They're tuned for speed, and can't change the answer.
+const tile_mm2_per_leeway_mm = 4000
+const base_tile_mm2 = 60_000  // With no leeway, a tile may still be about 25 cm on a side.
+const min_tile_side = 4
+
+// The largest tile that suits players who may be anywhere within this leeway.
 pub fn tile_side(grid: Grid, leeway_mm: Int) -> TileSide {
   cell_mm = grid.cell_size.units
-  var side: TileSide = 128
-  while side > 4 and (side * cell_mm).pow(2) > 4000 * leeway_mm + 60_000 { side /= 2 }
+  max_mm2 = tile_mm2_per_leeway_mm * leeway_mm + base_tile_mm2
+  var side: TileSide = max_side
+  while side > min_tile_side and (side * cell_mm).pow(2) > max_mm2 { side /= 2 }
   side
 }
 

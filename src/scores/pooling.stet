@@ -13,6 +13,9 @@ import ./scoring
 import ./sieve
 import ./tiles { TileSide }
 
+// A long sum of F32s is discounted for its rounding, so many shots get more workers for a bound.
+const shots_per_worker = 100
+
 // Returns the open weight for each blocker, and within that for each defender.
 pub fn scores(contest: Contest, lineup: Lineup, workers: Size) -> List<List<Int>> {
   claim is_table_for(result, lineup)
@@ -132,8 +135,12 @@ fn pool_bounds(
   }
 
   if matchups is [only] {
-    // A long sum of F32s is discounted for its rounding, so many shots get more workers.
-    return bounds.region_bounds(only, pairings, side, max(workers, only.shots.size / 100))
+    return bounds.region_bounds(
+      only,
+      pairings,
+      side,
+      max(workers, only.shots.size / shots_per_worker),
+    )
   }
 
   (middle, share) = (matchups.size / 2, workers.ceil_div(2))

@@ -29,6 +29,9 @@ const min_sifted_cells = 2500
 const min_sifted_defenders = 64
 const max_sifted_defenders = 4096
 
+// The side of the largest squares of which a whole vector fits in `max_sifted_defenders`.
+const sifted_square_stations = 16
+
 // `limit` is some position's score, and the regions hold every position that's as good.
 pub data Contenders { regions: List<Region>, limit: Int }
 
@@ -111,7 +114,7 @@ fn sift_all(
     }
   }
 
-  last = lots.of(regions, 16, max_sifted_defenders)
+  last = lots.of(regions, sifted_square_stations, max_sifted_defenders)
   sifted =
     parallel.map(last, lot => sift(contest, candidates, lot, limit, workers.ceil_div(last.size)))
 

@@ -14,6 +14,9 @@ import ./guesses
 import ./lots { Lot }
 import ./pruning
 
+// The contenders are cut into squares of defenders, and neighboring squares are scored together in
+// a lineup. Small squares keep a lineup compact. Neither size can change the answer.
+const lineup_square_stations = 4
 const max_lineup_size = 1024
 
 pub data Recommendation { position: Position, chart: Chart }
@@ -125,7 +128,8 @@ fn best_choice(contest: Contest, candidates: Candidates, workers: Size) -> Choic
   }
 
   contenders = pruning.contenders(contest, candidates, workers)
-  best = best_in_lots(contest, candidates, lots.of(contenders.regions, 4, max_lineup_size), workers)
+  grouped = lots.of(contenders.regions, lineup_square_stations, max_lineup_size)
+  best = best_in_lots(contest, candidates, grouped, workers)
 
   proof the_rest_are_worse(contest, candidates, best.position, contenders.limit)
   best
