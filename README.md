@@ -69,7 +69,8 @@ Weighted open area: 4.52 m²
 
 ## A scouting sheet
 No attacker hits from one exact point, so `--sheet FILE` finds one position for all the attacks that
-you've charted. `-` is standard input. Each line is `NAME X OFF-NET HEIGHT SHOT...`:
+you've charted. `-` is standard input. Each line is `NAME X OFF-NET HEIGHT SHOT...`. This is
+scouted.txt, which is in this folder for you to try:
 
 ```text
 # name  x  off-net  height  shots
@@ -95,7 +96,7 @@ on-2    4.5 1.5 2.9   12:2 7
   noticed.
 
 Each shot is hit from its own line's contact, and weights compare across the whole sheet. The map has
-an A for each line, and after it comes this:
+an A for each line. After the counts, `tmp/main --sheet scouted.txt` prints this:
 
 ```text
 Each set, at this position and at its own best:
@@ -127,8 +128,8 @@ N positions" counts those that the call leaves. A call can be used with `--defen
 Each set's own best follows the call from that set's own mean X, so a set on the right has its line
 on the right. But if the shared position leaves a set less open than any that its call allows, its
 row gives the shared position, since the players would do better not to move. That blocker is at a
-place that the set's call doesn't leave, and the row says so. With the sheet above and `--call line`,
-`pin` is hit from 1.472 m:
+place that the set's call doesn't leave, and the row says so. In the sheet above, `pin` is hit from
+1.472 m, and `tmp/main --sheet scouted.txt --call line` gives it this row:
 
 ```text
 pin      65%   7.85 m²   7.85 m²  B 1.7  D 6.2 4.8  against the call
