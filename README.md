@@ -1,7 +1,11 @@
 # Open Sand on the Court
 
-Maps where a beach volleyball attacker can land the ball, and suggests where the blocker and the
-defender should stand. Build it with `stet build`, which writes tmp/main.
+Two players can't cover a whole beach volleyball court, so a coach has to choose what to leave open.
+You tell this program where an attacker hits from and how fast, and how quickly your players move. It
+suggests where the blocker and the defender should stand, and draws the sand that's still open.
+
+## Running it
+Run `stet build` in this folder, which writes the program to tmp/main. Then try these:
 
     tmp/main                                  # a typical attack from the defenders' left
     tmp/main --net 2.24 --height 2.8 --block-height 2.75
@@ -66,6 +70,48 @@ o  open          5,667 cells  14.17 m²
 
 Weighted open area: 4.52 m²
 ```
+
+You see your own half from above, with the net at the top. A is the attacker, B the blocker's hands
+and D the defender. Each character shows the worst of the cells that it touches, so the picture can
+show a little more open sand than the counts do.
+
+## What the map means
+The court is cut into square cells, of 5 cm unless you set `--cell`. Each shot is aimed at the center
+of each cell, along the flatter of its two arcs, with no drag, spin or wind. The attacker picks the
+shot, so a cell is the first of these that applies:
+
+| A cell is | If |
+|-|-|
+| open | a shot gets past the net and the block, and lands before either player can play it |
+| covered | a shot gets past the net and the block, and a player gets to it |
+| blocked | a shot clears the net between the antennas, and touches the block |
+| unreachable | no shot does |
+
+A player reacts, runs straight at full speed and reaches for the rest. The blocker has to land
+first. The **weighted open area** counts each open cell by the share of the shots that score there,
+and the recommendation is the position with the least.
+
+## Limits of the model
+The model is simple, and sand that it calls safe may not be. The figures here are for the default
+attack, which leaves 6,838 open cells and a weighted open area of 3.41 m². Where they say what another
+rule would give, the players are kept where they're recommended.
+
+- **A tight set's answer swings on its height.** At `--off-net 0.1`, heights of 3.1 and 3.15 m leave
+  1.90 and 13.85 m². Nobody can chart a height so finely, so try a few.
+- **A cell is judged by its center alone,** so a coarse `--cell` can miss open sand and make the court
+  look safer. The default attack leaves 1.90 m² with `--cell 1`, and 0.00 m² with `--cell 4`.
+- **Only the speeds that you give are tried,** so a map with few of them has bands where a speed in
+  between would go over the block. A shot at every 0.1 m/s from 4.5 to 20 leaves about 11,700 open
+  cells, though only 3.49 m².
+- **There are no high lobs.** Lobs over the block would open 301 cells that are drawn blocked.
+- **A ball is in play until its center lands.** If it were dead once its underside touched the sand,
+  370 covered cells would be open, and the area would be 3.61 m².
+- **The block treats the ball as a square.** On 56 cells that are drawn blocked, a round ball would
+  miss the corner of the hands and score.
+- **The block stays up for every ball,** and `--landing` only delays the blocker's chase. With
+  `--contact-x 4 --off-net 3`, 163 cells are drawn blocked though the ball crosses after the landing.
+- **The net, the antennas and the block are tested once,** as the ball's center crosses the net, so a
+  steep ball can clip the tape and score. Testing a sphere all along its flight would leave 3.08 m².
 
 ## A scouting sheet
 No attacker hits from one exact point, so `--sheet FILE` finds one position for all the attacks that
@@ -137,48 +183,8 @@ pin      65%   7.85 m²   7.85 m²  B 1.7  D 6.2 4.8  against the call
 
 Where a call leaves only the nearest place, that place isn't marked.
 
-## The model
-Each shot is aimed at the center of each cell, along the flatter of its two arcs, with no drag, spin
-or wind. The attacker picks the shot, so a cell is the first of these that applies:
-
-| A cell is | If |
-|-|-|
-| open | a shot gets past the net and the block, and lands before either player can play it |
-| covered | a shot gets past the net and the block, and a player gets to it |
-| blocked | a shot clears the net between the antennas, and touches the block |
-| unreachable | no shot does |
-
-A player reacts, runs straight at full speed and reaches for the rest. The blocker has to land
-first. The **weighted open area** counts each open cell by the share of the shots that score there,
-and the recommendation is the position with the least.
-
-Each character of the picture shows the worst of the cells that it touches, so the picture can show a
-little more open sand than the counts do.
-
-## Limits of the model
-The model is simple, and sand that it calls safe may not be. The figures here are for the default
-attack, which leaves 6,838 open cells and a weighted open area of 3.41 m². Where they say what another
-rule would give, the players are kept where they're recommended.
-
-- **A tight set's answer swings on its height.** At `--off-net 0.1`, heights of 3.1 and 3.15 m leave
-  1.90 and 13.85 m². Nobody can chart a height so finely, so try a few.
-- **A cell is judged by its center alone,** so a coarse `--cell` can miss open sand and make the court
-  look safer. The default attack leaves 1.90 m² with `--cell 1`, and 0.00 m² with `--cell 4`.
-- **Only the speeds that you give are tried,** so a map with few of them has bands where a speed in
-  between would go over the block. A shot at every 0.1 m/s from 4.5 to 20 leaves about 11,700 open
-  cells, though only 3.49 m².
-- **There are no high lobs.** Lobs over the block would open 301 cells that are drawn blocked.
-- **A ball is in play until its center lands.** If it were dead once its underside touched the sand,
-  370 covered cells would be open, and the area would be 3.61 m².
-- **The block treats the ball as a square.** On 56 cells that are drawn blocked, a round ball would
-  miss the corner of the hands and score.
-- **The block stays up for every ball,** and `--landing` only delays the blocker's chase. With
-  `--contact-x 4 --off-net 3`, 163 cells are drawn blocked though the ball crosses after the landing.
-- **The net, the antennas and the block are tested once,** as the ball's center crosses the net, so a
-  steep ball can clip the tape and score. Testing a sphere all along its flight would leave 3.08 m².
-
 ## Speed
-On four cores with AVX-512:
+These times were measured on four cores with AVX-512.
 
 | Run | Time | Memory |
 |-|-|-|
@@ -188,20 +194,13 @@ On four cores with AVX-512:
 | A sheet of 200 lines with five shots each | 0.7 s | 16 MB |
 | The same with `--cell 0.01 --step 0.01` | 1 to 2 min | 150 MB |
 
-A faster shot is both sooner and lower. So for every cell, vector loops solve the arc for the speeds
-that clear the net and the block and that beat the players, and that answers for all the shots at
-once (src/chart/chart.stet). The search bounds the open area of ever smaller regions of positions, and
-drops those that can't match a position that it has already scored (src/search/pruning.stet). It scores the
-rest exactly, so the answer is the one that scoring every position would give.
-
-Little can be dropped when most positions are about as good as the best, as when the players can't
+The search is slowest when most positions are about as good as the best, as when the players can't
 run, or when one slow shot has nearly all the weight. With `--step 0.01`, such a search can take
 ten seconds. The time also grows with the number of shots: 10,000 take 3 s on the finest grid.
 
-A sheet's bounds and scores are the sums of its lines' (src/scores/pooling.stet). Lines from all along the
-net make many positions about as good, so less is dropped. At the default cell and step, 200 lines
-of five shots have taken up to 3.5 s with unlikely players, and up to 6 s with `--net 0` as well.
-100,000 such shots take a minute and a half.
+A sheet with lines from all along the net makes many positions about as good too. At the default cell
+and step, 200 lines of five shots have taken up to 3.5 s with unlikely players, and up to 6 s with
+`--net 0` as well. 100,000 such shots take a minute and a half.
 
 If a large sheet is too slow, use a coarser `--step`. At 0.5, 100,000 shots took from a quarter to half
 as long. That may miss a better position, but the areas are still right for the positions that are
@@ -209,66 +208,71 @@ printed. Keep `--cell` as it is, since a coarse one can miss open sand, and can 
 at `--step 0.01` took 10 s, but 50 s with `--cell 1`.
 
 ## What's proved
-These are proved of the vector code whose results are printed, for any options, and with its rounding
-taken into account. They're about the model above, which src/specs/play.stet defines for one attack and
-src/specs/series.stet for a sheet. They hold for both, and count the shots of all a sheet's lines. The long
-proofs are in the proofs/ of each folder in src/.
+The compiler proves these promises of the code that runs, with its rounding, for any options and any
+sheet. They're about the model above, so its limits apply. Those about a recommendation or a set's row
+hold whenever the search gives an answer. "Area" means the weighted open area, before it's put in m².
 
-The **open weight** adds up, over the cells, the weights of the shots that score there. It's the
-weighted open area before it's turned into m².
+- **Balls are real.** A ball that counts flies at its shot's speed and lands on its cell. As its center
+  crosses the net, it's above the tape and between the antennas, to the nearest millimeter. Every such
+  flight on the flatter arc counts, except at the very end of its speed's range, where the two arcs'
+  times are within 0.01% of each other.
+- **Balls are judged rightly.** A ball is blocked just when, as it crosses, its underside is below the
+  top of the hands and some of its width is between their ends. Otherwise it's covered if a player
+  gets to it in time, and open if not.
+- **The map is exact.** Making it always ends, and never fails. The area and each count are right, and
+  the counts total the grid. Each character is shaded as the worst cell that it touches, so if a shot
+  scores at a cell's center, all of that cell is shaded open.
+- **Quicker players never do worse.** If they stand in the same places, running faster, reacting or
+  landing sooner, or reaching farther never opens a cell or adds to the area.
+- **The recommendation is the best position tried.** None leaves less area or wins a tie against it,
+  including those that the search ruled out without scoring them. The shades and counts that go into
+  the report are that position's. Neither the order of a sheet's lines nor the number of cores changes
+  the position, its shades or its counts.
+- **A call is kept.** The blocker is tried at just those usual places that are on the called side of
+  the attacker's X or at it, or at the nearest if there are none. For a sheet that's the mean X, not
+  each line's. A call leaves the defender's places alone, and with no call, no place is left out.
+- **A set's row is right.** Its two areas are the set's own, at the shared position and at its own
+  best, and the second is never larger. Its own best is the best position tried for that set alone,
+  with any call taken from its own mean X, or the shared position if that beats them all. The row is
+  found to be against the call just when there's a call that doesn't leave its blocker's place.
 
-**One ball** (`solve` in src/model/arcs.stet, and `Team.outcome` in src/model/defense.stet)
-- A ball that counts is a real flight at its shot's speed. It lands on its cell. As its center
-  crosses the net, it's above the tape and between the antennas, to the nearest millimeter. A steep
-  or angled ball that would clip them just before or after that still counts.
-- Every real flight on the flatter arc that clears the net between the antennas counts, unless it's
-  at the very end of its speed's range, where the two arcs' times are within 0.01% of each other.
-- A ball is blocked just when, at that same moment, its underside is below the top of the hands and
-  some of its width is between their ends. Otherwise it's covered just when a player gets to it in
-  time, and open if not.
+Every run also checks that the search and the map agree on the recommended position's area.
 
-**The map** (`Chart.new` and the lemmas after it, in src/chart/chart.stet)
-- Making the map always ends, and never fails.
-- Each count is the number of cells of its kind, as the table above has them, so the counts total the
-  grid. The open weight is exact too.
-- Each character's shade is that of the worst cell that it touches. So if a shot scores at a cell's
-  center, all of that cell is shaded open.
-- With the players in the same places, running faster, reacting or landing sooner, or reaching
-  farther never opens a cell, and never adds to the open weight.
+## What's only tested
+Tests, and no proofs, check that:
+- The search ends with an answer.
+- Ties are broken in the order that NOTES.md gives. The proof takes that order from the code.
+- The options are read into the right attack, team, call and usual positions.
+- A sheet is read or refused rightly, and its lines are grouped into the right sets. So it's only
+  tested that reordering the lines leaves each row as it was, and that their endings change nothing.
+- A line that's below the net gets its warning.
+- The results are turned into the right text: the characters and their colors, the marks for the
+  players, the areas in m², the number of positions, the sets' shares, the mean of their areas and the
+  words `against the call`.
 
-**The recommendation** (`recommend` in src/search/search.stet, and `advice` in src/main.stet), whenever the
-search gives one
-- It's one of the positions tried, and none of them has less open weight or wins a tie against it.
-  That includes the positions that the search ruled out without scoring them.
-- The shades and the counts that go into the picture and the report are that position's.
-- Reordering a sheet's lines changes neither the position nor its shades and counts, and nor does
-  the number of cores.
+## A map of the source
+src/main.stet reads a `Question`, finds its `Advice` and prints the report.
 
-**A call** (`narrow` in src/search/calls.stet, and `advice`)
-- The blocker is tried at just those usual places that are on the called side of the attacker's X or
-  at it, or at the nearest if there are none. For a sheet that's the mean X, not each line's.
-- The defender is tried at the same places as without a call. With no call, no place is left out.
-- The blocker's place that goes into the picture is on the called side or at that X, whenever one of
-  the usual places is.
+| Folder in src/ | Its job | Start with |
+|-|-|-|
+| input/ | It reads the options and the sheet. | options.stet |
+| model/ | It has the court, the attacks and what becomes of one ball. `Survey` maps them slowly, a ball at a time. | arcs.stet, defense.stet |
+| search/ | It picks the position, follows a call and compares the sets. | advice.stet, search.stet |
+| scores/ | It bounds and scores many positions at once, for the search. | pooling.stet |
+| chart/ | It counts and shades the cells for one position. | chart.stet |
+| vectors/ | It sets out the attacks for the vector loops in scores/ and chart/. | matchup.stet |
+| output/ | It draws the picture and writes the report. | report.stet |
+| specs/ | It only serves proofs, and never runs. `Play` defines the map of one attack, and `Series` that of a sheet. | play.stet, series.stet |
 
-**Set by set** (`compare_all` in src/search/sets.stet, and `advice`), whenever the searches give answers
-- A row's two areas come from its set's open weight at the shared position and at its own best.
-- A set's own best never leaves it more open than the shared position does.
-- Its own best is the best position tried for the set alone, with any call taken from the set's mean
-  X. But if the shared position beats all of those, the row gives that one, even though its blocker
-  is on the wrong side of the set's call.
-- A row is found to be against the call just when its blocker is at a place that the set's own call
-  doesn't leave. With no call, none is.
+A faster shot is both sooner and lower. So for every cell, vector loops solve the arc for the speeds
+that clear the net and the block and that beat the players, which answers for all the shots at once.
+The search guesses a good position, bounds ever smaller regions of positions, and drops those that
+can't match the guess. It scores the rest exactly, so the answer is the one that scoring every position
+would give. The code measures area as **open weight**, which adds up the weights of the shots that
+score in each cell.
 
-**Also checked on every run:** the search and the map agree on the recommended position's open weight.
-
-**Only tested:**
-- that the search ends with an answer
-- that the order which breaks ties is the one in NOTES.md, since the claim and the code share it
-- reading the options into an attack, a team, a call and the usual positions
-- reading or refusing a sheet, and grouping its lines into sets, so also that reordering the lines
-  leaves each row as it was, and that their endings change nothing
-- the warning for a line that's below the net
-- turning the results into text: the characters and their colors, the marks for the players, the
-  areas in m², the number of positions, the sets' shares, the mean of their areas and the words
-  `against the call`
+The promises above are claims in arcs.stet, defense.stet, chart.stet, search.stet, calls.stet,
+sets.stet, advice.stet and report.stet. A folder's long proofs are in its proofs/. A module's tests are
+beside it, and those in src/end_to_end/ run the whole command against the files in test/outputs/. The
+scripts in test/ and slow/ run the built program. To check a change, run `stet prove --thorough` and
+then `stet test --thorough --scripts`.
